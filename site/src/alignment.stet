@@ -1,0 +1,56 @@
+// Lines readings up letter by letter. The search only chooses where the blanks go, so however it
+// behaves, it can't add, drop, change or reorder anything that a reader wrote.
+import ./marks { Mark }
+import ./search { Column }
+
+// One reading, with a cell for each column. A cell is none where the reading has no mark.
+pub type Cells = List<Mark?>
+
+pub fn marks_in(cells: [Mark?]) -> List<Mark> { cells.filter_map(cell => cell) }
+
+// Each reading is fitted to those before it, so the fullest should come first.
+pub fn align(readings: [List<Mark>]) -> List<Cells> {
+  claim result.size == readings.size
+  claim every i in 0..result.size { marks_in(result[i]) == readings[i] }
+  claim every row in result { row.size == result[0].size }
+
+  var rows = List<Cells>()
+  for marks in readings { rows = with_row(rows, marks) }
+  rows
+}
+
+fn with_row(rows: [Cells], marks: [Mark]) -> List<Cells> {
+  path = search.best_path(marks, columns_of(rows))
+  is_old_column = path.map(step => step != :insert)
+  is_marked = path.map(step => step != :pass)
+
+  var widened = rows.map(row => spread(row, is_old_column))
+  widened.push(spread(marks.map(mark => some(mark)), is_marked))
+  widened
+}
+
+// Deals the cells out, in order, to the columns that are to have one.
+fn spread(cells: [Mark?], is_filled: [Bool]) -> Cells {
+  require is_filled.count(it => it) == cells.size
+  claim result.size == is_filled.size and marks_in(result) == marks_in(cells)
+
+  var row = List<Mark?>(), dealt = 0
+  for column, takes_cell in is_filled {
+    invariant dealt == is_filled[..column].count(it => it) and row.size == column
+    invariant marks_in(row) == marks_in(cells[..dealt])
+
+    if takes_cell {
+      row.push(cells[dealt])
+      dealt += 1
+    } else {
+      row.push(none)
+    }
+  }
+
+  row
+}
+
+fn columns_of(rows: [Cells]) -> List<Column> {
+  width = rows.first()?.size else 0
+  List.filled_by(width, column => rows.filter_map(row => row[column]))
+}
