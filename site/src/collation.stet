@@ -1,0 +1,94 @@
+// A collation is a stone's readings, lined up, with a verdict on every column.
+import ./alignment { Cells }
+import ./marks { Mark }
+import ./reading { Reading }
+import ./verdict { Sight, Verdict, Voice }
+
+// A longer omission at the edge of a line is taken for a part that the reader left out.
+const longest_slip = 3
+
+pub data Row { reading: Reading, cells: Cells }
+
+pub type Collation { pub readonly rows: List<Row>, pub readonly verdicts: List<Verdict> }
+  // Each row is just what its reader typed, in order, with blanks added.
+  claim every row in @rows {
+    alignment.marks_in(row.cells) == row.reading.marks() and row.cells.size == @verdicts.size
+  }
+  // Two different readers typed each agreed letter, at that very place.
+  claim every column, verdict in @verdicts {
+    if verdict is :agreed(letter) { two_readers_typed(@rows, column, letter) }
+  }
+
+pub spec fn two_readers_typed(rows: [Row], column: Int, letter: Char) -> Bool {
+  any a in rows {
+    any b in rows {
+      a.reading.reader.identity() != b.reading.reader.identity()
+        and has_letter(a.cells, column, letter)
+        and has_letter(b.cells, column, letter)
+    }
+  }
+}
+
+spec fn has_letter(cells: [Mark?], column: Int, letter: Char) -> Bool {
+  0 <= column < cells.size and cells[column] is some(mark) and mark.sign == :letter(letter)
+}
+
+// The readings are sorted first, so the order in which people came makes no difference.
+pub fn collate(readings: [Reading]) -> Collation {
+  claim is_permutation(
+    result.rows.map(row => row.reading),
+    readings.filter(reading => not reading.is_set_aside),
+  )
+
+  counted = readings.filter(reading => not reading.is_set_aside).sorted_by(precedence)
+  rows = rows_for(counted)
+  width = rows.first()?.cells.size else 0
+  Collation { rows, verdicts: List.filled_by(width, column => verdict_on(rows, column)) }
+}
+
+pub fn Collation.voices(self, column: Int) -> List<Voice> { voices_in(@rows, column) }
+
+fn precedence(reading: Reading) -> (Int, Text) {
+  (-reading.marks().count(mark => mark.sign is :letter(_)), reading.reader.identity())
+}
+
+fn rows_for(readings: [Reading]) -> List<Row> {
+  aligned = alignment.align(readings.map(reading => reading.marks()))
+  List.filled_by(readings.size, i => Row { reading: readings[i], cells: aligned[i] })
+}
+
+fn verdict_on(rows: [Row], column: Int) -> Verdict {
+  claim if result is :agreed(letter) { two_readers_typed(rows, column, letter) }
+
+  verdict.decide(voices_in(rows, column))
+}
+
+fn voices_in(rows: [Row], column: Int) -> List<Voice> {
+  rows.map(row => Voice { reader: row.reading.reader, sight: row.sight_at(column) })
+}
+
+pub fn Row.sight_at(self, column: Int) -> Sight {
+  claim every letter: Char {
+    (result == :letter(letter)) == has_letter(@cells, column, letter)
+  }
+
+  mark = @cells[column] else return sight_in_blank(@cells, column)
+  if mark.sign is :letter(letter) { :letter(letter) } else { :illegible }
+}
+
+// A blank only counts against other people's letters if its reader really read past that place.
+fn sight_in_blank(cells: [Mark?], column: Int) -> Sight {
+  claim result is not :letter(_)
+
+  previous = cells[..column].find_last_where(cell => cell is not none) else -1
+  next = column + (cells[column..].find_where(cell => cell is not none) else cells.size - column)
+  neighbors = [previous, next].filter_map(index => try cells.get(index))
+
+  if neighbors.any(mark => mark.sign == :illegible_stretch) { return :illegible }
+
+  // It's hard to count worn letters, so a blank beside a "?" may just be a miscount.
+  if neighbors.any(mark => mark.sign == :illegible_letter) { return :skipped }
+
+  is_inside_line = neighbors is [_, after] and after.gap != :new_line
+  if is_inside_line or next - previous - 1 <= longest_slip { :nothing } else { :skipped }
+}

@@ -1,0 +1,16 @@
+import ./reading { Reader, Reading }
+
+const names: [Str] = ["Ada", "Ben", "Cy", "Di", "Eve", "Flo", "Gus"]
+
+// Gives each text to a different reader: Ada, Ben, Cy and so on.
+pub fn readings(texts: [Str]) -> List<Reading> {
+  List.filled_by(texts.size, i => Reading { reader: Reader { name: names[i] }, typed: texts[i] })
+}
+
+// Builds texts from so few pieces that generated readings often overlap.
+pub fn generated_readings(picks: [List<u8>]) -> List<Reading> {
+  pieces = ["A", "B", "AB", "8", "?", "…", " ", "\n"]
+  texts =
+    picks.first_items(5).map(list => list.map(pick => "{pieces[Int(pick) % pieces.size]}").join(""))
+  readings(texts.map(text => text[..]))
+}
