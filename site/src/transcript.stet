@@ -1,0 +1,155 @@
+// The combined transcription: a collation's columns, set out again in words and lines.
+import ./collation { Collation, Row }
+import ./marks { Gap, Sign }
+import ./verdict { Sight }
+
+pub type Status =
+  | agreed(Char)
+  | unconfirmed(Char)      // One reader saw this letter, and nobody saw anything else.
+  | disputed(List<Sight>)  // The rival sights, the commonest first.
+  | illegible(Sign)        // Nobody has made out a letter.
+
+// The place of one letter in the transcription.
+pub data Spot { key column: Int, gap: Gap, status: Status }
+
+pub fn transcribe(collation: Collation) -> List<Spot> {
+  // Only a column that the readers agree is empty is left out.
+  claim every column, verdict in collation.verdicts {
+    verdict == :empty or result.any(spot => spot.column == column)
+  }
+
+  // A letter is shown as agreed exactly where it is agreed.
+  claim every spot in result {
+    every letter: Char {
+      (spot.status == :agreed(letter)) == (collation.verdicts.get(spot.column) == :agreed(letter))
+    }
+  }
+
+  var spots = List<Spot>()
+  for column, verdict in collation.verdicts {
+    if verdict == :empty { continue }
+    gap = if spots.last() is some(last) {
+      gap_between(collation.rows, last.column, column)
+    } else {
+      :new_line
+    }
+
+    status = if verdict is :agreed(letter) {
+      Status.agreed(letter)
+    } else {
+      doubt_at(collation, column)
+    }
+
+    spots.push(Spot { column, gap, status })
+  }
+
+  spots
+}
+
+pub fn Spot.is_agreed(self) -> Bool { @status is :agreed(_) }
+
+// The likeliest letter, or the mark for an illegible one.
+pub fn Spot.symbol(self) -> Char {
+  match @status {
+    :agreed(letter) | :unconfirmed(letter) => letter
+    :disputed(rivals) => if rivals.first_where(sight => sight != :nothing)
+        is some(:letter(letter)) {
+      letter
+    } else {
+      '?'
+    }
+    :illegible(sign) => sign.symbol()
+  }
+}
+
+// Splits spots into lines, or a line into words.
+pub fn split(spots: [Spot], gap: Gap) -> List<List<Spot>> {
+  var parts = List<List<Spot>>()
+  for spot in spots {
+    if parts.is_empty() or spot.gap == gap { parts.push([]) }
+    parts[parts.size - 1].push(spot)
+  }
+
+  parts
+}
+
+// Writes the transcription as plain text, with all that isn't agreed in square brackets.
+pub fn bracketed(spots: [Spot]) -> Text {
+  var text = "", is_open = false
+  for index, spot in spots {
+    is_in_run = spot.status is :unconfirmed(_) | :illegible(_)
+    if is_open and (not is_in_run or spot.gap != :joined) {
+      text.add("]")
+      is_open = false
+    }
+
+    if index > 0 { text.add(marks.separator(spot.gap)) }
+    if is_in_run and not is_open {
+      text.add("[")
+      is_open = true
+    }
+
+    text.add(
+      if spot.status is :disputed(rivals) { "[{either(rivals)}]" } else { "{spot.symbol()}" }
+    )
+  }
+
+  if is_open { text + "]" } else { text }
+}
+
+// Names the rivals, as in "3/8". A dash stands for a reader who saw no letter there.
+pub fn either(rivals: [Sight]) -> Text {
+  rivals.map(sight => if sight is :letter(letter) { "{letter}" } else { "-" }).join("/")
+}
+
+fn doubt_at(collation: Collation, column: Int) -> Status {
+  claim result is not :agreed(_)
+
+  voices = collation.voices(column)
+  var rivals = List<Sight>()
+  for voice in voices {
+    if voice.sight.is_clear() { rivals.push_unique(voice.sight) }
+  }
+
+  rivals.sort_by(sight => -verdict.tally(voices, sight))
+  match rivals {
+    [] | [:nothing] => :illegible(worn_sign(collation.rows, column))
+    [:letter(letter)] => :unconfirmed(letter)
+    else => :disputed(rivals)
+  }
+}
+
+fn worn_sign(rows: [Row], column: Int) -> Sign {
+  is_counted = rows.any(row => row.cells[column]?.sign == :illegible_letter)
+  if is_counted { :illegible_letter } else { :illegible_stretch }
+}
+
+// Takes the middle opinion of the readers who are best placed to say. A tie goes to the wider gap,
+// since people leave out line breaks more often than they add them.
+fn gap_between(rows: [Row], left: Int, right: Int) -> Gap {
+  best = rows.map(row => authority(row, left, right)).max()
+  var gaps = List<Gap>()
+  for row in rows {
+    if authority(row, left, right) == best { gaps.push(widest_gap(row, left, right)) }
+  }
+
+  gaps.sort_by(gap => Int(gap))
+  gaps[gaps.size / 2]
+}
+
+// It's best to have marks on both sides of a gap. A stretch counts for less, as it has no exact
+// start.
+fn authority(row: Row, left: Int, right: Int) -> Int {
+  mark = row.cells[right] else return 0
+  for_left = if row.cells[left] is none { 0 } else { 2 }
+  for_left + if mark.sign == :illegible_stretch { 1 } else { 2 }
+}
+
+fn widest_gap(row: Row, left: Int, right: Int) -> Gap {
+  var widest = Gap.joined
+  for cell in row.cells[left + 1..right + 1] {
+    if cell is some(mark) { widest = marks.wider(widest, mark.gap) }
+  }
+
+  widest
+}
