@@ -7,8 +7,13 @@ pub type Figure = Int where 0 <= it <= 999
 // A date, as far as it's carved and legible. Its day may be one that the month doesn't have.
 pub data Date { year: Year, month: Month? = none, day: Figure? = none }
 
-// An age, counted in the finest unit that the stone uses. Days come on top of the whole months.
-pub type Age = years(Int) | months(Int) | days(months: Int, days: Int)
+// An age, counted in the finest unit that the stone uses. Weeks and days come on top of the whole
+// months.
+pub type Age =
+  | years(Int)
+  | months(Int)
+  | weeks(months: Int, weeks: Int)
+  | days(months: Int, days: Int)
 
 pub data Day { year: Year, month: Month, day: Figure }
 
@@ -77,7 +82,7 @@ pub proof fn partial_dates_are_fair(birth: Date, death: Date, born: Day, died: D
 
 fn Age.count(self) -> Int {
   match self {
-    :years(count) | :months(count) | :days(_, count) => count
+    :years(count) | :months(count) | :weeks(_, count) | :days(_, count) => count
   }
 }
 
@@ -86,6 +91,7 @@ fn age_like(stated: Age, born: Day, died: Day) -> Age {
   match stated {
     :years(_) => :years(months / 12)
     :months(_) => :months(months)
+    :weeks(whole, _) => :weeks(whole, (day_number(died, 0) - day_number(born, whole)).floor_div(7))
     :days(whole, _) => :days(whole, day_number(died, 0) - day_number(born, whole))
   }
 }

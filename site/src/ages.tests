@@ -24,6 +24,10 @@ test "an age in months is in whole months" {
   expect not adds_up(on(1850, 1, 20), on(1851, 3, 19), :months(14))
 }
 
+test "an age in weeks is in whole weeks" (weeks: Figure) {
+  expect adds_up(on(1850, 1, 1), on(1850, 2, 18), :weeks(0, weeks)) == (weeks == 6)
+}
+
 test "days may be two out either way" (days: Figure) {
   expect adds_up(on(1850, 1, 20), on(1852, 3, 30), :days(26, days)) == (8 <= days <= 12)
 }

@@ -1,0 +1,153 @@
+// Picks the dates, the ages and the words that label them out of an English inscription.
+//
+// The text is spelled from marks, so it's in capitals, with "?" or "…" for anything doubtful. A
+// figure with a doubt in it is never guessed at.
+import time
+import ./ages { Age, Date, Figure, Month, Year }
+
+pub data StatedAge { age: Age, wording: Text }
+
+pub type Clue =
+  | born
+  | died
+  | also
+  | date(Date)
+  | age(StatedAge?)  // It's none if the figure can't be read.
+  | other
+
+// These can come inside a date, as in "the 3rd day of May in the year of our Lord 1801".
+const fillers: [Str] = ["THE", "DAY", "OF", "IN", "YEAR", "OUR", "LORD", "A", "D", "AD"]
+const ordinal_endings: [Str] = ["ST", "ND", "RD", "TH", "D"]
+
+const short_months: [Str] = [
+  "JANY", "JANRY", "FEBY", "FEBRY", "APL", "AUGT", "SEPR", "SEPTR", "OCTR", "NOVR", "DECR",
+]
+
+pub fn find(text: Str) -> List<Clue> {
+  words = text.words().list().flat_map(word => with_unit_apart(word))
+  var clues = List<Clue>(), at = 0
+  while at < words.size {
+    rest = words[at..]
+    (clue, used) = read_age(rest) else (read_date(rest) else (label(rest), 1))
+    clues.push(clue)
+    at += used
+  }
+
+  clues
+}
+
+// Splits "67YRS" in two, but not "3RD".
+fn with_unit_apart(word: Str) -> List<Text> {
+  digits = word.bytes.find_where(byte => not byte.is_digit()) else 0
+  (figure, rest) = (word[..digits], word[digits..])
+  if digits > 0 and unit(rest) is not none { [figure, rest] } else { [word] }
+}
+
+fn label(words: [Text]) -> Clue {
+  match words[0] {
+    "BORN" => :born
+    "DIED" | "DEPARTED" | "OBIIT" => :died
+    "FELL" if words.get(1) == "ASLEEP" => :died
+    "ALSO" => :also
+    else => :other
+  }
+}
+
+// Each of the readers below also returns how many words it used.
+fn read_date(words: [Text]) -> (Clue, Int)? {
+  var month: Month? = none, day: Figure? = none
+  for at, word in words {
+    if year_in(word) is some(year) {
+      return (:date(Date { year, month, day: if month is none { none } else { day } }), at + 1)
+    }
+
+    if month is none and month_in(word) is some(found) {
+      month = found
+    } else if day is none and figure_in(word) is some(found) {
+      day = found
+    } else if at == 0 or not (fillers.has(word) or (month is not none and is_worn_day(word))) {
+      return none
+    }
+  }
+
+  none
+}
+
+fn read_age(words: [Text]) -> (Clue, Int)? {
+  if words.get(1) == "YEAR" and is_ordinal(words[0]) {
+    years = try figure_in(words[0])
+    return (:age(StatedAge { age: :years(years - 1), wording: words[..2].join(" ") }), 2)
+  }
+
+  if words[0] is not "AGED" | "AGE" | "AE" | "Æ" { return none }
+  first = try words.get(1)
+  if figure_in(first) is none {
+    return if is_worn(first) { (:age(none), 2) } else { none }
+  }
+
+  if words.get(2) is some(next) and unit(next) is none and is_worn(next) { return (:age(none), 2) }
+  (age, used) = read_amounts(words[1..])
+  (:age(StatedAge { age, wording: words[..used + 1].join(" ") }), used + 1)
+}
+
+type Unit = years | months | weeks | days
+
+// Reads "3 YEARS AND 2 MONTHS". The first word is a figure, and it's in years if it has no unit.
+fn read_amounts(words: [Text]) -> (Age, Int) {
+  var age = Age.years(figure_in(words[0]) else panic("the caller found a figure"))
+  var months = 0, days = 0, used = 0
+  loop {
+    at = if words.get(used) == "AND" or words.get(used) == "&" { used + 1 } else { used }
+    amount = figure_in(words.get(at) else break) else break
+    match unit(words.get(at + 1) else break) else break {
+      :years => {
+        months += 12 * amount
+        age = :years(months / 12)
+      }
+      :months => {
+        months += amount
+        age = :months(months)
+      }
+      :weeks => {
+        days += 7 * amount
+        age = :weeks(months, days / 7)
+      }
+      :days => {
+        days += amount
+        age = :days(months, days)
+      }
+    }
+
+    used = at + 2
+  }
+
+  (age, max(used, 1))
+}
+
+table unit(word: Str) -> Unit? {
+  "YEARS" or "YEAR" or "YRS" or "YR" or "Y" => :years
+  "MONTHS" or "MONTH" or "MOS" or "MO" or "M" => :months
+  "WEEKS" or "WEEK" or "WKS"                => :weeks
+  "DAYS" or "DAY" or "DYS" or "DS" or "D"   => :days
+  _                                         => none
+}
+
+fn year_in(word: Str) -> Year? { Year.of(try word.parse_digits(10)) }
+
+fn figure_in(word: Str) -> Figure? {
+  ending = ordinal_endings.first_where(it => word.ends_with(it)) else ""
+  Figure.of(try word[..word.size - ending.size].parse_digits(10))
+}
+
+fn is_ordinal(word: Str) -> Bool { ordinal_endings.any(ending => word.ends_with(ending)) }
+
+fn month_in(word: Str) -> Month? {
+  name = if word == "APL" { "APR" } else if short_months.has(word) { word[..3] } else { word }
+  if name.size < 3 { return none }
+  Month.of((try time.month_names.find_where(month => month.upper_ascii().starts_with(name))) + 1)
+}
+
+fn is_worn(word: Str) -> Bool { word.has('?') or word.contains("…") }
+
+// This is short enough to be a day, as in "MAY 1? 1850", and so can't be a worn year.
+fn is_worn_day(word: Str) -> Bool { word.has('?') and (word.size <= 2 or is_ordinal(word)) }
