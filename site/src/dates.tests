@@ -1,0 +1,65 @@
+import ./marks
+
+fn findings(typed: Str) -> List<Finding> { check(marks.spell(marks.parse(typed))) }
+
+fn outcomes(typed: Str) -> List<Outcome> { findings(typed).map(finding => finding.outcome) }
+
+fn sentence(typed: Str) -> Text { findings(typed).map(finding => finding.text).join(" ") }
+
+test "an age that doesn't fit is flagged, with the sum" {
+  typed = "Born 3 May 1801\nDied 2 May 1860\nAged 59 years"
+  expect outcomes(typed) == [:flagged]
+  expect sentence(typed)
+    == "Born 3 May 1801 and died 2 May 1860 makes 58 years, which doesn't fit “AGED 59 YEARS”."
+  expect sentence("1801-1860 aged 50")
+    == "Born 1801 and died 1860 makes 58 years to 59 years, which doesn't fit “AGED 50”."
+}
+
+test "an age that fits isn't flagged" {
+  for typed in [
+    "born at Leeds 3 May 1801, married 1825, departed this life 3 May 1860 aged 59",
+    "born 3 May 1801, fell asleep 2 May 1860 in her 59th year",
+    "1801 - 1860 aged 58",
+    "born 1801, lost at sea June 1840 aged 39",
+    "born 1801 died aged 59 on 3 May 1860",
+  ] {
+    expect outcomes(typed) == [:adds_up]
+  }
+}
+
+test "a child's months and days are checked" {
+  expect outcomes("born 20 Jan 1850 died 30 Mar 1851 aged 1 yr 2 mos 10 days") == [:adds_up]
+  expect sentence("born 20 Jan 1850 died 30 Mar 1851 aged 1 yr 2 mos 20 days")
+    .contains("makes 1 year 2 months and 10 days,")
+  expect sentence("born 20 Jan 1850 died 10 Mar 1850 aged 2 mos 20 days")
+    .contains("makes 2 months less 10 days,")
+  expect sentence("born 20 Jan 1850 died 10 Mar 1850 aged 7 months").contains("makes 1 month,")
+}
+
+test "impossible dates are flagged, with an age or without" {
+  expect findings("Erected Feb 30 1850")
+    == [Finding { outcome: :flagged, text: "There was no 30 February 1850." }]
+  expect outcomes("born 31 April 1801 died 1860 aged 59") == [:flagged]
+  expect sentence("1868-1860") == "Born 1868 and died 1860 puts the death before the birth."
+}
+
+test "each person on a family's stone is checked by their own dates" {
+  expect outcomes("John 1801-1860 aged 59 Mary 1805-1870 aged 60") == [:adds_up, :flagged]
+  expect outcomes("John died 1860 aged 59 Mary born 1805 died 1870 aged 65")
+    == [:unchecked, :adds_up]
+  expect outcomes("John born 1801 died 1860 also Mary aged 3") == [:unchecked, :unchecked]
+  expect outcomes("John born 1801 died 18?0 Mary died 1870 aged 65") == [:unchecked]
+}
+
+test "what can't be read isn't checked" {
+  expect sentence("born 18?1 died 1860 aged 20") == "“AGED 20” can't be checked without both dates."
+  expect sentence("born 1801 died 1860 aged 2?") == "Born 1801 and died 1860, with no age to check."
+  expect findings("Rest in peace").is_empty()
+}
+
+test "no run of clues makes it panic" (picks: List<u8>) {
+  pieces = [
+    "BORN", "DIED", "ALSO", "AGED 3", "AGED 0 MOS 9 DS", "0TH YEAR", "31 APR", "1801", "1799", "?",
+  ]
+  _ = check(picks.map(pick => "{pieces[Int(pick) % pieces.size]}").join(" "))
+}
