@@ -1,0 +1,103 @@
+// A study is all that can be worked out from one stone's readings. None of it is ever saved.
+import ./collation { Collation }
+import ./dates { Finding }
+import ./doubts { Doubt }
+import ./marks
+import ./reading { Reading }
+import ./transcript { Spot }
+
+pub table Stage | label: Str {
+  unread        | "Unread"
+  read_once     | "Read once"
+  disputed      | "Disputed"
+  agreed        | "Agreed"
+}
+
+// Dates that don't add up, in one person's reading, or in the agreed letters if `reader` is none.
+pub data Flag { reader: Text?, text: Text }
+
+pub data Study {
+  collation: Collation,
+  stage: Stage,
+  spots: List<Spot>,
+  doubts: List<Doubt>,
+  findings: List<Finding>,
+  flags: List<Flag>,
+}
+
+pub fn of(readings: [Reading]) -> Study {
+  spec counted = readings.count(reading => not reading.is_set_aside)
+  claim (result.stage == :unread) == (counted == 0)
+  claim (result.stage == :read_once) == (counted == 1)
+
+  // A card is agreed just when it has some letters, and not one of them is in doubt.
+  claim (result.stage == :agreed)
+    == (counted >= 2
+      and not result.spots.is_empty()
+      and result.spots.all(spot => spot.status is :agreed(_)))
+
+  // The dates play no part in which letters are shown.
+  claim result.spots == transcript.transcribe(collation.collate(readings))
+
+  collated = collation.collate(readings)
+  spots = transcript.transcribe(collated)
+  stage = stage_of(collated.rows.size, spots)
+  findings = dates.check(agreed_text(spots))
+  Study {
+    collation: collated,
+    stage,
+    spots,
+    doubts: if stage == :disputed { doubts.find(collated, spots) } else { [] },
+    findings,
+    flags: flags_in(collated, findings, stage),
+  }
+}
+
+// It's rounded down, so that only a finished stone gets 100.
+pub fn Study.agreed_percent(self) -> Int {
+  if @spots.is_empty() { 0 } else { @spots.count(spot => spot.is_agreed()) * 100 / @spots.size }
+}
+
+fn stage_of(readers: Size, spots: [Spot]) -> Stage {
+  match readers {
+    0 => :unread
+    1 => :read_once
+    else => if not spots.is_empty() and spots.all(spot => spot.is_agreed()) {
+      :agreed
+    } else {
+      :disputed
+    }
+  }
+}
+
+fn agreed_text(spots: [Spot]) -> Text {
+  marks.spell(spots.map(spot => marks.Mark { sign: agreed_sign(spot), gap: spot.gap }))
+}
+
+fn agreed_sign(spot: Spot) -> marks.Sign {
+  match spot.status {
+    :agreed(letter) => :letter(letter)
+    :illegible(sign) => sign
+    else => :illegible_letter
+  }
+}
+
+// Until a stone is agreed, a fault in one person's dates is worth a look too.
+fn flags_in(collated: Collation, findings: [Finding], stage: Stage) -> List<Flag> {
+  var flags = faults(findings).map(text => Flag { reader: none, text })
+  if stage == :agreed { return flags }
+
+  for row in collated.rows {
+    for text in faults(dates.check(marks.spell(row.reading.marks()))) {
+      if not flags.any(flag => flag.text == text) {
+        flags.push(Flag { reader: row.reading.reader.name, text })
+      }
+    }
+  }
+
+  flags
+}
+
+fn faults(findings: [Finding]) -> List<Text> {
+  findings.filter(finding => finding.outcome == :flagged).map(finding => finding.text)
+}
