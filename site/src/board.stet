@@ -1,0 +1,154 @@
+// The board holds the stones and their readings. The readings are private to this file: a `Card`
+// has none of their letters, and `Board.study` gives them only to someone with a `Pass`.
+import json { Json }
+import ./doubts { Place }
+import ./marks
+import ./reading { Reader, Reading }
+import ./study { Stage, Study }
+
+// Aligning two readings takes time for every pair of their letters, so their length is limited.
+pub const longest_reading = 1000
+pub const longest_name = 40
+
+pub type Shape = round | pointed | shouldered | square
+
+// What a visitor is told in order to find a stone.
+pub data Label is Json { plot: Text, whereabouts: Text, shape: Shape, is_invented: Bool = false }
+
+data Stone is Json { label: Label, readings: List<Reading> = [] }
+
+pub type Board { stones: Map<Int, Stone> = Map(), next_id: Int = 1 }
+  // Nobody reads a stone twice. By then they have seen what the others wrote.
+  claim every _, stone in @stones { has_different_readers(stone.readings) }
+  claim every id, _ in @stones { id < @next_id }
+
+data Saved is Json { stones: Map<Int, Stone>, next_id: Int }
+
+// A saved board that breaks the rules above isn't loaded.
+pub Board is StandIn {
+  fn stand_in(self) -> Saved { Saved { stones: @stones, next_id: @next_id } }
+
+  fn from_stand_in(take saved: Saved) -> Board? {
+    if saved.stones.any((id, stone) => id >= saved.next_id or repeats_a_reader(stone.readings)) {
+      return none
+    }
+
+    Board { stones: saved.stones, next_id: saved.next_id }
+  }
+}
+
+fn repeats_a_reader(readings: [Reading]) -> Bool {
+  claim result == not has_different_readers(readings)
+
+  identities = readings.map(reading => reading.reader.identity())
+  for later, identity in identities {
+    if identities[..later].has(identity) { return true }
+  }
+
+  false
+}
+
+spec fn has_different_readers(readings: [Reading]) -> Bool {
+  every later in 0..readings.size {
+    every earlier in 0..later {
+      readings[earlier].reader.identity() != readings[later].reader.identity()
+    }
+  }
+}
+
+// All that a visitor may know of a stone before reading it.
+pub data Card {
+  key id: Int,
+  label: Label,
+  stage: Stage,
+  readers: Int,
+  agreed_percent: Int,
+  places: List<Place>,
+}
+
+// Only `Board.submit` can make a receipt.
+pub type Receipt { pub readonly id: Int, pub readonly reader: Reader }
+
+pub type Pass = receipt(Receipt)
+
+pub table Refusal | message: Str {
+  stone_is_gone   | "The keeper has taken this stone off the board."
+  no_name         | "Give your name, so that the board can tell its readers apart."
+  long_name       | "That name is too long. Keep it to 40 letters."
+  already_read    | "Someone of that name has read this stone. If it wasn't you, add your surname."
+  nothing_typed   | "Type what you can see. If you can't make out anything, type three dots."
+  long_reading    | "That's too long for one stone. Keep it to 1,000 characters."
+}
+
+pub fn Board.new() -> Board { Board {} }
+
+pub fn Board.add(edit self, label: Label) -> Int {
+  claim every id, stone in old @stones { @stones.get(id) == stone }
+
+  @stones[@next_id] = Stone { label }
+  @next_id += 1
+  @next_id - 1
+}
+
+pub fn Board.submit(edit self, id: Int, reader: Reader, typed: Str) -> Receipt {
+  claim fails == ((old self).refusal(id, reader, typed) is not none)
+  claim if fails { identical(self, old self) }
+
+  // The reading is kept exactly as it was typed, and no other reading is touched.
+  claim if succeeds {
+    result.id == id
+      and result.reader == reader
+      and @stones[id].readings == (old @stones)[id].readings + [Reading { reader, typed }]
+  }
+
+  claim every other, stone in old @stones { other == id or @stones.get(other) == stone }
+
+  if @refusal(id, reader, typed) is some(refusal) { fail refusal }
+  @stones[id].readings.push(Reading { reader, typed })
+  Receipt { id, reader }
+}
+
+pub fn Board.refusal(self, id: Int, reader: Reader, typed: Str) -> Refusal? {
+  if not @stones.has(id) { return :stone_is_gone }
+  if reader.identity().is_empty() { return :no_name }
+  if reader.name.char_count() > longest_name { return :long_name }
+  if @has_read(id, reader) { return :already_read }
+  if typed.char_count() > longest_reading { return :long_reading }
+  if marks.parse(typed).is_empty() { :nothing_typed } else { none }
+}
+
+pub fn Board.has_read(self, id: Int, reader: Reader) -> Bool {
+  stone = @stones.get(id) else return false
+  stone.readings.any(reading => reading.reader.identity() == reader.identity())
+}
+
+pub fn Board.study(self, id: Int, pass: Pass) -> Study? { study.of(try @readings(id, pass)) }
+
+pub fn Board.readings(self, id: Int, pass: Pass) -> List<Reading>? {
+  // A visitor gets a stone's readings only once their own is among them.
+  claim if result is some(readings) and pass is :receipt(receipt) {
+    receipt.id == id
+      and readings.any(reading => reading.reader.identity() == receipt.reader.identity())
+  }
+
+  stone = try @stones.get(id)
+  is_allowed = match pass {
+    :receipt(receipt) => receipt.id == id and @has_read(id, receipt.reader)
+  }
+
+  if is_allowed { stone.readings } else { none }
+}
+
+pub fn Board.cards(self) -> List<Card> { @stones.map((id, stone) => card_for(id, stone)) }
+
+fn card_for(id: Int, stone: Stone) -> Card {
+  found = study.of(stone.readings)
+  Card {
+    id,
+    label: stone.label,
+    stage: found.stage,
+    readers: found.collation.rows.size,
+    agreed_percent: found.agreed_percent(),
+    places: found.doubts.filter(doubt => doubt.kind != :lost).map(doubt => doubt.place),
+  }
+}
