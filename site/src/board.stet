@@ -22,7 +22,8 @@ pub type Board { stones: Map<Int, Stone> = Map(), next_id: Int = 1 }
   claim every _, stone in @stones { has_different_readers(stone.readings) }
   claim every id, _ in @stones { id < @next_id }
 
-data Saved is Json { stones: Map<Int, Stone>, next_id: Int }
+type Saved { stones: Map<Int, Stone>, next_id: Int }
+pub Saved is Json
 
 // A saved board that breaks the rules above isn't loaded.
 pub Board is StandIn {
@@ -63,6 +64,7 @@ pub data Card {
   stage: Stage,
   readers: Int,
   agreed_percent: Int,
+  lines: Int,
   places: List<Place>,
 }
 
@@ -149,6 +151,7 @@ fn card_for(id: Int, stone: Stone) -> Card {
     stage: found.stage,
     readers: found.collation.rows.size,
     agreed_percent: found.agreed_percent(),
+    lines: found.spots.count(spot => spot.gap == :new_line),
     places: found.doubts.filter(doubt => doubt.kind != :lost).map(doubt => doubt.place),
   }
 }

@@ -1,0 +1,51 @@
+// The board itself: a column of cards for each stage.
+import ../board { Card }
+import ../study { Stage }
+import ./saved
+import ./sketch { Sketch }
+
+table meaning(stage: Stage) -> Str {
+  :unread    => "Waiting for a first reader"
+  :read_once => "Waiting for a second opinion"
+  :disputed  => "Some letters are still in doubt"
+  :agreed    => "Two readers back every letter"
+}
+
+pub view Columns() {
+  <div class="stages">
+    for stage in Stage.all {
+      cards = saved.cards.filter(card => card.stage == stage)
+      <section class="stage stage-{stage.name}" aria-label={stage.label}>
+        <h2>{stage.label} " " <span class="count">"{cards.size}"</span></h2>
+        <p class="muted">{meaning(stage)}</p>
+        <ul>
+          for card in cards { <li><StoneCard card={card}/></li> }
+        </ul>
+        if cards.is_empty() { <p class="vacant">"No cards here"</p> }
+      </section>
+    }
+  </div>
+}
+
+view StoneCard(card: Card) {
+  <div class="stone-card">
+    <Sketch card={card} aria-hidden="true"/>
+    <span class="words">
+      <span class="plot">
+        <strong>{card.label.plot}</strong>
+        if card.label.is_invented { <small>"invented"</small> }
+      </span>
+      <span class="whereabouts">{card.label.whereabouts}</span>
+      <small class="progress">{progress(card)}</small>
+    </span>
+  </div>
+}
+
+fn progress(card: Card) -> Text {
+  readers = card.readers.with_noun("reader", "readers")
+  match card.stage {
+    :unread => "Be the first"
+    :read_once | :agreed => readers
+    :disputed => "{readers} · {card.agreed_percent}% agreed"
+  }
+}
