@@ -15,7 +15,7 @@
   --lift: 0 1px 2px rgb(50 40 10 / 0.08);
 }
 
-body { background: var(--paper); }
+html, body { background: var(--paper); }
 h1, h2, h3 { font-family: var(--font-heading); font-weight: 600; letter-spacing: 0; }
 
 .stage-unread { --stage: light-dark(#a9a594, #70756c); }

@@ -1,10 +1,11 @@
 import ./ui/columns { Columns }
+import ./ui/welcome { Welcome }
 
 view Page() {
   <div class="page">
     <header class="masthead">
       <span class="title">"Gravestone Reading Board"</span>
     </header>
-    <main><Columns/></main>
+    <main><Welcome/><Columns/></main>
   </div>
 }
