@@ -38,3 +38,6 @@ h1, h2, h3 { font-family: var(--font-heading); font-weight: 600; letter-spacing:
 }
 
 .masthead .title { font: 600 1.2rem/1.1 var(--font-heading); }
+
+main:focus { outline: none; }
+hgroup h1 { font-size: 2rem; line-height: 1.15; }

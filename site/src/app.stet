@@ -1,11 +1,42 @@
+import widgets/dialog
 import ./ui/columns { Columns }
+import ./ui/reading_screen { ReadingScreen }
+import ./ui/saved
+import ./ui/visit
 import ./ui/welcome { Welcome }
 
 view Page() {
-  <div class="page">
+  <div id="top" class="page">
     <header class="masthead">
       <span class="title">"Gravestone Reading Board"</span>
     </header>
-    <main><Welcome/><Columns/></main>
+    <main id="screen" tabindex="-1"><Screen/></main>
+    <dialog.ConfirmDialog/>
+  </div>
+}
+
+view Screen() {
+  match visit.screen {
+    :board => {
+      <Welcome/>
+      <Columns/>
+    }
+    :reading(id, name) => if saved.card(id) is some(card) {
+      <ReadingScreen key={id} card={card} name={name}/>
+    } else {
+      <StoneIsGone/>
+    }
+    :comparing(receipt) => {
+      <h1>"Thank you, {receipt.reader.name}"</h1>
+      <button on.click={visit.leave()}>"Finish and hand over"</button>
+    }
+  }
+}
+
+// The keeper can remove a stone in another tab while someone has its card.
+view StoneIsGone() {
+  <div class="empty">
+    <p>"The keeper has taken this stone off the board."</p>
+    <button on.click={visit.leave()}>"Back to the board"</button>
   </div>
 }

@@ -1,4 +1,5 @@
 import test_tabs { css, open_tab }
+import ./steps { hand_in, plots_in, read_stone, take_card }
 
 with test_tabs
 
@@ -9,4 +10,70 @@ test "the board has each invented stone in the column for its stage" {
 
   // A3 has 70 letters, and four are in doubt.
   expect tab.texts(css(".stage-disputed .progress"))[0] == "2 readers · 94% agreed"
+}
+
+test "a card goes from unread to agreed, and stays there after a reload" {
+  tab = open_tab("/")
+  read_stone(tab, "A7", "Ada", "Samuel Orme 1766")
+  expect plots_in(tab, "read_once") == ["A7", "B2", "C8"]
+  read_stone(tab, "A7", "Ben", "Samuel Orme 1760")
+  expect plots_in(tab, "disputed") == ["A3", "A7", "C1", "D2"]
+  read_stone(tab, "A7", "Cy", "samuel orme, 1766")
+  tab.reload()
+  expect plots_in(tab, "agreed") == ["A7", "B5", "B9"]
+}
+
+test "the next visitor is sent to the doubtful letters" {
+  tab = open_tab("/")
+  tab.click("Take the next card")
+  expect tab.texts(css("h1")) == ["Stone A3"]
+  expect tab.texts(css(".places li"))
+    == ["Line 2, word 2, letter 6", "Line 3, word 3, letters 3–4", "Line 5, word 4, letter 4"]
+}
+
+test "a half-filled form says what's missing, and keeps what's there" {
+  tab = open_tab("/")
+  take_card(tab, "A7")
+  hand_in(tab, " ", "Sam?el ...")
+  expect tab.has_text(css(".problem"), "Give your name") and tab.is_focused("Your name")
+  expect tab.value("What you can see") == "Sam?el ..."
+  expect tab.texts(css(".tally")) == ["5 read, 2 marked illegible"]
+  hand_in(tab, "Ada", " . ")
+  expect tab.has_text(css(".problem"), "Type what you can see")
+    and tab.is_focused("What you can see")
+}
+
+test "nobody can be their own second reader" {
+  tab = open_tab("/")
+  take_card(tab, "B2")
+  tab.type("Your name", "priya ")
+  expect tab.has_text(css(".problem"), "Someone of that name has read this stone")
+  hand_in(tab, "PRIYA", "Sacred to")
+  expect tab.texts(css("h1")) == ["Stone B2"]
+}
+
+test "putting a card back asks first, and leaves nothing for the next visitor" {
+  tab = open_tab("/")
+  take_card(tab, "A7")
+  tab.type("Your name", "Ada")
+  tab.type("What you can see", "Samuel")
+  tab.click("Put the card back")
+  tab.click("Keep reading")
+  expect tab.value("What you can see") == "Samuel"
+  tab.click("Put the card back")
+  tab.click("Put it back")
+  take_card(tab, "A7")
+  expect tab.value("Your name") == "" and tab.value("What you can see") == ""
+}
+
+test "two tabs that read one stone at the same time both count" {
+  (first, second) = (open_tab("/"), open_tab("/"))
+  take_card(first, "A7")
+  take_card(second, "A7")
+  second.type("What you can see", "Samuel")
+  hand_in(first, "Ada", "Samuel")
+  expect second.value("What you can see") == "Samuel"
+  hand_in(second, "Ben", "Samuel")
+  first.click("Finish and hand over")
+  expect plots_in(first, "agreed") == ["A7", "B5", "B9"]
 }

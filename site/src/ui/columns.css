@@ -46,7 +46,10 @@ li { margin: 0; min-width: 0; }
   border-radius: var(--radius);
   box-shadow: var(--lift);
   text-align: left;
+  transition: translate 120ms, border-color 120ms;
 }
+
+.stone-card:hover { border-color: var(--stage); translate: 0 -2px; }
 
 .words { display: grid; gap: 0.1rem; line-height: 1.3; overflow-wrap: anywhere; }
 .plot { display: flex; gap: 0.5rem; align-items: baseline; justify-content: space-between; }

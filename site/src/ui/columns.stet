@@ -3,6 +3,7 @@ import ../board { Card }
 import ../study { Stage }
 import ./saved
 import ./sketch { Sketch }
+import ./visit
 
 table meaning(stage: Stage) -> Str {
   :unread    => "Waiting for a first reader"
@@ -28,7 +29,11 @@ pub view Columns() {
 }
 
 view StoneCard(card: Card) {
-  <div class="stone-card">
+  <button
+    class="plain stone-card"
+    aria-label="Read {card.label.plot}, {card.label.whereabouts}"
+    on.click={visit.take_card(card.id)}
+  >
     <Sketch card={card} aria-hidden="true"/>
     <span class="words">
       <span class="plot">
@@ -38,7 +43,7 @@ view StoneCard(card: Card) {
       <span class="whereabouts">{card.label.whereabouts}</span>
       <small class="progress">{progress(card)}</small>
     </span>
-  </div>
+  </button>
 }
 
 fn progress(card: Card) -> Text {

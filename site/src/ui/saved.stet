@@ -1,14 +1,21 @@
 // The board, as this browser keeps it.
 import storage
 import extra/text_order
-import ../board { Card }
+import ../board { Card, Receipt }
 import ../invented
+import ../reading { Reader }
 
 // The area `:unsent` survives a browser that's killed, as it is when a laptop's battery runs out.
 live slot = storage.slot("board", invented.first_board(), area: :unsent)
 
 pub live board = @slot.value
 pub live cards = in_plot_order(@board.cards())
+
+pub fn card(id: Int) -> Card? { @cards.first_where(card => card.id == id) }
+
+pub fn submit(id: Int, reader: Reader, typed: Str) -> Receipt {
+  @slot.change(board => board.submit(id, reader, typed))
+}
 
 fn in_plot_order(take cards: List<Card>) -> List<Card> {
   text_order.sort_by(edit cards, card => card.label.plot)

@@ -12,6 +12,19 @@
 .pitch { display: grid; gap: 0.9rem; justify-items: start; align-content: center; padding: 2rem 1rem 2rem 2.25rem; }
 h1 { margin: 0; font-size: clamp(1.7rem, 3vw, 2.3rem); line-height: 1.1; }
 p { margin: 0; max-width: 31rem; color: #cfd2c2; }
+.idle { color: var(--moonlight); font-weight: 600; }
+
+.start {
+  min-height: 2.75rem;
+  padding-inline: 1.25rem;
+  border: 0;
+  background: var(--moonlight);
+  color: var(--night);
+  font-size: 1rem;
+  font-weight: 600;
+}
+
+.start:hover { background: white; }
 
 .scenery { position: relative; min-height: 16rem; }
 .standing { position: absolute; width: 36%; }

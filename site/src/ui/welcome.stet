@@ -1,7 +1,11 @@
 // The banner above the board, which tells a newcomer what to do.
+import icons { Icon }
 import ../invented
 import ../invented_carvings
+import ../queue
 import ./picture { Picture }
+import ./saved
+import ./visit
 
 const scenery = invented.first_board().cards().filter(card => card.stage == :unread or card.id == 1)
 
@@ -13,6 +17,15 @@ pub view Welcome() {
         "Take a stone's card and type what you can see. Nobody sees anyone else's reading first, "
         "and a letter is only agreed when two people have seen it."
       </p>
+      if queue.next(saved.cards) is some(card) {
+        <button class="start" on.click={visit.take_card(card.id)}>
+          "Take the next card" <Icon name={icons.arrow_right}/>
+        </button>
+      } else if saved.cards.is_empty() {
+        <p class="idle">"The keeper hasn't put any stones on the board yet."</p>
+      } else {
+        <p class="idle">"Every stone is agreed. You can still take any card and check it."</p>
+      }
     </div>
     <div class="scenery" aria-hidden="true">
       for card in scenery {

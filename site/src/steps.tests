@@ -1,0 +1,21 @@
+// Things that people do at the laptop, for the page tests.
+import test_tabs { BrowserTab, css }
+
+pub fn take_card(tab: BrowserTab, plot: Str) { tab.click(css(".stone-card strong", text: plot)) }
+
+pub fn hand_in(tab: BrowserTab, name: Str, typed: Str) {
+  tab.type("Your name", name)
+  tab.type("What you can see", typed)
+  tab.click("Hand in my reading")
+}
+
+// Takes a card, hands in a reading and goes back to the board.
+pub fn read_stone(tab: BrowserTab, plot: Str, name: Str, typed: Str) {
+  take_card(tab, plot)
+  hand_in(tab, name, typed)
+  tab.click("Finish and hand over")
+}
+
+pub fn plots_in(tab: BrowserTab, stage: Str) -> List<Text> {
+  tab.texts(css(".stage.stage-{stage} strong"))
+}
