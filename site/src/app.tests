@@ -77,3 +77,29 @@ test "two tabs that read one stone at the same time both count" {
   first.click("Finish and hand over")
   expect plots_in(first, "agreed") == ["A7", "B5", "B9"]
 }
+
+test "the chalk marks are under the doubtful letters" {
+  tab = open_tab("/")
+  tab.resize(1280, 800)
+  take_card(tab, "A3")
+  expect tab.texts(css(".chalk text")) == ["1", "2", "3"]
+
+  // The letter with a worn foot is the R of THACKRAY, and the one with a worn side is the last 8.
+  marks = tab.bounding_boxes(css(".chalk circle"))
+  for (mark, letter) in [
+    (marks[0], tab.bounding_box(css(".wear-foot"))),
+    (marks[2], tab.bounding_box(css(".wear-left"))),
+  ] {
+    expect letter.x < mark.x + mark.width / 2.0 < letter.x + letter.width
+    expect letter.y < mark.y < letter.y + letter.height * 1.5
+  }
+}
+
+test "the torch follows the slider and the pointer" {
+  tab = open_tab("/")
+  take_card(tab, "A7")
+  tab.type("Move the torch", "90")
+  expect tab.attribute(css("feDistantLight"), "azimuth") == "90"
+  tab.point_at(css(".ground"), 20.0, tab.bounding_box(css(".ground")).height / 2.0)
+  expect tab.value("Move the torch") == "180"
+}

@@ -11,7 +11,7 @@ text {
 .wear-left { fill: url(#worn-left); }
 .wear-right { fill: url(#worn-right); }
 .wear-foot { fill: url(#worn-foot); }
-.flake { opacity: 0.28; }
+.scar { opacity: 0.5; }
 
 .edge, .border, .motif { fill: none; stroke: black; stroke-linecap: round; stroke-linejoin: round; }
 .edge { stroke-width: 7; }

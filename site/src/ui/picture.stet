@@ -32,20 +32,24 @@ pub view Picture(card: Card, carving: Carving, light: Int, children: view(), ...
 
 view Lettering(line: SetLine) {
   for i, glyph in line.glyphs key i {
-    if glyph.wear == :flaked {
-      <ellipse
-        class="flake"
-        cx={glyph.x}
-        cy={line.baseline - 9.0 + F64(i * 5 % 7 - 3)}
-        rx="19"
-        ry="17"
-      />
-    } else {
+    if glyph.wear != :flaked {
       <text class="wear-{glyph.wear.name}" x={glyph.x} y={line.baseline} font-size={line.size}>
         "{glyph.letter}"
       </text>
     }
   }
+
+  // The same chip, turned a different way for each letter, makes one ragged scar.
+  <g class="scar">
+    for i, glyph in line.glyphs key i {
+      if glyph.wear == :flaked {
+        <path
+          d="M-15-9L-6-17L7-14L17-5L13 6L8 17L-5 13L-16 8Z"
+          transform="translate({glyph.x + 4.0} {line.baseline - 8.0}) rotate({i * 77})"
+        />
+      }
+    }
+  </g>
 }
 
 // Roughens the cuts, sinks them into a grainy face, lights that, and darkens them with dirt.
@@ -63,11 +67,11 @@ view Relief(id: Int, color: Literal, light: Int) {
     <feDisplacementMap
       in="SourceAlpha"
       in2="grain"
-      scale="3"
+      scale="2"
       xChannelSelector="R"
       yChannelSelector="G"
     />
-    <feGaussianBlur stdDeviation="0.6" result="cuts"/>
+    <feGaussianBlur stdDeviation="0.7" result="cuts"/>
     <feComposite in="cuts" in2="grain" operator="arithmetic" k2="-0.45" k3="0.5" k4="0.4"/>
     <feDiffuseLighting
       surfaceScale="3.2"
@@ -91,7 +95,7 @@ view Weather(id: Int) {
       result="stains"
     />
     <feTurbulence type="fractalNoise" baseFrequency="0.017" numOctaves="6" seed={id + 40}/>
-    <feColorMatrix values="0 0 0.5 0 0.5  0 0 0 0 0.76  0 -0.8 0 0 0.92  16 0 0 0 -10.7"/>
+    <feColorMatrix values="0 0 0.2 0 0.68  0 0 0 0 0.78  0 -0.5 0 0 0.72  22 0 0 0 -14.6"/>
     <feComposite in2="stains" operator="arithmetic" k2="0.55" k3="1"/>
   </filter>
 }

@@ -1,11 +1,11 @@
 // The screen for a visitor who has taken a card.
 import ../board { Card }
 import ./reading_form { ReadingForm }
-import ./sketch { Sketch }
+import ./viewer { Viewer }
 
 pub view ReadingScreen(card: Card, name: Str) {
   <div class="reading">
-    <Sketch card={card} aria-hidden="true"/>
+    <Viewer card={card}/>
     <div class="sheet">
       <hgroup>
         <h1>"Stone {card.label.plot}"</h1>
