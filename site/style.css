@@ -12,6 +12,7 @@
   --moonlight: #f1ecdc;
   --chalk: #e8961e;
   --agreed: light-dark(#4d7a55, #86b78d);
+  --flag-soft: light-dark(#f8e3dc, #3d2420);
   --lift: 0 1px 2px rgb(50 40 10 / 0.08);
 }
 
@@ -41,3 +42,23 @@ h1, h2, h3 { font-family: var(--font-heading); font-weight: 600; letter-spacing:
 
 main:focus { outline: none; }
 hgroup h1 { font-size: 2rem; line-height: 1.15; }
+h2 { margin: 0; font-size: 1.3rem; }
+
+.screen-header {
+  display: flex;
+  flex-wrap: wrap;
+  gap: 1rem;
+  align-items: center;
+  justify-content: space-between;
+  margin: 0.5rem 0 1.5rem;
+}
+
+.halves {
+  --gap: 1.5rem;
+  display: grid;
+  grid-template-columns: minmax(0, 5fr) minmax(0, 6fr);
+  gap: clamp(1.25rem, 3vw, 2.5rem);
+  align-items: start;
+}
+
+@media (max-width: 48rem) { .halves { grid-template-columns: minmax(0, 1fr); } }

@@ -1,5 +1,6 @@
 import widgets/dialog
 import ./ui/columns { Columns }
+import ./ui/comparison { Comparison }
 import ./ui/reading_screen { ReadingScreen }
 import ./ui/saved
 import ./ui/visit
@@ -26,9 +27,10 @@ view Screen() {
     } else {
       <StoneIsGone/>
     }
-    :comparing(receipt) => {
-      <h1>"Thank you, {receipt.reader.name}"</h1>
-      <button on.click={visit.leave()}>"Finish and hand over"</button>
+    :comparing(receipt) => if saved.card(receipt.id) is some(card) {
+      <Comparison card={card} receipt={receipt}/>
+    } else {
+      <StoneIsGone/>
     }
   }
 }

@@ -19,3 +19,6 @@ pub fn read_stone(tab: BrowserTab, plot: Str, name: Str, typed: Str) {
 pub fn plots_in(tab: BrowserTab, stage: Str) -> List<Text> {
   tab.texts(css(".stage.stage-{stage} strong"))
 }
+
+pub const eliza =
+  "In memory of\nEliza Thackray\nwife of Josiah\nborn 3 May 1791\ndied 9 Oct 1848\naged 57 years"

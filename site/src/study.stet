@@ -3,7 +3,7 @@ import ./collation { Collation }
 import ./dates { Finding }
 import ./doubts { Doubt }
 import ./marks
-import ./reading { Reading }
+import ./reading { Reader, Reading }
 import ./transcript { Spot }
 
 pub table Stage | label: Str {
@@ -15,6 +15,10 @@ pub table Stage | label: Str {
 
 // Dates that don't add up, in one person's reading, or in the agreed letters if `reader` is none.
 pub data Flag { reader: Text?, text: Text }
+
+pub fn Flag.source(self) -> Text {
+  if @reader is some(name) { "In the reading by {name}" } else { "In the agreed letters" }
+}
 
 pub data Study {
   collation: Collation,
@@ -55,7 +59,20 @@ pub fn of(readings: [Reading]) -> Study {
 
 // It's rounded down, so that only a finished stone gets 100.
 pub fn Study.agreed_percent(self) -> Int {
-  if @spots.is_empty() { 0 } else { @spots.count(spot => spot.is_agreed()) * 100 / @spots.size }
+  if @spots.is_empty() { 0 } else { @agreed_letters() * 100 / @spots.size }
+}
+
+fn Study.agreed_letters(self) -> Int { @spots.count(spot => spot.is_agreed()) }
+
+// The difference that one person's reading makes. It can lose letters as well as gain them.
+pub data Contribution { stage_without: Stage, letters_gained: Int }
+
+pub fn contribution(readings: [Reading], reader: Reader) -> Contribution {
+  without = of(readings.filter(reading => reading.reader != reader))
+  Contribution {
+    stage_without: without.stage,
+    letters_gained: of(readings).agreed_letters() - without.agreed_letters(),
+  }
 }
 
 fn stage_of(readers: Size, spots: [Spot]) -> Stage {

@@ -1,12 +1,3 @@
-.reading {
-  display: grid;
-  grid-template-columns: minmax(0, 5fr) minmax(0, 6fr);
-  gap: clamp(1.25rem, 3vw, 2.5rem);
-  align-items: start;
-}
-
-@media (max-width: 48rem) { .reading { grid-template-columns: minmax(0, 1fr); } }
-
 .sheet { display: grid; gap: 1rem; }
 
 .directions {

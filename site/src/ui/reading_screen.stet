@@ -4,7 +4,7 @@ import ./reading_form { ReadingForm }
 import ./viewer { Viewer }
 
 pub view ReadingScreen(card: Card, name: Str) {
-  <div class="reading">
+  <div class="halves">
     <Viewer card={card}/>
     <div class="sheet">
       <hgroup>

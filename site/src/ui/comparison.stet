@@ -1,0 +1,54 @@
+// What a visitor sees once their reading is in: what it did, and how it compares.
+import icons { Icon }
+import ../board { Card, Receipt }
+import ../queue
+import ../study { Contribution }
+import ./inscription { DateChecks, Inscription }
+import ./saved
+import ./visit
+
+pub view Comparison(card: Card, receipt: Receipt) {
+  live readings = saved.board.readings(card.id, :receipt(receipt)) else []
+  live found = study.of(@readings)
+  live next =
+    queue.next(saved.cards.filter(other => not saved.board.has_read(other.id, receipt.reader)))
+
+  <header class="screen-header">
+    <hgroup>
+      <h1>"Thank you, {receipt.reader.name}"</h1>
+      <p class="news">{news(card, study.contribution(@readings, receipt.reader))}</p>
+    </hgroup>
+    <div class="row">
+      if @next is some(other) {
+        <button on.click={visit.take_card(other.id, name: receipt.reader.name)}>
+          "Read another stone"
+        </button>
+      }
+      <button class="primary" on.click={visit.leave()}>
+        <Icon name={icons.eye_off}/>"Finish and hand over"
+      </button>
+    </div>
+  </header>
+  <div class="halves">
+    <div class="stack">
+      <Inscription study={@found}/>
+      <DateChecks study={@found}/>
+    </div>
+  </div>
+}
+
+fn news(card: Card, contribution: Contribution) -> Text {
+  stone = "Stone {card.label.plot}"
+  movement = if contribution.stage_without == card.stage {
+    "{stone} stays in {card.stage.label}."
+  } else {
+    "{stone} moves from {contribution.stage_without.label} to {card.stage.label}."
+  }
+
+  letters = contribution.letters_gained.abs().with_noun("letter", "letters")
+  match contribution.letters_gained {
+    0 => movement
+    gained if gained > 0 => "{movement} You helped to agree {letters}."
+    else => "{movement} You've put {letters} back in doubt, which is worth knowing."
+  }
+}

@@ -1,0 +1,59 @@
+import test_tabs { css, open_tab }
+import ../steps { eliza, hand_in, take_card }
+
+with test_tabs
+
+test "a reading that settles a stone shows the agreed text, and that its dates fit" {
+  tab = open_tab("/")
+  take_card(tab, "A3")
+  hand_in(tab, "Ada", eliza)
+  expect tab.texts(css(".news"))
+    == ["Stone A3 moves from Disputed to Agreed. You helped to agree 4 letters."]
+  expect tab.texts(css(".lines p")) == eliza.upper_ascii().lines().map(line => "{line}")
+  expect tab.count(css(".lines mark")) == 0
+  expect tab.texts(css(".dates li"))
+    == ["Born 3 May 1791 and died 9 October 1848 fits “AGED 57 YEARS”."]
+}
+
+test "each kind of doubt is marked, and a reader's bad dates are flagged" {
+  tab = open_tab("/")
+  take_card(tab, "A3")
+  hand_in(tab, "Ada", eliza.replace("Josiah", "Jos?ah").replace("1848", "184?"))
+  expect tab.texts(css(".news")) == ["Stone A3 stays in Disputed. You helped to agree 2 letters."]
+  expect tab.texts(css(".lines .unconfirmed")) == ["I"]
+  expect tab.texts(css(".lines .disputed")) == ["8/3"]
+  expect tab.texts(css(".dates .flagged")) == [
+    "In the reading by Tomasz: Born 3 May 1791 and died 9 October 1843 makes 52 years, which doesn't fit “AGED 57 YEARS”.",
+  ]
+}
+
+test "an age that everyone agrees on is flagged and left as it is" {
+  tab = open_tab("/")
+  take_card(tab, "B5")
+  hand_in(tab, "Ada", "aged 60 years")
+  expect tab.texts(css(".news")) == ["Stone B5 stays in Agreed."]
+  expect tab.texts(css(".lines p"))[4] == "AGED 61 YEARS"
+  expect tab.has_text(
+    css(".flagged"),
+    "In the agreed letters: Born 12 March 1810 and died 2 February 1871 makes 60 years",
+  )
+}
+
+test "a reading can put a letter back in doubt" {
+  tab = open_tab("/")
+  take_card(tab, "B9")
+  hand_in(tab, "Ada", "Little Neil")
+  expect tab.has_text(
+    css(".news"),
+    "moves from Agreed to Disputed. You've put 1 letter back in doubt",
+  )
+}
+
+test "reading another stone keeps the name, and passes over stones that they've read" {
+  tab = open_tab("/")
+  take_card(tab, "A7")
+  hand_in(tab, "Tomasz", "Samuel")
+  tab.click("Read another stone")
+  expect tab.texts(css("h1")) == ["Stone D2"]
+  expect tab.value("Your name") == "Tomasz" and tab.value("What you can see") == ""
+}
