@@ -8,6 +8,8 @@
   --radius: 6px;
 
   --paper: light-dark(#f4f1e8, #171a17);
+  --secondary: light-dark(#e5e1d3, #30352f);
+  --accent: light-dark(#d9d4c3, #3b413a);
   --night: #1a231f;
   --moonlight: #f1ecdc;
   --chalk: #e8961e;

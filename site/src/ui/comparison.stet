@@ -3,6 +3,7 @@ import icons { Icon }
 import ../board { Card, Receipt }
 import ../queue
 import ../study { Contribution }
+import ./grid { Grid }
 import ./inscription { DateChecks, Inscription }
 import ./saved
 import ./visit
@@ -34,6 +35,7 @@ pub view Comparison(card: Card, receipt: Receipt) {
       <Inscription study={@found}/>
       <DateChecks study={@found}/>
     </div>
+    <Grid study={@found} you={receipt.reader}/>
   </div>
 }
 

@@ -57,3 +57,16 @@ test "reading another stone keeps the name, and passes over stones that they've 
   expect tab.texts(css("h1")) == ["Stone D2"]
   expect tab.value("Your name") == "Tomasz" and tab.value("What you can see") == ""
 }
+
+test "the grid shows who typed each letter, and which were outvoted" {
+  tab = open_tab("/")
+  take_card(tab, "D2")
+  hand_in(tab, "Ada", "Ann P...e\n1799 1862 aged 63\nalso her sister\nBester\n1803 1880 aged 76")
+  first = `table[aria-label="Line 1"]`
+  expect tab.texts(css("{first} th")) == ["Line 1", "Idris", "Priya", "Ada"]
+  expect tab.texts(css("{first} thead td")).join(",") == "A,N,N,,P,A,R,D,O,E"
+  expect tab.texts(css("{first} .yours td")).join(",") == "A,N,N,–,P,…,,,,E"
+  expect tab.count(css("{first} .yours .worn")) == 4
+  expect tab.texts(css("td.outvoted")) == ["E"]
+  expect tab.texts(css("td.doubtful")) == ["L", "H", "B"]
+}
