@@ -1,6 +1,8 @@
 import widgets/dialog
 import ./ui/columns { Columns }
 import ./ui/comparison { Comparison }
+import ./ui/desk { Desk }
+import ./ui/keeper_button { KeeperButton }
 import ./ui/reading_screen { ReadingScreen }
 import ./ui/saved
 import ./ui/visit
@@ -10,6 +12,7 @@ view Page() {
   <div id="top" class="page">
     <header class="masthead">
       <span class="title">"Gravestone Reading Board"</span>
+      <KeeperButton/>
     </header>
     <main id="screen" tabindex="-1"><Screen/></main>
     <dialog.ConfirmDialog/>
@@ -32,6 +35,7 @@ view Screen() {
     } else {
       <StoneIsGone/>
     }
+    :desk(key) => <Desk desk_key={key}/>
   }
 }
 

@@ -1,7 +1,8 @@
 // The board holds the stones and their readings. The readings are private to this file: a `Card`
-// has none of their letters, and `Board.study` gives them only to someone with a `Pass`.
+// has none of their letters, and getting them takes a visitor's `Receipt` or the keeper's `Key`.
 import json { Json }
 import ./doubts { Place }
+import ./lock { Key }
 import ./marks
 import ./reading { Reader, Reading }
 import ./study { Stage, Study }
@@ -71,7 +72,8 @@ pub data Card {
 // Only `Board.submit` can make a receipt.
 pub type Receipt { pub readonly id: Int, pub readonly reader: Reader }
 
-pub type Pass = receipt(Receipt)
+// All that the keeper may know of a stone.
+pub data Record { key id: Int, label: Label, readings: List<Reading>, study: Study }
 
 pub table Refusal | message: Str {
   stone_is_gone   | "The keeper has taken this stone off the board."
@@ -124,21 +126,23 @@ pub fn Board.has_read(self, id: Int, reader: Reader) -> Bool {
   stone.readings.any(reading => reading.reader.identity() == reader.identity())
 }
 
-pub fn Board.study(self, id: Int, pass: Pass) -> Study? { study.of(try @readings(id, pass)) }
-
-pub fn Board.readings(self, id: Int, pass: Pass) -> List<Reading>? {
+pub fn Board.readings(self, receipt: Receipt) -> List<Reading>? {
   // A visitor gets a stone's readings only once their own is among them.
-  claim if result is some(readings) and pass is :receipt(receipt) {
-    receipt.id == id
+  claim if result is some(readings) {
+    readings == @stones[receipt.id].readings
       and readings.any(reading => reading.reader.identity() == receipt.reader.identity())
   }
 
-  stone = try @stones.get(id)
-  is_allowed = match pass {
-    :receipt(receipt) => receipt.id == id and @has_read(id, receipt.reader)
-  }
+  if @has_read(receipt.id, receipt.reader) { @stones[receipt.id].readings } else { none }
+}
 
-  if is_allowed { stone.readings } else { none }
+pub fn Board.records(self, _key: Key) -> List<Record> {
+  @stones.map((id, stone) => Record {
+    id,
+    label: stone.label,
+    readings: stone.readings,
+    study: study.of(stone.readings),
+  })
 }
 
 pub fn Board.cards(self) -> List<Card> { @stones.map((id, stone) => card_for(id, stone)) }

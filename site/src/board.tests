@@ -19,10 +19,8 @@ test "a receipt opens its own stone, and no other" {
   _ = board.submit(2, ada, "Mary")
   _ = board.submit(1, ben, " Ann,  1843 ")
   receipt = board.submit(1, ada, "ann")
-  expect board.readings(1, :receipt(receipt))?.map(reading => reading.typed)
-    == [" Ann,  1843 ", "ann"]
-  expect board.readings(2, :receipt(receipt)) is none
-  expect two_stones().readings(1, :receipt(receipt)) is none
+  expect board.readings(receipt)?.map(reading => reading.typed) == [" Ann,  1843 ", "ann"]
+  expect two_stones().readings(receipt) is none
 }
 
 test "a reading needs a new name and something typed" {

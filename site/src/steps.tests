@@ -22,3 +22,10 @@ pub fn plots_in(tab: BrowserTab, stage: Str) -> List<Text> {
 
 pub const eliza =
   "In memory of\nEliza Thackray\nwife of Josiah\nborn 3 May 1791\ndied 9 Oct 1848\naged 57 years"
+
+pub fn open_desk(tab: BrowserTab) {
+  tab.click("Keeper's desk")
+  tab.type("Passphrase", "lychgate")
+  if tab.is_visible("Passphrase again") { tab.type("Passphrase again", "lychgate") }
+  tab.click("Open the desk")
+}

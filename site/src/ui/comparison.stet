@@ -9,7 +9,7 @@ import ./saved
 import ./visit
 
 pub view Comparison(card: Card, receipt: Receipt) {
-  live readings = saved.board.readings(card.id, :receipt(receipt)) else []
+  live readings = saved.board.readings(receipt) else []
   live found = study.of(@readings)
   live next =
     queue.next(saved.cards.filter(other => not saved.board.has_read(other.id, receipt.reader)))

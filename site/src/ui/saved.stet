@@ -1,13 +1,17 @@
 // The board, as this browser keeps it.
+import codec
 import storage
 import extra/text_order
 import ../board { Card, Receipt }
 import ../invented
+import ../lock { Key, Lock }
 import ../reading { Reader }
 
 // The area `:unsent` survives a browser that's killed, as it is when a laptop's battery runs out.
 live slot = storage.slot("board", invented.first_board(), area: :unsent)
+live lock_slot = storage.slot("lock", Lock(), area: :unsent)
 
+pub live has_keeper = @lock_slot.value.is_set()
 pub live board = @slot.value
 pub live cards = in_plot_order(@board.cards())
 
@@ -16,6 +20,13 @@ pub fn card(id: Int) -> Card? { @cards.first_where(card => card.id == id) }
 pub fn submit(id: Int, reader: Reader, typed: Str) -> Receipt {
   @slot.change(board => board.submit(id, reader, typed))
 }
+
+pub fn choose_passphrase(passphrase: Str) {
+  salt = codec.hex(Random.bytes(16))
+  @lock_slot.change(lock => lock.choose(passphrase, salt))
+}
+
+pub fn unlock(passphrase: Str) -> Key? { @lock_slot.value.open(passphrase) }
 
 fn in_plot_order(take cards: List<Card>) -> List<Card> {
   text_order.sort_by(edit cards, card => card.label.plot)

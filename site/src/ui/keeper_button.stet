@@ -1,0 +1,76 @@
+// The way into the keeper's desk, and out of it.
+import icons { Icon }
+import widgets/dialog
+import ../lock
+import ./saved
+import ./visit
+
+pub view KeeperButton() {
+  var is_asking = false
+
+  match visit.screen {
+    :board => <button class="ghost" on.click={@is_asking = true}>
+      <Icon name={icons.key_round}/>"Keeper's desk"
+    </button>
+    :desk(_) => <button class="primary" on.click={visit.leave()}>
+      <Icon name={icons.lock}/>"Lock the desk"
+    </button>
+    else => {}
+  }
+  if @is_asking { <PassphraseDialog on.close={@is_asking = false}/> }
+}
+
+view PassphraseDialog(on.close) {
+  var passphrase = ""
+  var repeated = ""
+  var problem = ""
+
+  fn enter() {
+    if not saved.has_keeper {
+      @problem = problem_with(@passphrase, @repeated)
+      if not @problem.is_empty() { return }
+      saved.choose_passphrase(@passphrase)
+    }
+
+    if saved.unlock(@passphrase) is some(key) {
+      on.close()
+      visit.open_desk(key)
+    } else {
+      @problem = "That isn't the keeper's passphrase."
+    }
+  }
+
+  <dialog.Dialog aria-label="The keeper's desk" on.close={on.close()}>
+    <form autocomplete="off" on.submit={enter()}>
+      <h2>"The keeper's desk"</h2>
+      <p>
+        "The desk shows every reading, so it's locked against visitors. "
+        if not saved.has_keeper {
+          "This board has no keeper yet. If that's you, choose a passphrase."
+        }
+      </p>
+      <label>
+        "Passphrase" <input type="password" autocomplete="off" autofocus value={edit @passphrase}/>
+      </label>
+      if not saved.has_keeper {
+        <label>
+          "Passphrase again" <input type="password" autocomplete="off" value={edit @repeated}/>
+        </label>
+        <small class="muted">"Don't let this browser save it, or visitors could use it too."</small>
+      }
+      if not @problem.is_empty() { <p class="problem danger" role="alert">{@problem}</p> }
+      <footer>
+        <button type="button" on.click={on.close()}>"Cancel"</button>
+        <button class="primary">"Open the desk"</button>
+      </footer>
+    </form>
+  </dialog.Dialog>
+}
+
+fn problem_with(passphrase: Str, repeated: Str) -> Text {
+  if passphrase.char_count() < lock.shortest_passphrase {
+    return "Use at least {lock.shortest_passphrase} characters."
+  }
+
+  if passphrase == repeated { "" } else { "The two passphrases aren't the same." }
+}

@@ -1,0 +1,14 @@
+.register { display: grid; gap: 0.6rem; grid-template-columns: minmax(0, 1fr); }
+header { display: flex; flex-wrap: wrap; gap: 0.5rem 1rem; align-items: center; justify-content: space-between; }
+
+.stage-name { white-space: nowrap; }
+
+.stage-name::before {
+  content: "";
+  display: inline-block;
+  width: 0.6rem;
+  height: 0.6rem;
+  margin-right: 0.45rem;
+  border-radius: 50%;
+  background: var(--stage);
+}
