@@ -1,10 +1,12 @@
 // The keeper's desk, where all the readings can be seen.
+import ../errands
 import ../lock { Key }
+import ./errand_list { ErrandList }
 import ./register { Register }
 import ./saved
 
 pub view Desk(desk_key: Key) {
-  live records = saved.board.records(desk_key)
+  live records = saved.records(desk_key)
 
   <header class="screen-header">
     <hgroup>
@@ -16,5 +18,8 @@ pub view Desk(desk_key: Key) {
       </p>
     </hgroup>
   </header>
-  <Register records={@records}/>
+  <div class="stack desk">
+    <ErrandList errands={errands.list(@records)}/>
+    <Register records={@records}/>
+  </div>
 }

@@ -38,3 +38,25 @@ test "the register has each stone's figures" {
   expect column(tab, 5) == "94%,0%,0%,100%,100%,96%,0%,0%,96%"
   expect column(tab, 6) == "1,,,1,,,,1,"
 }
+
+test "the short list has the flags, then the disputes, and the lost words last" {
+  tab = open_tab("/")
+  open_desk(tab)
+  expect tab.count(css(".errand")) == 6
+  tab.click("Show all 10")
+  expect tab.texts(css(".errand .plot")).join(",") == "B5,A3,C8,A3,A3,C1,D2,D2,A3,C1"
+  expect tab.texts(css(".errand strong"))[2..] == [
+    "Dates don't add up",
+    "Line 2, word 2, letter 6: readers differ",
+    "Line 5, word 4, letter 4: readers differ",
+    "Line 5, word 3, letter 2: readers differ",
+    "Line 1, word 1, letter 4: readers differ",
+    "Line 4, word 1, letter 1: readers differ",
+    "Line 3, word 3, letters 3–4: only one reader made it out",
+    "Line 3, word 2: probably lost",
+  ]
+  expect tab.texts(css(".errand .detail"))[2..4] == [
+    "In the reading by Tomasz: There was no 30 February 1839.",
+    "THACKRAY (Maud) · THACKPAY (Tomasz)",
+  ]
+}

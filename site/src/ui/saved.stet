@@ -2,7 +2,7 @@
 import codec
 import storage
 import extra/text_order
-import ../board { Card, Receipt }
+import ../board { Card, Receipt, Record }
 import ../invented
 import ../lock { Key, Lock }
 import ../reading { Reader }
@@ -16,6 +16,12 @@ pub live board = @slot.value
 pub live cards = in_plot_order(@board.cards())
 
 pub fn card(id: Int) -> Card? { @cards.first_where(card => card.id == id) }
+
+pub fn records(key: Key) -> List<Record> {
+  var all = @board.records(key)
+  text_order.sort_by(edit all, record => record.label.plot)
+  all
+}
 
 pub fn submit(id: Int, reader: Reader, typed: Str) -> Receipt {
   @slot.change(board => board.submit(id, reader, typed))

@@ -1,0 +1,1 @@
+.desk { --gap: 2rem; }
