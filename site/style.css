@@ -8,8 +8,6 @@
   --radius: 6px;
 
   --paper: light-dark(#f4f1e8, #171a17);
-  --secondary: light-dark(#e5e1d3, #30352f);
-  --accent: light-dark(#d9d4c3, #3b413a);
   --night: #1a231f;
   --moonlight: #f1ecdc;
   --chalk: #e8961e;
@@ -64,3 +62,7 @@ h2 { margin: 0; font-size: 1.3rem; }
 }
 
 @media (max-width: 48rem) { .halves { grid-template-columns: minmax(0, 1fr); } }
+
+/* The look's plain gray button is lost against the paper. */
+main button:not([class]) { background: var(--card); box-shadow: inset 0 0 0 1px var(--input); }
+main button:not([class]):hover { background: var(--secondary); }

@@ -4,6 +4,7 @@ import ./ui/comparison { Comparison }
 import ./ui/desk { Desk }
 import ./ui/keeper_button { KeeperButton }
 import ./ui/reading_screen { ReadingScreen }
+import ./ui/record_screen { RecordScreen }
 import ./ui/saved
 import ./ui/visit
 import ./ui/welcome { Welcome }
@@ -36,6 +37,11 @@ view Screen() {
       <StoneIsGone/>
     }
     :desk(key) => <Desk desk_key={key}/>
+    :record(key, id) => if saved.board.record(key, id) is some(record) {
+      <RecordScreen desk_key={key} record={record}/>
+    } else {
+      <StoneIsGone/>
+    }
   }
 }
 

@@ -136,13 +136,29 @@ pub fn Board.readings(self, receipt: Receipt) -> List<Reading>? {
   if @has_read(receipt.id, receipt.reader) { @stones[receipt.id].readings } else { none }
 }
 
-pub fn Board.records(self, _key: Key) -> List<Record> {
-  @stones.map((id, stone) => Record {
-    id,
-    label: stone.label,
-    readings: stone.readings,
-    study: study.of(stone.readings),
-  })
+pub fn Board.record(self, _key: Key, id: Int) -> Record? {
+  stone = try @stones.get(id)
+  Record { id, label: stone.label, readings: stone.readings, study: study.of(stone.readings) }
+}
+
+pub fn Board.records(self, key: Key) -> List<Record> {
+  @stones.keys().filter_map(id => @record(key, id))
+}
+
+// The keeper can stop a reading from counting, as when it's of the wrong stone, but can't edit it.
+pub fn Board.set_aside(edit self, _key: Key, id: Int, reader: Reader, is_set_aside: Bool) {
+  claim every other, stone in old @stones {
+    @stones.get(other) is some(now) and has_same_words(now.readings, stone.readings)
+  }
+
+  stone = @stones.get(id) else return
+  index = stone.readings.find_where(reading => reading.reader == reader) else return
+  @stones[id].readings[index].is_set_aside = is_set_aside
+}
+
+spec fn has_same_words(a: [Reading], b: [Reading]) -> Bool {
+  a.size == b.size
+    and every i in 0..a.size { a[i].reader == b[i].reader and a[i].typed == b[i].typed }
 }
 
 pub fn Board.cards(self) -> List<Card> { @stones.map((id, stone) => card_for(id, stone)) }

@@ -18,10 +18,10 @@ pub data Place { line: Int, words: Span, letters: Span?, percent: Span }
 
 // The most pressing kind comes first.
 pub table Kind | label: Str {
-  disputed     | "Readers differ"
-  unconfirmed  | "Only one reader made it out"
-  illegible    | "Nobody has made it out"
-  lost         | "Probably lost"
+  disputed     | "readers differ"
+  unconfirmed  | "only one reader made it out"
+  illegible    | "nobody has made it out"
+  lost         | "probably lost"
 }
 
 // One thing that was typed for a place, and who typed it.
@@ -52,6 +52,12 @@ pub fn find(collation: Collation, spots: [Spot]) -> List<Doubt> {
   }
 
   doubts
+}
+
+pub fn Doubt.heading(self) -> Text { "{@place.description()}: {@kind.label}" }
+
+pub fn Doubt.detail(self) -> Text {
+  @variants.map(variant => "{variant.text} ({variant.readers.join(", ")})").join(" · ")
 }
 
 pub fn Place.description(self) -> Text {

@@ -22,14 +22,14 @@ pub fn list(records: [Record]) -> List<Errand> {
 pub fn Errand.heading(self) -> Text {
   match @reason {
     :dates(_) => "Dates don't add up"
-    :letters(doubt) => "{doubt.place.description()}: {doubt.kind.label.lower_ascii()}"
+    :letters(doubt) => doubt.heading()
   }
 }
 
 pub fn Errand.detail(self) -> Text {
   match @reason {
     :dates(flag) => "{flag.source()}: {flag.text}"
-    :letters(doubt) => doubt.variants.map(it => "{it.text} ({it.readers.join(", ")})").join(" · ")
+    :letters(doubt) => doubt.detail()
   }
 }
 

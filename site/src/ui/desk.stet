@@ -4,6 +4,7 @@ import ../lock { Key }
 import ./errand_list { ErrandList }
 import ./register { Register }
 import ./saved
+import ./visit
 
 pub view Desk(desk_key: Key) {
   live records = saved.records(desk_key)
@@ -19,7 +20,7 @@ pub view Desk(desk_key: Key) {
     </hgroup>
   </header>
   <div class="stack desk">
-    <ErrandList errands={errands.list(@records)}/>
-    <Register records={@records}/>
+    <ErrandList errands={errands.list(@records)} on.open={visit.open_record(desk_key, value)}/>
+    <Register records={@records} on.open={visit.open_record(desk_key, value)}/>
   </div>
 }

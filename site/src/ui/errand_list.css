@@ -17,6 +17,7 @@ li { display: grid; margin: 0; }
   display: flex;
   gap: 0.8rem;
   align-items: start;
+  justify-content: start;
   padding: 0.75rem 0.9rem;
   border: 1px solid var(--border);
   border-radius: var(--radius);
@@ -31,3 +32,4 @@ li { display: grid; margin: 0; }
 strong :global(svg) { margin-right: 0.35rem; color: var(--warning); vertical-align: -0.15em; }
 .flagged strong :global(svg) { color: var(--destructive); }
 .detail { color: var(--muted-foreground); }
+.errand:hover { border-color: var(--input); }

@@ -4,14 +4,16 @@ import ../errands { Errand }
 
 const short_list = 6
 
-pub view ErrandList(errands: List<Errand>) {
+pub view ErrandList(errands: List<Errand>, on.open: Int) {
   var shows_all = false
 
   <section class="errands">
     <h2>"Look again"</h2>
     <ol>
       for i, errand in errands key i {
-        if i < short_list or @shows_all { <li><ErrandCard errand={errand}/></li> }
+        if i < short_list or @shows_all {
+          <li><ErrandCard errand={errand} on.open={on.open(errand.id)}/></li>
+        }
       }
     </ol>
     if errands.is_empty() { <p class="muted">"Nothing needs another look."</p> }
@@ -23,8 +25,8 @@ pub view ErrandList(errands: List<Errand>) {
   </section>
 }
 
-view ErrandCard(errand: Errand) {
-  <div class="errand" class.flagged={errand.reason is :dates(_)}>
+view ErrandCard(errand: Errand, on.open) {
+  <button class="plain errand" on.click={on.open()} class.flagged={errand.reason is :dates(_)}>
     <span class="plot">{errand.label.plot}</span>
     <span class="what">
       <strong>
@@ -33,5 +35,5 @@ view ErrandCard(errand: Errand) {
       </strong>
       <span class="detail">{errand.detail()}</span>
     </span>
-  </div>
+  </button>
 }

@@ -55,7 +55,7 @@ pub view DateChecks(study: Study) {
         "Nothing has been corrected. Masons make mistakes, and so do readers."
       </small>
     } else if @others.is_empty() {
-      <p class="muted">"There are no agreed dates to check."</p>
+      <p class="muted">"The agreed letters don't give enough dates to check."</p>
     }
   </section>
 }

@@ -12,7 +12,7 @@ pub view KeeperButton() {
     :board => <button class="ghost" on.click={@is_asking = true}>
       <Icon name={icons.key_round}/>"Keeper's desk"
     </button>
-    :desk(_) => <button class="primary" on.click={visit.leave()}>
+    :desk(_) | :record(_, _) => <button class="primary" on.click={visit.leave()}>
       <Icon name={icons.lock}/>"Lock the desk"
     </button>
     else => {}

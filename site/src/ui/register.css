@@ -1,4 +1,15 @@
-.register { display: grid; gap: 0.6rem; grid-template-columns: minmax(0, 1fr); }
+.register {
+  --background: var(--card);
+  display: grid;
+  grid-template-columns: minmax(0, 1fr);
+  gap: 0.6rem;
+  padding: 1rem 1.25rem;
+  border: 1px solid var(--border);
+  border-radius: 10px;
+  background: var(--card);
+}
+
+.row-link { font-weight: 700; }
 header { display: flex; flex-wrap: wrap; gap: 0.5rem 1rem; align-items: center; justify-content: space-between; }
 
 .stage-name { white-space: nowrap; }

@@ -16,7 +16,7 @@ data Entry {
 
 pub Entry is fields.Fields
 
-pub view Register(records: List<Record>) {
+pub view Register(records: List<Record>, on.open: Int) {
   live columns = [
     data_table.column("plot", "Plot"),
     data_table.column("whereabouts", "Where it is"),
@@ -36,6 +36,13 @@ pub view Register(records: List<Record>) {
     <data_table.Table table={@table} label="All stones" empty="There are no stones on the board.">
       view cell(entry, field) {
         match field {
+          "plot" => <button
+            class="link row-link"
+            aria-label="Open {entry.plot}"
+            on.click={on.open(entry.id)}
+          >
+            {entry.plot}
+          </button>
           "stage" => <span class="stage-name stage-{entry.stage.name}">{entry.stage.label}</span>
           "agreed" => "{entry.agreed}%"
           "flags" => if entry.flags > 0 { <span class="badge danger">"{entry.flags}"</span> }

@@ -27,6 +27,10 @@ pub fn submit(id: Int, reader: Reader, typed: Str) -> Receipt {
   @slot.change(board => board.submit(id, reader, typed))
 }
 
+pub fn set_aside(key: Key, id: Int, reader: Reader, is_set_aside: Bool) {
+  @slot.change(board => board.set_aside(key, id, reader, is_set_aside))
+}
+
 pub fn choose_passphrase(passphrase: Str) {
   salt = codec.hex(Random.bytes(16))
   @lock_slot.change(lock => lock.choose(passphrase, salt))

@@ -7,7 +7,12 @@ import ../lock { Key }
 import ../reading { Reader }
 import ./saved
 
-pub type Screen = board | reading(id: Int, name: Text) | comparing(Receipt) | desk(Key)
+pub type Screen =
+  | board
+  | reading(id: Int, name: Text)
+  | comparing(Receipt)
+  | desk(Key)
+  | record(key: Key, id: Int)
 
 pub var screen = Screen.board
 
@@ -18,6 +23,8 @@ pub fn submit(id: Int, reader: Reader, typed: Str) {
 }
 
 pub fn open_desk(key: Key) { show(:desk(key)) }
+
+pub fn open_record(key: Key, id: Int) { show(:record(key, id)) }
 
 pub fn leave() { show(:board) }
 

@@ -1,0 +1,76 @@
+// The keeper's record of one stone.
+import icons { Icon }
+import ../board { Record }
+import ../lock { Key }
+import ../reading { Reading }
+import ./grid { Grid }
+import ./inscription { DateChecks, Inscription }
+import ./saved
+import ./viewer { Viewer }
+import ./visit
+
+pub view RecordScreen(desk_key: Key, record: Record) {
+  <header class="screen-header">
+    <hgroup>
+      <h1>"Stone {record.label.plot}"</h1>
+      <p>"{record.study.stage.label} · {record.label.whereabouts}"</p>
+    </hgroup>
+    <div class="row">
+      <button on.click={visit.open_desk(desk_key)}>
+        <Icon name={icons.arrow_left}/>"Back to the desk"
+      </button>
+    </div>
+  </header>
+  <div class="halves">
+    <div class="stack">
+      <Inscription study={record.study}/>
+      if not record.study.doubts.is_empty() { <Doubts record={record}/> }
+      <DateChecks study={record.study}/>
+      if record.label.is_invented and saved.card(record.id) is some(card) { <Viewer card={card}/> }
+    </div>
+    if not record.readings.is_empty() {
+      <div class="stack">
+        if record.study.stage != :unread { <Grid study={record.study}/> }
+        <section class="part">
+          <h2>"As they were typed"</h2>
+          <ul class="readings">
+            for reading in record.readings key reading.reader.name {
+              <Original
+                reading={reading}
+                on.count={saved.set_aside(desk_key, record.id, reading.reader, not value)}
+              />
+            }
+          </ul>
+        </section>
+      </div>
+    }
+  </div>
+}
+
+view Doubts(record: Record) {
+  <section class="part">
+    <h2>"Look again"</h2>
+    <ol class="doubts">
+      for doubt in record.study.doubts {
+        <li><strong>{doubt.heading()}</strong> <span class="muted">{doubt.detail()}</span></li>
+      }
+    </ol>
+  </section>
+}
+
+view Original(reading: Reading, on.count: Bool) {
+  <li class.set-aside={reading.is_set_aside}>
+    <strong>{reading.reader.name}</strong>
+    <blockquote>{reading.typed}</blockquote>
+    <label>
+      <input
+        type="checkbox"
+        role="switch"
+        aria-label="Count the reading by {reading.reader.name}"
+        checked={not reading.is_set_aside}
+        on.change={on.count(checked)}
+      />
+      if reading.is_set_aside { "Set aside" } else { "Counted" }
+    </label>
+  </li>
+}

@@ -1,0 +1,48 @@
+import test_tabs { css, open_tab }
+import ../steps { open_desk, plots_in, take_card }
+
+with test_tabs
+
+test "an errand leads to its stone's record, with the readings as they were typed" {
+  tab = open_tab("/")
+  open_desk(tab)
+  tab.click(css(".errand .plot", text: "C1"))
+  expect tab.texts(css(".lines p"))[1..5]
+    == ["TOBIAS WREN", "OF …", "DIED 4 JUNE 1779", "IN THE 48/3TH YEAR"]
+  expect tab.texts(css(".doubts span"))
+    == ["… (Idris, Priya, Maud)", "48TH (Idris) · 43TH (Priya) · 4?TH (Maud)"]
+  expect tab.texts(css(".readings strong")) == ["Idris", "Maud", "Priya"]
+  expect tab.texts(css("blockquote"))[1].contains("Tobias ?ren")
+}
+
+test "an unread stone has a record too" {
+  tab = open_tab("/")
+  open_desk(tab)
+  tab.click("Open A7")
+  expect tab.is_visible("Not read yet")
+  tab.click("Back to the desk")
+  expect tab.is_visible("All stones")
+}
+
+test "a reading that's set aside stops counting, until it's brought back" {
+  tab = open_tab("/")
+  open_desk(tab)
+  tab.click("Open B5")
+  tab.click("Count the reading by Maud")
+  expect tab.is_visible("Read once · Beside the water butt")
+  expect tab.count(css(".lines .unconfirmed")) > 0
+  tab.click("Count the reading by Maud")
+  expect tab.is_visible("Agreed · Beside the water butt")
+}
+
+test "someone whose reading was set aside has seen the others, and can't read again" {
+  tab = open_tab("/")
+  open_desk(tab)
+  tab.click("Open B2")
+  tab.click("Count the reading by Priya")
+  tab.click("Lock the desk")
+  expect plots_in(tab, "unread") == ["A7", "B2", "C4"]
+  take_card(tab, "B2")
+  tab.type("Your name", "Priya")
+  expect tab.has_text(css(".problem"), "Someone of that name has read this stone")
+}
