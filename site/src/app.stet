@@ -9,6 +9,9 @@ import ./ui/saved
 import ./ui/visit
 import ./ui/welcome { Welcome }
 
+// Readings are only ever removed after the keeper has said yes.
+claim before saved.remove(_, _) { dialog.confirm returned true }
+
 view Page() {
   <div id="top" class="page">
     <header class="masthead">

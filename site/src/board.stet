@@ -1,6 +1,7 @@
 // The board holds the stones and their readings. The readings are private to this file: a `Card`
 // has none of their letters, and getting them takes a visitor's `Receipt` or the keeper's `Key`.
 import json { Json }
+import unicode
 import ./doubts { Place }
 import ./lock { Key }
 import ./marks
@@ -82,6 +83,8 @@ pub table Refusal | message: Str {
   already_read    | "Someone of that name has read this stone. If it wasn't you, add your surname."
   nothing_typed   | "Type what you can see. If you can't make out anything, type three dots."
   long_reading    | "That's too long for one stone. Keep it to 1,000 characters."
+  no_plot         | "Give the stone a plot number."
+  plot_is_taken   | "Another stone has that plot number."
 }
 
 pub fn Board.new() -> Board { Board {} }
@@ -92,6 +95,33 @@ pub fn Board.add(edit self, label: Label) -> Int {
   @stones[@next_id] = Stone { label }
   @next_id += 1
   @next_id - 1
+}
+
+// Adds a stone if `id` is none, and otherwise changes its label.
+pub fn Board.save_label(edit self, _key: Key, id: Int?, label: Label) {
+  claim every other, stone in old @stones { @stones.get(other)?.readings == stone.readings }
+
+  if label.plot.is_blank() { fail Refusal.no_plot }
+  if @stones.any(
+    (other, stone) => other != id and unicode.equals_no_case(stone.label.plot, label.plot)
+  ) {
+    fail Refusal.plot_is_taken
+  }
+
+  if id is some(existing) {
+    if not @stones.has(existing) { fail Refusal.stone_is_gone }
+    @stones[existing].label = label
+  } else {
+    _ = @add(label)
+  }
+}
+
+pub fn Board.remove(edit self, _key: Key, ids: [Int]) {
+  claim every id, stone in old @stones {
+    @stones.get(id) == if ids.has(id) { none } else { some(stone) }
+  }
+
+  @stones.retain((id, _) => not ids.has(id))
 }
 
 pub fn Board.submit(edit self, id: Int, reader: Reader, typed: Str) -> Receipt {

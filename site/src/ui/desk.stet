@@ -1,13 +1,31 @@
 // The keeper's desk, where all the readings can be seen.
+import icons { Icon }
+import widgets/dialog
 import ../errands
 import ../lock { Key }
 import ./errand_list { ErrandList }
+import ./label_dialog { LabelDialog }
 import ./register { Register }
 import ./saved
 import ./visit
 
 pub view Desk(desk_key: Key) {
+  var is_adding = false
+
   live records = saved.records(desk_key)
+  live invented_ids = @records.filter(record => record.label.is_invented).map(record => record.id)
+
+  action clear_invented() {
+    skip if running
+
+    is_sure = await dialog.confirm(
+      "Clear away the invented stones?",
+      detail: "Their readings go with them. Your own stones stay.",
+      accept: "Clear them away",
+      is_destructive: true,
+    )
+    if is_sure { saved.remove(desk_key, @invented_ids) }
+  }
 
   <header class="screen-header">
     <hgroup>
@@ -18,9 +36,22 @@ pub view Desk(desk_key: Key) {
         {@records.sum(record => record.study.collation.rows.size).with_noun("reading", "readings")}
       </p>
     </hgroup>
+    <div class="row">
+      <button on.click={@is_adding = true}><Icon name={icons.plus}/>"Add a stone"</button>
+    </div>
   </header>
   <div class="stack desk">
     <ErrandList errands={errands.list(@records)} on.open={visit.open_record(desk_key, value)}/>
     <Register records={@records} on.open={visit.open_record(desk_key, value)}/>
+    <footer class="row">
+      if not @invented_ids.is_empty() {
+        <button class="ghost danger end" on.click={clear_invented()}>
+          "Clear away the invented stones"
+        </button>
+      }
+    </footer>
   </div>
+  if @is_adding {
+    <LabelDialog desk_key={desk_key} on.close={@is_adding = false}/>
+  }
 }

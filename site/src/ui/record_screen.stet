@@ -1,21 +1,55 @@
 // The keeper's record of one stone.
 import icons { Icon }
+import widgets/dialog
 import ../board { Record }
 import ../lock { Key }
 import ../reading { Reading }
 import ./grid { Grid }
 import ./inscription { DateChecks, Inscription }
+import ./label_dialog { LabelDialog }
 import ./saved
 import ./viewer { Viewer }
 import ./visit
 
 pub view RecordScreen(desk_key: Key, record: Record) {
+  var is_editing = false
+
+  action remove() {
+    skip if running
+
+    is_sure = await dialog.confirm(
+      "Remove stone {record.label.plot}?",
+      detail: "Its readings go with it.",
+      accept: "Remove it",
+      is_destructive: true,
+    )
+    if is_sure {
+      saved.remove(desk_key, [record.id])
+      visit.open_desk(desk_key)
+    }
+  }
+
+  if @is_editing {
+    <LabelDialog
+      desk_key={desk_key}
+      id={record.id}
+      label={record.label}
+      on.close={@is_editing = false}
+    />
+  }
   <header class="screen-header">
     <hgroup>
       <h1>"Stone {record.label.plot}"</h1>
-      <p>"{record.study.stage.label} · {record.label.whereabouts}"</p>
+      <p>
+        {record.study.stage.label}
+        if not record.label.whereabouts.is_empty() { " · {record.label.whereabouts}" }
+      </p>
     </hgroup>
     <div class="row">
+      <button class="ghost danger" on.click={remove()}>"Remove"</button>
+      if not record.label.is_invented {
+        <button on.click={@is_editing = true}>"Edit the card"</button>
+      }
       <button on.click={visit.open_desk(desk_key)}>
         <Icon name={icons.arrow_left}/>"Back to the desk"
       </button>

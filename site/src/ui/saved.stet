@@ -2,7 +2,7 @@
 import codec
 import storage
 import extra/text_order
-import ../board { Card, Receipt, Record }
+import ../board { Card, Label, Receipt, Record }
 import ../invented
 import ../lock { Key, Lock }
 import ../reading { Reader }
@@ -26,6 +26,12 @@ pub fn records(key: Key) -> List<Record> {
 pub fn submit(id: Int, reader: Reader, typed: Str) -> Receipt {
   @slot.change(board => board.submit(id, reader, typed))
 }
+
+pub fn save_label(key: Key, id: Int?, label: Label) {
+  @slot.change(board => board.save_label(key, id, label))
+}
+
+pub fn remove(key: Key, ids: [Int]) { @slot.change(board => board.remove(key, ids)) }
 
 pub fn set_aside(key: Key, id: Int, reader: Reader, is_set_aside: Bool) {
   @slot.change(board => board.set_aside(key, id, reader, is_set_aside))
