@@ -66,3 +66,5 @@ h2 { margin: 0; font-size: 1.3rem; }
 /* The look's plain gray button is lost against the paper. */
 main button:not([class]) { background: var(--card); box-shadow: inset 0 0 0 1px var(--input); }
 main button:not([class]):hover { background: var(--secondary); }
+
+.page > .alert { margin-bottom: 1rem; }

@@ -1,4 +1,5 @@
 import widgets/dialog
+import widgets/toasts
 import ./ui/columns { Columns }
 import ./ui/comparison { Comparison }
 import ./ui/desk { Desk }
@@ -11,6 +12,7 @@ import ./ui/welcome { Welcome }
 
 // Readings are only ever removed after the keeper has said yes.
 claim before saved.remove(_, _) { dialog.confirm returned true }
+claim before saved.replace_board(_, _) { dialog.confirm returned true }
 
 view Page() {
   <div id="top" class="page">
@@ -18,8 +20,14 @@ view Page() {
       <span class="title">"Gravestone Reading Board"</span>
       <KeeperButton/>
     </header>
+    if saved.is_unreadable {
+      <p class="alert warning" role="alert">
+        "The saved board couldn't be read, so these are the invented stones. Please tell the keeper, who can restore a backup."
+      </p>
+    }
     <main id="screen" tabindex="-1"><Screen/></main>
     <dialog.ConfirmDialog/>
+    <toasts.ToastList/>
   </div>
 }
 

@@ -1,8 +1,11 @@
 // The keeper's desk, where all the readings can be seen.
+import browser
 import icons { Icon }
 import widgets/dialog
 import ../errands
 import ../lock { Key }
+import ../report
+import ./backup { Backup }
 import ./errand_list { ErrandList }
 import ./label_dialog { LabelDialog }
 import ./register { Register }
@@ -38,12 +41,16 @@ pub view Desk(desk_key: Key) {
     </hgroup>
     <div class="row">
       <button on.click={@is_adding = true}><Icon name={icons.plus}/>"Add a stone"</button>
+      <button on.click={Files.download(File([report.write(@records)], "transcriptions.txt"))}>
+        <Icon name={icons.download}/>"Download the transcriptions"
+      </button>
     </div>
   </header>
   <div class="stack desk">
     <ErrandList errands={errands.list(@records)} on.open={visit.open_record(desk_key, value)}/>
     <Register records={@records} on.open={visit.open_record(desk_key, value)}/>
     <footer class="row">
+      <Backup desk_key={desk_key}/>
       if not @invented_ids.is_empty() {
         <button class="ghost danger end" on.click={clear_invented()}>
           "Clear away the invented stones"

@@ -2,7 +2,7 @@
 import codec
 import storage
 import extra/text_order
-import ../board { Card, Label, Receipt, Record }
+import ../board { Board, Card, Label, Receipt, Record }
 import ../invented
 import ../lock { Key, Lock }
 import ../reading { Reader }
@@ -12,6 +12,7 @@ live slot = storage.slot("board", invented.first_board(), area: :unsent)
 live lock_slot = storage.slot("lock", Lock(), area: :unsent)
 
 pub live has_keeper = @lock_slot.value.is_set()
+pub live is_unreadable = @slot.is_unreadable
 pub live board = @slot.value
 pub live cards = in_plot_order(@board.cards())
 
@@ -32,6 +33,8 @@ pub fn save_label(key: Key, id: Int?, label: Label) {
 }
 
 pub fn remove(key: Key, ids: [Int]) { @slot.change(board => board.remove(key, ids)) }
+
+pub fn replace_board(_key: Key, board: Board) { @slot.set(board) }
 
 pub fn set_aside(key: Key, id: Int, reader: Reader, is_set_aside: Bool) {
   @slot.change(board => board.set_aside(key, id, reader, is_set_aside))

@@ -1,0 +1,77 @@
+import test_tabs { BrowserTab, css, open_tab }
+import ../steps { hand_in, open_desk, plots_in, read_stone, take_card }
+
+with test_tabs
+
+fn restore(tab: BrowserTab, text: Str) {
+  tab.add_file("board.json", "application/json", text.bytes)
+  tab.type(css("input[type=file]"), "board.json")
+}
+
+fn downloaded(tab: BrowserTab) -> Text { tab.downloads()[0].text() }
+
+test "the transcriptions have each stone's text, readers, flags and doubts" {
+  tab = open_tab("/")
+  open_desk(tab)
+  tab.click("Download the transcriptions")
+  expect downloaded(tab).contains("""
+    Stone A3 (invented): Under the yew, by the lychgate
+    Disputed, by Maud, Tomasz
+
+        IN MEMORY OF
+        ELIZA THACK[R/P]AY
+        WIFE OF JO[SI]AH
+        BORN 3 MAY 1791
+        DIED 9 OCT 184[8/3]
+        AGED 57 YEARS
+
+    Look again:
+    - In the reading by Tomasz: Born 3 May 1791 and died 9 October 1843 makes 52 years, which doesn't fit “AGED 57 YEARS”.
+    - Line 2, word 2, letter 6: readers differ. THACKRAY (Maud) · THACKPAY (Tomasz)
+    - Line 3, word 3, letters 3–4: only one reader made it out. JOSIAH (Maud) · JO??AH (Tomasz)
+    - Line 5, word 4, letter 4: readers differ. 1848 (Maud) · 1843 (Tomasz)
+
+
+    Stone A7 (invented): Against the north wall
+    Unread
+    """)
+}
+
+test "a backup carries the readings to another laptop" {
+  (old_laptop, new_laptop) = (open_tab("/"), open_tab("/", browser: "new"))
+  read_stone(old_laptop, "A7", "Ada", "Samuel")
+  open_desk(old_laptop)
+  old_laptop.click("Save a backup")
+
+  open_desk(new_laptop)
+  restore(new_laptop, downloaded(old_laptop))
+  new_laptop.click("Cancel")
+  expect new_laptop.has_text(css(".summary"), "from 14 readings")
+  restore(new_laptop, downloaded(old_laptop))
+  new_laptop.click("Replace it")
+  new_laptop.reload()
+  expect plots_in(new_laptop, "read_once") == ["A7", "B2", "C8"]
+}
+
+test "a file that isn't a backup changes nothing" {
+  tab = open_tab("/")
+  open_desk(tab)
+  restore(tab, "\{}")
+  expect tab.is_visible("That file isn't a backup of this board, so nothing has changed.")
+  expect tab.has_text(css(".summary"), "from 14 readings")
+}
+
+test "a saved board that can't be read is reported" {
+  tab = open_tab("/")
+  tab.store(:unsent, "board", "damaged")
+  tab.reload()
+  expect tab.has_text(css(".alert"), "The saved board couldn't be read")
+}
+
+test "a visitor is told if their reading couldn't be saved" {
+  tab = open_tab("/")
+  take_card(tab, "A7")
+  tab.set_storage_full(true)
+  hand_in(tab, "Ada", "Samuel")
+  expect tab.is_visible("Your changes couldn't be saved on this device.")
+}
