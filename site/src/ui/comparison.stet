@@ -34,6 +34,9 @@ pub view Comparison(card: Card, receipt: Receipt) {
     <div class="stack">
       <Inscription study={@found}/>
       <DateChecks study={@found}/>
+      <small class="muted">
+        "This screen clears itself after a minute untouched, so that the next reader starts fresh."
+      </small>
     </div>
     <Grid study={@found} you={receipt.reader}/>
   </div>

@@ -1,7 +1,6 @@
 // The keeper's desk, where all the readings can be seen.
 import browser
 import icons { Icon }
-import widgets/dialog
 import ../errands
 import ../lock { Key }
 import ../report
@@ -9,6 +8,7 @@ import ./backup { Backup }
 import ./errand_list { ErrandList }
 import ./label_dialog { LabelDialog }
 import ./register { Register }
+import ./removals
 import ./saved
 import ./visit
 
@@ -17,18 +17,6 @@ pub view Desk(desk_key: Key) {
 
   live records = saved.records(desk_key)
   live invented_ids = @records.filter(record => record.label.is_invented).map(record => record.id)
-
-  action clear_invented() {
-    skip if running
-
-    is_sure = await dialog.confirm(
-      "Clear away the invented stones?",
-      detail: "Their readings go with them. Your own stones stay.",
-      accept: "Clear them away",
-      is_destructive: true,
-    )
-    if is_sure { saved.remove(desk_key, @invented_ids) }
-  }
 
   <header class="screen-header">
     <hgroup>
@@ -52,7 +40,10 @@ pub view Desk(desk_key: Key) {
     <footer class="row">
       <Backup desk_key={desk_key}/>
       if not @invented_ids.is_empty() {
-        <button class="ghost danger end" on.click={clear_invented()}>
+        <button
+          class="ghost danger end"
+          on.click={removals.clear_invented(desk_key, @invented_ids)}
+        >
           "Clear away the invented stones"
         </button>
       }

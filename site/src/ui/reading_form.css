@@ -26,3 +26,19 @@ textarea {
 
 .how li { margin: 0; }
 kbd { color: var(--foreground); font-weight: 700; }
+
+form[hidden] { display: none; }
+
+.cover {
+  display: grid;
+  gap: 1rem;
+  place-content: center;
+  justify-items: center;
+  min-height: 18rem;
+  padding: 1.5rem;
+  border: 1px dashed var(--input);
+  border-radius: 10px;
+  text-align: center;
+}
+
+.cover p { margin: 0; }

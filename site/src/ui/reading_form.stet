@@ -39,8 +39,10 @@ pub view ReadingForm(card: Card, first_name: Str) {
     }
   }
 
+  if visit.is_covered { <Cover name={@reader.name}/> }
+
   // The browser mustn't suggest what earlier visitors typed, or correct an old spelling.
-  <form autocomplete="off" data-never-store="" on.submit={submit()}>
+  <form hidden={visit.is_covered} autocomplete="off" data-never-store="" on.submit={submit()}>
     <label class="name">
       "Your name"
       <input id="name" value={edit @name} aria-invalid={@is_name_refused}/>
@@ -68,6 +70,19 @@ pub view ReadingForm(card: Card, first_name: Str) {
       <small class="tally end muted">{tally(@typed)}</small>
     </div>
   </form>
+}
+
+view Cover(name: Str) {
+  <div class="cover">
+    <p>
+      if name.is_empty() { "Someone" } else { {name} }
+      " took this card and stepped away, so their reading is covered."
+    </p>
+    <div class="row">
+      <button class="primary" on.click={visit.uncover()}>"That's me, carry on"</button>
+      <button on.click={visit.leave()}>"I'm someone else, discard it"</button>
+    </div>
+  </div>
 }
 
 view Problem(refusal: Refusal?) {

@@ -1,33 +1,18 @@
 // The keeper's record of one stone.
 import icons { Icon }
-import widgets/dialog
 import ../board { Record }
 import ../lock { Key }
 import ../reading { Reading }
 import ./grid { Grid }
 import ./inscription { DateChecks, Inscription }
 import ./label_dialog { LabelDialog }
+import ./removals
 import ./saved
 import ./viewer { Viewer }
 import ./visit
 
 pub view RecordScreen(desk_key: Key, record: Record) {
   var is_editing = false
-
-  action remove() {
-    skip if running
-
-    is_sure = await dialog.confirm(
-      "Remove stone {record.label.plot}?",
-      detail: "Its readings go with it.",
-      accept: "Remove it",
-      is_destructive: true,
-    )
-    if is_sure {
-      saved.remove(desk_key, [record.id])
-      visit.open_desk(desk_key)
-    }
-  }
 
   if @is_editing {
     <LabelDialog
@@ -46,7 +31,12 @@ pub view RecordScreen(desk_key: Key, record: Record) {
       </p>
     </hgroup>
     <div class="row">
-      <button class="ghost danger" on.click={remove()}>"Remove"</button>
+      <button
+        class="ghost danger"
+        on.click={removals.remove_stone(desk_key, record.id, record.label.plot)}
+      >
+        "Remove"
+      </button>
       if not record.label.is_invented {
         <button on.click={@is_editing = true}>"Edit the card"</button>
       }

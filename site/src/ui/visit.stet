@@ -16,6 +16,48 @@ pub type Screen =
 
 pub var screen = Screen.board
 
+// Whether a reading that's being typed has been left for long enough to hide it.
+pub var is_covered = false
+
+var last_touch = Clock.now()
+
+// How long a screen may be left untouched before we assume that its person has walked away.
+table patience(screen: Screen) -> Duration {
+  :comparing(_)             => 1m
+  :desk(_) or :record(_, _) => 3m
+  _                         => 2m
+}
+
+task notice_touches {
+  loop {
+    await Window.wait_for(["pointerdown", "pointermove", "keydown", "input", "wheel"])
+    hide_if_abandoned()
+    @last_touch = Clock.now()
+  }
+}
+
+// This asks the clock, since one long timer would stand still while the laptop's lid was shut.
+task notice_absence {
+  run while @screen is not :board
+
+  loop {
+    await sleep(1s)
+    hide_if_abandoned()
+  }
+}
+
+// A reader may only have gone to look at the stone, so their typing is covered and not thrown away.
+fn hide_if_abandoned() {
+  if Clock.now() - @last_touch < patience(@screen) { return }
+  match @screen {
+    :board => {}
+    :reading(_, _) => @is_covered = true
+    else => leave()
+  }
+}
+
+pub fn uncover() { @is_covered = false }
+
 pub fn take_card(id: Int, name: Str = "") { show(:reading(id, name)) }
 
 pub fn submit(id: Int, reader: Reader, typed: Str) {
@@ -30,6 +72,8 @@ pub fn leave() { show(:board) }
 
 fn show(next: Screen) {
   @screen = next
+  @is_covered = false
+  @last_touch = Clock.now()
   Window.scroll_to("top")
   Window.focus("screen")
 }
