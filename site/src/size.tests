@@ -1,0 +1,43 @@
+// The page at the size of a real cemetery.
+import json
+import test_tabs { css, open_tab }
+import ./board { Board, Label }
+import ./reading { Reader }
+import ./steps { eliza, hand_in, open_desk, take_card }
+
+with test_tabs
+
+fn cemetery(stones: Int) -> Board {
+  var board = Board()
+  for number in 1..=stones {
+    id = board.add(Label { plot: "P{number}", whereabouts: "", shape: :round })
+    text = "{eliza}\nAlso {number} of her children, who died in infancy. Not lost but gone before."
+    _ = board.submit(id, Reader { name: "Ada" }, text)
+    _ = board.submit(id, Reader { name: "Ben" }, text.replace("Josiah", "Jo…"))
+    _ = board.submit(id, Reader { name: "Cy" }, text.replace("Josiah", "Joshua"))
+  }
+
+  board
+}
+
+test "a reading can be handed in on a board of 300 stones" {
+  set_time_limit(120s)
+  tab = open_tab("/")
+  tab.store(:unsent, "board", json.encode(cemetery(300)))
+  take_card(tab, "P150")
+  hand_in(tab, "Di", eliza)
+  tab.click("Finish and hand over")
+  open_desk(tab)
+  expect tab.texts(css(".summary")) == ["1 of 300 stones agreed, from 901 readings"]
+}
+
+test "the longest readings are aligned" {
+  set_time_limit(120s)
+  tab = open_tab("/")
+  for name in ["Ada", "Ben", "Cy"] {
+    take_card(tab, "A7")
+    hand_in(tab, name, "ABCDEFGHIJ".repeat(100))
+    expect tab.count(css(".yours td")) == 1000
+    tab.click("Finish and hand over")
+  }
+}
