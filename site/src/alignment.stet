@@ -15,18 +15,44 @@ pub fn align(readings: [List<Mark>]) -> List<Cells> {
   claim every row in result { row.size == result[0].size }
 
   var rows = List<Cells>()
-  for marks in readings { rows = with_row(rows, marks) }
+  for marks in readings { rows = with_row(rows, rows.size, marks) }
+
+  // The first two were fitted without knowing the rest. If both had slipped, that could split one
+  // letter between two columns and lose it, so each reading is fitted again to all the others.
+  if rows.size > 2 {
+    for index, marks in readings { rows = with_row(without_row(rows, index), index, marks) }
+  }
+
   rows
 }
 
-fn with_row(rows: [Cells], marks: [Mark]) -> List<Cells> {
+fn with_row(rows: [Cells], index: Int, marks: [Mark]) -> List<Cells> {
   path = search.best_path(marks, columns_of(rows))
   is_old_column = path.map(step => step != :insert)
   is_marked = path.map(step => step != :pass)
 
   var widened = rows.map(row => spread(row, is_old_column))
-  widened.push(spread(marks.map(mark => some(mark)), is_marked))
+  widened.insert(index, spread(marks.map(mark => some(mark)), is_marked))
   widened
+}
+
+fn without_row(rows: [Cells], index: Int) -> List<Cells> {
+  var others = rows.list()
+  others.remove(index)
+  columns = columns_of(others)
+  others.map(row => squeeze(row, columns))
+}
+
+// Closes up the columns that nobody has a mark in.
+fn squeeze(cells: [Mark?], columns: [Column]) -> Cells {
+  claim marks_in(result) == marks_in(cells)
+
+  var row = List<Mark?>()
+  for index, cell in cells {
+    if cell is not none or not columns[index].is_empty() { row.push(cell) }
+  }
+
+  row
 }
 
 // Deals the cells out, in order, to the columns that are to have one.

@@ -84,8 +84,13 @@ fn has_stretch(column: [Mark]) -> Bool { column.any(mark => mark.sign == :illegi
 
 // Of two columns that fit equally well, the one with more readers of this letter is better.
 fn fit(mark: Mark, column: [Mark]) -> Int {
-  average = column.sum(other => likeness(mark, other)) / max(column.size, 1)
-  average + column.count(other => other.sign == mark.sign)
+  var total = 0, same = 0
+  for other in column {
+    total += likeness(mark, other)
+    if other.sign == mark.sign { same += 1 }
+  }
+
+  total / max(column.size, 1) + same
 }
 
 fn likeness(a: Mark, b: Mark) -> Int {
@@ -95,8 +100,16 @@ fn likeness(a: Mark, b: Mark) -> Int {
     else => 30
   }
 
-  // Two marks that both begin a word, or a line, probably belong together.
-  for_signs + 15 * min(Int(a.gap), Int(b.gap))
+  // Two marks that both begin a word, or a line, probably belong together. If only one does, they
+  // probably don't.
+  for_gaps = match (a.gap, b.gap) {
+    (:joined, :joined) => 0
+    (:joined, _) | (_, :joined) => -30
+    (:new_line, :new_line) => 45
+    else => 30
+  }
+
+  for_signs + for_gaps
 }
 
 fn Scores.after_gap(self, step: Step, is_free: Bool) -> Int {

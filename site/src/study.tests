@@ -40,3 +40,48 @@ test "a first reading's dates are checked at once" {
 test "a slip that has been outvoted is no longer flagged" {
   expect study(["1801-1860 aged 39", "1801-1860 aged 59", "1801-1860 aged 59"]).flags.is_empty()
 }
+
+type Slip = question_mark | stretch | wrong_letter | missed_letter | extra_letter
+data Damage { slip: Slip, at: u8, length: u8 }
+
+// Spoils one of the letters inside a word, or with a stretch, several.
+fn damaged(word: Str, damage: Damage) -> Text {
+  at = 1 + Int(damage.at) % (word.size - 2)
+  (before, after) = (word[..at], word[at + 1..])
+  match damage.slip {
+    :question_mark => "{before}?{after}"
+    :stretch => "{before}…{after[Int(damage.length) % (after.size + 1)..]}"
+    :wrong_letter => "{before}Z{after}"
+    :missed_letter => "{before}{after}"
+    :extra_letter => "{before}Z{word[at..]}"
+  }
+}
+
+test "three readers who slip in different words recover the whole stone" (
+  damages: List<(u8, Damage)>,
+) {
+  words: [Str] = [
+    "HERE", "LIETH", "HANNAH", "BELL", "WHO", "DIED", "MARCH", "1811", "AGED", "111", "YEARS",
+  ]
+  texts = List.filled_by(3, reader => {
+    var typed = words.map(word => "{word}")
+    for index, (who, damage) in damages.first_items(words.size) {
+      if Int(who) % 3 == reader { typed[index] = damaged(words[index], damage) }
+    }
+
+    typed.join(" ")
+  })
+
+  found = study(texts.map(text => text[..]))
+  expect transcript.bracketed(found.spots) == words.map(word => "{word}").join(" ")
+}
+
+test "two slips side by side don't lose a figure that two readers saw" {
+  found = study(["MARCH 181 AGED 9 YEARS", "MARCH 1811 AED 9 YEARS", "MRCH 1811 AGED 9 YARS"])
+  expect transcript.bracketed(found.spots) == "MARCH 1811 AGED 9 YEARS"
+}
+
+test "a figure isn't mistaken for the end of the word before it" {
+  found = study(["AGD 111 YEARS OLD", "AGED 11 YEARS OLD", "AGED 111 YARS OD"])
+  expect transcript.bracketed(found.spots) == "AGED 111 YEARS OLD"
+}
