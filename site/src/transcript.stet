@@ -141,8 +141,12 @@ fn gap_between(rows: [Row], left: Int, right: Int) -> Gap {
 // start.
 fn authority(row: Row, left: Int, right: Int) -> Int {
   mark = row.cells[right] else return 0
-  for_left = if row.cells[left] is none { 0 } else { 2 }
-  for_left + if mark.sign == :illegible_stretch { 1 } else { 2 }
+  has_left = row.cells[left] is not none
+  if mark.sign == :illegible_stretch {
+    return if has_left { 3 } else { 1 }
+  }
+
+  if has_left or row.sight_at(left) == :illegible { 4 } else { 2 }
 }
 
 fn widest_gap(row: Row, left: Int, right: Int) -> Gap {

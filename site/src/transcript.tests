@@ -21,6 +21,10 @@ test "a reader who starts in the middle of a line doesn't break it" {
   expect combined(["MARY ANN HOLT", "HOLT"]) == "[MARY] [ANN] HOLT"
 }
 
+test "a line break after a stretch counts, however much the stretch covers" {
+  expect combined(["OF …\nDIED", "OF …\nDIED", "OF HAW DIED"]) == "OF [HAW]\nDIED"
+}
+
 test "a stray letter doesn't take its space with it" {
   expect combined(["ANN XHOLT", "ANN HOLT", "ANN HOLT"]) == "ANN HOLT"
 }
