@@ -7,7 +7,7 @@
   --font-size: 16px;
   --radius: 6px;
 
-  --paper: light-dark(#f4f1e8, #171a17);
+  --paper: light-dark(#f4f1e8, #12110f);
   --night: #1a231f;
   --moonlight: #f1ecdc;
   --chalk: #e8961e;

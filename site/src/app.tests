@@ -1,5 +1,5 @@
 import test_tabs { css, open_tab }
-import ./steps { hand_in, plots_in, read_stone, take_card }
+import ./steps { eliza, hand_in, open_desk, plots_in, read_stone, take_card }
 
 with test_tabs
 
@@ -102,4 +102,39 @@ test "the torch follows the slider and the pointer" {
   expect tab.attribute(css("feDistantLight"), "azimuth") == "90"
   tab.point_at(css(".ground"), 20.0, tab.bounding_box(css(".ground")).height / 2.0)
   expect tab.value("Move the torch") == "180"
+}
+
+test "the board says when there's nothing left to read" {
+  tab = open_tab("/")
+  open_desk(tab)
+  tab.click("Clear away the invented stones")
+  tab.click("Clear them away")
+  tab.click("Lock the desk")
+  expect tab.is_visible("The keeper hasn't put any stones on the board yet.")
+  expect tab.count(css(".vacant")) == 4
+
+  open_desk(tab)
+  tab.click("Add a stone")
+  tab.type("Plot", "E1")
+  tab.click("Save")
+  tab.click("Lock the desk")
+  for name in ["Ada", "Ben"] { read_stone(tab, "E1", name, "Ann") }
+  expect tab.is_visible("Every stone is agreed. You can still take any card and check it.")
+}
+
+test "each screen fits a phone, and opens at its top" {
+  tab = open_tab("/")
+  tab.resize(390, 800)
+  for step in 0..5 {
+    match step {
+      0 => take_card(tab, "A3")
+      1 => hand_in(tab, "Wilhelmina Featherstonehaugh", eliza)
+      2 => tab.click("Finish and hand over")
+      3 => open_desk(tab)
+      else => tab.click("Open A3")
+    }
+
+    expect not tab.overflows_horizontally(css("html"))
+    expect tab.bounding_box(css(".masthead")).y == 0.0
+  }
 }

@@ -118,5 +118,5 @@ fn typed_between(row: Row, first: Int, last: Int) -> Text {
   if not typed.is_empty() { return typed }
 
   // A stretch that began earlier may run over the whole place.
-  if row.sight_at(first) == :illegible { "…" } else { "(left out)" }
+  if row.sight_at(first) == :illegible { "…" } else { "left out" }
 }

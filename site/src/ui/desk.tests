@@ -1,4 +1,4 @@
-import test_tabs { BrowserTab, css, open_tab }
+import test_tabs { BrowserTab, css, open_tab, wait }
 import ../steps { open_desk }
 
 with test_tabs
@@ -32,11 +32,20 @@ test "the register has each stone's figures" {
   open_desk(tab)
   expect tab.texts(css(".summary")) == ["2 of 9 stones agreed, from 14 readings"]
   expect column(tab, 1) == "A3,A7,B2,B5,B9,C1,C4,C8,D2"
-  expect column(tab, 3)
+  expect column(tab, 4)
     == "Disputed,Unread,Read once,Agreed,Agreed,Disputed,Unread,Read once,Disputed"
-  expect column(tab, 4) == "2,0,1,2,3,3,0,1,2"
-  expect column(tab, 5) == "94%,0%,0%,100%,100%,96%,0%,0%,96%"
-  expect column(tab, 6) == "1,,,1,,,,1,"
+  expect column(tab, 5) == "2,0,1,2,3,3,0,1,2"
+  expect column(tab, 6) == "94%,0%,0%,100%,100%,96%,0%,0%,96%"
+  expect column(tab, 7) == "1,,,1,,,,1,"
+}
+
+test "the register can be searched by what's on the stones" {
+  tab = open_tab("/")
+  open_desk(tab)
+  tab.type("Search the stones", "pardoe")
+  wait(1s)
+  expect column(tab, 3)
+    == "ANN[E/-] PARDOE / 1799 1862 AGED 63 / ALSO HER SISTER / [L/H]ESTER / 1803 1880 AGED 76"
 }
 
 test "the short list has the flags, then the disputes, and the lost words last" {

@@ -1,12 +1,11 @@
 .register {
-  --background: var(--card);
   display: grid;
   grid-template-columns: minmax(0, 1fr);
   gap: 0.6rem;
   padding: 1rem 1.25rem;
   border: 1px solid var(--border);
   border-radius: 10px;
-  background: var(--card);
+  background: var(--background);
 }
 
 .row-link { font-weight: 700; }
@@ -22,4 +21,13 @@ header { display: flex; flex-wrap: wrap; gap: 0.5rem 1rem; align-items: center; 
   margin-right: 0.45rem;
   border-radius: 50%;
   background: var(--stage);
+}
+
+.excerpt {
+  display: block;
+  max-width: min(24rem, 30vw);
+  overflow: hidden;
+  font-family: var(--font-heading);
+  text-overflow: ellipsis;
+  white-space: nowrap;
 }

@@ -3,11 +3,13 @@ import fields
 import extra/data_table
 import ../board { Record }
 import ../study { Stage }
+import ../transcript
 
 data Entry {
   id: Int,
   plot: Text,
   whereabouts: Text,
+  text: Text,
   stage: Stage,
   readers: Int,
   agreed: Int,
@@ -20,9 +22,10 @@ pub view Register(records: List<Record>, on.open: Int) {
   live columns = [
     data_table.column("plot", "Plot"),
     data_table.column("whereabouts", "Where it is"),
+    data_table.column("text", "Transcription", sortable: false),
     data_table.column("stage", "Stage"),
     data_table.column("readers", "Readers", numeric: true),
-    data_table.column("agreed", "Letters agreed", numeric: true),
+    data_table.column("agreed", "Agreed", numeric: true),
     data_table.column("flags", "Date flags", numeric: true),
   ]
   live table =
@@ -43,6 +46,7 @@ pub view Register(records: List<Record>, on.open: Int) {
           >
             {entry.plot}
           </button>
+          "text" => <span class="excerpt">{entry.text}</span>
           "stage" => <span class="stage-name stage-{entry.stage.name}">{entry.stage.label}</span>
           "agreed" => "{entry.agreed}%"
           "flags" => if entry.flags > 0 { <span class="badge danger">"{entry.flags}"</span> }
@@ -59,6 +63,7 @@ fn entry_for(record: Record) -> Entry {
     id: record.id,
     plot: record.label.plot,
     whereabouts: record.label.whereabouts,
+    text: transcript.bracketed(record.study.spots).replace("\n", " / "),
     stage: record.study.stage,
     readers: record.study.collation.rows.size,
     agreed: record.study.agreed_percent(),

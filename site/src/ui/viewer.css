@@ -12,7 +12,7 @@
   background: radial-gradient(90% 70% at 50% 100%, #4a5536, transparent);
 }
 
-.stone { width: 100%; height: 100%; }
+.stone { width: 100%; height: 100%; color-scheme: dark; }
 
 .caption { margin: 0; padding: 0.7rem 1.1rem; background: #111815; color: inherit; font-size: 0.9rem; }
 .torch { display: flex; gap: 0.6rem; align-items: center; white-space: nowrap; }

@@ -74,6 +74,6 @@ fn show(next: Screen) {
   @screen = next
   @is_covered = false
   @last_touch = Clock.now()
-  Window.scroll_to("top")
   Window.focus("screen")
+  Window.scroll_to("top")
 }
