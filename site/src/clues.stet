@@ -79,6 +79,9 @@ fn read_age(words: [Text]) -> (Clue, Int)? {
     return (:age(StatedAge { age: :years(years - 1), wording: words[..2].join(" ") }), 2)
   }
 
+  // "Of her age" comes after its figure, so a figure that follows it is something else.
+  if words[0] is "HIS" | "HER" and words.get(1) == "AGE" { return (:other, 2) }
+
   if words[0] is not "AGED" | "AGE" | "AE" | "Æ" { return none }
   first = try words.get(1)
   if figure_in(first) is none {

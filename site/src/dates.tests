@@ -21,6 +21,7 @@ test "an age that fits isn't flagged" {
     "born 3 May 1801, fell asleep 2 May 1860 in her 59th year",
     "1801 - 1860 aged 58",
     "born 1801, lost at sea June 1840 aged 39",
+    "born 1801 died in the 60th year of his age, 3 May 1860",
     "born 1801 died aged 59 on 3 May 1860",
   ] {
     expect outcomes(typed) == [:adds_up]
