@@ -10,7 +10,7 @@ pub fn readings(texts: [Str]) -> List<Reading> {
 // Builds texts from so few pieces that generated readings often overlap.
 pub fn generated_readings(picks: [List<u8>]) -> List<Reading> {
   pieces = ["A", "B", "AB", "8", "?", "…", " ", "\n"]
-  texts =
-    picks.first_items(5).map(list => list.map(pick => "{pieces[Int(pick) % pieces.size]}").join(""))
+  texts = picks.first_items(5)
+    .map(list => list.first_items(30).map(pick => "{pieces[Int(pick) % pieces.size]}").join(""))
   readings(texts.map(text => text[..]))
 }
