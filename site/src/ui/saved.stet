@@ -9,7 +9,7 @@ import ../reading { Reader }
 
 // The area `:unsent` survives a browser that's killed, as it is when a laptop's battery runs out.
 live slot = storage.slot("board", invented.first_board(), area: :unsent)
-live lock_slot = storage.slot("lock", Lock(), area: :unsent)
+live lock_slot = storage.slot("lock", Lock())
 
 pub live has_keeper = @lock_slot.value.is_set()
 pub live is_unreadable = @slot.is_unreadable
