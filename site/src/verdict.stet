@@ -23,13 +23,22 @@ pub fn decide(voices: [Voice]) -> Verdict {
         and 3 * tally(voices, :letter(letter)) >= 2 * voices.count(voice => voice.sight.is_clear()))
   }
 
+  // A tie is never settled by picking a side.
+  claim if result is :agreed(letter) {
+    every rival: Char {
+      rival == letter or tally(voices, :letter(rival)) < tally(voices, :letter(letter))
+    }
+  }
+
   // Nothing is dropped from the transcription on one person's word.
   claim if result == :empty { two_readers_saw(voices, :nothing) }
 
   for voice in voices {
     if voice.sight is :letter(letter) and is_carried(voices, :letter(letter)) {
       prove every rival: Char {
-        rival == letter or not has_two_thirds(voices, :letter(rival))
+        rival == letter
+          or (not has_two_thirds(voices, :letter(rival))
+            and tally(voices, :letter(rival)) < tally(voices, :letter(letter)))
       } by {
         share_the_clear_sights(voices, letter, rival)
       }
