@@ -95,6 +95,15 @@ test "the chalk marks are under the doubtful letters" {
   }
 }
 
+test "there's no chalk if the readers' lines aren't the stone's" {
+  tab = open_tab("/")
+  read_stone(tab, "A7", "Ada", "Here lyes Samuel Orme")
+  read_stone(tab, "A7", "Ben", "Here lyes Samuel Opme")
+  take_card(tab, "A7")
+  expect tab.texts(css(".places li")) == ["Line 1, word 4, letter 2"]
+  expect tab.count(css(".chalk")) == 0
+}
+
 test "the torch follows the slider and the pointer" {
   tab = open_tab("/")
   take_card(tab, "A7")

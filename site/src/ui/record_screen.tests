@@ -46,3 +46,17 @@ test "someone whose reading was set aside has seen the others, and can't read ag
   tab.type("Your name", "Priya")
   expect tab.has_text(css(".problem"), "Someone of that name has read this stone")
 }
+
+test "a reading that's set aside is left out of every count, and out of the download" {
+  tab = open_tab("/")
+  open_desk(tab)
+  tab.click("Open A3")
+  tab.click("Count the reading by Tomasz")
+  tab.click("Back to the desk")
+  expect tab.texts(css(".summary")) == ["2 of 9 stones agreed, from 13 readings"]
+  expect tab.texts(css(".register tbody td:nth-child(5)"))[0] == "1"
+  tab.click("Download the transcriptions")
+  expect tab.downloads()[0].text().contains("by the lychgate\nRead once, by Maud\n")
+  tab.click("Lock the desk")
+  expect tab.texts(css(".stage-read_once .progress"))[0] == "1 reader"
+}
