@@ -69,3 +69,12 @@ test "the short list has the flags, then the disputes, and the lost words last" 
     "THACKRAY (Maud) · THACKPAY (Tomasz)",
   ]
 }
+
+test "the passphrase is kept by itself, where the README says to reset it" {
+  tab = open_tab("/")
+  expect tab.stored(:local, "lock") is none
+  open_desk(tab)
+  expect tab.stored(:local, "lock") is some(text)
+    and text.contains("digest")
+    and not text.contains("stones")
+}
