@@ -48,3 +48,37 @@ test "the letters outside brackets are just the agreed ones" (picks: List<List<u
   expect outside
     == collated.verdicts.filter_map(it => if it is :agreed(letter) { letter } else { none })
 }
+
+test "a line, or words at the edge of one, aren't voted out by those who leave them out" {
+  for (whole, part, expected) in [
+    ("Ann Lee\naged 57", "Ann Lee\naged", "ANN LEE\nAGED [57]"),
+    ("Ann Lee\nRIP", "Ann Lee", "ANN LEE\n[RIP]"),
+    ("Mrs Ann Lee", "Ann Lee", "[MRS] ANN LEE"),
+    ("Ann Lee\naged ??", "Ann Lee\naged", "ANN LEE\nAGED [??]"),
+    ("Ann Lee\nRIP\n1860", "Ann Lee 1860", "ANN LEE\n[RIP]\n1860"),
+    ("Ann Lees 57", "Ann Lee", "ANN LEE [57]"),
+  ] {
+    expect combined([whole, part, part]) == expected
+  }
+}
+
+test "a part that's left out stays, even if it begins or ends like the part beside it" {
+  for (whole, part, expected) in [
+    ("Ann Lee\nwife", "Ann Lee", "ANN LEE\n[WIFE]"),
+    ("Mary Ann Moss", "Moss", "[MARY] [ANN] MOSS"),
+    ("born 1850\ndied 1850", "born 1850", "BORN 1850\n[DIED] [1850]"),
+    ("... Lee\nwife", "Mary Ann Lee", "MARY ANN LEE\n[WIFE]"),
+    ("Ann Lees\nwife", "Ann Lee", "ANN LEE[S]\n[WIFE]"),
+  ] {
+    expect combined([whole, part, part]) == expected
+  }
+}
+
+test "a slip within a word, or a word in the middle of a line, is still voted on" {
+  expect combined(["Ann Lees", "Ann Lee", "Ann Lee"]) == "ANN LEE"
+  expect combined(["Ann\nXLee", "Ann\nLee", "Ann\nLee"]) == "ANN\nLEE"
+  expect combined(["Ann M Lee", "Ann Lee", "Ann Lee"]) == "ANN LEE"
+
+  // The line doesn't end at a word just because one reader stopped there.
+  expect combined(["Ann M Lee", "Ann M", "Ann Lee", "Ann Lee"]) == "ANN [M/-] LEE"
+}

@@ -1,5 +1,5 @@
 import test_tabs { css, open_tab }
-import ../steps { eliza, hand_in, take_card }
+import ../steps { eliza, hand_in, read_stone, take_card }
 
 with test_tabs
 
@@ -69,4 +69,16 @@ test "the grid shows who typed each letter, and which were outvoted" {
   expect tab.count(css("{first} .yours .worn")) == 4
   expect tab.texts(css("td.outvoted")) == ["E"]
   expect tab.texts(css("td.doubtful")) == ["L", "H", "B"]
+}
+
+test "the next visitor is sent to an age that two people stopped short of" {
+  tab = open_tab("/")
+  read_stone(tab, "A7", "Ada", "Ann Lee\naged 57")
+  read_stone(tab, "A7", "Ben", "Ann Lee\naged")
+  read_stone(tab, "A7", "Cy", "Ann Lee\naged")
+  take_card(tab, "A7")
+  expect tab.texts(css(".places li")) == ["Line 2, word 2"]
+  hand_in(tab, "Di", "Ann Lee\naged 57")
+  expect tab.has_text(css(".news"), "moves from Disputed to Agreed")
+  expect tab.texts(css(".lines p")) == ["ANN LEE", "AGED 57"]
 }
