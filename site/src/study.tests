@@ -85,3 +85,38 @@ test "a figure isn't mistaken for the end of the word before it" {
   found = study(["AGD 111 YEARS OLD", "AGED 11 YEARS OLD", "AGED 111 YARS OD"])
   expect transcript.bracketed(found.spots) == "AGED 111 YEARS OLD"
 }
+
+data Excerpt { start: u8, length: u8 }
+data CarvedLine { picks: List<u8>, excerpts: (Excerpt, Excerpt) }
+
+// Many of these begin or end alike, so that a partial reading is easily lined up wrongly.
+fn CarvedLine.words(self) -> List<Text> {
+  words = ["A", "AN", "ANN", "AGED", "LEE", "WIFE", "OF", "RIP", "5", "57", "1857"]
+  @picks.first_items(4).map(pick => "{words[Int(pick) % words.size]}")
+}
+
+// Leaves off any number of words from the start of a line, and from its end.
+fn Excerpt.of(self, words: [Text]) -> List<Text> {
+  rest = words[Int(@start) % (words.size + 1)..]
+  rest[..Int(@length) % (rest.size + 1)]
+}
+
+fn set_out(lines: [List<Text>]) -> Text {
+  lines.filter(words => not words.is_empty()).map(words => words.join(" ")).join("\n")
+}
+
+test "readers who leave out lines, or the ends of lines, erase nothing that another saw" (
+  carved: List<CarvedLine>,
+) {
+  lines = carved.first_items(4)
+  whole = set_out(lines.map(line => line.words()))
+  part = set_out(lines.map(line => line.excerpts.0.of(line.words())))
+  other_part = set_out(lines.map(line => line.excerpts.1.of(line.words())))
+
+  texts: [Str] = [whole, part, part, other_part]
+  for found in [study(texts[..3]), study(texts)] {
+    expect transcript.bracketed(found.spots).replace("[", "").replace("]", "") == whole
+  }
+
+  expect study(texts[..3]).agreed_letters() == marks.parse(part).size
+}
