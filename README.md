@@ -39,6 +39,10 @@ this one browser. To reset a forgotten passphrase, delete `lock` from the site's
   finding the doubtful places, and that the alignment is a sensible one. That's a best guess, and
   readings of different lines can match in a few letters by chance.
 
+**Readers who stop early never erase a word or a line that someone else saw.**
+- Only tested, on generated stones and partial readings of them. It rests on the alignment, which can
+  still be misled by a slip that happens to match the word beside it, as "LEES" does "LEE SON".
+
 **Dates that don't add up are flagged, and never corrected.**
 - Proved: a reading is stored exactly as it was typed, and setting it aside doesn't change its
   words. The transcription is worked out without the date check. With both dates in full, an age in
@@ -55,8 +59,10 @@ the page draws is only tested.
 - Capitals, punctuation and spacing aren't compared. The keeper can see each reading as it was typed.
 - A reader is a name, ignoring case and punctuation. Names are taken on trust, so someone who gives
   two counts twice.
-- Leaving out more than three letters at the edge of a line isn't a vote against them, so two people
-  who stop early can't erase a line.
+- Leaving out a whole line, or whole words at the start or end of a line, is never a vote against
+  them, however short they are. Nor is leaving out more than three letters at the edge of a line. Any
+  other slip within a word is voted on, and so is a word that's left out in the middle of a line.
+  Different words in the same place are taken for rival readings, and are voted on too.
 - A stone with a part that nobody can read stays disputed. After three readers, that place is called
   "probably lost", and visitors are no longer sent to it.
 - A stone whose letters are agreed is agreed even if its dates are wrong. It keeps its flag.
@@ -70,9 +76,9 @@ the page draws is only tested.
 ## The code
 
 The rules are in site/src, and have no vars or views. A reading goes through `marks`, `alignment`
-(with `search`), `collation` (with `verdict`) and `transcript` into a `study`, which also has its
-`doubts` and its `dates` (with `clues` and `ages`). `board` keeps the readings private. The state and
-the views are in site/src/ui.
+(with `search` and `seating`), `collation` (with `verdict`) and `transcript` into a `study`, which also
+has its `doubts` and its `dates` (with `clues` and `ages`). `board` keeps the readings private. The
+state and the views are in site/src/ui.
 
 The page uses Stet's look, icons, dialogs, toasts, uploads, data_table and zoomable. It leaves out
 sortable, because only readings may move a card, and diff_view, which compares two texts and not

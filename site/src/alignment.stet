@@ -2,6 +2,7 @@
 // behaves, it can't add, drop, change or reorder anything that a reader wrote.
 import ./marks { Mark }
 import ./search { Column }
+import ./seating
 
 // One reading, with a cell for each column. A cell is none where the reading has no mark.
 pub type Cells = List<Mark?>
@@ -20,14 +21,24 @@ pub fn align(readings: [List<Mark>]) -> List<Cells> {
   // The first two were fitted without knowing the rest. If both had slipped, that could split one
   // letter between two columns and lose it, so each reading is fitted again to all the others.
   if rows.size > 2 {
-    for index, marks in readings { rows = with_row(without_row(rows, index), index, marks) }
+    for index, marks in readings {
+      // If the others all fit within the first, only it holds their places, so it stays.
+      if index == 0 and marks.size == rows[0].size { continue }
+      rows = with_row(without_row(rows, index), index, marks)
+    }
+  }
+
+  for index in 0..rows.size {
+    invariant every row in rows { row.size == rows[0].size }
+
+    rows[index] = reseated(rows, index)
   }
 
   rows
 }
 
 fn with_row(rows: [Cells], index: Int, marks: [Mark]) -> List<Cells> {
-  path = search.best_path(marks, columns_of(rows))
+  path = seating.path_for(marks, columns_of(rows))
   is_old_column = path.map(step => step != :insert)
   is_marked = path.map(step => step != :pass)
 
@@ -41,6 +52,14 @@ fn without_row(rows: [Cells], index: Int) -> List<Cells> {
   others.remove(index)
   columns = columns_of(others)
   others.map(row => squeeze(row, columns))
+}
+
+fn reseated(rows: [Cells], index: Int) -> Cells {
+  claim result.size == rows[index].size and marks_in(result) == marks_in(rows[index])
+
+  cells = rows[index]
+  is_filled = seating.best_seats(cells, columns_of(rows[..index] + rows[index + 1..]))
+  spread(marks_in(cells).map(mark => some(mark)), is_filled)
 }
 
 // Closes up the columns that nobody has a mark in.

@@ -4,7 +4,7 @@ import ./marks { Mark }
 import ./reading { Reading }
 import ./verdict { Sight, Verdict, Voice }
 
-// A longer omission at the edge of a line is taken for a part that the reader left out.
+// At the edge of a line, a longer omission is never taken for a slip, even within a word.
 const longest_slip = 3
 
 pub data Row { reading: Reading, cells: Cells }
@@ -64,20 +64,21 @@ fn verdict_on(rows: [Row], column: Int) -> Verdict {
 }
 
 fn voices_in(rows: [Row], column: Int) -> List<Voice> {
-  rows.map(row => Voice { reader: row.reading.reader, sight: row.sight_at(column) })
+  rows.map(row => Voice { reader: row.reading.reader, sight: row.sight_at(column, rows) })
 }
 
-pub fn Row.sight_at(self, column: Int) -> Sight {
+// What a blank means depends on what the other `rows` have there.
+pub fn Row.sight_at(self, column: Int, rows: [Row]) -> Sight {
   claim every letter: Char {
     (result == :letter(letter)) == has_letter(@cells, column, letter)
   }
 
-  mark = @cells[column] else return sight_in_blank(@cells, column)
+  mark = @cells[column] else return sight_in_blank(@cells, column, rows)
   if mark.sign is :letter(letter) { :letter(letter) } else { :illegible }
 }
 
 // A blank only counts against other people's letters if its reader really read past that place.
-fn sight_in_blank(cells: [Mark?], column: Int) -> Sight {
+fn sight_in_blank(cells: [Mark?], column: Int, rows: [Row]) -> Sight {
   claim result is not :letter(_)
 
   previous = cells[..column].find_last_where(cell => cell is not none) else -1
@@ -90,5 +91,28 @@ fn sight_in_blank(cells: [Mark?], column: Int) -> Sight {
   if neighbors.any(mark => mark.sign == :illegible_letter) { return :skipped }
 
   is_inside_line = neighbors is [_, after] and after.gap != :new_line
-  if is_inside_line or next - previous - 1 <= longest_slip { :nothing } else { :skipped }
+  if not is_inside_line and next - previous - 1 > longest_slip { return :skipped }
+
+  // Whole words at the edge of a line were left out, however short they are. Some people type no
+  // line breaks, so the line may be that of the reader who saw the words.
+  is_left_out = rows.any(
+    other => is_in_whole_word(other.cells, column, previous, next)
+      and (not is_inside_line or has_line_break(other.cells[previous..next + 1]))
+  )
+  if is_left_out { :skipped } else { :nothing }
+}
+
+// Whether the cell in `column` is part of a word that lies wholly between two other columns.
+fn is_in_whole_word(cells: [Mark?], column: Int, previous: Int, next: Int) -> Bool {
+  if cells[column] is none { return false }
+  rest = cells[column + 1..]
+  word_end = column + 1 + (rest.find_where(begins_word) else rest.size)
+  cells[previous + 1..column + 1].any(begins_word)
+    and (word_end <= next or cells[next..word_end].all(cell => cell is none))
+}
+
+fn begins_word(cell: Mark?) -> Bool { cell is some(mark) and mark.gap != :joined }
+
+fn has_line_break(cells: [Mark?]) -> Bool {
+  alignment.marks_in(cells)[1..].any(mark => mark.gap == :new_line)
 }

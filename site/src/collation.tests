@@ -35,7 +35,7 @@ test "two readers outvote a stray letter, or a word that isn't there" {
 }
 
 test "two people who stop early don't erase the line that a third read" {
-  expect outcome_of(["ANN\nRIP", "ANN", "ANN"]) == "ANN---"
+  expect outcome_of(["ANN\nRIP", "ANN", "ANN"]) == "ANN***"
   expect outcome_of(["ANN\nREST", "ANN", "ANN"]) == "ANN****"
   expect outcome_of(["ANN\nAGED 9\nRIP", "ANN\nRIP", "ANN\nRIP"]) == "ANN*****RIP"
 }

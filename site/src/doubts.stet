@@ -107,16 +107,16 @@ fn variants_of(rows: [Row], run: [Spot]) -> List<Variant> {
   (first, last) = (run[0].column, run[run.size - 1].column)
   var readers = Map<Text, List<Text>>()
   for row in rows {
-    readers.get_or_insert(typed_between(row, first, last), []).push(row.reading.reader.name)
+    readers.get_or_insert(typed_between(row, first, last, rows), []).push(row.reading.reader.name)
   }
 
   readers.map((text, names) => Variant { text, readers: names }).sorted_by(it => -it.readers.size)
 }
 
-fn typed_between(row: Row, first: Int, last: Int) -> Text {
+fn typed_between(row: Row, first: Int, last: Int, rows: [Row]) -> Text {
   typed = marks.spell(alignment.marks_in(row.cells[first..last + 1])).replace("\n", " ")
   if not typed.is_empty() { return typed }
 
   // A stretch that began earlier may run over the whole place.
-  if row.sight_at(first) == :illegible { "…" } else { "left out" }
+  if row.sight_at(first, rows) == :illegible { "…" } else { "left out" }
 }

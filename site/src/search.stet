@@ -2,7 +2,7 @@
 //
 // This is Gotoh's alignment, in which a gap costs more to open than to extend. That keeps a partial
 // reading in one piece, and makes two swapped figures two disagreements and not a lucky match.
-import ./marks { Mark }
+import ./marks { Gap, Mark }
 
 pub type Step =
   | pair    // The next mark goes in the next column.
@@ -12,9 +12,16 @@ pub type Step =
 // The marks that the earlier readings have in one column.
 pub type Column = List<Mark>
 
+// The fullest reading comes first, and is the best guide to where words and lines begin.
+pub fn gap_before(column: [Mark]) -> Gap { column.first()?.gap else :joined }
+
 const gap_opening = -80
 const gap_extension = -10
 const impossible = -1_000_000_000
+
+// What it costs to lay one word across two. Without this, the T of "HOLT" would be set against the
+// next word of someone who typed "HOL RIP", and would vote against it.
+const torn_word = -120
 
 // The best score for some first marks and first columns, by the step that it ends with.
 data Scores { pair: Int = impossible, pass: Int = impossible, insert: Int = impossible }
@@ -22,7 +29,11 @@ data Scores { pair: Int = impossible, pass: Int = impossible, insert: Int = impo
 // Returns a path with a `pair` or an `insert` for each mark, and a `pair` or a `pass` for each
 // column.
 pub fn best_path(marks: [Mark], columns: [Column]) -> List<Step> {
-  scores = score_all(marks, columns)
+  // These say whether a word begins, or the text ends, after some first marks or first columns.
+  down = marks.map(mark => mark.gap != :joined) + [true]
+  across = columns.map(column => gap_before(column) != :joined) + [true]
+
+  scores = score_all(marks, columns, down, across)
   var path = List<Step>(), row = marks.size, column = columns.size
   var step = scores[row][column].best_step()
   while row > 0 or column > 0 {
@@ -33,14 +44,16 @@ pub fn best_path(marks: [Mark], columns: [Column]) -> List<Step> {
     if step != :insert { column -= 1 }
 
     before = scores[row][column]
-    is_same_gap = step != :pair and not is_free and before.of(step) + gap_extension == score
+    is_same_gap = step != :pair
+      and not is_free
+      and before.of(step) + extension(step, down, across, row, column) == score
     if not is_same_gap { step = before.best_step() }
   }
 
   path.reversed()
 }
 
-fn score_all(marks: [Mark], columns: [Column]) -> List<List<Scores>> {
+fn score_all(marks: [Mark], columns: [Column], down: [Bool], across: [Bool]) -> List<List<Scores>> {
   var scores = List<List<Scores>>()
   for row in 0..=marks.size {
     var line = List<Scores>()
@@ -52,12 +65,14 @@ fn score_all(marks: [Mark], columns: [Column]) -> List<List<Scores>> {
       }
 
       if column > 0 {
-        here.pass = line[column - 1].after_gap(:pass, is_stretch(marks.get(row - 1)))
+        cost = extension(:pass, down, across, row, column - 1)
+        here.pass = line[column - 1].after_gap(:pass, is_stretch(marks.get(row - 1)), cost)
       }
 
       if row > 0 {
         is_free = column > 0 and has_stretch(columns[column - 1])
-        here.insert = scores[row - 1][column].after_gap(:insert, is_free)
+        cost = extension(:insert, down, across, row - 1, column)
+        here.insert = scores[row - 1][column].after_gap(:insert, is_free, cost)
       }
 
       line.push(here)
@@ -76,6 +91,18 @@ fn is_free_gap(step: Step, marks_done: [Mark], columns_done: [Column]) -> Bool {
     :pass => is_stretch(marks_done.last())
     :insert => columns_done.last() is some(column) and has_stretch(column)
   }
+}
+
+// What a gap costs to go on, after `row` marks and `column` columns. It tears the word that it's in
+// if it goes over the first or last letter of another.
+fn extension(step: Step, down: [Bool], across: [Bool], row: Int, column: Int) -> Int {
+  is_torn = if step == :pass {
+    not down[row] and (across[column] or across[column + 1])
+  } else {
+    not across[column] and (down[row] or down[row + 1])
+  }
+
+  if is_torn { gap_extension + torn_word } else { gap_extension }
 }
 
 fn is_stretch(mark: read Mark?) -> Bool { mark is some(found) and found.sign == :illegible_stretch }
@@ -104,7 +131,7 @@ fn likeness(a: Mark, b: Mark) -> Int {
   // probably don't.
   for_gaps = match (a.gap, b.gap) {
     (:joined, :joined) => 0
-    (:joined, _) | (_, :joined) => -30
+    (:joined, _) | (_, :joined) => if for_signs < 0 { -30 + torn_word } else { -30 }
     (:new_line, :new_line) => 45
     else => 30
   }
@@ -112,8 +139,8 @@ fn likeness(a: Mark, b: Mark) -> Int {
   for_signs + for_gaps
 }
 
-fn Scores.after_gap(self, step: Step, is_free: Bool) -> Int {
-  if is_free { @best() } else { max(@of(step), @best() + gap_opening) + gap_extension }
+fn Scores.after_gap(self, step: Step, is_free: Bool, cost: Int) -> Int {
+  if is_free { @best() } else { max(@of(step), @best() + gap_opening) + cost }
 }
 
 fn Scores.of(self, step: Step) -> Int {

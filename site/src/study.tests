@@ -120,3 +120,8 @@ test "readers who leave out lines, or the ends of lines, erase nothing that anot
 
   expect study(texts[..3]).agreed_letters() == marks.parse(part).size
 }
+
+test "a stretch doesn't pull the word after it onto someone's stray letter" {
+  found = study(["W… DIED A… 11", "WHO DZIED AGED 111", "WHO DIED AGED 111"])
+  expect transcript.bracketed(found.spots) == "WHO DIED AGED 111"
+}

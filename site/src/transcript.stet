@@ -127,10 +127,10 @@ fn worn_sign(rows: [Row], column: Int) -> Sign {
 // Takes the middle opinion of the readers who are best placed to say. A tie goes to the wider gap,
 // since people leave out line breaks more often than they add them.
 fn gap_between(rows: [Row], left: Int, right: Int) -> Gap {
-  best = rows.map(row => authority(row, left, right)).max()
+  best = rows.map(row => authority(row, left, right, rows)).max()
   var gaps = List<Gap>()
   for row in rows {
-    if authority(row, left, right) == best { gaps.push(widest_gap(row, left, right)) }
+    if authority(row, left, right, rows) == best { gaps.push(widest_gap(row, left, right)) }
   }
 
   gaps.sort_by(gap => Int(gap))
@@ -139,14 +139,14 @@ fn gap_between(rows: [Row], left: Int, right: Int) -> Gap {
 
 // It's best to have marks on both sides of a gap. A stretch counts for less, as it has no exact
 // start.
-fn authority(row: Row, left: Int, right: Int) -> Int {
+fn authority(row: Row, left: Int, right: Int, rows: [Row]) -> Int {
   mark = row.cells[right] else return 0
   has_left = row.cells[left] is not none
   if mark.sign == :illegible_stretch {
     return if has_left { 3 } else { 1 }
   }
 
-  if has_left or row.sight_at(left) == :illegible { 4 } else { 2 }
+  if has_left or row.sight_at(left, rows) == :illegible { 4 } else { 2 }
 }
 
 fn widest_gap(row: Row, left: Int, right: Int) -> Gap {

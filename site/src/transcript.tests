@@ -74,6 +74,34 @@ test "a part that's left out stays, even if it begins or ends like the part besi
   }
 }
 
+test "a part that's left out stays, even if the word beside it is worn or misread" {
+  for (whole, part, expected) in [
+    ("Ann Lea\nwife", "Ann Lee", "ANN LEE\n[WIFE]"),
+    ("Ann Le?\nwife", "Ann Lee", "ANN LEE\n[WIFE]"),
+    ("Ann L...\nwife", "Ann Lee", "ANN LEE\n[WIFE]"),
+    ("Ann ...\nwife", "Ann Lee", "ANN LEE\n[WIFE]"),
+    ("Mary ...oss", "Moss", "[MARY] MOSS"),
+    ("Ann Lee\n... 5", "Ann Lee\naged", "ANN LEE\nAGED [5]"),
+    ("Eliza Lee\nwife", "Elza Lee", "ELZA LEE\n[WIFE]"),
+    ("Ann Lee\nRIP", "Ann Lees", "ANN LEES\n[RIP]"),
+    ("Ann Lee\nage 57", "Ann Lee\naged", "ANN LEE\nAGED [57]"),
+    // Only the two who left out MRS can say what comes before the J, and they began a line there.
+    ("Mrs Anne", "Janne", "[MRS]\nJANNE"),
+  ] {
+    expect combined([whole, part, part]) == expected
+  }
+}
+
+test "a partial reading isn't taken to have misread a word, if it fits exactly elsewhere" {
+  expect combined(["A 1857 A\nA A ANN\n1857 AN", "1857\nANN"])
+    == "[A] 1857 [A]\n[A] [A] ANN\n[1857] [AN]"
+  expect combined(["A\nA A", "A A", "A A"]) == "[A]\nA A"
+  expect combined(["5 A\nLEE A LEE", "A\nA", "A\nA"]) == "[5] A\n[LEE] A [LEE]"
+
+  part = "A\nLEE\n1857"
+  expect combined(["LEE\n1857 A A AN\nLEE\nA 1857 A", part, part]).starts_with("[LEE]\n[1857] ")
+}
+
 test "a slip within a word, or a word in the middle of a line, is still voted on" {
   expect combined(["Ann Lees", "Ann Lee", "Ann Lee"]) == "ANN LEE"
   expect combined(["Ann\nXLee", "Ann\nLee", "Ann\nLee"]) == "ANN\nLEE"

@@ -39,7 +39,12 @@ view BandTable(study: Study, band: Band, you: Reader?) {
         <tr class.yours={row.reading.reader == you}>
           <th scope="row">{row.reading.reader.name}</th>
           for slot in band.slots {
-            <Cell row={row} slot={slot} verdict={study.collation.verdicts[slot.column]}/>
+            <Cell
+              row={row}
+              slot={slot}
+              sight={row.sight_at(slot.column, study.collation.rows)}
+              verdict={study.collation.verdicts[slot.column]}
+            />
           }
         </tr>
       }
@@ -47,18 +52,16 @@ view BandTable(study: Study, band: Band, you: Reader?) {
   </table>
 }
 
-view Cell(row: Row, slot: Slot, verdict: Verdict) {
-  live sight = row.sight_at(slot.column)
-
+view Cell(row: Row, slot: Slot, sight: Sight, verdict: Verdict) {
   <td
     class.spaced={slot.begins_word}
-    class.worn={@sight == :illegible}
-    class.doubtful={verdict == :doubtful and @sight.is_clear()}
-    class.outvoted={is_outvoted(@sight, verdict)}
+    class.worn={sight == :illegible}
+    class.doubtful={verdict == :doubtful and sight.is_clear()}
+    class.outvoted={is_outvoted(sight, verdict)}
   >
     if row.cells[slot.column] is some(mark) {
       "{mark.sign.symbol()}"
-    } else if @sight == :nothing {
+    } else if sight == :nothing {
       "–"
     }
   </td>
