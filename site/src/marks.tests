@@ -27,3 +27,12 @@ test "spelling marks out and parsing them again changes nothing" (picks: List<u8
   marks = parse(picks.map(pick => "{pieces[Int(pick) % pieces.size]}").join(""))
   expect parse(spell(marks)) == marks
 }
+
+test "punctuation beside a stretch, or on another line, isn't part of it" {
+  for typed in ["Oct. ...", "Oct. ..", "Oct. …", "Oct. . . .", "Oct. ---", "Oct.(illegible)"] {
+    expect tidied(typed) == "OCT …"
+  }
+
+  expect tidied("18...-1860") == "18… 1860"
+  expect tidied("Ann.\n.Lee--\n-RIP - - - 1860") == "ANN\nLEE\nRIP 1860"
+}

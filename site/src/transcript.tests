@@ -110,3 +110,14 @@ test "a slip within a word, or a word in the middle of a line, is still voted on
   // The line doesn't end at a word just because one reader stopped there.
   expect combined(["Ann M Lee", "Ann M", "Ann Lee", "Ann Lee"]) == "ANN [M/-] LEE"
 }
+
+test "a place that both readers marked illegible isn't agreed, however they marked it" {
+  expect combined(["died 18**", "died 18__"]) == "DIED 18[??]"
+
+  ways: [Str] = ["Ann . . . Lee", "Ann .. Lee", "Ann --- Lee", "Ann (Illegible) Lee"]
+  for first in ways {
+    for second in ways { expect combined([first, second]) == "ANN […] LEE" }
+  }
+
+  expect combined(["R.I.P. 1799--1862", "R.I.P. 1799--1862"]) == "R I P 1799 1862"
+}

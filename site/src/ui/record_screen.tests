@@ -1,5 +1,5 @@
 import test_tabs { css, open_tab }
-import ../steps { open_desk, plots_in, take_card }
+import ../steps { open_desk, plots_in, read_stone, take_card }
 
 with test_tabs
 
@@ -59,4 +59,16 @@ test "a reading that's set aside is left out of every count, and out of the down
   expect tab.downloads()[0].text().contains("by the lychgate\nRead once, by Maud\n")
   tab.click("Lock the desk")
   expect tab.texts(css(".stage-read_once .progress"))[0] == "1 reader"
+}
+
+test "saved asterisks and underscores are illegible, and the keeper sees them as they were typed" {
+  tab = open_tab("/")
+  read_stone(tab, "A7", "Ada", "died 18**")
+  read_stone(tab, "A7", "Ben", "died 18__")
+  tab.reload()
+  open_desk(tab)
+  tab.click("Open A7")
+  expect tab.is_visible("Disputed · Against the north wall")
+  expect tab.texts(css(".lines .illegible")) == ["?", "?"]
+  expect tab.texts(css("blockquote")) == ["died 18**", "died 18__"]
 }
