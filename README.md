@@ -73,6 +73,17 @@ the page draws is only tested.
 - A reading has at most 1,000 characters. With 300 stones of three readings each, handing one in took
   under a second.
 
+## Marks and wordings that it understands
+
+No such list can be complete. Other symbols are taken for punctuation, and other words for part of the
+inscription. Saved readings are read by these rules too.
+
+- **One illegible letter:** each `?`, `*` or `_`.
+- **An illegible stretch:** `…`, two or more dots on one line with only spaces between them, three or
+  more hyphens in a row, and `[illegible]` or `(illegible)` in capitals or not.
+- **Punctuation:** a single dot, and one or two hyphens. So is the first dot of `Oct. ...` or
+  `Oct. . . .`, which are the word OCT, a space and a stretch.
+
 ## The code
 
 The rules are in site/src, and have no vars or views. A reading goes through `marks`, `alignment`

@@ -6,8 +6,8 @@ import unicode
 
 pub type Sign =
   | letter(Char)
-  | illegible_letter   // Typed as "?".
-  | illegible_stretch  // Typed as "…" or "...". It stands for any number of letters.
+  | illegible_letter   // Typed as "?", "*" or "_".
+  | illegible_stretch  // Typed as "...", "---" or the like. It stands for any number of letters.
 
 // What comes before a mark, from the narrowest gap to the widest.
 pub type Gap = joined | space | new_line
@@ -32,7 +32,7 @@ pub fn wider(a: Gap, b: Gap) -> Gap {
 
 pub fn parse(typed: Str) -> List<Mark> {
   var marks = List<Mark>(), gap = Gap.new_line
-  for symbol in standardized(typed).chars {
+  for symbol in standardized(typed) {
     if sign_for(symbol) is some(sign) {
       is_same_stretch = sign == :illegible_stretch and marks.last()?.sign == sign
       if not (is_same_stretch and gap != :new_line) { marks.push(Mark { sign, gap }) }
@@ -62,16 +62,57 @@ pub table separator(gap: Gap) -> Str {
   :new_line => "\n"
 }
 
-fn standardized(typed: Str) -> Text {
-  var text = unicode.nfc(unicode.upper(typed)).replace("[ILLEGIBLE]", "…").replace("...", "…")
+// Puts the text in capitals, with "…" for each way of typing a stretch.
+fn standardized(typed: Str) -> List<Char> {
+  text = unicode.nfc(unicode.upper(typed)).replace("[ILLEGIBLE]", "…").replace("(ILLEGIBLE)", "…")
+  symbols = text.chars.list()
+  var standard = List<Char>(), at = 0
+  while at < symbols.size {
+    length = stretch_length(symbols[at..])
+    standard.push(if length is none { symbols[at] } else { '…' })
+    at += length else 1
+  }
 
-  // A row of dots is one stretch, however many are left over from the threes.
-  while text.contains("….") { text = text.replace("….", "…") }
-  text
+  standard
+}
+
+// If the symbols begin with a stretch, says how many of them it takes.
+fn stretch_length(symbols: [Char]) -> Int? {
+  match symbols {
+    ['…', ..] => dot_row(symbols).size
+    ['-', '-', '-', ..] => symbols.find_where(symbol => symbol != '-') else symbols.size
+    ['.', ..] => {
+      row = dot_row(symbols)
+      if begins_with_full_stop(row) { none } else { row.size }
+    }
+    else => none
+  }
+}
+
+// The first symbol, and the dots that follow it on its line with only spaces between.
+fn dot_row(symbols: [Char]) -> [Char] {
+  var length = 1
+  for at in 1..symbols.size {
+    symbol = symbols[at]
+    if symbol == '.' {
+      length = at + 1
+    } else if symbol == '\n' or not unicode.trim("{symbol}").is_empty() {
+      break
+    }
+  }
+
+  symbols[..length]
+}
+
+// A dot is a full stop if it's alone, or stands apart from a whole stretch, as in "Oct. ...".
+fn begins_with_full_stop(row: [Char]) -> Bool {
+  spaces = row[1..].find('.') else return true
+  rest = row[1 + spaces..]
+  spaces > 0 and (rest is ['.', '.', ..] or rest.count(symbol => symbol == '.') >= 3)
 }
 
 fn sign_for(symbol: Char) -> Sign? {
-  if symbol == '?' { return :illegible_letter }
+  if symbol is '?' | '*' | '_' { return :illegible_letter }
   if symbol == '…' { return :illegible_stretch }
   if symbol == '&' or unicode.is_word_char(symbol) { :letter(symbol) } else { none }
 }
