@@ -64,3 +64,33 @@ test "no run of clues makes it panic" (picks: List<u8>) {
   ]
   _ = check(picks.map(pick => "{pieces[Int(pick) % pieces.size]}").join(" "))
 }
+
+test "a lone B and D before two dates mean born and died" {
+  expect outcomes("b. 1801 d. 1860 aged 40") == [:flagged]
+  expect outcomes("b. 1801 d. 1860 aged 59") == [:adds_up]
+  expect outcomes("b. 1691/2 d. 1748 aged 40") == [:flagged]
+}
+
+test "an initial, or the D of A.D., isn't taken for born or died" {
+  expect outcomes("Mary D. 1801 - 1860 aged 59") == [:adds_up]
+  expect outcomes("born A.D. 1801 died A.D. 1860 aged 59") == [:adds_up]
+  expect outcomes("John B. 1801 - 1860 aged 59 Mary D. 1805 - 1870 aged 65") == [:adds_up, :adds_up]
+  expect outcomes("b. 1801 erected A.D. 1860 aged 40") == [:unchecked]
+  expect outcomes("John B. Sm?th 1801 Mary D. 1860 aged 40") == [:unchecked]
+  expect outcomes("b. 1801 buried April 31 d 1860") == [:flagged]
+}
+
+test "a worn date doesn't pair one person's B with another's D" {
+  for john in [
+    "b. 1801 d. 18?0", "b. 1801 - 18?0", "b. 1801 d. ...", "b. 18?1 d. 1860", "b. ... d. 1860",
+  ] {
+    expect outcomes("John {john} Mary d. 1870 aged 65") == [:unchecked]
+  }
+}
+
+test "ye in a date counts as the" {
+  expect sentence("born May ye 3 1691 died Feb ye 2 1748 aged 57").contains("makes 56 years, which")
+  expect outcomes("born May ye 3 1691 died Feb ye 2 1748 aged 56") == [:adds_up]
+  expect findings("died April ye 31st 1748")
+    == [Finding { outcome: :flagged, text: "There was no 31 April 1748." }]
+}
