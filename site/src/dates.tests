@@ -94,3 +94,43 @@ test "ye in a date counts as the" {
   expect findings("died April ye 31st 1748")
     == [Finding { outcome: :flagged, text: "There was no 31 April 1748." }]
 }
+
+data CarvedDate { day: u8, month: u8, year: u8, form: u8 }
+
+// Writes the date plainly, and as a mason might. Its month may have no such day.
+fn CarvedDate.wordings(self) -> (Text, Text) {
+  (day, year) = (31 - @day % 31, 1690 + Int(@year))
+  month = time.month_names[@month % 12]
+  full = "{day} {month} {year}"
+  match @form % 9 {
+    0 => (full, "{month} ye {day} {year}")
+    1 => (full, "ye {day}th day of {month} in ye year of our Lord {year}")
+    2 => (full, "the {day}th of {month[..3]}. A.D. {year}")
+    3 => (full, "{month} the {day}d, {year} A.D.")
+    4 => ("{month} {year}", "?{day % 10} {month} {year}")
+    5 => ("{year}", "{day} ?{month[1..]} {year}")
+    6 => ("{year}", "{day}.{@month % 12 + 1}.{year}")
+    7 => ("{year}", "A.D. {year}")
+    else => (full, full)
+  }
+}
+
+type Wording = in_full | initials | initials_far_apart | age_before_death
+
+test "a family's dates come to the same, however they're worded" (
+  lives: List<(CarvedDate, CarvedDate, u8, Wording)>,
+) {
+  var carved = "", expected = List<Finding>()
+  for (birth, death, age, wording) in lives.first_items(3) {
+    ((plain_born, born), (plain_died, died)) = (birth.wordings(), death.wordings())
+    expected += findings("born {plain_born} died {plain_died} aged {age}")
+    carved += match wording {
+      :in_full => "Mary D. Lee born {born} died {died} aged {age}\n"
+      :initials => "Mary D. b. {born} d. {died} aged {age}\n"
+      :initials_far_apart => "Ann B.{born}\nwife of John D. Lee\nD.{died} aged {age}\n"
+      :age_before_death => "John b. {born} aged {age} d. {died}\n"
+    }
+  }
+
+  expect findings(carved).sorted_by(it => it.text) == expected.sorted_by(it => it.text)
+}
