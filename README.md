@@ -83,6 +83,12 @@ inscription. Saved readings are read by these rules too.
   more hyphens in a row, and `[illegible]` or `(illegible)` in capitals or not.
 - **Punctuation:** a single dot, and one or two hyphens. So is the first dot of `Oct. ...` or
   `Oct. . . .`, which are the word OCT, a space and a stretch.
+- **Born and died:** BORN; DIED, DEPARTED, OBIIT or FELL ASLEEP; and two dates side by side. A date
+  with no label is a death if an age follows it, and ALSO begins a new person. A lone B directly before
+  one date, with a lone D directly before the next, means born and died. The D of A.D. never does.
+- **A date:** a year of four figures, after any day and month in either order. A day may end in ST, ND,
+  RD, TH or D. A month is its first three letters or more, or JANY, JANRY, FEBY, FEBRY, APL, AUGT,
+  SEPR, SEPTR, OCTR, NOVR or DECR. THE, YE, DAY, OF, IN, YEAR, OUR, LORD and A.D. may be part of it.
 
 ## The code
 

@@ -16,7 +16,7 @@ pub type Clue =
   | other
 
 // These can come inside a date, as in "the 3rd day of May in the year of our Lord 1801".
-const fillers: [Str] = ["THE", "DAY", "OF", "IN", "YEAR", "OUR", "LORD", "A", "D", "AD"]
+const fillers: [Str] = ["THE", "YE", "DAY", "OF", "IN", "YEAR", "OUR", "LORD", "A", "D", "AD"]
 const ordinal_endings: [Str] = ["ST", "ND", "RD", "TH", "D"]
 
 const short_months: [Str] = [
@@ -24,7 +24,8 @@ const short_months: [Str] = [
 ]
 
 pub fn find(text: Str) -> List<Clue> {
-  words = text.words().list().flat_map(word => with_unit_apart(word))
+  words = with_initials_spelled(text.words().list().map(word => "{word}"))
+    .flat_map(word => with_unit_apart(word))
   var clues = List<Clue>(), at = 0
   while at < words.size {
     rest = words[at..]
@@ -34,6 +35,55 @@ pub fn find(text: Str) -> List<Clue> {
   }
 
   clues
+}
+
+// B and D only mean born and died as a pair, since one alone may be the initial of a name.
+fn with_initials_spelled(take words: List<Text>) -> List<Text> {
+  for at in 0..words.size {
+    if words[at] == "B" and d_before_second_date(words[at + 1..]) is some(offset) {
+      words[at] = "BORN"
+      words[at + 1 + offset] = "DIED"
+    }
+  }
+
+  words
+}
+
+// If the words begin with a date, finds the lone D that stands directly before the next one.
+fn d_before_second_date(words: [Text]) -> Int? {
+  first_length = try date_length(words)
+  for at in first_length..words.size {
+    word = words[at]
+    is_lone_d = word == "D" and words[at - 1] != "A"
+    if is_lone_d and date_length(words[at + 1..]) is not none { return at }
+
+    // Any D after the start of the next date is someone else's, even if that date is worn away.
+    is_worn_away =
+      (is_lone_d or word == "B") and words.get(at + 1) is some(next) and is_day_or_month(next)
+    begins_with_month = month_in(word) is not none and read_date(words[at..]) is not none
+    if is_worn_away or begins_with_month or year_in(word) is not none or is_worn_year(word) {
+      return none
+    }
+  }
+
+  none
+}
+
+// Counts the words of the date that these begin with. Unlike `read_date`, it takes in the parts
+// that can't be used, as in "THE 3RD OF M?Y 1801" or "3 4 1801".
+fn date_length(words: [Text]) -> Int? {
+  for at, word in words {
+    if year_in(word) is not none { return at + 1 }
+    is_in_date = if word == "D" {
+      at > 0 and (words[at - 1] == "A" or figure_in(words[at - 1]) is not none)
+    } else {
+      fillers.has(word) or is_day_or_month(word)
+    }
+
+    if not is_in_date { return none }
+  }
+
+  none
 }
 
 // Splits "67YRS" in two, but not "3RD".
@@ -150,7 +200,22 @@ fn month_in(word: Str) -> Month? {
   Month.of((try time.month_names.find_where(month => month.upper_ascii().starts_with(name))) + 1)
 }
 
+// Either may be worn, as "1?TH" and "M?Y" are.
+fn is_day_or_month(word: Str) -> Bool {
+  figure_in(word.replace("?", "1")) is not none or month_in(word) is not none or is_worn_month(word)
+}
+
 fn is_worn(word: Str) -> Bool { word.has('?') or word.contains("…") }
 
 // This is short enough to be a day, as in "MAY 1? 1850", and so can't be a worn year.
 fn is_worn_day(word: Str) -> Bool { word.has('?') and (word.size <= 2 or is_ordinal(word)) }
+
+fn is_worn_month(word: Str) -> Bool {
+  legible = word.replace("?", "").replace("…", "")
+  is_worn(word)
+    and time.month_names.any(month => legible.bytes.all(letter => month.upper_ascii().has(letter)))
+}
+
+fn is_worn_year(word: Str) -> Bool {
+  is_worn(word) and not is_worn_day(word) and word.bytes.any(byte => byte.is_digit())
+}
