@@ -134,3 +134,17 @@ test "a family's dates come to the same, however they're worded" (
 
   expect findings(carved).sorted_by(it => it.text) == expected.sorted_by(it => it.text)
 }
+
+test "an infant's age in mths or a wk isn't taken for years" {
+  expect outcomes("born 3 May 1850 died 9 Nov 1850 aged 6 mths") == [:adds_up]
+  expect sentence("born 3 May 1850 died 9 Nov 1850 aged 8 mths").contains("makes 6 months, which")
+  expect outcomes("born 3 May 1850 died 10 May 1850 aged 1 wk") == [:adds_up]
+}
+
+test "an age in hours isn't checked, but its dates are" {
+  expect outcomes("born 3 May 1850 died 3 May 1850 aged 6 hours") == [:unchecked]
+  expect outcomes("born 3 May 1850 died 3 May 1850 aged 1 hr 30 m") == [:unchecked]
+  expect sentence("born 3 May 1850 died 2 May 1850 aged 6 hours")
+    == "Born 3 May 1850 and died 2 May 1850 puts the death before the birth."
+  expect outcomes("1801 - 1860 aged 40, 2 hours after his wife") == [:flagged]
+}

@@ -82,3 +82,15 @@ test "the next visitor is sent to an age that two people stopped short of" {
   expect tab.has_text(css(".news"), "moves from Disputed to Agreed")
   expect tab.texts(css(".lines p")) == ["ANN LEE", "AGED 57"]
 }
+
+test "an age in hours is shown as not checked" {
+  typed = "born 3 May 1850\ndied 3 May 1850\naged 6 hours"
+  tab = open_tab("/")
+  read_stone(tab, "A7", "Ada", typed)
+  take_card(tab, "A7")
+  hand_in(tab, "Ben", typed)
+  expect tab.count(css(".dates .flagged")) == 0
+  expect tab.texts(css(".dates .unchecked")) == [
+    "Born 3 May 1850 and died 3 May 1850. “AGED 6 HOURS” is not checked, as dates give no time of day.",
+  ]
+}
