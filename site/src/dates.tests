@@ -148,3 +148,33 @@ test "an age in hours isn't checked, but its dates are" {
     == "Born 3 May 1850 and died 2 May 1850 puts the death before the birth."
   expect outcomes("1801 - 1860 aged 40, 2 hours after his wife") == [:flagged]
 }
+
+type Amount = Int where 1 <= it <= 4
+
+test "in every unit, a true age fits and a false one is flagged" (amount: Amount, is_spaced: Bool) {
+  space = if is_spaced { " " } else { "" }
+  for (units, died) in [
+    ("years year yrs yr y", "1 Jan {1850 + amount}"),
+    ("months month mths mth mos mo m", "1 {time.month_names[amount]} 1850"),
+    ("weeks week wks wk", "{1 + 7 * amount} Jan 1850"),
+    ("days day dys ds d", "{1 + amount} Jan 1850"),
+  ] {
+    for unit in units.words() {
+      for hours in ["", " and 6 hours"] {
+        life = "born 1 Jan 1850 died {died} aged"
+        expect outcomes("{life} {amount}{space}{unit}{hours}") == [:adds_up]
+        expect outcomes("{life} {amount + 3}{space}{unit}{hours}") == [:flagged]
+      }
+    }
+  }
+}
+
+test "an age goes unchecked only if it's all in hours or minutes" (amount: u8, is_spaced: Bool) {
+  space = if is_spaced { " " } else { "" }
+  for unit in "hours hour hrs hr minutes minute mins min".words() {
+    life = "born 1 Jan 1850 died 1 Jan 1850 aged {amount}{space}{unit}"
+    expect outcomes(life) == [:unchecked]
+    expect outcomes("{life} & 5 mins") == [:unchecked]
+    expect outcomes("{life} & 5 days") == [:flagged]
+  }
+}
