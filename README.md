@@ -34,7 +34,7 @@ this one browser. To reset a forgotten passphrase, delete `lock` from the site's
   exactly when that's so and it has two thirds of the readers who could make the place out, so a tie
   is never agreed. A column is left out only if two readers read past it. A card is agreed exactly
   when it has letters and none is in doubt. Aligning never adds, drops, changes or reorders a mark.
-  That rests on the search's path being the right length, which is checked on every call.
+  That rests on each mark being given one place, which is checked on every call.
 - Only tested: turning typing into marks, telling names apart, what counts as reading past a column,
   finding the doubtful places, and that the alignment is a sensible one. That's a best guess, and
   readings of different lines can match in a few letters by chance.
@@ -89,6 +89,14 @@ inscription. Saved readings are read by these rules too.
 - **A date:** a year of four figures, after any day and month in either order. A day may end in ST, ND,
   RD, TH or D. A month is its first three letters or more, or JANY, JANRY, FEBY, FEBRY, APL, AUGT,
   SEPR, SEPTR, OCTR, NOVR or DECR. THE, YE, DAY, OF, IN, YEAR, OUR, LORD and A.D. may be part of it.
+- **An age:** AGED, AGE, AE or Æ and then figures, or a wording such as "67th year". A figure is in
+  years unless it has one of these units, and fractions aren't understood.
+  - Years: YEARS, YEAR, YRS, YR, Y.
+  - Months: MONTHS, MONTH, MTHS, MTH, MOS, MO, M.
+  - Weeks: WEEKS, WEEK, WKS, WK.
+  - Days: DAYS, DAY, DYS, DS, D.
+  - Hours and minutes: HOURS, HOUR, HRS, HR, MINUTES, MINUTE, MINS, MIN, and M after hours. An age
+    that's only in these is reported as not checked, though its dates still are.
 
 ## The code
 

@@ -5,7 +5,8 @@
 import time
 import ./ages { Age, Date, Figure, Month, Year }
 
-pub data StatedAge { age: Age, wording: Text }
+// `age` is none if it's given only in hours or minutes.
+pub data StatedAge { age: Age?, wording: Text }
 
 pub type Clue =
   | born
@@ -143,16 +144,18 @@ fn read_age(words: [Text]) -> (Clue, Int)? {
   (:age(StatedAge { age, wording: words[..used + 1].join(" ") }), used + 1)
 }
 
-type Unit = years | months | weeks | days
+type Unit = years | months | weeks | days | hours_or_minutes
 
 // Reads "3 YEARS AND 2 MONTHS". The first word is a figure, and it's in years if it has no unit.
-fn read_amounts(words: [Text]) -> (Age, Int) {
-  var age = Age.years(figure_in(words[0]) else panic("the caller found a figure"))
+fn read_amounts(words: [Text]) -> (Age?, Int) {
+  var age: Age? = Age.years(figure_in(words[0]) else panic("the caller found a figure"))
   var months = 0, days = 0, used = 0
   loop {
     at = if words.get(used) == "AND" or words.get(used) == "&" { used + 1 } else { used }
     amount = figure_in(words.get(at) else break) else break
-    match unit(words.get(at + 1) else break) else break {
+    word = words.get(at + 1) else break
+    is_minutes = word == "M" and age is none  // As in "1 HR 30 M".
+    match if is_minutes { Unit.hours_or_minutes } else { unit(word) else break } {
       :years => {
         months += 12 * amount
         age = :years(months / 12)
@@ -169,6 +172,7 @@ fn read_amounts(words: [Text]) -> (Age, Int) {
         days += amount
         age = :days(months, days)
       }
+      :hours_or_minutes => if used == 0 or age is none { age = none } else { break }
     }
 
     used = at + 2
@@ -179,9 +183,11 @@ fn read_amounts(words: [Text]) -> (Age, Int) {
 
 table unit(word: Str) -> Unit? {
   "YEARS" or "YEAR" or "YRS" or "YR" or "Y" => :years
-  "MONTHS" or "MONTH" or "MOS" or "MO" or "M" => :months
-  "WEEKS" or "WEEK" or "WKS"                => :weeks
+  "MONTHS" or "MONTH" or "MTHS" or "MTH" or "MOS" or "MO" or "M" => :months
+  "WEEKS" or "WEEK" or "WKS" or "WK"        => :weeks
   "DAYS" or "DAY" or "DYS" or "DS" or "D"   => :days
+  "HOURS" or "HOUR" or "HRS" or "HR"        => :hours_or_minutes
+  "MINUTES" or "MINUTE" or "MINS" or "MIN"  => :hours_or_minutes
   _                                         => none
 }
 

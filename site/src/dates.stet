@@ -92,9 +92,13 @@ fn check_life(life: Life) -> Finding? {
   }
 
   stated = life.stated else return unchecked("{span}, with no age to check.")
-  (least, most) = ages.possible_ages(born, died, stated.age)
+  age = stated.age else return unchecked(
+    "{span}. “{stated.wording}” is not checked, as dates give no time of day."
+  )
+
+  (least, most) = ages.possible_ages(born, died, age)
   makes = if least == most { age_text(most) } else { "{age_text(least)} to {age_text(most)}" }
-  if ages.adds_up(born, died, stated.age) {
+  if ages.adds_up(born, died, age) {
     Finding { outcome: :adds_up, text: "{span} fits “{stated.wording}”." }
   } else {
     Finding {
