@@ -96,7 +96,7 @@ inscription. Saved readings are read by these rules too.
   - Weeks: WEEKS, WEEK, WKS, WK.
   - Days: DAYS, DAY, DYS, DS, D.
   - Hours and minutes: HOURS, HOUR, HRS, HR, MINUTES, MINUTE, MINS, MIN, and M after hours. An age
-    that's only in these is reported as not checked, though its dates still are.
+    that's only in these is reported as not checked. Its dates can still be flagged.
 
 ## The code
 
