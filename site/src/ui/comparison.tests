@@ -94,3 +94,26 @@ test "an age in hours is shown as not checked" {
     "Born 3 May 1850 and died 3 May 1850. “AGED 6 HOURS” is not checked, as dates give no time of day.",
   ]
 }
+
+test "a letter that one visitor doubled is shown as outvoted" {
+  tab = open_tab("/")
+  read_stone(tab, "A7", "Ada", "In memory of\nJohn Abbot")
+  read_stone(tab, "A7", "Ben", "John Abbot")
+  take_card(tab, "A7")
+  hand_in(tab, "Cy", "In memory of\nJohn Abbott")
+  expect tab.has_text(css(".news"), "moves from Disputed to Agreed")
+  expect tab.texts(css(".lines p")) == ["IN MEMORY OF", "JOHN ABBOT"]
+  expect tab.texts(css(".yours .outvoted")) == ["T"]
+}
+
+test "the next visitor is sent to a double letter that only one person saw" {
+  tab = open_tab("/")
+  read_stone(tab, "A7", "Ada", "John Abbott")
+  read_stone(tab, "A7", "Ben", "John Abbot...")
+  read_stone(tab, "A7", "Cy", "John ...t")
+  take_card(tab, "A7")
+  expect tab.texts(css(".places li")) == ["Line 1, word 2, letter 6"]
+  hand_in(tab, "Di", "John Abbott")
+  expect tab.has_text(css(".news"), "moves from Disputed to Agreed")
+  expect tab.texts(css(".lines p")) == ["JOHN ABBOTT"]
+}
