@@ -1,5 +1,6 @@
 // Letters and words that come twice running, on the stone or by a reader's slip.
 import ./helpers { readings }
+import ./marks
 import ./study
 import ./transcript
 
@@ -81,4 +82,110 @@ test "an illegible letter fills one place of a double" {
 test "a letter that ends one word and begins the next isn't doubled" {
   expect outcome(["Ann Nash", "Ann ...", "... Nash"]) == "Agreed: ANN NASH"
   expect outcome(["Ann Nash", "Ann...", "...Nash"]) == "Agreed: ANN NASH"
+}
+
+// It has doubles of its own, lone figures, and lines that begin or end like their neighbors.
+const stone: [Str] = [
+  "IN MEMORY OF", "JOHN ABBOTT", "TAILOR OF THIS PARISH", "BORN 11 JUNE 1800", "DIED 1 MAY 1848",
+  "4 CHILDREN LIE HERE", "THE ELDEST AGED 9", "RIP",
+]
+
+type Copying = typed | left_out | dotted
+type OtherLines = List<Copying> where it.size <= 8
+
+// The stone as someone typed it who had `text` for one line, and may have skipped any other.
+fn copied(line: Int, text: Str, others: [Copying] = []) -> Text {
+  var lines = List<Text>()
+  for index, carved in stone {
+    if index == line {
+      lines.push(text)
+      continue
+    }
+
+    match others.get(index) else :typed {
+      :typed => lines.push(carved)
+      :dotted => lines.push("...")
+      :left_out => {}
+    }
+  }
+
+  lines.join("\n")
+}
+
+fn study_of(texts: [Text]) -> study.Study { study.of(readings(texts.map(text => text[..]))) }
+
+test "a doubled letter is voted on alike, whatever other lines a reader leaves out" (
+  line_pick: u8,
+  letter_pick: u8,
+  others: OtherLines,
+) {
+  line = Int(line_pick) % stone.size
+  right = stone[line]
+  at = Int(letter_pick) % right.size
+  if right[at] == ' ' { return }
+  wrong = "{right[..at + 1]}{right[at..]}"
+  (whole, part, slip) = (copied(line, right), copied(line, right, others), copied(line, wrong))
+
+  for texts in [[whole, part, slip], [whole, whole, copied(line, wrong, others)]] {
+    expect transcript.bracketed(study_of(texts).spots) == whole
+  }
+
+  tied = study_of([whole, part, slip, slip])
+  expect tied.doubts.map(doubt => (doubt.place.line, doubt.kind)) == [(line + 1, :disputed)]
+  expect tied.spots.count(spot => not spot.is_agreed()) == 1
+}
+
+test "a doubled word is outvoted within a line, and in doubt at its edge" (
+  line_pick: u8,
+  word_pick: u8,
+  others: OtherLines,
+) {
+  line = Int(line_pick) % stone.size
+  right = stone[line]
+  words = right.split(' ').list()
+  at = Int(word_pick) % words.size
+  wrong = (words[..at + 1] + words[at..]).map(word => "{word}").join(" ")
+  (whole, slip) = (copied(line, right), copied(line, wrong))
+
+  shown = transcript.bracketed(study_of([whole, copied(line, right, others), slip]).spots)
+  if 0 < at < words.size - 1 {
+    expect shown == whole
+  } else {
+    // The extra word may get a line to itself, since the others began or ended theirs without it.
+    (word, flat) = (words[at], shown.replace("\n", " "))
+    expect flat.replace("[{word}] {word}", word).replace("{word} [{word}]", word)
+      == whole.replace("\n", " ")
+    expect flat.contains("[{word}]")
+  }
+}
+
+type Glimpse = clear | illegible | stretch
+type Glimpses = List<Glimpse> where it.size <= 4
+type Readers = List<Glimpses> where it.size <= 6
+
+fn Glimpse.of(self, unit: Str) -> Text {
+  match self {
+    :clear => unit
+    :illegible => "?".repeat(unit.size)
+    :stretch => "…"
+  }
+}
+
+fn agreed_part(spot: transcript.Spot) -> Text {
+  "{marks.separator(spot.gap)}{if spot.is_agreed() { spot.symbol() } else { '?' }}"
+}
+
+// Only the typing is counted here, so this holds however the readings are lined up.
+test "no more copies of a letter or a word are agreed than two readers each typed" (
+  readers: Readers,
+) {
+  for (unit, gap) in [("T", ""), ("1", " "), ("RIP", " "), ("RIP", "\n")] {
+    texts = readers.map(glimpses => glimpses.map(glimpse => glimpse.of(unit)).join(gap))
+    agreed = study_of(texts).spots.map(agreed_part).join("")
+    for copies in 2..=4 {
+      if agreed.contains(List.filled(copies, "{unit}").join(gap)) {
+        expect readers.count(glimpses => glimpses.count(it => it != :stretch) >= copies) >= 2
+      }
+    }
+  }
 }
