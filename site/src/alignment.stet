@@ -1,6 +1,7 @@
 // Lines readings up letter by letter. The search only chooses where the blanks go, so however it
 // behaves, it can't add, drop, change or reorder anything that a reader wrote.
 import ./marks { Mark }
+import ./repeats
 import ./search { Column }
 import ./seating
 
@@ -34,7 +35,8 @@ pub fn align(readings: [List<Mark>]) -> List<Cells> {
     rows[index] = reseated(rows, index)
   }
 
-  rows
+  gathered = repeats.gather(rows)
+  List.filled_by(rows.size, index => moved_like(rows[index], gathered[index]))
 }
 
 fn with_row(rows: [Cells], index: Int, marks: [Mark]) -> List<Cells> {
@@ -59,6 +61,14 @@ fn reseated(rows: [Cells], index: Int) -> Cells {
 
   cells = rows[index]
   is_filled = seating.best_seats(cells, columns_of(rows[..index] + rows[index + 1..]))
+  spread(marks_in(cells).map(mark => some(mark)), is_filled)
+}
+
+// Gives a row the blanks of another, and keeps its own marks.
+fn moved_like(cells: [Mark?], model: [Mark?]) -> Cells {
+  claim result.size == cells.size and marks_in(result) == marks_in(cells)
+
+  is_filled = List.filled_by(cells.size, column => model[column] is not none)
   spread(marks_in(cells).map(mark => some(mark)), is_filled)
 }
 

@@ -51,3 +51,14 @@ test "a legible reading lines up exactly with itself" (typed: Text) {
   letters = marks.parse(typed).filter(mark => mark.sign is :letter(_))
   expect align([letters, letters]).all(row => row.size == letters.size)
 }
+
+test "those who typed fewer copies of a letter or a word share their columns" {
+  expect aligned(["OF\nABBOTT", "OF\nABBOT", "ABBOT"]) == ["OFABBOTT", "OFABBOT-", "--ABBOT-"]
+  expect aligned(["JO\n46\nRIP RIP", "JO\n46\nRIP", "JO\nRIP"])
+    == ["JO46RIPRIP", "JO46RIP---", "JO--RIP---"]
+  expect aligned(["ON 11 MAY", "ON ?1 MAY", "ON 1 MAY"]) == ["ON11MAY", "ON?1MAY", "ON-1MAY"]
+}
+
+test "a stretch on the next line is kept out of a double letter" {
+  expect aligned(["MOSS\nRIP", "MOS\n…"]) == ["MOSSRIP", "MOS-…--"]
+}

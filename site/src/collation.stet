@@ -2,12 +2,14 @@
 import ./alignment { Cells }
 import ./marks { Mark }
 import ./reading { Reading }
+import ./repeats
 import ./verdict { Sight, Verdict, Voice }
 
 // At the edge of a line, a longer omission is never taken for a slip, even within a word.
 const longest_slip = 3
 
-pub data Row { reading: Reading, cells: Cells }
+// `missed` has the blanks where someone else typed more copies of a letter than this reader.
+pub data Row { reading: Reading, cells: Cells, missed: Set<Int> }
 
 pub type Collation { pub readonly rows: List<Row>, pub readonly verdicts: List<Verdict> }
   // Each row is just what its reader typed, in order, with blanks added.
@@ -54,7 +56,12 @@ fn precedence(reading: Reading) -> (Int, Text) {
 
 fn rows_for(readings: [Reading]) -> List<Row> {
   aligned = alignment.align(readings.map(reading => reading.marks()))
-  List.filled_by(readings.size, i => Row { reading: readings[i], cells: aligned[i] })
+  repeated = aligned.flat_map(cells => repeats.find(cells))
+  List.filled_by(readings.size, i => Row {
+    reading: readings[i],
+    cells: aligned[i],
+    missed: repeats.letters_missed(aligned[i], repeated),
+  })
 }
 
 fn verdict_on(rows: [Row], column: Int) -> Verdict {
@@ -72,6 +79,9 @@ pub fn Row.sight_at(self, column: Int, rows: [Row]) -> Sight {
   claim every letter: Char {
     (result == :letter(letter)) == has_letter(@cells, column, letter)
   }
+
+  // To type one letter for two is a vote against the second, whatever was left out beyond the word.
+  if @cells[column] is none and @missed.has(column) { return :nothing }
 
   mark = @cells[column] else return sight_in_blank(@cells, column, rows)
   if mark.sign is :letter(letter) { :letter(letter) } else { :illegible }

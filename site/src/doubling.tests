@@ -48,8 +48,8 @@ test "a figure that one reader doubled is outvoted" {
 
 test "a stretch beside a figure may hide another, so it's no vote against one" {
   texts: [Str] = ["died 1 May 1848", "... 1 May 1848", "died 11 May 1848"]
-  expect outcome(texts) == "Disputed: DIED [1/-]1 MAY 1848"
-  expect headings(texts) == ["Line 1, word 2, letter 1: readers differ"]
+  expect outcome(texts) == "Disputed: DIED [1/-] 1 MAY 1848"
+  expect headings(texts) == ["Line 1, word 2: readers differ"]
 }
 
 test "two readers of a single figure against two of a double one is a dispute" {

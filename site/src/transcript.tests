@@ -121,3 +121,16 @@ test "a place that both readers marked illegible isn't agreed, however they mark
 
   expect combined(["R.I.P. 1799--1862", "R.I.P. 1799--1862"]) == "R I P 1799 1862"
 }
+
+test "those who begin or stop within a double letter don't vote against it" {
+  for (whole, part, expected) in [
+    ("Abbott", "...bott", "[AB]BOTT"),
+    ("Abbott", "Abbot...", "ABBOT[T]"),
+    ("Abbott Lee", "Abbot ...", "ABBOT[T] [LEE]"),
+    ("Abbottson", "Abbot", "ABBOT[TSON]"),
+    ("Ann Lee Lee", "Ann Lee", "ANN LEE [LEE]"),
+    ("Ann Ann Lee", "Ann Lee", "[ANN] ANN LEE"),
+  ] {
+    expect combined([whole, part, part]) == expected
+  }
+}
