@@ -1,5 +1,6 @@
 // The combined transcription: a collation's columns, set out again in words and lines.
 import ./collation { Collation, Row }
+import ./gaps
 import ./marks { Gap, Sign }
 import ./verdict { Sight }
 
@@ -29,7 +30,7 @@ pub fn transcribe(collation: Collation) -> List<Spot> {
   for column, verdict in collation.verdicts {
     if verdict == :empty { continue }
     gap = if spots.last() is some(last) {
-      gap_between(collation.rows, last.column, column)
+      gaps.between(collation.rows, last.column, column)
     } else {
       :new_line
     }
@@ -122,38 +123,4 @@ fn doubt_at(collation: Collation, column: Int) -> Status {
 fn worn_sign(rows: [Row], column: Int) -> Sign {
   is_counted = rows.any(row => row.cells[column]?.sign == :illegible_letter)
   if is_counted { :illegible_letter } else { :illegible_stretch }
-}
-
-// Takes the middle opinion of the readers who are best placed to say. A tie goes to the wider gap,
-// since people leave out line breaks more often than they add them.
-fn gap_between(rows: [Row], left: Int, right: Int) -> Gap {
-  best = rows.map(row => authority(row, left, right, rows)).max()
-  var gaps = List<Gap>()
-  for row in rows {
-    if authority(row, left, right, rows) == best { gaps.push(widest_gap(row, left, right)) }
-  }
-
-  gaps.sort_by(gap => Int(gap))
-  gaps[gaps.size / 2]
-}
-
-// It's best to have marks on both sides of a gap. A stretch counts for less, as it has no exact
-// start.
-fn authority(row: Row, left: Int, right: Int, rows: [Row]) -> Int {
-  mark = row.cells[right] else return 0
-  has_left = row.cells[left] is not none
-  if mark.sign == :illegible_stretch {
-    return if has_left { 3 } else { 1 }
-  }
-
-  if has_left or row.sight_at(left, rows) == :illegible { 4 } else { 2 }
-}
-
-fn widest_gap(row: Row, left: Int, right: Int) -> Gap {
-  var widest = Gap.joined
-  for cell in row.cells[left + 1..right + 1] {
-    if cell is some(mark) { widest = marks.wider(widest, mark.gap) }
-  }
-
-  widest
 }
