@@ -1,5 +1,6 @@
 // A collation is a stone's readings, lined up, with a verdict on every column.
 import ./alignment { Cells }
+import ./extras
 import ./marks { Mark }
 import ./reading { Reading }
 import ./repeats
@@ -45,7 +46,8 @@ pub fn collate(readings: [Reading]) -> Collation {
   counted = readings.filter(reading => not reading.is_set_aside).sorted_by(precedence)
   rows = rows_for(counted)
   width = rows.first()?.cells.size else 0
-  Collation { rows, verdicts: List.filled_by(width, column => verdict_on(rows, column)) }
+  votes = List.filled_by(width, column => verdict_on(rows, column))
+  Collation { rows, verdicts: extras.hold_back(rows, votes) }
 }
 
 pub fn Collation.voices(self, column: Int) -> List<Voice> { voices_in(@rows, column) }

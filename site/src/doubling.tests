@@ -79,6 +79,23 @@ test "an illegible letter fills one place of a double" {
     == "Agreed: DIED 11 MAY 1848"
 }
 
+test "a misread letter fills a place too, but a piece of the next word doesn't" {
+  expect outcome(["aged 11", "aged 17", "aged 71"]) == "Agreed: AGED 11"
+  expect outcome(["RIP RIP", "RIP R...", "... RIP"]) == "Agreed: RIP RIP"
+  expect outcome(["born born 22 May", "born 22...May", "born 22 May"])
+    == "Disputed: BORN [B/2][O/2][RN] 22 MAY"
+}
+
+test "two readers' double letters don't add up to a triple one" {
+  expect outcome(["1888", "188...", "...88"]) == "Disputed: 188[8]"
+}
+
+test "a word isn't doubled just because one reader left out what comes between" {
+  expect outcome(["Mary wife of\nof York", "Mary wife of\nJohn Lee", "John Lee\nof York"])
+    == "Agreed: MARY WIFE OF\nJOHN LEE\nOF YORK"
+  expect outcome(["119", "18...", "...819"]) == "Agreed: 1819"
+}
+
 test "a letter that ends one word and begins the next isn't doubled" {
   expect outcome(["Ann Nash", "Ann ...", "... Nash"]) == "Agreed: ANN NASH"
   expect outcome(["Ann Nash", "Ann...", "...Nash"]) == "Agreed: ANN NASH"
