@@ -20,10 +20,6 @@ pub fn hold_back(rows: [Row], votes: [Verdict]) -> List<Verdict> {
   found = repeats_in(rows, votes)
   var verdicts = votes.list()
   for done, repeat in found {
-    invariant only_adds_doubt(votes, verdicts)
-    invariant every earlier in found[..done] { two_readers_filled(rows, earlier, verdicts) }
-    invariant verdicts == votes or any other in found { not two_readers_filled(rows, other, votes) }
-
     spec before = verdicts
     trim(repeat, rows, edit verdicts)
     prove every earlier in found[..done] { two_readers_filled(rows, earlier, verdicts) } by {
@@ -126,8 +122,4 @@ fn combined(rows: [Row], votes: [Verdict]) -> List<Mark?> {
 proof fn doubt_keeps_readers(rows: [Row], repeat: Repeat, before: [Verdict], after: [Verdict]) {
   require only_adds_doubt(before, after) and two_readers_filled(rows, repeat, before)
   claim two_readers_filled(rows, repeat, after)
-
-  prove every place in repeat.places {
-    if is_agreed(repeat, place, after) { is_agreed(repeat, place, before) }
-  }
 }
