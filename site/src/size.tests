@@ -3,7 +3,7 @@ import json
 import test_tabs { css, open_tab }
 import ./board { Board, Label }
 import ./reading { Reader }
-import ./steps { eliza, hand_in, open_desk, take_card }
+import ./steps { eliza, hand_in, open_desk, read_stone, take_card }
 
 with test_tabs
 
@@ -40,4 +40,15 @@ test "the longest readings are aligned" {
     expect tab.count(css(".yours td")) == 1000
     tab.click("Finish and hand over")
   }
+}
+
+test "the longest run of one letter is judged" {
+  set_time_limit(120s)
+  tab = open_tab("/")
+  half = "A".repeat(500)
+  read_stone(tab, "A7", "Ada", half + half)
+  read_stone(tab, "A7", "Ben", half + "...")
+  take_card(tab, "A7")
+  hand_in(tab, "Cy", "..." + half)
+  expect tab.count(css(".lines mark")) == 500
 }
