@@ -58,11 +58,11 @@ fn precedence(reading: Reading) -> (Int, Text) {
 
 fn rows_for(readings: [Reading]) -> List<Row> {
   aligned = alignment.align(readings.map(reading => reading.marks()))
-  repeated = aligned.flat_map(cells => repeats.find(cells))
+  missed = repeats.letters_missed(aligned)
   List.filled_by(readings.size, i => Row {
     reading: readings[i],
     cells: aligned[i],
-    missed: repeats.letters_missed(aligned[i], repeated),
+    missed: missed[i],
   })
 }
 

@@ -98,7 +98,7 @@ fn repeats_in(rows: [Row], votes: [Verdict]) -> List<Repeat> {
 // It's no repeat if its reader only left out what comes between.
 fn is_unbroken(repeat: Repeat, votes: [Verdict]) -> Bool {
   votes[repeat.start..repeat.end].count(vote => vote != :empty)
-    == repeat.places.flatten().count(column => votes[column] != :empty)
+    == repeat.columns().count(column => votes[column] != :empty)
 }
 
 // Writes the votes out as a reading, with an illegible letter for each doubt.

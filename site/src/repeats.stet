@@ -35,23 +35,30 @@ pub fn find(cells: [Mark?]) -> List<Repeat> {
 // Puts all those who typed too few copies of a repeat in the same columns, so that they vote
 // together.
 pub fn gather(take rows: List<List<Mark?>>) -> List<List<Mark?>> {
-  for index in 0..rows.size {
-    for repeat in find(rows[index]) {
-      for edit cells in rows { repeat.clear_of_other_lines(edit cells) }
-      ranked = repeat.ranked_places(rows)
-      for edit cells in rows {
-        if repeat.has_fewer_in(cells) { repeat.move_copies(edit cells, ranked) }
-      }
+  for repeat in find_plain(rows) {
+    for edit cells in rows { repeat.clear_of_other_lines(edit cells) }
+    ranked = repeat.ranked_places(rows)
+    for edit cells in rows {
+      if repeat.has_fewer_in(cells) { repeat.move_copies(edit cells, ranked) }
     }
   }
 
   rows
 }
 
-// The columns of repeated letters that a reader plainly typed fewer of.
-pub fn letters_missed(cells: [Mark?], repeats: [Repeat]) -> Set<Int> {
-  missed = repeats.filter(repeat => repeat.unit == :letter and repeat.has_fewer_in(cells))
-  Set.of(missed.flat_map(repeat => repeat.places.flatten()).filter(column => cells[column] is none))
+// For each reader, gives the columns of repeated letters that they plainly typed fewer of.
+pub fn letters_missed(rows: [List<Mark?>]) -> List<Set<Int>> {
+  repeats = find_plain(rows).filter(repeat => repeat.unit == :letter)
+  rows.map(cells => {
+    short = repeats.filter(repeat => repeat.has_fewer_in(cells))
+    Set.of(short.flat_map(repeat => repeat.columns()).filter(column => cells[column] is none))
+  })
+}
+
+pub fn Repeat.columns(self) -> List<Int> { @places.flatten() }
+
+fn find_plain(rows: [List<Mark?>]) -> List<Repeat> {
+  rows.flat_map(cells => find(cells)).filter(repeat => repeat.is_plain(rows))
 }
 
 fn among(places: [Place], unit: Unit, cells: [Mark?]) -> List<Repeat> {
@@ -84,6 +91,21 @@ fn edges_of(cells: [Mark?], start: Int, end: Int, unit: Unit) -> (Gap, Gap) {
 
 fn first_mark(cells: [Mark?]) -> Mark? { try cells.first_where(cell => cell is not none) }
 
+// Readers are only moved about in a plain repeat. In any other, that could turn a word that they
+// left out at the edge of a line into a vote against it.
+fn Repeat.is_plain(self, rows: [List<Mark?>]) -> Bool {
+  if @columns().size < @end - @start { return false }
+  match @unit {
+    :letter => not rows.any(cells => has_two_words(cells[@start..@end]))
+    :word => @places.size == 2
+  }
+}
+
+fn has_two_words(cells: [Mark?]) -> Bool {
+  letters = cells.filter_map(cell => cell).filter(mark => mark.sign is :letter(_))
+  letters.size > 1 and letters[1..].any(mark => mark.gap != :joined)
+}
+
 // Whether a reader typed some of the copies, and plainly no more. Someone who began or stopped
 // among them, or has an illegible mark beside them, hasn't said how many there are.
 fn Repeat.has_fewer_in(self, cells: [Mark?]) -> Bool {
@@ -105,7 +127,7 @@ fn Repeat.is_beside_illegible(self, cells: [Mark?]) -> Bool {
 // The search lays a stretch on any column that's free. One from another line can't be hiding a
 // copy, so it's moved out of their way if there's room.
 fn Repeat.clear_of_other_lines(self, edit cells: List<Mark?>) {
-  columns = @places.flatten()
+  columns = @columns()
   if not columns.any(column => is_stretch(cells[column])) { return }
   first = columns.find_where(column => cells[column]?.sign is some(:letter(_))) else return
 

@@ -134,3 +134,8 @@ test "those who begin or stop within a double letter don't vote against it" {
     expect combined([whole, part, part]) == expected
   }
 }
+
+test "those who stop early don't vote against a word that's like the one beside it" {
+  expect combined(["A A A A", "A", "A", "A A", "A A"]) == "A [A] [A] [A]"
+  expect combined(["1\n11 1", "1", "1", "11 1", "11", "1"]) == "1\n11 1"
+}
