@@ -30,18 +30,25 @@ this one browser. To reset a forgotten passphrase, delete `lock` from the site's
   after one minute, a half-typed reading is covered after two, and the desk locks after three.
 
 **Each agreed letter has two different readers, and an illegible mark supports nothing.**
-- Proved: two different readers have each agreed letter in that very column. A letter is agreed
-  exactly when that's so and it has two thirds of the readers who could make the place out, so a tie
-  is never agreed. A column is left out only if two readers read past it. A card is agreed exactly
-  when it has letters and none is in doubt. Aligning never adds, drops, changes or reorders a mark.
-  That rests on each mark being given one place, which is checked on every call.
+- Proved: two different readers have each agreed letter in that very column. A letter wins its
+  column's vote exactly when that's so and it has two thirds of the readers who could make the place
+  out, so a tie is never agreed. A column is left out only if two readers read past it. A card is
+  agreed exactly when it has letters and none is in doubt. Aligning never adds, drops, changes or
+  reorders a mark. That rests on each mark being given one place, which is checked on every call.
 - Only tested: turning typing into marks, telling names apart, what counts as reading past a column,
   finding the doubtful places, and that the alignment is a sensible one. That's a best guess, and
   readings of different lines can match in a few letters by chance.
 
+**Nobody's single letter counts towards a double one that only one person saw.** The same goes for a
+word that comes twice running, on one line or two, and for three copies or more.
+- Proved: wherever a repeat is found, two different readers each filled the places of all its agreed
+  copies. That check only ever puts letters in doubt, and changes nothing if every repeat passes it.
+- Only tested: finding the repeats, what counts as filling a place, and that those who typed fewer
+  copies vote together, whatever they left out on other lines.
+
 **Readers who stop early never erase a word or a line that someone else saw.**
-- Only tested, on generated stones and partial readings of them. It rests on the alignment, which can
-  still be misled by a slip that happens to match the word beside it, as "LEES" does "LEE SON".
+- Only tested, on generated stones and partial readings of them. It rests on the alignment, which has
+  the limits given below.
 
 **Dates that don't add up are flagged, and never corrected.**
 - Proved: a reading is stored exactly as it was typed, and setting it aside doesn't change its
@@ -62,7 +69,12 @@ the page draws is only tested.
 - Leaving out a whole line, or whole words at the start or end of a line, is never a vote against
   them, however short they are. Nor is leaving out more than three letters at the edge of a line. Any
   other slip within a word is voted on, and so is a word that's left out in the middle of a line.
-  Different words in the same place are taken for rival readings, and are voted on too.
+- To type one letter where another reader typed two is a vote against the second, even if more was
+  left out beside that word. It isn't if the reader stopped partway through the word, or has an
+  illegible mark next to the letter on the same line, as in "... 1 May".
+- A place in a double is filled by any letter, even a wrong one or a `?`, but not by a stretch. Part of
+  a word fills that word's place if it has no wrong letter. Until two readers have filled both
+  places, the extra copy is outvoted, or else stays in doubt.
 - A stone with a part that nobody can read stays disputed. After three readers, that place is called
   "probably lost", and visitors are no longer sent to it.
 - A stone whose letters are agreed is agreed even if its dates are wrong. It keeps its flag.
@@ -72,6 +84,19 @@ the page draws is only tested.
   one, anybody can choose it, so the keeper should do that first.
 - A reading has at most 1,000 characters. With 300 stones of three readings each, handing one in took
   under a second.
+
+## Its limits
+
+- Different words in one place are taken for rival readings, and are voted on. So "Ann Lee / RIP"
+  loses to "Ann Lee / aged 57" twice.
+- A slip can mislead the alignment if it happens to match the word beside it, as "LEES" does
+  "LEE SON". So can words that are nearly the same, as in "1 11 11" or two lines that end in one year.
+  A word may then be lost, or a reader be taken to have filled a place, or to have skipped it.
+- "R.I.R." against "RIP" twice may stay in doubt.
+- An age isn't checked in the agreed letters if the word after it, which may be its unit, is in doubt.
+  Each reading's own dates are still checked.
+- A repeat is one letter or one word. A phrase that comes twice, even "R.I.P. R.I.P.", is only voted
+  on letter by letter.
 
 ## Marks and wordings that it understands
 
@@ -101,9 +126,9 @@ inscription. Saved readings are read by these rules too.
 ## The code
 
 The rules are in site/src, and have no vars or views. A reading goes through `marks`, `alignment`
-(with `search` and `seating`), `collation` (with `verdict`) and `transcript` into a `study`, which also
-has its `doubts` and its `dates` (with `clues` and `ages`). `board` keeps the readings private. The
-state and the views are in site/src/ui.
+(with `search`, `seating` and `repeats`), `collation` (with `verdict` and `extras`) and `transcript`
+(with `gaps`) into a `study`, which also has its `doubts` and its `dates` (with `clues` and `ages`).
+`board` keeps the readings private. The state and the views are in site/src/ui.
 
 The page uses Stet's look, icons, dialogs, toasts, uploads, data_table and zoomable. It leaves out
 sortable, because only readings may move a card, and diff_view, which compares two texts and not
