@@ -60,7 +60,8 @@ fn reseated(rows: [Cells], index: Int) -> Cells {
   claim result.size == rows[index].size and marks_in(result) == marks_in(rows[index])
 
   cells = rows[index]
-  is_filled = seating.best_seats(cells, columns_of(rows[..index] + rows[index + 1..]))
+  others = rows[..index] + rows[index + 1..]
+  is_filled = seating.best_seats(cells, columns_of(others), repeats.find_plain(others))
   spread(marks_in(cells).map(mark => some(mark)), is_filled)
 }
 

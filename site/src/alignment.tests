@@ -53,7 +53,7 @@ test "a legible reading lines up exactly with itself" (typed: Text) {
 }
 
 test "those who typed fewer copies of a letter or a word share their columns" {
-  expect aligned(["OF\nABBOTT", "OF\nABBOT", "ABBOT"]) == ["OFABBOTT", "OFABBOT-", "--ABBOT-"]
+  expect aligned(["OF\nABBOTT", "OF\nABBOT", "ABBOT"]) == ["OFABBOTT", "OFABBO-T", "--ABBO-T"]
   expect aligned(["JO\n46\nRIP RIP", "JO\n46\nRIP", "JO\nRIP"])
     == ["JO46RIPRIP", "JO46RIP---", "JO--RIP---"]
   expect aligned(["ON 11 MAY", "ON ?1 MAY", "ON 1 MAY"]) == ["ON11MAY", "ON?1MAY", "ON-1MAY"]

@@ -57,7 +57,7 @@ pub fn letters_missed(rows: [List<Mark?>]) -> List<Set<Int>> {
 
 pub fn Repeat.columns(self) -> List<Int> { @places.flatten() }
 
-fn find_plain(rows: [List<Mark?>]) -> List<Repeat> {
+pub fn find_plain(rows: [List<Mark?>]) -> List<Repeat> {
   rows.flat_map(cells => find(cells)).filter(repeat => repeat.is_plain(rows))
 }
 

@@ -3,10 +3,12 @@
 // To the search, the year of "BORN 1850" fits either year of "BORN 1850 DIED 1850". But under the
 // second, its reader would seem to have read past the words between, and would vote against them.
 import ./marks { Gap, Mark }
+import ./repeats { Repeat }
 import ./search { Column, Step }
 
 // What a seating costs. Whole words that are left out at the edge of a line are free.
 const for_blank_inside_line = 2
+const for_one_copy_fewer = 1
 const for_cut_word = 1
 const for_other_gap = 1
 const for_other_sign = 1
@@ -16,13 +18,14 @@ const impossible = 1_000_000_000
 // mark but one.
 data Plan { cost: Int = impossible, moves: Int = 0, blanks_before: Int = 0 }
 
-// Says which cells should have the reading's marks. `columns` has the other readings' marks.
-pub fn best_seats(cells: [Mark?], columns: [Column]) -> List<Bool> {
+// Says which cells should have the reading's marks. The `columns` and the `repeated` letters and
+// words are those of the other readings.
+pub fn best_seats(cells: [Mark?], columns: [Column], repeated: [Repeat]) -> List<Bool> {
   claim result.size == cells.size
 
   for index, cell in cells {
     if cell is none and search.gap_before(columns[index]) != :joined {
-      return seats_in(plan_all(cells, columns), cells.size)
+      return seats_in(plan_all(cells, columns, repeated), cells.size)
     }
   }
 
@@ -39,7 +42,7 @@ pub fn path_for(marks: [Mark], columns: [Column]) -> List<Step> {
   blanks = columns.size - marks.size
   var cells = marks.map(mark => some(mark))
   cells.grow_by(blanks, none)
-  plans = plan_all(cells, columns)
+  plans = plan_all(cells, columns, [])
   if plans[marks.size][blanks].cost > 0 { return path }
   seats_in(plans, columns.size).map(is_filled => if is_filled { Step.pair } else { :pass })
 }
@@ -56,14 +59,15 @@ fn matches_every_mark(path: [Step], marks: [Mark], columns: [Column]) -> Bool {
 }
 
 // For each mark, and then the reading's end, gives a plan for each number of blanks to its left.
-fn plan_all(cells: [Mark?], columns: [Column]) -> List<List<Plan>> {
+fn plan_all(cells: [Mark?], columns: [Column], repeated: [Repeat]) -> List<List<Plan>> {
   gaps = columns.map(column => search.gap_before(column)) + [Gap.new_line]
+  copies = copy_lengths(repeated, columns.size)
   var all = List<List<Plan>>(), is_after_stretch = false
   var plans = List.filled(cells.count(cell => cell is none) + 1, Plan {})
   plans[0].cost = 0
   for home, cell in cells {
     mark = cell else continue
-    plans = with_blanks(plans, mark.gap, gaps[all.size..], is_after_stretch)
+    plans = with_blanks(plans, mark.gap, gaps[all.size..], copies[all.size..], is_after_stretch)
     for blanks in 0..plans.size {
       seat = all.size + blanks
       plans[blanks].cost += cost_of_seat(mark, columns, home, seat)
@@ -74,8 +78,18 @@ fn plan_all(cells: [Mark?], columns: [Column]) -> List<List<Plan>> {
     is_after_stretch = mark.sign == :illegible_stretch
   }
 
-  all.push(with_blanks(plans, :new_line, gaps[all.size..], is_after_stretch))
+  all.push(with_blanks(plans, :new_line, gaps[all.size..], copies[all.size..], is_after_stretch))
   all
+}
+
+// For each column, and then the end, gives the length of any copy that ends just before it.
+fn copy_lengths(repeated: [Repeat], width: Size) -> List<Int> {
+  var lengths = List.filled(width + 1, 0)
+  for repeat in repeated {
+    for place in repeat.places { lengths[place[place.size - 1] + 1] = place.size }
+  }
+
+  lengths
 }
 
 fn seats_in(plans: [List<Plan>], width: Size) -> List<Bool> {
@@ -89,14 +103,28 @@ fn seats_in(plans: [List<Plan>], width: Size) -> List<Bool> {
 }
 
 // Lets more blanks come before a mark that has this `gap`. The others have `gaps[blanks]` there.
-fn with_blanks(plans: [Plan], gap: Gap, gaps: [Gap], is_after_stretch: Bool) -> List<Plan> {
+fn with_blanks(
+  plans: [Plan],
+  gap: Gap,
+  gaps: [Gap],
+  copies: [Int],
+  is_after_stretch: Bool,
+) -> List<Plan> {
   opening = if gap == :new_line or is_after_stretch { 0 } else { for_blank_inside_line }
   var next = List<Plan>(), open = Plan {}
   for blanks, plan in plans {
     cut = if gaps[blanks] != :joined or is_after_stretch { 0 } else { for_cut_word }
     misfit = if gaps[blanks] == gap { 0 } else { for_other_gap }
     here = Plan { ..plan, blanks_before: blanks }
-    next.push(better(here.plus(misfit), open.plus(cut)))
+    var best = better(here.plus(misfit), open.plus(cut))
+
+    // A repeat may be someone's slip, so it's no reason to look for the reader's word elsewhere.
+    from = blanks - copies[blanks]
+    if 0 <= from < blanks and marks.wider(gaps[from], gaps[blanks]) == gap {
+      best = better(best, Plan { ..plans[from], blanks_before: from }.plus(for_one_copy_fewer))
+    }
+
+    next.push(best)
     open = better(open, here.plus(opening + cut))
   }
 
