@@ -35,8 +35,7 @@ pub fn align(readings: [List<Mark>]) -> List<Cells> {
     rows[index] = reseated(rows, index)
   }
 
-  gathered = repeats.gather(rows)
-  List.filled_by(rows.size, index => moved_like(rows[index], gathered[index]))
+  gathered(rows)
 }
 
 fn with_row(rows: [Cells], index: Int, marks: [Mark]) -> List<Cells> {
@@ -63,6 +62,16 @@ fn reseated(rows: [Cells], index: Int) -> Cells {
   others = rows[..index] + rows[index + 1..]
   is_filled = seating.best_seats(cells, columns_of(others), repeats.find_plain(others))
   spread(marks_in(cells).map(mark => some(mark)), is_filled)
+}
+
+fn gathered(rows: [Cells]) -> List<Cells> {
+  claim result.size == rows.size
+  claim every i, row in result {
+    row.size == rows[i].size and marks_in(row) == marks_in(rows[i])
+  }
+
+  models = repeats.gather(rows)
+  List.filled_by(rows.size, index => moved_like(rows[index], models[index]))
 }
 
 // Gives a row the blanks of another, and keeps its own marks.
