@@ -91,7 +91,8 @@ the page draws is only tested.
   loses to "Ann Lee / aged 57" twice.
 - A slip can mislead the alignment if it happens to match the word beside it, as "LEES" does
   "LEE SON". So can words that are nearly the same, as in "1 11 11" or two lines that end in one year.
-  A word may then be lost, or a reader be taken to have filled a place, or to have skipped it.
+  A word may then be lost, or a reader be taken to have filled a place, or to have skipped it. A line
+  that follows "..." and is typed almost alone may be set apart from the same line with a slip in it.
 - "R.I.R." against "RIP" twice may stay in doubt.
 - An age isn't checked in the agreed letters if the word after it, which may be its unit, is in doubt.
   Each reading's own dates are still checked.

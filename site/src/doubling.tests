@@ -150,6 +150,17 @@ fn may_mislead(line: Int, others: [Copying]) -> Bool {
 
 fn study_of(texts: [Text]) -> study.Study { study.of(readings(texts.map(text => text[..]))) }
 
+// Has a "?" for each letter that isn't agreed.
+fn agreed_text(found: study.Study) -> Text {
+  var text = ""
+  for spot in found.spots {
+    text.add(marks.separator(spot.gap))
+    text.push_char(if spot.is_agreed() { spot.symbol() } else { '?' })
+  }
+
+  text
+}
+
 test "a doubled letter is voted on alike, whatever other lines a reader leaves out" (
   line_pick: u8,
   letter_pick: u8,
@@ -164,11 +175,8 @@ test "a doubled letter is voted on alike, whatever other lines a reader leaves o
 
   for texts in [[whole, part, slip], [whole, whole, copied(line, wrong, others)]] {
     found = study_of(texts)
-    if may_mislead(line, others) and found.stage == :disputed {
-      expect not found.spots.map(agreed_part).join("").contains(wrong)
-      return
-    }
-
+    expect not agreed_text(found).contains(wrong)
+    if may_mislead(line, others) and found.stage == :disputed { return }
     expect transcript.bracketed(found.spots) == whole
   }
 
@@ -190,10 +198,11 @@ test "a doubled word is outvoted within a line, and in doubt at its edge" (
   (whole, slip) = (copied(line, right), copied(line, wrong))
 
   found = study_of([whole, copied(line, right, others), slip])
+  expect not agreed_text(found).contains(wrong)
+  if may_mislead(line, others) and found.stage == :disputed { return }
+
   shown = transcript.bracketed(found.spots)
-  if may_mislead(line, others) and found.stage == :disputed {
-    expect not found.spots.map(agreed_part).join("").contains(wrong)
-  } else if 0 < at < words.size - 1 {
+  if 0 < at < words.size - 1 {
     expect shown == whole
   } else {
     // The extra word may get a line to itself, since the others began or ended theirs without it.
@@ -216,17 +225,13 @@ fn Glimpse.of(self, unit: Str) -> Text {
   }
 }
 
-fn agreed_part(spot: transcript.Spot) -> Text {
-  "{marks.separator(spot.gap)}{if spot.is_agreed() { spot.symbol() } else { '?' }}"
-}
-
 // Only the typing is counted here, so this holds however the readings are lined up.
 test "no more copies of a letter or a word are agreed than two readers each typed" (
   readers: Readers,
 ) {
   for (unit, gap) in [("T", ""), ("1", " "), ("RIP", " "), ("RIP", "\n")] {
     texts = readers.map(glimpses => glimpses.map(glimpse => glimpse.of(unit)).join(gap))
-    agreed = study_of(texts).spots.map(agreed_part).join("")
+    agreed = agreed_text(study_of(texts))
     for copies in 2..=4 {
       if agreed.contains(List.filled(copies, "{unit}").join(gap)) {
         expect readers.count(glimpses => glimpses.count(it => it != :stretch) >= copies) >= 2
