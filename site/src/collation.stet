@@ -12,7 +12,12 @@ const longest_slip = 3
 // `missed` has the blanks where someone else typed more copies of a letter than this reader.
 pub data Row { reading: Reading, cells: Cells, missed: Set<Int> }
 
-pub type Collation { pub readonly rows: List<Row>, pub readonly verdicts: List<Verdict> }
+// `votes` are the verdicts as they stood before any copy of a repeat was held back.
+pub type Collation {
+  pub readonly rows: List<Row>,
+  pub readonly votes: List<Verdict>,
+  pub readonly verdicts: List<Verdict>,
+}
   // Each row is just what its reader typed, in order, with blanks added.
   claim every row in @rows {
     alignment.marks_in(row.cells) == row.reading.marks() and row.cells.size == @verdicts.size
@@ -20,6 +25,13 @@ pub type Collation { pub readonly rows: List<Row>, pub readonly verdicts: List<V
   // Two different readers typed each agreed letter, at that very place.
   claim every column, verdict in @verdicts {
     if verdict is :agreed(letter) { two_readers_typed(@rows, column, letter) }
+  }
+  // Every column is voted on, and the vote stands unless it's for a copy that lacks its readers.
+  claim every column, vote in @votes { vote == verdict.decide(voices_in(@rows, column)) }
+  claim extras.only_holds_back(@rows, extras.repeats_in(@rows, @votes), @votes, @verdicts)
+  // Two different readers each filled the places of all the agreed copies of a repeat.
+  claim every repeat in extras.repeats_in(@rows, @votes) {
+    extras.two_readers_filled(@rows, repeat, @verdicts)
   }
 
 pub spec fn two_readers_typed(rows: [Row], column: Int, letter: Char) -> Bool {
@@ -47,7 +59,7 @@ pub fn collate(readings: [Reading]) -> Collation {
   rows = rows_for(counted)
   width = rows.first()?.cells.size else 0
   votes = List.filled_by(width, column => verdict_on(rows, column))
-  Collation { rows, verdicts: extras.hold_back(rows, votes) }
+  Collation { rows, votes, verdicts: extras.hold_back(rows, votes) }
 }
 
 pub fn Collation.voices(self, column: Int) -> List<Voice> { voices_in(@rows, column) }
@@ -73,6 +85,12 @@ fn verdict_on(rows: [Row], column: Int) -> Verdict {
 }
 
 fn voices_in(rows: [Row], column: Int) -> List<Voice> {
+  // Every reader has one voice, and it says what they saw in this column.
+  claim result.size == rows.size
+  claim every i, row in rows {
+    result[i].reader == row.reading.reader and result[i].sight == row.sight_at(column, rows)
+  }
+
   rows.map(row => Voice { reader: row.reading.reader, sight: row.sight_at(column, rows) })
 }
 

@@ -2,6 +2,7 @@
 import ./collation { Collation }
 import ./dates { Finding }
 import ./doubts { Doubt }
+import ./extras
 import ./marks
 import ./reading { Reader, Reading }
 import ./transcript { Spot }
@@ -41,7 +42,24 @@ pub fn of(readings: [Reading]) -> Study {
       and result.spots.all(spot => spot.status is :agreed(_)))
 
   // The dates play no part in which letters are shown.
+  claim result.collation == collation.collate(readings)
   claim result.spots == transcript.transcribe(collation.collate(readings))
+
+  // Two different readers typed each letter that's shown as agreed, at that very place.
+  claim every spot in result.spots {
+    if spot.status is :agreed(letter) {
+      collation.two_readers_typed(result.collation.rows, spot.column, letter)
+    }
+  }
+
+  // The transcription shows the collation's verdicts, column by column.
+  spec shown = transcript.verdicts_shown(result.spots, result.collation.verdicts.size)
+  claim shown == result.collation.verdicts
+
+  // No more copies of a repeat are shown as agreed than two different readers each filled.
+  claim every repeat in extras.repeats_in(result.collation.rows, result.collation.votes) {
+    extras.two_readers_filled(result.collation.rows, repeat, shown)
+  }
 
   collated = collation.collate(readings)
   spots = transcript.transcribe(collated)

@@ -2,7 +2,7 @@
 import ./collation { Collation, Row }
 import ./gaps
 import ./marks { Gap, Sign }
-import ./verdict { Sight }
+import ./verdict { Sight, Verdict }
 
 pub type Status =
   | agreed(Char)
@@ -26,8 +26,14 @@ pub fn transcribe(collation: Collation) -> List<Spot> {
     }
   }
 
+  claim verdicts_shown(result, collation.verdicts.size) == collation.verdicts
+
   var spots = List<Spot>()
   for column, verdict in collation.verdicts {
+    invariant every spot in spots {
+      0 <= spot.column < column and collation.verdicts[spot.column] != :empty
+    }
+
     if verdict == :empty { continue }
     gap = if spots.last() is some(last) {
       gaps.between(collation.rows, last.column, column)
@@ -45,6 +51,16 @@ pub fn transcribe(collation: Collation) -> List<Spot> {
   }
 
   spots
+}
+
+// What someone who had only the transcription would take each column's verdict to be.
+pub spec fn verdicts_shown(spots: [Spot], width: Size) -> [Verdict] {
+  range_list(0, width)
+    .map(column => match spots.first_where(spot => spot.column == column)?.status {
+      none => Verdict.empty
+      some(:agreed(letter)) => :agreed(letter)
+      else => :doubtful
+    })
 }
 
 pub fn Spot.is_agreed(self) -> Bool { @status is :agreed(_) }

@@ -31,7 +31,10 @@ pub fn decide(voices: [Voice]) -> Verdict {
   }
 
   // Nothing is dropped from the transcription on one person's word.
-  claim if result == :empty { two_readers_saw(voices, :nothing) }
+  claim (result == :empty)
+    == (two_readers_saw(voices, :nothing)
+      and 3 * tally(voices, :nothing) >= 2 * voices.count(voice => voice.sight.is_clear())
+      and tally(voices, :nothing) > tally(voices, :illegible))
 
   for voice in voices {
     if voice.sight is :letter(letter) and is_carried(voices, :letter(letter)) {
@@ -40,8 +43,10 @@ pub fn decide(voices: [Voice]) -> Verdict {
           or (not has_two_thirds(voices, :letter(rival))
             and tally(voices, :letter(rival)) < tally(voices, :letter(letter)))
       } by {
-        share_the_clear_sights(voices, letter, rival)
+        share_the_clear_sights(voices, :letter(letter), :letter(rival))
       }
+
+      proof share_the_clear_sights(voices, :letter(letter), :nothing)
 
       return :agreed(letter)
     }
@@ -79,10 +84,12 @@ fn has_two_readers(voices: [Voice], sight: Sight) -> Bool {
   voices.any(voice => voice.sight == sight and voice.reader.identity() != first.reader.identity())
 }
 
-// This is why two letters can't both have two thirds.
-proof fn share_the_clear_sights(voices: [Voice], a: Char, b: Char) {
+// This is why two sights can't both have two thirds.
+proof fn share_the_clear_sights(voices: [Voice], a: Sight, b: Sight) {
+  require a.is_clear() and b.is_clear()
+
   spec clear = voices.count(voice => voice.sight.is_clear())
-  claim a == b or tally(voices, :letter(a)) + tally(voices, :letter(b)) <= clear
+  claim a == b or tally(voices, a) + tally(voices, b) <= clear
 
   if voices.size > 0 { share_the_clear_sights(voices[1..], a, b) }
 }
