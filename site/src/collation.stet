@@ -1,9 +1,11 @@
 // A collation is a stone's readings, lined up, with a verdict on every column.
 import ./alignment { Cells }
+import ./blanks
 import ./extras
 import ./marks { Mark }
 import ./reading { Reading }
 import ./repeats
+import ./runs
 import ./verdict { Sight, Verdict, Voice }
 
 // At the edge of a line, a longer omission is never taken for a slip, even within a word.
@@ -25,6 +27,16 @@ pub type Collation {
   // Two different readers typed each agreed letter, at that very place.
   claim every column, verdict in @verdicts {
     if verdict is :agreed(letter) { two_readers_typed(@rows, column, letter) }
+  }
+  // A column is only left out if two different readers read past it.
+  claim every column, verdict in @verdicts {
+    if verdict == :empty { blanks.two_readers_read_past(@rows, column) }
+  }
+  // A reader only `missed` a letter if they typed one for another reader's two.
+  claim every row in @rows {
+    every column in row.missed {
+      any other in @rows { runs.has_one_for_two(row.cells, column, other.cells) }
+    }
   }
   // Every column is voted on, and the vote stands unless it's for a copy that lacks its readers.
   claim every column, vote in @votes { vote == verdict.decide(voices_in(@rows, column)) }
@@ -80,6 +92,7 @@ fn rows_for(readings: [Reading]) -> List<Row> {
 
 fn verdict_on(rows: [Row], column: Int) -> Verdict {
   claim if result is :agreed(letter) { two_readers_typed(rows, column, letter) }
+  claim if result == :empty { blanks.two_readers_read_past(rows, column) }
 
   verdict.decide(voices_in(rows, column))
 }
@@ -100,6 +113,8 @@ pub fn Row.sight_at(self, column: Int, rows: [Row]) -> Sight {
     (result == :letter(letter)) == has_letter(@cells, column, letter)
   }
 
+  claim (result == :nothing) == blanks.read_past(self, column, rows)
+
   // To type one letter for two is a vote against the second, whatever was left out beyond the word.
   if @cells[column] is none and @missed.has(column) { return :nothing }
 
@@ -109,11 +124,14 @@ pub fn Row.sight_at(self, column: Int, rows: [Row]) -> Sight {
 
 // A blank only counts against other people's letters if its reader really read past that place.
 fn sight_in_blank(cells: [Mark?], column: Int, rows: [Row]) -> Sight {
+  require cells[column] is none
   claim result is not :letter(_)
+  claim (result == :nothing) == blanks.is_slip(cells, column, rows)
 
   previous = cells[..column].find_last_where(cell => cell is not none) else -1
   next = column + (cells[column..].find_where(cell => cell is not none) else cells.size - column)
   neighbors = [previous, next].filter_map(index => try cells.get(index))
+  prove blanks.is_blank_between(cells, previous, next) and previous < column < next
 
   if neighbors.any(mark => mark.sign == :illegible_stretch) { return :illegible }
 
@@ -127,13 +145,16 @@ fn sight_in_blank(cells: [Mark?], column: Int, rows: [Row]) -> Sight {
   // line breaks, so the line may be that of the reader who saw the words.
   is_left_out = rows.any(
     other => is_in_whole_word(other.cells, column, previous, next)
-      and (not is_inside_line or has_line_break(other.cells[previous..next + 1]))
+      and (not is_inside_line or has_line_break(other.cells, previous, next))
   )
   if is_left_out { :skipped } else { :nothing }
 }
 
 // Whether the cell in `column` is part of a word that lies wholly between two other columns.
 fn is_in_whole_word(cells: [Mark?], column: Int, previous: Int, next: Int) -> Bool {
+  require -1 <= previous < column < next
+  claim result == blanks.has_word_between(cells, previous, column, next)
+
   if cells[column] is none { return false }
   rest = cells[column + 1..]
   word_end = column + 1 + (rest.find_where(begins_word) else rest.size)
@@ -143,6 +164,10 @@ fn is_in_whole_word(cells: [Mark?], column: Int, previous: Int, next: Int) -> Bo
 
 fn begins_word(cell: Mark?) -> Bool { cell is some(mark) and mark.gap != :joined }
 
-fn has_line_break(cells: [Mark?]) -> Bool {
-  alignment.marks_in(cells)[1..].any(mark => mark.gap == :new_line)
+fn has_line_break(cells: [Mark?], first: Int, last: Int) -> Bool {
+  claim result == blanks.breaks_line(cells, first, last)
+
+  part = cells[first..last + 1]
+  start = part.find_where(cell => cell is not none) else return false
+  part[start + 1..].any(cell => cell?.gap == :new_line)
 }

@@ -40,6 +40,12 @@ test "two people who stop early don't erase the line that a third read" {
   expect outcome_of(["ANN\nAGED 9\nRIP", "ANN\nRIP", "ANN\nRIP"]) == "ANN*****RIP"
 }
 
+test "three letters at the edge of a line may be a slip, but four aren't" {
+  expect outcome_of(["ANN HOLTBYE", "ANN HOLT", "ANN HOLT"]) == "ANNHOLT---"
+  expect outcome_of(["ANN HOLTBURY", "ANN HOLT", "ANN HOLT"]) == "ANNHOLT****"
+  expect outcome_of(["HOLTBURY ANN", "HOLT ANN", "HOLT ANN"]) == "HOLT----ANN"
+}
+
 test "miscounting worn letters isn't a vote against them" {
   expect outcome_of(["JOHN HALE", "J?N HALE", "J?N HALE"]) == "J**NHALE"
   expect outcome_of(["JOHN HALE", "JOHN HALE", "J?N HALE", "J?N HALE"]) == "JOHNHALE"

@@ -2,7 +2,10 @@
 //
 // Someone who typed one T where another typed two fits either column equally well. So the columns
 // of a repeat can't be judged one at a time, as if each reader had chosen theirs.
-import ./marks { Gap, Mark }
+import ./marks { Gap, Mark, Sign }
+import ./runs { are_neighbors, follows, has_one_for_two, is_run, letter_at, spells }
+
+part proofs/repeats
 
 // A letter is repeated within a word, and a word on one line or over several.
 pub type Unit = letter | word
@@ -21,8 +24,13 @@ pub data Repeat {
 }
 
 pub fn find(cells: [Mark?]) -> List<Repeat> {
+  claim every repeat in result { is_typed(repeat, cells) }
+
   var words = List<Place>()
   for column, cell in cells {
+    invariant every word in words { is_word(cells, word) }
+    invariant if words.last() is some(word) { ends_before(cells, word[word.size - 1], column) }
+
     mark = cell else continue
     if words.is_empty() or mark.gap != :joined { words.push([]) }
     words[words.size - 1].push(column)
@@ -48,36 +56,110 @@ pub fn gather(take rows: List<List<Mark?>>) -> List<List<Mark?>> {
 
 // For each reader, gives the columns of repeated letters that they plainly typed fewer of.
 pub fn letters_missed(rows: [List<Mark?>]) -> List<Set<Int>> {
+  claim result.size == rows.size
+  claim every i, missed in result {
+    every column in missed {
+      any other in rows { has_one_for_two(rows[i], column, other) }
+    }
+  }
+
   repeats = find_plain(rows).filter(repeat => repeat.unit == :letter)
-  rows.map(cells => {
-    short = repeats.filter(repeat => repeat.has_fewer_in(cells))
-    Set.of(short.flat_map(repeat => repeat.columns()).filter(column => cells[column] is none))
-  })
+  rows.map(cells => columns_missed(cells, repeats, rows))
+}
+
+fn columns_missed(cells: [Mark?], repeats: [Repeat], rows: [List<Mark?>]) -> Set<Int> {
+  proved require every repeat in repeats {
+    repeat.unit == :letter and any other in rows { is_typed(repeat, other) }
+  }
+
+  claim every column in result {
+    any other in rows { has_one_for_two(cells, column, other) }
+  }
+
+  var missed = Set<Int>()
+  for repeat in repeats {
+    if not repeat.has_fewer_in(cells) { continue }
+    for place in repeat.places {
+      prove every other in rows {
+        if is_typed(repeat, other) {
+          every twin in repeat.places {
+            is_run(other, min(place[0], twin[0]), max(place[0], twin[0]), repeat.letters[0])
+          }
+        }
+      } by {
+        copies_make_a_run(repeat, other)
+      }
+
+      if cells[place[0]] is none { missed.add(place[0]) }
+    }
+  }
+
+  missed
+}
+
+// The reading has the repeat's letters in each of its places.
+spec fn is_typed(repeat: Repeat, cells: [Mark?]) -> Bool {
+  (repeat.unit == :word or (repeat.letters.size == 1 and are_neighbors(cells, repeat.places)))
+    and every place in repeat.places { spells(cells, place, repeat.letters) }
 }
 
 pub fn Repeat.columns(self) -> List<Int> { @places.flatten() }
 
 pub fn find_plain(rows: [List<Mark?>]) -> List<Repeat> {
+  claim every repeat in result {
+    any cells in rows { is_typed(repeat, cells) }
+  }
+
   rows.flat_map(cells => find(cells)).filter(repeat => repeat.is_plain(rows))
 }
 
 fn among(places: [Place], unit: Unit, cells: [Mark?]) -> List<Repeat> {
-  var repeats = List<Repeat>()
-  for run in places.chunks_by(place => place.map(column => cells[column]?.sign)) {
-    if run.size < 2 { continue }
-    letters = letters_at(cells, run[0])
-    if letters.size < run[0].size { continue }
+  proved require unit == :word or are_neighbors(cells, places)
+  claim every repeat in result { is_typed(repeat, cells) }
 
-    columns = run.flatten()
-    (start, end) = (columns[0], columns[columns.size - 1] + 1)
-    edges = edges_of(cells, start, end, unit)
-    repeats.push(Repeat { unit, letters, places: run.list(), start, end, edges })
+  alike = places.chunks_by(place => signs_at(cells, place))
+  prove if unit == :letter {
+    every run in alike { are_neighbors(cells, run) }
+  } by {
+    runs_are_neighbors(cells, places)
+  }
+
+  var repeats = List<Repeat>()
+  for run in alike {
+    invariant every repeat in repeats { is_typed(repeat, cells) }
+
+    if repeat_of(run, unit, cells) is some(repeat) { repeats.push(repeat) }
   }
 
   repeats
 }
 
+// Places that have the same signs are a repeat, unless any of those is illegible.
+fn repeat_of(run: [Place], unit: Unit, cells: [Mark?]) -> Repeat? {
+  proved require unit == :word or are_neighbors(cells, run)
+  proved require every place in run { signs_in(cells, place) == signs_in(cells, run[0]) }
+  claim if result is some(repeat) { is_typed(repeat, cells) }
+
+  if run.size < 2 { return none }
+  letters = letters_at(cells, run[0])
+  if letters.size < run[0].size { return none }
+
+  columns = run.flatten()
+  (start, end) = (columns[0], columns[columns.size - 1] + 1)
+  edges = edges_of(cells, start, end, unit)
+  Repeat { unit, letters, places: run.list(), start, end, edges }
+}
+
+fn signs_at(cells: [Mark?], place: Place) -> List<Sign?> {
+  claim result == signs_in(cells, place)
+
+  place.map(column => cells[column]?.sign)
+}
+
 fn letters_at(cells: [Mark?], place: Place) -> List<Char> {
+  claim result.size <= place.size
+  claim if result.size == place.size { spells(cells, place, result) }
+
   place.filter_map(column => cells[column]?.sign.as_letter())
 }
 
@@ -109,6 +191,10 @@ fn has_two_words(cells: [Mark?]) -> Bool {
 // Whether a reader typed some of the copies, and plainly no more. Someone who began or stopped
 // among them, or has an illegible mark beside them, hasn't said how many there are.
 fn Repeat.has_fewer_in(self, cells: [Mark?]) -> Bool {
+  claim if result and @letters.size == 1 and every place in @places { place.size == 1 } {
+    any place in @places { spells(cells, place, @letters) }
+  }
+
   copies = @places.count(place => letters_at(cells, place) == @letters)
   0 < copies < @places.size
     and cells[@start..@end].count(cell => cell is not none) == copies * @letters.size

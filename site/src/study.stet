@@ -1,4 +1,5 @@
 // A study is all that can be worked out from one stone's readings. None of it is ever saved.
+import ./blanks
 import ./collation { Collation }
 import ./dates { Finding }
 import ./doubts { Doubt }
@@ -50,6 +51,12 @@ pub fn of(readings: [Reading]) -> Study {
     if spot.status is :agreed(letter) {
       collation.two_readers_typed(result.collation.rows, spot.column, letter)
     }
+  }
+
+  // Nothing that anyone typed is left out, unless two different readers read past it.
+  claim every column in 0..result.collation.verdicts.size {
+    result.spots.any(spot => spot.column == column)
+      or blanks.two_readers_read_past(result.collation.rows, column)
   }
 
   // The transcription shows the collation's verdicts, column by column.
