@@ -1,6 +1,7 @@
 // A collation is a stone's readings, lined up, with a verdict on every column.
 import ./alignment { Cells }
 import ./blanks
+import ./copies
 import ./extras
 import ./marks { Mark }
 import ./reading { Reading }
@@ -40,11 +41,12 @@ pub type Collation {
   }
   // Every column is voted on, and the vote stands unless it's for a copy that lacks its readers.
   claim every column, vote in @votes { vote == verdict.decide(voices_in(@rows, column)) }
-  claim extras.only_holds_back(@rows, extras.repeats_in(@rows, @votes), @votes, @verdicts)
+  claim copies.only_holds_back(@rows, extras.repeats_in(@rows, @votes), @votes, @verdicts)
   // Two different readers each filled the places of all the agreed copies of a repeat.
   claim every repeat in extras.repeats_in(@rows, @votes) {
-    extras.two_readers_filled(@rows, repeat, @verdicts)
+    copies.two_readers_filled(@rows, repeat, @verdicts)
   }
+  claim copies.doubles_have_readers(@rows, @verdicts)
 
 pub spec fn two_readers_typed(rows: [Row], column: Int, letter: Char) -> Bool {
   any a in rows {

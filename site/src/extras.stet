@@ -3,15 +3,24 @@
 // The vote on each column can't tell. "ABBOT…" and "…T" may each support one T of "ABBOTT", though
 // neither reader saw two.
 import ./collation { Row }
+import ./copies {
+  are_side_by_side, doubles_have_readers, has_agreed_copy, has_column, has_one_letter,
+  has_typed_copy, has_wrong_letter, is_agreed_double, only_holds_back, two_readers_filled,
+}
 import ./gaps
 import ./marks { Gap, Mark, Sign }
 import ./repeats { Place, Repeat }
 import ./verdict { Verdict }
 
+part proofs/extras
+
 // Puts the last copies of each repeat in doubt, until two readers have typed all that remain.
 pub fn hold_back(rows: [Row], votes: [Verdict]) -> List<Verdict> {
   spec suspects = repeats_in(rows, votes)
   claim every repeat in suspects { two_readers_filled(rows, repeat, result) }
+
+  // Every double letter is among those, so none is agreed that two readers didn't each fill.
+  claim doubles_have_readers(rows, result)
 
   // It only ever adds doubt, and only in a repeat that lacks its readers.
   claim only_adds_doubt(votes, result) and only_holds_back(rows, suspects, votes, result)
@@ -35,71 +44,6 @@ pub fn hold_back(rows: [Row], votes: [Verdict]) -> List<Verdict> {
   }
 
   verdicts
-}
-
-// If any copy is agreed, two different readers each typed something for every copy that is.
-pub spec fn two_readers_filled(rows: [Row], repeat: Repeat, verdicts: [Verdict]) -> Bool {
-  (every place in repeat.places { not has_agreed_copy(verdicts, repeat, place) }) or any a in rows {
-    any b in rows {
-      a.reading.reader.identity() != b.reading.reader.identity() and every place in repeat.places {
-        if has_agreed_copy(verdicts, repeat, place) {
-          has_typed_copy(a.cells, repeat, place) and has_typed_copy(b.cells, repeat, place)
-        }
-      }
-    }
-  }
-}
-
-spec fn has_agreed_copy(verdicts: [Verdict], repeat: Repeat, place: Place) -> Bool {
-  every index, column in place {
-    repeat.letters.get(index) is some(letter) and verdicts.get(column) == :agreed(letter)
-  }
-}
-
-// They typed a letter or a "?" in all of its columns, or in some of them with no wrong letter.
-spec fn has_typed_copy(cells: [Mark?], repeat: Repeat, place: Place) -> Bool {
-  (every column in place { has_one_letter(cells, column) })
-    or ((any column in place { has_one_letter(cells, column) }) and every index, column in place {
-      not has_wrong_letter(cells, column, repeat.letters.get(index))
-    })
-}
-
-spec fn has_one_letter(cells: [Mark?], column: Int) -> Bool {
-  cells.get(column) is some(some(mark)) and mark.sign is :letter(_) | :illegible_letter
-}
-
-spec fn has_wrong_letter(cells: [Mark?], column: Int, right: Char?) -> Bool {
-  cells.get(column) is some(some(mark)) and mark.sign is :letter(letter) and right != letter
-}
-
-// Each verdict is its vote, but for agreed letters of a repeat that two readers didn't fill.
-pub spec fn only_holds_back(
-  rows: [Row],
-  found: [Repeat],
-  votes: [Verdict],
-  verdicts: [Verdict],
-) -> Bool {
-  verdicts.size == votes.size and every column, verdict in verdicts {
-    verdict == votes[column]
-      or (verdict == :doubtful
-        and votes[column] is :agreed(_)
-        and lacks_readers(rows, found, votes, column))
-  }
-}
-
-spec fn lacks_readers(rows: [Row], found: [Repeat], votes: [Verdict], column: Int) -> Bool {
-  any repeat in found {
-    has_column(repeat, column) and not two_readers_filled(rows, repeat, votes)
-  }
-}
-
-spec fn has_column(repeat: Repeat, column: Int) -> Bool {
-  any place in repeat.places { place.has(column) }
-}
-
-spec fn only_adds_doubt(before: [Verdict], after: [Verdict]) -> Bool {
-  after.size == before.size
-    and every column, verdict in after { verdict == before[column] or verdict == :doubtful }
 }
 
 fn trim(repeat: Repeat, rows: [Row], edit verdicts: List<Verdict>) {
@@ -161,6 +105,14 @@ fn fills(row: Row, repeat: Repeat, place: Place) -> Bool {
 // Finds the repeats in the combined text. Each reading is searched too, since its words may be
 // divided differently, as when "11" comes out as "1 1".
 pub fn repeats_in(rows: [Row], votes: [Verdict]) -> List<Repeat> {
+  claim every second in 0..votes.size {
+    every first in 0..second {
+      if is_agreed_double(rows, votes, first, second) {
+        any repeat in result { is_vote_for(repeat, votes, first, second) }
+      }
+    }
+  }
+
   typed = rows.flat_map(row => repeats.find(row.cells))
   typed.filter(repeat => is_unbroken(repeat, votes)) + repeats.find(combined(rows, votes))
 }
@@ -173,8 +125,15 @@ fn is_unbroken(repeat: Repeat, votes: [Verdict]) -> Bool {
 
 // Writes the votes out as a reading, with an illegible letter for each doubt.
 fn combined(rows: [Row], votes: [Verdict]) -> List<Mark?> {
+  claim result.size == votes.size
+  claim is_combined(result, rows, votes)
+
   var cells = List<Mark?>(), previous: Int? = none
   for column, vote in votes {
+    invariant cells.size == column and is_combined(cells, rows, votes)
+    invariant if previous is some(left) { 0 <= left < column and votes[left] != :empty }
+    invariant every between in (previous else -1) + 1..column { votes[between] == :empty }
+
     if vote == :empty {
       cells.push(none)
       continue
@@ -187,9 +146,4 @@ fn combined(rows: [Row], votes: [Verdict]) -> List<Mark?> {
   }
 
   cells
-}
-
-proof fn doubt_keeps_readers(rows: [Row], repeat: Repeat, before: [Verdict], after: [Verdict]) {
-  require only_adds_doubt(before, after) and two_readers_filled(rows, repeat, before)
-  claim two_readers_filled(rows, repeat, after)
 }

@@ -3,7 +3,7 @@
 // Someone who typed one T where another typed two fits either column equally well. So the columns
 // of a repeat can't be judged one at a time, as if each reader had chosen theirs.
 import ./marks { Gap, Mark, Sign }
-import ./runs { are_neighbors, follows, has_one_for_two, is_run, letter_at, spells }
+import ./runs { are_neighbors, follows, has_one_for_two, is_double, is_run, letter_at, spells }
 
 part proofs/repeats
 
@@ -26,18 +26,63 @@ pub data Repeat {
 pub fn find(cells: [Mark?]) -> List<Repeat> {
   claim every repeat in result { is_typed(repeat, cells) }
 
+  // No double letter is overlooked.
+  claim every second in 0..cells.size {
+    every first in 0..second {
+      if is_double(cells, first, second) { has_double(result, cells, first, second) }
+    }
+  }
+
+  words = words_in(cells)
+  doubles = words.map(word => doubles_in(word, cells))
+  found = doubles.flatten() + among(words, :word, cells)
+  prove every i, word in words { has_doubles_of(found, cells, word) } by {
+    doubles_stay(doubles[i], found, cells, word)
+  }
+
+  found
+}
+
+// One of the repeats has both of these columns as copies of their letter.
+pub spec fn has_double(found: [Repeat], cells: [Mark?], first: Int, second: Int) -> Bool {
+  any repeat in found { is_double_of(repeat, cells, first, second) }
+}
+
+pub spec fn is_double_of(repeat: Repeat, cells: [Mark?], first: Int, second: Int) -> Bool {
+  repeat.letters.size == 1
+    and letter_at(cells, first) == repeat.letters[0]
+    and repeat.places.has([first])
+    and repeat.places.has([second])
+}
+
+fn doubles_in(word: Place, cells: [Mark?]) -> List<Repeat> {
+  proved require is_word(cells, word)
+  claim every repeat in result { is_typed(repeat, cells) }
+  claim has_doubles_of(result, cells, word)
+
+  among(word.map(column => [column]), :letter, cells)
+}
+
+fn words_in(cells: [Mark?]) -> List<Place> {
+  claim every word in result { is_word(cells, word) }
+  claim has_neighbors(result, cells, cells.size)
+
   var words = List<Place>()
   for column, cell in cells {
     invariant every word in words { is_word(cells, word) }
     invariant if words.last() is some(word) { ends_before(cells, word[word.size - 1], column) }
+    invariant if words.is_empty() {
+      every earlier in 0..column { cells[earlier] is none }
+    }
+
+    invariant has_neighbors(words, cells, column)
 
     mark = cell else continue
     if words.is_empty() or mark.gap != :joined { words.push([]) }
     words[words.size - 1].push(column)
   }
 
-  words.flat_map(word => among(word.map(column => [column]), :letter, cells))
-    + among(words, :word, cells)
+  words
 }
 
 // Puts all those who typed too few copies of a repeat in the same columns, so that they vote
@@ -116,6 +161,11 @@ pub fn find_plain(rows: [List<Mark?>]) -> List<Repeat> {
 fn among(places: [Place], unit: Unit, cells: [Mark?]) -> List<Repeat> {
   proved require unit == :word or are_neighbors(cells, places)
   claim every repeat in result { is_typed(repeat, cells) }
+  claim every i in 1..places.size {
+    if unit == :letter and is_double(cells, places[i - 1][0], places[i][0]) {
+      has_double(result, cells, places[i - 1][0], places[i][0])
+    }
+  }
 
   alike = places.chunks_by(place => signs_at(cells, place))
   prove if unit == :letter {
@@ -125,10 +175,20 @@ fn among(places: [Place], unit: Unit, cells: [Mark?]) -> List<Repeat> {
   }
 
   var repeats = List<Repeat>()
-  for run in alike {
+  for done, run in alike {
     invariant every repeat in repeats { is_typed(repeat, cells) }
+    invariant unit == :word or has_runs(repeats, cells, alike[..done])
 
     if repeat_of(run, unit, cells) is some(repeat) { repeats.push(repeat) }
+  }
+
+  prove unit == :word or has_runs(repeats, cells, alike)
+  prove every i in 1..places.size {
+    if unit == :letter and is_double(cells, places[i - 1][0], places[i][0]) {
+      has_double(repeats, cells, places[i - 1][0], places[i][0])
+    }
+  } by {
+    double_is_found(repeats, cells, places, i)
   }
 
   repeats
@@ -137,8 +197,12 @@ fn among(places: [Place], unit: Unit, cells: [Mark?]) -> List<Repeat> {
 // Places that have the same signs are a repeat, unless any of those is illegible.
 fn repeat_of(run: [Place], unit: Unit, cells: [Mark?]) -> Repeat? {
   proved require unit == :word or are_neighbors(cells, run)
-  proved require every place in run { signs_in(cells, place) == signs_in(cells, run[0]) }
-  claim if result is some(repeat) { is_typed(repeat, cells) }
+  proved require every place in run { signs_at(cells, place) == signs_at(cells, run[0]) }
+  claim if result is some(repeat) {
+    is_typed(repeat, cells) and repeat.places == run and repeat.unit == unit
+  }
+
+  claim if is_repeated_letter(cells, run) { result is not none }
 
   if run.size < 2 { return none }
   letters = letters_at(cells, run[0])
@@ -151,9 +215,7 @@ fn repeat_of(run: [Place], unit: Unit, cells: [Mark?]) -> Repeat? {
 }
 
 fn signs_at(cells: [Mark?], place: Place) -> List<Sign?> {
-  claim result == signs_in(cells, place)
-
-  place.map(column => cells[column]?.sign)
+  place.map(column => (cells.get(column) else none)?.sign)
 }
 
 fn letters_at(cells: [Mark?], place: Place) -> List<Char> {

@@ -31,6 +31,13 @@ pub spec fn follows(cells: [Mark?], first: Int, second: Int) -> Bool {
     and every between in first + 1..second { cells[between] is none }
 }
 
+// One letter comes twice running in a word, in these two columns.
+pub spec fn is_double(cells: [Mark?], first: Int, second: Int) -> Bool {
+  follows(cells, first, second)
+    and letter_at(cells, first) is not none
+    and letter_at(cells, first) == letter_at(cells, second)
+}
+
 // Each place is one column, and they're neighbors in one word.
 pub spec fn are_neighbors(cells: [Mark?], places: [Place]) -> Bool {
   (every place in places { place.size == 1 })

@@ -3,6 +3,7 @@ import ./blanks
 import ./collation { Collation }
 import ./dates { Finding }
 import ./doubts { Doubt }
+import ./copies
 import ./extras
 import ./marks
 import ./reading { Reader, Reading }
@@ -65,7 +66,15 @@ pub fn of(readings: [Reading]) -> Study {
 
   // No more copies of a repeat are shown as agreed than two different readers each filled.
   claim every repeat in extras.repeats_in(result.collation.rows, result.collation.votes) {
-    extras.two_readers_filled(result.collation.rows, repeat, shown)
+    copies.two_readers_filled(result.collation.rows, repeat, shown)
+  }
+
+  // Wherever a word shows an agreed letter twice running, two different readers each typed two.
+  claim every i in 1..result.spots.size {
+    (before, spot) = (result.spots[i - 1], result.spots[i])
+    if spot.is_agreed() and spot.status == before.status and spot.gap == :joined {
+      copies.two_readers_typed_both(result.collation.rows, before.column, spot.column)
+    }
   }
 
   collated = collation.collate(readings)

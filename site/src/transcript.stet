@@ -1,5 +1,6 @@
 // The combined transcription: a collation's columns, set out again in words and lines.
 import ./collation { Collation, Row }
+import ./copies
 import ./gaps
 import ./marks { Gap, Sign }
 import ./verdict { Sight, Verdict }
@@ -28,10 +29,18 @@ pub fn transcribe(collation: Collation) -> List<Spot> {
 
   claim verdicts_shown(result, collation.verdicts.size) == collation.verdicts
 
+  // The letters keep their order, and each gap is settled between the two that it separates.
+  claim are_in_order(result, collation)
+
   var spots = List<Spot>()
   for column, verdict in collation.verdicts {
     invariant every spot in spots {
       0 <= spot.column < column and collation.verdicts[spot.column] != :empty
+    }
+
+    invariant are_in_order(spots, collation)
+    invariant every later in (spots.last()?.column else -1) + 1..column {
+      collation.verdicts[later] == :empty
     }
 
     if verdict == :empty { continue }
@@ -51,6 +60,13 @@ pub fn transcribe(collation: Collation) -> List<Spot> {
   }
 
   spots
+}
+
+pub spec fn are_in_order(spots: [Spot], collation: Collation) -> Bool {
+  every i in 1..spots.size {
+    copies.are_side_by_side(collation.verdicts, spots[i - 1].column, spots[i].column)
+      and spots[i].gap == gaps.between(collation.rows, spots[i - 1].column, spots[i].column)
+  }
 }
 
 // What someone who had only the transcription would take each column's verdict to be.

@@ -1,9 +1,5 @@
 part of repeats
 
-spec fn signs_in(cells: [Mark?], place: Place) -> List<Sign?> {
-  place.map(column => (cells.get(column) else none)?.sign)
-}
-
 spec fn is_word(cells: [Mark?], word: Place) -> Bool {
   word.size > 0 and every i in 1..word.size { follows(cells, word[i - 1], word[i]) }
 }
@@ -18,7 +14,7 @@ proof fn runs_are_neighbors(cells: [Mark?], places: [Place]) {
   require are_neighbors(cells, places)
   decreases places.size
 
-  spec alike = places.chunks_by(place => signs_in(cells, place))
+  spec alike = places.chunks_by(place => signs_at(cells, place))
   claim every run in alike { are_neighbors(cells, run) }
 
   if places.size > 0 { runs_are_neighbors(cells, places[alike[0].size..]) }
@@ -51,4 +47,84 @@ proof fn run_between(repeat: Repeat, cells: [Mark?], i: Int, j: Int) {
   claim first <= last and is_run(cells, first, last, repeat.letters[0])
 
   if i < j { run_between(repeat, cells, i, j - 1) }
+}
+
+// Any two marks before `end` that are neighbors in a word are neighbors in one of the `words`.
+spec fn has_neighbors(words: [Place], cells: [Mark?], end: Int) -> Bool {
+  every second in 0..end {
+    every first in 0..second {
+      if follows(cells, first, second) {
+        any word in words { has_pair(word, first, second) }
+      }
+    }
+  }
+}
+
+spec fn has_pair(word: Place, first: Int, second: Int) -> Bool {
+  any i in 1..word.size { word[i - 1] == first and word[i] == second }
+}
+
+spec fn is_repeated_letter(cells: [Mark?], run: [Place]) -> Bool {
+  run.size >= 2 and run[0].size == 1 and letter_at(cells, run[0][0]) is not none
+}
+
+proof fn doubles_share_a_run(cells: [Mark?], places: [Place], i: Int) {
+  require are_neighbors(cells, places) and 1 <= i < places.size
+  require is_double(cells, places[i - 1][0], places[i][0])
+  decreases places.size
+
+  spec alike = places.chunks_by(place => signs_at(cells, place))
+  claim any run in alike {
+    is_repeated_letter(cells, run) and run.has(places[i - 1]) and run.has(places[i])
+  }
+
+  prove signs_at(cells, places[i - 1]) == signs_at(cells, places[i])
+  prove i != alike[0].size
+  if i > alike[0].size {
+    doubles_share_a_run(cells, places[alike[0].size..], i - alike[0].size)
+  }
+}
+
+spec fn has_doubles_of(found: [Repeat], cells: [Mark?], word: Place) -> Bool {
+  every i in 1..word.size {
+    if is_double(cells, word[i - 1], word[i]) { has_double(found, cells, word[i - 1], word[i]) }
+  }
+}
+
+proof fn doubles_stay(part: [Repeat], found: [Repeat], cells: [Mark?], word: Place) {
+  require has_doubles_of(part, cells, word) and every repeat in part { found.has(repeat) }
+  claim has_doubles_of(found, cells, word)
+}
+
+// Each run of one letter has become a repeat.
+spec fn has_runs(found: [Repeat], cells: [Mark?], alike: [List<Place>]) -> Bool {
+  every run in alike {
+    if is_repeated_letter(cells, run) {
+      any repeat in found {
+        repeat.places == run and repeat.unit == :letter and is_typed(repeat, cells)
+      }
+    }
+  }
+}
+
+proof fn double_is_found(found: [Repeat], cells: [Mark?], places: [Place], i: Int) {
+  spec alike = places.chunks_by(place => signs_at(cells, place))
+
+  require are_neighbors(cells, places) and 1 <= i < places.size and has_runs(found, cells, alike)
+  require is_double(cells, places[i - 1][0], places[i][0])
+
+  claim has_double(found, cells, places[i - 1][0], places[i][0])
+
+  doubles_share_a_run(cells, places, i)
+  prove places[i - 1] == [places[i - 1][0]] and places[i] == [places[i][0]]
+  if alike.first_where(
+    run => is_repeated_letter(cells, run) and run.has(places[i - 1]) and run.has(places[i])
+  ) is some(run) {
+    if found.first_where(
+      repeat => repeat.places == run and repeat.unit == :letter and is_typed(repeat, cells)
+    ) is some(repeat) {
+      prove spells(cells, places[i - 1], repeat.letters)
+      prove is_double_of(repeat, cells, places[i - 1][0], places[i][0])
+    }
+  }
 }

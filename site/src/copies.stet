@@ -1,0 +1,106 @@
+// Says when the copies of a letter or a word have their two readers. `extras` is proved to keep to
+// it.
+import ./collation { Row }
+import ./gaps
+import ./marks { Mark }
+import ./repeats { Place, Repeat }
+import ./verdict { Verdict }
+
+// If any copy is agreed, two different readers each typed something for every copy that is.
+pub spec fn two_readers_filled(rows: [Row], repeat: Repeat, verdicts: [Verdict]) -> Bool {
+  (every place in repeat.places { not has_agreed_copy(verdicts, repeat, place) }) or any a in rows {
+    any b in rows {
+      a.reading.reader.identity() != b.reading.reader.identity() and every place in repeat.places {
+        if has_agreed_copy(verdicts, repeat, place) {
+          has_typed_copy(a.cells, repeat, place) and has_typed_copy(b.cells, repeat, place)
+        }
+      }
+    }
+  }
+}
+
+pub spec fn has_agreed_copy(verdicts: [Verdict], repeat: Repeat, place: Place) -> Bool {
+  every index, column in place {
+    repeat.letters.get(index) is some(letter) and verdicts.get(column) == :agreed(letter)
+  }
+}
+
+// They typed a letter or a "?" in all of its columns, or in some of them with no wrong letter.
+pub spec fn has_typed_copy(cells: [Mark?], repeat: Repeat, place: Place) -> Bool {
+  (every column in place { has_one_letter(cells, column) })
+    or ((any column in place { has_one_letter(cells, column) }) and every index, column in place {
+      not has_wrong_letter(cells, column, repeat.letters.get(index))
+    })
+}
+
+pub spec fn has_one_letter(cells: [Mark?], column: Int) -> Bool {
+  cells.get(column) is some(some(mark)) and mark.sign is :letter(_) | :illegible_letter
+}
+
+pub spec fn has_wrong_letter(cells: [Mark?], column: Int, right: Char?) -> Bool {
+  cells.get(column) is some(some(mark)) and mark.sign is :letter(letter) and right != letter
+}
+
+// Each verdict is its vote, but for agreed letters of a repeat that two readers didn't fill.
+pub spec fn only_holds_back(
+  rows: [Row],
+  found: [Repeat],
+  votes: [Verdict],
+  verdicts: [Verdict],
+) -> Bool {
+  verdicts.size == votes.size and every column, verdict in verdicts {
+    verdict == votes[column]
+      or (verdict == :doubtful
+        and votes[column] is :agreed(_)
+        and lacks_readers(rows, found, votes, column))
+  }
+}
+
+spec fn lacks_readers(rows: [Row], found: [Repeat], votes: [Verdict], column: Int) -> Bool {
+  any repeat in found {
+    has_column(repeat, column) and not two_readers_filled(rows, repeat, votes)
+  }
+}
+
+pub spec fn has_column(repeat: Repeat, column: Int) -> Bool {
+  any place in repeat.places { place.has(column) }
+}
+
+// This needs no list of repeats, so it holds whether or not the right ones were found.
+pub spec fn doubles_have_readers(rows: [Row], verdicts: [Verdict]) -> Bool {
+  every second in 0..verdicts.size {
+    every first in 0..second {
+      if is_agreed_double(rows, verdicts, first, second) {
+        two_readers_typed_both(rows, first, second)
+      }
+    }
+  }
+}
+
+// The transcription would have one agreed letter in these two columns, side by side in a word.
+pub spec fn is_agreed_double(rows: [Row], verdicts: [Verdict], first: Int, second: Int) -> Bool {
+  are_side_by_side(verdicts, first, second)
+    and verdicts[first] is :agreed(_)
+    and verdicts[second] == verdicts[first]
+    and gaps.between(rows, first, second) == :joined
+}
+
+pub spec fn are_side_by_side(verdicts: [Verdict], first: Int, second: Int) -> Bool {
+  0 <= first < second < verdicts.size
+    and verdicts[first] != :empty
+    and verdicts[second] != :empty
+    and every between in first + 1..second { verdicts[between] == :empty }
+}
+
+// Two different readers each typed a letter or a "?" in both of these columns.
+pub spec fn two_readers_typed_both(rows: [Row], first: Int, second: Int) -> Bool {
+  any a in rows {
+    any b in rows {
+      a.reading.reader.identity() != b.reading.reader.identity()
+        and has_one_letter(a.cells, first)
+        and has_one_letter(a.cells, second)
+        and has_one_letter(b.cells, first)
+        and has_one_letter(b.cells, second)
+    }
+  }
+}
