@@ -58,6 +58,18 @@ pub spec fn two_readers_typed(rows: [Row], column: Int, letter: Char) -> Bool {
   }
 }
 
+pub spec fn two_readings_have(readings: [Reading], letter: Char) -> Bool {
+  any a in readings {
+    any b in readings {
+      a.reader.identity() != b.reader.identity()
+        and not a.is_set_aside
+        and not b.is_set_aside
+        and marks.is_typed_letter(a.typed, letter)
+        and marks.is_typed_letter(b.typed, letter)
+    }
+  }
+}
+
 spec fn has_letter(cells: [Mark?], column: Int, letter: Char) -> Bool {
   0 <= column < cells.size and cells[column] is some(mark) and mark.sign == :letter(letter)
 }
@@ -69,11 +81,24 @@ pub fn collate(readings: [Reading]) -> Collation {
     readings.filter(reading => not reading.is_set_aside),
   )
 
+  claim every verdict in result.verdicts {
+    if verdict is :agreed(letter) { two_readings_have(readings, letter) }
+  }
+
   counted = readings.filter(reading => not reading.is_set_aside).sorted_by(precedence)
   rows = rows_for(counted)
   width = rows.first()?.cells.size else 0
   votes = List.filled_by(width, column => verdict_on(rows, column))
-  Collation { rows, votes, verdicts: extras.hold_back(rows, votes) }
+  collated = Collation { rows, votes, verdicts: extras.hold_back(rows, votes) }
+  prove every column, verdict in collated.verdicts {
+    if verdict is :agreed(letter) { two_readings_have(readings, letter) }
+  } by {
+    if verdict is :agreed(letter) {
+      rows_come_from_readings(collated.rows, readings, column, letter)
+    }
+  }
+
+  collated
 }
 
 pub fn Collation.voices(self, column: Int) -> List<Voice> { voices_in(@rows, column) }
@@ -172,4 +197,21 @@ fn has_line_break(cells: [Mark?], first: Int, last: Int) -> Bool {
   part = cells[first..last + 1]
   start = part.find_where(cell => cell is not none) else return false
   part[start + 1..].any(cell => cell?.gap == :new_line)
+}
+
+proof fn rows_come_from_readings(rows: [Row], readings: [Reading], column: Int, letter: Char) {
+  require two_readers_typed(rows, column, letter)
+  require every row in rows {
+    readings.has(row.reading)
+      and not row.reading.is_set_aside
+      and alignment.marks_in(row.cells) == row.reading.marks()
+  }
+
+  claim two_readings_have(readings, letter)
+
+  prove every row in rows {
+    if has_letter(row.cells, column, letter) { marks.is_typed_letter(row.reading.typed, letter) }
+  } by {
+    prove row.cells[column] is some(mark) and alignment.marks_in(row.cells).has(mark)
+  }
 }

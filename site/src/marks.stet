@@ -31,8 +31,27 @@ pub fn wider(a: Gap, b: Gap) -> Gap {
 }
 
 pub fn parse(typed: Str) -> List<Mark> {
+  spec symbols = in_capitals(typed)
+
+  // An illegible mark never becomes a letter, and nor does any part of one.
+  claim every mark in result {
+    if mark.sign is :letter(letter) { is_typed_letter(typed, letter) }
+  }
+
+  // Stretches aside, there's one mark for each letter, "?", "*" or "_", in the order of the typing.
+  claim result.map(mark => mark.sign).filter(sign => sign != :illegible_stretch)
+    == single_signs(symbols)
+
+  // A stretch isn't taken for punctuation.
+  claim if has_stretch(symbols) { result.any(mark => mark.sign == :illegible_stretch) }
+
+  standard = standardized(in_capitals(typed))
   var marks = List<Mark>(), gap = Gap.new_line
-  for symbol in standardized(typed) {
+  for at, symbol in standard {
+    invariant marks.map(mark => mark.sign).filter(sign => sign != :illegible_stretch)
+      == single_signs(standard[..at])
+    invariant if standard[..at].has('…') { marks.any(mark => mark.sign == :illegible_stretch) }
+
     if sign_for(symbol) is some(sign) {
       is_same_stretch = sign == :illegible_stretch and marks.last()?.sign == sign
       if not (is_same_stretch and gap != :new_line) { marks.push(Mark { sign, gap }) }
@@ -43,6 +62,35 @@ pub fn parse(typed: Str) -> List<Mark> {
   }
 
   marks
+}
+
+pub spec fn is_typed_letter(typed: Str, letter: Char) -> Bool {
+  in_capitals(typed).has(letter)
+    and letter is not '?' | '*' | '_' | '…' | '.' | '-'
+    and not unicode.is_default_ignorable(letter)
+}
+
+pub spec fn single_signs(symbols: [Char]) -> [Sign] {
+  symbols
+    .filter(symbol => is_single(symbol))
+    .map(symbol => if symbol is '?' | '*' | '_' { Sign.illegible_letter } else { :letter(symbol) })
+}
+
+spec fn is_single(symbol: Char) -> Bool {
+  symbol is '?' | '*' | '_' | '&'
+    or (symbol is not '…' | '.' | '-'
+      and unicode.is_word_char(symbol)
+      and not unicode.is_default_ignorable(symbol))
+}
+
+pub spec fn has_stretch(symbols: [Char]) -> Bool {
+  any at in 0..symbols.size { begins_stretch(symbols, at) }
+}
+
+spec fn begins_stretch(symbols: [Char], at: Int) -> Bool {
+  symbols.get(at) == '…'
+    or (symbols.get(at) == '.' and symbols.get(at + 1) == '.')
+    or (symbols.get(at) == '-' and symbols.get(at + 1) == '-' and symbols.get(at + 2) == '-')
 }
 
 // Writes marks out again, with a space or a new line for each gap.
@@ -62,12 +110,24 @@ pub table separator(gap: Gap) -> Str {
   :new_line => "\n"
 }
 
-// Puts the text in capitals, with "…" for each way of typing a stretch.
-fn standardized(typed: Str) -> List<Char> {
+// The word "illegible" in brackets becomes "…", so that its letters aren't taken for the stone's.
+pub fn in_capitals(typed: Str) -> List<Char> {
   text = unicode.nfc(unicode.upper(typed)).replace("[ILLEGIBLE]", "…").replace("(ILLEGIBLE)", "…")
-  symbols = text.chars.list()
+  text.chars.list()
+}
+
+// Puts "…" for each way of typing a stretch.
+fn standardized(symbols: [Char]) -> List<Char> {
+  claim result.filter(symbol => is_single(symbol)) == symbols.filter(symbol => is_single(symbol))
+  claim if has_stretch(symbols) { result.has('…') }
+
   var standard = List<Char>(), at = 0
   while at < symbols.size {
+    invariant 0 <= at <= symbols.size
+    invariant standard.filter(symbol => is_single(symbol))
+      == symbols[..at].filter(symbol => is_single(symbol))
+    invariant standard.has('…') or every earlier in 0..at { not begins_stretch(symbols, earlier) }
+
     length = stretch_length(symbols[at..])
     standard.push(if length is none { symbols[at] } else { '…' })
     at += length else 1
@@ -78,6 +138,12 @@ fn standardized(typed: Str) -> List<Char> {
 
 // If the symbols begin with a stretch, says how many of them it takes.
 fn stretch_length(symbols: [Char]) -> Int? {
+  claim if result is some(length) {
+    0 < length <= symbols.size and every symbol in symbols[..length] { not is_single(symbol) }
+  }
+
+  claim if begins_stretch(symbols, 0) { result is not none }
+
   match symbols {
     ['…', ..] => dot_row(symbols).size
     ['-', '-', '-', ..] => symbols.find_where(symbol => symbol != '-') else symbols.size
@@ -91,17 +157,22 @@ fn stretch_length(symbols: [Char]) -> Int? {
 
 // The first symbol, and the dots that follow it on its line with only spaces between.
 fn dot_row(symbols: [Char]) -> [Char] {
+  require symbols.size > 0
+  claim 0 < result.size <= symbols.size and result == symbols[..result.size]
+  claim every at in 1..result.size { not is_single(symbols[at]) }
+  claim if symbols.get(1) == '.' { result.size > 1 }
+
   var length = 1
   for at in 1..symbols.size {
     symbol = symbols[at]
-    if symbol == '.' {
-      length = at + 1
-    } else if symbol == '\n' or not unicode.trim("{symbol}").is_empty() {
-      break
-    }
+    if symbol == '.' { length = at + 1 } else if not is_space_on_line(symbol) { break }
   }
 
   symbols[..length]
+}
+
+fn is_space_on_line(symbol: Char) -> Bool {
+  symbol != '\n' and sign_for(symbol) is none and unicode.trim("{symbol}").is_empty()
 }
 
 // A dot is a full stop if it's alone, or stands apart from a whole stretch, as in "Oct. ...".
@@ -114,6 +185,9 @@ fn begins_with_full_stop(row: [Char]) -> Bool {
 fn sign_for(symbol: Char) -> Sign? {
   if symbol is '?' | '*' | '_' { return :illegible_letter }
   if symbol == '…' { return :illegible_stretch }
+
+  // Unicode counts some invisible characters as parts of words, such as the one in an emoji "*".
+  if unicode.is_default_ignorable(symbol) { return none }
   if symbol == '&' or unicode.is_word_char(symbol) { :letter(symbol) } else { none }
 }
 
@@ -123,6 +197,6 @@ fn gap_for(symbol: Char) -> Gap {
   match symbol {
     '\n' => :new_line
     '\'' | '’' | '[' | ']' => :joined
-    else => :space
+    else => if unicode.is_default_ignorable(symbol) { :joined } else { :space }
   }
 }

@@ -14,6 +14,36 @@ test "an illegible mark is never a letter" {
   expect parse("??").size == 2
 }
 
+test "the invisible half of an emoji isn't a letter, or a space" {
+  expect parse("JO*\u{fe0f}N") == parse("JO?N")
+  expect tidied("\u{271d}\u{fe0f} JO\u{ad}HN") == "JOHN"
+}
+
+type Piece =
+  | letter
+  | figure
+  | question_mark
+  | asterisk
+  | dot
+  | hyphen
+  | space
+  | new_line
+  | square
+  | round
+  | emoji
+
+test "no mixture of marks and punctuation makes a letter, or loses one" (pieces: List<Piece>) {
+  typings = ["l", "8", "?", "*", ".", "-", " ", "\n", "[Illegible]", "(illegible)", "\u{fe0f}"]
+  found = parse(pieces.map(piece => "{typings[Int(piece)]}").join(""))
+  expect found.filter_map(mark => mark.sign.as_letter())
+    == pieces
+      .filter(piece => piece is :letter | :figure)
+      .map(piece => if piece == :letter { 'L' } else { '8' })
+  if pieces.any(piece => piece is :square | :round) {
+    expect found.any(mark => mark.sign == :illegible_stretch)
+  }
+}
+
 test "every way of typing a stretch gives one stretch" {
   for typed in ["JO…N", "JO...N", "JO.....N", "JO[...]N", "JO[Illegible]N", "JO… …N"] {
     expect tidied(typed) == "JO…N"

@@ -54,6 +54,11 @@ pub fn of(readings: [Reading]) -> Study {
     }
   }
 
+  // It's a letter in what they handed in, and not an illegible mark, and neither was set aside.
+  claim every spot in result.spots {
+    if spot.status is :agreed(letter) { collation.two_readings_have(readings, letter) }
+  }
+
   // Nothing that anyone typed is left out, unless two different readers read past it.
   claim every column in 0..result.collation.verdicts.size {
     result.spots.any(spot => spot.column == column)
