@@ -50,7 +50,7 @@ pub fn adds_up(born: Date, died: Date, stated: Age) -> Bool {
 }
 
 // A person is a year older on each birthday.
-spec fn birthdays(born: Day, died: Day) -> Int {
+pub spec fn birthdays(born: Day, died: Day) -> Int {
   has_had_birthday = died.month > born.month or (died.month == born.month and died.day >= born.day)
   died.year - born.year - if has_had_birthday { 0 } else { 1 }
 }

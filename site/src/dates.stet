@@ -1,17 +1,17 @@
 // Says whether the dates in an inscription add up. It's given text and returns sentences, so it has
 // no way to correct anything.
 import time
-import ./ages { Age, Date }
+import ./ages { Age, Date, Day }
 import ./clues { Clue, StatedAge }
 
 pub type Outcome = adds_up | flagged | unchecked
 
 pub data Finding { outcome: Outcome, text: Text }
 
-type Part = birth | death | age
+pub type Part = birth | death | age
 
 // What a stone says of one person. `mentioned` also has the parts that couldn't be read.
-data Life {
+pub data Life {
   born: Date? = none,
   died: Date? = none,
   stated: StatedAge? = none,
@@ -19,20 +19,84 @@ data Life {
 }
 
 pub fn check(text: Str) -> List<Finding> {
+  // There's one flag for each fault, and no others.
+  claim result.count(finding => finding.outcome == :flagged) == fault_count(text)
+
   found = clues.find(text)
-  found.filter_map(impossible_date) + lives_in(found).filter_map(check_life)
+  impossible_dates(found) + check_lives(lives_in(found))
 }
 
-fn impossible_date(clue: Clue) -> Finding? {
-  :date(date) = clue else return none
-  if date.exists() { return none }
-  Finding { outcome: :flagged, text: "There was no {date_text(date)}." }
+// Counts the days that never were, and the people whose dates don't add up.
+pub spec fn fault_count(text: Str) -> Int {
+  found = clues.find(text)
+  found.count(clue => is_impossible(clue)) + lives_in(found).count(life => is_at_fault(life))
+}
+
+spec fn is_impossible(clue: Clue) -> Bool { clue is :date(date) and not date.exists() }
+
+spec fn is_at_fault(life: Life) -> Bool {
+  has_real_dates(life)
+    and life.born is some(born)
+    and life.died is some(died)
+    and (ages.is_backward(born, died)
+      or (life.stated?.age is some(age) and not ages.adds_up(born, died, age)))
+}
+
+// With both dates in full, a person is at fault unless their age in years is exactly right.
+pub proof fn a_wrong_age_is_a_fault(life: Life, born: Day, died: Day, years: Int) {
+  require life.born == Date { year: born.year, month: born.month, day: born.day }
+  require life.died == Date { year: died.year, month: died.month, day: died.day }
+  require has_real_dates(life) and life.stated?.age == :years(years)
+  claim is_at_fault(life) == (years != ages.birthdays(born, died) or years < 0)
+}
+
+spec fn has_real_dates(life: Life) -> Bool {
+  life.born is some(born) and life.died is some(died) and born.exists() and died.exists()
+}
+
+fn impossible_dates(found: [Clue]) -> List<Finding> {
+  claim result.count(finding => finding.outcome == :flagged)
+    == found.count(clue => is_impossible(clue))
+
+  var findings = List<Finding>()
+  for clue in found {
+    if clue is :date(date) and not date.exists() {
+      findings.push(Finding { outcome: :flagged, text: "There was no {date_text(date)}." })
+    }
+  }
+
+  findings
+}
+
+fn check_lives(lives: [Life]) -> List<Finding> {
+  claim result.count(finding => finding.outcome == :flagged)
+    == lives.count(life => is_at_fault(life))
+
+  var findings = List<Finding>()
+  for life in lives {
+    if check_life(life) is some(finding) { findings.push(finding) }
+  }
+
+  findings
 }
 
 // A family's stone has several people on it, and a new one begins when a part comes round again.
 fn lives_in(found: [Clue]) -> List<Life> {
+  // No date is made up or changed, so an impossible one always has its flag.
+  claim every life in result { has_dates_from(life, found) }
+
+  // Each age is given to one person, just as it's stated, and none is written over.
+  claim result.filter_map(life => life.stated) == found.filter_map(clue => stated_in(clue))
+
   var lives = [Life {}].list(), expected: Part? = none
   for at, clue in found {
+    invariant lives.size > 0 and every life in lives {
+      has_dates_from(life, found) and (life.stated is none or life.mentioned.has(:age))
+    }
+
+    invariant lives.filter_map(life => life.stated)
+      == found[..at].filter_map(earlier => stated_in(earlier))
+
     part = part_begun(clue, found.get(at + 1), expected)
     if clue == :also or (part is some(begun) and lives[lives.size - 1].is_past(begun)) {
       lives.push(Life {})
@@ -61,6 +125,15 @@ fn lives_in(found: [Clue]) -> List<Life> {
   lives
 }
 
+spec fn has_dates_from(life: Life, found: [Clue]) -> Bool {
+  (if life.born is some(date) { found.has(:date(date)) })
+    and (if life.died is some(date) { found.has(:date(date)) })
+}
+
+spec fn stated_in(clue: Clue) -> StatedAge? {
+  if clue is :age(stated) { stated } else { none }
+}
+
 // A date with no label is a birth if another date follows it, and a death if an age does.
 fn part_begun(clue: Clue, next: read Clue?, expected: Part?) -> Part? {
   match clue {
@@ -78,6 +151,12 @@ fn Life.is_past(self, part: Part) -> Bool {
 }
 
 fn check_life(life: Life) -> Finding? {
+  claim (result?.outcome == :flagged) == is_at_fault(life)
+
+  // An age is only said to fit if it was checked, and passed.
+  claim (result?.outcome == :adds_up)
+    == (has_real_dates(life) and life.stated?.age is not none and not is_at_fault(life))
+
   (some(born), some(died)) = (life.born, life.died) else {
     stated = try life.stated
     return unchecked("“{stated.wording}” can't be checked without both dates.")

@@ -1,6 +1,6 @@
 // A study is all that can be worked out from one stone's readings. None of it is ever saved.
 import ./blanks
-import ./collation { Collation }
+import ./collation { Collation, Row }
 import ./dates { Finding }
 import ./doubts { Doubt }
 import ./copies
@@ -82,6 +82,14 @@ pub fn of(readings: [Reading]) -> Study {
     }
   }
 
+  // Each fault in the agreed letters is flagged, even on a stone that's agreed.
+  claim result.findings == dates.check(agreed_text(result.spots))
+  claim result.flags.count(flag => flag.reader is none)
+    == dates.fault_count(agreed_text(result.spots))
+
+  // Until then, so is each fault in any one reading.
+  claim has_just_the_faults(result.flags, result.findings, result.collation.rows, result.stage)
+
   collated = collation.collate(readings)
   spots = transcript.transcribe(collated)
   stage = stage_of(collated.rows.size, spots)
@@ -131,29 +139,91 @@ fn agreed_text(spots: [Spot]) -> Text {
 }
 
 fn agreed_sign(spot: Spot) -> marks.Sign {
+  // The dates are checked on the agreed letters as they stand, and never on a guess.
+  claim every letter: Char {
+    (result == :letter(letter)) == (spot.status == :agreed(letter))
+  }
+
   match spot.status {
     :agreed(letter) => :letter(letter)
-    :illegible(sign) => sign
+    :illegible(:illegible_stretch) => :illegible_stretch
     else => :illegible_letter
   }
 }
 
 // Until a stone is agreed, a fault in one person's dates is worth a look too.
 fn flags_in(collated: Collation, findings: [Finding], stage: Stage) -> List<Flag> {
+  claim has_just_the_faults(result, findings, collated.rows, stage)
+  claim result.count(flag => flag.reader is none)
+    == findings.count(finding => finding.outcome == :flagged)
+
   var flags = faults(findings).map(text => Flag { reader: none, text })
   if stage == :agreed { return flags }
 
-  for row in collated.rows {
-    for text in faults(dates.check(marks.spell(row.reading.marks()))) {
-      if not flags.any(flag => flag.text == text) {
-        flags.push(Flag { reader: row.reading.reader.name, text })
-      }
-    }
+  spec agreed_flags = flags
+  for done, row in collated.rows {
+    invariant agreed_flags.is_prefix_of(flags)
+      and every flag in flags { is_founded(flag, findings, collated.rows, stage) }
+    invariant flags.count(flag => flag.reader is none) == agreed_flags.size
+    invariant every earlier in collated.rows[..done] { has_faults_of(flags, earlier) }
+
+    add_flags(edit flags, row.reading.reader.name, faults(dates.check(text_of(row.reading))))
   }
 
   flags
 }
 
+// A fault that has a flag already doesn't get another.
+fn add_flags(edit flags: List<Flag>, name: Str, texts: [Text]) {
+  claim (old flags).is_prefix_of(flags)
+  claim every flag in flags[(old flags).size..] { flag.reader == name and texts.has(flag.text) }
+  claim flags.count(flag => flag.reader is none) == (old flags).count(flag => flag.reader is none)
+  claim every text in texts {
+    any flag in flags { flag.text == text }
+  }
+
+  for text in texts {
+    if not flags.any(flag => flag.text == text) { flags.push(Flag { reader: name, text }) }
+  }
+}
+
+// Every flagged finding is a flag, and every flag is a flagged finding of the source that it names.
+pub spec fn has_just_the_faults(
+  flags: [Flag],
+  findings: [Finding],
+  rows: [Row],
+  stage: Stage,
+) -> Bool {
+  (every finding in findings {
+    finding.outcome != :flagged or flags.has(Flag { reader: none, text: finding.text })
+  })
+    and (stage == :agreed or every row in rows { has_faults_of(flags, row) })
+    and every flag in flags { is_founded(flag, findings, rows, stage) }
+}
+
+spec fn has_faults_of(flags: [Flag], row: Row) -> Bool {
+  every finding in dates.check(text_of(row.reading)) {
+    finding.outcome != :flagged or any flag in flags { flag.text == finding.text }
+  }
+}
+
+spec fn is_founded(flag: Flag, findings: [Finding], rows: [Row], stage: Stage) -> Bool {
+  fault = Finding { outcome: :flagged, text: flag.text }
+  if flag.reader is some(name) {
+    stage != :agreed and any row in rows {
+      row.reading.reader.name == name and dates.check(text_of(row.reading)).has(fault)
+    }
+  } else {
+    findings.has(fault)
+  }
+}
+
+pub fn text_of(reading: Reading) -> Text { marks.spell(reading.marks()) }
+
 fn faults(findings: [Finding]) -> List<Text> {
+  claim result.size == findings.count(finding => finding.outcome == :flagged)
+  claim every text in result { findings.has(Finding { outcome: :flagged, text }) }
+  claim every finding in findings { finding.outcome != :flagged or result.has(finding.text) }
+
   findings.filter(finding => finding.outcome == :flagged).map(finding => finding.text)
 }

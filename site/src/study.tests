@@ -1,3 +1,4 @@
+import time
 import ./helpers { readings }
 
 fn study(texts: [Str]) -> Study { of(readings(texts)) }
@@ -39,6 +40,41 @@ test "a first reading's dates are checked at once" {
 
 test "a slip that has been outvoted is no longer flagged" {
   expect study(["1801-1860 aged 39", "1801-1860 aged 59", "1801-1860 aged 59"]).flags.is_empty()
+}
+
+type YearsOut = Int where -2 <= it <= 2
+
+// The calendar is the library's, and the age is counted by birthdays.
+test "a typed age is flagged just if it's wrong, and the letters stay as they were typed" (
+  start: u16,
+  days: u16,
+  error: YearsOut,
+) {
+  born = time.Date.of(1753, 1, 1)?.plus_days(start) else panic("it's in range")
+  died = born.plus_days(days) else panic("it's in range")
+  age = birthdays_between(born, died) + error
+  if age < 0 { return }
+
+  typed = "BORN {date_text(born)}\nDIED {date_text(died)}\nAGED {age}"
+  (once, twice) = (study([typed]), study([typed, typed]))
+  expect once.flags.map(flag => flag.source())
+    == if error == 0 { [] } else { ["In the reading by Ada"] }
+  expect twice.flags.map(flag => flag.source())
+    == if error == 0 { [] } else { ["In the agreed letters"] }
+  expect transcript.bracketed(twice.spots) == typed
+}
+
+fn date_text(date: time.Date) -> Text {
+  "{date.day} {time.month_names[date.month - 1].upper_ascii()} {date.year}"
+}
+
+fn birthdays_between(born: time.Date, died: time.Date) -> Int {
+  var count = 0
+  for year in born.year + 1..=died.year {
+    if (year, born.month, born.day) <= (died.year, died.month, died.day) { count += 1 }
+  }
+
+  count
 }
 
 type Slip = question_mark | stretch | wrong_letter | missed_letter | extra_letter
