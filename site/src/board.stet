@@ -2,9 +2,9 @@
 // has none of their letters, and getting them takes a visitor's `Receipt` or the keeper's `Key`.
 import json { Json }
 import unicode
-import ./doubts { Place }
 import ./lock { Key }
 import ./marks
+import ./places { Place }
 import ./reading { Reader, Reading }
 import ./study { Stage, Study }
 
@@ -167,11 +167,23 @@ pub fn Board.readings(self, receipt: Receipt) -> List<Reading>? {
 }
 
 pub fn Board.record(self, _key: Key, id: Int) -> Record? {
+  claim (result is none) == not @stones.has(id)
+  claim if result is some(record) {
+    record.id == id
+      and record.readings == @stones[id].readings
+      and record.study == study.of(record.readings)
+  }
+
   stone = try @stones.get(id)
   Record { id, label: stone.label, readings: stone.readings, study: study.of(stone.readings) }
 }
 
 pub fn Board.records(self, key: Key) -> List<Record> {
+  // The keeper gets every stone.
+  claim every id, _ in @stones {
+    any record in result { @record(key, id) == record }
+  }
+
   @stones.keys().filter_map(id => @record(key, id))
 }
 

@@ -2,19 +2,12 @@
 import ./alignment
 import ./collation { Collation, Row }
 import ./marks
+import ./places { Place, Tile }
 import ./transcript { Spot }
 import ./verdict
 
 // When this many readers all find a place illegible, another is unlikely to do better.
 const readers_to_give_up = 3
-
-// Both ends are included.
-pub data Span { first: Int, last: Int }
-
-// Where to look. It has only numbers, so that it can be shown to someone who hasn't read the stone.
-// Lines, words and letters count from 1. `letters` is there if the doubt is in part of one word,
-// and `percent` is how far along the line it lies.
-pub data Place { line: Int, words: Span, letters: Span?, percent: Span }
 
 // The most pressing kind comes first.
 pub table Kind | label: Str {
@@ -30,28 +23,55 @@ pub data Variant { key text: Text, readers: List<Text> }
 // `spots` are the whole words that the doubt is in.
 pub data Doubt { key place: Place, kind: Kind, spots: List<Spot>, variants: List<Variant> }
 
-// Neighboring words that are both in doubt make one place, which keeps the list short.
 pub fn find(collation: Collation, spots: [Spot]) -> List<Doubt> {
-  var doubts = List<Doubt>()
-  for index, line in transcript.split(spots, :new_line) {
-    var words_before = 0
-    for words in transcript.split(line, :space).chunks_by(word => has_doubt(word)) {
-      if has_doubt(words[0]) {
-        run = words.flatten()
-        numbers = Span { first: words_before + 1, last: words_before + words.size }
-        doubts.push(Doubt {
-          place: place_of(run, line, index + 1, numbers),
-          kind: kind_of(collation, run.filter(spot => not spot.is_agreed())),
-          spots: run,
-          variants: variants_of(collation.rows, run),
-        })
-      }
+  // Each doubtful letter is in a doubt, whose place names its line, its word and its letter.
+  claim has_each_doubt(result, spots)
 
-      words_before += words.size
-    }
+  // The places are worked out with the letters blanked out.
+  claim result.map(doubt => doubt.place) == places.find(outline_of(spots)).map(site => site.place)
+  claim every doubt in result { is_kind_of(doubt.kind, collation, doubt.spots) }
+
+  places.find(outline_of(spots))
+    .map(site => doubt_at(collation, site.place, spots[site.start..site.end]))
+}
+
+pub fn outline_of(spots: [Spot]) -> List<Tile> {
+  claim result.size == spots.size
+  claim every at, spot in spots {
+    result[at] == Tile { gap: spot.gap, is_agreed: spot.status is :agreed(_) }
   }
 
-  doubts
+  spots.map(spot => Tile { gap: spot.gap, is_agreed: spot.is_agreed() })
+}
+
+pub spec fn has_each_doubt(doubts: [Doubt], spots: [Spot]) -> Bool {
+  every at, spot in spots {
+    spot.status is :agreed(_) or any doubt in doubts {
+      doubt.spots.has(spot) and places.points_to(doubt.place, outline_of(spots), at)
+    }
+  }
+}
+
+// Visitors aren't sent to a lost place, so each of its doubts has to have beaten three readers.
+pub spec fn is_kind_of(kind: Kind, collation: Collation, spots: [Spot]) -> Bool {
+  (kind == :lost) == every spot in spots { spot.status is :agreed(_) or is_lost(collation, spot) }
+}
+
+pub spec fn is_lost(collation: Collation, spot: Spot) -> Bool {
+  spot.status is :illegible(_) and verdict.tally(collation.voices(spot.column), :illegible) >= 3
+}
+
+fn doubt_at(collation: Collation, place: Place, words: [Spot]) -> Doubt {
+  claim result.place == place
+    and result.spots == words
+    and is_kind_of(result.kind, collation, words)
+
+  Doubt {
+    place,
+    kind: kind_of(collation, words.filter(spot => not spot.is_agreed())),
+    spots: words.list(),
+    variants: variants_of(collation.rows, words),
+  }
 }
 
 pub fn Doubt.heading(self) -> Text { "{@place.description()}: {@kind.label}" }
@@ -60,47 +80,13 @@ pub fn Doubt.detail(self) -> Text {
   @variants.map(variant => "{variant.text} ({variant.readers.join(", ")})").join(" · ")
 }
 
-pub fn Place.description(self) -> Text {
-  words = "Line {@line}, {@words.named("word")}"
-  if @letters is some(letters) { "{words}, {letters.named("letter")}" } else { words }
-}
-
-fn Span.named(self, noun: Str) -> Text {
-  if @first == @last { "{noun} {@first}" } else { "{noun}s {@first}–{@last}" }
-}
-
-fn has_doubt(word: [Spot]) -> Bool { word.any(spot => not spot.is_agreed()) }
-
-fn place_of(run: [Spot], line: [Spot], number: Int, words: Span) -> Place {
-  first = run.find_where(spot => not spot.is_agreed()) else panic("a run has a doubt in it")
-  last = run.find_last_where(spot => not spot.is_agreed()) else first
-  is_part_of_word = words.first == words.last and last - first + 1 < run.size
-
-  // The spaces take up room on the stone too.
-  length = line.size + line.count(spot => spot.gap == :space)
-  from = offset_in(line, run[first]) * 100 / length
-  to = (offset_in(line, run[last]) + 1) * 100 / length
-
-  Place {
-    line: number,
-    words,
-    letters: if is_part_of_word { Span { first: first + 1, last: last + 1 } } else { none },
-    percent: Span { first: from, last: to },
-  }
-}
-
-fn offset_in(line: [Spot], spot: Spot) -> Int {
-  letters = line.count(other => other.column < spot.column)
-  letters + line.count(other => other.column <= spot.column and other.gap == :space)
-}
-
 fn kind_of(collation: Collation, doubtful: [Spot]) -> Kind {
   if doubtful.any(spot => spot.status is :disputed(_)) { return :disputed }
   if doubtful.any(spot => spot.status is :unconfirmed(_)) { return :unconfirmed }
-  is_lost = doubtful.all(
+  is_beyond_reading = doubtful.all(
     spot => verdict.tally(collation.voices(spot.column), :illegible) >= readers_to_give_up
   )
-  if is_lost { :lost } else { :illegible }
+  if is_beyond_reading { :lost } else { :illegible }
 }
 
 fn variants_of(rows: [Row], run: [Spot]) -> List<Variant> {

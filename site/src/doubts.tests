@@ -1,4 +1,5 @@
 import ./helpers { generated_readings, readings }
+import ./places { Span }
 
 fn doubts_in(texts: [Str]) -> List<Doubt> {
   collated = collation.collate(readings(texts))
@@ -39,4 +40,51 @@ test "every doubtful letter is in just one place" (picks: List<List<u8>>) {
   spots = transcript.transcribe(collated)
   listed = find(collated, spots).flat_map(doubt => doubt.spots)
   expect listed.filter(spot => not spot.is_agreed()) == spots.filter(spot => not spot.is_agreed())
+}
+
+// Finds the places plainly, by cutting the transcription into lines and words.
+fn plain_places(spots: [Spot]) -> List<(Place, List<Spot>)> {
+  var found = List<(Place, List<Spot>)>()
+  for index, line in transcript.split(spots, :new_line) {
+    var words_before = 0
+    for words in transcript.split(line, :space).chunks_by(word => word.all(it => it.is_agreed())) {
+      run = words.flatten()
+      numbers = Span { first: words_before + 1, last: words_before + words.size }
+      words_before += words.size
+      first = run.find_where(spot => not spot.is_agreed()) else continue
+      last = run.find_last_where(spot => not spot.is_agreed()) else first
+      is_part_of_word = words.size == 1 and last - first + 1 < run.size
+      length = line.size + line.count(spot => spot.gap == :space)
+      place = Place {
+        line: index + 1,
+        words: numbers,
+        letters: if is_part_of_word { Span { first: first + 1, last: last + 1 } } else { none },
+        percent: Span {
+          first: offset_in(line, run[first]) * 100 / length,
+          last: (offset_in(line, run[last]) + 1) * 100 / length,
+        },
+      }
+
+      found.push((place, run))
+    }
+  }
+
+  found
+}
+
+fn offset_in(line: [Spot], spot: Spot) -> Int {
+  letters = line.count(other => other.column < spot.column)
+  letters + line.count(other => other.column <= spot.column and other.gap == :space)
+}
+
+test "the places are those that come of cutting up the transcription" (outline: List<Tile>) {
+  spots = List.filled_by(outline.size, column => Spot {
+    column,
+    gap: if column == 0 { :new_line } else { outline[column].gap },
+    status: if outline[column].is_agreed { :agreed('A') } else { :unconfirmed('A') },
+  })
+
+  expect places.find(outline_of(spots))
+      .map(site => (site.place, spots[site.start..site.end].list()))
+    == plain_places(spots)
 }

@@ -16,6 +16,13 @@ pub fn list(records: [Record]) -> List<Errand> {
     }
   }
 
+  // Nor is any doubt, even one that's probably lost.
+  claim every record in records {
+    every doubt in record.study.doubts {
+      result.has(Errand { id: record.id, label: record.label, reason: :letters(doubt) })
+    }
+  }
+
   records.flat_map(errands_for).sorted_by(errand => rank(errand.reason))
 }
 

@@ -3,8 +3,8 @@ import icons { Icon }
 import extra/zoomable { Zoomable }
 import ../board { Card }
 import ../carvings { Carving, SetLine }
-import ../doubts { Place }
 import ../invented_carvings
+import ../places { Place }
 import ./picture { Picture }
 import ./sketch { Sketch }
 
