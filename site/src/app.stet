@@ -48,7 +48,7 @@ view Screen() {
       <StoneIsGone/>
     }
     :desk(key) => <Desk desk_key={key}/>
-    :record(key, id) => if saved.board.record(key, id) is some(record) {
+    :record(key, id) => if saved.record(key, id) is some(record) {
       <RecordScreen desk_key={key} record={record}/>
     } else {
       <StoneIsGone/>

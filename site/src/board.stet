@@ -2,6 +2,7 @@
 // has none of their letters, and getting them takes a visitor's `Receipt` or the keeper's `Key`.
 import json { Json }
 import unicode
+import ./doubts
 import ./lock { Key }
 import ./marks
 import ./places { Place }
@@ -143,6 +144,15 @@ pub fn Board.submit(edit self, id: Int, reader: Reader, typed: Str) -> Receipt {
 }
 
 pub fn Board.refusal(self, id: Int, reader: Reader, typed: Str) -> Refusal? {
+  // Any new reader's reading is taken, if it has a mark in it and isn't too long.
+  claim (result is none)
+    == (@stones.get(id) is some(stone)
+      and not reader.identity().is_empty()
+      and reader.name.char_count() <= 40
+      and stone.readings.all(reading => reading.reader.identity() != reader.identity())
+      and typed.char_count() <= 1000
+      and not marks.parse(typed).is_empty())
+
   if not @stones.has(id) { return :stone_is_gone }
   if reader.identity().is_empty() { return :no_name }
   if reader.name.char_count() > longest_name { return :long_name }
@@ -162,6 +172,8 @@ pub fn Board.readings(self, receipt: Receipt) -> List<Reading>? {
     readings == @stones[receipt.id].readings
       and readings.any(reading => reading.reader.identity() == receipt.reader.identity())
   }
+
+  claim (result is not none) == @has_read(receipt.id, receipt.reader)
 
   if @has_read(receipt.id, receipt.reader) { @stones[receipt.id].readings } else { none }
 }
@@ -203,9 +215,52 @@ spec fn has_same_words(a: [Reading], b: [Reading]) -> Bool {
     and every i in 0..a.size { a[i].reader == b[i].reader and a[i].typed == b[i].typed }
 }
 
-pub fn Board.cards(self) -> List<Card> { @stones.map((id, stone) => card_for(id, stone)) }
+pub fn Board.cards(self) -> List<Card> {
+  claim result.size == @stones.size
+  claim every id, stone in @stones { result.has(card_for(id, stone)) }
+  claim every card in result {
+    @stones.get(card.id) is some(stone) and card == card_for(card.id, stone)
+  }
+
+  @stones.map((id, stone) => card_for(id, stone))
+}
 
 fn card_for(id: Int, stone: Stone) -> Card {
+  spec studied = study.of(stone.readings)
+  spec outline = doubts.outline_of(studied.spots)
+
+  // This is all that a card holds, and none of it is a letter or a name. A new field has to be
+  // accounted for here.
+  claim result == Card {
+    id,
+    label: stone.label,
+    stage: studied.stage,
+    readers: stone.readings.count(reading => not reading.is_set_aside),
+    agreed_percent: result.agreed_percent,
+    lines: outline.count(tile => tile.gap == :new_line),
+    places: studied.doubts.filter(doubt => doubt.kind != :lost).map(doubt => doubt.place),
+  }
+
+  claim result.agreed_percent
+    == if outline.is_empty() {
+      0
+    } else {
+      outline.count(tile => tile.is_agreed) * 100 / outline.size
+    }
+
+  claim every place in result.places {
+    any site in places.find(outline) { site.place == place }
+  }
+
+  // The next visitor is sent to each doubtful letter of a disputed stone, unless it's lost.
+  claim every at, spot in studied.spots {
+    if result.stage == :disputed
+        and spot.status is not :agreed(_)
+        and not doubts.is_lost(studied.collation, spot) {
+      any place in result.places { places.points_to(place, outline, at) }
+    }
+  }
+
   found = study.of(stone.readings)
   Card {
     id,

@@ -29,7 +29,7 @@ pub fn find(collation: Collation, spots: [Spot]) -> List<Doubt> {
 
   // The places are worked out with the letters blanked out.
   claim result.map(doubt => doubt.place) == places.find(outline_of(spots)).map(site => site.place)
-  claim every doubt in result { is_kind_of(doubt.kind, collation, doubt.spots) }
+  claim are_sound(result, collation, spots)
 
   places.find(outline_of(spots))
     .map(site => doubt_at(collation, site.place, spots[site.start..site.end]))
@@ -49,6 +49,13 @@ pub spec fn has_each_doubt(doubts: [Doubt], spots: [Spot]) -> Bool {
     spot.status is :agreed(_) or any doubt in doubts {
       doubt.spots.has(spot) and places.points_to(doubt.place, outline_of(spots), at)
     }
+  }
+}
+
+pub spec fn are_sound(doubts: [Doubt], collation: Collation, spots: [Spot]) -> Bool {
+  every doubt in doubts {
+    is_kind_of(doubt.kind, collation, doubt.spots)
+      and any site in places.find(outline_of(spots)) { site.place == doubt.place }
   }
 }
 

@@ -1,5 +1,5 @@
 // The invented stones that the board begins with, and some readings by invented visitors.
-import ./board { Board, Label }
+import ./board { Board, Card, Label }
 import ./reading { Reader }
 
 pub fn first_board() -> Board {
@@ -19,6 +19,8 @@ pub fn first_board() -> Board {
 
   board
 }
+
+pub fn first_cards() -> List<Card> { first_board().cards() }
 
 data Sample { plot: Text, whereabouts: Text, shape: board.Shape, readings: List<(Text, Text)> = [] }
 

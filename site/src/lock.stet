@@ -28,6 +28,9 @@ pub fn Lock.choose(edit self, passphrase: Str, salt: Str) {
 }
 
 pub fn Lock.open(self, passphrase: Str) -> Key? {
+  claim (result is not none)
+    == (@secret is some(secret) and digest_of(passphrase, secret.salt) == secret.digest)
+
   secret = try @secret
   if digest_of(passphrase, secret.salt) == secret.digest { Key { is_cut: true } } else { none }
 }

@@ -99,3 +99,33 @@ test "clicking about at random shows no reading without the passphrase or a read
     () => tab.run_random_steps(60),
   )
 }
+
+// Goes everywhere that a visitor can without a reading of their own, and notes all that shows.
+fn tour(tab: BrowserTab) -> List<Text> {
+  var seen = [tab.screen()].list()
+  take_card(tab, "A7")
+  seen.push(tab.screen())
+  for (name, typed) in [("", "Ann"), ("Cy", ""), ("Cy", "A".repeat(1001))] {
+    hand_in(tab, name, typed)
+    seen.push(tab.screen())
+  }
+
+  tab.reload()
+  tab.click("Keeper's desk")
+  seen + [tab.screen(), tab.title(), tab.address()]
+}
+
+// A search for one secret would miss a flag, a date or a single letter.
+test "two boards whose readings differ only in their letters look the same to a visitor" {
+  (first, second) = (open_tab("/"), open_tab("/", browser: "other"))
+  read_stone(first, "A7", "Ada", "Ann Lee\n1801 1860 aged 59")
+  read_stone(second, "A7", "Flo", "Bob Fox\n1722 1799 aged 31")
+  expect tour(first) == tour(second)
+
+  for tab in [first, second] { tab.reload() }
+  read_stone(first, "A7", "Ben", "Ann Lea\n1801 1860 aged 59")
+  read_stone(second, "A7", "Gus", "Bob Foy\n1722 1799 aged 31")
+  seen = tour(first)
+  expect seen == tour(second)
+  expect seen[1].contains("Line 1, word 2, letter 3")
+}

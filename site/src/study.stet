@@ -83,9 +83,9 @@ pub fn of(readings: [Reading]) -> Study {
   }
 
   // Each doubtful letter of a disputed stone is in a place to look at again.
-  claim result.doubts
-    == if result.stage == :disputed { doubts.find(result.collation, result.spots) } else { [] }
   claim if result.stage == :disputed { doubts.has_each_doubt(result.doubts, result.spots) }
+  claim result.stage == :disputed or result.doubts.is_empty()
+  claim doubts.are_sound(result.doubts, result.collation, result.spots)
 
   // Each fault in the agreed letters is flagged, even on a stone that's agreed.
   claim result.findings == dates.check(agreed_text(result.spots))

@@ -1,14 +1,13 @@
 // The buttons that copy the board to a file, and bring it back.
 import browser
 import icons { Icon }
-import json
 import uploads
 import ../lock { Key }
 import ./removals
 import ./saved
 
 pub view Backup(desk_key: Key) {
-  <button on.click={Files.download(File([json.encode(saved.board)], "gravestone-board.json"))}>
+  <button on.click={Files.download(File([saved.backup(desk_key)], "gravestone-board.json"))}>
     <Icon name={icons.save}/>"Save a backup"
   </button>
   <uploads.FileButton

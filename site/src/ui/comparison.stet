@@ -9,10 +9,9 @@ import ./saved
 import ./visit
 
 pub view Comparison(card: Card, receipt: Receipt) {
-  live readings = saved.board.readings(receipt) else []
+  live readings = saved.readings(receipt) else []
   live found = study.of(@readings)
-  live next =
-    queue.next(saved.cards.filter(other => not saved.board.has_read(other.id, receipt.reader)))
+  live next = queue.next(saved.cards.filter(other => not saved.has_read(other.id, receipt.reader)))
 
   <header class="screen-header">
     <hgroup>

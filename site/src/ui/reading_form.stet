@@ -12,7 +12,7 @@ pub view ReadingForm(card: Card, first_name: Str) {
   var has_tried = false
 
   live reader = Reader { name: @name.trim() }
-  live refusal = saved.board.refusal(card.id, @reader, @typed)
+  live refusal = saved.refusal(card.id, @reader, @typed)
 
   // A name that's taken is pointed out at once, before a whole reading has been typed.
   live shown_refusal = if @has_tried or @refusal == :already_read { @refusal } else { none }

@@ -7,7 +7,7 @@ import ./picture { Picture }
 import ./saved
 import ./visit
 
-const scenery = invented.first_board().cards().filter(card => card.stage == :unread or card.id == 1)
+const scenery = invented.first_cards().filter(card => card.stage == :unread or card.id == 1)
 
 pub view Welcome() {
   <section class="welcome">
