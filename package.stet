@@ -13,4 +13,7 @@ limits site
   only site/src/ui/visit may use site/src/ui/saved.submit
   only site/src/ui/comparison may use site/src/ui/saved.readings
 
+  // No screen can try names on a copy of a covered reading.
+  only site/src/ui/visit may use site/src/sheet.Sheet.uncover
+
 ui site/

@@ -37,8 +37,8 @@ view Screen() {
       <Welcome/>
       <Columns/>
     }
-    :reading(id, name) => if saved.card(id) is some(card) {
-      <ReadingScreen key={id} card={card} name={name}/>
+    :reading(id) => if saved.card(id) is some(card) {
+      <ReadingScreen key={id} card={card}/>
     } else {
       <StoneIsGone/>
     }

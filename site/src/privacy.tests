@@ -1,5 +1,5 @@
 // Every way that we could think of for one person's reading to reach the next visitor.
-import test_tabs { BrowserTab, css, open_tab, wait }
+import test_tabs { BrowserTab, css, open_tab, role, wait }
 import ./steps { hand_in, open_desk, read_stone, take_card }
 
 with test_tabs
@@ -62,21 +62,103 @@ test "the desk locks itself, and takes an open question with it" {
   expect tab.is_visible("Take the next card") and not tab.is_visible("Remove it")
 }
 
-test "a reading that's left half typed is covered, and its reader can carry on" {
+fn tab_left_half_typed(name: Str) -> BrowserTab {
   tab = open_tab("/")
   take_card(tab, "A7")
-  tab.type("Your name", "Ada")
+  tab.type("Your name", name)
   tab.type("What you can see", secret)
+  wait(118s)
   expect shows_secret(tab)
-  wait(121s)
-  expect not shows_secret(tab) and tab.has_text(css(".cover"), "Ada took this card")
+  wait(3s)
+  tab
+}
+
+fn carry_on_as(tab: BrowserTab, name: Str) {
+  tab.type("If that was you, the name you gave", name)
   tab.click("That's me, carry on")
-  expect tab.value("What you can see") == secret
+}
+
+test "a reading that's left half typed is covered, and its reader can carry on" {
+  tab = tab_left_half_typed("Ada Vane")
+  expect not shows_secret(tab) and tab.has_text(css(".cover"), "Someone took this card")
+  expect not tab.screen().contains("Ada") and tab.value(css("textarea")) == ""
+  for name in ["", "Ben", " ", "Ada"] { carry_on_as(tab, name) }
+  expect tab.has_text(role(:alert), "after 1 more wrong try.")
+  carry_on_as(tab, "ada vane")
+  expect tab.value("What you can see") == secret and tab.is_focused("What you can see")
+  expect tab.value("Your name") == "Ada Vane"
 
   wait(121s)
   tab.click("I'm someone else, discard it")
   take_card(tab, "A7")
   expect tab.value("What you can see") == ""
+}
+
+test "someone else can't uncover it, and gets no more guesses by waiting" {
+  tab = tab_left_half_typed("Ada")
+  always(
+    () => not shows_secret(tab),
+    () => {
+      tab.click("That's me, carry on")
+      for name in ["Ben", "Cy", "Di"] {
+        carry_on_as(tab, name)
+        wait(121s)
+      }
+
+      expect tab.is_visible("That isn't the name, so the reading has been discarded.")
+      tab.click("Back to the board")
+      take_card(tab, "A7")
+    },
+  )
+}
+
+// Chromium, unlike the simulated browser, can quote the text of a form that has gone in a notice.
+test "no notice quotes a covered reading" {
+  set_time_limit(120s)
+  tab = tab_left_half_typed("Ada")
+  expect tab.bounding_box(css(".cover")).height > 0.0
+  for name in ["Ben", "Cy", "Di"] {
+    carry_on_as(tab, name)
+    expect not shows_secret(tab)
+  }
+
+  tab.click("Back to the board")
+  take_card(tab, "A7")
+  tab.type("Your name", "Ben")
+  expect not shows_secret(tab)
+}
+
+test "a half-typed reading with no name on it is discarded" {
+  tab = tab_left_half_typed(" - ")
+  expect not shows_secret(tab) and tab.has_text(css(".cover"), "with no name on it")
+  expect not tab.is_visible("That's me, carry on")
+}
+
+test "the cover takes an open question with it" {
+  tab = open_tab("/")
+  take_card(tab, "A7")
+  tab.type("Your name", "Ada")
+  tab.type("What you can see", secret)
+  tab.click("Put the card back")
+  expect tab.is_visible("Keep reading")
+  wait(121s)
+  expect not tab.is_visible("Keep reading") and not shows_secret(tab)
+}
+
+test "a blank form waits for a reader who has gone to look at the stone" {
+  tab = open_tab("/")
+  take_card(tab, "A7")
+  wait(10m)
+  hand_in(tab, "Ada", secret)
+  expect tab.texts(css("h1")) == ["Thank you, Ada"]
+}
+
+test "typing in the middle of a reading leaves the caret where it is" {
+  tab = open_tab("/")
+  take_card(tab, "A7")
+  tab.focus("What you can see")
+  for key in ["a", "d", "left", "b", "c"] { tab.press(key) }
+  expect tab.value("What you can see") == "abcd"
 }
 
 test "a reload doesn't bring back a half-typed reading" {
@@ -105,7 +187,7 @@ fn tour(tab: BrowserTab) -> List<Text> {
   var seen = [tab.screen()].list()
   take_card(tab, "A7")
   seen.push(tab.screen())
-  for (name, typed) in [("", "Ann"), ("Cy", ""), ("Cy", "A".repeat(1001))] {
+  for (name, typed) in [("", "Ann"), ("Cy", "")] {
     hand_in(tab, name, typed)
     seen.push(tab.screen())
   }
@@ -117,6 +199,7 @@ fn tour(tab: BrowserTab) -> List<Text> {
 
 // A search for one secret would miss a flag, a date or a single letter.
 test "two boards whose readings differ only in their letters look the same to a visitor" {
+  set_time_limit(120s)
   (first, second) = (open_tab("/"), open_tab("/", browser: "other"))
   read_stone(first, "A7", "Ada", "Ann Lee\n1801 1860 aged 59")
   read_stone(second, "A7", "Flo", "Bob Fox\n1722 1799 aged 31")

@@ -1,5 +1,6 @@
 form { display: grid; gap: 0.7rem; max-width: none; }
 .name { max-width: 20rem; }
+.name + small { margin-block-start: -0.45rem; }
 .problem { margin: 0; font-size: 0.9rem; }
 
 textarea {
@@ -28,17 +29,3 @@ textarea {
 kbd { color: var(--foreground); font-weight: 700; }
 
 form[hidden] { display: none; }
-
-.cover {
-  display: grid;
-  gap: 1rem;
-  place-content: center;
-  justify-items: center;
-  min-height: 18rem;
-  padding: 1.5rem;
-  border: 1px dashed var(--input);
-  border-radius: 10px;
-  text-align: center;
-}
-
-.cover p { margin: 0; }

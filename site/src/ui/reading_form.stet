@@ -1,18 +1,17 @@
-// The form in which a visitor types their own reading. It's given a `Card`, and nothing else.
+// The form in which a visitor types their own reading. It's given a `Card` and their own draft.
 import widgets/dialog
 import ../board { Card, Refusal }
 import ../marks
 import ../reading { Reader }
+import ../sheet { Draft }
 import ./saved
 import ./visit
 
-pub view ReadingForm(card: Card, first_name: Str) {
-  var name = "{first_name}"
-  var typed = ""
+pub view ReadingForm(card: Card, draft: Draft) {
   var has_tried = false
 
-  live reader = Reader { name: @name.trim() }
-  live refusal = saved.refusal(card.id, @reader, @typed)
+  live reader = Reader { name: draft.name.trim() }
+  live refusal = saved.refusal(card.id, @reader, draft.typed)
 
   // A name that's taken is pointed out at once, before a whole reading has been typed.
   live shown_refusal = if @has_tried or @refusal == :already_read { @refusal } else { none }
@@ -20,7 +19,7 @@ pub view ReadingForm(card: Card, first_name: Str) {
 
   fn submit() {
     @has_tried = true
-    visit.submit(card.id, @reader, @typed) catch _ {
+    visit.submit(card.id, @reader, draft.typed) catch _ {
       Window.focus(if @is_name_refused { "name" } else { "typed" })
     }
   }
@@ -28,7 +27,7 @@ pub view ReadingForm(card: Card, first_name: Str) {
   action put_back() {
     skip if running
 
-    if @typed.is_blank()
+    if draft.typed.is_blank()
         or await dialog.confirm(
           "Put the card back?",
           detail: "What you've typed won't be kept.",
@@ -39,15 +38,28 @@ pub view ReadingForm(card: Card, first_name: Str) {
     }
   }
 
-  if visit.is_covered { <Cover name={@reader.name}/> }
+  task withdraw_question {
+    restart on visit.sheet.is_covered
+
+    put_back.stop()
+  }
 
   // The browser mustn't suggest what earlier visitors typed, or correct an old spelling.
-  <form hidden={visit.is_covered} autocomplete="off" data-never-store="" on.submit={submit()}>
+  // A covered form is emptied and hidden. If it were taken away, Stet would quote it in a notice.
+  <form hidden={visit.sheet.is_covered} autocomplete="off" data-never-store="" on.submit={submit()}>
     <label class="name">
       "Your name"
-      <input id="name" value={edit @name} aria-invalid={@is_name_refused}/>
+      <input
+        id="name"
+        value={draft.name}
+        on.input={visit.write_name(value)}
+        aria-invalid={@is_name_refused}
+      />
     </label>
     if @is_name_refused { <Problem refusal={@shown_refusal}/> }
+    <small class="muted">
+      "Give it first. If you step away, it's what brings your reading back."
+    </small>
     <label>
       "What you can see"
       <textarea
@@ -55,7 +67,8 @@ pub view ReadingForm(card: Card, first_name: Str) {
         spellcheck="false"
         autocorrect="off"
         aria-describedby="how"
-        value={edit @typed}
+        value={draft.typed}
+        on.input={visit.write_reading(value)}
       ></textarea>
     </label>
     if not @is_name_refused { <Problem refusal={@shown_refusal}/> }
@@ -67,22 +80,9 @@ pub view ReadingForm(card: Card, first_name: Str) {
     <div class="row">
       <button class="primary">"Hand in my reading"</button>
       <button type="button" class="ghost" on.click={put_back()}>"Put the card back"</button>
-      <small class="tally end muted">{tally(@typed)}</small>
+      <small class="tally end muted">{tally(draft.typed)}</small>
     </div>
   </form>
-}
-
-view Cover(name: Str) {
-  <div class="cover">
-    <p>
-      if name.is_empty() { "Someone" } else { {name} }
-      " took this card and stepped away, so their reading is covered."
-    </p>
-    <div class="row">
-      <button class="primary" on.click={visit.uncover()}>"That's me, carry on"</button>
-      <button on.click={visit.leave()}>"I'm someone else, discard it"</button>
-    </div>
-  </div>
 }
 
 view Problem(refusal: Refusal?) {

@@ -1,9 +1,12 @@
 // The screen for a visitor who has taken a card.
 import ../board { Card }
+import ../sheet { Draft }
+import ./cover { Cover }
 import ./reading_form { ReadingForm }
 import ./viewer { Viewer }
+import ./visit
 
-pub view ReadingScreen(card: Card, name: Str) {
+pub view ReadingScreen(card: Card) {
   <div class="halves">
     <Viewer card={card}/>
     <div class="sheet">
@@ -12,7 +15,8 @@ pub view ReadingScreen(card: Card, name: Str) {
         <p>{card.label.whereabouts}</p>
       </hgroup>
       <Directions card={card}/>
-      <ReadingForm card={card} first_name={name}/>
+      if visit.sheet.is_covered { <Cover/> }
+      <ReadingForm card={card} draft={visit.sheet.shown() else Draft {}}/>
     </div>
   </div>
 }

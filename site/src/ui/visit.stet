@@ -5,19 +5,20 @@
 import ../board { Receipt }
 import ../lock { Key }
 import ../reading { Reader }
+import ../sheet { Draft, Sheet }
 import ./saved
 
 pub type Screen =
   | board
-  | reading(id: Int, name: Text)
+  | reading(id: Int)
   | comparing(Receipt)
   | desk(Key)
   | record(key: Key, id: Int)
 
 pub var screen = Screen.board
 
-// Whether a reading that's being typed has been left for long enough to hide it.
-pub var is_covered = false
+// What's being typed on the reading screen. It's thrown away whenever the screen changes.
+pub var sheet = Sheet()
 
 var last_touch = Clock.now()
 
@@ -51,14 +52,25 @@ fn hide_if_abandoned() {
   if Clock.now() - @last_touch < patience(@screen) { return }
   match @screen {
     :board => {}
-    :reading(_, _) => @is_covered = true
+    :reading(_) => if not @sheet.is_covered { @sheet.cover() }
     else => leave()
   }
 }
 
-pub fn uncover() { @is_covered = false }
+pub fn uncover(name: Str) { @sheet.uncover(name) }
 
-pub fn take_card(id: Int, name: Str = "") { show(:reading(id, name)) }
+pub fn write_name(name: Str) {
+  if @sheet.shown() is some(draft) { @sheet.write(Draft { ..draft, name }) }
+}
+
+pub fn write_reading(typed: Str) {
+  if @sheet.shown() is some(draft) { @sheet.write(Draft { ..draft, typed }) }
+}
+
+pub fn take_card(id: Int, name: Str = "") {
+  show(:reading(id))
+  @sheet = Sheet(name: name)
+}
 
 pub fn submit(id: Int, reader: Reader, typed: Str) {
   show(:comparing(saved.submit(id, reader, typed)))
@@ -72,7 +84,7 @@ pub fn leave() { show(:board) }
 
 fn show(next: Screen) {
   @screen = next
-  @is_covered = false
+  @sheet = Sheet()
   @last_touch = Clock.now()
   Window.focus("screen")
   Window.scroll_to("top")
