@@ -3,6 +3,7 @@ import widgets/toasts
 import ./ui/columns { Columns }
 import ./ui/comparison { Comparison }
 import ./ui/desk { Desk }
+import ./ui/discreet_notices { DiscreetNotices }
 import ./ui/keeper_button { KeeperButton }
 import ./ui/reading_screen { ReadingScreen }
 import ./ui/record_screen { RecordScreen }
@@ -25,6 +26,7 @@ view Page() {
         "The saved board couldn't be read, so these are the invented stones. Please tell the keeper, who can restore a backup."
       </p>
     }
+    <DiscreetNotices/>
     <main id="screen" tabindex="-1"><Screen/></main>
     <dialog.ConfirmDialog/>
     <toasts.ToastList/>

@@ -128,6 +128,21 @@ test "no notice quotes a covered reading" {
   expect not shows_secret(tab)
 }
 
+test "no notice quotes a reading whose stone was removed in another tab" {
+  set_time_limit(120s)
+  (tab, keeper) = (open_tab("/"), open_tab("/"))
+  take_card(tab, "A7")
+  tab.type("What you can see", secret)
+  open_desk(keeper)
+  keeper.click("Open A7")
+  keeper.click("Remove")
+  keeper.click("Remove it")
+  wait(200s)
+  expect tab.bounding_box(css(".empty")).height > 0.0
+  tab.press("a")
+  expect not shows_secret(tab) and tab.screen().contains("What was being typed hasn't been kept.")
+}
+
 test "a half-typed reading with no name on it is discarded" {
   tab = tab_left_half_typed(" - ")
   expect not shows_secret(tab) and tab.has_text(css(".cover"), "with no name on it")

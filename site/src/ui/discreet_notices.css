@@ -1,0 +1,1 @@
+.alert { align-items: center; }
