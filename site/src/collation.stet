@@ -211,7 +211,5 @@ proof fn rows_come_from_readings(rows: [Row], readings: [Reading], column: Int, 
 
   prove every row in rows {
     if has_letter(row.cells, column, letter) { marks.is_typed_letter(row.reading.typed, letter) }
-  } by {
-    prove row.cells[column] is some(mark) and alignment.marks_in(row.cells).has(mark)
   }
 }

@@ -88,9 +88,7 @@ fn fills(row: Row, repeat: Repeat, place: Place) -> Bool {
 
   var filled = 0, is_misread = false
   for index, column in place {
-    invariant 0 <= filled <= index
     invariant (filled == index) == every done in place[..index] { has_one_letter(row.cells, done) }
-    invariant (filled > 0) == any done in place[..index] { has_one_letter(row.cells, done) }
     invariant is_misread
       == any i in 0..index { has_wrong_letter(row.cells, place[i], repeat.letters.get(i)) }
 
@@ -130,7 +128,6 @@ fn combined(rows: [Row], votes: [Verdict]) -> List<Mark?> {
 
   var cells = List<Mark?>(), previous: Int? = none
   for column, vote in votes {
-    invariant cells.size == column and is_combined(cells, rows, votes)
     invariant if previous is some(left) { 0 <= left < column and votes[left] != :empty }
     invariant every between in (previous else -1) + 1..column { votes[between] == :empty }
 

@@ -123,7 +123,6 @@ fn standardized(symbols: [Char]) -> List<Char> {
 
   var standard = List<Char>(), at = 0
   while at < symbols.size {
-    invariant 0 <= at <= symbols.size
     invariant standard.filter(symbol => is_single(symbol))
       == symbols[..at].filter(symbol => is_single(symbol))
     invariant standard.has('…') or every earlier in 0..at { not begins_stretch(symbols, earlier) }

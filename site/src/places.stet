@@ -87,9 +87,7 @@ fn positions_in(outline: [Tile]) -> List<Position> {
   claim result.size == outline.size and are_positions(result, outline) and are_in_order(result)
 
   var positions = List<Position>()
-  for at, tile in outline {
-    invariant positions.size == at and are_positions(positions, outline) and are_in_order(positions)
-
+  for tile in outline {
     positions.push(
       if positions.last() is some(last) {
         last.next(tile.gap)
@@ -123,14 +121,6 @@ fn doubtful_spans(outline: [Tile], positions: [Position]) -> List<Span> {
 
   var spans = List<Span>()
   for at, tile in outline {
-    invariant every span in spans {
-      is_on_one_line(span, positions) and span.last < at and not outline[span.first].is_agreed
-    }
-
-    invariant every earlier in 0..at {
-      outline[earlier].is_agreed or any span in spans { span.first <= earlier <= span.last }
-    }
-
     if tile.is_agreed { continue }
     if spans.last() is some(span) and are_near(positions[span.last], positions[at]) {
       spans[spans.size - 1].last = at

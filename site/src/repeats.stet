@@ -69,13 +69,12 @@ fn words_in(cells: [Mark?]) -> List<Place> {
 
   var words = List<Place>()
   for column, cell in cells {
-    invariant every word in words { is_word(cells, word) }
+    // The words so far are whole, and the last of them has the latest mark.
+    invariant has_neighbors(words, cells, column)
     invariant if words.last() is some(word) { ends_before(cells, word[word.size - 1], column) }
     invariant if words.is_empty() {
       every earlier in 0..column { cells[earlier] is none }
     }
-
-    invariant has_neighbors(words, cells, column)
 
     mark = cell else continue
     if words.is_empty() or mark.gap != :joined { words.push([]) }

@@ -169,7 +169,6 @@ fn flags_in(collated: Collation, findings: [Finding], stage: Stage) -> List<Flag
   for done, row in collated.rows {
     invariant agreed_flags.is_prefix_of(flags)
       and every flag in flags { is_founded(flag, findings, collated.rows, stage) }
-    invariant flags.count(flag => flag.reader is none) == agreed_flags.size
     invariant every earlier in collated.rows[..done] { has_faults_of(flags, earlier) }
 
     add_flags(edit flags, row.reading.reader.name, faults(dates.check(text_of(row.reading))))

@@ -38,6 +38,7 @@ pub fn transcribe(collation: Collation) -> List<Spot> {
       0 <= spot.column < column and collation.verdicts[spot.column] != :empty
     }
 
+    // Only empty columns lie between one spot and the next.
     invariant are_in_order(spots, collation)
     invariant every later in (spots.last()?.column else -1) + 1..column {
       collation.verdicts[later] == :empty

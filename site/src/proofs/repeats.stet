@@ -33,20 +33,7 @@ proof fn copies_make_a_run(repeat: Repeat, cells: [Mark?]) {
       repeat.places[i][0] <= repeat.places[j][0]
         and is_run(cells, repeat.places[i][0], repeat.places[j][0], repeat.letters[0])
     }
-  } by {
-    run_between(repeat, cells, i, j)
   }
-}
-
-proof fn run_between(repeat: Repeat, cells: [Mark?], i: Int, j: Int) {
-  require repeat.unit == :letter and is_typed(repeat, cells) and 0 <= i <= j < repeat.places.size
-  decreases j
-
-  spec first = repeat.places[i][0]
-  spec last = repeat.places[j][0]
-  claim first <= last and is_run(cells, first, last, repeat.letters[0])
-
-  if i < j { run_between(repeat, cells, i, j - 1) }
 }
 
 // Any two marks before `end` that are neighbors in a word are neighbors in one of the `words`.
@@ -78,7 +65,6 @@ proof fn doubles_share_a_run(cells: [Mark?], places: [Place], i: Int) {
     is_repeated_letter(cells, run) and run.has(places[i - 1]) and run.has(places[i])
   }
 
-  prove signs_at(cells, places[i - 1]) == signs_at(cells, places[i])
   prove i != alike[0].size
   if i > alike[0].size {
     doubles_share_a_run(cells, places[alike[0].size..], i - alike[0].size)
@@ -116,7 +102,6 @@ proof fn double_is_found(found: [Repeat], cells: [Mark?], places: [Place], i: In
   claim has_double(found, cells, places[i - 1][0], places[i][0])
 
   doubles_share_a_run(cells, places, i)
-  prove places[i - 1] == [places[i - 1][0]] and places[i] == [places[i][0]]
   if alike.first_where(
     run => is_repeated_letter(cells, run) and run.has(places[i - 1]) and run.has(places[i])
   ) is some(run) {
