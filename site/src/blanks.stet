@@ -89,7 +89,11 @@ pub spec fn breaks_line(cells: [Mark?], first: Int, last: Int) -> Bool {
 // however short the word is. It lies in the columns `start..end` of the row `whole`.
 pub proof fn a_word_left_off_stays(cells: [Mark?], rows: [Row], whole: Row, start: Int, end: Int) {
   require rows.has(whole) and whole.cells.size == cells.size and 0 <= start < end <= cells.size
-  require starts_word(whole.cells, start) and (end == cells.size or starts_word(whole.cells, end))
+  require starts_word(whole.cells, start)
+  require every later in end..cells.size {
+    whole.cells[later] is none or any next in end..=later { starts_word(whole.cells, next) }
+  }
+
   require every column in start..end { cells[column] is none }
 
   spec began_after = every column in 0..start { cells[column] is none }

@@ -91,6 +91,7 @@ pub table Refusal | message: Str {
 pub fn Board.new() -> Board { Board {} }
 
 pub fn Board.add(edit self, label: Label) -> Int {
+  claim not (old @stones).has(result) and @stones.get(result) == Stone { label }
   claim every id, stone in old @stones { @stones.get(id) == stone }
 
   @stones[@next_id] = Stone { label }
@@ -203,6 +204,18 @@ pub fn Board.records(self, key: Key) -> List<Record> {
 pub fn Board.set_aside(edit self, _key: Key, id: Int, reader: Reader, is_set_aside: Bool) {
   claim every other, stone in old @stones {
     @stones.get(other) is some(now) and has_same_words(now.readings, stone.readings)
+  }
+
+  // It changes whether that one reading counts, and no other.
+  claim every other, stone in old @stones {
+    every i, reading in stone.readings {
+      @stones[other].readings[i].is_set_aside
+        == if other == id and reading.reader == reader {
+          is_set_aside
+        } else {
+          reading.is_set_aside
+        }
+    }
   }
 
   stone = @stones.get(id) else return

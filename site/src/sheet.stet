@@ -38,7 +38,9 @@ pub fn Sheet.cover(edit self) {
   // Only a blank sheet stays open. Covering one again gives no more tries.
   claim @is_covered or (@draft.name.is_blank() and @draft.typed.is_blank())
   claim if old @is_covered { self == old self }
-  claim if not identity_of(old @draft.name).is_empty() { @draft == old @draft }
+  claim if not old @is_covered and not identity_of(old @draft.name).is_empty() {
+    @draft == old @draft and (not @is_covered or @tries_left == 3)
+  }
 
   if @is_covered or (@draft.name.is_blank() and @draft.typed.is_blank()) { return }
   self = if identity_of(@draft.name).is_empty() {

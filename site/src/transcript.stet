@@ -29,6 +29,13 @@ pub fn transcribe(collation: Collation) -> List<Spot> {
 
   claim verdicts_shown(result, collation.verdicts.size) == collation.verdicts
 
+  // A place is only shown as illegible if nobody made out a letter there.
+  claim every spot in result {
+    if spot.status is :illegible(_) {
+      collation.voices(spot.column).all(voice => voice.sight is not :letter(_))
+    }
+  }
+
   // The letters keep their order, and each gap is settled between the two that it separates.
   claim are_in_order(result, collation)
 
@@ -138,6 +145,9 @@ pub fn either(rivals: [Sight]) -> Text {
 
 fn doubt_at(collation: Collation, column: Int) -> Status {
   claim result is not :agreed(_)
+  claim if result is :illegible(_) {
+    collation.voices(column).all(voice => voice.sight is not :letter(_))
+  }
 
   voices = collation.voices(column)
   var rivals = List<Sight>()
