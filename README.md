@@ -22,50 +22,88 @@ this one browser. To reset a forgotten passphrase, delete `lock` from the site's
 
 ## Its rules
 
+The proofs are about values, and calls that return. What the page draws is only tested, and so is
+telling two names apart, on which every "two different readers" below rests.
+
 **A visitor never sees earlier readings before handing in their own.**
 - Proved: a visitor's receipt gets the readings of its own stone only, and only if theirs is among
-  them. No stone has two readings under one name.
-- Only tested: that the page shows them nowhere else. A card gives its stage, some counts and where
-  the doubts are, and is the same whichever letters were typed. Left untouched, a comparison clears
-  after one minute, a half-typed reading is covered after two, and the desk locks after three.
+  them. No stone has two readings under one name, and any new reader's reading is taken if it's within
+  the limits. Only a passphrase that matches the saved one's digest gives the keeper's key.
+- Proved: a card holds the keeper's label, its stage, three counts and the places in doubt, and nothing
+  else. The places are worked out with the letters blanked out.
+- Proved: a covered, half-typed reading can't be read or changed. Only the name that's on it brings it
+  back, just as it was, and a third wrong name discards it.
+- Checked by the compiler, through package.stet: only `ui/saved` can use the storage or open the lock,
+  only `ui/visit` can get a receipt from it, and only the comparison can ask it for a receipt's readings.
+- Only tested: that `ui/saved` gives out readings only for a receipt or a key, that no screen or notice
+  keeps them afterwards, and that a card is the same whichever letters were typed. So are the timers.
+  Left untouched, a comparison clears after one minute, a half-typed reading is covered after two, and
+  the desk locks after three. Until then, anyone who walks up can see them.
 
 **Each agreed letter has two different readers, and an illegible mark supports nothing.**
-- Proved: two different readers have each agreed letter in that very column. A letter wins its
-  column's vote exactly when that's so and it has two thirds of the readers who could make the place
-  out, so a tie is never agreed. A column is left out only if two readers read past it. A card is
-  agreed exactly when it has letters and none is in doubt. Aligning never adds, drops, changes or
-  reorders a mark. That rests on each mark being given one place, which is checked on every call.
-- Only tested: turning typing into marks, telling names apart, what counts as reading past a column,
-  finding the doubtful places, and that the alignment is a sensible one. That's a best guess, and
-  readings of different lines can match in a few letters by chance.
+- Proved: `?`, `*`, `_`, `…`, a dot and a hyphen never become a letter. Stretches aside, a reading's
+  marks are just the letters and the `?`, `*` and `_` that were typed, in order. One that has `…`,
+  `..` or `---` has a stretch among its marks.
+- Proved: two different readers, neither set aside, have each agreed letter of the transcription in
+  that very column. A letter wins its column's vote exactly when that's so and it has two thirds of the
+  readers who could make the place out, so a tie is never agreed. The transcription shows each vote as
+  it fell, but for the copies that the next rule holds back. A card is agreed exactly when it has
+  letters and none is in doubt.
+- Proved: aligning never adds, drops, changes or reorders a mark. That rests on each mark being given
+  one place, which is checked on every call.
+- Only tested: putting the typing in capitals, taking `[illegible]` and spaced dots for a stretch,
+  where a stretch and the gaps fall, the square brackets of a download, and that the alignment is a
+  sensible one. That's a best guess, and readings of different lines can match in a few letters by
+  chance.
 
 **Nobody's single letter counts towards a double one that only one person saw.** The same goes for a
 word that comes twice running, on one line or two, and for three copies or more.
-- Proved: wherever a repeat is found, two different readers each filled the places of all its agreed
-  copies. That check only ever puts letters in doubt, and changes nothing if every repeat passes it.
-- Only tested: finding the repeats, what counts as filling a place, and that those who typed fewer
-  copies vote together, whatever they left out on other lines.
+- Proved: wherever a word of the transcription has an agreed letter twice running, two different
+  readers each filled both places.
+- Proved: for each repeat that's found, two different readers each filled the places of all the copies
+  that the transcription shows as agreed. A letter is only held back if it's in a repeat that lacked
+  those readers.
+- Only tested: finding repeated words, taking three copies or more as one repeat, and that those who
+  typed fewer copies vote together, whatever they left out on other lines.
 
 **Readers who stop early never erase a word or a line that someone else saw.**
-- Only tested, on generated stones and partial readings of them. It rests on the alignment, which has
-  the limits given below.
+- Proved: a column is left out only if two different readers read past it, as blanks.stet defines that.
+  Once the readings are lined up, nobody has read past a place next to their own illegible mark, or a
+  whole word that comes before their first mark or after the end of one of their lines. The one
+  exception is for someone who typed a letter once where another reader has it twice running.
+- Only tested: when that exception applies, and that partial readings are lined up with the right
+  words. The alignment has the limits given below.
+
+**The next visitor is sent to the doubtful letters.**
+- Proved: each doubtful letter of a disputed stone is in a place that takes in its line, its word and
+  its position, and each place has a doubtful letter in it. Every place is on the keeper's full list.
+  It's on the card too, unless nobody made out any of its doubtful letters and three readers found each
+  illegible.
+- Only tested: that a place is no wider than it needs to be, where its chalk mark goes, what counts as
+  finding a letter illegible, and which stone comes next.
 
 **Dates that don't add up are flagged, and never corrected.**
 - Proved: a reading is stored exactly as it was typed, and setting it aside doesn't change its
   words. The transcription is worked out without the date check. With both dates in full, an age in
   years passes only if it's exactly right. With parts missing, a true age passes and one that's two
-  years out doesn't. Each of a stone's flags is on the keeper's full list.
-- Only tested: finding the dates and ages in the text, matching them to people, raising the flags,
-  impossible days, and ages in months, weeks or days.
+  years out doesn't.
+- Proved: of the dates and ages that are found in the agreed letters, each impossible day gets a flag,
+  and so does each person whose age fails the check or who died before being born. Each age that's
+  found is given to one person. Until a stone is agreed, the faults in each counted reading are flagged
+  too. There are no other flags, and each is on the keeper's full list.
+- Only tested: spelling the letters out for the check, finding the dates and ages in them, whose they
+  are, which days are impossible, ages in months, weeks or days, and the wording of a flag.
 
-It's also proved that the page only removes stones or restores a backup after the keeper says yes. What
-the page draws is only tested.
+It's also proved that the page only removes stones or restores a backup after the keeper says yes.
 
 ## What the brief left open
 
 - Capitals, punctuation and spacing aren't compared. The keeper can see each reading as it was typed.
 - A reader is a name, ignoring case and punctuation. Names are taken on trust, so someone who gives
   two counts twice.
+- To get back a covered reading, its reader gives their name again, which the cover doesn't show. That
+  stops a stranger, but not a friend who knows the name. A reading with no name on it is discarded when
+  it would have been covered, and a blank form stays open.
 - Leaving out a whole line, or whole words at the start or end of a line, is never a vote against
   them, however short they are. Nor is leaving out more than three letters at the edge of a line. Any
   other slip within a word is voted on, and so is a word that's left out in the middle of a line.
@@ -102,7 +140,8 @@ the page draws is only tested.
 ## Marks and wordings that it understands
 
 No such list can be complete. Other symbols are taken for punctuation, and other words for part of the
-inscription. Saved readings are read by these rules too.
+inscription, even "illegible" without its brackets. Invisible characters are ignored. Saved readings
+are read by these rules too.
 
 - **One illegible letter:** each `?`, `*` or `_`.
 - **An illegible stretch:** `…`, two or more dots on one line with only spaces between them, three or
@@ -129,7 +168,11 @@ inscription. Saved readings are read by these rules too.
 The rules are in site/src, and have no vars or views. A reading goes through `marks`, `alignment`
 (with `search`, `seating` and `repeats`), `collation` (with `verdict` and `extras`) and `transcript`
 (with `gaps`) into a `study`, which also has its `doubts` and its `dates` (with `clues` and `ages`).
-`board` keeps the readings private. The state and the views are in site/src/ui.
+The doubts get their `places` from an outline with no letters. `board` keeps the readings private, and
+`sheet` one that's still being typed. The state and the views are in site/src/ui.
+
+`blanks`, `copies` and `runs` only define the words that claims use, and are never built. Longer
+lemmas are in site/src/proofs.
 
 The page uses Stet's look, icons, dialogs, toasts, uploads, data_table and zoomable. It leaves out
 sortable, because only readings may move a card, and diff_view, which compares two texts and not
