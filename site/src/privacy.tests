@@ -1,5 +1,7 @@
 // Every way that we could think of for one person's reading to reach the next visitor.
+import json
 import test_tabs { BrowserTab, css, open_tab, role, wait }
+import ./board { Board, Label }
 import ./steps { hand_in, open_desk, read_stone, take_card }
 
 with test_tabs
@@ -128,15 +130,17 @@ test "no notice quotes a covered reading" {
   expect not shows_secret(tab)
 }
 
+// There's only a notice if the form goes just after the last key, by the real clock. So the stone
+// has no picture, which is slow to draw, and the other tab's work is a single write.
 test "no notice quotes a reading whose stone was removed in another tab" {
   set_time_limit(120s)
-  (tab, keeper) = (open_tab("/"), open_tab("/"))
-  take_card(tab, "A7")
+  var board = Board()
+  _ = board.add(Label { plot: "E1", whereabouts: "", shape: :round })
+  tab = open_tab("/")
+  tab.store(:unsent, "board", json.encode(board))
+  take_card(tab, "E1")
   tab.type("What you can see", secret)
-  open_desk(keeper)
-  keeper.click("Open A7")
-  keeper.click("Remove")
-  keeper.click("Remove it")
+  tab.store(:unsent, "board", json.encode(Board()))
   wait(200s)
   expect tab.bounding_box(css(".empty")).height > 0.0
   tab.press("a")
