@@ -64,6 +64,20 @@ test "the desk locks itself, and takes an open question with it" {
   expect tab.is_visible("Take the next card") and not tab.is_visible("Remove it")
 }
 
+test "a passphrase that's typed and left doesn't let the next visitor into the desk" {
+  tab = open_tab("/")
+  open_desk(tab)
+  tab.click("Lock the desk")
+  tab.click("Keeper's desk")
+  tab.type("Passphrase", "lychgate")
+  wait(118s)
+  expect tab.is_visible("Open the desk")
+  wait(3s)
+  expect not tab.is_visible("Open the desk")
+  tab.click("Keeper's desk")
+  expect tab.value("Passphrase") == ""
+}
+
 fn tab_left_half_typed(name: Str) -> BrowserTab {
   tab = open_tab("/")
   take_card(tab, "A7")
