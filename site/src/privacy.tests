@@ -194,6 +194,46 @@ test "typing in the middle of a reading leaves the caret where it is" {
   expect tab.value("What you can see") == "abcd"
 }
 
+// Someone uses every field of the page in turn, and walks away after any one step.
+test "whenever someone walks away, nothing that they typed is left in a field" {
+  steps = [
+    ("Keeper's desk", ""),
+    ("Passphrase", secret),
+    ("Passphrase again", secret),
+    ("Open the desk", ""),
+    ("Search the stones", secret),
+    ("Add a stone", ""),
+    ("Plot", "E1"),
+    ("Where it is", secret),
+    ("Cancel", ""),
+    ("Lock the desk", ""),
+    ("Keeper's desk", ""),
+    ("Passphrase", secret),
+    ("Cancel", ""),
+    ("Take the next card", ""),
+    ("Your name", secret),
+    ("What you can see", secret),
+    ("", ""),
+    ("If that was you, the name you gave", secret),
+    ("That's me, carry on", ""),
+    ("Hand in my reading", ""),
+    ("Read another stone", ""),
+  ]
+  tab = open_tab("/")
+  for (target, text) in steps[..each(1..=steps.size)] {
+    if target.is_empty() {
+      wait(121s)
+    } else if text.is_empty() {
+      tab.click(target)
+    } else {
+      tab.type(target, text)
+    }
+  }
+
+  wait(181s)
+  expect not shows_secret(tab) and tab.count(css("input[type=password]")) == 0
+}
+
 test "a reload doesn't bring back a half-typed reading" {
   tab = open_tab("/")
   take_card(tab, "A7")
