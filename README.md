@@ -38,7 +38,8 @@ telling two names apart, on which every "two different readers" below rests.
 - Only tested: that `ui/saved` gives out readings only for a receipt or a key, that no screen or notice
   keeps them afterwards, and that a card is the same whichever letters were typed. So are the timers.
   Left untouched, a comparison clears after one minute, a half-typed reading is covered after two, and
-  the desk locks after three. Until then, anyone who walks up can see them.
+  the desk locks after three. A passphrase, or a name on the cover, that's typed and left goes after
+  two. Until then, anyone who walks up can see or use them.
 
 **Each agreed letter has two different readers, and an illegible mark supports nothing.**
 - Proved: `?`, `*`, `_`, `…`, a dot and a hyphen never become a letter. Stretches aside, a reading's

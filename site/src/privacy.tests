@@ -196,6 +196,7 @@ test "typing in the middle of a reading leaves the caret where it is" {
 
 // Someone uses every field of the page in turn, and walks away after any one step.
 test "whenever someone walks away, nothing that they typed is left in a field" {
+  set_time_limit(120s)
   steps = [
     ("Keeper's desk", ""),
     ("Passphrase", secret),

@@ -5,6 +5,12 @@ pub view Cover() {
   var name = ""
   var was_wrong = false
 
+  task forget_name {
+    restart on visit.absences
+
+    @name = ""
+  }
+
   fn carry_on() {
     tries_before = visit.sheet.tries_left
     visit.uncover(@name)

@@ -8,6 +8,12 @@ import ./visit
 pub view KeeperButton() {
   var is_asking = false
 
+  task withdraw_question {
+    restart on visit.absences
+
+    @is_asking = false
+  }
+
   match visit.screen {
     :board => <button class="ghost" on.click={@is_asking = true}>
       <Icon name={icons.key_round}/>"Keeper's desk"

@@ -20,6 +20,9 @@ pub var screen = Screen.board
 // What's being typed on the reading screen. It's thrown away whenever the screen changes.
 pub var sheet = Sheet()
 
+// Counts the times that someone has walked away. A view that holds a secret forgets it each time.
+pub var absences = 0
+
 var last_touch = Clock.now()
 
 // How long a screen may be left untouched before we assume that its person has walked away.
@@ -39,8 +42,6 @@ task notice_touches {
 
 // This asks the clock, since one long timer would stand still while the laptop's lid was shut.
 task notice_absence {
-  run while @screen is not :board
-
   loop {
     await sleep(1s)
     hide_if_abandoned()
@@ -50,6 +51,8 @@ task notice_absence {
 // A reader may only have gone to look at the stone, so their typing is covered and not thrown away.
 fn hide_if_abandoned() {
   if Clock.now() - @last_touch < patience(@screen) { return }
+  @absences += 1
+  @last_touch = Clock.now()
   match @screen {
     :board => {}
     :reading(_) => if not @sheet.is_covered { @sheet.cover() }
