@@ -139,3 +139,13 @@ test "those who stop early don't vote against a word that's like the one beside 
   expect combined(["A A A A", "A", "A", "A A", "A A"]) == "A [A] [A] [A]"
   expect combined(["1\n11 1", "1", "1", "11 1", "11", "1"]) == "1\n11 1"
 }
+
+test "the word illegible, however it's set off, isn't agreed as part of the inscription" {
+  for typed in ["Ann illegible Lee", "Ann [ illegible ] Lee", "Ann <Illegible> Lee"] {
+    expect combined([typed, typed]) == "ANN […] LEE"
+  }
+}
+
+test "an accent on an illegible mark isn't agreed as a letter" {
+  expect combined(["Zo?\u{308}", "Zo?\u{308}"]) == "ZO[?]"
+}
