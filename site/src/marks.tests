@@ -66,3 +66,26 @@ test "punctuation beside a stretch, or on another line, isn't part of it" {
   expect tidied("18...-1860") == "18… 1860"
   expect tidied("Ann.\n.Lee--\n-RIP - - - 1860") == "ANN\nLEE\nRIP 1860"
 }
+
+test "the word illegible is one stretch, whatever punctuation is round it" (before: u8, after: u8) {
+  edges = ["", " ", "[", "]", "(", ")", "[ ", " ]", "<", ">", "\{", "\"", "/", "-", ":"]
+  for word in ["illegible", "Illegible", "ILLEGIBLE"] {
+    typed = "18{edges[Int(before) % edges.size]}{word}{edges[Int(after) % edges.size]}0"
+    expect parse(typed).map(mark => mark.sign)
+      == [:letter('1'), :letter('8'), :illegible_stretch, :letter('0')]
+  }
+}
+
+test "an accent only counts when it's on a letter" (picks: List<u8>) {
+  all = ["\u{301}", "\u{308}", "\u{5b4}", "\u{93f}", "\u{20e3}", "\u{fe0f}", "\u{200d}"]
+  accents = picks.map(pick => "{all[Int(pick) % all.size]}").join("")
+  for base in [
+    "", "?", "*", "_", "…", "...", "---", "[illegible]", "(illegible)", "A ", "A\n", "A.",
+  ] {
+    expect parse("{base}{accents}B") == parse("{base}B")
+  }
+
+  // Q has no accented forms, so each accent that can be seen is a mark of its own.
+  expect parse("Q{accents}").size
+    == 1 + accents.chars.list().count(accent => not unicode.is_default_ignorable(accent))
+}
