@@ -52,10 +52,10 @@ telling two names apart, on which every "two different readers" below rests.
   letters and none is in doubt.
 - Proved: aligning never adds, drops, changes or reorders a mark. That rests on each mark being given
   one place, which is checked on every call.
-- Only tested: putting the typing in capitals, taking `[illegible]` and spaced dots for a stretch,
-  where a stretch and the gaps fall, the square brackets of a download, and that the alignment is a
-  sensible one. That's a best guess, and readings of different lines can match in a few letters by
-  chance.
+- Only tested: putting the typing in capitals, taking "illegible" and spaced dots for a stretch,
+  ignoring an accent that isn't on a letter, where a stretch and the gaps fall, the square brackets of
+  a download, and that the alignment is a sensible one. That's a best guess, and readings of different
+  lines can match in a few letters by chance.
 
 **Nobody's single letter counts towards a double one that only one person saw.** The same goes for a
 word that comes twice running, on one line or two, and for three copies or more.
@@ -141,12 +141,12 @@ It's also proved that the page only removes stones or restores a backup after th
 ## Marks and wordings that it understands
 
 No such list can be complete. Other symbols are taken for punctuation, and other words for part of the
-inscription, even "illegible" without its brackets. Invisible characters are ignored. Saved readings
-are read by these rules too.
+inscription, even "[unreadable]" or a guess in brackets. Invisible characters are ignored, and so is an
+accent that isn't on a letter. Saved readings are read by these rules too.
 
 - **One illegible letter:** each `?`, `*` or `_`.
 - **An illegible stretch:** `…`, two or more dots on one line with only spaces between them, three or
-  more hyphens in a row, and `[illegible]` or `(illegible)` in capitals or not.
+  more hyphens in a row, and the word "illegible", with or without capitals or brackets.
 - **Punctuation:** a single dot, and one or two hyphens. So is the first dot of `Oct. ...` or
   `Oct. . . .`, which are the word OCT, a space and a stretch.
 - **Born and died:** BORN; DIED, DEPARTED, OBIIT or FELL ASLEEP; and two dates side by side. A date

@@ -110,10 +110,26 @@ pub table separator(gap: Gap) -> Str {
   :new_line => "\n"
 }
 
-// The word "illegible" in brackets becomes "…", so that its letters aren't taken for the stone's.
+// The word "illegible" becomes "…", so that its letters aren't taken for the stone's. Its round
+// brackets go with it, since they would split the word that it's in.
 pub fn in_capitals(typed: Str) -> List<Char> {
-  text = unicode.nfc(unicode.upper(typed)).replace("[ILLEGIBLE]", "…").replace("(ILLEGIBLE)", "…")
-  text.chars.list()
+  text = unicode.nfc(unicode.upper(typed)).replace("(ILLEGIBLE)", "…").replace("ILLEGIBLE", "…")
+  without_stray_accents(text)
+}
+
+// Unicode counts an accent as part of a word even if it's on nothing, or on a "?".
+fn without_stray_accents(text: Str) -> List<Char> {
+  var symbols = List<Char>(), is_after_letter = false
+  for symbol in text.chars {
+    if unicode.is_default_ignorable(symbol) {
+      symbols.push(symbol)
+    } else if is_after_letter or unicode.mark_category(symbol) is none {
+      symbols.push(symbol)
+      is_after_letter = unicode.is_word_char(symbol)
+    }
+  }
+
+  symbols
 }
 
 // Puts "…" for each way of typing a stretch.
