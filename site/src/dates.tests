@@ -58,6 +58,12 @@ test "what can't be read isn't checked" {
   expect findings("Rest in peace").is_empty()
 }
 
+test "a worn year keeps its place, so no other date or person takes it" {
+  expect outcomes("born 1801 died 18?0 aged 59 erected 1875") == [:unchecked]
+  expect outcomes("John 1801-1860 Mary 1805-18?0 aged 65") == [:unchecked, :unchecked]
+  expect outcomes("John born 1801 died 18?0 Mary 1805-1870 aged 30") == [:flagged]
+}
+
 test "no run of clues makes it panic" (picks: List<u8>) {
   pieces = [
     "BORN", "DIED", "ALSO", "AGED 3", "AGED 0 MOS 9 DS", "0TH YEAR", "31 APR", "1801", "1799", "?",

@@ -34,6 +34,14 @@ test "adding up doesn't settle a dispute" {
   expect found.flags.map(flag => flag.reader) == ["Ben"]
 }
 
+test "a year that's in dispute isn't replaced by another on the stone" {
+  texts: [Str] = [
+    "born 1801 married 1825 died 1860 aged 59",
+    "born 1800 married 1825 died 1860 aged 59",
+  ]
+  expect study(texts).flags.is_empty()
+}
+
 test "a first reading's dates are checked at once" {
   expect study(["1801-1860 aged 39"]).flags.map(flag => flag.reader) == ["Ada"]
 }
