@@ -184,3 +184,43 @@ test "an age goes unchecked only if it's all in hours or minutes" (amount: u8, i
     expect outcomes("{life} & 5 days") == [:flagged]
   }
 }
+
+data CarvedLife { born: u8, lived: u8, age: u8?, is_span: Bool, has_other_dates: Bool }
+
+// `years` are those of the birth and the death, as they're typed.
+fn CarvedLife.text(self, years: [Text]) -> Text {
+  age = if @age is some(stated) { "aged {stated}" } else { "" }
+  (wedding, stone) = if @has_other_dates { ("married 1825", "erected 1875") } else { ("", "") }
+  if @is_span {
+    "Ann {years[0]} - 2 May {years[1]} {age} {stone}\n"
+  } else {
+    "Ann born May {years[0]} {wedding} died {years[1]} {age} {stone}\n"
+  }
+}
+
+fn CarvedLife.years(self) -> List<Text> {
+  born = 1700 + Int(@born)
+  ["{born}", "{born + Int(@lived)}"]
+}
+
+fn judged(typed: Str) -> List<Finding> { findings(typed).filter(it => it.outcome != :unchecked) }
+
+test "a worn year leaves its own person unchecked, and everyone else as they were" (
+  before: List<CarvedLife>,
+  life: CarvedLife,
+  after: List<CarvedLife>,
+  is_death: Bool,
+  figure: u8,
+) {
+  (above, below) = (carved_in_full(before.first_items(2)), carved_in_full(after.first_items(2)))
+  (part, at) = (if is_death { 1 } else { 0 }, Int(figure) % 4)
+  for mark in ["?", "..."] {
+    var years = life.years()
+    years[part] = "{years[part][..at]}{mark}{years[part][at + 1..]}"
+    expect judged(above + life.text(years) + below) == judged(above) + judged(below)
+  }
+}
+
+fn carved_in_full(lives: [CarvedLife]) -> Text {
+  lives.map(life => life.text(life.years())).join("")
+}
