@@ -155,6 +155,7 @@ accent that isn't on a letter. Saved readings are read by these rules too.
 - **A date:** a year of four figures, after any day and month in either order. A day may end in ST, ND,
   RD, TH or D. A month is its first three letters or more, or JANY, JANRY, FEBY, FEBRY, APL, AUGT,
   SEPR, SEPTR, OCTR, NOVR or DECR. THE, YE, DAY, OF, IN, YEAR, OUR, LORD and A.D. may be part of it.
+  A year with a worn figure, such as `18?1`, still counts as a date, but its person isn't checked.
 - **An age:** AGED, AGE, AE or Æ and then figures, or a wording such as "67th year". A figure is in
   years unless it has one of these units, and fractions aren't understood.
   - Years: YEARS, YEAR, YRS, YR, Y.

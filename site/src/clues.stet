@@ -12,7 +12,7 @@ pub type Clue =
   | born
   | died
   | also
-  | date(Date)
+  | date(Date?)      // It's none if the year can't be read.
   | age(StatedAge?)  // It's none if the figure can't be read.
   | other
 
@@ -112,6 +112,7 @@ fn read_date(words: [Text]) -> (Clue, Int)? {
       return (:date(Date { year, month, day: if month is none { none } else { day } }), at + 1)
     }
 
+    if begins_with_worn_year(words[at..]) { return (:date(none), at + 1) }
     if month is none and month_in(word) is some(found) {
       month = found
     } else if day is none and figure_in(word) is some(found) {
@@ -122,6 +123,14 @@ fn read_date(words: [Text]) -> (Clue, Int)? {
   }
 
   none
+}
+
+// With one or two figures, as in "12?? MAY 1801", it's a day if the rest of a date follows.
+fn begins_with_worn_year(words: [Text]) -> Bool {
+  legible = without_wear(words[0])
+  is_worn_year(words[0])
+    and legible.bytes.all(byte => byte.is_digit())
+    and (legible.size > 2 or date_length(words[1..]) is none)
 }
 
 fn read_age(words: [Text]) -> (Clue, Int)? {
@@ -213,11 +222,13 @@ fn is_day_or_month(word: Str) -> Bool {
 
 fn is_worn(word: Str) -> Bool { word.has('?') or word.contains("…") }
 
+fn without_wear(word: Str) -> Text { word.replace("?", "").replace("…", "") }
+
 // This is short enough to be a day, as in "MAY 1? 1850", and so can't be a worn year.
 fn is_worn_day(word: Str) -> Bool { word.has('?') and (word.size <= 2 or is_ordinal(word)) }
 
 fn is_worn_month(word: Str) -> Bool {
-  legible = word.replace("?", "").replace("…", "")
+  legible = without_wear(word)
   is_worn(word)
     and time.month_names.any(month => legible.bytes.all(letter => month.upper_ascii().has(letter)))
 }

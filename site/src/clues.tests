@@ -27,8 +27,18 @@ test "only the legible parts of a date are used" {
 
   expect clues_in("3 M?y 1801") == [:date(Date { year: 1801 })]
   expect clues_in("3.4.1801") == [:date(Date { year: 1801 })]
-  expect clues_in("3 May 18?1").is_empty()
-  expect clues_in("May 18?1 1860") == [:date(Date { year: 1860 })]
+  expect clues_in("3 May 18?1") == [:date(none)]
+  expect clues_in("May 18?1 1860") == [:date(none), :date(Date { year: 1860 })]
+}
+
+test "a worn day isn't taken for a worn year" {
+  for day in ["12??", "3?h", "2...", "...2", "1?"] {
+    expect clues_in("{day} May 1801") == [:date(Date { year: 1801, month: 5 })]
+  }
+
+  for year in ["18??", "18...", "1???", "...1"] {
+    expect clues_in("3 May {year} died") == [:date(none), :died]
+  }
 }
 
 test "an age is counted in its finest unit" {

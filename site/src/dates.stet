@@ -32,7 +32,7 @@ pub spec fn fault_count(text: Str) -> Int {
   found.count(clue => is_impossible(clue)) + lives_in(found).count(life => is_at_fault(life))
 }
 
-spec fn is_impossible(clue: Clue) -> Bool { clue is :date(date) and not date.exists() }
+spec fn is_impossible(clue: Clue) -> Bool { clue is :date(some(date)) and not date.exists() }
 
 spec fn is_at_fault(life: Life) -> Bool {
   has_real_dates(life)
@@ -60,7 +60,7 @@ fn impossible_dates(found: [Clue]) -> List<Finding> {
 
   var findings = List<Finding>()
   for clue in found {
-    if clue is :date(date) and not date.exists() {
+    if clue is :date(some(date)) and not date.exists() {
       findings.push(Finding { outcome: :flagged, text: "There was no {date_text(date)}." })
     }
   }
