@@ -224,3 +224,22 @@ test "a worn year leaves its own person unchecked, and everyone else as they wer
 fn carved_in_full(lives: [CarvedLife]) -> Text {
   lives.map(life => life.text(life.years())).join("")
 }
+
+test "two dates side by side are checked, however the second begins" {
+  for dates in [
+    "3.4.1801 - 5.6.1860",
+    "A.D. 1801 - A.D. 1860",
+    "the 3rd May 1801 - the 5th June 1860",
+    "3 May 1801 - ?5 June 1860",
+    "3 May 1801 - 5 J?ne 1860",
+  ] {
+    expect outcomes("{dates} aged 40") == [:flagged]
+    expect outcomes("{dates} aged 59") == [:adds_up]
+  }
+}
+
+test "a date with no label is a death if any wording of an age follows it" {
+  for age in ["in his 20th year", "in the 20th year of her age", "A.D. aged 20"] {
+    expect outcomes("born 1801, lost at sea June 1840 {age}") == [:flagged]
+  }
+}
