@@ -121,7 +121,13 @@ fn CarvedDate.wordings(self) -> (Text, Text) {
   }
 }
 
-type Wording = in_full | initials | initials_far_apart | age_before_death
+type Wording =
+  | in_full
+  | initials
+  | initials_far_apart
+  | age_before_death
+  | side_by_side
+  | lost_at_sea
 
 test "a family's dates come to the same, however they're worded" (
   lives: List<(CarvedDate, CarvedDate, u8, Wording)>,
@@ -135,6 +141,8 @@ test "a family's dates come to the same, however they're worded" (
       :initials => "Mary D. b. {born} d. {died} aged {age}\n"
       :initials_far_apart => "Ann B.{born}\nwife of John D. Lee\nD.{died} aged {age}\n"
       :age_before_death => "John b. {born} aged {age} d. {died}\n"
+      :side_by_side => "Ann Lee {born} - {died} aged {age}\n"
+      :lost_at_sea => "John born {born} lost at sea {died} aged {age}\n"
     }
   }
 
