@@ -30,13 +30,16 @@ pub fn find(text: Str) -> List<Clue> {
   var clues = List<Clue>(), at = 0
   while at < words.size {
     rest = words[at..]
-    (clue, used) = read_age(rest) else (read_date(rest) else (label(rest), 1))
-    clues.push(clue)
+    (clue, used) = read_clue(rest)
+    if clue != :other or not is_link(rest[0]) { clues.push(clue) }
     at += used
   }
 
   clues
 }
+
+// These don't come between a date and what follows it, as in "1860 IN HIS 60TH YEAR".
+fn is_link(word: Str) -> Bool { fillers.has(word) or word is "HIS" | "HER" }
 
 // B and D only mean born and died as a pair, since one alone may be the initial of a name.
 fn with_initials_spelled(take words: List<Text>) -> List<Text> {
@@ -105,6 +108,10 @@ fn label(words: [Text]) -> Clue {
 }
 
 // Each of the readers below also returns how many words it used.
+fn read_clue(words: [Text]) -> (Clue, Int) {
+  read_age(words) else (read_date(words) else (read_vague_date(words) else (label(words), 1)))
+}
+
 fn read_date(words: [Text]) -> (Clue, Int)? {
   var month: Month? = none, day: Figure? = none
   for at, word in words {
@@ -123,6 +130,18 @@ fn read_date(words: [Text]) -> (Clue, Int)? {
   }
 
   none
+}
+
+// Reads a date whose day can't be used, as in "3 4 1801", "?3 MAY 1801" or "3 M?Y 1801". Some of
+// its day or month has to be legible, or any two worn words would do.
+fn read_vague_date(words: [Text]) -> (Clue, Int)? {
+  if fillers.has(words[0]) { return none }
+  length = try date_length(words)
+  parts = words[..length - 1].filter(word => not fillers.has(word))
+  month = parts.filter_map(part => month_in(part)).first()
+  is_legible = month is not none or parts.any(part => has_figure(part))
+  if parts.size != 2 or not parts.any(part => is_day(part)) or not is_legible { return none }
+  (:date(Date { year: try year_in(words[length - 1]), month }), length)
 }
 
 // With one or two figures, as in "12?? MAY 1801", it's a day if the rest of a date follows.
@@ -217,8 +236,12 @@ fn month_in(word: Str) -> Month? {
 
 // Either may be worn, as "1?TH" and "M?Y" are.
 fn is_day_or_month(word: Str) -> Bool {
-  figure_in(word.replace("?", "1")) is not none or month_in(word) is not none or is_worn_month(word)
+  is_day(word) or month_in(word) is not none or is_worn_month(word)
 }
+
+fn is_day(word: Str) -> Bool { figure_in(word.replace("?", "1")) is not none }
+
+fn has_figure(word: Str) -> Bool { word.bytes.any(byte => byte.is_digit()) }
 
 fn is_worn(word: Str) -> Bool { word.has('?') or word.contains("…") }
 
@@ -233,6 +256,4 @@ fn is_worn_month(word: Str) -> Bool {
     and time.month_names.any(month => legible.bytes.all(letter => month.upper_ascii().has(letter)))
 }
 
-fn is_worn_year(word: Str) -> Bool {
-  is_worn(word) and not is_worn_day(word) and word.bytes.any(byte => byte.is_digit())
-}
+fn is_worn_year(word: Str) -> Bool { is_worn(word) and not is_worn_day(word) and has_figure(word) }

@@ -251,3 +251,9 @@ test "a date with no label is a death if any wording of an age follows it" {
     expect outcomes("born 1801, lost at sea June 1840 {age}") == [:flagged]
   }
 }
+
+test "worn words that may be a name still keep two dates apart" {
+  for worn in ["...", "?? ????", "M?ry", "A?n M?y"] {
+    expect outcomes("John 1860 {worn} 1870 aged 65") == [:unchecked]
+  }
+}
