@@ -50,6 +50,13 @@ test "a slip that has been outvoted is no longer flagged" {
   expect study(["1801-1860 aged 39", "1801-1860 aged 59", "1801-1860 aged 59"]).flags.is_empty()
 }
 
+test "a stray space in a second reading doesn't take the flag away" {
+  found = study(["1801-1860 aged 40", "1801-18 60 aged 40"])
+  expect found.stage == :agreed
+  expect found.flags.map(flag => flag.text)
+    == study(["1801-1860 aged 40"]).flags.map(flag => flag.text)
+}
+
 type YearsOut = Int where -2 <= it <= 2
 
 // The calendar is the library's, and the age is counted by birthdays.
