@@ -27,7 +27,7 @@ fn authority(row: Row, left: Int, right: Int, rows: [Row]) -> Int {
   if has_left or row.sight_at(left, rows) == :illegible { 4 } else { 2 }
 }
 
-fn widest_gap(row: Row, left: Int, right: Int) -> Gap {
+pub fn widest_gap(row: Row, left: Int, right: Int) -> Gap {
   var widest = Gap.joined
   for cell in row.cells[left + 1..right + 1] {
     if cell is some(mark) { widest = marks.wider(widest, mark.gap) }

@@ -5,6 +5,7 @@ import ./dates { Finding }
 import ./doubts { Doubt }
 import ./copies
 import ./extras
+import ./gaps
 import ./marks
 import ./reading { Reader, Reading }
 import ./transcript { Spot }
@@ -95,6 +96,16 @@ pub fn of(readings: [Reading]) -> Study {
   // Until then, so is each fault in any one reading.
   claim has_just_the_faults(result.flags, result.findings, result.collation.rows, result.stage)
 
+  // Spacing isn't agreed, so a fault in the agreed letters is flagged if any reader's spacing shows
+  // it.
+  claim every row in result.collation.rows {
+    every finding in dates.check(spaced_as(row, result.spots)) {
+      result.stage != :agreed
+        or finding.outcome != :flagged
+        or any flag in result.flags { flag.text == finding.text }
+    }
+  }
+
   collated = collation.collate(readings)
   spots = transcript.transcribe(collated)
   stage = stage_of(collated.rows.size, spots)
@@ -142,6 +153,24 @@ fn stage_of(readers: Size, spots: [Spot]) -> Stage {
 fn agreed_text(spots: [Spot]) -> Text {
   marks.spell(spots.map(spot => marks.Mark { sign: agreed_sign(spot), gap: spot.gap }))
 }
+
+// The agreed letters, with a reader's own gap wherever they have a letter on both sides of it.
+fn spaced_as(row: Row, spots: [Spot]) -> Text {
+  marks.spell(List.filled_by(spots.size, at => {
+    spot = spots[at]
+    is_theirs = at > 0 and has_letter(row, spots[at - 1]) and has_letter(row, spot)
+    marks.Mark {
+      sign: agreed_sign(spot),
+      gap: if is_theirs {
+        gaps.widest_gap(row, spots[at - 1].column, spot.column)
+      } else {
+        spot.gap
+      },
+    }
+  }))
+}
+
+fn has_letter(row: Row, spot: Spot) -> Bool { row.cells[spot.column]?.sign is some(:letter(_)) }
 
 fn agreed_sign(spot: Spot) -> marks.Sign {
   // The dates are checked on the agreed letters as they stand, and never on a guess.

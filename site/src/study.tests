@@ -57,6 +57,22 @@ test "a stray space in a second reading doesn't take the flag away" {
     == study(["1801-1860 aged 40"]).flags.map(flag => flag.text)
 }
 
+test "a second reading of the same letters keeps each flag, however it's spaced" (
+  changes: List<u8>,
+) {
+  typed = "Ann born 3 May 1801 died 31 April 1860 also Mary 1805 1870 aged 40"
+  var respaced = "{typed}"
+  for change in changes.first_items(4) {
+    at = Int(change) % respaced.size
+    (before, after) = (respaced[..at], respaced[at..])
+    respaced = "{before}{after.strip_prefix(" ") else " {after}"}"
+  }
+
+  (once, twice) = (study([typed]), study([typed, respaced]))
+  expect once.flags.size == 2 and twice.stage == :agreed
+  for flag in once.flags { expect twice.flags.any(it => it.text == flag.text) }
+}
+
 type YearsOut = Int where -2 <= it <= 2
 
 // The calendar is the library's, and the age is counted by birthdays.
