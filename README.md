@@ -91,8 +91,9 @@ word that comes twice running, on one line or two, and for three copies or more.
 - Proved: of the dates and ages that are found in the agreed letters, each impossible day gets a flag,
   and so does each person whose age fails the check or who died before being born. Each age that's
   found is given to one person. Until a stone is agreed, the faults in each counted reading are flagged
-  too. There are no other flags, and each is on the keeper's full list.
-- Only tested: spelling the letters out for the check, finding the dates and ages in them, whose they
+  too. After that, so are those in the agreed letters as each reader spaced them. There are no other
+  flags, and each is on the keeper's full list.
+- Only tested: spelling and spacing the letters for the check, finding the dates and ages in them, whose they
   are, which days are impossible, ages in months, weeks or days, and the wording of a flag.
 
 It's also proved that the page only removes stones or restores a backup after the keeper says yes.
@@ -100,6 +101,8 @@ It's also proved that the page only removes stones or restores a backup after th
 ## What the brief left open
 
 - Capitals, punctuation and spacing aren't compared. The keeper can see each reading as it was typed.
+  The transcription has the middle opinion of each gap, and a tie goes to the wider, so one of two
+  readers can put a stray space in it. One inside a figure can raise a flag, but can't hide one.
 - A reader is a name, ignoring case and punctuation. Names are taken on trust, so someone who gives
   two counts twice.
 - To get back a covered reading, its reader gives their name again, which the cover doesn't show. That

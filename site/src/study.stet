@@ -93,18 +93,11 @@ pub fn of(readings: [Reading]) -> Study {
   claim result.flags.count(flag => flag.reader is none)
     == dates.fault_count(agreed_text(result.spots))
 
-  // Until then, so is each fault in any one reading.
-  claim has_just_the_faults(result.flags, result.findings, result.collation.rows, result.stage)
-
-  // Spacing isn't agreed, so a fault in the agreed letters is flagged if any reader's spacing shows
-  // it.
-  claim every row in result.collation.rows {
-    every finding in dates.check(spaced_as(row, result.spots)) {
-      result.stage != :agreed
-        or finding.outcome != :flagged
-        or any flag in result.flags { flag.text == finding.text }
-    }
-  }
+  // Until then, so is each fault in any one reading. Spacing is never agreed, so afterwards each
+  // fault that shows in the agreed letters as any one reader spaced them is flagged too.
+  claim has_just_the_faults(
+    result.flags, result.findings, result.collation.rows, result.spots, result.stage,
+  )
 
   collated = collation.collate(readings)
   spots = transcript.transcribe(collated)
@@ -116,7 +109,7 @@ pub fn of(readings: [Reading]) -> Study {
     spots,
     doubts: if stage == :disputed { doubts.find(collated, spots) } else { [] },
     findings,
-    flags: flags_in(collated, findings, stage),
+    flags: flags_in(collated.rows, spots, findings, stage),
   }
 }
 
@@ -156,21 +149,18 @@ fn agreed_text(spots: [Spot]) -> Text {
 
 // The agreed letters, with a reader's own gap wherever they have a letter on both sides of it.
 fn spaced_as(row: Row, spots: [Spot]) -> Text {
-  marks.spell(List.filled_by(spots.size, at => {
-    spot = spots[at]
-    is_theirs = at > 0 and has_letter(row, spots[at - 1]) and has_letter(row, spot)
-    marks.Mark {
-      sign: agreed_sign(spot),
-      gap: if is_theirs {
-        gaps.widest_gap(row, spots[at - 1].column, spot.column)
-      } else {
-        spot.gap
-      },
+  var spaced = spots.map(spot => marks.Mark { sign: agreed_sign(spot), gap: spot.gap })
+  for at in 1..spots.size {
+    (left, right) = (spots[at - 1].column, spots[at].column)
+    if has_letter(row, left) and has_letter(row, right) {
+      spaced[at].gap = gaps.widest_gap(row, left, right)
     }
-  }))
+  }
+
+  marks.spell(spaced)
 }
 
-fn has_letter(row: Row, spot: Spot) -> Bool { row.cells[spot.column]?.sign is some(:letter(_)) }
+fn has_letter(row: Row, column: Int) -> Bool { row.cells[column]?.sign is some(:letter(_)) }
 
 fn agreed_sign(spot: Spot) -> marks.Sign {
   // The dates are checked on the agreed letters as they stand, and never on a guess.
@@ -185,22 +175,22 @@ fn agreed_sign(spot: Spot) -> marks.Sign {
   }
 }
 
-// Until a stone is agreed, a fault in one person's dates is worth a look too.
-fn flags_in(collated: Collation, findings: [Finding], stage: Stage) -> List<Flag> {
-  claim has_just_the_faults(result, findings, collated.rows, stage)
+// Until a stone is agreed, a fault in one person's dates is worth a look too. After that, only
+// their spacing is still their own.
+fn flags_in(rows: [Row], spots: [Spot], findings: [Finding], stage: Stage) -> List<Flag> {
+  claim has_just_the_faults(result, findings, rows, spots, stage)
   claim result.count(flag => flag.reader is none)
     == findings.count(finding => finding.outcome == :flagged)
 
   var flags = faults(findings).map(text => Flag { reader: none, text })
-  if stage == :agreed { return flags }
-
   spec agreed_flags = flags
-  for done, row in collated.rows {
+  for done, row in rows {
     invariant agreed_flags.is_prefix_of(flags)
-      and every flag in flags { is_founded(flag, findings, collated.rows, stage) }
-    invariant every earlier in collated.rows[..done] { has_faults_of(flags, earlier) }
+      and every flag in flags { is_founded(flag, findings, rows, spots, stage) }
+    invariant every earlier in rows[..done] { has_faults_of(flags, earlier, spots, stage) }
 
-    add_flags(edit flags, row.reading.reader.name, faults(dates.check(text_of(row.reading))))
+    text = if stage == :agreed { spaced_as(row, spots) } else { text_of(row.reading) }
+    add_flags(edit flags, row.reading.reader.name, faults(dates.check(text)))
   }
 
   flags
@@ -225,29 +215,44 @@ pub spec fn has_just_the_faults(
   flags: [Flag],
   findings: [Finding],
   rows: [Row],
+  spots: [Spot],
   stage: Stage,
 ) -> Bool {
   (every finding in findings {
     finding.outcome != :flagged or flags.has(Flag { reader: none, text: finding.text })
   })
-    and (stage == :agreed or every row in rows { has_faults_of(flags, row) })
-    and every flag in flags { is_founded(flag, findings, rows, stage) }
+    and (every row in rows { has_faults_of(flags, row, spots, stage) })
+    and every flag in flags { is_founded(flag, findings, rows, spots, stage) }
 }
 
-spec fn has_faults_of(flags: [Flag], row: Row) -> Bool {
-  every finding in dates.check(text_of(row.reading)) {
+spec fn has_faults_of(flags: [Flag], row: Row, spots: [Spot], stage: Stage) -> Bool {
+  every finding in findings_for(row, spots, stage) {
     finding.outcome != :flagged or any flag in flags { flag.text == finding.text }
   }
 }
 
-spec fn is_founded(flag: Flag, findings: [Finding], rows: [Row], stage: Stage) -> Bool {
+spec fn is_founded(
+  flag: Flag,
+  findings: [Finding],
+  rows: [Row],
+  spots: [Spot],
+  stage: Stage,
+) -> Bool {
   fault = Finding { outcome: :flagged, text: flag.text }
   if flag.reader is some(name) {
-    stage != :agreed and any row in rows {
-      row.reading.reader.name == name and dates.check(text_of(row.reading)).has(fault)
+    any row in rows {
+      row.reading.reader.name == name and findings_for(row, spots, stage).has(fault)
     }
   } else {
     findings.has(fault)
+  }
+}
+
+spec fn findings_for(row: Row, spots: [Spot], stage: Stage) -> [Finding] {
+  if stage == :agreed {
+    dates.check(spaced_as(row, spots))
+  } else {
+    dates.check(text_of(row.reading))
   }
 }
 

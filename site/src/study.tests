@@ -73,6 +73,12 @@ test "a second reading of the same letters keeps each flag, however it's spaced"
   for flag in once.flags { expect twice.flags.any(it => it.text == flag.text) }
 }
 
+test "a reader's spacing isn't used where they couldn't see it" {
+  for partial in ["1801-1860 aged ... 9", "9"] {
+    expect study(["1801-1860 aged 59", "1801-1860 aged 59", partial]).flags.is_empty()
+  }
+}
+
 type YearsOut = Int where -2 <= it <= 2
 
 // The calendar is the library's, and the age is counted by birthdays.
