@@ -257,3 +257,8 @@ test "worn words that may be a name still keep two dates apart" {
     expect outcomes("John 1860 {worn} 1870 aged 65") == [:unchecked]
   }
 }
+
+test "a worn word after an age doesn't stop the check, if it can't be the age's unit" {
+  expect outcomes("born 1801 died 1860 aged 40\nR?st in peace") == [:flagged]
+  expect outcomes("born 1801 died 1860 aged 59\nBel...ved wife") == [:adds_up]
+}
