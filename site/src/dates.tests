@@ -262,3 +262,17 @@ test "a worn word after an age doesn't stop the check, if it can't be the age's 
   expect outcomes("born 1801 died 1860 aged 40\nR?st in peace") == [:flagged]
   expect outcomes("born 1801 died 1860 aged 59\nBel...ved wife") == [:adds_up]
 }
+
+test "a worn word stops the check of the age before it just if it may be a unit" (at: u8) {
+  units = "years year yrs yr y months month mths mth mos mo m weeks week wks wk "
+    + "days day dys ds d hours hour hrs hr minutes minute mins min"
+  others = "beloved farewell blessed faithful greatly"
+  for (words, expected) in [(units, Outcome.unchecked), (others, Outcome.flagged)] {
+    for word in words.words() {
+      for mark in ["?", "..."] {
+        worn = "{word[..Int(at) % word.size]}{mark}{word[Int(at) % word.size + 1..]}"
+        expect outcomes("born 1801 died 1860 aged 40 {worn}") == [expected]
+      }
+    }
+  }
+}
