@@ -136,8 +136,8 @@ It's also proved that the page only removes stones or restores a backup after th
   A word may then be lost, or a reader be taken to have filled a place, or to have skipped it. A line
   that follows "..." and is typed almost alone may be set apart from the same line with a slip in it.
 - "R.I.R." against "RIP" twice may stay in doubt.
-- An age isn't checked in the agreed letters if the word after it, which may be its unit, is in doubt.
-  Each reading's own dates are still checked.
+- An age isn't checked if the word after it is in doubt and may be its unit, going by the letters that
+  are legible. That includes "...", even on the next line. Each reading is checked by the same rule.
 - A repeat is one letter or one word. A phrase that comes twice, even "R.I.P. R.I.P.", is only voted
   on letter by letter.
 

@@ -20,6 +20,8 @@ pub type Clue =
 const fillers: [Str] = ["THE", "YE", "DAY", "OF", "IN", "YEAR", "OUR", "LORD", "A", "D", "AD"]
 const ordinal_endings: [Str] = ["ST", "ND", "RD", "TH", "D"]
 
+const units_in_full: [Str] = ["YEARS", "MONTHS", "WEEKS", "DAYS", "HOURS", "MINUTES"]
+
 const short_months: [Str] = [
   "JANY", "JANRY", "FEBY", "FEBRY", "APL", "AUGT", "SEPR", "SEPTR", "OCTR", "NOVR", "DECR",
 ]
@@ -167,7 +169,7 @@ fn read_age(words: [Text]) -> (Clue, Int)? {
     return if is_worn(first) { (:age(none), 2) } else { none }
   }
 
-  if words.get(2) is some(next) and unit(next) is none and is_worn(next) { return (:age(none), 2) }
+  if words.get(2) is some(next) and is_worn_unit(next) { return (:age(none), 2) }
   (age, used) = read_amounts(words[1..])
   (:age(StatedAge { age, wording: words[..used + 1].join(" ") }), used + 1)
 }
@@ -250,10 +252,13 @@ fn without_wear(word: Str) -> Text { word.replace("?", "").replace("…", "") }
 // This is short enough to be a day, as in "MAY 1? 1850", and so can't be a worn year.
 fn is_worn_day(word: Str) -> Bool { word.has('?') and (word.size <= 2 or is_ordinal(word)) }
 
-fn is_worn_month(word: Str) -> Bool {
-  legible = without_wear(word)
-  is_worn(word)
-    and time.month_names.any(month => legible.bytes.all(letter => month.upper_ascii().has(letter)))
+fn is_worn_month(word: Str) -> Bool { time.month_names.any(month => may_be(word, month)) }
+
+fn is_worn_unit(word: Str) -> Bool { units_in_full.any(name => may_be(word, name)) }
+
+// The word is worn, and has only the name's letters, so it may be that or a short form of it.
+fn may_be(word: Str, name: Str) -> Bool {
+  is_worn(word) and without_wear(word).bytes.all(letter => name.upper_ascii().has(letter))
 }
 
 fn is_worn_year(word: Str) -> Bool { is_worn(word) and not is_worn_day(word) and has_figure(word) }
