@@ -137,13 +137,22 @@ fn read_date(words: [Text]) -> (Clue, Int)? {
 // Reads a date whose day can't be used, as in "3 4 1801", "?3 MAY 1801" or "3 M?Y 1801". Some of
 // its day or month has to be legible, or any two worn words would do.
 fn read_vague_date(words: [Text]) -> (Clue, Int)? {
-  if fillers.has(words[0]) { return none }
-  length = try date_length(words)
-  parts = words[..length - 1].filter(word => not fillers.has(word))
-  month = parts.filter_map(part => month_in(part)).first()
-  is_legible = month is not none or parts.any(part => has_figure(part))
-  if parts.size != 2 or not parts.any(part => is_day(part)) or not is_legible { return none }
-  (:date(Date { year: try year_in(words[length - 1]), month }), length)
+  var parts = List<Text>()
+  for at, word in words {
+    if at > 0 and fillers.has(word) { continue }
+    if parts.size == 2 {
+      year = try year_in(word)
+      month = parts.filter_map(part => month_in(part)).first()
+      is_legible = month is not none or parts.any(part => has_figure(part))
+      if not is_legible or not parts.any(part => is_day(part)) { return none }
+      return (:date(Date { year, month }), at + 1)
+    }
+
+    if not is_day_or_month(word) { return none }
+    parts.push(word)
+  }
+
+  none
 }
 
 // With one or two figures, as in "12?? MAY 1801", it's a day if the rest of a date follows.
