@@ -9,6 +9,21 @@ It's written in Stet, whose pages are experimental, and it has only been tried i
     stet run --watch    # serves it at http://127.0.0.1:8080
     stet release        # writes the site to site/dist
 
+## Questions for the owner
+
+1. **Should a card be agreed when a whole line has been outvoted by a different one?** "Ann Lee / born
+   1801" against "Ann Lee / died 1860" twice is agreed, and the birth is gone, though each reader may
+   only have skipped a line. Such a card could stay disputed, at the cost of more readings.
+2. **Should `18--`, `18##` or "[unreadable]" be illegible marks?** Two readers who type `18--` agree
+   "18", and outvote a third's "1860". The hyphens could be a stretch wherever no word follows at once.
+3. **Should a reading be asked for its name first?** One with no name is discarded after two minutes
+   untouched, and any is lost without a question if the page is reloaded.
+4. **Should more wordings of dates be checked?** "Died 1860 aged 40, born 1801" is taken for two people,
+   and so is a burial's date before the age. "At the age of 40", "Æt. 40" and "1801 to 1860" aren't
+   understood. None of these gets a flag. A wider guess would raise more false flags on family stones.
+5. **Should the keeper be able to mark a flag as seen?** A mason's mistake stays at the top of the list
+   for good, and six of them fill its short form.
+
 ## Using it
 
 **Visitors** take a card and type what they can see, with `?` for a letter that they can't read and
@@ -18,7 +33,9 @@ invented stones, which are drawn on the screen under a torch that you can move.
 **The keeper** opens the desk, choosing a passphrase the first time. It has a short list of places to
 look at again, and each stone's combined transcription. There the keeper can add real stones, set a
 bad reading aside, download the transcriptions, and save or restore a backup. Everything is kept in
-this one browser. To reset a forgotten passphrase, delete `lock` from the site's local storage.
+this one browser. To reset a forgotten passphrase, delete `lock` from the site's local storage. If
+the saved board can't be read, the page says so until the next save, which keeps its text under
+`board.unread`. Downloads have the readings in them, so move those off the shared laptop.
 
 ## Its rules
 
@@ -102,7 +119,8 @@ It's also proved that the page only removes stones or restores a backup after th
 
 - Capitals, punctuation and spacing aren't compared. The keeper can see each reading as it was typed.
   The transcription has the middle opinion of each gap, and a tie goes to the wider, so one of two
-  readers can put a stray space in it. One inside a figure can raise a flag, but can't hide one.
+  readers can put a stray space in it. One inside a figure can raise a false flag, but can't hide one
+  that another reader's spacing shows.
 - A reader is a name, ignoring case and punctuation. Names are taken on trust, so someone who gives
   two counts twice.
 - To get back a covered reading, its reader gives their name again, which the cover doesn't show. That
@@ -125,7 +143,8 @@ It's also proved that the page only removes stones or restores a backup after th
 - The passphrase stops accidents, and not someone with the browser's developer tools. Until there is
   one, anybody can choose it, so the keeper should do that first.
 - A reading has at most 1,000 characters. With 300 stones of three readings each, handing one in took
-  under a second.
+  under a second. Every change works out every stone again, so one stone with 30 readings of 300
+  characters slows the whole board by seconds. Setting some aside cures that.
 
 ## Its limits
 
@@ -138,6 +157,11 @@ It's also proved that the page only removes stones or restores a backup after th
 - "R.I.R." against "RIP" twice may stay in doubt.
 - An age isn't checked if the word after it is in doubt and may be its unit, going by the letters that
   are legible. That includes "...", even on the next line. Each reading is checked by the same rule.
+- A year isn't noticed if it's wholly worn away, or if a stretch joins it to a word. A label or an age
+  may then go to the wrong date, and raise a false flag. So may a surname such as May before a year, and
+  "1691/2", which is read as 1691.
+- Two readers' illegible marks are now and then given a column of their own, which keeps a stone
+  disputed although two others read all of it.
 - A repeat is one letter or one word. A phrase that comes twice, even "R.I.P. R.I.P.", is only voted
   on letter by letter.
 
