@@ -1,22 +1,8 @@
 // Letters and words that come twice running, on the stone or by a reader's slip.
-import ./helpers { readings }
+import ./helpers { outcome, readings }
 import ./marks
 import ./study
 import ./transcript
-
-// Gives a card's stage and its transcription, having tried every text under every reader's name.
-fn outcome(texts: [Str]) -> Text {
-  var outcomes = List<Text>()
-  for turn in 0..texts.size {
-    turned = texts[turn..] + texts[..turn]
-    for order in [turned, turned.reversed()] {
-      found = study.of(readings(order))
-      outcomes.push_unique("{found.stage.label}: {transcript.bracketed(found.spots)}")
-    }
-  }
-
-  outcomes.join(" or ")
-}
 
 fn headings(texts: [Str]) -> List<Text> {
   study.of(readings(texts)).doubts.map(doubt => doubt.heading())

@@ -1,4 +1,6 @@
 import ./reading { Reader, Reading }
+import ./study
+import ./transcript
 
 const names: [Str] = ["Ada", "Ben", "Cy", "Di", "Eve", "Flo", "Gus"]
 
@@ -13,4 +15,18 @@ pub fn generated_readings(picks: [List<u8>]) -> List<Reading> {
   texts = picks.first_items(5)
     .map(list => list.first_items(30).map(pick => "{pieces[Int(pick) % pieces.size]}").join(""))
   readings(texts.map(text => text[..]))
+}
+
+// Gives a card's stage and its transcription, having tried every text under every reader's name.
+pub fn outcome(texts: [Str]) -> Text {
+  var outcomes = List<Text>()
+  for turn in 0..texts.size {
+    turned = texts[turn..] + texts[..turn]
+    for order in [turned, turned.reversed()] {
+      found = study.of(readings(order))
+      outcomes.push_unique("{found.stage.label}: {transcript.bracketed(found.spots)}")
+    }
+  }
+
+  outcomes.join(" or ")
 }

@@ -117,3 +117,19 @@ test "the next visitor is sent to a double letter that only one person saw" {
   expect tab.has_text(css(".news"), "moves from Disputed to Agreed")
   expect tab.texts(css(".lines p")) == ["JOHN ABBOTT"]
 }
+
+test "the next visitor is sent to a line that two readers had another in place of" {
+  tab = open_tab("/")
+  read_stone(tab, "A7", "Ada", "Ann Lee\nborn 1801")
+  read_stone(tab, "A7", "Ben", "Ann Lee\ndied 1860")
+  take_card(tab, "A7")
+  hand_in(tab, "Cy", "Ann Lee\ndied 1860")
+  expect tab.has_text(css(".news"), "stays in Disputed")
+  expect tab.texts(css(".lines .disputed")) == ["D/B", "I/O", "E/R", "D/N", "6/0", "0/1"]
+  tab.reload()
+  take_card(tab, "A7")
+  expect tab.texts(css(".places li")) == ["Line 2, words 1–2"]
+  hand_in(tab, "Di", "Ann Lee\nborn 1801\ndied 1860")
+  expect tab.has_text(css(".news"), "moves from Disputed to Agreed")
+  expect tab.texts(css(".lines p")) == ["ANN LEE", "BORN 1801", "DIED 1860"]
+}
