@@ -3,6 +3,7 @@ import ./alignment { Cells }
 import ./blanks
 import ./copies
 import ./extras
+import ./losses
 import ./marks { Mark }
 import ./reading { Reading }
 import ./repeats
@@ -47,6 +48,8 @@ pub type Collation {
     copies.two_readers_filled(@rows, repeat, @verdicts)
   }
   claim copies.doubles_have_readers(@rows, @verdicts)
+  // Two readers never outvote three letters, or more than a third, of someone else's line.
+  claim losses.lines_are_kept(@rows, @verdicts)
 
 pub spec fn two_readers_typed(rows: [Row], column: Int, letter: Char) -> Bool {
   any a in rows {
@@ -70,7 +73,7 @@ pub spec fn two_readings_have(readings: [Reading], letter: Char) -> Bool {
   }
 }
 
-spec fn has_letter(cells: [Mark?], column: Int, letter: Char) -> Bool {
+pub spec fn has_letter(cells: [Mark?], column: Int, letter: Char) -> Bool {
   0 <= column < cells.size and cells[column] is some(mark) and mark.sign == :letter(letter)
 }
 

@@ -55,3 +55,34 @@ test "the letters that three readers outvote aren't held against two" {
   expect outcome(["Ann Mary Lee 1866", "Ann Lee 1860", "Ann Lee 1860", "Ann Lee"])
     == "Agreed: ANN LEE 1860"
 }
+
+const stone: [Str] = [
+  "IN MEMORY OF", "ANN LEE", "WIFE OF JOHN", "BORN 1801", "DIED 1860", "AGED 59", "RIP",
+]
+
+type Skipper = nobody | first | second | third | first_two | last_two | first_and_last
+type Skippers = List<Skipper> where it.size <= 7
+
+table skips(skipper: Skipper, reader: Int) -> Bool {
+  :first or :first_two or :first_and_last | 0 => true
+  :second or :first_two or :last_two      | 1 => true
+  :third or :last_two or :first_and_last  | 2 => true
+  _                                       | _ => false
+}
+
+// This knows nothing of columns or votes, so it holds however the readings are lined up.
+test "if readers only skip lines, a card that's agreed has every line that anyone typed" (
+  skippers: Skippers,
+) {
+  texts = List.filled_by(3, reader => {
+    var lines = List<Text>()
+    for index, line in stone {
+      if not skips(skippers.get(index) else :nobody, reader) { lines.push(line) }
+    }
+
+    lines.join("\n")
+  })
+
+  found = study.of(readings(texts.map(text => text[..])))
+  if found.stage == :agreed { expect transcript.bracketed(found.spots) == stone.join("\n") }
+}

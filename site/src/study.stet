@@ -6,6 +6,7 @@ import ./doubts { Doubt }
 import ./copies
 import ./extras
 import ./gaps
+import ./losses
 import ./marks
 import ./reading { Reader, Reading }
 import ./transcript { Spot }
@@ -69,6 +70,9 @@ pub fn of(readings: [Reading]) -> Study {
   // The transcription shows the collation's verdicts, column by column.
   spec shown = transcript.verdicts_shown(result.spots, result.collation.verdicts.size)
   claim shown == result.collation.verdicts
+
+  // In what's shown, two readers haven't outvoted three letters or over a third of anyone's line.
+  claim losses.lines_are_kept(result.collation.rows, shown)
 
   // No more copies of a repeat are shown as agreed than two different readers each filled.
   claim every repeat in extras.repeats_in(result.collation.rows, result.collation.votes) {

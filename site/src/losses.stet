@@ -1,0 +1,55 @@
+// Says how much of one person's line two other readers may outvote. `collation` is proved to keep
+// to it.
+import ./blanks
+import ./collation { Row, has_letter }
+import ./marks { Mark }
+import ./verdict { Verdict }
+
+pub spec fn lines_are_kept(rows: [Row], verdicts: [Verdict]) -> Bool {
+  every row in rows {
+    every end in 0..=row.cells.size {
+      every start in 0..end {
+        if is_line(row.cells, start, end) { not loses_too_much(row, start, end, rows, verdicts) }
+      }
+    }
+  }
+}
+
+// The columns `start..end` have one whole line of a reading, as its reader divided them.
+pub spec fn is_line(cells: [Mark?], start: Int, end: Int) -> Bool {
+  0 <= start < end <= cells.size
+    and (start == 0 or begins_line(cells, start))
+    and (end == cells.size or begins_line(cells, end))
+    and every column in start + 1..end { not begins_line(cells, column) }
+}
+
+pub spec fn begins_line(cells: [Mark?], column: Int) -> Bool {
+  cells.get(column) is some(some(mark)) and mark.gap == :new_line
+}
+
+// That's three letters, or more than a third of the line's. An illegible mark is no letter.
+pub spec fn loses_too_much(
+  row: Row,
+  start: Int,
+  end: Int,
+  rows: [Row],
+  verdicts: [Verdict],
+) -> Bool {
+  letters = range_list(start, end).count(column => is_letter(row.cells, column))
+  lost = range_list(start, end).count(column => loses_to_two(row, column, rows, verdicts))
+  lost >= 3 or 3 * lost > letters
+}
+
+pub spec fn is_letter(cells: [Mark?], column: Int) -> Bool {
+  cells.get(column) is some(some(mark)) and mark.sign is :letter(_)
+}
+
+// The reader's letter is replaced or dropped, on the word of fewer than three others.
+pub spec fn loses_to_two(row: Row, column: Int, rows: [Row], verdicts: [Verdict]) -> Bool {
+  is_letter(row.cells, column) and match verdicts.get(column) {
+    some(:agreed(winner)) => not has_letter(row.cells, column, winner)
+      and rows.count(other => has_letter(other.cells, column, winner)) < 3
+    some(:empty) => rows.count(other => blanks.read_past(other, column, rows)) < 3
+    else => false
+  }
+}
