@@ -9,21 +9,6 @@ It's written in Stet, whose pages are experimental, and it has only been tried i
     stet run --watch    # serves it at http://127.0.0.1:8080
     stet release        # writes the site to site/dist
 
-## Questions for the owner
-
-1. **Should a card be agreed when a whole line has been outvoted by a different one?** "Ann Lee / born
-   1801" against "Ann Lee / died 1860" twice is agreed, and the birth is gone, though each reader may
-   only have skipped a line. Such a card could stay disputed, at the cost of more readings.
-2. **Should `18--`, `18##` or "[unreadable]" be illegible marks?** Two readers who type `18--` agree
-   "18", and outvote a third's "1860". The hyphens could be a stretch wherever no word follows at once.
-3. **Should a reading be asked for its name first?** One with no name is discarded after two minutes
-   untouched, and any is lost without a question if the page is reloaded.
-4. **Should more wordings of dates be checked?** "Died 1860 aged 40, born 1801" is taken for two people,
-   and so is a burial's date before the age. "At the age of 40", "Æt. 40" and "1801 to 1860" aren't
-   understood. None of these gets a flag. A wider guess would raise more false flags on family stones.
-5. **Should the keeper be able to mark a flag as seen?** A mason's mistake stays at the top of the list
-   for good, and six of them fill its short form.
-
 ## Using it
 
 **Visitors** take a card and type what they can see, with `?` for a letter that they can't read and
@@ -65,7 +50,7 @@ telling two names apart, on which every "two different readers" below rests.
 - Proved: two different readers, neither set aside, have each agreed letter of the transcription in
   that very column. A letter wins its column's vote exactly when that's so and it has two thirds of the
   readers who could make the place out, so a tie is never agreed. The transcription shows each vote as
-  it fell, but for the copies that the next rule holds back. A card is agreed exactly when it has
+  it fell, but for those that the next two rules hold back. A card is agreed exactly when it has
   letters and none is in doubt.
 - Proved: aligning never adds, drops, changes or reorders a mark. That rests on each mark being given
   one place, which is checked on every call.
@@ -74,13 +59,22 @@ telling two names apart, on which every "two different readers" below rests.
   a download, and that the alignment is a sensible one. That's a best guess, and readings of different
   lines can match in a few letters by chance.
 
+**Two readers can't outvote three letters of someone's line, or more than a third of its letters.**
+Three readers can. The line is as the outvoted reader typed it, and its illegible marks aren't counted.
+Nor are the letters that three or more outvoted, so two can still put right a slip beside those.
+- Proved: once the readings are lined up, no line of any of them loses that much to just two readers in
+  the transcription. Where the votes would have it so, those letters are in doubt, and this rule holds
+  back no others. A place that's in doubt has each letter that anyone typed there.
+- Only tested: where a reading's lines begin, and that different lines aren't taken for one when readers
+  skip some. Nearly identical ones still can be, as the limits below say.
+
 **Nobody's single letter counts towards a double one that only one person saw.** The same goes for a
 word that comes twice running, on one line or two, and for three copies or more.
 - Proved: wherever a word of the transcription has an agreed letter twice running, two different
   readers each filled both places.
 - Proved: for each repeat that's found, two different readers each filled the places of all the copies
-  that the transcription shows as agreed. A letter is only held back if it's in a repeat that lacked
-  those readers.
+  that the transcription shows as agreed. This rule only holds a letter back if it's in a repeat that
+  lacked those readers.
 - Only tested: finding repeated words, taking three copies or more as one repeat, and that those who
   typed fewer copies vote together, whatever they left out on other lines.
 
@@ -148,8 +142,13 @@ It's also proved that the page only removes stones or restores a backup after th
 
 ## Its limits
 
-- Different words in one place are taken for rival readings, and are voted on. So "Ann Lee / RIP"
-  loses to "Ann Lee / aged 57" twice.
+- Nearly identical lines may be taken for one, if nobody typed both. "Aged 57" once and "aged 59" twice
+  is agreed as AGED 59. So may a line whose letters all come in another, as "Hester" does in "also her
+  sister". Three readers of one line can outvote any other in its place.
+- A reload loses a half-typed reading.
+- A birth that follows the age, as in "died 1860 aged 40, born 1801", isn't checked, and nor is "1801 to
+  1860". A guess would misjudge family stones.
+- The keeper can't yet mark a flag as seen, so six masons' mistakes fill the short list.
 - A slip can mislead the alignment if it happens to match the word beside it, as "LEES" does
   "LEE SON". So can words that are nearly the same, as in "1 11 11" or two lines that end in one year.
   A word may then be lost, or a reader be taken to have filled a place, or to have skipped it. A line
@@ -195,13 +194,13 @@ accent that isn't on a letter. Saved readings are read by these rules too.
 ## The code
 
 The rules are in site/src, and have no vars or views. A reading goes through `marks`, `alignment`
-(with `search`, `seating` and `repeats`), `collation` (with `verdict` and `extras`) and `transcript`
-(with `gaps`) into a `study`, which also has its `doubts` and its `dates` (with `clues` and `ages`).
-The doubts get their `places` from an outline with no letters. `board` keeps the readings private, and
-`sheet` one that's still being typed. The state and the views are in site/src/ui.
+(with `search`, `seating` and `repeats`), `collation` (with `verdict`, `extras` and `outvoting`) and
+`transcript` (with `gaps`) into a `study`, which also has its `doubts` and its `dates` (with `clues` and
+`ages`). The doubts get their `places` from an outline with no letters. `board` keeps the readings
+private, and `sheet` one that's still being typed. The state and the views are in site/src/ui.
 
-`blanks`, `copies` and `runs` only define the words that claims use, and are never built. Longer
-lemmas are in site/src/proofs.
+`blanks`, `copies`, `losses` and `runs` only define the words that claims use, and are never built.
+Longer lemmas are in site/src/proofs.
 
 The page uses Stet's look, icons, dialogs, toasts, uploads, data_table and zoomable. It leaves out
 sortable, because only readings may move a card, and diff_view, which compares two texts and not

@@ -5,6 +5,7 @@ import ./copies
 import ./extras
 import ./losses
 import ./marks { Mark }
+import ./outvoting
 import ./reading { Reading }
 import ./repeats
 import ./runs
@@ -16,7 +17,7 @@ const longest_slip = 3
 // `missed` has the blanks where someone else typed more copies of a letter than this reader.
 pub data Row { reading: Reading, cells: Cells, missed: Set<Int> }
 
-// `votes` are the verdicts as they stood before any copy of a repeat was held back.
+// `votes` are the verdicts as they stood before any was held back, by `extras` or `outvoting`.
 pub type Collation {
   pub readonly rows: List<Row>,
   pub readonly votes: List<Verdict>,
@@ -40,9 +41,22 @@ pub type Collation {
       any other in @rows { runs.has_one_for_two(row.cells, column, other.cells) }
     }
   }
-  // Every column is voted on, and the vote stands unless it's for a copy that lacks its readers.
+  // Every column is voted on. The vote stands unless it's for a copy that lacks its readers, or two
+  // readers would outvote too much of a line by it.
   claim every column, vote in @votes { vote == verdict.decide(voices_in(@rows, column)) }
-  claim copies.only_holds_back(@rows, extras.repeats_in(@rows, @votes), @votes, @verdicts)
+  claim @verdicts.size == @votes.size and every column, verdict in @verdicts {
+    if losses.is_contested(@rows, @votes, column) {
+      verdict == :doubtful
+    } else {
+      copies.stands_or_lacks_readers(
+        @rows,
+        extras.repeats_in(@rows, @votes),
+        @votes,
+        column,
+        verdict,
+      )
+    }
+  }
   // Two different readers each filled the places of all the agreed copies of a repeat.
   claim every repeat in extras.repeats_in(@rows, @votes) {
     copies.two_readers_filled(@rows, repeat, @verdicts)
@@ -92,7 +106,13 @@ pub fn collate(readings: [Reading]) -> Collation {
   rows = rows_for(counted)
   width = rows.first()?.cells.size else 0
   votes = List.filled_by(width, column => verdict_on(rows, column))
-  collated = Collation { rows, votes, verdicts: extras.hold_back(rows, votes) }
+  verdicts = outvoting.hold_back(rows, votes, extras.hold_back(rows, votes))
+  prove every column, verdict in verdicts {
+    verdict == :doubtful or verdict == verdict_on(rows, column)
+  }
+
+  proof losses.doubt_keeps_lines(rows, votes, verdicts)
+  collated = Collation { rows, votes, verdicts }
   prove every column, verdict in collated.verdicts {
     if verdict is :agreed(letter) { two_readings_have(readings, letter) }
   } by {
@@ -111,6 +131,8 @@ fn precedence(reading: Reading) -> (Int, Text) {
 }
 
 fn rows_for(readings: [Reading]) -> List<Row> {
+  claim result.map(row => row.reading) == readings
+
   aligned = alignment.align(readings.map(reading => reading.marks()))
   missed = repeats.letters_missed(aligned)
   List.filled_by(readings.size, i => Row {

@@ -28,10 +28,11 @@ test "three partial readings can add up to a whole" {
   expect outcome_of(["…ARY HOLT", "MA?? HOLT", "MARY H…"]) == "MARYHOLT"
 }
 
-test "two readers outvote a stray letter, or a word that isn't there" {
+test "two readers outvote a stray letter, and three a word that isn't there" {
   expect outcome_of(["ANNE HOLT", "ANN HOLT"]) == "ANN*HOLT"
   expect outcome_of(["ANNE HOLT", "ANN HOLT", "ANN HOLT"]) == "ANN-HOLT"
-  expect outcome_of(["IN LOVING MEMORY", "IN MEMORY", "IN MEMORY"]) == "IN------MEMORY"
+  expect outcome_of(["IN LOVING MEMORY", "IN MEMORY", "IN MEMORY"]) == "IN******MEMORY"
+  expect outcome_of(["IN LOVING MEMORY", "IN MEMORY", "IN MEMORY", "IN MEMORY"]) == "IN------MEMORY"
 }
 
 test "two people who stop early don't erase the line that a third read" {
@@ -41,9 +42,9 @@ test "two people who stop early don't erase the line that a third read" {
 }
 
 test "three letters at the edge of a line may be a slip, but four aren't" {
-  expect outcome_of(["ANN HOLTBYE", "ANN HOLT", "ANN HOLT"]) == "ANNHOLT---"
-  expect outcome_of(["ANN HOLTBURY", "ANN HOLT", "ANN HOLT"]) == "ANNHOLT****"
-  expect outcome_of(["HOLTBURY ANN", "HOLT ANN", "HOLT ANN"]) == "HOLT----ANN"
+  expect outcome_of(["ANN HOLTBYE", "ANN HOLT", "ANN HOLT", "ANN HOLT"]) == "ANNHOLT---"
+  expect outcome_of(["ANN HOLTBURY", "ANN HOLT", "ANN HOLT", "ANN HOLT"]) == "ANNHOLT****"
+  expect outcome_of(["HOLTBURY ANN", "HOLT ANN", "HOLT ANN", "HOLT ANN"]) == "HOLT----ANN"
 }
 
 test "miscounting worn letters isn't a vote against them" {

@@ -49,11 +49,21 @@ pub spec fn only_holds_back(
   verdicts: [Verdict],
 ) -> Bool {
   verdicts.size == votes.size and every column, verdict in verdicts {
-    verdict == votes[column]
-      or (verdict == :doubtful
-        and votes[column] is :agreed(_)
-        and lacks_readers(rows, found, votes, column))
+    stands_or_lacks_readers(rows, found, votes, column, verdict)
   }
+}
+
+pub spec fn stands_or_lacks_readers(
+  rows: [Row],
+  found: [Repeat],
+  votes: [Verdict],
+  column: Int,
+  verdict: Verdict,
+) -> Bool {
+  votes.get(column) == verdict
+    or (verdict == :doubtful
+      and votes.get(column) is some(:agreed(_))
+      and lacks_readers(rows, found, votes, column))
 }
 
 spec fn lacks_readers(rows: [Row], found: [Repeat], votes: [Verdict], column: Int) -> Bool {

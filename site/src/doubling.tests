@@ -188,8 +188,14 @@ test "a doubled word is outvoted within a line, and in doubt at its edge" (
   if may_mislead(line, others) and found.stage == :disputed { return }
 
   shown = transcript.bracketed(found.spots)
-  if 0 < at < words.size - 1 {
+  if 0 < at < words.size - 1 and words[at].size < 3 {
     expect shown == whole
+  } else if 0 < at < words.size - 1 {
+    // It takes a third reader to outvote this many letters.
+    extra = words[at].chars.list().map(letter => "[-/{letter}]").join("")
+    expect shown.cut_text("{extra} ") is (before, some(after)) and "{before}{after}" == whole
+    settled = study_of([whole, copied(line, right, others), slip, whole])
+    expect transcript.bracketed(settled.spots) == whole
   } else {
     // The extra word may get a line to itself, since the others began or ended theirs without it.
     (word, flat) = (words[at], shown.replace("\n", " "))

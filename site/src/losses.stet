@@ -17,9 +17,12 @@ pub spec fn lines_are_kept(rows: [Row], verdicts: [Verdict]) -> Bool {
 
 // The columns `start..end` have one whole line of a reading, as its reader divided them.
 pub spec fn is_line(cells: [Mark?], start: Int, end: Int) -> Bool {
+  is_line_so_far(cells, start, end) and (end == cells.size or begins_line(cells, end))
+}
+
+pub spec fn is_line_so_far(cells: [Mark?], start: Int, end: Int) -> Bool {
   0 <= start < end <= cells.size
     and (start == 0 or begins_line(cells, start))
-    and (end == cells.size or begins_line(cells, end))
     and every column in start + 1..end { not begins_line(cells, column) }
 }
 
@@ -52,4 +55,35 @@ pub spec fn loses_to_two(row: Row, column: Int, rows: [Row], verdicts: [Verdict]
     some(:empty) => rows.count(other => blanks.read_past(other, column, rows)) < 3
     else => false
   }
+}
+
+pub spec fn is_contested(rows: [Row], votes: [Verdict], column: Int) -> Bool {
+  any row in rows { is_contested_in(row, column, rows, votes) }
+}
+
+// The reader's letter loses to two others, on a line that loses too much that way.
+pub spec fn is_contested_in(row: Row, column: Int, rows: [Row], votes: [Verdict]) -> Bool {
+  loses_to_two(row, column, rows, votes) and any end in column + 1..=row.cells.size {
+    any start in 0..=column {
+      is_line(row.cells, start, end) and loses_too_much(row, start, end, rows, votes)
+    }
+  }
+}
+
+// Lines don't overlap, so no other line has a say in these columns.
+pub proof fn judged_by_its_line(row: Row, start: Int, end: Int, rows: [Row], votes: [Verdict]) {
+  require is_line(row.cells, start, end)
+  claim every column in start..end {
+    is_contested_in(row, column, rows, votes)
+      == (loses_to_two(row, column, rows, votes) and loses_too_much(row, start, end, rows, votes))
+  }
+}
+
+// It's enough to put the contested letters in doubt, whatever else is put in doubt too.
+pub proof fn doubt_keeps_lines(rows: [Row], votes: [Verdict], verdicts: [Verdict]) {
+  require verdicts.size == votes.size and every column, verdict in verdicts {
+    verdict == :doubtful or (verdict == votes[column] and not is_contested(rows, votes, column))
+  }
+
+  claim lines_are_kept(rows, verdicts)
 }

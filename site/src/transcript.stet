@@ -36,6 +36,11 @@ pub fn transcribe(collation: Collation) -> List<Spot> {
     }
   }
 
+  // A place that's in doubt shows each letter that anyone has there.
+  claim every spot in result {
+    spot.is_agreed() or shows_each_letter(spot.status, collation, spot.column)
+  }
+
   // The letters keep their order, and each gap is settled between the two that it separates.
   claim are_in_order(result, collation)
 
@@ -68,6 +73,14 @@ pub fn transcribe(collation: Collation) -> List<Spot> {
   }
 
   spots
+}
+
+spec fn shows_each_letter(status: Status, collation: Collation, column: Int) -> Bool {
+  every voice in collation.voices(column) {
+    if voice.sight is :letter(letter) {
+      status == :unconfirmed(letter) or (status is :disputed(rivals) and rivals.has(voice.sight))
+    }
+  }
 }
 
 pub spec fn are_in_order(spots: [Spot], collation: Collation) -> Bool {
@@ -144,7 +157,7 @@ pub fn either(rivals: [Sight]) -> Text {
 }
 
 fn doubt_at(collation: Collation, column: Int) -> Status {
-  claim result is not :agreed(_)
+  claim result is not :agreed(_) and shows_each_letter(result, collation, column)
   claim if result is :illegible(_) {
     collation.voices(column).all(voice => voice.sight is not :letter(_))
   }
