@@ -1,4 +1,4 @@
-import ./helpers { generated_readings, readings }
+import ./helpers { generated_readings, outcome, readings }
 
 fn combined(texts: [Str]) -> Text { bracketed(transcribe(collation.collate(readings(texts)))) }
 
@@ -148,4 +148,21 @@ test "the word illegible, however it's set off, isn't agreed as part of the insc
 
 test "an accent on an illegible mark isn't agreed as a letter" {
   expect combined(["Zo?\u{308}", "Zo?\u{308}"]) == "ZO[?]"
+}
+
+test "a year that ends in two hyphens is worn, and no vote against its figures" {
+  texts: [Str] = ["died 18--", "died 18--", "died 1860", "died 1860"]
+  expect outcome(texts[..2]) == "Disputed: DIED 18[…]"
+  expect outcome(texts[..3]) == "Disputed: DIED 18[60]"
+  expect outcome(texts) == "Agreed: DIED 1860"
+}
+
+test "two hyphens between words, or apart from them, are still punctuation" {
+  expect outcome(["R.I.P. 1799--1862", "R.I.P. 1799--1862"]) == "Agreed: R I P 1799 1862"
+  expect outcome(["Ann Lee -- died 1860", "Ann Lee -- died 1860"]) == "Agreed: ANN LEE DIED 1860"
+}
+
+test "a hash, and the word unreadable, aren't agreed as part of the inscription" {
+  expect outcome(["died 18##", "died 18##"]) == "Disputed: DIED 18[??]"
+  expect outcome(["Ann [unreadable] Lee", "Ann Unreadable Lee"]) == "Disputed: ANN […] LEE"
 }

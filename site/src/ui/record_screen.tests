@@ -72,3 +72,16 @@ test "saved asterisks and underscores are illegible, and the keeper sees them as
   expect tab.texts(css(".lines .illegible")) == ["?", "?"]
   expect tab.texts(css("blockquote")) == ["died 18**", "died 18__"]
 }
+
+test "saved hyphens, hashes and unreadables are illegible too, and are kept as they were typed" {
+  typed: [Str] = ["Ann [unreadable] Lee 18## 19--", "Ann Unreadable Lee 18## 19--"]
+  tab = open_tab("/")
+  read_stone(tab, "A7", "Ada", typed[0])
+  read_stone(tab, "A7", "Ben", typed[1])
+  tab.reload()
+  open_desk(tab)
+  tab.click("Open A7")
+  expect tab.is_visible("Disputed · Against the north wall")
+  expect tab.texts(css(".lines p")) == ["ANN … LEE 18?? 19…"]
+  expect tab.texts(css("blockquote")) == typed.map(text => "{text}")
+}
