@@ -38,7 +38,7 @@ pub fn parse(typed: Str) -> List<Mark> {
     if mark.sign is :letter(letter) { is_typed_letter(typed, letter) }
   }
 
-  // Stretches aside, there's one mark for each letter, "?", "*" or "_", in the order of the typing.
+  // Stretches aside, there's one mark for each letter, "?", "*", "_" or "#", in the order typed.
   claim result.map(mark => mark.sign).filter(sign => sign != :illegible_stretch)
     == single_signs(symbols)
 
@@ -66,18 +66,20 @@ pub fn parse(typed: Str) -> List<Mark> {
 
 pub spec fn is_typed_letter(typed: Str, letter: Char) -> Bool {
   in_capitals(typed).has(letter)
-    and letter is not '?' | '*' | '_' | '…' | '.' | '-'
+    and letter is not '?' | '*' | '_' | '#' | '…' | '.' | '-'
     and not unicode.is_default_ignorable(letter)
 }
 
 pub spec fn single_signs(symbols: [Char]) -> [Sign] {
-  symbols
-    .filter(symbol => is_single(symbol))
-    .map(symbol => if symbol is '?' | '*' | '_' { Sign.illegible_letter } else { :letter(symbol) })
+  symbols.filter(symbol => is_single(symbol)).map(symbol => if symbol is '?' | '*' | '_' | '#' {
+    Sign.illegible_letter
+  } else {
+    :letter(symbol)
+  })
 }
 
 spec fn is_single(symbol: Char) -> Bool {
-  symbol is '?' | '*' | '_' | '&'
+  symbol is '?' | '*' | '_' | '#' | '&'
     or (symbol is not '…' | '.' | '-'
       and unicode.is_word_char(symbol)
       and not unicode.is_default_ignorable(symbol))
@@ -91,7 +93,18 @@ spec fn begins_stretch(symbols: [Char], at: Int) -> Bool {
   symbols.get(at) == '…'
     or (symbols.get(at) == '.' and symbols.get(at + 1) == '.')
     or (symbols.get(at) == '-' and symbols.get(at + 1) == '-' and symbols.get(at + 2) == '-')
+    or (0 <= at
+      and symbols.get(at) == '-'
+      and symbols.get(at + 1) == '-'
+      and is_legible(symbols[..at].last_where(is_visible))
+        != is_legible(symbols[at + 2..].first_where(is_visible)))
 }
+
+spec fn is_legible(symbol: Char?) -> Bool {
+  symbol is some(found) and is_single(found) and found is not '?' | '*' | '_' | '#'
+}
+
+fn is_visible(symbol: Char) -> Bool { not unicode.is_default_ignorable(symbol) }
 
 // Writes marks out again, with a space or a new line for each gap.
 pub fn spell(marks: [Mark]) -> Text {

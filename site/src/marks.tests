@@ -24,6 +24,7 @@ type Piece =
   | figure
   | question_mark
   | asterisk
+  | hash
   | dot
   | hyphen
   | space
@@ -33,7 +34,7 @@ type Piece =
   | emoji
 
 test "no mixture of marks and punctuation makes a letter, or loses one" (pieces: List<Piece>) {
-  typings = ["l", "8", "?", "*", ".", "-", " ", "\n", "[Illegible]", "(illegible)", "\u{fe0f}"]
+  typings = ["l", "8", "?", "*", "#", ".", "-", " ", "\n", "[Illegible]", "(illegible)", "\u{fe0f}"]
   found = parse(pieces.map(piece => "{typings[Int(piece)]}").join(""))
   expect found.filter_map(mark => mark.sign.as_letter())
     == pieces
@@ -67,9 +68,12 @@ test "punctuation beside a stretch, or on another line, isn't part of it" {
   expect tidied("Ann.\n.Lee--\n-RIP - - - 1860") == "ANN\nLEE\nRIP 1860"
 }
 
-test "the word illegible is one stretch, whatever punctuation is round it" (before: u8, after: u8) {
+test "illegible or unreadable is one stretch, whatever punctuation is round it" (
+  before: u8,
+  after: u8,
+) {
   edges = ["", " ", "[", "]", "(", ")", "[ ", " ]", "<", ">", "\{", "\"", "/", "-", ":"]
-  for word in ["illegible", "Illegible", "ILLEGIBLE"] {
+  for word in ["illegible", "Illegible", "ILLEGIBLE", "unreadable", "Unreadable", "UNREADABLE"] {
     typed = "18{edges[Int(before) % edges.size]}{word}{edges[Int(after) % edges.size]}0"
     expect parse(typed).map(mark => mark.sign)
       == [:letter('1'), :letter('8'), :illegible_stretch, :letter('0')]
@@ -80,7 +84,7 @@ test "an accent only counts when it's on a letter" (picks: List<u8>) {
   all = ["\u{301}", "\u{308}", "\u{5b4}", "\u{93f}", "\u{20e3}", "\u{fe0f}", "\u{200d}"]
   accents = picks.map(pick => "{all[Int(pick) % all.size]}").join("")
   for base in [
-    "", "?", "*", "_", "…", "...", "---", "[illegible]", "(illegible)", "A ", "A\n", "A.",
+    "", "?", "*", "_", "#", "…", "...", "---", "[illegible]", "(illegible)", "A ", "A\n", "A.",
   ] {
     expect parse("{base}{accents}B") == parse("{base}B")
   }
@@ -88,4 +92,22 @@ test "an accent only counts when it's on a letter" (picks: List<u8>) {
   // Q has no accented forms, so each accent that can be seen is a mark of its own.
   expect parse("Q{accents}").size
     == 1 + accents.chars.list().count(accent => not unicode.is_default_ignorable(accent))
+}
+
+test "unreadable is read just as illegible is, wherever it comes" (picks: List<u8>) {
+  pieces = ["illegible", "(", ")", "[", "]", "a", "8", "?", ".", "-", " ", "\n"]
+  typed = picks.map(pick => "{pieces[Int(pick) % pieces.size]}").join("")
+  expect parse(typed.replace("illegible", "unreadable")) == parse(typed)
+}
+
+test "two hyphens are a stretch just if a letter or a figure touches one side, and one never is" {
+  touching: [Str] = ["a", "8", "é", "Q\u{301}", "\u{ad}8\u{ad}"]
+  apart: [Str] = ["", " ", "\n", ".", ",", "[", "'", "?", "_", "#", "\u{ad}"]
+  for before in touching + apart {
+    for after in touching + apart {
+      meant = if touching.has(before) != touching.has(after) { "---" } else { "," }
+      expect parse("{before}--{after}") == parse("{before}{meant}{after}")
+      expect parse("{before}-{after}") == parse("{before},{after}")
+    }
+  }
 }

@@ -203,22 +203,23 @@ test "a stretch doesn't pull the word after it onto someone's stray letter" {
   expect transcript.bracketed(found.spots) == "WHO DIED AGED 111"
 }
 
-type Blot = question_mark | asterisk | underscore
+type Blot = question_mark | asterisk | underscore | hash
 
 type Worn =
   | letters(first: Blot, more: List<Blot>)
   | dots(spaces: u8, more_spaces: List<u8>)
   | hyphens(extra: u8)
-  | word(is_round: Bool, capitals: u8)
+  | word(is_unreadable: Bool, is_round: Bool, capitals: u8)
   | ellipsis
 
 fn Worn.typed(self) -> Text {
   match self {
-    :letters(first, more) => ([first] + more).map(it => "{["?", "*", "_"][Int(it)]}").join("")
+    :letters(first, more) => ([first] + more).map(it => "{["?", "*", "_", "#"][Int(it)]}").join("")
     :dots(first, more) => "." + ([first] + more).map(it => "{" ".repeat(it % 3)}.").join("")
     :hyphens(extra) => "-".repeat(3 + Int(extra))
-    :word(is_round, capitals) => {
-      word = if is_round { "(illegible)" } else { "[illegible]" }
+    :word(is_unreadable, is_round, capitals) => {
+      bare = if is_unreadable { "unreadable" } else { "illegible" }
+      word = if is_round { "({bare})" } else { "[{bare}]" }
       word[..capitals % 11].upper_ascii() + word[capitals % 11..]
     }
     :ellipsis => "…"
@@ -229,11 +230,11 @@ test "any illegible mark, anywhere, stays in the transcription and holds the car
   worn: Worn,
 ) {
   shown = if worn is :letters(_, more) { "?".repeat(1 + more.size) } else { "…" }
-  for frame in ["#", "# LEE", "ANN # LEE", "ANN\n#\nLEE", "ANN #EE", "ANN #"] {
-    typed = frame.replace("#", worn.typed())
+  for frame in ["%", "% LEE", "ANN % LEE", "ANN\n%\nLEE", "ANN %EE", "ANN %"] {
+    typed = frame.replace("%", worn.typed())
     found = study([typed, typed])
     expect found.stage == :disputed
-    expect transcript.bracketed(found.spots) == frame.replace("#", "[{shown}]")
+    expect transcript.bracketed(found.spots) == frame.replace("%", "[{shown}]")
   }
 
   // After a letter, a first dot may be a full stop, which only adds a space.
