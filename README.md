@@ -44,9 +44,9 @@ telling two names apart, on which every "two different readers" below rests.
   two. Until then, anyone who walks up can see or use them.
 
 **Each agreed letter has two different readers, and an illegible mark supports nothing.**
-- Proved: `?`, `*`, `_`, `…`, a dot and a hyphen never become a letter. Stretches aside, a reading's
-  marks are just the letters and the `?`, `*` and `_` that were typed, in order. One that has `…`,
-  `..` or `---` has a stretch among its marks.
+- Proved: `?`, `*`, `_`, `#`, `…`, a dot and a hyphen never become a letter. Stretches aside, a reading's
+  marks are just the letters and the `?`, `*`, `_` and `#` that were typed, in order. One that has `…`,
+  `..` or `---`, or `--` with a letter or a figure on just one side, has a stretch among its marks.
 - Proved: two different readers, neither set aside, have each agreed letter of the transcription in
   that very column. A letter wins its column's vote exactly when that's so and it has two thirds of the
   readers who could make the place out, so a tie is never agreed. The transcription shows each vote as
@@ -54,10 +54,10 @@ telling two names apart, on which every "two different readers" below rests.
   letters and none is in doubt.
 - Proved: aligning never adds, drops, changes or reorders a mark. That rests on each mark being given
   one place, which is checked on every call.
-- Only tested: putting the typing in capitals, taking "illegible" and spaced dots for a stretch,
-  ignoring an accent that isn't on a letter, where a stretch and the gaps fall, the square brackets of
-  a download, and that the alignment is a sensible one. That's a best guess, and readings of different
-  lines can match in a few letters by chance.
+- Only tested: putting the typing in capitals, taking "illegible", "unreadable" and spaced dots for a
+  stretch, taking other hyphens for punctuation, ignoring an accent that isn't on a letter, where a
+  stretch and the gaps fall, the square brackets of a download, and that the alignment is a sensible
+  one. That's a best guess, and readings of different lines can match in a few letters by chance.
 
 **Two readers can't outvote three letters of someone's line, or more than a third of its letters.**
 Three readers can. The line is as the outvoted reader typed it, and its illegible marks aren't counted.
@@ -167,14 +167,16 @@ It's also proved that the page only removes stones or restores a backup after th
 ## Marks and wordings that it understands
 
 No such list can be complete. Other symbols are taken for punctuation, and other words for part of the
-inscription, even "[unreadable]" or a guess in brackets. Invisible characters are ignored, and so is an
+inscription, even "[worn]" or a guess in brackets. Invisible characters are ignored, and so is an
 accent that isn't on a letter. Saved readings are read by these rules too.
 
-- **One illegible letter:** each `?`, `*` or `_`.
+- **One illegible letter:** each `?`, `*`, `_` or `#`.
 - **An illegible stretch:** `…`, two or more dots on one line with only spaces between them, three or
-  more hyphens in a row, and the word "illegible", with or without capitals or brackets.
-- **Punctuation:** a single dot, and one or two hyphens. So is the first dot of `Oct. ...` or
-  `Oct. . . .`, which are the word OCT, a space and a stretch.
+  more hyphens in a row, two hyphens that touch a letter or a figure on exactly one side, as in `18--`,
+  and the word "illegible" or "unreadable", with or without capitals or brackets.
+- **Punctuation:** a single dot, a single hyphen, and any other two hyphens, as in `1799--1862` or
+  `Lee -- died`. So is the first dot of `Oct. ...` or `Oct. . . .`, which are the word OCT, a space and
+  a stretch.
 - **Born and died:** BORN; DIED, DEPARTED, OBIIT or FELL ASLEEP; and two dates side by side. A date
   with no label is a death if an age follows it, and ALSO begins a new person. A lone B directly before
   one date, with a lone D directly before the next, means born and died. The D of A.D. never does.

@@ -6,7 +6,7 @@ import unicode
 
 pub type Sign =
   | letter(Char)
-  | illegible_letter   // Typed as "?", "*" or "_".
+  | illegible_letter   // Typed as "?", "*", "_" or "#".
   | illegible_stretch  // Typed as "...", "---" or the like. It stands for any number of letters.
 
 // What comes before a mark, from the narrowest gap to the widest.
@@ -104,8 +104,6 @@ spec fn is_legible(symbol: Char?) -> Bool {
   symbol is some(found) and is_single(found) and found is not '?' | '*' | '_' | '#'
 }
 
-fn is_visible(symbol: Char) -> Bool { not unicode.is_default_ignorable(symbol) }
-
 // Writes marks out again, with a space or a new line for each gap.
 pub fn spell(marks: [Mark]) -> Text {
   var text = ""
@@ -123,10 +121,14 @@ pub table separator(gap: Gap) -> Str {
   :new_line => "\n"
 }
 
-// The word "illegible" becomes "…", so that its letters aren't taken for the stone's. Its round
-// brackets go with it, since they would split the word that it's in.
+// The word "illegible" or "unreadable" becomes "…", so that its letters aren't taken for the
+// stone's. Its round brackets go with it, since they would split the word that it's in.
 pub fn in_capitals(typed: Str) -> List<Char> {
-  text = unicode.nfc(unicode.upper(typed)).replace("(ILLEGIBLE)", "…").replace("ILLEGIBLE", "…")
+  var text = unicode.nfc(unicode.upper(typed))
+  for word in ["ILLEGIBLE", "UNREADABLE"] {
+    text = text.replace("({word})", "…").replace(word, "…")
+  }
+
   without_stray_accents(text)
 }
 
@@ -156,7 +158,7 @@ fn standardized(symbols: [Char]) -> List<Char> {
       == symbols[..at].filter(symbol => is_single(symbol))
     invariant standard.has('…') or every earlier in 0..at { not begins_stretch(symbols, earlier) }
 
-    length = stretch_length(symbols[at..])
+    length = stretch_length(symbols, at)
     standard.push(if length is none { symbols[at] } else { '…' })
     at += length else 1
   }
@@ -164,24 +166,39 @@ fn standardized(symbols: [Char]) -> List<Char> {
   standard
 }
 
-// If the symbols begin with a stretch, says how many of them it takes.
-fn stretch_length(symbols: [Char]) -> Int? {
+// If a stretch begins at `at`, says how many of the symbols it takes.
+fn stretch_length(symbols: [Char], at: Int) -> Int? {
+  require 0 <= at < symbols.size
   claim if result is some(length) {
-    0 < length <= symbols.size and every symbol in symbols[..length] { not is_single(symbol) }
+    0 < length <= symbols.size - at
+      and every symbol in symbols[at..at + length] { not is_single(symbol) }
   }
 
-  claim if begins_stretch(symbols, 0) { result is not none }
+  claim if begins_stretch(symbols, at) { result is not none }
 
-  match symbols {
-    ['…', ..] => dot_row(symbols).size
-    ['-', '-', '-', ..] => symbols.find_where(symbol => symbol != '-') else symbols.size
+  rest = symbols[at..]
+  match rest {
+    ['…', ..] => dot_row(rest).size
+    ['-', '-', '-', ..] => rest.find_where(symbol => symbol != '-') else rest.size
+    ['-', '-', ..] => if touches_one_letter(symbols[..at], symbols[at + 2..]) { 2 } else { none }
     ['.', ..] => {
-      row = dot_row(symbols)
+      row = dot_row(rest)
       if begins_with_full_stop(row) { none } else { row.size }
     }
     else => none
   }
 }
+
+// Two hyphens are the worn end of a word in "18--", but a dash in "1799--1862" or "Lee -- died".
+fn touches_one_letter(before: [Char], after: [Char]) -> Bool {
+  is_letter(before.last_where(is_visible)) != is_letter(after.first_where(is_visible))
+}
+
+fn is_letter(symbol: Char?) -> Bool {
+  symbol is some(found) and sign_for(found) is some(:letter(_))
+}
+
+fn is_visible(symbol: Char) -> Bool { not unicode.is_default_ignorable(symbol) }
 
 // The first symbol, and the dots that follow it on its line with only spaces between.
 fn dot_row(symbols: [Char]) -> [Char] {
@@ -211,7 +228,7 @@ fn begins_with_full_stop(row: [Char]) -> Bool {
 }
 
 fn sign_for(symbol: Char) -> Sign? {
-  if symbol is '?' | '*' | '_' { return :illegible_letter }
+  if symbol is '?' | '*' | '_' | '#' { return :illegible_letter }
   if symbol == '…' { return :illegible_stretch }
 
   // Unicode counts some invisible characters as parts of words, such as the one in an emoji "*".

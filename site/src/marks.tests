@@ -65,7 +65,8 @@ test "punctuation beside a stretch, or on another line, isn't part of it" {
   }
 
   expect tidied("18...-1860") == "18… 1860"
-  expect tidied("Ann.\n.Lee--\n-RIP - - - 1860") == "ANN\nLEE\nRIP 1860"
+  expect tidied("Ann.\n.Lee --\n-RIP - - - 1860") == "ANN\nLEE\nRIP 1860"
+  expect tidied("Ann.\n.Lee--\n-RIP") == "ANN\nLEE…\nRIP"
 }
 
 test "illegible or unreadable is one stretch, whatever punctuation is round it" (
