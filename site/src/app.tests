@@ -1,4 +1,4 @@
-import test_tabs { css, open_tab }
+import test_tabs { css, open_tab, wait }
 import ./steps { eliza, hand_in, open_desk, plots_in, read_stone, take_card }
 
 with test_tabs
@@ -29,6 +29,38 @@ test "the next visitor is sent to the doubtful letters" {
   expect tab.texts(css("h1")) == ["Stone A3"]
   expect tab.texts(css(".places li"))
     == ["Line 2, word 2, letter 6", "Line 3, word 3, letters 3–4", "Line 5, word 4, letter 4"]
+}
+
+test "a card begins at the name, and the reading can't be typed until there is one" {
+  tab = open_tab("/")
+  take_card(tab, "A7")
+  expect tab.is_focused("Your name") and tab.is_disabled("What you can see")
+  expect tab.texts(css("#lock")) == ["Give your name first. You can't type here until you have."]
+  tab.type("Your name", " - ")
+  expect tab.is_disabled("What you can see")
+  tab.type("Your name", "Ada")
+  expect tab.count(css("#lock")) == 0
+  tab.type("What you can see", "Samuel")
+  wait(3m)
+  expect tab.is_visible("That's me, carry on") and tab.value(css("textarea")) == ""
+  tab.type("If that was you, the name you gave", "Ada")
+  tab.click("That's me, carry on")
+  expect tab.value("What you can see") == "Samuel"
+}
+
+test "emptying the name locks the reading again, and warns that it may be lost" {
+  tab = open_tab("/")
+  tab.click("Take the next card")
+  expect tab.is_focused("Your name")
+  tab.type("Your name", "Ada")
+  tab.type("What you can see", "Eliza")
+  tab.type("Your name", "")
+  expect tab.is_disabled("What you can see") and tab.value("What you can see") == "Eliza"
+  expect tab.texts(css("#lock"))
+    == ["Give your name to carry on. If this reading is left without one, it will be discarded."]
+  tab.type("Your name", "Ben")
+  tab.type("What you can see", "Eliza Thackray")
+  expect tab.count(css("#lock")) == 0
 }
 
 test "a half-filled form says what's missing, and keeps what's there" {

@@ -56,6 +56,7 @@ test "reading another stone keeps the name, and passes over stones that they've 
   tab.click("Read another stone")
   expect tab.texts(css("h1")) == ["Stone D2"]
   expect tab.value("Your name") == "Tomasz" and tab.value("What you can see") == ""
+  expect not tab.is_focused("Your name") and not tab.is_disabled("What you can see")
 }
 
 test "the grid shows who typed each letter, and which were outvoted" {
