@@ -73,6 +73,26 @@ pub fn Sheet.uncover(edit self, name: Str) {
   }
 }
 
+// If the sheet takes someone's typing and they walk away, the name that's on it brings that back.
+pub proof fn typing_comes_back(sheet: Sheet, draft: Draft) {
+  claim if written(sheet, draft).draft.typed != sheet.draft.typed {
+    left_and_uncovered(written(sheet, draft), draft.name).shown() == draft
+  }
+}
+
+spec fn written(sheet: Sheet, draft: Draft) -> Sheet {
+  var after = sheet
+  after.write(draft)
+  after
+}
+
+spec fn left_and_uncovered(sheet: Sheet, name: Str) -> Sheet {
+  var after = sheet
+  after.cover()
+  after.uncover(name)
+  after
+}
+
 fn discarded() -> Sheet { Sheet { draft: Draft {}, is_covered: true } }
 
 fn identity_of(name: Str) -> Text { Reader { name }.identity() }
