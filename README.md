@@ -11,9 +11,9 @@ It's written in Stet, whose pages are experimental, and it has only been tried i
 
 ## Using it
 
-**Visitors** take a card and type what they can see, with `?` for a letter that they can't read and
-`...` for a longer stretch. Once it's handed in, they see how it compares. The board begins with nine
-invented stones, which are drawn on the screen under a torch that you can move.
+**Visitors** take a card, give their name and type what they can see, with `?` for a letter that they
+can't read and `...` for a longer stretch. Once it's handed in, they see how it compares. The board
+begins with nine invented stones, which are drawn on the screen under a torch that you can move.
 
 **The keeper** opens the desk, choosing a passphrase the first time. It has a short list of places to
 look at again, and each stone's combined transcription. There the keeper can add real stones, set a
@@ -34,7 +34,8 @@ telling two names apart, on which every "two different readers" below rests.
 - Proved: a card holds the keeper's label, its stage, three counts and the places in doubt, and nothing
   else. The places are worked out with the letters blanked out.
 - Proved: a covered, half-typed reading can't be read or changed. Only the name that's on it brings it
-  back, just as it was, and a third wrong name discards it.
+  back, just as it was, and a third wrong name discards it. A reading only takes typing while it has a
+  name that would bring it back.
 - Checked by the compiler, through package.stet: only `ui/saved` can use the storage or open the lock,
   only `ui/visit` can get a receipt from it, and only the comparison can ask it for a receipt's readings.
 - Only tested: that `ui/saved` gives out readings only for a receipt or a key, that no screen or notice
@@ -118,8 +119,10 @@ It's also proved that the page only removes stones or restores a backup after th
 - A reader is a name, ignoring case and punctuation. Names are taken on trust, so someone who gives
   two counts twice.
 - To get back a covered reading, its reader gives their name again, which the cover doesn't show. That
-  stops a stranger, but not a friend who knows the name. A reading with no name on it is discarded when
-  it would have been covered, and a blank form stays open.
+  stops a stranger, but not a friend who knows the name. A blank form stays open.
+- The box for the reading is locked until the name has a letter or a figure in it, and a card opens with
+  the cursor in the name unless that's filled in. If the name is emptied, the box keeps its text but
+  locks again, with a warning, and the reading is discarded when it would have been covered.
 - Leaving out a whole line, or whole words at the start or end of a line, is never a vote against
   them, however short they are. Nor is leaving out more than three letters at the edge of a line. Any
   other slip within a word is voted on, and so is a word that's left out in the middle of a line.

@@ -66,7 +66,10 @@ test "emptying the name locks the reading again, and warns that it may be lost" 
 test "a half-filled form says what's missing, and keeps what's there" {
   tab = open_tab("/")
   take_card(tab, "A7")
-  hand_in(tab, " ", "Sam?el ...")
+  tab.type("Your name", "Ada")
+  tab.type("What you can see", "Sam?el ...")
+  tab.type("Your name", " ")
+  tab.click("Hand in my reading")
   expect tab.has_text(css(".problem"), "Give your name") and tab.is_focused("Your name")
   expect tab.value("What you can see") == "Sam?el ..."
   expect tab.texts(css(".tally")) == ["5 read, 2 marked illegible"]
@@ -102,6 +105,7 @@ test "two tabs that read one stone at the same time both count" {
   (first, second) = (open_tab("/"), open_tab("/"))
   take_card(first, "A7")
   take_card(second, "A7")
+  second.type("Your name", "Ben")
   second.type("What you can see", "Samuel")
   hand_in(first, "Ada", "Samuel")
   expect second.value("What you can see") == "Samuel"

@@ -81,8 +81,9 @@ test "a passphrase that's typed and left doesn't let the next visitor into the d
 fn tab_left_half_typed(name: Str) -> BrowserTab {
   tab = open_tab("/")
   take_card(tab, "A7")
-  tab.type("Your name", name)
+  tab.type("Your name", "Ada")
   tab.type("What you can see", secret)
+  tab.type("Your name", name)
   wait(118s)
   expect shows_secret(tab)
   wait(3s)
@@ -153,6 +154,7 @@ test "no notice quotes a reading whose stone was removed in another tab" {
   tab = open_tab("/")
   tab.store(:unsent, "board", json.encode(board))
   take_card(tab, "E1")
+  tab.type("Your name", "Ada")
   tab.type("What you can see", secret)
   tab.store(:unsent, "board", json.encode(Board()))
   wait(200s)
@@ -189,6 +191,7 @@ test "a blank form waits for a reader who has gone to look at the stone" {
 test "typing in the middle of a reading leaves the caret where it is" {
   tab = open_tab("/")
   take_card(tab, "A7")
+  tab.type("Your name", "Ada")
   tab.focus("What you can see")
   for key in ["a", "d", "left", "b", "c"] { tab.press(key) }
   expect tab.value("What you can see") == "abcd"
@@ -238,6 +241,7 @@ test "whenever someone walks away, nothing that they typed is left in a field" {
 test "a reload doesn't bring back a half-typed reading" {
   tab = open_tab("/")
   take_card(tab, "A7")
+  tab.type("Your name", "Ada")
   tab.type("What you can see", secret)
   tab.reload()
   take_card(tab, "A7")
@@ -262,7 +266,10 @@ fn tour(tab: BrowserTab) -> List<Text> {
   take_card(tab, "A7")
   seen.push(tab.screen())
   for (name, typed) in [("", "Ann"), ("Cy", "")] {
-    hand_in(tab, name, typed)
+    tab.type("Your name", "Cy")
+    tab.type("What you can see", typed)
+    tab.type("Your name", name)
+    tab.click("Hand in my reading")
     seen.push(tab.screen())
   }
 

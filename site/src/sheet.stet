@@ -7,6 +7,9 @@ const tries = 3
 
 pub data Draft { name: Text = "", typed: Text = "" }
 
+// A name that's only spaces or punctuation couldn't bring it back.
+pub fn Draft.has_name(self) -> Bool { not identity_of(@name).is_empty() }
+
 pub type Sheet {
   draft: Draft,
   pub readonly is_covered: Bool = false,
@@ -27,11 +30,12 @@ pub fn Sheet.shown(self) -> Draft? {
   if @is_covered { none } else { @draft }
 }
 
-// Nobody can put their own name on a covered sheet.
+// Nobody can put their own name on a covered sheet, or change a reading that has no name.
 pub fn Sheet.write(edit self, take draft: Draft) {
-  claim if old @is_covered { self == old self } else { @shown() == old draft }
+  spec is_locked = identity_of(old draft.name).is_empty() and old draft.typed != old @draft.typed
+  claim if old @is_covered or is_locked { self == old self } else { @shown() == old draft }
 
-  if not @is_covered { @draft = draft }
+  if not @is_covered and (draft.has_name() or draft.typed == @draft.typed) { @draft = draft }
 }
 
 pub fn Sheet.cover(edit self) {
@@ -43,10 +47,10 @@ pub fn Sheet.cover(edit self) {
   }
 
   if @is_covered or (@draft.name.is_blank() and @draft.typed.is_blank()) { return }
-  self = if identity_of(@draft.name).is_empty() {
-    discarded()
-  } else {
+  self = if @draft.has_name() {
     Sheet { draft: @draft, is_covered: true, tries_left: tries }
+  } else {
+    discarded()
   }
 }
 
@@ -73,6 +77,10 @@ pub fn Sheet.uncover(edit self, name: Str) {
   }
 }
 
+fn discarded() -> Sheet { Sheet { draft: Draft {}, is_covered: true } }
+
+fn identity_of(name: Str) -> Text { Reader { name }.identity() }
+
 // If the sheet takes someone's typing and they walk away, the name that's on it brings that back.
 pub proof fn typing_comes_back(sheet: Sheet, draft: Draft) {
   claim if written(sheet, draft).draft.typed != sheet.draft.typed {
@@ -80,19 +88,16 @@ pub proof fn typing_comes_back(sheet: Sheet, draft: Draft) {
   }
 }
 
-spec fn written(sheet: Sheet, draft: Draft) -> Sheet {
+// Only that claim uses these two. They're ordinary functions, since a claim can't edit a value.
+fn written(take sheet: Sheet, draft: Draft) -> Sheet {
   var after = sheet
   after.write(draft)
   after
 }
 
-spec fn left_and_uncovered(sheet: Sheet, name: Str) -> Sheet {
+fn left_and_uncovered(take sheet: Sheet, name: Str) -> Sheet {
   var after = sheet
   after.cover()
   after.uncover(name)
   after
 }
-
-fn discarded() -> Sheet { Sheet { draft: Draft {}, is_covered: true } }
-
-fn identity_of(name: Str) -> Text { Reader { name }.identity() }

@@ -1,7 +1,9 @@
 form { display: grid; gap: 0.7rem; max-width: none; }
 .name { max-width: 20rem; }
 .name + small { margin-block-start: -0.45rem; }
-.problem { margin: 0; font-size: 0.9rem; }
+.problem, .alert { margin: 0; font-size: 0.9rem; }
+.box { position: relative; display: grid; gap: inherit; }
+.name-first { position: absolute; inset: 45% 1.5rem auto; z-index: 1; margin: 0; text-align: center; }
 
 textarea {
   min-height: 13.5rem;

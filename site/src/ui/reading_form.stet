@@ -57,20 +57,22 @@ pub view ReadingForm(card: Card, draft: Draft) {
       />
     </label>
     if @is_name_refused { <Problem refusal={@shown_refusal}/> }
-    <small class="muted">
-      "Give it first. If you step away, it's what brings your reading back."
-    </small>
-    <label>
-      "What you can see"
-      <textarea
-        id="typed"
-        spellcheck="false"
-        autocorrect="off"
-        aria-describedby="how"
-        value={draft.typed}
-        on.input={visit.write_reading(value)}
-      ></textarea>
-    </label>
+    <small class="muted">"If you step away, it's what brings your reading back."</small>
+    <div class="box">
+      if not draft.has_name() { <Lock has_text={not draft.typed.is_blank()}/> }
+      <label>
+        "What you can see"
+        <textarea
+          id="typed"
+          spellcheck="false"
+          autocorrect="off"
+          aria-describedby={if draft.has_name() { "how" } else { "lock" }}
+          disabled={not draft.has_name()}
+          value={draft.typed}
+          on.input={visit.write_reading(value)}
+        ></textarea>
+      </label>
+    </div>
     if not @is_name_refused { <Problem refusal={@shown_refusal}/> }
     <ul id="how" class="how">
       <li><kbd>"?"</kbd> " for a letter you can't read"</li>
@@ -83,6 +85,17 @@ pub view ReadingForm(card: Card, draft: Draft) {
       <small class="tally end muted">{tally(draft.typed)}</small>
     </div>
   </form>
+}
+
+// Says why the reading can't be typed.
+view Lock(has_text: Bool) {
+  if has_text {
+    <p id="lock" class="alert warning" role="alert">
+      "Give your name to carry on. If this reading is left without one, it will be discarded."
+    </p>
+  } else {
+    <p id="lock" class="name-first">"Give your name first. You can't type here until you have."</p>
+  }
 }
 
 view Problem(refusal: Refusal?) {

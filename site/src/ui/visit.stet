@@ -71,7 +71,7 @@ pub fn write_reading(typed: Str) {
 }
 
 pub fn take_card(id: Int, name: Str = "") {
-  show(:reading(id))
+  show(:reading(id), focus: if name.is_empty() { "name" } else { "screen" })
   @sheet = Sheet(name: name)
 }
 
@@ -85,10 +85,10 @@ pub fn open_record(key: Key, id: Int) { show(:record(key, id)) }
 
 pub fn leave() { show(:board) }
 
-fn show(next: Screen) {
+fn show(next: Screen, focus: Str = "screen") {
   @screen = next
   @sheet = Sheet()
   @last_touch = Clock.now()
-  Window.focus("screen")
+  Window.focus(focus)
   Window.scroll_to("top")
 }
