@@ -276,3 +276,31 @@ test "a worn word stops the check of the age before it just if it may be a unit"
     }
   }
 }
+
+test "AGE OF, ÆT and AET introduce an age" {
+  for words in ["at the age of", "Æt.", "aet."] {
+    expect outcomes("born 1801 died 1860 {words} 40") == [:flagged]
+    expect outcomes("born 1801 died 1860 {words} 59") == [:adds_up]
+  }
+
+  expect sentence("born 1801 died 1860 at the age of 59")
+    == "Born 1801 and died 1860 fits “AGE OF 59”."
+}
+
+test "a burial doesn't take the age away from the death before it" {
+  expect outcomes("born 1801 died 3 May 1860 buried 6 May 1860 aged 40") == [:flagged]
+  expect sentence("born 1801 died 3 May 1860 buried 6 May 1860 aged 59")
+    == "Born 1801 and died 3 May 1860 fits “AGED 59”."
+  expect findings("born 1801 died 28 April 1860 buried 31 April 1860 aged 59") == [
+    Finding { outcome: :flagged, text: "There was no 31 April 1860." },
+    Finding { outcome: :adds_up, text: "Born 1801 and died 28 April 1860 fits “AGED 59”." },
+  ]
+}
+
+test "a burial still stands for a death that has no date" {
+  expect outcomes("born 1801 buried 6 May 1860 aged 40") == [:flagged]
+  expect outcomes("born 1801 died at sea, buried 6 May 1860 aged 40") == [:flagged]
+  expect outcomes("John born 1801 died 1860 also Mary buried 1870 aged 65")
+    == [:unchecked, :unchecked]
+  expect outcomes("John 1801-1860 aged 59 Mary buried 1870 aged 65") == [:adds_up, :unchecked]
+}
