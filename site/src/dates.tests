@@ -129,6 +129,17 @@ type Wording =
   | side_by_side
   | lost_at_sea
 
+fn Wording.of(self, born: Str, died: Str, age: Str) -> Text {
+  match self {
+    :in_full => "Mary D. Lee born {born} died {died} {age}\n"
+    :initials => "Mary D. b. {born} d. {died} {age}\n"
+    :initials_far_apart => "Ann B.{born}\nwife of John D. Lee\nD.{died} {age}\n"
+    :age_before_death => "John b. {born} {age} d. {died}\n"
+    :side_by_side => "Ann Lee {born} - {died} {age}\n"
+    :lost_at_sea => "John born {born} lost at sea {died} {age}\n"
+  }
+}
+
 test "a family's dates come to the same, however they're worded" (
   lives: List<(CarvedDate, CarvedDate, u8, Wording)>,
 ) {
@@ -136,13 +147,50 @@ test "a family's dates come to the same, however they're worded" (
   for (birth, death, age, wording) in lives.first_items(3) {
     ((plain_born, born), (plain_died, died)) = (birth.wordings(), death.wordings())
     expected += findings("born {plain_born} died {plain_died} aged {age}")
-    carved += match wording {
-      :in_full => "Mary D. Lee born {born} died {died} aged {age}\n"
-      :initials => "Mary D. b. {born} d. {died} aged {age}\n"
-      :initials_far_apart => "Ann B.{born}\nwife of John D. Lee\nD.{died} aged {age}\n"
-      :age_before_death => "John b. {born} aged {age} d. {died}\n"
-      :side_by_side => "Ann Lee {born} - {died} aged {age}\n"
-      :lost_at_sea => "John born {born} lost at sea {died} aged {age}\n"
+    carved += wording.of(born, died, "aged {age}")
+  }
+
+  expect findings(carved).sorted_by(it => it.text) == expected.sorted_by(it => it.text)
+}
+
+test "each way of introducing an age comes to the same as AGED" (
+  lives: List<(CarvedDate, CarvedDate, u8, Wording)>,
+  pick: u8,
+) {
+  amount = ["", " years", " mos 3 days", "?", " m?nths"][Int(pick) % 5]
+  carved = lives.first_items(3)
+    .map(
+      ((birth, death, age, wording)) => wording.of(
+        birth.wordings().1,
+        death.wordings().1,
+        "aged {age}{amount}",
+      )
+    )
+    .join("")
+  for (typed, quoted) in [
+    ("at the age of", "AGE OF"), ("at age of", "AGE OF"), ("age of", "AGE OF"), ("Æt.", "ÆT"),
+    ("aet.", "AET"),
+  ] {
+    expect findings(carved.replace("aged", typed))
+      == findings(carved).map(it => Finding { ..it, text: it.text.replace("AGED", quoted) })
+  }
+}
+
+test "a burial after a death adds a flag if its day is impossible, and changes nothing else" (
+  lives: List<(CarvedDate, CarvedDate, CarvedDate, u8, Wording)>,
+  pick: u8,
+) {
+  label = ["buried", "interred", "at Leeds and was buried"][Int(pick) % 3]
+  var carved = "", expected = List<Finding>()
+  for (birth, death, burial, age, wording) in lives.first_items(3) {
+    (born, died, buried) = (birth.wordings().1, death.wordings().1, burial.wordings().1)
+
+    // A lone date with no label isn't known for a death, so there the burial stands for one.
+    carved += wording.of(born, "{died} {label} {buried}", "aged {age}")
+    expected += if wording == :lost_at_sea {
+      findings("born {born} died {buried} aged {age}") + findings(died)
+    } else {
+      findings("born {born} died {died} aged {age}") + findings(buried)
     }
   }
 
