@@ -151,6 +151,9 @@ It's also proved that the page only removes stones or restores a backup after th
 - A reload loses a half-typed reading.
 - A birth that follows the age, as in "died 1860 aged 40, born 1801", isn't checked, and nor is "1801 to
   1860". A guess would misjudge family stones.
+- In "died 1860, buried on 6 May 1860 aged 40", the date isn't directly after BURIED, so the age isn't
+  checked. Names aren't understood, so in "John 1801-1860, Mary buried 1870 aged 65" the age is taken for
+  John's, and raises a false flag. ALSO before Mary, or an age for John, keeps them apart.
 - The keeper can't yet mark a flag as seen, so six masons' mistakes fill the short list.
 - A slip can mislead the alignment if it happens to match the word beside it, as "LEES" does
   "LEE SON". So can words that are nearly the same, as in "1 11 11" or two lines that end in one year.
@@ -183,12 +186,14 @@ accent that isn't on a letter. Saved readings are read by these rules too.
 - **Born and died:** BORN; DIED, DEPARTED, OBIIT or FELL ASLEEP; and two dates side by side. A date
   with no label is a death if an age follows it, and ALSO begins a new person. A lone B directly before
   one date, with a lone D directly before the next, means born and died. The D of A.D. never does.
+- **A burial:** a date directly after BURIED or INTERRED. If a death has been given, the age stays with
+  that death, and the burial is only checked for an impossible day. If not, it's a date with no label.
 - **A date:** a year of four figures, after any day and month in either order. A day may end in ST, ND,
   RD, TH or D. A month is its first three letters or more, or JANY, JANRY, FEBY, FEBRY, APL, AUGT,
   SEPR, SEPTR, OCTR, NOVR or DECR. THE, YE, DAY, OF, IN, YEAR, OUR, LORD and A.D. may be part of it.
   A year with a worn figure, such as `18?1`, still counts as a date, but its person isn't checked.
-- **An age:** AGED, AGE, AE or Æ and then figures, or a wording such as "67th year". A figure is in
-  years unless it has one of these units, and fractions aren't understood.
+- **An age:** AGED, AGE, AGE OF, AE, Æ, AET or ÆT and then figures, or a wording such as "67th year". A
+  figure is in years unless it has one of these units, and fractions aren't understood.
   - Years: YEARS, YEAR, YRS, YR, Y.
   - Months: MONTHS, MONTH, MTHS, MTH, MOS, MO, M.
   - Weeks: WEEKS, WEEK, WKS, WK.

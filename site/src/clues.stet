@@ -11,6 +11,7 @@ pub data StatedAge { age: Age?, wording: Text }
 pub type Clue =
   | born
   | died
+  | buried
   | also
   | date(Date?)      // It's none if the year can't be read.
   | age(StatedAge?)  // It's none if the figure can't be read.
@@ -33,7 +34,7 @@ pub fn find(text: Str) -> List<Clue> {
   while at < words.size {
     rest = words[at..]
     (clue, used) = read_clue(rest)
-    if clue != :other or not is_link(rest[0]) { clues.push(clue) }
+    if clue != :other or not begins_with_link(rest) { clues.push(clue) }
     at += used
   }
 
@@ -41,7 +42,10 @@ pub fn find(text: Str) -> List<Clue> {
 }
 
 // These don't come between a date and what follows it, as in "1860 IN HIS 60TH YEAR".
-fn is_link(word: Str) -> Bool { fillers.has(word) or word is "HIS" | "HER" }
+fn begins_with_link(words: [Text]) -> Bool {
+  fillers.has(words[0])
+    or words is ["HIS" | "HER", ..] | ["AT", "THE", "AGE", "OF", ..] | ["AT", "AGE", "OF", ..]
+}
 
 // B and D only mean born and died as a pair, since one alone may be the initial of a name.
 fn with_initials_spelled(take words: List<Text>) -> List<Text> {
@@ -104,6 +108,7 @@ fn label(words: [Text]) -> Clue {
     "BORN" => :born
     "DIED" | "DEPARTED" | "OBIIT" => :died
     "FELL" if words.get(1) == "ASLEEP" => :died
+    "BURIED" | "INTERRED" => :buried
     "ALSO" => :also
     else => :other
   }
@@ -172,15 +177,20 @@ fn read_age(words: [Text]) -> (Clue, Int)? {
   // "Of her age" comes after its figure, so a figure that follows it is something else.
   if words[0] is "HIS" | "HER" and words.get(1) == "AGE" { return (:other, 2) }
 
-  if words[0] is not "AGED" | "AGE" | "AE" | "Æ" { return none }
-  first = try words.get(1)
-  if figure_in(first) is none {
-    return if is_worn(first) { (:age(none), 2) } else { none }
+  start = match words {
+    ["AGE", "OF", ..] => 2
+    ["AGED" | "AGE" | "AE" | "Æ" | "AET" | "ÆT", ..] => 1
+    else => return none
   }
 
-  if words.get(2) is some(next) and is_worn_unit(next) { return (:age(none), 2) }
-  (age, used) = read_amounts(words[1..])
-  (:age(StatedAge { age, wording: words[..used + 1].join(" ") }), used + 1)
+  first = try words.get(start)
+  if figure_in(first) is none {
+    return if is_worn(first) { (:age(none), start + 1) } else { none }
+  }
+
+  if words.get(start + 1) is some(next) and is_worn_unit(next) { return (:age(none), start + 1) }
+  (age, used) = read_amounts(words[start..])
+  (:age(StatedAge { age, wording: words[..start + used].join(" ") }), start + used)
 }
 
 type Unit = years | months | weeks | days | hours_or_minutes

@@ -97,7 +97,10 @@ fn lives_in(found: [Clue]) -> List<Life> {
     invariant lives.filter_map(life => life.stated)
       == found[..at].filter_map(earlier => stated_in(earlier))
 
-    part = part_begun(clue, found.get(at + 1), expected)
+    // Once someone has died, the date of their burial isn't another person's death.
+    is_burial =
+      clue is :date(_) and found.get(at - 1) == :buried and lives[lives.size - 1].is_past(:death)
+    part = if is_burial { none } else { part_begun(clue, found.get(at + 1), expected) }
     if clue == :also or (part is some(begun) and lives[lives.size - 1].is_past(begun)) {
       lives.push(Life {})
       expected = none
