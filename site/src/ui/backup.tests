@@ -68,6 +68,27 @@ test "a saved board that can't be read is reported" {
   expect tab.has_text(css(".alert"), "The saved board couldn't be read")
 }
 
+fn is_warning(tab: BrowserTab) -> Bool { tab.screen().contains("The saved board couldn't be read") }
+
+test "the warning outlasts a hand-in and a reload, until the keeper dismisses it" {
+  tab = open_tab("/")
+  tab.store(:unsent, "board", "damaged")
+  read_stone(tab, "A7", "Ada", "Samuel")
+  tab.reload()
+  expect is_warning(tab) and not tab.is_visible("Dismiss this warning")
+
+  open_desk(tab)
+  tab.click("Dismiss this warning")
+  expect not is_warning(tab)
+  tab.reload()
+  expect not is_warning(tab) and plots_in(tab, "read_once") == ["A7", "B2", "C8"]
+  expect tab.stored(:unsent, "board.unread") == "damaged"
+
+  tab.store(:unsent, "board", "damaged")
+  tab.reload()
+  expect is_warning(tab)
+}
+
 test "a visitor is told if their reading couldn't be saved" {
   tab = open_tab("/")
   take_card(tab, "A7")
