@@ -1,4 +1,6 @@
+import json
 import test_tabs { BrowserTab, css, open_tab }
+import ../invented
 import ../steps { hand_in, open_desk, plots_in, read_stone, take_card }
 
 with test_tabs
@@ -85,6 +87,83 @@ test "the warning outlasts a hand-in and a reload, until the keeper dismisses it
   expect tab.stored(:unsent, "board.unread") == "damaged"
 
   tab.store(:unsent, "board", "damaged")
+  tab.reload()
+  expect is_warning(tab)
+}
+
+type Step =
+  | damage
+  | reload
+  | hand_in
+  | add_stone
+  | set_aside
+  | remove_stone
+  | bad_restore
+  | canceled_restore
+  | restore
+  | dismiss
+
+// Each of these begins and ends at the board. `number` makes a new name or plot.
+fn Step.carry_out(self, tab: BrowserTab, number: Int) {
+  match self {
+    :damage => tab.store(:unsent, "board", "damaged")
+    :reload => tab.reload()
+    :hand_in => read_stone(tab, "A7", "Reader {number}", "Samuel")
+    else => {
+      open_desk(tab)
+      @carry_out_at_desk(tab, number)
+      tab.click("Lock the desk")
+    }
+  }
+}
+
+fn Step.carry_out_at_desk(self, tab: BrowserTab, number: Int) {
+  match self {
+    :add_stone => {
+      tab.click("Add a stone")
+      tab.type("Plot", "E{number}")
+      tab.click("Save")
+    }
+    :set_aside => {
+      tab.click("Open B5")
+      tab.click("Count the reading by Maud")
+    }
+    :remove_stone => if tab.is_visible("Open C4") {
+      for target in ["Open C4", "Remove", "Remove it"] { tab.click(target) }
+    }
+    :bad_restore => restore(tab, "\{}")
+    :canceled_restore | :restore => {
+      restore(tab, json.encode(invented.first_board()))
+      tab.click(if self == :restore { "Replace it" } else { "Cancel" })
+    }
+    else => if is_warning(tab) { tab.click("Dismiss this warning") }
+  }
+}
+
+// Every step comes first, while the damaged text is still there, and every step comes after a save.
+test "each tab warns from any damage until a restore or a dismissal, whatever else is done" {
+  set_time_limit(120s)
+  step = Step.all[each(0..Step.all.size)]
+  steps: [Step] = [:damage, step, :hand_in, step, :reload, :dismiss, :reload, step, :damage]
+  (tab, other) = (open_tab("/"), open_tab("/"))
+  var is_due = false
+  for number, next in steps {
+    next.carry_out(tab, number)
+    if next is :damage | :restore | :dismiss { is_due = next == :damage }
+    for each_tab in [tab, other] {
+      expect is_warning(each_tab) == is_due and not each_tab.is_visible("Dismiss this warning")
+    }
+  }
+}
+
+test "the warning stays if the restored backup couldn't be saved" {
+  tab = open_tab("/")
+  tab.store(:unsent, "board", "damaged")
+  read_stone(tab, "A7", "Ada", "Samuel")
+  open_desk(tab)
+  tab.set_storage_full(true)
+  restore(tab, json.encode(invented.first_board()))
+  tab.click("Replace it")
   tab.reload()
   expect is_warning(tab)
 }
