@@ -19,8 +19,9 @@ begins with nine invented stones, which are drawn on the screen under a torch th
 look at again, and each stone's combined transcription. There the keeper can add real stones, set a
 bad reading aside, download the transcriptions, and save or restore a backup. Everything is kept in
 this one browser. To reset a forgotten passphrase, delete `lock` from the site's local storage. If
-the saved board can't be read, the page says so until the next save, which keeps its text under
-`board.unread`. Downloads have the readings in them, so move those off the shared laptop.
+the saved board can't be read, the page says so until the keeper restores a backup or dismisses the
+warning at the desk. The next save, or the dismissal, keeps the damaged text under `board.unread`.
+Downloads have the readings in them, so move those off the shared laptop.
 
 ## Its rules
 
@@ -108,7 +109,8 @@ word that comes twice running, on one line or two, and for three copies or more.
 - Only tested: spelling and spacing the letters for the check, finding the dates and ages in them, whose they
   are, which days are impossible, ages in months, weeks or days, and the wording of a flag.
 
-It's also proved that the page only removes stones or restores a backup after the keeper says yes.
+It's also proved that the page only removes stones or restores a backup after the keeper says yes. That
+the warning of a damaged board stays until the keeper has dealt with it is only tested.
 
 ## What the brief left open
 

@@ -67,4 +67,4 @@ h2 { margin: 0; font-size: 1.3rem; }
 main button:not([class]) { background: var(--card); box-shadow: inset 0 0 0 1px var(--input); }
 main button:not([class]):hover { background: var(--secondary); }
 
-.page > .alert { margin-bottom: 1rem; }
+.page > .alert { align-items: center; margin-bottom: 1rem; }

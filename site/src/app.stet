@@ -21,9 +21,12 @@ view Page() {
       <span class="title">"Gravestone Reading Board"</span>
       <KeeperButton/>
     </header>
-    if saved.is_unreadable {
+    if saved.warns_of_damage {
       <p class="alert warning" role="alert">
         "The saved board couldn't be read, so these are the invented stones. Please tell the keeper, who can restore a backup."
+        if visit.screen is :desk(key) {
+          " " <button on.click={saved.dismiss_warning(key)}>"Dismiss this warning"</button>
+        }
       </p>
     }
     <DiscreetNotices/>

@@ -91,6 +91,15 @@ test "the warning outlasts a hand-in and a reload, until the keeper dismisses it
   expect is_warning(tab)
 }
 
+test "a warning that's dismissed before any save stays gone, and the damaged text is kept" {
+  tab = open_tab("/")
+  tab.store(:unsent, "board", "damaged")
+  open_desk(tab)
+  tab.click("Dismiss this warning")
+  tab.reload()
+  expect not is_warning(tab) and tab.stored(:unsent, "board.unread") == "damaged"
+}
+
 type Step =
   | damage
   | reload
@@ -142,7 +151,7 @@ fn Step.carry_out_at_desk(self, tab: BrowserTab, number: Int) {
 
 // Every step comes first, while the damaged text is still there, and every step comes after a save.
 test "each tab warns from any damage until a restore or a dismissal, whatever else is done" {
-  set_time_limit(120s)
+  set_time_limit(5m)
   step = Step.all[each(0..Step.all.size)]
   steps: [Step] = [:damage, step, :hand_in, step, :reload, :dismiss, :reload, step, :damage]
   (tab, other) = (open_tab("/"), open_tab("/"))

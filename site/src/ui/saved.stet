@@ -11,10 +11,11 @@ import ../reading { Reader, Reading }
 
 // The area `:unsent` survives a browser that's killed, as it is when a laptop's battery runs out.
 live slot = storage.slot("board", invented.first_board(), area: :unsent)
+live damage_slot = storage.slot("was_damaged", false, area: :unsent)
 live lock_slot = storage.slot("lock", Lock())
 
 pub live has_keeper = @lock_slot.value.is_set()
-pub live is_unreadable = @slot.is_unreadable
+pub live warns_of_damage = @slot.is_unreadable or @damage_slot.value
 live board = @slot.value
 pub live cards = in_plot_order(@board.cards())
 
@@ -39,19 +40,32 @@ pub fn records(key: Key) -> List<Record> {
 }
 
 pub fn submit(id: Int, reader: Reader, typed: Str) -> Receipt {
-  @slot.change(board => board.submit(id, reader, typed))
+  change(board => board.submit(id, reader, typed))
 }
 
 pub fn save_label(key: Key, id: Int?, label: Label) {
-  @slot.change(board => board.save_label(key, id, label))
+  change(board => board.save_label(key, id, label))
 }
 
-pub fn remove(key: Key, ids: [Int]) { @slot.change(board => board.remove(key, ids)) }
+pub fn remove(key: Key, ids: [Int]) { change(board => board.remove(key, ids)) }
 
-pub fn replace_board(_key: Key, board: Board) { @slot.set(board) }
+pub fn replace_board(key: Key, board: Board) {
+  @slot.set(board)
+  if not @slot.has_failed { dismiss_warning(key) }
+}
+
+// Any damaged text has to go too, or a reload would bring the warning back. The slot only moves it
+// aside when the board changes, so that's done here.
+pub fn dismiss_warning(_key: Key) {
+  if @slot.is_unreadable and Storage.set(:unsent, "board.unread", Storage.get(:unsent, "board")) {
+    _ = Storage.set(:unsent, "board", none)
+  }
+
+  @damage_slot.set(false)
+}
 
 pub fn set_aside(key: Key, id: Int, reader: Reader, is_set_aside: Bool) {
-  @slot.change(board => board.set_aside(key, id, reader, is_set_aside))
+  change(board => board.set_aside(key, id, reader, is_set_aside))
 }
 
 pub fn choose_passphrase(passphrase: Str) {
@@ -60,6 +74,14 @@ pub fn choose_passphrase(passphrase: Str) {
 }
 
 pub fn unlock(passphrase: Str) -> Key? { @lock_slot.value.open(passphrase) }
+
+// A save makes the slot readable again, so any damage is noted first, even if this tab hasn't yet
+// heard of it.
+fn change<R: Owned, E>(make_change: pure fn(edit Board) -> R fails E) -> R fails E {
+  @slot.read_again()
+  if @slot.is_unreadable { @damage_slot.set(true) }
+  @slot.change(make_change)
+}
 
 fn in_plot_order(take cards: List<Card>) -> List<Card> {
   text_order.sort_by(edit cards, card => card.label.plot)
