@@ -70,15 +70,6 @@ pub spec fn is_contested_in(row: Row, column: Int, rows: [Row], votes: [Verdict]
   }
 }
 
-// Lines don't overlap, so no other line has a say in these columns.
-pub proof fn judged_by_its_line(row: Row, start: Int, end: Int, rows: [Row], votes: [Verdict]) {
-  require is_line(row.cells, start, end)
-  claim every column in start..end {
-    is_contested_in(row, column, rows, votes)
-      == (loses_to_two(row, column, rows, votes) and loses_too_much(row, start, end, rows, votes))
-  }
-}
-
 // It's enough to put the contested letters in doubt, whatever else is put in doubt too.
 pub proof fn doubt_keeps_lines(rows: [Row], votes: [Verdict], verdicts: [Verdict]) {
   require verdicts.size == votes.size and every column, verdict in verdicts {
@@ -86,4 +77,13 @@ pub proof fn doubt_keeps_lines(rows: [Row], votes: [Verdict], verdicts: [Verdict
   }
 
   claim lines_are_kept(rows, verdicts)
+
+  // A letter that still loses lost the vote too, on a line that didn't lose too much.
+  prove every row in rows {
+    every column in 0..row.cells.size {
+      if loses_to_two(row, column, rows, verdicts) {
+        loses_to_two(row, column, rows, votes) and not is_contested_in(row, column, rows, votes)
+      }
+    }
+  }
 }

@@ -42,7 +42,6 @@ fn contested_in(row: Row, rows: [Row], votes: [Verdict]) -> List<Int> {
     }
 
     if end < row.cells.size and row.cells[end]?.gap != :new_line { continue }
-    proof losses.judged_by_its_line(row, start, end, rows, votes)
     contested += contested_on(row, start, end, rows, votes)
     start = end
   }
@@ -68,7 +67,6 @@ fn contested_on(row: Row, start: Int, end: Int, rows: [Row], votes: [Verdict]) -
     if is_narrow_loss(row, column, rows, votes) { lost.push(column) }
   }
 
-  prove lost.size == range_list(start, end).count(column => loses_to_two(row, column, rows, votes))
   prove every column: Int {
     lost.has(column) == (start <= column < end and loses_to_two(row, column, rows, votes))
   }

@@ -164,7 +164,11 @@ fn doubt_at(collation: Collation, column: Int) -> Status {
 
   voices = collation.voices(column)
   var rivals = List<Sight>()
-  for voice in voices {
+  for done, voice in voices {
+    invariant every earlier in voices[..done] {
+      not earlier.sight.is_clear() or rivals.has(earlier.sight)
+    }
+
     if voice.sight.is_clear() { rivals.push_unique(voice.sight) }
   }
 
