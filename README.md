@@ -2,7 +2,8 @@
 
 A page for a shared laptop in an old cemetery. Visitors each read a worn stone by themselves, and the
 board lines their readings up letter by letter, carries each card from **unread** through **read
-once** and **disputed** to **agreed**, and sends the next visitor to the letters still in doubt.
+once** and **disputed** to **agreed**, and sends the next visitor to the letters still in doubt. A
+stone that can't be settled ends as **closed with gaps**.
 
 It's written in Stet, whose pages are experimental, and it has only been tried in Chromium.
 
@@ -21,7 +22,22 @@ bad reading aside, download the transcriptions, and save or restore a backup. Ev
 this one browser. To reset a forgotten passphrase, delete `lock` from the site's local storage. If
 the saved board can't be read, the page says so until the keeper restores a backup or dismisses the
 warning at the desk. The next save, or the dismissal, keeps the damaged text under `board.unread`.
-Downloads have the readings in them, so move those off the shared laptop.
+Downloads have the readings and the keeper's notes in them, so move those off the shared laptop.
+
+**Closing.** On a stone's record, the keeper can close any date flag or place in doubt, with that day's
+date and a note of up to 200 characters if they like. It leaves the Look again lists and the visitor's
+card, and goes under "Closed by the keeper" on the record and in the download. Reopening deletes the
+closure. Closures are saved with their stone, and are in its backups.
+
+- A flag is closed while the stone has one with exactly that wording, from the same source: the agreed
+  letters, or the same reader.
+- A place is closed while the stone has one at the same line, words and letters, whose words are
+  written just as before in the download. Who typed them, and "probably lost", make no difference.
+- A closure that matches nothing is marked "No longer applies" on the record, where it can be deleted,
+  and is left out of the download. It applies again if the same flag or place comes back.
+- A stone that would be disputed, and has at least one place and none that's open, is **closed with
+  gaps**. Flags play no part. It isn't counted as agreed, and no visitor is sent to it. A visitor can
+  still take its card, and their reading counts like any other.
 
 ## Its rules
 
@@ -109,6 +125,13 @@ word that comes twice running, on one line or two, and for three copies or more.
 - Only tested: spelling and spacing the letters for the check, finding the dates and ages in them, whose they
   are, which days are impossible, ages in months, weeks or days, and the wording of a flag.
 
+**Nothing is treated as closed unless the keeper closed exactly what it now says.**
+
+**Closing or reopening never changes a letter, agrees one, or removes a flag from the record or the
+download.**
+
+**No visitor ever sees a keeper's note, before or after handing in.**
+
 It's also proved that the page only removes stones or restores a backup after the keeper says yes. That
 the warning of a damaged board stays until the keeper has dealt with it is only tested.
 
@@ -134,8 +157,8 @@ the warning of a damaged board stays until the keeper has dealt with it is only 
 - A place in a double is filled by any letter, even a wrong one or a `?`, but not by a stretch. Part of
   a word fills that word's place if it has no wrong letter. Until two readers have filled both
   places, the extra copy is outvoted, or else stays in doubt.
-- A stone with a part that nobody can read stays disputed. After three readers, that place is called
-  "probably lost", and visitors are no longer sent to it.
+- A stone with a part that nobody can read stays disputed until the keeper closes that place. After
+  three readers, it's called "probably lost", and visitors are no longer sent to it.
 - A stone whose letters are agreed is agreed even if its dates are wrong. It keeps its flag.
 - Dates are read in English, with Arabic figures. Of 3.4.1801 only the year is used. "In her 67th
   year" means 66, and an age in days may be two out.
@@ -153,10 +176,8 @@ the warning of a damaged board stays until the keeper has dealt with it is only 
 - A reload loses a half-typed reading.
 - A birth that follows the age, as in "died 1860 aged 40, born 1801", isn't checked, and nor is "1801 to
   1860". A guess would misjudge family stones.
-- In "died 1860, buried on 6 May 1860 aged 40", the date isn't directly after BURIED, so the age isn't
-  checked. Names aren't understood, so in "John 1801-1860, Mary buried 1870 aged 65" the age is taken for
-  John's, and raises a false flag. ALSO before Mary, or an age for John, keeps them apart.
-- The keeper can't yet mark a flag as seen, so six masons' mistakes fill the short list.
+- Names aren't understood, so in "John 1801-1860, Mary buried 1870 aged 65" the age is taken for John's,
+  and raises a false flag. ALSO before Mary, or an age for John, keeps them apart.
 - A slip can mislead the alignment if it happens to match the word beside it, as "LEES" does
   "LEE SON". So can words that are nearly the same, as in "1 11 11" or two lines that end in one year.
   A word may then be lost, or a reader be taken to have filled a place, or to have skipped it. A line
@@ -188,8 +209,9 @@ accent that isn't on a letter. Saved readings are read by these rules too.
 - **Born and died:** BORN; DIED, DEPARTED, OBIIT or FELL ASLEEP; and two dates side by side. A date
   with no label is a death if an age follows it, and ALSO begins a new person. A lone B directly before
   one date, with a lone D directly before the next, means born and died. The D of A.D. never does.
-- **A burial:** a date directly after BURIED or INTERRED. If a death has been given, the age stays with
-  that death, and the burial is only checked for an impossible day. If not, it's a date with no label.
+- **A burial:** a date directly after BURIED or INTERRED, with or without ON. If a death has been given,
+  the age stays with that death, and the burial is only checked for an impossible day. If not, it's a
+  date with no label.
 - **A date:** a year of four figures, after any day and month in either order. A day may end in ST, ND,
   RD, TH or D. A month is its first three letters or more, or JANY, JANRY, FEBY, FEBRY, APL, AUGT,
   SEPR, SEPTR, OCTR, NOVR or DECR. THE, YE, DAY, OF, IN, YEAR, OUR, LORD and A.D. may be part of it.
