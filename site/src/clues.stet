@@ -36,6 +36,9 @@ pub fn find(text: Str) -> List<Clue> {
     (clue, used) = read_clue(rest)
     if clue != :other or not begins_with_link(rest) { clues.push(clue) }
     at += used
+
+    // In "BURIED ON 6 MAY 1860", the date is still the burial's.
+    if clue == :buried and words.get(at) == "ON" { at += 1 }
   }
 
   clues

@@ -180,7 +180,8 @@ test "a burial after a death adds a flag if its day is impossible, and changes n
   lives: List<(CarvedDate, CarvedDate, CarvedDate, u8, Wording)>,
   pick: u8,
 ) {
-  label = ["buried", "interred", "at Leeds and was buried"][Int(pick) % 3]
+  label =
+    ["buried", "interred", "at Leeds and was buried", "buried on", "interred on"][Int(pick) % 5]
   var carved = "", expected = List<Finding>()
   for (birth, death, burial, age, wording) in lives.first_items(3) {
     (born, died, buried) = (birth.wordings().1, death.wordings().1, burial.wordings().1)
@@ -351,4 +352,22 @@ test "a burial still stands for a death that has no date" {
   expect outcomes("John born 1801 died 1860 also Mary buried 1870 aged 65")
     == [:unchecked, :unchecked]
   expect outcomes("John 1801-1860 aged 59 Mary buried 1870 aged 65") == [:adds_up, :unchecked]
+}
+
+test "a burial on a date doesn't take the age away either" {
+  for burial in ["buried on 6 May 1860", "interred on the 6th of May 1860"] {
+    expect outcomes("born 1801 died 3 May 1860 {burial} aged 40") == [:flagged]
+    expect sentence("born 1801 died 3 May 1860 {burial} aged 59")
+      == "Born 1801 and died 3 May 1860 fits “AGED 59”."
+  }
+}
+
+test "ON after BURIED or INTERRED makes no difference, whatever is around it" (picks: List<u8>) {
+  pieces = [
+    "BURIED", "INTERRED", "BORN", "DIED", "B", "D", "ALSO", "AGED 40", "THE", "31 APR", "6 M?Y",
+    "1801", "1860", "18?0", "HILL",
+  ]
+  plain = picks.map(pick => "{pieces[Int(pick) % pieces.size]}").join(" ")
+  expect check(plain.replace("BURIED", "BURIED ON").replace("INTERRED", "INTERRED ON"))
+    == check(plain)
 }
