@@ -1,9 +1,6 @@
 // The keeper's list of places to look at again, across the whole cemetery.
 import ./board { Label, Record }
-import ./doubts { Doubt }
-import ./study { Flag }
-
-pub type Reason = dates(Flag) | letters(Doubt)
+import ./reasons { Reason }
 
 pub data Errand { id: Int, label: Label, reason: Reason }
 
@@ -26,24 +23,8 @@ pub fn list(records: [Record]) -> List<Errand> {
   records.flat_map(errands_for).sorted_by(errand => rank(errand.reason))
 }
 
-pub fn Errand.heading(self) -> Text {
-  match @reason {
-    :dates(_) => "Dates don't add up"
-    :letters(doubt) => doubt.heading()
-  }
-}
-
-pub fn Errand.detail(self) -> Text {
-  match @reason {
-    :dates(flag) => "{flag.source()}: {flag.text}"
-    :letters(doubt) => doubt.detail()
-  }
-}
-
 fn errands_for(record: Record) -> List<Errand> {
-  (id, label) = (record.id, record.label)
-  record.study.flags.map(flag => Errand { id, label, reason: :dates(flag) })
-    + record.study.doubts.map(doubt => Errand { id, label, reason: :letters(doubt) })
+  reasons.all_in(record.study).map(reason => Errand { id: record.id, label: record.label, reason })
 }
 
 fn rank(reason: Reason) -> Int {

@@ -31,9 +31,9 @@ view ErrandCard(errand: Errand, on.open) {
     <span class="what">
       <strong>
         <Icon name={if errand.reason is :dates(_) { icons.flag } else { icons.search }}/>
-        {errand.heading()}
+        {errand.reason.heading()}
       </strong>
-      <span class="detail">{errand.detail()}</span>
+      <span class="detail">{errand.reason.detail()}</span>
     </span>
   </button>
 }
