@@ -1,8 +1,11 @@
+import time
 import ./reading { Reader, Reading }
 import ./study
 import ./transcript
 
 const names: [Str] = ["Ada", "Ben", "Cy", "Di", "Eve", "Flo", "Gus"]
+
+pub const day = time.Date { year: 2027, month: 1, day: 9 }
 
 // Gives each text to a different reader: Ada, Ben, Cy and so on.
 pub fn readings(texts: [Str]) -> List<Reading> {

@@ -1,12 +1,13 @@
 // Says where a transcription's doubts are. Visitors see that before they read the stone, so this
 // file is only given an outline, which has no letters.
+import json { Json }
 import ./marks { Gap }
 
 // The room that one letter takes up.
 pub data Tile { gap: Gap, is_agreed: Bool }
 
 // Both ends are included.
-pub data Span { first: Int, last: Int }
+pub data Span is Json { first: Int, last: Int }
 
 // Where to look. It has only numbers, so that it can be shown to someone who hasn't read the stone.
 // Lines, words and letters count from 1. `letters` is there if the doubt is in part of one word,

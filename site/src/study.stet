@@ -1,4 +1,5 @@
 // A study is all that can be worked out from one stone's readings. None of it is ever saved.
+import json { Json }
 import ./blanks
 import ./collation { Collation, Row }
 import ./dates { Finding }
@@ -19,7 +20,7 @@ pub table Stage | label: Str {
 }
 
 // Dates that don't add up, in one person's reading, or in the agreed letters if `reader` is none.
-pub data Flag { reader: Text?, text: Text }
+pub data Flag is Json { reader: Text?, text: Text }
 
 pub fn Flag.source(self) -> Text {
   if @reader is some(name) { "In the reading by {name}" } else { "In the agreed letters" }
