@@ -1,7 +1,10 @@
 // The board holds the stones and their readings. The readings are private to this file: a `Card`
 // has none of their letters, and getting them takes a visitor's `Receipt` or the keeper's `Key`.
+// Only the `Key` gets a stone's closures, which have the keeper's notes.
 import json { Json }
+import time
 import unicode
+import ./closures { Closure, Note, Subject }
 import ./doubts
 import ./lock { Key }
 import ./marks
@@ -18,7 +21,7 @@ pub type Shape = round | pointed | shouldered | square
 // What a visitor is told in order to find a stone.
 pub data Label is Json { plot: Text, whereabouts: Text, shape: Shape, is_invented: Bool = false }
 
-data Stone is Json { label: Label, readings: List<Reading> = [] }
+data Stone is Json { label: Label, readings: List<Reading> = [], closures: List<Closure> = [] }
 
 pub type Board { stones: Map<Int, Stone> = Map(), next_id: Int = 1 }
   // Nobody reads a stone twice. By then they have seen what the others wrote.
@@ -75,7 +78,13 @@ pub data Card {
 pub type Receipt { pub readonly id: Int, pub readonly reader: Reader }
 
 // All that the keeper may know of a stone.
-pub data Record { key id: Int, label: Label, readings: List<Reading>, study: Study }
+pub data Record {
+  key id: Int,
+  label: Label,
+  readings: List<Reading>,
+  closures: List<Closure>,
+  study: Study,
+}
 
 pub table Refusal | message: Str {
   stone_is_gone   | "The keeper has taken this stone off the board."
@@ -86,6 +95,9 @@ pub table Refusal | message: Str {
   long_reading    | "That's too long for one stone. Keep it to 1,000 characters."
   no_plot         | "Give the stone a plot number."
   plot_is_taken   | "Another stone has that plot number."
+  long_note       | "That note is too long. Keep it to 200 characters."
+  has_changed     | "A reading has changed this since you saw it, so it hasn't been closed."
+  already_closed  | "This has been closed already."
 }
 
 pub fn Board.new() -> Board { Board {} }
@@ -102,6 +114,7 @@ pub fn Board.add(edit self, label: Label) -> Int {
 // Adds a stone if `id` is none, and otherwise changes its label.
 pub fn Board.save_label(edit self, _key: Key, id: Int?, label: Label) {
   claim every other, stone in old @stones { @stones.get(other)?.readings == stone.readings }
+  claim every other, stone in old @stones { @stones.get(other)?.closures == stone.closures }
 
   if label.plot.is_blank() { fail Refusal.no_plot }
   if @stones.any(
@@ -138,6 +151,7 @@ pub fn Board.submit(edit self, id: Int, reader: Reader, typed: Str) -> Receipt {
   }
 
   claim every other, stone in old @stones { other == id or @stones.get(other) == stone }
+  claim every other, stone in old @stones { @stones.get(other)?.closures == stone.closures }
 
   if @refusal(id, reader, typed) is some(refusal) { fail refusal }
   @stones[id].readings.push(Reading { reader, typed })
@@ -184,11 +198,18 @@ pub fn Board.record(self, _key: Key, id: Int) -> Record? {
   claim if result is some(record) {
     record.id == id
       and record.readings == @stones[id].readings
+      and record.closures == @stones[id].closures
       and record.study == study.of(record.readings)
   }
 
   stone = try @stones.get(id)
-  Record { id, label: stone.label, readings: stone.readings, study: study.of(stone.readings) }
+  Record {
+    id,
+    label: stone.label,
+    readings: stone.readings,
+    closures: stone.closures,
+    study: study.of(stone.readings),
+  }
 }
 
 pub fn Board.records(self, key: Key) -> List<Record> {
@@ -205,6 +226,8 @@ pub fn Board.set_aside(edit self, _key: Key, id: Int, reader: Reader, is_set_asi
   claim every other, stone in old @stones {
     @stones.get(other) is some(now) and has_same_words(now.readings, stone.readings)
   }
+
+  claim every other, stone in old @stones { @stones.get(other)?.closures == stone.closures }
 
   // It changes whether that one reading counts, and no other.
   claim every other, stone in old @stones {
@@ -226,6 +249,50 @@ pub fn Board.set_aside(edit self, _key: Key, id: Int, reader: Reader, is_set_asi
 spec fn has_same_words(a: [Reading], b: [Reading]) -> Bool {
   a.size == b.size
     and every i in 0..a.size { a[i].reader == b[i].reader and a[i].typed == b[i].typed }
+}
+
+// `subject` is what the keeper saw. Another tab may have changed the stone since.
+pub fn Board.close(edit self, _key: Key, id: Int, subject: Subject, date: time.Date, note: Str) {
+  claim succeeds
+    == ((old @stones).get(id) is some(stone)
+      and note.char_count() <= 200
+      and closures.subjects_in(study.of(stone.readings)).has(subject)
+      and stone.closures.all(closure => closure.subject != subject))
+  claim if fails { identical(self, old self) }
+  claim if succeeds {
+    @stones[id].closures == (old @stones)[id].closures + [Closure { subject, date, note }]
+  }
+
+  // No reading changes, so neither does anything that's worked out from them.
+  claim only_closures_differ(@stones, old @stones, id)
+
+  stone = @stones.get(id) else fail Refusal.stone_is_gone
+  if not closures.subjects_in(study.of(stone.readings)).has(subject) { fail Refusal.has_changed }
+  if stone.closures.any(closure => closure.subject == subject) { fail Refusal.already_closed }
+  closure = Closure { subject, date, note: Note.of(note) else fail Refusal.long_note }
+  @stones[id].closures.push(closure)
+}
+
+// Deletes a closure, whether or not it still applies.
+pub fn Board.reopen(edit self, _key: Key, id: Int, subject: Subject) {
+  claim if (old @stones).get(id) is some(stone) {
+    @stones[id].closures == stone.closures.filter(closure => closure.subject != subject)
+  }
+
+  claim only_closures_differ(@stones, old @stones, id)
+
+  if @stones.has(id) {
+    @stones[id].closures.retain(closure => closure.subject != subject)
+  }
+}
+
+spec fn only_closures_differ(now: Map<Int, Stone>, before: Map<Int, Stone>, id: Int) -> Bool {
+  now.size == before.size and every other, stone in before {
+    now.get(other) is some(it)
+      and it.label == stone.label
+      and it.readings == stone.readings
+      and (other == id or it.closures == stone.closures)
+  }
 }
 
 pub fn Board.cards(self) -> List<Card> {

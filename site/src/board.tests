@@ -1,4 +1,5 @@
 import ./helpers
+import ./lock { Lock }
 
 const ada = Reader { name: "Ada" }
 const ben = Reader { name: "Ben" }
@@ -62,4 +63,82 @@ test "a saved board in which someone read a stone twice isn't loaded" {
   _ = board.submit(1, ben, "Ann")
   expect json.try_decode<Board>(json.encode(board)) == board
   expect json.try_decode<Board>(json.encode(board).replace("Ben", "ADA")) is none
+}
+
+fn keepers_key() -> Key {
+  var lock = Lock()
+  lock.choose("lychgate", "salt")
+  lock.open("lychgate") else panic("it's the same passphrase")
+}
+
+const no_such_day =
+  Subject.flag(study.Flag { reader: "Ada", text: "There was no 30 February 1839." })
+
+// Ada's reading of each stone has a day that never was.
+fn two_flagged_stones() -> Board {
+  var board = two_stones()
+  for id in [1, 2] { _ = board.submit(id, ada, "died 30 Feb 1839") }
+  board
+}
+
+fn notes_on(board: Board, id: Int) -> List<Text> {
+  board.stones[id].closures.map(closure => "{closure.note}")
+}
+
+test "a note of 200 characters is taken, and one of 201 closes nothing" {
+  var board = two_flagged_stones()
+  expect board.close(
+    keepers_key(),
+    1,
+    no_such_day,
+    helpers.day,
+    "é".repeat(201),
+  ) fails Refusal.long_note
+  expect board == two_flagged_stones()
+  board.close(keepers_key(), 1, no_such_day, helpers.day, "é".repeat(200))
+  expect notes_on(board, 1) == ["é".repeat(200)] and notes_on(board, 2) == []
+}
+
+test "only what's open on a stone now can be closed" {
+  key = keepers_key()
+  var board = two_flagged_stones()
+  board.close(key, 1, no_such_day, helpers.day, "First")
+  expect board.close(key, 1, no_such_day, helpers.day, "Second") fails Refusal.already_closed
+  _ = board.submit(2, ben, "died 30 Feb 1839")
+  expect board.close(key, 2, no_such_day, helpers.day, "") fails Refusal.has_changed
+  expect board.close(key, 3, no_such_day, helpers.day, "") fails Refusal.stone_is_gone
+  expect notes_on(board, 1) == ["First"] and notes_on(board, 2) == []
+}
+
+test "reopening leaves the board as it was before, and other stones' closures alone" {
+  key = keepers_key()
+  var board = two_flagged_stones()
+  for id in [1, 2] { board.close(key, id, no_such_day, helpers.day, "So carved.") }
+  board.reopen(key, 1, no_such_day)
+  expect notes_on(board, 1) == [] and notes_on(board, 2) == ["So carved."]
+  for id in [2, 3] { board.reopen(key, id, no_such_day) }
+  expect board == two_flagged_stones()
+}
+
+test "closures outlast an edit of the card and a save, and go with their stone" {
+  key = keepers_key()
+  var board = two_flagged_stones()
+  board.close(key, 2, no_such_day, helpers.day, "So carved.")
+  label = Label { plot: "E1", whereabouts: "By the gate", shape: :square }
+  board.save_label(key, 2, label)
+  expect notes_on(board, 2) == ["So carved."]
+  expect json.try_decode<Board>(json.encode(board)) == board
+  expect json.try_decode<Board>(json.encode(board).replace("So carved.", "x".repeat(201))) is none
+
+  board.remove(key, [2])
+  board.save_label(key, none, label)
+  expect not json.encode(board).contains("So carved.")
+}
+
+test "a board that was saved before there were closures opens as it was, with none" {
+  saved = `{"stones":[[2,{"label":{"plot":"A2","whereabouts":"","shape":"round","is_invented":false},"readings":[{"reader":{"name":"Ada"},"typed":"died 30 Feb 1839","is_set_aside":false}]}]],"next_id":3}`
+  var board = two_flagged_stones()
+  board.remove(keepers_key(), [1])
+  expect json.try_decode<Board>(saved) == board
+  expect json.try_decode<Board>(saved.replace(`"next_id":3`, `"next_id":2`)) is none
 }
