@@ -96,7 +96,7 @@ pub table Refusal | message: Str {
   no_plot         | "Give the stone a plot number."
   plot_is_taken   | "Another stone has that plot number."
   long_note       | "That note is too long. Keep it to 200 characters."
-  has_changed     | "A reading has changed this since you saw it, so it hasn't been closed."
+  has_changed     | "This has changed since you chose it, so it hasn't been closed."
   already_closed  | "This has been closed already."
 }
 

@@ -98,3 +98,25 @@ pub fn lapsed(study: Study, closures: [Closure]) -> List<Closure> {
 }
 
 pub fn subjects_in(study: Study) -> List<Subject> { reasons.all_in(study).map(subject_of) }
+
+pub fn Subject.heading(self) -> Text {
+  match self {
+    :flag(flag) => Reason.dates(flag).heading()
+    :place(passage) => places.describe(passage.line, passage.words, passage.letters)
+  }
+}
+
+pub fn Subject.detail(self) -> Text {
+  match self {
+    :flag(flag) => Reason.dates(flag).detail()
+    :place(passage) => passage.written
+  }
+}
+
+// Tells one of a stone's flags or places from the others.
+pub fn Subject.name(self) -> Text { if self is :flag(_) { @detail() } else { @heading() } }
+
+pub fn Closure.remark(self) -> Text {
+  when = "Closed on {@date.day} {time.month_names[@date.month - 1]} {@date.year}"
+  if @note.is_empty() { "{when}." } else { "{when}: {@note}" }
+}

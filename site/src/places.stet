@@ -75,9 +75,11 @@ spec fn letter_at(outline: [Tile], at: Int) -> Int {
   if at == 0 or outline[at].gap != :joined { 1 } else { letter_at(outline, at - 1) + 1 }
 }
 
-pub fn Place.description(self) -> Text {
-  words = "Line {@line}, {@words.named("word")}"
-  if @letters is some(letters) { "{words}, {letters.named("letter")}" } else { words }
+pub fn Place.description(self) -> Text { describe(@line, @words, @letters) }
+
+pub fn describe(line: Int, words: Span, letters: Span?) -> Text {
+  text = "Line {line}, {words.named("word")}"
+  if letters is some(span) { "{text}, {span.named("letter")}" } else { text }
 }
 
 fn Span.named(self, noun: Str) -> Text {

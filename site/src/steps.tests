@@ -29,3 +29,27 @@ pub fn open_desk(tab: BrowserTab) {
   if tab.is_visible("Passphrase again") { tab.type("Passphrase again", "lychgate") }
   tab.click("Open the desk")
 }
+
+pub const b5_flag =
+  "In the agreed letters: Born 12 March 1810 and died 2 February 1871 makes 60 years, which doesn't fit “AGED 61 YEARS”."
+
+// Closes a flag or a place on the record that's showing.
+pub fn close(tab: BrowserTab, name: Str, note: Str = "") {
+  tab.click("Close {name}")
+  tab.type("Note (optional)", note)
+  tab.click("Close it")
+}
+
+// Goes from the board to a stone's record.
+pub fn open_record(tab: BrowserTab, plot: Str) {
+  open_desk(tab)
+  tab.click("Open {plot}")
+}
+
+// Each row under "Closed by the keeper", with its parts between bars.
+pub fn closed_rows(tab: BrowserTab) -> List<Text> {
+  List.filled_by(
+    tab.count(css(".closures li")),
+    i => tab.texts(css(".closures li:nth-child({i + 1}) > div > *")).join(" | "),
+  )
+}

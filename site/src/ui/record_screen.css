@@ -1,7 +1,13 @@
 .part { display: grid; gap: 0.6rem; }
-.doubts, .readings { display: grid; gap: 0.6rem; margin: 0; padding: 0; list-style: none; }
-.doubts li { display: grid; margin: 0; padding-left: 0.75rem; border-left: 3px solid var(--chalk); overflow-wrap: anywhere; }
-.readings { grid-template-columns: repeat(auto-fill, minmax(11.5rem, 1fr)); }
+
+.readings {
+  display: grid;
+  grid-template-columns: repeat(auto-fill, minmax(11.5rem, 1fr));
+  gap: 0.6rem;
+  margin: 0;
+  padding: 0;
+  list-style: none;
+}
 
 .readings li {
   display: grid;

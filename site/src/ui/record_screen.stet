@@ -3,6 +3,7 @@ import icons { Icon }
 import ../board { Record }
 import ../lock { Key }
 import ../reading { Reading }
+import ./closing_lists { ClosingLists }
 import ./grid { Grid }
 import ./inscription { DateChecks, Inscription }
 import ./label_dialog { LabelDialog }
@@ -48,7 +49,7 @@ pub view RecordScreen(desk_key: Key, record: Record) {
   <div class="halves">
     <div class="stack">
       <Inscription study={record.study}/>
-      if not record.study.doubts.is_empty() { <Doubts record={record}/> }
+      <ClosingLists desk_key={desk_key} record={record}/>
       <DateChecks study={record.study}/>
       if record.label.is_invented and saved.card(record.id) is some(card) { <Viewer card={card}/> }
     </div>
@@ -69,17 +70,6 @@ pub view RecordScreen(desk_key: Key, record: Record) {
       </div>
     }
   </div>
-}
-
-view Doubts(record: Record) {
-  <section class="part">
-    <h2>"Look again"</h2>
-    <ol class="doubts">
-      for doubt in record.study.doubts {
-        <li><strong>{doubt.heading()}</strong> <span class="muted">{doubt.detail()}</span></li>
-      }
-    </ol>
-  </section>
 }
 
 view Original(reading: Reading, on.count: Bool) {

@@ -2,9 +2,11 @@
 // with a visitor's `Receipt` or the keeper's `Key`.
 import codec
 import json
+import locale
 import storage
 import extra/text_order
 import ../board { Board, Card, Label, Receipt, Record, Refusal }
+import ../closures { Subject }
 import ../invented
 import ../lock { Key, Lock }
 import ../reading { Reader, Reading }
@@ -66,6 +68,15 @@ pub fn dismiss_warning(_key: Key) {
 
 pub fn set_aside(key: Key, id: Int, reader: Reader, is_set_aside: Bool) {
   change(board => board.set_aside(key, id, reader, is_set_aside))
+}
+
+pub fn close(key: Key, id: Int, subject: Subject, note: Str) {
+  today = locale.local_date(Clock.now()) else panic("a browser knows its own time zone")
+  change(board => board.close(key, id, subject, today, note))
+}
+
+pub fn reopen(key: Key, id: Int, subject: Subject) {
+  change(board => board.reopen(key, id, subject))
 }
 
 pub fn choose_passphrase(passphrase: Str) {

@@ -1,0 +1,1 @@
+.subject { display: grid; overflow-wrap: anywhere; }
