@@ -1,5 +1,7 @@
 // Writes the transcriptions as plain text, for the keeper to file or pass on.
 import ./board { Record }
+import ./closures
+import ./reasons { Reason }
 import ./transcript
 
 const preface = """
@@ -26,8 +28,16 @@ fn entry(record: Record) -> Text {
   text += ", by {readers.join(", ")}\n\n"
   for line in transcript.bracketed(study.spots).lines() { text += "    {line}\n" }
 
-  if not study.flags.is_empty() or not study.doubts.is_empty() { text += "\nLook again:\n" }
-  for flag in study.flags { text += "- {flag.source()}: {flag.text}\n" }
-  for doubt in study.doubts { text += "- {doubt.heading()}. {doubt.detail()}\n" }
+  open = closures.still_open(study, record.closures)
+  if not open.is_empty() { text += "\nLook again:\n" }
+  for reason in open { text += "- {in_full(reason)}\n" }
+
+  closed = closures.closed(study, record.closures)
+  if not closed.is_empty() { text += "\nClosed by the keeper:\n" }
+  for item in closed { text += "- {in_full(item.reason)}\n  {item.closure.remark()}\n" }
   text
+}
+
+fn in_full(reason: Reason) -> Text {
+  if reason is :dates(_) { reason.detail() } else { "{reason.heading()}. {reason.detail()}" }
 }

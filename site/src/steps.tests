@@ -23,6 +23,9 @@ pub fn plots_in(tab: BrowserTab, stage: Str) -> List<Text> {
 pub const eliza =
   "In memory of\nEliza Thackray\nwife of Josiah\nborn 3 May 1791\ndied 9 Oct 1848\naged 57 years"
 
+pub const ann_pardoe =
+  "Ann Pardoe\n1799 - 1862 aged 63\nalso her sister\nHester\n1803 - 1880 aged 76"
+
 pub fn open_desk(tab: BrowserTab) {
   tab.click("Keeper's desk")
   tab.type("Passphrase", "lychgate")

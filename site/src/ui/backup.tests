@@ -1,7 +1,9 @@
 import json
 import test_tabs { BrowserTab, css, open_tab }
 import ../invented
-import ../steps { hand_in, open_desk, plots_in, read_stone, take_card }
+import ../steps {
+  ann_pardoe, b5_flag, close, hand_in, open_desk, open_record, plots_in, read_stone, take_card,
+}
 
 with test_tabs
 
@@ -37,6 +39,58 @@ test "the transcriptions have each stone's text, readers, flags and doubts" {
     Stone A7 (invented): Against the north wall
     Unread
     """)
+}
+
+// Goes from a record to the desk, and downloads the transcriptions.
+fn transcriptions(tab: BrowserTab) -> Text {
+  tab.click("Back to the desk")
+  tab.click("Download the transcriptions")
+  tab.downloads().last()?.text() else panic("there was a download")
+}
+
+test "the transcriptions have a closed flag in full, and are as they were once it's reopened" {
+  tab = open_tab("/")
+  open_record(tab, "B5")
+  at_first = transcriptions(tab)
+  tab.click("Open B5")
+  close(tab, b5_flag, note: "So carved.")
+  expect at_first.contains("Look again:\n- {b5_flag}\n")
+  expect transcriptions(tab) == at_first.replace(
+    "Look again:\n- {b5_flag}\n",
+    "Closed by the keeper:\n- {b5_flag}\n  Closed on 1 March 2027: So carved.\n",
+  )
+
+  tab.click("Open B5")
+  tab.click("Reopen {b5_flag}")
+  expect transcriptions(tab) == at_first
+}
+
+test "the transcriptions part open places from closed, and leave out what no longer applies" {
+  tab = open_tab("/")
+  open_record(tab, "D2")
+  close(tab, "Line 1, word 1, letter 4")
+  expect transcriptions(tab).ends_with("""
+        ANN[E/-] PARDOE
+        1799 1862 AGED 63
+        ALSO HER SISTER
+        [L/H]ESTER
+        1803 1880 AGED 76
+
+    Look again:
+    - Line 4, word 1, letter 1: readers differ. LESTER (Idris) · HESTER (Priya)
+
+    Closed by the keeper:
+    - Line 1, word 1, letter 4: readers differ. ANNE (Idris) · ANN (Priya)
+      Closed on 1 March 2027.
+
+    """)
+
+  tab.click("Open D2")
+  close(tab, "Line 4, word 1, letter 1")
+  tab.click("Lock the desk")
+  read_stone(tab, "D2", "Ada", ann_pardoe)
+  open_record(tab, "D2")
+  expect transcriptions(tab).ends_with("    HESTER\n    1803 1880 AGED 76\n")
 }
 
 test "a backup carries the readings to another laptop" {

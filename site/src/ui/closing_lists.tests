@@ -1,5 +1,5 @@
 import test_tabs { BrowserTab, css, open_blank_tab, open_tab, role, wait }
-import ../steps { b5_flag, close, closed_rows, open_record, plots_in, read_stone }
+import ../steps { ann_pardoe, b5_flag, close, closed_rows, open_record, plots_in, read_stone }
 
 with test_tabs
 
@@ -35,12 +35,7 @@ test "closures that match nothing stay on the record, until the keeper deletes t
   close(tab, "Line 1, word 1, letter 4", note: "Chipped.")
   close(tab, "Line 4, word 1, letter 1")
   tab.click("Lock the desk")
-  read_stone(
-    tab,
-    "D2",
-    "Ada",
-    "Ann Pardoe\n1799 - 1862 aged 63\nalso her sister\nHester\n1803 - 1880 aged 76",
-  )
+  read_stone(tab, "D2", "Ada", ann_pardoe)
   expect plots_in(tab, "agreed") == ["B5", "B9", "D2"]
 
   open_record(tab, "D2")
