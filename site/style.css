@@ -23,6 +23,7 @@ h1, h2, h3 { font-family: var(--font-heading); font-weight: 600; letter-spacing:
 .stage-read_once { --stage: light-dark(#5f7f9c, #8aabc9); }
 .stage-disputed { --stage: var(--chalk); }
 .stage-agreed { --stage: var(--agreed); }
+.stage-closed_with_gaps { --stage: light-dark(#7d6a8f, #b3a0c6); }
 
 .page {
   max-width: 78rem;

@@ -77,6 +77,9 @@ pub data Card {
 // Only `Board.submit` can make a receipt.
 pub type Receipt { pub readonly id: Int, pub readonly reader: Reader }
 
+// The difference that one person's reading makes. It can lose letters as well as gain them.
+pub data Contribution { stage_without: Stage, letters_gained: Int }
+
 // All that the keeper may know of a stone.
 pub data Record {
   key id: Int,
@@ -85,6 +88,8 @@ pub data Record {
   closures: List<Closure>,
   study: Study,
 }
+
+pub fn Record.stage(self) -> Stage { closures.stage_of(@study, @closures) }
 
 pub table Refusal | message: Str {
   stone_is_gone   | "The keeper has taken this stone off the board."
@@ -191,6 +196,17 @@ pub fn Board.readings(self, receipt: Receipt) -> List<Reading>? {
   claim (result is not none) == @has_read(receipt.id, receipt.reader)
 
   if @has_read(receipt.id, receipt.reader) { @stones[receipt.id].readings } else { none }
+}
+
+pub fn Board.contribution(self, receipt: Receipt) -> Contribution? {
+  claim (result is not none) == @has_read(receipt.id, receipt.reader)
+
+  readings = try @readings(receipt)
+  without = study.of(readings.filter(reading => reading.reader != receipt.reader))
+  Contribution {
+    stage_without: closures.stage_of(without, @stones[receipt.id].closures),
+    letters_gained: study.of(readings).agreed_letters() - without.agreed_letters(),
+  }
 }
 
 pub fn Board.record(self, _key: Key, id: Int) -> Record? {
@@ -309,16 +325,20 @@ fn card_for(id: Int, stone: Stone) -> Card {
   spec studied = study.of(stone.readings)
   spec outline = doubts.outline_of(studied.spots)
 
-  // This is all that a card holds, and none of it is a letter or a name. A new field has to be
-  // accounted for here.
+  // This is all that a card holds, and none of it is a letter, a name or a note. A new field has to
+  // be accounted for here.
   claim result == Card {
     id,
     label: stone.label,
-    stage: studied.stage,
+    stage: closures.stage_of(studied, stone.closures),
     readers: stone.readings.count(reading => not reading.is_set_aside),
     agreed_percent: result.agreed_percent,
     lines: outline.count(tile => tile.gap == :new_line),
-    places: studied.doubts.filter(doubt => doubt.kind != :lost).map(doubt => doubt.place),
+    places: studied.doubts
+      .filter(
+        doubt => doubt.kind != :lost and not closures.is_closed(:letters(doubt), stone.closures)
+      )
+      .map(doubt => doubt.place),
   }
 
   claim result.agreed_percent
@@ -332,12 +352,17 @@ fn card_for(id: Int, stone: Stone) -> Card {
     any site in places.find(outline) { site.place == place }
   }
 
-  // The next visitor is sent to each doubtful letter of a disputed stone, unless it's lost.
+  // The next visitor is sent to each doubtful letter of a disputed stone, unless it's lost or
+  // the keeper has closed its place.
   claim every at, spot in studied.spots {
-    if result.stage == :disputed
+    if studied.stage == :disputed
         and spot.status is not :agreed(_)
         and not doubts.is_lost(studied.collation, spot) {
-      any place in result.places { places.points_to(place, outline, at) }
+      (any place in result.places { places.points_to(place, outline, at) })
+        or any doubt in studied.doubts {
+          places.points_to(doubt.place, outline, at)
+            and closures.is_closed(:letters(doubt), stone.closures)
+        }
     }
   }
 
@@ -345,10 +370,14 @@ fn card_for(id: Int, stone: Stone) -> Card {
   Card {
     id,
     label: stone.label,
-    stage: found.stage,
+    stage: closures.stage_of(found, stone.closures),
     readers: found.collation.rows.size,
     agreed_percent: found.agreed_percent(),
     lines: found.spots.count(spot => spot.gap == :new_line),
-    places: found.doubts.filter(doubt => doubt.kind != :lost).map(doubt => doubt.place),
+    places: found.doubts
+      .filter(
+        doubt => doubt.kind != :lost and not closures.is_closed(:letters(doubt), stone.closures)
+      )
+      .map(doubt => doubt.place),
   }
 }

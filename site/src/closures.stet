@@ -4,7 +4,7 @@ import json { Json }
 import time
 import ./places { Span }
 import ./reasons { Reason }
-import ./study { Flag, Study }
+import ./study { Flag, Stage, Study }
 import ./transcript
 
 pub const longest_note = 200
@@ -57,6 +57,26 @@ pub fn is_closed(reason: Reason, closures: [Closure]) -> Bool {
 fn closure_of(reason: Reason, closures: [Closure]) -> Closure? {
   subject = subject_of(reason)
   closures.first_where(closure => closure.subject == subject)
+}
+
+pub fn stage_of(study: Study, closures: [Closure]) -> Stage {
+  // Flags play no part.
+  claim result
+    == if study.stage == :disputed
+        and study.doubts.size >= 1
+        and every doubt in study.doubts { is_closed(:letters(doubt), closures) } {
+          :closed_with_gaps
+        } else {
+          study.stage
+        }
+
+  // Closing never agrees a stone, or takes its agreement away.
+  claim (result == :agreed) == (study.stage == :agreed)
+
+  is_finished = study.stage == :disputed
+    and not study.doubts.is_empty()
+    and study.doubts.all(doubt => is_closed(:letters(doubt), closures))
+  if is_finished { :closed_with_gaps } else { study.stage }
 }
 
 pub fn still_open(study: Study, closures: [Closure]) -> List<Reason> {
@@ -114,7 +134,9 @@ pub fn Subject.detail(self) -> Text {
 }
 
 // Tells one of a stone's flags or places from the others.
-pub fn Subject.name(self) -> Text { if self is :flag(_) { @detail() } else { @heading() } }
+pub fn Subject.name(self) -> Text {
+  if self is :flag(_) { @detail() } else { @heading() }
+}
 
 pub fn Closure.remark(self) -> Text {
   when = "Closed on {@date.day} {time.month_names[@date.month - 1]} {@date.year}"

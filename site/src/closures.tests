@@ -61,3 +61,11 @@ test "one closure covers a flag that a stone has twice, and both are listed as c
   expect found.flags.size == 2 and closed(found, closures).size == 2
   expect still_open(found, closures).is_empty() and lapsed(found, closures).is_empty()
 }
+
+test "a stone is closed with gaps once all its places are closed, whatever its flags" {
+  found = studied(["A?N\n30 Feb 1839\nL?E", "A?N\n30 Feb 1839\nL?E"])
+  [flag, first, second] = closing_all(found) else panic("it has a flag and two places")
+  expect stage_of(found, [flag, first]) == :disputed
+  expect stage_of(found, [first, second]) == :closed_with_gaps
+  expect stage_of(Study { ..found, spots: [], doubts: [] }, [flag]) == :disputed
+}

@@ -6,10 +6,14 @@ const readers_to_move_on = 6
 
 // A dispute comes first, then a stone that's waiting for its second reader, then an unread one.
 pub fn next(cards: [Card]) -> Card? {
-  claim (result is none) == cards.all(card => card.stage == :agreed)
-  claim if result is some(card) { card.stage != :agreed and cards.has(card) }
+  claim (result is none) == cards.all(card => card.stage is :agreed | :closed_with_gaps)
+  claim if result is some(card) {
+    card.stage is :unread | :read_once | :disputed and cards.has(card)
+  }
 
-  cards.filter(card => card.stage != :agreed).min_by(card => (urgency(card), card.readers))
+  cards
+    .filter(card => card.stage is not :agreed | :closed_with_gaps)
+    .min_by(card => (urgency(card), card.readers))
 }
 
 fn urgency(card: Card) -> Int {

@@ -20,3 +20,9 @@ test "a dispute that more readers are unlikely to settle goes to the back" {
   cards[8].places = []
   expect order(cards) == ["C1", "B2", "C8", "A7", "C4", "D2", "A3"]
 }
+
+test "a stone that's closed with gaps is never offered" {
+  var cards = invented.first_board().cards()
+  cards[0].stage = :closed_with_gaps
+  expect order(cards) == ["D2", "C1", "B2", "C8", "A7", "C4"]
+}

@@ -21,7 +21,7 @@ fn entry(record: Record) -> Text {
   var text = "Stone {label.plot}"
   if label.is_invented { text += " (invented)" }
   if not label.whereabouts.is_empty() { text += ": {label.whereabouts}" }
-  text += "\n{study.stage.label}"
+  text += "\n{record.stage().label}"
   if study.stage == :unread { return text + "\n" }
 
   readers = record.readings.filter(it => not it.is_set_aside).map(it => it.reader.name)

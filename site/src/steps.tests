@@ -56,3 +56,10 @@ pub fn closed_rows(tab: BrowserTab) -> List<Text> {
     i => tab.texts(css(".closures li:nth-child({i + 1}) > div > *")).join(" | "),
   )
 }
+
+// Goes from the board to C1's record, and closes both of its places.
+pub fn close_c1(tab: BrowserTab) {
+  open_record(tab, "C1")
+  close(tab, "Line 5, word 3, letter 2")
+  close(tab, "Line 3, word 2", note: "Flaked off.")
+}

@@ -9,7 +9,7 @@ import ./extras
 import ./gaps
 import ./losses
 import ./marks
-import ./reading { Reader, Reading }
+import ./reading { Reading }
 import ./transcript { Spot }
 
 pub table Stage | label: Str {
@@ -17,6 +17,7 @@ pub table Stage | label: Str {
   read_once     | "Read once"
   disputed      | "Disputed"
   agreed        | "Agreed"
+  closed_with_gaps | "Closed with gaps"
 }
 
 // Dates that don't add up, in one person's reading, or in the agreed letters if `reader` is none.
@@ -26,6 +27,7 @@ pub fn Flag.source(self) -> Text {
   if @reader is some(name) { "In the reading by {name}" } else { "In the agreed letters" }
 }
 
+// `stage` is what the readings alone come to. The one to show is from `closures.stage_of`.
 pub data Study {
   collation: Collation,
   stage: Stage,
@@ -39,6 +41,7 @@ pub fn of(readings: [Reading]) -> Study {
   spec counted = readings.count(reading => not reading.is_set_aside)
   claim (result.stage == :unread) == (counted == 0)
   claim (result.stage == :read_once) == (counted == 1)
+  claim result.stage != :closed_with_gaps
 
   // A card is agreed just when it has some letters, and not one of them is in doubt.
   claim (result.stage == :agreed)
@@ -123,18 +126,7 @@ pub fn Study.agreed_percent(self) -> Int {
   if @spots.is_empty() { 0 } else { @agreed_letters() * 100 / @spots.size }
 }
 
-fn Study.agreed_letters(self) -> Int { @spots.count(spot => spot.is_agreed()) }
-
-// The difference that one person's reading makes. It can lose letters as well as gain them.
-pub data Contribution { stage_without: Stage, letters_gained: Int }
-
-pub fn contribution(readings: [Reading], reader: Reader) -> Contribution {
-  without = of(readings.filter(reading => reading.reader != reader))
-  Contribution {
-    stage_without: without.stage,
-    letters_gained: of(readings).agreed_letters() - without.agreed_letters(),
-  }
-}
+pub fn Study.agreed_letters(self) -> Int { @spots.count(spot => spot.is_agreed()) }
 
 fn stage_of(readers: Size, spots: [Spot]) -> Stage {
   match readers {

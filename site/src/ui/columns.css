@@ -57,3 +57,14 @@ li { margin: 0; min-width: 0; }
 .plot small { font: italic 0.85rem var(--font-heading); color: var(--muted-foreground); white-space: nowrap; }
 .whereabouts { font-size: 0.9rem; }
 .progress { color: var(--muted-foreground); }
+
+@media (width > 60rem) {
+  .five { grid-template-columns: repeat(5, minmax(0, 1fr)); gap: 1rem; }
+  .five .stone-card { grid-template-columns: 2.4rem minmax(0, 1fr); gap: 0.6rem; padding-inline: 0.6rem; }
+}
+
+/* On a small laptop, some of the five headings would wrap and put their cards out of line. */
+@media (60rem < width < 76rem) {
+  .five h2 { font-size: 1.1rem; }
+  .five .stage > .muted { min-height: 2lh; }
+}

@@ -10,11 +10,15 @@ table meaning(stage: Stage) -> Str {
   :read_once => "Waiting for a second opinion"
   :disputed  => "Some letters are still in doubt"
   :agreed    => "Two readers back every letter"
+  :closed_with_gaps => "No more can be made out"
 }
 
 pub view Columns() {
-  <div class="stages">
+  live has_closed = saved.cards.any(card => card.stage == :closed_with_gaps)
+
+  <div class="stages" class.five={@has_closed}>
     for stage in Stage.all {
+      if stage == :closed_with_gaps and not @has_closed { continue }
       cards = saved.cards.filter(card => card.stage == stage)
       <section class="stage stage-{stage.name}" aria-label={stage.label}>
         <h2>{stage.label} " " <span class="count">"{cards.size}"</span></h2>
@@ -51,6 +55,6 @@ fn progress(card: Card) -> Text {
   match card.stage {
     :unread => "Be the first"
     :read_once | :agreed => readers
-    :disputed => "{readers} · {card.agreed_percent}% agreed"
+    :disputed | :closed_with_gaps => "{readers} · {card.agreed_percent}% agreed"
   }
 }

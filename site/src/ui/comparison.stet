@@ -1,8 +1,8 @@
 // What a visitor sees once their reading is in: what it did, and how it compares.
 import icons { Icon }
-import ../board { Card, Receipt }
+import ../board { Card, Contribution, Receipt }
 import ../queue
-import ../study { Contribution }
+import ../study
 import ./grid { Grid }
 import ./inscription { DateChecks, Inscription }
 import ./saved
@@ -16,7 +16,9 @@ pub view Comparison(card: Card, receipt: Receipt) {
   <header class="screen-header">
     <hgroup>
       <h1>"Thank you, {receipt.reader.name}"</h1>
-      <p class="news">{news(card, study.contribution(@readings, receipt.reader))}</p>
+      if saved.contribution(receipt) is some(contribution) {
+        <p class="news">{news(card, contribution)}</p>
+      }
     </hgroup>
     <div class="row">
       if @next is some(other) {

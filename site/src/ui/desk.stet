@@ -17,13 +17,16 @@ pub view Desk(desk_key: Key) {
 
   live records = saved.records(desk_key)
   live invented_ids = @records.filter(record => record.label.is_invented).map(record => record.id)
+  live closed_with_gaps = @records.count(record => record.stage() == :closed_with_gaps)
 
   <header class="screen-header">
     <hgroup>
       <h1>"The keeper's desk"</h1>
       <p class="summary">
-        "{@records.count(record => record.study.stage == :agreed)} of "
-        "{@records.size.with_noun("stone", "stones")} agreed, from "
+        "{@records.count(record => record.stage() == :agreed)} of "
+        "{@records.size.with_noun("stone", "stones")} agreed, "
+        if @closed_with_gaps > 0 { "{@closed_with_gaps} closed with gaps, " }
+        "from "
         {@records.sum(record => record.study.collation.rows.size).with_noun("reading", "readings")}
       </p>
     </hgroup>

@@ -39,5 +39,6 @@ fn request(card: Card) -> Text {
     :disputed if card.places.is_empty() => "Part of this stone has beaten every reader so far."
     :disputed => "Read the whole stone, and look hardest here:"
     :agreed => "This stone is agreed, but another reading is a welcome check."
+    :closed_with_gaps => "This stone is closed with gaps, but another reading still counts."
   }
 }

@@ -27,7 +27,7 @@ pub view RecordScreen(desk_key: Key, record: Record) {
     <hgroup>
       <h1>"Stone {record.label.plot}"</h1>
       <p>
-        {record.study.stage.label}
+        {record.stage().label}
         if not record.label.whereabouts.is_empty() { " · {record.label.whereabouts}" }
       </p>
     </hgroup>

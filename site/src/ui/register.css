@@ -31,3 +31,8 @@ header { display: flex; flex-wrap: wrap; gap: 0.5rem 1rem; align-items: center; 
   text-overflow: ellipsis;
   white-space: nowrap;
 }
+
+/* The longest stage's name takes its room from the transcription, and not from the figures. */
+@media (min-width: 48rem) {
+  .register:has(.stage-closed_with_gaps) .excerpt { max-width: calc(min(24rem, 30vw) - 3.5rem); }
+}

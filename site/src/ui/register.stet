@@ -64,7 +64,7 @@ fn entry_for(record: Record) -> Entry {
     plot: record.label.plot,
     whereabouts: record.label.whereabouts,
     text: transcript.bracketed(record.study.spots).replace("\n", " / "),
-    stage: record.study.stage,
+    stage: record.stage(),
     readers: record.study.collation.rows.size,
     agreed: record.study.agreed_percent(),
     flags: record.study.flags.size,

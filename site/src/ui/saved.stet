@@ -5,7 +5,7 @@ import json
 import locale
 import storage
 import extra/text_order
-import ../board { Board, Card, Label, Receipt, Record, Refusal }
+import ../board { Board, Card, Contribution, Label, Receipt, Record, Refusal }
 import ../closures { Subject }
 import ../invented
 import ../lock { Key, Lock }
@@ -30,6 +30,8 @@ pub fn refusal(id: Int, reader: Reader, typed: Str) -> Refusal? {
 pub fn has_read(id: Int, reader: Reader) -> Bool { @board.has_read(id, reader) }
 
 pub fn readings(receipt: Receipt) -> List<Reading>? { @board.readings(receipt) }
+
+pub fn contribution(receipt: Receipt) -> Contribution? { @board.contribution(receipt) }
 
 pub fn record(key: Key, id: Int) -> Record? { @board.record(key, id) }
 

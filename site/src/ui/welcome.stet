@@ -23,6 +23,10 @@ pub view Welcome() {
         </button>
       } else if saved.cards.is_empty() {
         <p class="idle">"The keeper hasn't put any stones on the board yet."</p>
+      } else if saved.cards.any(card => card.stage == :closed_with_gaps) {
+        <p class="idle">
+          "Nothing is waiting: every stone is agreed or closed with gaps. You can still take any card."
+        </p>
       } else {
         <p class="idle">"Every stone is agreed. You can still take any card and check it."</p>
       }
