@@ -1,5 +1,4 @@
-import ./helpers
-import ./lock { Lock }
+import ./helpers { keepers_key }
 
 const ada = Reader { name: "Ada" }
 const ben = Reader { name: "Ben" }
@@ -63,12 +62,6 @@ test "a saved board in which someone read a stone twice isn't loaded" {
   _ = board.submit(1, ben, "Ann")
   expect json.try_decode<Board>(json.encode(board)) == board
   expect json.try_decode<Board>(json.encode(board).replace("Ben", "ADA")) is none
-}
-
-fn keepers_key() -> Key {
-  var lock = Lock()
-  lock.choose("lychgate", "salt")
-  lock.open("lychgate") else panic("it's the same passphrase")
 }
 
 const no_such_day =

@@ -1,4 +1,5 @@
 import time
+import ./lock { Key, Lock }
 import ./reading { Reader, Reading }
 import ./study
 import ./transcript
@@ -32,4 +33,10 @@ pub fn outcome(texts: [Str]) -> Text {
   }
 
   outcomes.join(" or ")
+}
+
+pub fn keepers_key() -> Key {
+  var lock = Lock()
+  lock.choose("lychgate", "salt")
+  lock.open("lychgate") else panic("it's the same passphrase")
 }

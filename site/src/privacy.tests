@@ -2,7 +2,7 @@
 import json
 import test_tabs { BrowserTab, css, open_tab, role, wait }
 import ./board { Board, Label }
-import ./steps { hand_in, open_desk, read_stone, take_card }
+import ./steps { close, eliza, hand_in, open_desk, open_record, read_stone, take_card }
 
 with test_tabs
 
@@ -292,4 +292,45 @@ test "two boards whose readings differ only in their letters look the same to a 
   seen = tour(first)
   expect seen == tour(second)
   expect seen[1].contains("Line 1, word 2, letter 3")
+}
+
+const a3_flag = "In the reading by Tomasz: Born 3 May 1791 and died 9 October 1843 makes 52 years, which doesn't fit “AGED 57 YEARS”."
+
+test "no visitor sees a keeper's note, whether or not it still applies" {
+  tab = open_tab("/")
+  open_record(tab, "A3")
+  for name in [a3_flag, "Line 2, word 2, letter 6"] { close(tab, name, note: secret) }
+  expect shows_secret(tab)
+  tab.click("Lock the desk")
+  always(
+    () => not shows_secret(tab),
+    () => {
+      read_stone(tab, "A3", "Ada", eliza.replace("Thackray", "Thack?ay").replace("1848", "184?"))
+      read_stone(tab, "A3", "Ben", eliza)
+      tab.reload()
+      take_card(tab, "A3")
+    },
+  )
+}
+
+// In Chromium, Stet can quote a form that has gone in a notice, or put its text back later.
+test "a half-typed note goes when the desk locks itself" {
+  set_time_limit(120s)
+  tab = open_tab("/")
+  open_record(tab, "C1")
+  tab.click("Close Line 3, word 2")
+  tab.type("Note (optional)", secret)
+  expect shows_secret(tab) and tab.bounding_box(css("dialog")).height > 0.0
+  wait(181s)
+  expect tab.is_visible("Take the next card") and not shows_secret(tab)
+
+  open_record(tab, "C1")
+  expect not tab.is_visible("Closed by the keeper") and not tab.is_visible("Close it")
+  tab.click("Close Line 3, word 2")
+  expect tab.value("Note (optional)") == ""
+  tab.type("Note (optional)", secret)
+  tab.reload()
+  open_record(tab, "C1")
+  tab.click("Close Line 3, word 2")
+  expect not shows_secret(tab)
 }

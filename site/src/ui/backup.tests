@@ -1,8 +1,9 @@
 import json
-import test_tabs { BrowserTab, css, open_tab }
+import test_tabs { BrowserTab, css, open_tab, wait }
 import ../invented
 import ../steps {
-  ann_pardoe, b5_flag, close, hand_in, open_desk, open_record, plots_in, read_stone, take_card,
+  ann_pardoe, b5_flag, close, close_c1, closed_rows, hand_in, open_desk, open_record, plots_in,
+  read_stone, take_card,
 }
 
 with test_tabs
@@ -107,6 +108,38 @@ test "a backup carries the readings to another laptop" {
   new_laptop.click("Replace it")
   new_laptop.reload()
   expect plots_in(new_laptop, "read_once") == ["A7", "B2", "C8"]
+}
+
+test "a backup brings closures back with their dates, and an older one has none" {
+  tab = open_tab("/")
+  close_c1(tab)
+  rows = closed_rows(tab)
+  tab.click("Back to the desk")
+  tab.click("Save a backup")
+  backup = downloaded(tab)
+  tab.close()
+  wait(48h)
+
+  later = open_tab("/")
+  open_record(later, "C1")
+  for place in ["Line 3, word 2", "Line 5, word 3, letter 2"] { later.click("Reopen {place}") }
+  later.click("Back to the desk")
+  restore(later, backup)
+  later.click("Replace it")
+  expect later.has_text(css(".summary"), "1 closed with gaps")
+  later.reload()
+  expect plots_in(later, "closed_with_gaps") == ["C1"]
+  open_record(later, "C1")
+  expect rows.size == 2 and closed_rows(later) == rows
+
+  older = json.encode(invented.first_board()).replace(`,"closures":[]`, "")
+  expect not older.contains("closures")
+  later.click("Back to the desk")
+  restore(later, older)
+  later.click("Replace it")
+  expect later.is_visible("Show all 10")
+  later.click("Open C1")
+  expect not later.is_visible("Closed by the keeper")
 }
 
 test "a file that isn't a backup changes nothing" {
