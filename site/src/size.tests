@@ -2,8 +2,10 @@
 import json
 import test_tabs { css, open_tab }
 import ./board { Board, Label }
+import ./closures
+import ./helpers { keepers_key }
 import ./reading { Reader }
-import ./steps { eliza, hand_in, open_desk, read_stone, take_card }
+import ./steps { close, eliza, hand_in, open_desk, open_record, read_stone, take_card }
 
 with test_tabs
 
@@ -51,4 +53,28 @@ test "the longest run of one letter is judged" {
   take_card(tab, "A7")
   hand_in(tab, "Cy", "..." + half)
   expect tab.count(css(".lines mark")) == 500
+}
+
+// Closes all that can be closed but the very first, with the longest notes.
+fn nearly_closed(take board: Board) -> Board {
+  key = keepers_key()
+  for number, record in board.records(key) {
+    for subject in closures.subjects_in(record.study)[if number == 0 { 1 } else { 0 }..] {
+      board.close(key, record.id, subject, helpers.day, "é".repeat(200))
+    }
+  }
+
+  board
+}
+
+test "a survey of 300 stones can be finished" {
+  set_time_limit(120s)
+  tab = open_tab("/")
+  tab.store(:unsent, "board", json.encode(nearly_closed(cemetery(300))))
+  open_record(tab, "P1")
+  close(tab, "Line 3, word 3, letters 4–7")
+  tab.click("Back to the desk")
+  expect tab.texts(css(".summary"))
+    == ["0 of 300 stones agreed, 300 closed with gaps, from 900 readings"]
+  expect tab.is_visible("Nothing needs another look.")
 }
