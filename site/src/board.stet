@@ -5,7 +5,7 @@ import json { Json }
 import time
 import unicode
 import ./closures { Closure, Note, Subject }
-import ./doubts
+import ./doubts { Doubt }
 import ./lock { Key }
 import ./marks
 import ./places { Place }
@@ -348,6 +348,7 @@ fn card_for(id: Int, stone: Stone) -> Card {
       outline.count(tile => tile.is_agreed) * 100 / outline.size
     }
 
+  claim result.stage != :closed_with_gaps or result.places.is_empty()
   claim every place in result.places {
     any site in places.find(outline) { site.place == place }
   }
@@ -374,10 +375,16 @@ fn card_for(id: Int, stone: Stone) -> Card {
     readers: found.collation.rows.size,
     agreed_percent: found.agreed_percent(),
     lines: found.spots.count(spot => spot.gap == :new_line),
-    places: found.doubts
-      .filter(
-        doubt => doubt.kind != :lost and not closures.is_closed(:letters(doubt), stone.closures)
-      )
-      .map(doubt => doubt.place),
+    places: places_to_visit(found.doubts, stone.closures),
   }
+}
+
+fn places_to_visit(found: [Doubt], closed: [Closure]) -> List<Place> {
+  claim every doubt in found {
+    doubt.kind == :lost or closures.is_closed(:letters(doubt), closed) or result.has(doubt.place)
+  }
+
+  found
+    .filter(doubt => doubt.kind != :lost and not closures.is_closed(:letters(doubt), closed))
+    .map(doubt => doubt.place)
 }

@@ -79,6 +79,14 @@ pub fn stage_of(study: Study, closures: [Closure]) -> Stage {
   if is_finished { :closed_with_gaps } else { study.stage }
 }
 
+// A closure's note and date make no difference to what's closed or to the stage, which are all that
+// a visitor's card takes from it.
+pub proof fn only_subjects_matter(study: Study, a: [Closure], b: [Closure]) {
+  require a.map(it => it.subject) == b.map(it => it.subject)
+  claim every reason: Reason { is_closed(reason, a) == is_closed(reason, b) }
+  claim stage_of(study, a) == stage_of(study, b)
+}
+
 pub fn still_open(study: Study, closures: [Closure]) -> List<Reason> {
   claim every reason: Reason {
     result.has(reason) == (reasons.all_in(study).has(reason) and not is_closed(reason, closures))

@@ -34,7 +34,8 @@ pub fn list(records: [Record]) -> List<Errand> {
 }
 
 fn errands_for(record: Record) -> List<Errand> {
-  closures.still_open(record.study, record.closures).map(reason => Errand { id: record.id, label: record.label, reason })
+  closures.still_open(record.study, record.closures)
+    .map(reason => Errand { id: record.id, label: record.label, reason })
 }
 
 fn rank(reason: Reason) -> Int {

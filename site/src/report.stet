@@ -34,7 +34,10 @@ fn entry(record: Record) -> Text {
 
   closed = closures.closed(study, record.closures)
   if not closed.is_empty() { text += "\nClosed by the keeper:\n" }
-  for item in closed { text += "- {in_full(item.reason)}\n  {item.closure.remark()}\n" }
+  for item in closed {
+    text += "- {in_full(item.reason)}\n  {item.closure.remark()}\n"
+  }
+
   text
 }
 

@@ -33,8 +33,7 @@ pub fn open_desk(tab: BrowserTab) {
   tab.click("Open the desk")
 }
 
-pub const b5_flag =
-  "In the agreed letters: Born 12 March 1810 and died 2 February 1871 makes 60 years, which doesn't fit “AGED 61 YEARS”."
+pub const b5_flag = "In the agreed letters: Born 12 March 1810 and died 2 February 1871 makes 60 years, which doesn't fit “AGED 61 YEARS”."
 
 // Closes a flag or a place on the record that's showing.
 pub fn close(tab: BrowserTab, name: Str, note: Str = "") {

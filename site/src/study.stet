@@ -12,11 +12,11 @@ import ./marks
 import ./reading { Reading }
 import ./transcript { Spot }
 
-pub table Stage | label: Str {
-  unread        | "Unread"
-  read_once     | "Read once"
-  disputed      | "Disputed"
-  agreed        | "Agreed"
+pub table Stage    | label: Str {
+  unread           | "Unread"
+  read_once        | "Read once"
+  disputed         | "Disputed"
+  agreed           | "Agreed"
   closed_with_gaps | "Closed with gaps"
 }
 

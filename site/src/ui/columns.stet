@@ -6,10 +6,10 @@ import ./sketch { Sketch }
 import ./visit
 
 table meaning(stage: Stage) -> Str {
-  :unread    => "Waiting for a first reader"
-  :read_once => "Waiting for a second opinion"
-  :disputed  => "Some letters are still in doubt"
-  :agreed    => "Two readers back every letter"
+  :unread           => "Waiting for a first reader"
+  :read_once        => "Waiting for a second opinion"
+  :disputed         => "Some letters are still in doubt"
+  :agreed           => "Two readers back every letter"
   :closed_with_gaps => "No more can be made out"
 }
 
