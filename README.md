@@ -56,10 +56,10 @@ telling two names apart, on which every "two different readers" below rests.
 - Checked by the compiler, through package.stet: only `ui/saved` can use the storage or open the lock,
   only `ui/visit` can get a receipt from it, and only the comparison can ask it for a receipt's readings.
 - Only tested: that `ui/saved` gives out readings only for a receipt or a key, that no screen or notice
-  keeps them afterwards, and that a card is the same whichever letters were typed. So are the timers.
-  Left untouched, a comparison clears after one minute, a half-typed reading is covered after two, and
-  the desk locks after three. A passphrase, or a name on the cover, that's typed and left goes after
-  two. Until then, anyone who walks up can see or use them.
+  keeps them afterwards, and that a card with nothing closed is the same whichever letters were typed.
+  So are the timers. Left untouched, a comparison clears after one minute, a half-typed reading is
+  covered after two, and the desk locks after three. A passphrase, or a name on the cover, that's typed
+  and left goes after two. Until then, anyone who walks up can see or use them.
 
 **Each agreed letter has two different readers, and an illegible mark supports nothing.**
 - Proved: `?`, `*`, `_`, `#`, `…`, a dot and a hyphen never become a letter. Stretches aside, a reading's
@@ -106,9 +106,11 @@ word that comes twice running, on one line or two, and for three copies or more.
 
 **The next visitor is sent to the doubtful letters.**
 - Proved: each doubtful letter of a disputed stone is in a place that takes in its line, its word and
-  its position, and each place has a doubtful letter in it. Every place is on the keeper's full list.
-  It's on the card too, unless nobody made out any of its doubtful letters and three readers found each
-  illegible.
+  its position, and each place has a doubtful letter in it. Every open place is on the keeper's full
+  list. It's on the card too, unless nobody made out any of its doubtful letters and three readers found
+  each illegible. Nothing that's closed is on either.
+- Proved: the next card is never one that's agreed or closed with gaps, and there's one unless they all
+  are.
 - Only tested: that a place is no wider than it needs to be, where its chalk mark goes, what counts as
   finding a letter illegible, and which stone comes next.
 
@@ -121,16 +123,31 @@ word that comes twice running, on one line or two, and for three copies or more.
   and so does each person whose age fails the check or who died before being born. Each age that's
   found is given to one person. Until a stone is agreed, the faults in each counted reading are flagged
   too. After that, so are those in the agreed letters as each reader spaced them. There are no other
-  flags, and each is on the keeper's full list.
+  flags, and each is on the keeper's full list until it's closed.
 - Only tested: spelling and spacing the letters for the check, finding the dates and ages in them, whose they
   are, which days are impossible, ages in months, weeks or days, and the wording of a flag.
 
 **Nothing is treated as closed unless the keeper closed exactly what it now says.**
+- Proved: a flag or a place is closed exactly when a closure matches it as "Closing" says above, and a
+  closure no longer applies exactly when it matches nothing. A card is closed with gaps exactly when it
+  would be disputed, and has places, and all of them are closed.
+- Proved: a closure is taken exactly when the stone has that flag or place now, it isn't closed already,
+  and the note has at most 200 characters. A refusal changes nothing. Handing in, setting aside and
+  editing a card leave closures as they were.
+- Only tested: how a place's words are written, that the form closes what it showed even if another tab
+  changes the stone, the date, the stage that a comparison says a stone came from, and saving closures.
 
 **Closing or reopening never changes a letter, agrees one, or removes a flag from the record or the
 download.**
+- Proved: closing and reopening change that stone's closures and nothing else on it or on any other. The
+  transcription, the date checks and the flags are worked out from the readings alone, and no closure
+  changes whether a card is agreed. Each flag and place is in just one of two lists, open and closed.
+- Only tested: that the record and the download show both lists.
 
 **No visitor ever sees a keeper's note, before or after handing in.**
+- Proved: all that a card takes from closures is its stage and which places to leave out, and a note
+  makes no difference to either.
+- Only tested: that no visitor's screen shows a note, and that a half-typed one goes when the desk locks.
 
 It's also proved that the page only removes stones or restores a backup after the keeper says yes. That
 the warning of a damaged board stays until the keeper has dealt with it is only tested.
@@ -160,6 +177,9 @@ the warning of a damaged board stays until the keeper has dealt with it is only 
 - A stone with a part that nobody can read stays disputed until the keeper closes that place. After
   three readers, it's called "probably lost", and visitors are no longer sent to it.
 - A stone whose letters are agreed is agreed even if its dates are wrong. It keeps its flag.
+- A record's Look again list has its open flags too, since that's where they're closed. A note is one
+  line, and the spaces around it are dropped. To change one, reopen it and close it again.
+- If a stone has the very same flag twice, one closure covers both.
 - Dates are read in English, with Arabic figures. Of 3.4.1801 only the year is used. "In her 67th
   year" means 66, and an age in days may be two out.
 - The passphrase stops accidents, and not someone with the browser's developer tools. Until there is
@@ -174,6 +194,8 @@ the warning of a damaged board stays until the keeper has dealt with it is only 
   is agreed as AGED 59. So may a line whose letters all come in another, as "Hester" does in "also her
   sister". Three readers of one line can outvote any other in its place.
 - A reload loses a half-typed reading.
+- A hand-in can open a closed place just by changing the order of its rivals, from `[8/3]` to `[3/8]`.
+  A fault that several readings share is flagged under one name, and is open again if that changes.
 - A birth that follows the age, as in "died 1860 aged 40, born 1801", isn't checked, and nor is "1801 to
   1860". A guess would misjudge family stones.
 - Names aren't understood, so in "John 1801-1860, Mary buried 1870 aged 65" the age is taken for John's,
@@ -230,8 +252,10 @@ accent that isn't on a letter. Saved readings are read by these rules too.
 The rules are in site/src, and have no vars or views. A reading goes through `marks`, `alignment`
 (with `search`, `seating` and `repeats`), `collation` (with `verdict`, `extras` and `outvoting`) and
 `transcript` (with `gaps`) into a `study`, which also has its `doubts` and its `dates` (with `clues` and
-`ages`). The doubts get their `places` from an outline with no letters. `board` keeps the readings
-private, and `sheet` one that's still being typed. The state and the views are in site/src/ui.
+`ages`). The doubts get their `places` from an outline with no letters. Flags and doubts are the
+`reasons` to look again, and `closures` says which of them the keeper has closed. `board` keeps the
+readings and the notes private, and `sheet` a reading that's still being typed. The state and the views
+are in site/src/ui.
 
 `blanks`, `copies`, `losses` and `runs` only define the words that claims use, and are never built.
 Longer lemmas are in site/src/proofs.
