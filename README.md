@@ -39,6 +39,17 @@ closure. Closures are saved with their stone, and are in its backups.
   gaps**. Flags play no part. It isn't counted as agreed, and no visitor is sent to it. A visitor can
   still take its card, and their reading counts like any other.
 
+**Changing a name.** Each reading on a stone's record has a "Change the name" button. Saving changes the
+name on all of that reader's readings, on every stone, set aside or not, and the page says how many that
+is. Their closed flags take the new name too. The keeper's notes, every transcription and what's closed
+stay as they were. The change is saved with the board, so restoring an earlier backup undoes it.
+
+- The new name needs a letter or a figure, and has at most 40 characters once the spaces around it are
+  dropped. It may be one that the board already knows.
+- **It's refused if both names have read the same stone,** even if one reading is set aside. That would
+  make two readings of a stone one person's, who could then agree a letter alone. The refusal names the
+  stone, and nothing changes on any other.
+
 ## Its rules
 
 The proofs are about values, and calls that return. What the page draws is only tested, and so is
