@@ -126,8 +126,10 @@ pub fn collate(readings: [Reading]) -> Collation {
 
 pub fn Collation.voices(self, column: Int) -> List<Voice> { voices_in(@rows, column) }
 
+// The order can decide the alignment and which rival comes first, so a change of name mustn't move
+// a reading.
 fn precedence(reading: Reading) -> (Int, Text) {
-  (-reading.marks().count(mark => mark.sign is :letter(_)), reading.reader.identity())
+  (-reading.marks().count(mark => mark.sign is :letter(_)), reading.signature().identity())
 }
 
 fn rows_for(readings: [Reading]) -> List<Row> {

@@ -11,7 +11,20 @@ pub fn Reader.identity(self) -> Text {
 }
 
 // `typed` is kept exactly as it was typed. A reading that the keeper sets aside counts for nothing.
-pub data Reading is Json { reader: Reader, typed: Text, is_set_aside: Bool = false }
+// `first_reader` is none until the keeper changes the name, and then has the one that was given.
+pub data Reading is Json {
+  reader: Reader,
+  typed: Text,
+  is_set_aside: Bool = false,
+  first_reader: Reader? = none,
+}
+
+// The name that it was handed in under, which never changes and is never shown.
+pub fn Reading.signature(self) -> Reader { @first_reader else @reader }
+
+pub fn Reading.credited_to(self, reader: Reader) -> Reading {
+  Reading { ..self, reader, first_reader: @signature() }
+}
 
 pub fn Reading.marks(self) -> List<Mark> { marks.parse(@typed) }
 

@@ -1,4 +1,5 @@
 import ./helpers { generated_readings, outcome, readings }
+import ./reading
 
 fn combined(texts: [Str]) -> Text { bracketed(transcribe(collation.collate(readings(texts)))) }
 
@@ -165,4 +166,18 @@ test "two hyphens between words, or apart from them, are still punctuation" {
 test "a hash, and the word unreadable, aren't agreed as part of the inscription" {
   expect outcome(["died 18##", "died 18##"]) == "Disputed: DIED 18[??]"
   expect outcome(["Ann [unreadable] Lee", "Ann Unreadable Lee"]) == "Disputed: ANN […] LEE"
+}
+
+test "rivals keep their order however often a reader's name is changed" {
+  var given = readings(["48", "43"])
+  for name in ["Wyn", "Zoe", "Abe"] {
+    given[0] = given[0].credited_to(reading.Reader { name })
+    expect bracketed(transcribe(collation.collate(given))) == "4[8/3]"
+  }
+}
+
+test "a transcription is the same when its readers swap names" (picks: List<List<u8>>) {
+  given = generated_readings(picks)
+  swapped = List.filled_by(given.size, i => given[i].credited_to(given[given.size - 1 - i].reader))
+  expect transcribe(collation.collate(swapped)) == transcribe(collation.collate(given))
 }
