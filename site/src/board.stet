@@ -10,6 +10,7 @@ import ./lock { Key }
 import ./marks
 import ./places { Place }
 import ./reading { Reader, Reading }
+import ./renaming { NameRefusal, Renaming }
 import ./study { Stage, Study }
 
 // Aligning two readings takes time for every pair of their letters, so their length is limited.
@@ -308,6 +309,30 @@ spec fn only_closures_differ(now: Map<Int, Stone>, before: Map<Int, Stone>, id: 
       and it.label == stone.label
       and it.readings == stone.readings
       and (other == id or it.closures == stone.closures)
+  }
+}
+
+// Changes a reader's name on every stone, and returns how many readings they have.
+pub fn Board.rename(edit self, _key: Key, change: Renaming) -> Int {
+  if change.to.identity().is_empty() { fail NameRefusal.no_letter }
+  if change.to.name.char_count() > longest_name { fail NameRefusal.too_long }
+
+  var count = 0
+  for _, stone in @stones {
+    if change.clashes_in(stone.readings) { fail NameRefusal.read_by_both(stone.label.plot) }
+    count += stone.readings.count(reading => change.is_for(reading.reader))
+  }
+
+  if count == 0 { fail NameRefusal.name_is_gone }
+  for _, edit stone in @stones { stone = renamed(stone, change) }
+  count
+}
+
+fn renamed(stone: Stone, change: Renaming) -> Stone {
+  Stone {
+    ..stone,
+    readings: stone.readings.map(reading => change.reading(reading)),
+    closures: stone.closures.map(closure => change.closure(closure)),
   }
 }
 

@@ -135,3 +135,68 @@ test "a board that was saved before there were closures opens as it was, with no
   expect json.try_decode<Board>(saved) == board
   expect json.try_decode<Board>(saved.replace(`"next_id":3`, `"next_id":2`)) is none
 }
+
+fn rename(edit board: Board, from: Str, to: Str) -> Int {
+  board.rename(keepers_key(), Renaming { from: Reader { name: from }, to: Reader { name: to } })
+}
+
+fn names_on(board: Board, id: Int) -> List<Text> {
+  board.stones[id].readings.map(reading => reading.reader.name)
+}
+
+test "a name changes on every stone, however it was spelled and even if it's set aside" {
+  var board = two_stones()
+  for (id, name) in [(1, "Ben"), (1, "Ada"), (2, "ada."), (2, "Adam")] {
+    _ = board.submit(id, Reader { name }, "Ann")
+  }
+
+  board.set_aside(keepers_key(), 2, Reader { name: "ada." }, true)
+  expect rename(edit board, "Ada", "Ada Vane") == 2
+  expect names_on(board, 1) == ["Ben", "Ada Vane"] and names_on(board, 2) == ["Ada Vane", "Adam"]
+  expect board.stones[2].readings.map(reading => reading.is_set_aside) == [true, false]
+  expect json.try_decode<Board>(json.encode(board)) == board
+}
+
+test "a name that can't be used changes nothing" {
+  var board = two_flagged_stones()
+  for name in ["", " ", "?!", "__"] {
+    expect rename(edit board, "Ada", name) fails NameRefusal.no_letter
+  }
+
+  expect rename(edit board, "Ada", "é".repeat(41)) fails NameRefusal.too_long
+  expect rename(edit board, "Ben", "Cy") fails NameRefusal.name_is_gone
+  expect board == two_flagged_stones()
+  expect rename(edit board, "Ada", "é".repeat(40)) == 2
+}
+
+test "two names that have read one stone can't become one, even if a reading is set aside" {
+  var board = two_flagged_stones()
+  _ = board.submit(2, ben, "Ann")
+  if each(false, true) { board.set_aside(keepers_key(), 2, each(ada, ben), true) }
+  before = copy board
+  expect rename(edit board, "Ada", "BEN.") fails NameRefusal.read_by_both("A2")
+  expect rename(edit board, "Ben", "Ada") fails NameRefusal.read_by_both("A2")
+  expect board == before
+  expect rename(edit board, "Ada", "ADA") == 2
+}
+
+test "a closure that no longer applies takes the new name, and applies again under it" {
+  key = keepers_key()
+  var board = two_flagged_stones()
+  board.close(key, 1, no_such_day, helpers.day, "Ask Ada.")
+  board.set_aside(key, 1, ada, true)
+  _ = rename(edit board, "Ada", "Ben")
+  board.set_aside(key, 1, ben, false)
+  expect board.records(key).map(it => closures.still_open(it.study, it.closures).size) == [0, 1]
+  expect notes_on(board, 1) == ["Ask Ada."]
+}
+
+test "a board that was saved before names could change opens as it was, and one can be changed" {
+  saved = `{"stones":[[2,{"label":{"plot":"A2","whereabouts":"","shape":"round","is_invented":false},"readings":[{"reader":{"name":"Ada"},"typed":"died 30 Feb 1839","is_set_aside":false}],"closures":[{"subject":{"flag":{"reader":"Ada","text":"There was no 30 February 1839."}},"date":"2027-01-09","note":"So carved."}]}]],"next_id":3}`
+  var board = two_flagged_stones()
+  board.remove(keepers_key(), [1])
+  board.close(keepers_key(), 2, no_such_day, helpers.day, "So carved.")
+  var opened = json.try_decode<Board>(saved) else panic("it's a board")
+  expect opened == board
+  expect rename(edit opened, "Ada", "Ben") == 1
+}

@@ -1,0 +1,40 @@
+// A change of name, as the keeper makes it, and what it does to a reading and to a closure.
+import ./closures { Closure, Subject }
+import ./reading { Reader, Reading }
+import ./study { Flag }
+
+pub data Renaming { from: Reader, to: Reader }
+
+pub type NameRefusal = no_letter | too_long | name_is_gone | read_by_both(plot: Text)
+
+pub fn NameRefusal.message(self) -> Text {
+  match self {
+    :no_letter => "A name needs a letter or a figure."
+    :too_long => "That name is too long. Keep it to 40 characters."
+    :name_is_gone => "No reading has the old name any more, so nothing has been changed."
+    :read_by_both(plot) =>
+      "Both names have read stone {plot}, and nobody can read a stone twice. If they're two people, add a surname."
+  }
+}
+
+pub fn Renaming.is_for(self, reader: Reader) -> Bool { reader.identity() == @from.identity() }
+
+// Whether one stone's readings would have the same reader twice.
+pub fn Renaming.clashes_in(self, readings: [Reading]) -> Bool {
+  not @is_for(@to)
+    and readings.any(reading => @is_for(reading.reader))
+    and readings.any(reading => reading.reader.identity() == @to.identity())
+}
+
+pub fn Renaming.reading(self, reading: Reading) -> Reading {
+  if @is_for(reading.reader) { reading.credited_to(@to) } else { reading }
+}
+
+// One that no longer applies is renamed too, since its flag may come back.
+pub fn Renaming.closure(self, closure: Closure) -> Closure {
+  if closure.subject is :flag(flag) and flag.reader is some(name) and @is_for(Reader { name }) {
+    Closure { ..closure, subject: :flag(Flag { ..flag, reader: @to.name }) }
+  } else {
+    closure
+  }
+}
