@@ -334,3 +334,19 @@ test "a half-typed note goes when the desk locks itself" {
   tab.click("Close Line 3, word 2")
   expect not shows_secret(tab)
 }
+
+test "a half-typed name goes when the desk locks itself" {
+  set_time_limit(120s)
+  tab = open_tab("/")
+  open_record(tab, "B5")
+  tab.click("Change the name Maud")
+  tab.type("Name", "Maud E")
+  expect tab.screen().contains("Maud E") and tab.bounding_box(css("dialog")).height > 0.0
+  wait(181s)
+  expect tab.is_visible("Take the next card") and not tab.screen().contains("Maud")
+
+  open_record(tab, "B5")
+  expect tab.count(css("form")) == 0 and tab.texts(css(".readings strong")) == ["Maud", "Idris"]
+  tab.click("Change the name Maud")
+  expect tab.value("Name") == "Maud"
+}

@@ -12,8 +12,7 @@ pub fn NameRefusal.message(self) -> Text {
     :no_letter => "A name needs a letter or a figure."
     :too_long => "That name is too long. Keep it to 40 characters."
     :name_is_gone => "No reading has the old name any more, so nothing has been changed."
-    :read_by_both(plot) =>
-      "Both names have read stone {plot}, and nobody can read a stone twice. If they're two people, add a surname."
+    :read_by_both(plot) => "Both names have read stone {plot}, and nobody can read a stone twice. If they're two people, add a surname."
   }
 }
 

@@ -62,3 +62,17 @@ pub fn close_c1(tab: BrowserTab) {
   close(tab, "Line 5, word 3, letter 2")
   close(tab, "Line 3, word 2", note: "Flaked off.")
 }
+
+// Goes from a record to the desk, and downloads the transcriptions.
+pub fn transcriptions(tab: BrowserTab) -> Text {
+  tab.click("Back to the desk")
+  tab.click("Download the transcriptions")
+  tab.downloads().last()?.text() else panic("there was a download")
+}
+
+// Changes a reader's name, from the record that's showing.
+pub fn rename(tab: BrowserTab, from: Str, to: Str) {
+  tab.click("Change the name {from}")
+  tab.type("Name", to)
+  tab.click("Save")
+}

@@ -3,7 +3,7 @@ import test_tabs { BrowserTab, css, open_tab, wait }
 import ../invented
 import ../steps {
   ann_pardoe, b5_flag, close, close_c1, closed_rows, hand_in, open_desk, open_record, plots_in,
-  read_stone, take_card,
+  read_stone, take_card, transcriptions,
 }
 
 with test_tabs
@@ -40,13 +40,6 @@ test "the transcriptions have each stone's text, readers, flags and doubts" {
     Stone A7 (invented): Against the north wall
     Unread
     """)
-}
-
-// Goes from a record to the desk, and downloads the transcriptions.
-fn transcriptions(tab: BrowserTab) -> Text {
-  tab.click("Back to the desk")
-  tab.click("Download the transcriptions")
-  tab.downloads().last()?.text() else panic("there was a download")
 }
 
 test "the transcriptions have a closed flag in full, and are as they were once it's reopened" {

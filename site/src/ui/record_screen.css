@@ -11,7 +11,7 @@
 
 .readings li {
   display: grid;
-  grid-template-rows: auto 1fr auto;
+  grid-template-rows: auto 1fr auto auto;
   gap: 0.5rem;
   margin: 0;
   padding: 0.75rem 0.9rem;

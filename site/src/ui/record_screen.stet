@@ -2,11 +2,12 @@
 import icons { Icon }
 import ../board { Record }
 import ../lock { Key }
-import ../reading { Reading }
+import ../reading { Reader, Reading }
 import ./closing_lists { ClosingLists }
 import ./grid { Grid }
 import ./inscription { DateChecks, Inscription }
 import ./label_dialog { LabelDialog }
+import ./name_dialog { NameDialog }
 import ./removals
 import ./saved
 import ./viewer { Viewer }
@@ -14,6 +15,7 @@ import ./visit
 
 pub view RecordScreen(desk_key: Key, record: Record) {
   var is_editing = false
+  var renaming: Reader? = none
 
   if @is_editing {
     <LabelDialog
@@ -22,6 +24,9 @@ pub view RecordScreen(desk_key: Key, record: Record) {
       label={record.label}
       on.close={@is_editing = false}
     />
+  }
+  if @renaming is some(reader) {
+    <NameDialog desk_key={desk_key} reader={reader} on.close={@renaming = none}/>
   }
   <header class="screen-header">
     <hgroup>
@@ -59,10 +64,12 @@ pub view RecordScreen(desk_key: Key, record: Record) {
         <section class="part">
           <h2>"As they were typed"</h2>
           <ul class="readings">
-            for reading in record.readings key reading.reader.name {
+            // The key isn't the name, so that a button keeps the focus when that changes.
+            for i, reading in record.readings key i {
               <Original
                 reading={reading}
                 on.count={saved.set_aside(desk_key, record.id, reading.reader, not value)}
+                on.rename={@renaming = reading.reader}
               />
             }
           </ul>
@@ -72,7 +79,7 @@ pub view RecordScreen(desk_key: Key, record: Record) {
   </div>
 }
 
-view Original(reading: Reading, on.count: Bool) {
+view Original(reading: Reading, on.count: Bool, on.rename) {
   <li class.set-aside={reading.is_set_aside}>
     <strong>{reading.reader.name}</strong>
     <blockquote>{reading.typed}</blockquote>
@@ -86,5 +93,8 @@ view Original(reading: Reading, on.count: Bool) {
       />
       if reading.is_set_aside { "Set aside" } else { "Counted" }
     </label>
+    <button aria-label="Change the name {reading.reader.name}" on.click={on.rename()}>
+      "Change the name"
+    </button>
   </li>
 }

@@ -10,6 +10,7 @@ import ../closures { Subject }
 import ../invented
 import ../lock { Key, Lock }
 import ../reading { Reader, Reading }
+import ../renaming { Renaming }
 
 // The area `:unsent` survives a browser that's killed, as it is when a laptop's battery runs out.
 live slot = storage.slot("board", invented.first_board(), area: :unsent)
@@ -80,6 +81,8 @@ pub fn close(key: Key, id: Int, subject: Subject, note: Str) {
 pub fn reopen(key: Key, id: Int, subject: Subject) {
   change(board => board.reopen(key, id, subject))
 }
+
+pub fn rename(key: Key, renaming: Renaming) -> Int { change(board => board.rename(key, renaming)) }
 
 pub fn choose_passphrase(passphrase: Str) {
   salt = codec.hex(Random.bytes(16))
