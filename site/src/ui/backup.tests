@@ -3,7 +3,7 @@ import test_tabs { BrowserTab, css, open_tab, wait }
 import ../invented
 import ../steps {
   ann_pardoe, b5_flag, close, close_c1, closed_rows, hand_in, open_desk, open_record, plots_in,
-  read_stone, take_card, transcriptions,
+  read_stone, rename, take_card, transcriptions,
 }
 
 with test_tabs
@@ -133,6 +133,29 @@ test "a backup brings closures back with their dates, and an older one has none"
   expect later.is_visible("Show all 10")
   later.click("Open C1")
   expect not later.is_visible("Closed by the keeper")
+}
+
+test "a backup has the names as they were, and the question says that later changes go" {
+  tab = open_tab("/")
+  open_desk(tab)
+  tab.click("Save a backup")
+  tab.click("Open A3")
+  rename(tab, "Maud", "Maud Ellery")
+  rename(tab, "Tomasz", "Adam")
+  tab.click("Back to the desk")
+  tab.click("Save a backup")
+  backups = tab.downloads().map(file => file.text())
+
+  for i, names in ["Maud, Tomasz", "Maud Ellery, Adam"] {
+    restore(tab, backups[i])
+    expect tab.is_visible(
+      "Any readings, closures and changes of name that were made since the backup will be lost."
+    )
+    tab.click("Replace it")
+    tab.click("Open A3")
+    download = transcriptions(tab)
+    expect download.contains("lychgate\nDisputed, by {names}\n") and download.contains("184[8/3]")
+  }
 }
 
 test "a file that isn't a backup changes nothing" {

@@ -45,7 +45,8 @@ pub action restore(key: Key, file: File) {
     return
   }
 
-  detail = "Any readings that were made since the backup will be lost."
+  detail =
+    "Any readings, closures and changes of name that were made since the backup will be lost."
   if await is_sure("Replace the board with this backup?", detail, "Replace it") {
     saved.replace_board(key, board)
     toasts.show("The backup has been restored.", kind: :success)
