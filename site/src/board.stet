@@ -187,23 +187,38 @@ pub fn Board.has_read(self, id: Int, reader: Reader) -> Bool {
   stone.readings.any(reading => reading.reader.identity() == reader.identity())
 }
 
+// The name that's now on a receipt's reading, since the keeper may have changed it in another tab.
+// That frees the old name for someone else, so it's the latest reading that was given under it.
+pub fn Board.holder(self, receipt: Receipt) -> Reader? {
+  claim (result is not none) == @was_handed_in(receipt)
+
+  stone = try @stones.get(receipt.id)
+  given = receipt.reader.identity()
+  stone.readings.last_where(reading => reading.signature().identity() == given)?.reader
+}
+
+spec fn Board.was_handed_in(self, receipt: Receipt) -> Bool {
+  @stones.get(receipt.id) is some(stone)
+    and stone.readings.any(reading => reading.signature().identity() == receipt.reader.identity())
+}
+
 pub fn Board.readings(self, receipt: Receipt) -> List<Reading>? {
   // A visitor gets a stone's readings only once their own is among them.
   claim if result is some(readings) {
     readings == @stones[receipt.id].readings
-      and readings.any(reading => reading.reader.identity() == receipt.reader.identity())
+      and readings.any(reading => reading.signature().identity() == receipt.reader.identity())
   }
 
-  claim (result is not none) == @has_read(receipt.id, receipt.reader)
+  claim (result is not none) == @was_handed_in(receipt)
 
-  if @has_read(receipt.id, receipt.reader) { @stones[receipt.id].readings } else { none }
+  if @holder(receipt) is not none { @stones[receipt.id].readings } else { none }
 }
 
 pub fn Board.contribution(self, receipt: Receipt) -> Contribution? {
-  claim (result is not none) == @has_read(receipt.id, receipt.reader)
+  claim (result is not none) == @was_handed_in(receipt)
 
-  readings = try @readings(receipt)
-  without = study.of(readings.filter(reading => reading.reader != receipt.reader))
+  (holder, readings) = (try @holder(receipt), try @readings(receipt))
+  without = study.of(readings.filter(reading => reading.reader != holder))
   Contribution {
     stage_without: closures.stage_of(without, @stones[receipt.id].closures),
     letters_gained: study.of(readings).agreed_letters() - without.agreed_letters(),

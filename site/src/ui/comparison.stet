@@ -9,22 +9,21 @@ import ./saved
 import ./visit
 
 pub view Comparison(card: Card, receipt: Receipt) {
+  live you = saved.holder(receipt) else receipt.reader
   live readings = saved.readings(receipt) else []
   live found = study.of(@readings)
-  live next = queue.next(saved.cards.filter(other => not saved.has_read(other.id, receipt.reader)))
+  live next = queue.next(saved.cards.filter(other => not saved.has_read(other.id, @you)))
 
   <header class="screen-header">
     <hgroup>
-      <h1>"Thank you, {receipt.reader.name}"</h1>
+      <h1>"Thank you, {@you.name}"</h1>
       if saved.contribution(receipt) is some(contribution) {
         <p class="news">{news(card, contribution)}</p>
       }
     </hgroup>
     <div class="row">
       if @next is some(other) {
-        <button on.click={visit.take_card(other.id, name: receipt.reader.name)}>
-          "Read another stone"
-        </button>
+        <button on.click={visit.take_card(other.id, name: @you.name)}>"Read another stone"</button>
       }
       <button class="primary" on.click={visit.leave()}>
         <Icon name={icons.eye_off}/>"Finish and hand over"
@@ -39,7 +38,7 @@ pub view Comparison(card: Card, receipt: Receipt) {
         "This screen clears itself after a minute untouched, so that the next reader starts fresh."
       </small>
     </div>
-    <Grid study={@found} you={receipt.reader}/>
+    <Grid study={@found} you={@you}/>
   </div>
 }
 

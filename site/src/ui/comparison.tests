@@ -1,5 +1,5 @@
 import test_tabs { css, open_tab }
-import ../steps { eliza, hand_in, read_stone, take_card }
+import ../steps { eliza, hand_in, open_record, read_stone, rename, take_card }
 
 with test_tabs
 
@@ -133,4 +133,31 @@ test "the next visitor is sent to a line that two readers had another in place o
   hand_in(tab, "Di", "Ann Lee\nborn 1801\ndied 1860")
   expect tab.has_text(css(".news"), "moves from Disputed to Agreed")
   expect tab.texts(css(".lines p")) == ["ANN LEE", "BORN 1801", "DIED 1860"]
+}
+
+test "a comparison follows its reader when another tab changes their name" {
+  (visitor, keeper) = (open_tab("/"), open_tab("/"))
+  take_card(visitor, "A3")
+  hand_in(visitor, "Ada", eliza.replace("Josiah", "Jos?ah"))
+  at_first = visitor.screen()
+  name = each("ADA", "Wyn")
+  open_record(keeper, "A3")
+  rename(keeper, "Ada", name)
+  expect visitor.screen() == at_first.replace("Ada", name)
+  expect visitor.texts(css(".yours th"))[0] == name
+
+  visitor.click("Read another stone")
+  expect visitor.texts(css("h1")) == ["Stone D2"] and visitor.value("Your name") == name
+}
+
+test "a name that the keeper has freed is a new reader's, whose comparison is their own" {
+  tab = open_tab("/")
+  open_record(tab, "A3")
+  rename(tab, "Maud", "Maud Ellery")
+  tab.click("Lock the desk")
+  take_card(tab, "A3")
+  hand_in(tab, "Maud", eliza)
+  expect tab.texts(css("h1")) == ["Thank you, Maud"]
+  expect tab.texts(css(`table[aria-label="Line 1"] tbody th`)) == ["Maud Ellery", "Maud", "Tomasz"]
+  expect tab.texts(css(".yours th"))[0] == "Maud"
 }

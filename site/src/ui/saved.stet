@@ -30,6 +30,8 @@ pub fn refusal(id: Int, reader: Reader, typed: Str) -> Refusal? {
 
 pub fn has_read(id: Int, reader: Reader) -> Bool { @board.has_read(id, reader) }
 
+pub fn holder(receipt: Receipt) -> Reader? { @board.holder(receipt) }
+
 pub fn readings(receipt: Receipt) -> List<Reading>? { @board.readings(receipt) }
 
 pub fn contribution(receipt: Receipt) -> Contribution? { @board.contribution(receipt) }
