@@ -6,10 +6,11 @@ import ./errands
 import ./helpers { keepers_key }
 import ./reading { Reader }
 import ./reasons { Reason }
+import ./renaming { Renaming }
 import ./report
 import ./transcript
 
-type Step = hand_in(u8, u8) | toggle(u8) | close(u8) | close_places | reopen(u8)
+type Step = hand_in(u8, u8) | toggle(u8) | close(u8) | close_places | reopen(u8) | rename(u8)
 type Steps = List<Step> where it.size <= 14
 
 // There are so few that a flag or a place often goes and comes back.
@@ -61,7 +62,9 @@ fn expect_the_same(board: Board, model: [Text]) {
     == listed(Record { ..record, closures: [] }, "Look again").sorted()
 }
 
-test "closures agree with a plain model, whatever is handed in or set aside" (steps: Steps) {
+test "closures agree with a plain model, whatever is handed in, set aside or renamed" (
+  steps: Steps,
+) {
   key = keepers_key()
   var board = Board(), model = List<Text>()
   id = board.add(Label { plot: "A1", whereabouts: "", shape: :round })
@@ -83,6 +86,12 @@ test "closures agree with a plain model, whatever is handed in or set aside" (st
         at = Int(pick) % model.size
         board.reopen(key, id, record.closures[at].subject)
         _ = model.remove(at)
+      }
+      :rename(pick) => {
+        from = record.readings[Int(pick) % record.readings.size].reader
+        to = Reader { name: "{if number % 2 == 0 { "A" } else { "Z" }}{number}" }
+        _ = board.rename(key, Renaming { from, to })
+        model = model.map(text => text.replace("by {from.name}:", "by {to.name}:"))
       }
     }
 

@@ -5,7 +5,7 @@ import ./board { Board, Label }
 import ./closures
 import ./helpers { keepers_key }
 import ./reading { Reader }
-import ./steps { close, eliza, hand_in, open_desk, open_record, read_stone, take_card }
+import ./steps { close, eliza, hand_in, open_desk, open_record, read_stone, rename, take_card }
 
 with test_tabs
 
@@ -77,4 +77,16 @@ test "a survey of 300 stones can be finished" {
   expect tab.texts(css(".summary"))
     == ["0 of 300 stones agreed, 300 closed with gaps, from 900 readings"]
   expect tab.is_visible("Nothing needs another look.")
+}
+
+test "a name can be changed on 300 stones, which stay closed" {
+  set_time_limit(120s)
+  tab = open_tab("/")
+  tab.store(:unsent, "board", json.encode(nearly_closed(cemetery(300))))
+  open_record(tab, "P1")
+  rename(tab, "Ada", "Z".repeat(40))
+  expect tab.is_visible("300 readings were changed.")
+  tab.click("Back to the desk")
+  expect tab.texts(css(".summary"))
+    == ["0 of 300 stones agreed, 299 closed with gaps, from 900 readings"]
 }

@@ -209,6 +209,7 @@ type Step =
   | hand_in
   | add_stone
   | set_aside
+  | rename
   | remove_stone
   | bad_restore
   | canceled_restore
@@ -239,6 +240,10 @@ fn Step.carry_out_at_desk(self, tab: BrowserTab, number: Int) {
     :set_aside => {
       tab.click("Open B5")
       tab.click("Count the reading by Maud")
+    }
+    :rename => {
+      tab.click("Open B5")
+      rename(tab, tab.texts(css(".readings strong"))[0], "Maud {number}")
     }
     :remove_stone => if tab.is_visible("Open C4") {
       for target in ["Open C4", "Remove", "Remove it"] { tab.click(target) }
