@@ -6,7 +6,7 @@ import ./extras
 import ./losses
 import ./marks { Mark }
 import ./outvoting
-import ./reading { Reading }
+import ./reading { Reader, Reading }
 import ./repeats
 import ./runs
 import ./verdict { Sight, Verdict, Voice }
@@ -130,6 +130,10 @@ pub fn Collation.voices(self, column: Int) -> List<Voice> { voices_in(@rows, col
 // a reading.
 fn precedence(reading: Reading) -> (Int, Text) {
   (-reading.marks().count(mark => mark.sign is :letter(_)), reading.signature().identity())
+}
+
+pub proof fn precedence_outlasts_a_name(reading: Reading, reader: Reader) {
+  claim precedence(reading.credited_to(reader)) == precedence(reading)
 }
 
 fn rows_for(readings: [Reading]) -> List<Row> {

@@ -18,13 +18,6 @@ pub fn NameRefusal.message(self) -> Text {
 
 pub fn Renaming.is_for(self, reader: Reader) -> Bool { reader.identity() == @from.identity() }
 
-// Whether one stone's readings would have the same reader twice.
-pub fn Renaming.clashes_in(self, readings: [Reading]) -> Bool {
-  not @is_for(@to)
-    and readings.any(reading => @is_for(reading.reader))
-    and readings.any(reading => reading.reader.identity() == @to.identity())
-}
-
 pub fn Renaming.reading(self, reading: Reading) -> Reading {
   if @is_for(reading.reader) { reading.credited_to(@to) } else { reading }
 }
@@ -36,4 +29,29 @@ pub fn Renaming.closure(self, closure: Closure) -> Closure {
   } else {
     closure
   }
+}
+
+pub spec fn Renaming.is_made_in_reading(self, now: Reading, before: Reading) -> Bool {
+  now.reader == @reader_after(before.reader)
+    and now.typed == before.typed
+    and now.is_set_aside == before.is_set_aside
+    and now.signature() == before.signature()
+}
+
+pub spec fn Renaming.is_made_in_closure(self, now: Closure, before: Closure) -> Bool {
+  now.date == before.date and now.note == before.note and match before.subject {
+    :flag(flag) => now.subject is :flag(it) and @is_made_in_flag(it, flag)
+    :place(_) => now.subject == before.subject
+  }
+}
+
+pub spec fn Renaming.is_made_in_flag(self, now: Flag, before: Flag) -> Bool {
+  now.text == before.text and match before.reader {
+    some(name) => now.reader == @reader_after(Reader { name }).name
+    none => now.reader is none
+  }
+}
+
+pub spec fn Renaming.reader_after(self, reader: Reader) -> Reader {
+  if reader.identity() == @from.identity() { @to } else { reader }
 }
