@@ -17,12 +17,13 @@ can't read and `...` for a longer stretch. Once it's handed in, they see how it 
 begins with nine invented stones, which are drawn on the screen under a torch that you can move.
 
 **The keeper** opens the desk, choosing a passphrase the first time. It has a short list of places to
-look at again, and each stone's combined transcription. There the keeper can add real stones, set a
-bad reading aside, download the transcriptions, and save or restore a backup. Everything is kept in
-this one browser. To reset a forgotten passphrase, delete `lock` from the site's local storage. If
-the saved board can't be read, the page says so until the keeper restores a backup or dismisses the
-warning at the desk. The next save, or the dismissal, keeps the damaged text under `board.unread`.
-Downloads have the readings and the keeper's notes in them, so move those off the shared laptop.
+look at again, and each stone's combined transcription. There the keeper can add real stones, set a bad
+reading aside, put a name right, download the transcriptions, and save or restore a backup. Everything
+is kept in this one browser. To reset a forgotten passphrase, delete `lock` from the site's local
+storage. If the saved board can't be read, the page says so until the keeper restores a backup or
+dismisses the warning at the desk. The next save, or the dismissal, keeps the damaged text under
+`board.unread`. Downloads have the readings and the keeper's notes in them, so move those off the
+shared laptop.
 
 **Closing.** On a stone's record, the keeper can close any date flag or place in doubt, with that day's
 date and a note of up to 200 characters if they like. It leaves the Look again lists and the visitor's
@@ -56,9 +57,10 @@ The proofs are about values, and calls that return. What the page draws is only 
 telling two names apart, on which every "two different readers" below rests.
 
 **A visitor never sees earlier readings before handing in their own.**
-- Proved: a visitor's receipt gets the readings of its own stone only, and only if theirs is among
-  them. No stone has two readings under one name, and any new reader's reading is taken if it's within
-  the limits. Only a passphrase that matches the saved one's digest gives the keeper's key.
+- Proved: a visitor's receipt gets the readings of its own stone only, and only if one of them was
+  handed in under their name. No stone has two readings under one name, and any new reader's reading is
+  taken if it's within the limits. Only a passphrase that matches the saved one's digest gives the
+  keeper's key.
 - Proved: a card holds the keeper's label, its stage, three counts and the places in doubt, and nothing
   else. The places are worked out with the letters blanked out.
 - Proved: a covered, half-typed reading can't be read or changed. Only the name that's on it brings it
@@ -138,7 +140,8 @@ word that comes twice running, on one line or two, and for three copies or more.
 - Only tested: spelling and spacing the letters for the check, finding the dates and ages in them, whose they
   are, which days are impossible, ages in months, weeks or days, and the wording of a flag.
 
-**Nothing is treated as closed unless the keeper closed exactly what it now says.**
+**Nothing is treated as closed unless the keeper closed exactly what it now says,** but for a name
+that they've changed since.
 - Proved: a flag or a place is closed exactly when a closure matches it as "Closing" says above, and a
   closure no longer applies exactly when it matches nothing. A card is closed with gaps exactly when it
   would be disputed, and has places, and all of them are closed.
@@ -160,6 +163,23 @@ download.**
   makes no difference to either.
 - Only tested: that no visitor's screen shows a note, and that a half-typed one goes when the desk locks.
 
+**Changing a name never changes what was typed for a stone, its transcription, or what's closed.**
+- Proved: it changes nothing on a stone but the name, on that reader's readings and closed flags. Every
+  reading keeps its words, whether it counts, and what it's sorted by before the readings are lined up.
+  Every closure keeps its date and note.
+- Proved: a given place or flag, with the new name in it, is closed afterwards just if it was before.
+  That an open flag stays open takes each closure to name a reader of its stone, as the page's all do.
+- Only tested: that the transcription comes out the same, down to the order in its brackets, and so has
+  the same places and flags. A plain model compares the whole download before and after. So are the
+  screens, reloads and backups, and that a half-typed name goes when the desk locks.
+
+**A name changes on all of its reader's readings, or on none.**
+- Proved: a change is taken exactly when the old name has a reading, the new one is within the limits,
+  and no stone has a reading under each. Then all of that reader's readings have the new name, and
+  nobody else's changes. A refusal changes nothing.
+- Checked by the compiler: it takes the keeper's key.
+- Only tested: dropping the spaces, the reason for a refusal, and the number that the page gives.
+
 It's also proved that the page only removes stones or restores a backup after the keeper says yes. That
 the warning of a damaged board stays until the keeper has dealt with it is only tested.
 
@@ -171,6 +191,12 @@ the warning of a damaged board stays until the keeper has dealt with it is only 
   that another reader's spacing shows.
 - A reader is a name, ignoring case and punctuation. Names are taken on trust, so someone who gives
   two counts twice.
+- Once a name has been changed, the old one is free, and whoever gives it next is a new reader. Readings
+  that already had the new name keep their own capitals. The number that the page gives is of all the
+  reader's readings, even one that was already spelled that way.
+- Readings with as many letters are lined up in the order of the names that they were handed in under.
+  So that first name stays in the saved board and its backups, though nothing shows it.
+- A comparison that's open in another tab takes its reader's new name.
 - To get back a covered reading, its reader gives their name again, which the cover doesn't show. That
   stops a stranger, but not a friend who knows the name. A blank form stays open.
 - The box for the reading is locked until the name has a letter or a figure in it, and a card opens with
@@ -206,7 +232,9 @@ the warning of a damaged board stays until the keeper has dealt with it is only 
   sister". Three readers of one line can outvote any other in its place.
 - A reload loses a half-typed reading.
 - A hand-in can open a closed place just by changing the order of its rivals, from `[8/3]` to `[3/8]`.
-  A fault that several readings share is flagged under one name, and is open again if that changes.
+  A fault that several readings share is flagged under one name, and is open again if it passes to
+  another reader.
+- Someone who read one stone under two names keeps both. The keeper can set one of those readings aside.
 - A birth that follows the age, as in "died 1860 aged 40, born 1801", isn't checked, and nor is "1801 to
   1860". A guess would misjudge family stones.
 - Names aren't understood, so in "John 1801-1860, Mary buried 1870 aged 65" the age is taken for John's,
@@ -264,9 +292,9 @@ The rules are in site/src, and have no vars or views. A reading goes through `ma
 (with `search`, `seating` and `repeats`), `collation` (with `verdict`, `extras` and `outvoting`) and
 `transcript` (with `gaps`) into a `study`, which also has its `doubts` and its `dates` (with `clues` and
 `ages`). The doubts get their `places` from an outline with no letters. Flags and doubts are the
-`reasons` to look again, and `closures` says which of them the keeper has closed. `board` keeps the
-readings and the notes private, and `sheet` a reading that's still being typed. The state and the views
-are in site/src/ui.
+`reasons` to look again, and `closures` says which of them the keeper has closed. `renaming` puts a new
+name on a reading or a closure. `board` keeps the readings and the notes private, and `sheet` a reading
+that's still being typed. The state and the views are in site/src/ui.
 
 `blanks`, `copies`, `losses` and `runs` only define the words that claims use, and are never built.
 Longer lemmas are in site/src/proofs.
