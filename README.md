@@ -53,14 +53,20 @@ stay as they were. The change is saved with the board, so restoring an earlier b
 
 ## Its rules
 
-The proofs are about values, and calls that return. What the page draws is only tested, and so is
-telling two names apart, on which every "two different readers" below rests.
+The proofs cover what the board works out. These gaps apply to all of the rules below.
+- What the page draws is only tested, and so are saving, reloading and backups. Nothing proves that the
+  page won't stop with an error.
+- "Two different readers" means two different names. Someone who gives two counts twice, and so does
+  someone who gives their old name after the keeper has changed it. They can then read a stone again,
+  having seen its readings. Telling names apart, and whether one has a letter or a figure, are only tested.
+- The readings are lined up in columns, one for each letter, and each column is voted on. That the right
+  letters share a column is only tested. It's a best guess, with the limits given further down.
 
 **A visitor never sees earlier readings before handing in their own.**
-- Proved: a visitor's receipt gets the readings of its own stone only, and only if one of them was
-  handed in under their name. No stone has two readings under one name, and any new reader's reading is
-  taken if it's within the limits. Only a passphrase that matches the saved one's digest gives the
-  keeper's key.
+- Proved: handing in gives a visitor a receipt. It opens the readings of that stone only, and only if one
+  of them was handed in under their name. No stone has two readings under one name, and any new reader's
+  reading is taken if it's within the limits, even if it's just "...". Only the keeper's passphrase gives
+  the key to the desk.
 - Proved: a card holds the keeper's label, its stage, three counts and the places in doubt, and nothing
   else. The places are worked out with the letters blanked out.
 - Proved: a covered, half-typed reading can't be read or changed. Only the name that's on it brings it
@@ -75,53 +81,55 @@ telling two names apart, on which every "two different readers" below rests.
   and left goes after two. Until then, anyone who walks up can see or use them.
 
 **Each agreed letter has two different readers, and an illegible mark supports nothing.**
-- Proved: `?`, `*`, `_`, `#`, `…`, a dot and a hyphen never become a letter. Stretches aside, a reading's
-  marks are just the letters and the `?`, `*`, `_` and `#` that were typed, in order. One that has `…`,
-  `..` or `---`, or `--` with a letter or a figure on just one side, has a stretch among its marks.
+- Proved: `?`, `*`, `_`, `#`, `…`, a dot and a hyphen never become a letter. A reading is compared by
+  its marks. Apart from illegible stretches, those are just the letters and the `?`, `*`, `_` and `#` that
+  were typed, in order. A reading with `…`, `..` or `---`, or `--` with a letter or a figure on just one
+  side, has a stretch among its marks.
 - Proved: two different readers, neither set aside, have each agreed letter of the transcription in
   that very column. A letter wins its column's vote exactly when that's so and it has two thirds of the
   readers who could make the place out, so a tie is never agreed. The transcription shows each vote as
   it fell, but for those that the next two rules hold back. A card is agreed exactly when it has
   letters and none is in doubt.
-- Proved: aligning never adds, drops, changes or reorders a mark. That rests on each mark being given
-  one place, which is checked on every call.
+- Proved: lining up never adds, drops, changes or reorders a mark. That rests on each mark being given
+  one column, which is checked on every call.
 - Only tested: putting the typing in capitals, taking "illegible", "unreadable" and spaced dots for a
   stretch, taking other hyphens for punctuation, ignoring an accent that isn't on a letter, where a
-  stretch and the gaps fall, the square brackets of a download, and that the alignment is a sensible
-  one. That's a best guess, and readings of different lines can match in a few letters by chance.
+  stretch and the gaps fall, and the square brackets of a download.
 
 **Two readers can't outvote three letters of someone's line, or more than a third of its letters.**
 Three readers can. The line is as the outvoted reader typed it, and its illegible marks aren't counted.
 Nor are the letters that three or more outvoted, so two can still put right a slip beside those.
 - Proved: once the readings are lined up, no line of any of them loses that much to just two readers in
   the transcription. Where the votes would have it so, those letters are in doubt, and this rule holds
-  back no others. A place that's in doubt has each letter that anyone typed there.
-- Only tested: where a reading's lines begin, and that different lines aren't taken for one when readers
-  skip some. Nearly identical ones still can be, as the limits below say.
+  back no others. A column that's in doubt shows each letter that anyone has in it.
+- Only tested: where a reading's lines begin, and that a card whose three readers skip different lines
+  isn't agreed with a line missing. It still can be if two lines are nearly identical.
+- This doesn't keep different lines apart. If nobody typed both, they may be laid over each other, and
+  a short word can be outvoted, as the IN of "In memory of" is by two readers of "Hannah Hall".
 
 **Nobody's single letter counts towards a double one that only one person saw.** The same goes for a
 word that comes twice running, on one line or two, and for three copies or more.
 - Proved: wherever a word of the transcription has an agreed letter twice running, two different
-  readers each filled both places.
-- Proved: for each repeat that's found, two different readers each filled the places of all the copies
-  that the transcription shows as agreed. This rule only holds a letter back if it's in a repeat that
-  lacked those readers.
+  readers each typed something for both. A wrong letter or a `?` will do.
+- Proved: for each repeat that's found, two different readers each typed something for every copy that
+  the transcription shows as agreed. This rule holds no letter back anywhere else.
 - Only tested: finding repeated words, taking three copies or more as one repeat, and that those who
   typed fewer copies vote together, whatever they left out on other lines.
 
 **Readers who stop early never erase a word or a line that someone else saw.**
-- Proved: a column is left out only if two different readers read past it, as blanks.stet defines that.
-  Once the readings are lined up, nobody has read past a place next to their own illegible mark, or a
-  whole word that comes before their first mark or after the end of one of their lines. The one
-  exception is for someone who typed a letter once where another reader has it twice running.
-- Only tested: when that exception applies, and that partial readings are lined up with the right
-  words. The alignment has the limits given below.
+- Proved: a column is left out only if two different readers read past it, and saw no letter there.
+  Leaving out whole words at the start of a reading, or at the end of a line, doesn't count as that. Nor
+  does a blank beside the reader's own illegible mark. The one exception is for someone who typed a
+  letter once where another reader has it twice running.
+- Only tested: when that exception applies.
+- Only whole words are safe. Two readers who stop partway through one can outvote its last letter or
+  two, so "aged 57" once and "aged 5" twice is agreed as AGED 5.
 
 **The next visitor is sent to the doubtful letters.**
 - Proved: each doubtful letter of a disputed stone is in a place that takes in its line, its word and
   its position, and each place has a doubtful letter in it. Every open place is on the keeper's full
-  list. It's on the card too, unless nobody made out any of its doubtful letters and three readers found
-  each illegible. Nothing that's closed is on either.
+  list. It's on the card too, unless it's "probably lost": nobody made out any of its doubtful letters,
+  and three readers found each illegible. Nothing that's closed is on either.
 - Proved: the next card is never one that's agreed or closed with gaps, and there's one unless they all
   are.
 - Only tested: that a place is no wider than it needs to be, where its chalk mark goes, what counts as
@@ -132,13 +140,17 @@ word that comes twice running, on one line or two, and for three copies or more.
   words. The transcription is worked out without the date check. With both dates in full, an age in
   years passes only if it's exactly right. With parts missing, a true age passes and one that's two
   years out doesn't.
-- Proved: of the dates and ages that are found in the agreed letters, each impossible day gets a flag,
-  and so does each person whose age fails the check or who died before being born. Each age that's
-  found is given to one person. Until a stone is agreed, the faults in each counted reading are flagged
-  too. After that, so are those in the agreed letters as each reader spaced them. There are no other
-  flags, and each is on the keeper's full list until it's closed.
-- Only tested: spelling and spacing the letters for the check, finding the dates and ages in them, whose they
-  are, which days are impossible, ages in months, weeks or days, and the wording of a flag.
+- Proved: each impossible day that's found gets a flag. Once a person has been given both a birth and a
+  death, on days that exist, they get a flag if their age fails that check or they died before being
+  born. Each age that's found is given to one person.
+- Proved: the agreed letters are always checked. So is each counted reading until the stone is agreed,
+  and after that the agreed letters as each reader spaced them. There are no other flags, and each is on
+  the keeper's full list until it's closed.
+- Only tested: finding the dates and ages, and working out whose they are and which is the birth. **So a
+  stone with no flag may not have been checked.** Under "Dates", its record shows the ages that were
+  found to fit.
+- Only tested: writing out the letters for the check, which days are impossible, ages in months, weeks or
+  days, and the wording of a flag.
 
 **Nothing is treated as closed unless the keeper closed exactly what it now says,** but for a name
 that they've changed since.
@@ -149,7 +161,7 @@ that they've changed since.
   and the note has at most 200 characters. A refusal changes nothing. Handing in, setting aside and
   editing a card leave closures as they were.
 - Only tested: how a place's words are written, that the form closes what it showed even if another tab
-  changes the stone, the date, the stage that a comparison says a stone came from, and saving closures.
+  changes the stone, the date, and the stage that a comparison says a stone came from.
 
 **Closing or reopening never changes a letter, agrees one, or removes a flag from the record or the
 download.**
@@ -167,11 +179,11 @@ download.**
 - Proved: it changes nothing on a stone but the name, on that reader's readings and closed flags. Every
   reading keeps its words, whether it counts, and what it's sorted by before the readings are lined up.
   Every closure keeps its date and note.
-- Proved: a given place or flag, with the new name in it, is closed afterwards just if it was before.
-  That an open flag stays open takes each closure to name a reader of its stone, as the page's all do.
-- Only tested: that the transcription comes out the same, down to the order in its brackets, and so has
-  the same places and flags. A plain model compares the whole download before and after. So are the
-  screens, reloads and backups, and that a half-typed name goes when the desk locks.
+- Proved: if the stone has the same places and flags afterwards, but for the name, what was closed is
+  still closed and what was open is still open. For an open flag, that assumes that no backup has been
+  edited by hand.
+- Only tested: that it does have the same places and flags, that the transcription comes out the same,
+  down to the order in its brackets, and that a half-typed name goes when the desk locks.
 
 **A name changes on all of its reader's readings, or on none.**
 - Proved: a change is taken exactly when the old name has a reading, the new one is within the limits,
@@ -180,8 +192,11 @@ download.**
 - Checked by the compiler: it takes the keeper's key.
 - Only tested: dropping the spaces, the reason for a refusal, and the number that the page gives.
 
-It's also proved that the page only removes stones or restores a backup after the keeper says yes. That
-the warning of a damaged board stays until the keeper has dealt with it is only tested.
+**Stones are only removed, or a backup restored, after the keeper says yes.**
+- Proved: neither happens until a question has been answered with yes.
+- Only tested: that the question goes when the desk locks, so that a visitor can't answer it.
+
+That the warning of a damaged board stays until the keeper has dealt with it is only tested.
 
 ## What the brief left open
 
