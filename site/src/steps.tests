@@ -76,3 +76,22 @@ pub fn rename(tab: BrowserTab, from: Str, to: Str) {
   tab.type("Name", to)
   tab.click("Save")
 }
+
+// Chooses a backup to restore, from the desk.
+pub fn restore(tab: BrowserTab, text: Str) {
+  tab.add_file("board.json", "application/json", text.bytes)
+  tab.type(css("input[type=file]"), "board.json")
+}
+
+// Saves a backup from the desk, and gives its text.
+pub fn backup_from(tab: BrowserTab) -> Text {
+  tab.click("Save a backup")
+  tab.downloads().last()?.text() else panic("there was a download")
+}
+
+// The warning has just these words, so it shows nothing that anyone typed, and has no button.
+pub fn warns_unsaved(tab: BrowserTab) -> Bool {
+  tab.texts(css(".alert[role=alert]")).has(
+    "Some changes couldn't be saved on this device, and a reload would lose them. Visitors, please tell the keeper. Keeper, please save a backup."
+  )
+}

@@ -3,15 +3,10 @@ import test_tabs { BrowserTab, css, open_tab, wait }
 import ../invented
 import ../steps {
   ann_pardoe, b5_flag, close, close_c1, closed_rows, hand_in, open_desk, open_record, plots_in,
-  read_stone, rename, take_card, transcriptions,
+  read_stone, rename, restore, take_card, transcriptions,
 }
 
 with test_tabs
-
-fn restore(tab: BrowserTab, text: Str) {
-  tab.add_file("board.json", "application/json", text.bytes)
-  tab.type(css("input[type=file]"), "board.json")
-}
 
 fn downloaded(tab: BrowserTab) -> Text { tab.downloads()[0].text() }
 
