@@ -2,8 +2,8 @@ import json
 import test_tabs { BrowserTab, css, open_tab, wait }
 import ../invented
 import ../steps {
-  ann_pardoe, b5_flag, close, close_c1, closed_rows, hand_in, open_desk, open_record, plots_in,
-  read_stone, rename, restore, take_card, transcriptions,
+  ann_pardoe, b5_flag, backup_from, close, close_c1, closed_rows, hand_in, open_desk, open_record,
+  plots_in, read_stone, rename, restore, take_card, transcriptions, warns_unsaved,
 }
 
 with test_tabs
@@ -205,6 +205,7 @@ type Step =
   | add_stone
   | set_aside
   | rename
+  | close_or_reopen
   | remove_stone
   | bad_restore
   | canceled_restore
@@ -240,6 +241,11 @@ fn Step.carry_out_at_desk(self, tab: BrowserTab, number: Int) {
       tab.click("Open B5")
       rename(tab, tab.texts(css(".readings strong"))[0], "Maud {number}")
     }
+    :close_or_reopen => {
+      tab.click("Open C1")
+      place = "Line 3, word 2"
+      if tab.is_visible("Close {place}") { close(tab, place) } else { tab.click("Reopen {place}") }
+    }
     :remove_stone => if tab.is_visible("Open C4") {
       for target in ["Open C4", "Remove", "Remove it"] { tab.click(target) }
     }
@@ -266,6 +272,65 @@ test "each tab warns from any damage until a restore or a dismissal, whatever el
       expect is_warning(each_tab) == is_due and not each_tab.is_visible("Dismiss this warning")
     }
   }
+}
+
+// Compares what the tab has with what a reload would bring back.
+fn has_unsaved_work(tab: BrowserTab) -> Bool {
+  open_desk(tab)
+  board = backup_from(tab)
+  tab.click("Lock the desk")
+  tab.stored(:unsent, "board") != board or tab.stored(:local, "lock") is none
+}
+
+test "a tab warns of unsaved work just while it has some, whatever the change was" {
+  set_time_limit(5m)
+  step = Step.all[each(Int(Step.hand_in)..Step.all.size)]
+  tab = open_tab("/")
+  open_desk(tab)
+  tab.click("Lock the desk")
+  Step.hand_in.carry_out(tab, 0)
+  for number, (is_full, next) in [(true, step), (true, Step.hand_in), (false, step)] {
+    tab.set_storage_full(is_full)
+    next.carry_out(tab, number + 1)
+    if tab.is_visible("Dismiss") { tab.click("Dismiss") }
+    expect warns_unsaved(tab) == has_unsaved_work(tab)
+  }
+}
+
+test "a passphrase that couldn't be saved is warned of, and saved with the next change" {
+  tab = open_tab("/")
+  tab.set_storage_full(true)
+  open_desk(tab)
+  expect warns_unsaved(tab)
+  tab.click("Lock the desk")
+  tab.set_storage_full(false)
+  each(Step.hand_in, Step.restore).carry_out(tab, 1)
+  expect not warns_unsaved(tab) and not has_unsaved_work(tab)
+}
+
+test "dismissing the warning of damage doesn't keep unsaved work from ever being saved" {
+  tab = open_tab("/")
+  tab.store(:unsent, "board", "damaged")
+  tab.set_storage_full(true)
+  read_stone(tab, "A7", "Ada", "Samuel")
+  expect warns_unsaved(tab) and is_warning(tab)
+  tab.set_storage_full(false)
+  Step.dismiss.carry_out(tab, 1)
+  expect not warns_unsaved(tab) and not is_warning(tab) and not has_unsaved_work(tab)
+  expect tab.stored(:unsent, "board.unread") == "damaged"
+}
+
+test "a tab goes on warning of its unsaved work when another tab saves" {
+  (tab, other) = (open_tab("/"), open_tab("/"))
+  open_desk(tab)
+  tab.click("Lock the desk")
+  tab.set_storage_full(true)
+  read_stone(tab, "A7", "Ada", "Samuel")
+  tab.set_storage_full(false)
+  read_stone(other, "C4", "Ben", "Phoebe")
+  read_stone(tab, "C8", "Cy", "Jabez")
+  expect warns_unsaved(tab) and plots_in(tab, "read_once") == ["A7", "B2"]
+  expect not warns_unsaved(other) and not has_unsaved_work(other)
 }
 
 test "the warning stays if the restored backup couldn't be saved" {
