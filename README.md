@@ -25,6 +25,11 @@ dismisses the warning at the desk. The next save, or the dismissal, keeps the da
 `board.unread`. Downloads have the readings and the keeper's notes in them, so move those off the
 shared laptop.
 
+**If a change can't be saved,** as when the storage is full, every screen says so, and nobody can dismiss
+that. It asks visitors to tell the keeper, and the keeper to save a backup, which has the unsaved work in
+it. Each later change tries again to save everything, a new passphrase too, and the warning goes once
+that works.
+
 **Closing.** On a stone's record, the keeper can close any date flag or place in doubt, with that day's
 date and a note of up to 200 characters if they like. It leaves the Look again lists and the visitor's
 card, and goes under "Closed by the keeper" on the record and in the download. Reopening deletes the
@@ -196,6 +201,9 @@ download.**
 - Proved: neither happens until a question has been answered with yes.
 - Only tested: that the question goes when the desk locks, so that a visitor can't answer it.
 
+**While the board has work that isn't saved, the screen says so.**
+- Only tested: after each kind of change, the warning shows just if the tab's board isn't the stored one.
+
 That the warning of a damaged board stays until the keeper has dealt with it is only tested.
 
 ## What the brief left open
@@ -246,6 +254,8 @@ That the warning of a damaged board stays until the keeper has dealt with it is 
   is agreed as AGED 59. So may a line whose letters all come in another, as "Hester" does in "also her
   sister". Three readers of one line can outvote any other in its place.
 - A reload loses a half-typed reading.
+- Unsaved work, and its warning, are only in the tab where it was done. If another tab saves meanwhile,
+  the first won't write over that, and goes on warning. Only a backup from it keeps its work.
 - A hand-in can open a closed place just by changing the order of its rivals, from `[8/3]` to `[3/8]`.
   A fault that several readings share is flagged under one name, and is open again if it passes to
   another reader.

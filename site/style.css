@@ -69,3 +69,6 @@ main button:not([class]) { background: var(--card); box-shadow: inset 0 0 0 1px 
 main button:not([class]):hover { background: var(--secondary); }
 
 .page > .alert { align-items: center; margin-bottom: 1rem; }
+
+/* It stays in sight for a keeper who is working far down a record. */
+.page > .unsaved { position: sticky; top: 0; z-index: 10; background: var(--flag-soft); }

@@ -21,6 +21,11 @@ view Page() {
       <span class="title">"Gravestone Reading Board"</span>
       <KeeperButton/>
     </header>
+    if saved.has_unsaved_work {
+      <p class="alert danger unsaved" role="alert">
+        "Some changes couldn't be saved on this device, and a reload would lose them. Visitors, please tell the keeper. Keeper, please save a backup."
+      </p>
+    }
     if saved.warns_of_damage {
       <p class="alert warning" role="alert">
         "The saved board couldn't be read, so these are the invented stones. Please tell the keeper, who can restore a backup."

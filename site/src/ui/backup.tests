@@ -350,5 +350,5 @@ test "a visitor is told if their reading couldn't be saved" {
   take_card(tab, "A7")
   tab.set_storage_full(true)
   hand_in(tab, "Ada", "Samuel")
-  expect tab.is_visible("Your changes couldn't be saved on this device.")
+  expect warns_unsaved(tab)
 }

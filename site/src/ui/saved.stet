@@ -13,12 +13,14 @@ import ../reading { Reader, Reading }
 import ../renaming { Renaming }
 
 // The area `:unsent` survives a browser that's killed, as it is when a laptop's battery runs out.
-live slot = storage.slot("board", invented.first_board(), area: :unsent)
-live damage_slot = storage.slot("was_damaged", false, area: :unsent)
-live lock_slot = storage.slot("lock", Lock())
+// Stet's notice of a failed save can be dismissed for good, so the page has its own warning.
+live slot = storage.slot("board", invented.first_board(), area: :unsent, shows_notice: false)
+live damage_slot = storage.slot("was_damaged", false, area: :unsent, shows_notice: false)
+live lock_slot = storage.slot("lock", Lock(), shows_notice: false)
 
 pub live has_keeper = @lock_slot.value.is_set()
 pub live warns_of_damage = @slot.is_unreadable or @damage_slot.value
+pub live has_unsaved_work = @slot.has_failed or @damage_slot.has_failed or @lock_slot.has_failed
 live board = @slot.value
 pub live cards = in_plot_order(@board.cards())
 
@@ -62,9 +64,13 @@ pub fn replace_board(key: Key, board: Board) {
 }
 
 // Any damaged text has to go too, or a reload would bring the warning back. The slot only moves it
-// aside when the board changes, so that's done here.
+// aside when the board changes, so that's done here. A slot with unsaved work would take that for
+// another tab's save, and never write over it.
 pub fn dismiss_warning(_key: Key) {
-  if @slot.is_unreadable and Storage.set(:unsent, "board.unread", Storage.get(:unsent, "board")) {
+  retry_failed_saves()
+  if @slot.is_unreadable
+      and not @slot.has_failed
+      and Storage.set(:unsent, "board.unread", Storage.get(:unsent, "board")) {
     _ = Storage.set(:unsent, "board", none)
   }
 
@@ -89,6 +95,7 @@ pub fn rename(key: Key, renaming: Renaming) -> Int { change(board => board.renam
 pub fn choose_passphrase(passphrase: Str) {
   salt = codec.hex(Random.bytes(16))
   @lock_slot.change(lock => lock.choose(passphrase, salt))
+  retry_failed_saves()
 }
 
 pub fn unlock(passphrase: Str) -> Key? { @lock_slot.value.open(passphrase) }
@@ -98,7 +105,24 @@ pub fn unlock(passphrase: Str) -> Key? { @lock_slot.value.open(passphrase) }
 fn change<R: Owned, E>(make_change: pure fn(edit Board) -> R fails E) -> R fails E {
   @slot.read_again()
   if @slot.is_unreadable { @damage_slot.set(true) }
-  @slot.change(make_change)
+  outcome = @slot.change(make_change)
+  retry_failed_saves()
+  outcome
+}
+
+// A slot keeps what it couldn't save, and only tries again when it's changed.
+fn retry_failed_saves() {
+  if @damage_slot.has_failed {
+    @damage_slot.change(_ => {})
+  }
+
+  if @lock_slot.has_failed {
+    @lock_slot.change(_ => {})
+  }
+
+  if @slot.has_failed {
+    @slot.change(_ => {})
+  }
 }
 
 fn in_plot_order(take cards: List<Card>) -> List<Card> {

@@ -1,8 +1,9 @@
 import json
-import test_tabs { BrowserTab, open_tab, wait }
+import test_tabs { BrowserTab, css, open_tab, wait }
 import ../invented
 import ../steps {
-  backup_from, hand_in, open_desk, plots_in, read_stone, restore, take_card, warns_unsaved,
+  backup_from, hand_in, open_desk, open_record, plots_in, read_stone, restore, take_card,
+  warns_unsaved,
 }
 
 with test_tabs
@@ -51,4 +52,14 @@ test "a restore that couldn't be saved is warned of, even once the desk has lock
   expect warns_unsaved(tab)
   wait(181s)
   expect tab.is_visible("Take the next card") and warns_unsaved(tab)
+}
+
+test "the warning is in sight at the foot of a long record, even on a phone" {
+  tab = tab_with_a_keeper()
+  tab.resize(390, 800)
+  tab.set_storage_full(true)
+  open_record(tab, "C1")
+  tab.click("Count the reading by Priya")
+  expect tab.bounding_box(css(".masthead")).y < -800.0
+  expect tab.bounding_box(css(".unsaved")).y == 0.0 and not tab.overflows_horizontally(css("html"))
 }
