@@ -161,3 +161,14 @@ test "a name that the keeper has freed is a new reader's, whose comparison is th
   expect tab.texts(css(`table[aria-label="Line 1"] tbody th`)) == ["Maud Ellery", "Maud", "Tomasz"]
   expect tab.texts(css(".yours th"))[0] == "Maud"
 }
+
+test "reading another stone passes over those that were read under a name that has since changed" {
+  tab = open_tab("/")
+  open_record(tab, "A3")
+  rename(tab, "Tomasz", "Tom Nowak")
+  tab.click("Lock the desk")
+  take_card(tab, "A7")
+  hand_in(tab, "Tomasz", "Samuel")
+  tab.click("Read another stone")
+  expect tab.texts(css("h1")) == ["Stone D2"]
+}

@@ -1,6 +1,7 @@
 import test_tabs { BrowserTab, css, open_tab }
 import ../steps {
-  close, close_c1, closed_rows, open_record, read_stone, rename, take_card, transcriptions,
+  backup_from, close, close_c1, closed_rows, hand_in, open_desk, open_record, plots_in, read_stone,
+  rename, restore, take_card, transcriptions,
 }
 
 with test_tabs
@@ -124,4 +125,45 @@ test "what another tab does while the name is typed is taken into account" {
   keeper.click("Save")
   expect keeper.has_text(css(".problem"), "No reading has the old name any more")
   expect readers(keeper) == ["Maud Vane", "Maud"]
+}
+
+fn expect_ben_is_refused(tab: BrowserTab) {
+  take_card(tab, "A7")
+  for name in ["Ben", "ben.", "Ben Okri"] {
+    hand_in(tab, name, "Samuel")
+    expect not tab.screen().contains("1766")
+    expect tab.has_text(css(".problem"), "Someone of that name has read this stone")
+  }
+
+  tab.click("Put the card back")
+  tab.click("Put it back")
+}
+
+test "a stone refuses the name that one of its readings was handed in under" {
+  set_time_limit(120s)
+  tab = open_tab("/")
+  read_stone(tab, "A7", "Ben", "Samuel Orme 1766")
+  open_record(tab, "A7")
+  rename(tab, "Ben", "Ben Okri")
+  tab.click("Back to the desk")
+  backup = backup_from(tab)
+  tab.click("Lock the desk")
+  expect_ben_is_refused(tab)
+  tab.reload()
+  expect_ben_is_refused(tab)
+
+  other = open_tab("/", browser: "new")
+  open_desk(other)
+  restore(other, backup)
+  for target in ["Replace it", "Lock the desk"] { other.click(target) }
+  expect_ben_is_refused(other)
+  expect plots_in(tab, "read_once").has("A7") and plots_in(other, "read_once").has("A7")
+
+  open_record(tab, "A7")
+  for target in ["Count the reading by Ben Okri", "Lock the desk"] { tab.click(target) }
+  expect_ben_is_refused(tab)
+  read_stone(tab, "C4", "Ben", "Phoebe")
+  open_record(tab, "A7")
+  rename(tab, "Ben Okri", "Ben")
+  expect tab.is_visible("1 reading was changed.") and readers(tab) == ["Ben"]
 }
