@@ -151,6 +151,13 @@ pub fn Board.submit(edit self, id: Int, reader: Reader, typed: Str) -> Receipt {
   claim fails == ((old self).refusal(id, reader, typed) is not none)
   claim if fails { identical(self, old self) }
 
+  // No stone takes two readings that were handed in under one name, whatever has changed since.
+  claim if succeeds {
+    every earlier in (old @stones)[id].readings {
+      earlier.signature().identity() != reader.identity()
+    }
+  }
+
   // The reading is kept exactly as it was typed, and no other reading is touched.
   claim if succeeds {
     result.id == id
@@ -281,8 +288,9 @@ pub fn Board.set_aside(edit self, _key: Key, id: Int, reader: Reader, is_set_asi
 }
 
 spec fn has_same_words(a: [Reading], b: [Reading]) -> Bool {
-  a.size == b.size
-    and every i in 0..a.size { a[i].reader == b[i].reader and a[i].typed == b[i].typed }
+  a.size == b.size and every i in 0..a.size {
+    a[i].reader == b[i].reader and a[i].signature() == b[i].signature() and a[i].typed == b[i].typed
+  }
 }
 
 // `subject` is what the keeper saw. Another tab may have changed the stone since.
