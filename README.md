@@ -61,9 +61,9 @@ stay as they were. The change is saved with the board, so restoring an earlier b
 The proofs cover what the board works out. These gaps apply to all of the rules below.
 - What the page draws is only tested, and so are saving, reloading and backups. Nothing proves that the
   page won't stop with an error.
-- "Two different readers" means two different names. Someone who gives two counts twice, and so does
-  someone who gives their old name after the keeper has changed it. They can then read a stone again,
-  having seen its readings. Telling names apart, and whether one has a letter or a figure, are only tested.
+- "Two different readers" means two different names. Someone who gives two counts twice, and can read a
+  stone again having seen its readings. Telling names apart, and whether one has a letter or a figure,
+  are only tested.
 - The readings are lined up in columns, one for each letter, and each column is voted on. That the right
   letters share a column is only tested. It's a best guess, with the limits given further down.
 
@@ -84,6 +84,11 @@ The proofs cover what the board works out. These gaps apply to all of the rules 
   So are the timers. Left untouched, a comparison clears after one minute, a half-typed reading is
   covered after two, and the desk locks after three. A passphrase, or a name on the cover, that's typed
   and left goes after two. Until then, anyone who walks up can see or use them.
+
+**No stone takes two readings handed in under one name, whatever the keeper has changed.**
+- Proved: a stone refuses a name if one of its readings has that name or was handed in under it, even one
+  that's set aside. Changing a name, or setting a reading aside, keeps the name that it was handed in under.
+- A saved board or a backup that already has such a pair loads as it is, and both readings count.
 
 **Each agreed letter has two different readers, and an illegible mark supports nothing.**
 - Proved: `?`, `*`, `_`, `#`, `…`, a dot and a hyphen never become a letter. A reading is compared by
@@ -214,9 +219,10 @@ That the warning of a damaged board stays until the keeper has dealt with it is 
   that another reader's spacing shows.
 - A reader is a name, ignoring case and punctuation. Names are taken on trust, so someone who gives
   two counts twice.
-- Once a name has been changed, the old one is free, and whoever gives it next is a new reader. Readings
-  that already had the new name keep their own capitals. The number that the page gives is of all the
-  reader's readings, even one that was already spelled that way.
+- Once a name has been changed, the old one is free on the stones that weren't read under it, and whoever
+  gives it there is a new reader. The keeper can still change it back. Readings that already had the new
+  name keep their own capitals. The number that the page gives is of all the reader's readings, even one
+  that was already spelled that way.
 - Readings with as many letters are lined up in the order of the names that they were handed in under.
   So that first name stays in the saved board and its backups, though nothing shows it.
 - A comparison that's open in another tab takes its reader's new name.

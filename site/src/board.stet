@@ -180,6 +180,7 @@ pub fn Board.refusal(self, id: Int, reader: Reader, typed: Str) -> Refusal? {
       and not reader.identity().is_empty()
       and reader.name.char_count() <= 40
       and stone.readings.all(reading => reading.reader.identity() != reader.identity())
+      and stone.readings.all(reading => reading.signature().identity() != reader.identity())
       and typed.char_count() <= 1000
       and not marks.parse(typed).is_empty())
 
@@ -191,13 +192,21 @@ pub fn Board.refusal(self, id: Int, reader: Reader, typed: Str) -> Refusal? {
   if marks.parse(typed).is_empty() { :nothing_typed } else { none }
 }
 
+// A name that the keeper has changed still counts, since its reader may well give it again.
 pub fn Board.has_read(self, id: Int, reader: Reader) -> Bool {
+  stone = @stones.get(id) else return false
+  @credits(id, reader)
+    or stone.readings.any(reading => reading.signature().identity() == reader.identity())
+}
+
+// Whether one of the stone's readings has this name now.
+fn Board.credits(self, id: Int, reader: Reader) -> Bool {
   stone = @stones.get(id) else return false
   stone.readings.any(reading => reading.reader.identity() == reader.identity())
 }
 
 // The name that's now on a receipt's reading, since the keeper may have changed it in another tab.
-// That frees the old name for someone else, so it's the latest reading that was given under it.
+// An old board may have two that were handed in under one name, and then it's the later.
 pub fn Board.holder(self, receipt: Receipt) -> Reader? {
   claim (result is not none) == @was_handed_in(receipt)
 
@@ -384,9 +393,9 @@ pub fn Board.rename(edit self, _key: Key, change: Renaming) -> Int {
 
 // Nobody has two readings of one stone, so it's enough to count their stones.
 fn Board.readings_by(self, reader: Reader) -> Int {
-  claim (result > 0) == any id, _ in @stones { @has_read(id, reader) }
+  claim (result > 0) == any id, _ in @stones { @credits(id, reader) }
 
-  @stones.keys().count(id => @has_read(id, reader))
+  @stones.keys().count(id => @credits(id, reader))
 }
 
 fn clashes(readings: [Reading], change: Renaming) -> Bool {

@@ -200,3 +200,12 @@ test "a board that was saved before names could change opens as it was, and one 
   expect opened == board
   expect rename(edit opened, "Ada", "Ben") == 1
 }
+
+test "a board that already has two readings handed in under one name opens as it was" {
+  saved = `{"stones":[[1,{"label":{"plot":"A7","whereabouts":"","shape":"round","is_invented":false},"readings":[{"reader":{"name":"Ben Okri"},"typed":"Samuel","is_set_aside":false,"first_reader":{"name":"Ben"}},{"reader":{"name":"Ben"},"typed":"Samuel","is_set_aside":false}],"closures":[]}]],"next_id":2}`
+  var board = json.try_decode<Board>(saved) else panic("it's a board")
+  expect names_on(board, 1) == ["Ben Okri", "Ben"] and board.cards()[0].stage == :agreed
+  expect rename(edit board, "Ben", "Ben Lee") == 1
+  expect board.submit(1, ben, "Samuel") fails Refusal.already_read
+  expect rename(edit board, "Ben", "Cy") fails NameRefusal.name_is_gone
+}

@@ -64,12 +64,21 @@ fn rename_and_compare(edit board: Board, from: Reader, to: Reader) {
 test "a change of name alters only the name, or is refused and alters nothing" (steps: Steps) {
   key = keepers_key()
   var board = Board()
-  ids = ["P1", "P2", "P3"].map(plot => board.add(Label { plot, whereabouts: "", shape: :round }))
+  for plot in ["P1", "P2", "P3"] {
+    _ = board.add(Label { plot, whereabouts: "", shape: :round })
+  }
+
   opening: [Step] = [:hand_in(0, 0, 0), :hand_in(0, 4, 1), :hand_in(1, 1, 2), :close(0, 0)]
+  var handed_in = Set<(Int, Int)>()
   for step in opening + steps {
     match step {
-      :hand_in(stone, name, text) => if not board.has_read(ids[stone % 3], spelled(name)) {
-        _ = board.submit(ids[stone % 3], spelled(name), texts[Int(text) % texts.size])
+      :hand_in(stone, name, text) => {
+        (record, reader) = (board.records(key)[stone % 3], spelled(name))
+        is_taken = is_in(record, reader) or handed_in.has((record.id, person(reader)))
+        expect board.has_read(record.id, reader) == is_taken
+        if is_taken { continue }
+        _ = board.submit(record.id, reader, texts[Int(text) % texts.size])
+        handed_in.add((record.id, person(reader)))
       }
       :toggle(stone, pick) => {
         record = board.records(key)[stone % 3]

@@ -150,15 +150,16 @@ test "a comparison follows its reader when another tab changes their name" {
   expect visitor.texts(css("h1")) == ["Stone D2"] and visitor.value("Your name") == name
 }
 
-test "a name that the keeper has freed is a new reader's, whose comparison is their own" {
+test "on another stone, a changed name is a new reader's, whose comparison is their own" {
   tab = open_tab("/")
+  read_stone(tab, "A7", "Maud Ellery", eliza)
   open_record(tab, "A3")
   rename(tab, "Maud", "Maud Ellery")
   tab.click("Lock the desk")
-  take_card(tab, "A3")
+  take_card(tab, "A7")
   hand_in(tab, "Maud", eliza)
   expect tab.texts(css("h1")) == ["Thank you, Maud"]
-  expect tab.texts(css(`table[aria-label="Line 1"] tbody th`)) == ["Maud Ellery", "Maud", "Tomasz"]
+  expect tab.texts(css(`table[aria-label="Line 1"] tbody th`)) == ["Maud", "Maud Ellery"]
   expect tab.texts(css(".yours th"))[0] == "Maud"
 }
 
