@@ -9,6 +9,7 @@ import ./outvoting
 import ./reading { Reader, Reading }
 import ./repeats
 import ./runs
+import ./sightings
 import ./verdict { Sight, Verdict, Voice }
 
 // At the edge of a line, a longer omission is never taken for a slip, even within a word.
@@ -64,6 +65,8 @@ pub type Collation {
   claim copies.doubles_have_readers(@rows, @verdicts)
   // Two readers never outvote three letters, or more than a third, of someone else's line.
   claim losses.lines_are_kept(@rows, @verdicts)
+  // No line is agreed with copies that no one reader saw.
+  claim sightings.lines_were_seen(@rows, @verdicts)
 
 pub spec fn two_readers_typed(rows: [Row], column: Int, letter: Char) -> Bool {
   any a in rows {

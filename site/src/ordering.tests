@@ -1,6 +1,7 @@
 // Readers who take a stone's lines in different orders.
 import ./helpers { outcome, readings }
 import ./study
+import ./transcript
 
 const down = "John Lee\ndied 1860\nMary Lee\ndied 1870"
 const across = "John Lee Mary Lee\ndied 1860 died 1870"
@@ -35,4 +36,62 @@ test "readers of different parts still agree lines that share a word" {
   (top, foot) = ("John Lee\ndied 1860\nalso Mary\nhis wife", "also Mary\nhis wife\ndied 1870")
   expect outcome([top, top, foot, foot])
     == "Agreed: JOHN LEE\nDIED 1860\nALSO MARY\nHIS WIFE\nDIED 1870"
+}
+
+// Some of these share words, and one comes twice.
+const stone: [Str] = [
+  "IN MEMORY OF", "JOHN LEE", "DIED 1860", "AGED 59", "MARY LEE", "HIS WIFE", "DIED 3 MAY 1872",
+  "AGED 59", "RIP",
+]
+
+type Habit = move(from: u8, to: u8) | skip(line: u8) | join(line: u8)
+type Habits = List<Habit> where it.size <= 3
+
+// Two readers who take the lines alike. Each may find a letter worn.
+data Pair { habits: Habits, worn: (u8, u8) }
+
+fn typed_with(habits: [Habit], worn: u8?) -> Text {
+  var lines = stone.map(line => "{line}")
+  for habit in habits {
+    match habit {
+      :move(from, to) => {
+        line = lines.remove(Int(from) % lines.size)
+        lines.insert(Int(to) % (lines.size + 1), line)
+      }
+      :skip(line) => _ = lines.remove(Int(line) % lines.size)
+      :join(_) => {}
+    }
+  }
+
+  var text = ""
+  for number, line in lines {
+    is_joined = habits.any(habit => habit is :join(pick) and Int(pick) % lines.size == number)
+    text.add("{line}{if is_joined { " " } else { "\n" }}")
+  }
+
+  at = Int(worn else return text)
+  if text.bytes.get(at) is some('A'..='Z') { "{text[..at]}?{text[at + 1..]}" } else { text }
+}
+
+fn count_of(line: Str, text: Str) -> Int {
+  words = text.words().list()
+  wanted = line.words().list()
+  List.filled_by(words.size, at => words[at..].first_items(wanted.size)).count(run => run == wanted)
+}
+
+// Only the typing is counted here, so this holds however the readings are lined up.
+test "in whatever order two pairs take the lines, none is agreed more often than it's carved" (
+  first: Pair,
+  second: Pair,
+) {
+  texts = [first, second].flat_map(
+    pair => [pair.worn.0, pair.worn.1].map(worn => typed_with(pair.habits, worn))
+  )
+  found = study.of(readings(texts.map(text => text[..])))
+  if found.stage != :agreed { return }
+  for line in stone {
+    if [first, second].any(pair => typed_with(pair.habits, none).lines().has(line)) {
+      expect count_of(line, transcript.bracketed(found.spots)) <= stone.count(it => it == line)
+    }
+  }
 }

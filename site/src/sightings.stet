@@ -1,0 +1,78 @@
+// Says when one reader has seen all the copies of something that the transcription has more than
+// once. `collation` is proved to keep to it.
+import ./alignment
+import ./collation { Row }
+import ./copies
+import ./gaps
+import ./losses
+import ./marks { Mark, Sign }
+import ./verdict { Verdict }
+
+// The columns that the transcription shows.
+pub spec fn shown_in(verdicts: [Verdict]) -> [Int] {
+  range_list(0, verdicts.size).filter(column => verdicts.get(column) != :empty)
+}
+
+// If the words of anyone's line are agreed in several places, one reader typed something in all.
+pub spec fn lines_were_seen(rows: [Row], verdicts: [Verdict]) -> Bool {
+  every row in rows {
+    every end in 0..=row.cells.size {
+      every start in 0..end {
+        if losses.is_line(row.cells, start, end) {
+          places_were_seen(rows, verdicts, shown_in(verdicts), signs_in(row.cells[start..end]))
+        }
+      }
+    }
+  }
+}
+
+pub spec fn signs_in(cells: [Mark?]) -> [Sign] { alignment.marks_in(cells).map(mark => mark.sign) }
+
+pub spec fn places_were_seen(rows: [Row], verdicts: [Verdict], shown: [Int], words: [Sign]) -> Bool {
+  every at in 0..shown.size {
+    if has_words_again(rows, verdicts, shown, words, at) {
+      any row in rows { saw_places_before(row, at + 1, rows, verdicts, shown, words) }
+    }
+  }
+}
+
+pub spec fn has_words_again(rows: [Row], verdicts: [Verdict], shown: [Int], words: [Sign], at: Int) -> Bool {
+  has_words_at(rows, verdicts, shown, words, at)
+    and any earlier in 0..at { has_words_at(rows, verdicts, shown, words, earlier) }
+}
+
+// This reader typed something in each place that has the words, and begins before `limit`.
+pub spec fn saw_places_before(
+  row: Row,
+  limit: Int,
+  rows: [Row],
+  verdicts: [Verdict],
+  shown: [Int],
+  words: [Sign],
+) -> Bool {
+  every at in 0..limit {
+    if has_words_at(rows, verdicts, shown, words, at) {
+      any column in shown[at..at + words.size] { copies.has_one_letter(row.cells, column) }
+    }
+  }
+}
+
+// From `at`, the transcription has these letters agreed, as whole words, however they're divided.
+pub spec fn has_words_at(
+  rows: [Row],
+  verdicts: [Verdict],
+  shown: [Int],
+  words: [Sign],
+  at: Int,
+) -> Bool {
+  0 <= at < at + words.size <= shown.size
+    and (every i, sign in words {
+      sign is :letter(letter) and verdicts.get(shown[at + i]) == :agreed(letter)
+    })
+    and is_between_words(rows, shown, at)
+    and is_between_words(rows, shown, at + words.size)
+}
+
+pub spec fn is_between_words(rows: [Row], shown: [Int], at: Int) -> Bool {
+  not (0 < at < shown.size) or gaps.between(rows, shown[at - 1], shown[at]) != :joined
+}
