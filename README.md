@@ -98,7 +98,7 @@ The proofs cover what the board works out. These gaps apply to all of the rules 
 - Proved: two different readers, neither set aside, have each agreed letter of the transcription in
   that very column. A letter wins its column's vote exactly when that's so and it has two thirds of the
   readers who could make the place out, so a tie is never agreed. The transcription shows each vote as
-  it fell, but for those that the next two rules hold back. A card is agreed exactly when it has
+  it fell, but for those that the next three rules hold back. A card is agreed exactly when it has
   letters and none is in doubt.
 - Proved: lining up never adds, drops, changes or reorders a mark. That rests on each mark being given
   one column, which is checked on every call.
@@ -125,6 +125,15 @@ word that comes twice running, on one line or two, and for three copies or more.
   the transcription shows as agreed. This rule holds no letter back anywhere else.
 - Only tested: finding repeated words, taking three copies or more as one repeat, and that those who
   typed fewer copies vote together, whatever they left out on other lines.
+
+**No line is agreed with copies that no one reader saw.** The board doesn't guess at the order of the
+lines. The later copy is in doubt, and is listed as "no one reader saw all the copies", until someone
+types both, or the keeper closes it or sets readings aside.
+- Proved: if the words of anyone's line, as they typed it, are agreed in two places or more, one reader
+  typed a letter or a `?` in all of those places. A stretch doesn't count. This rule only holds back a
+  later place, and never if someone typed every place just as it's agreed.
+- Only tested: that the same goes for a line that's worn or has a slip in every reading, and that part
+  of a place will do unless more than a third of it differs, as another line would.
 
 **Readers who stop early never erase a word or a line that someone else saw.**
 - Proved: a column is left out only if two different readers read past it, and saw no letter there.
@@ -259,6 +268,8 @@ That the warning of a damaged board stays until the keeper has dealt with it is 
 - Nearly identical lines may be taken for one, if nobody typed both. "Aged 57" once and "aged 59" twice
   is agreed as AGED 59. So may a line whose letters all come in another, as "Hester" does in "also her
   sister". Three readers of one line can outvote any other in its place.
+- Part of a line can still be agreed twice, if it's nobody's whole line, as when two readers type "died
+  1860 aged 59" and two "aged 59 died 1860". So can a line that's taken for a nearly identical one.
 - A reload loses a half-typed reading.
 - Unsaved work, and its warning, are only in the tab where it was done. If another tab saves meanwhile,
   the first won't write over that, and goes on warning. Only a backup from it keeps its work.
@@ -320,14 +331,14 @@ accent that isn't on a letter. Saved readings are read by these rules too.
 ## The code
 
 The rules are in site/src, and have no vars or views. A reading goes through `marks`, `alignment`
-(with `search`, `seating` and `repeats`), `collation` (with `verdict`, `extras` and `outvoting`) and
-`transcript` (with `gaps`) into a `study`, which also has its `doubts` and its `dates` (with `clues` and
+(with `search`, `seating` and `repeats`), `collation` (with `verdict`, `extras`, `outvoting` and
+`unseen`) and `transcript` (with `gaps`) into a `study`, which also has its `doubts` and its `dates` (with `clues` and
 `ages`). The doubts get their `places` from an outline with no letters. Flags and doubts are the
 `reasons` to look again, and `closures` says which of them the keeper has closed. `renaming` puts a new
 name on a reading or a closure. `board` keeps the readings and the notes private, and `sheet` a reading
 that's still being typed. The state and the views are in site/src/ui.
 
-`blanks`, `copies`, `losses` and `runs` only define the words that claims use, and are never built.
+`blanks`, `copies`, `losses`, `runs` and `sightings` only define the words that claims use, and are never built.
 Longer lemmas are in site/src/proofs.
 
 The page uses Stet's look, icons, dialogs, toasts, uploads, data_table and zoomable. It leaves out

@@ -10,6 +10,7 @@ import ./reading { Reader, Reading }
 import ./repeats
 import ./runs
 import ./sightings
+import ./unseen
 import ./verdict { Sight, Verdict, Voice }
 
 // At the edge of a line, a longer omission is never taken for a slip, even within a word.
@@ -18,10 +19,12 @@ const longest_slip = 3
 // `missed` has the blanks where someone else typed more copies of a letter than this reader.
 pub data Row { reading: Reading, cells: Cells, missed: Set<Int> }
 
-// `votes` are the verdicts as they stood before any was held back, by `extras` or `outvoting`.
+// `votes` are the verdicts as they stood before any was held back. `extras` and `outvoting` make
+// them `provisional`, and `unseen` comes last, since it goes by the transcription that they leave.
 pub type Collation {
   pub readonly rows: List<Row>,
   pub readonly votes: List<Verdict>,
+  pub readonly provisional: List<Verdict>,
   pub readonly verdicts: List<Verdict>,
 }
   // Each row is just what its reader typed, in order, with blanks added.
@@ -45,7 +48,7 @@ pub type Collation {
   // Every column is voted on. The vote stands unless it's for a copy that lacks its readers, or two
   // readers would outvote too much of a line by it.
   claim every column, vote in @votes { vote == verdict.decide(voices_in(@rows, column)) }
-  claim @verdicts.size == @votes.size and every column, verdict in @verdicts {
+  claim @provisional.size == @votes.size and every column, verdict in @provisional {
     if losses.is_contested(@rows, @votes, column) {
       verdict == :doubtful
     } else {
@@ -58,6 +61,8 @@ pub type Collation {
       )
     }
   }
+  // After that, only a copy that nobody typed along with the rest is put in doubt.
+  claim sightings.only_holds_back(@rows, @provisional, @verdicts)
   // Two different readers each filled the places of all the agreed copies of a repeat.
   claim every repeat in extras.repeats_in(@rows, @votes) {
     copies.two_readers_filled(@rows, repeat, @verdicts)
@@ -106,16 +111,7 @@ pub fn collate(readings: [Reading]) -> Collation {
   }
 
   counted = readings.filter(reading => not reading.is_set_aside).sorted_by(precedence)
-  rows = rows_for(counted)
-  width = rows.first()?.cells.size else 0
-  votes = List.filled_by(width, column => verdict_on(rows, column))
-  verdicts = outvoting.hold_back(rows, votes, extras.hold_back(rows, votes))
-  prove every column, verdict in verdicts {
-    verdict == :doubtful or verdict == verdict_on(rows, column)
-  }
-
-  proof losses.doubt_keeps_lines(rows, votes, verdicts)
-  collated = Collation { rows, votes, verdicts }
+  collated = judged(rows_for(counted))
   prove every column, verdict in collated.verdicts {
     if verdict is :agreed(letter) { two_readings_have(readings, letter) }
   } by {
@@ -125,6 +121,31 @@ pub fn collate(readings: [Reading]) -> Collation {
   }
 
   collated
+}
+
+fn judged(take rows: List<Row>) -> Collation {
+  proved require every row in rows {
+    alignment.marks_in(row.cells) == row.reading.marks()
+      and row.cells.size == rows[0].cells.size
+      and every column in row.missed {
+        any other in rows { runs.has_one_for_two(row.cells, column, other.cells) }
+      }
+  }
+
+  claim result.rows == rows
+
+  width = rows.first()?.cells.size else 0
+  votes = List.filled_by(width, column => verdict_on(rows, column))
+  trimmed = extras.hold_back(rows, votes)
+  provisional = outvoting.hold_back(rows, votes, trimmed)
+  verdicts = unseen.hold_back(rows, provisional)
+  prove every column, verdict in verdicts {
+    verdict == :doubtful or verdict == verdict_on(rows, column)
+  }
+
+  proof copies.doubt_keeps_copies(rows, extras.repeats_in(rows, votes), trimmed, verdicts)
+  proof losses.doubt_keeps_lines(rows, votes, verdicts)
+  Collation { rows, votes, provisional, verdicts }
 }
 
 pub fn Collation.voices(self, column: Int) -> List<Voice> { voices_in(@rows, column) }

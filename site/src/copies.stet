@@ -114,3 +114,14 @@ pub spec fn two_readers_typed_both(rows: [Row], first: Int, second: Int) -> Bool
     }
   }
 }
+
+// Copies that have their readers still do, whatever else is put in doubt.
+pub proof fn doubt_keeps_copies(rows: [Row], found: [Repeat], before: [Verdict], after: [Verdict]) {
+  require after.size == before.size
+    and every column, verdict in after { verdict == before[column] or verdict == :doubtful }
+
+  require doubles_have_readers(rows, before)
+    and every repeat in found { two_readers_filled(rows, repeat, before) }
+  claim doubles_have_readers(rows, after)
+  claim every repeat in found { two_readers_filled(rows, repeat, after) }
+}

@@ -12,6 +12,7 @@ const readers_to_give_up = 3
 // The most pressing kind comes first.
 pub table Kind | label: Str {
   disputed     | "readers differ"
+  unseen       | "no one reader saw all the copies"
   unconfirmed  | "only one reader made it out"
   illegible    | "nobody has made it out"
   lost         | "probably lost"
@@ -89,7 +90,9 @@ pub fn Doubt.detail(self) -> Text {
 
 fn kind_of(collation: Collation, doubtful: [Spot]) -> Kind {
   if doubtful.any(spot => spot.status is :disputed(_)) { return :disputed }
-  if doubtful.any(spot => spot.status is :unconfirmed(_)) { return :unconfirmed }
+  unconfirmed = doubtful.filter(spot => spot.status is :unconfirmed(_))
+  if unconfirmed.any(spot => collation.provisional[spot.column] is :agreed(_)) { return :unseen }
+  if not unconfirmed.is_empty() { return :unconfirmed }
   is_beyond_reading = doubtful.all(
     spot => verdict.tally(collation.voices(spot.column), :illegible) >= readers_to_give_up
   )

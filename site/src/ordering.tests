@@ -21,13 +21,36 @@ test "a line isn't agreed twice because its readers have it in different places"
   expect study.of(all).stage == :agreed
 }
 
+test "a line isn't agreed twice just because each reader found it worn" {
+  downs = ["M?ry", "Ma?y", "Mar?"].map(worn => down.replace("Mary", worn))
+  expect outcome([downs[0], downs[1], downs[2], across, across]).starts_with("Disputed")
+}
+
+test "three copies need one reader of all three" {
+  texts: [Str] = ["RIP\nAnn\nRIP\nJohn", "RIP\nAnn\nJohn\nRIP", "Ann\nRIP\nJohn\nRIP"]
+  expect outcome(texts) == "Disputed: RIP\nANN\nRIP\nJOHN\n[RIP]"
+}
+
+test "a stretch, another line or a piece of one isn't a sight of the second copy" {
+  (first, second) = ("Ann Lee\ndied 1860\naged 59", "Ann Lee\naged 59\ndied 1860")
+  for last in ["Ann Lee\n...\ndied 1860\naged 59", "Ann Lee\nwidow\ndied 1860\naged 59"] {
+    expect outcome([first, first, second, second, second, last]).ends_with("[AGED] [59]")
+  }
+
+  // The search parts D?ED from its year, and lays it under the other DIED.
+  early = "John Lee\ndied 1870\ndied 1860\nMary Lee"
+  late = "John Lee\ndied 1860\nMary Lee\ndied 1870"
+  expect outcome([early, early, late, late.replace("died 1860", "d?ed 1860")])
+    .starts_with("Disputed")
+}
+
 test "a line that someone saw twice is agreed twice" {
   both = "John Lee\naged 59\nMary Lee\naged 59"
   agreed = "Agreed: {both.upper_ascii()}"
   expect outcome([both, both]) == agreed
 
   (john, mary) = ("John Lee\naged 59\nMary Lee", "John Lee\nMary Lee\naged 59")
-  for seen in [both, "John Lee\naged 59\nMary Lee\n???? ??"] {
+  for seen in [both, "{john}\n???? ??", "{john}\naged 57", "{john}\naged"] {
     expect outcome([john, john, mary, mary, seen]) == agreed
   }
 }

@@ -1,11 +1,12 @@
 // Says when one reader has seen all the copies of something that the transcription has more than
 // once. `collation` is proved to keep to it.
 import ./alignment
-import ./collation { Row }
+import ./collation { Row, has_letter }
 import ./copies
 import ./gaps
 import ./losses
 import ./marks { Mark, Sign }
+import ./unseen
 import ./verdict { Verdict }
 
 // The columns that the transcription shows.
@@ -15,6 +16,8 @@ pub spec fn shown_in(verdicts: [Verdict]) -> [Int] {
 
 // If the words of anyone's line are agreed in several places, one reader typed something in all.
 pub spec fn lines_were_seen(rows: [Row], verdicts: [Verdict]) -> Bool {
+  opaque
+
   every row in rows {
     every end in 0..=row.cells.size {
       every start in 0..end {
@@ -28,7 +31,12 @@ pub spec fn lines_were_seen(rows: [Row], verdicts: [Verdict]) -> Bool {
 
 pub spec fn signs_in(cells: [Mark?]) -> [Sign] { alignment.marks_in(cells).map(mark => mark.sign) }
 
-pub spec fn places_were_seen(rows: [Row], verdicts: [Verdict], shown: [Int], words: [Sign]) -> Bool {
+pub spec fn places_were_seen(
+  rows: [Row],
+  verdicts: [Verdict],
+  shown: [Int],
+  words: [Sign],
+) -> Bool {
   every at in 0..shown.size {
     if has_words_again(rows, verdicts, shown, words, at) {
       any row in rows { saw_places_before(row, at + 1, rows, verdicts, shown, words) }
@@ -36,7 +44,13 @@ pub spec fn places_were_seen(rows: [Row], verdicts: [Verdict], shown: [Int], wor
   }
 }
 
-pub spec fn has_words_again(rows: [Row], verdicts: [Verdict], shown: [Int], words: [Sign], at: Int) -> Bool {
+pub spec fn has_words_again(
+  rows: [Row],
+  verdicts: [Verdict],
+  shown: [Int],
+  words: [Sign],
+  at: Int,
+) -> Bool {
   has_words_at(rows, verdicts, shown, words, at)
     and any earlier in 0..at { has_words_at(rows, verdicts, shown, words, earlier) }
 }
@@ -75,4 +89,56 @@ pub spec fn has_words_at(
 
 pub spec fn is_between_words(rows: [Row], shown: [Int], at: Int) -> Bool {
   not (0 < at < shown.size) or gaps.between(rows, shown[at - 1], shown[at]) != :joined
+}
+
+// Each verdict is as it was, but for agreed letters of a copy that nobody typed along with the
+// rest.
+pub spec fn only_holds_back(rows: [Row], before: [Verdict], after: [Verdict]) -> Bool {
+  after.size == before.size and every column, verdict in after {
+    verdict == before[column]
+      or (verdict == :doubtful and before[column] is :agreed(_) and is_unseen(column, rows, before))
+  }
+}
+
+spec fn is_unseen(column: Int, rows: [Row], verdicts: [Verdict]) -> Bool {
+  opaque
+
+  any words in unseen.lines_in(rows, verdicts) {
+    is_in_unseen_place(column, rows, verdicts, shown_in(verdicts), words)
+  }
+}
+
+pub spec fn is_in_unseen_place(
+  column: Int,
+  rows: [Row],
+  verdicts: [Verdict],
+  shown: [Int],
+  words: [Sign],
+) -> Bool {
+  verdicts.get(column) is some(:agreed(_))
+    and (any at in 0..shown.size {
+      has_words_again(rows, verdicts, shown, words, at) and shown[at..at + words.size].has(column)
+    })
+    and every row in rows { not typed_every_place(row, rows, verdicts, shown, words) }
+}
+
+pub spec fn typed_every_place(
+  row: Row,
+  rows: [Row],
+  verdicts: [Verdict],
+  shown: [Int],
+  words: [Sign],
+) -> Bool {
+  every at in 0..shown.size {
+    if has_words_at(rows, verdicts, shown, words, at) {
+      typed_all(row.cells, shown[at..at + words.size], verdicts)
+    }
+  }
+}
+
+// The reader has the agreed letter in each of these columns.
+pub spec fn typed_all(cells: [Mark?], columns: [Int], verdicts: [Verdict]) -> Bool {
+  every column in columns {
+    verdicts.get(column) is some(:agreed(letter)) and has_letter(cells, column, letter)
+  }
 }

@@ -1,5 +1,5 @@
 import test_tabs { css, open_tab }
-import ../steps { eliza, hand_in, open_record, read_stone, rename, take_card }
+import ../steps { close, eliza, hand_in, open_record, read_stone, rename, take_card }
 
 with test_tabs
 
@@ -172,4 +172,24 @@ test "reading another stone passes over those that were read under a name that h
   hand_in(tab, "Tomasz", "Samuel")
   tab.click("Read another stone")
   expect tab.texts(css("h1")) == ["Stone D2"]
+}
+
+test "the next visitor is sent to a line that nobody saw twice, until the keeper closes it" {
+  tab = open_tab("/")
+  for name in ["Ada", "Ben"] {
+    read_stone(tab, "A7", name, "John Lee\ndied 1860\nMary Lee\ndied 1870")
+  }
+
+  for name in ["Cy", "Di"] {
+    read_stone(tab, "A7", name, "John Lee Mary Lee\ndied 1860 died 1870")
+  }
+
+  take_card(tab, "A7")
+  expect tab.texts(css(".places li")) == ["Line 3, words 1–2"]
+  tab.click("Put the card back")
+  open_record(tab, "A7")
+  expect tab.is_visible("Line 3, words 1–2: no one reader saw all the copies")
+  expect tab.is_visible("MARY LEE (Ada, Ben) · left out (Cy, Di)")
+  close(tab, "Line 3, words 1–2")
+  expect tab.is_visible("Closed with gaps · Against the north wall")
 }

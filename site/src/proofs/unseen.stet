@@ -1,0 +1,91 @@
+part of unseen
+
+// The list has each of the reading's lines that ends by `limit`.
+spec fn has_lines_of(lines: [List<Sign>], cells: [Mark?], limit: Int) -> Bool {
+  every end in 0..=limit {
+    every start in 0..end {
+      if is_line(cells, start, end) {
+        any line in lines { line == signs_in(cells[start..end]) }
+      }
+    }
+  }
+}
+
+spec fn are_seen_or_listed(
+  unseen: [Int],
+  limit: Int,
+  rows: [Row],
+  verdicts: [Verdict],
+  shown: [Int],
+  words: [Sign],
+) -> Bool {
+  every at in 0..limit {
+    if has_words_again(rows, verdicts, shown, words, at) {
+      unseen.has(shown[at])
+        or any row in rows { saw_places_before(row, at + 1, rows, verdicts, shown, words) }
+    }
+  }
+}
+
+spec fn only_doubts_letters(before: [Verdict], after: [Verdict]) -> Bool {
+  after.size == before.size and every column, verdict in after {
+    verdict == before[column] or (verdict == :doubtful and before[column] is :agreed(_))
+  }
+}
+
+// Doubt makes no new place, so the reader who saw those that there were has seen those that remain.
+proof fn doubt_leaves_seen_places(
+  unseen: [Int],
+  rows: [Row],
+  before: [Verdict],
+  after: [Verdict],
+  shown: [Int],
+  words: [Sign],
+) {
+  require only_doubts_letters(before, after)
+    and are_seen_or_listed(unseen, shown.size, rows, before, shown, words)
+  require every column in unseen { after.get(column) == :doubtful }
+  claim sightings.places_were_seen(rows, after, shown, words)
+
+  prove every at in 0..shown.size {
+    if has_words_at(rows, after, shown, words, at) {
+      has_words_at(rows, before, shown, words, at) and not unseen.has(shown[at])
+    }
+  }
+}
+
+proof fn doubt_leaves_seen_lines(unseen: [Int], rows: [Row], before: [Verdict], after: [Verdict]) {
+  require only_doubts_letters(before, after)
+    and every column in unseen { after.get(column) == :doubtful }
+  require every words in lines_in(rows, before) {
+    are_seen_or_listed(unseen, shown_in(before).size, rows, before, shown_in(before), words)
+  }
+
+  claim sightings.lines_were_seen(rows, after)
+
+  proof doubt_shows_the_same(before, after, before.size)
+  prove every words in lines_in(rows, before) {
+    sightings.places_were_seen(rows, after, shown_in(after), words)
+  } by {
+    doubt_leaves_seen_places(unseen, rows, before, after, shown_in(before), words)
+  }
+
+  proof lines_are_covered(lines_in(rows, before), rows, after)
+}
+
+proof fn lines_are_covered(lines: [List<Sign>], rows: [Row], verdicts: [Verdict]) {
+  require every row in rows { has_lines_of(lines, row.cells, row.cells.size) }
+  require every words in lines {
+    sightings.places_were_seen(rows, verdicts, shown_in(verdicts), words)
+  }
+
+  claim sightings.lines_were_seen(rows, verdicts)
+}
+
+proof fn doubt_shows_the_same(before: [Verdict], after: [Verdict], width: Size) {
+  require only_doubts_letters(before, after)
+  claim range_list(0, width).filter(column => after.get(column) != :empty)
+    == range_list(0, width).filter(column => before.get(column) != :empty)
+
+  if width > 0 { doubt_shows_the_same(before, after, width - 1) }
+}

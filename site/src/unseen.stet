@@ -1,0 +1,199 @@
+// Keeps a line from being agreed in more places than any one reader saw it.
+//
+// The vote on each column can't tell. Two readers may have a line above its neighbor and two below,
+// and then each copy has its two readers.
+import ./alignment
+import ./collation { Row }
+import ./copies
+import ./gaps
+import ./losses { is_line, is_line_so_far }
+import ./marks { Mark, Sign }
+import ./sightings {
+  has_words_again, has_words_at, is_in_unseen_place, saw_places_before, shown_in, signs_in,
+  typed_all, typed_every_place,
+}
+import ./verdict { Verdict }
+
+part proofs/unseen
+
+// Puts in doubt each copy that nobody saw along with all of those before it.
+pub fn hold_back(rows: [Row], verdicts: [Verdict]) -> List<Verdict> {
+  claim sightings.lines_were_seen(rows, result)
+  claim sightings.only_holds_back(rows, verdicts, result)
+
+  shown = columns_shown(verdicts)
+  unseen = unseen_lines(rows, verdicts, shown)
+  held = with_doubts(verdicts, Set.of(unseen))
+  proof doubt_leaves_seen_lines(unseen, rows, verdicts, held)
+  held
+}
+
+fn with_doubts(verdicts: [Verdict], columns: Set<Int>) -> List<Verdict> {
+  claim result.size == verdicts.size and every column, verdict in verdicts {
+    result[column] == if columns.has(column) { :doubtful } else { verdict }
+  }
+
+  List.filled_by(verdicts.size, column => if columns.has(column) {
+    Verdict.doubtful
+  } else {
+    verdicts[column]
+  })
+}
+
+fn columns_shown(verdicts: [Verdict]) -> List<Int> {
+  claim result == shown_in(verdicts)
+
+  var shown = List<Int>()
+  for column, verdict in verdicts {
+    invariant shown == range_list(0, column).filter(done => verdicts.get(done) != :empty)
+
+    if verdict != :empty { shown.push(column) }
+  }
+
+  shown
+}
+
+fn unseen_lines(rows: [Row], verdicts: [Verdict], shown: [Int]) -> List<Int> {
+  claim every words in lines_in(rows, verdicts) {
+    are_seen_or_listed(result, shown.size, rows, verdicts, shown, words)
+  }
+
+  claim every column in result {
+    any words in lines_in(rows, verdicts) {
+      is_in_unseen_place(column, rows, verdicts, shown, words)
+    }
+  }
+
+  lines_in(rows, verdicts).flat_map(words => unseen_places(words, rows, verdicts, shown))
+}
+
+// Gives each line as it was typed. It may have a slip or a worn letter in every reading, so it's
+// also given as it was agreed.
+pub fn lines_in(rows: [Row], verdicts: [Verdict]) -> List<List<Sign>> {
+  claim every row in rows { has_lines_of(result, row.cells, row.cells.size) }
+
+  all = rows.flat_map(row => lines_of(row.cells, verdicts))
+  var lines = List<List<Sign>>()
+  for line in all { lines.push_unique(line) }
+  prove every line in all { lines.has(line) }
+  lines
+}
+
+fn lines_of(cells: [Mark?], verdicts: [Verdict]) -> List<List<Sign>> {
+  claim has_lines_of(result, cells, cells.size)
+
+  var lines = List<List<Sign>>(), start = 0
+  for end in 1..=cells.size {
+    invariant if end <= cells.size {
+      is_line_so_far(cells, start, end)
+    } else {
+      start == cells.size
+    }
+
+    invariant has_lines_of(lines, cells, start)
+
+    if end < cells.size and cells[end]?.gap != :new_line { continue }
+    lines.push(alignment.marks_in(cells[start..end]).map(mark => mark.sign))
+    if as_agreed(cells[start..end], verdicts[start..end]) is some(line) { lines.push(line) }
+    start = end
+  }
+
+  lines
+}
+
+// There's no telling where a line begins or ends if it has a stretch there.
+fn as_agreed(line: [Mark?], verdicts: [Verdict]) -> List<Sign>? {
+  first = try line.find_where(cell => cell is not none)
+  last = try line.find_last_where(cell => cell is not none)
+  if line[first]?.sign == :illegible_stretch or line[last]?.sign == :illegible_stretch {
+    return none
+  }
+
+  verdicts[first..last + 1]
+    .filter(verdict => verdict != :empty)
+    .map(verdict => if verdict is :agreed(letter) {
+      Sign.letter(letter)
+    } else {
+      :illegible_letter
+    })
+}
+
+// Gives the columns of the places that are to be in doubt, among those that have these words.
+fn unseen_places(words: [Sign], rows: [Row], verdicts: [Verdict], shown: [Int]) -> List<Int> {
+  claim are_seen_or_listed(result, shown.size, rows, verdicts, shown, words)
+  claim every column in result { is_in_unseen_place(column, rows, verdicts, shown, words) }
+
+  var unseen = List<Int>(), witnesses = List.filled_by(rows.size, index => index), is_first = true
+  for at in 0..shown.size {
+    invariant is_first
+      == every earlier in 0..at { not has_words_at(rows, verdicts, shown, words, earlier) }
+    invariant every index in witnesses {
+      0 <= index < rows.size and saw_places_before(rows[index], at, rows, verdicts, shown, words)
+    }
+
+    invariant every index, row in rows {
+      if typed_every_place(row, rows, verdicts, shown, words) { witnesses.has(index) }
+    }
+
+    invariant are_seen_or_listed(unseen, at, rows, verdicts, shown, words)
+    invariant every column in unseen { is_in_unseen_place(column, rows, verdicts, shown, words) }
+
+    if not is_place_of(words, at, rows, verdicts, shown) { continue }
+    place = shown[at..at + words.size]
+    witnesses.retain(index => saw(rows[index].cells, place, verdicts))
+    if witnesses.is_empty() and not is_first { unseen.extend(place) }
+    is_first = false
+  }
+
+  unseen
+}
+
+fn is_place_of(words: [Sign], at: Int, rows: [Row], verdicts: [Verdict], shown: [Int]) -> Bool {
+  proved require at >= 0
+  claim result == has_words_at(rows, verdicts, shown, words, at)
+
+  end = at + words.size
+  if words.is_empty() or end > shown.size { return false }
+  for index, sign in words {
+    :letter(letter) = sign else return false
+    if verdicts[shown[at + index]] != :agreed(letter) { return false }
+  }
+
+  (at == 0 or gaps.between(rows, shown[at - 1], shown[at]) != :joined)
+    and (end == shown.size or gaps.between(rows, shown[end - 1], shown[end]) != :joined)
+}
+
+// Part of a place will do, even with a slip. If over a third of it differs, though, it's another
+// line that has been laid there, or a piece of one.
+fn saw(cells: [Mark?], place: [Int], verdicts: [Verdict]) -> Bool {
+  claim if result {
+    any column in place { copies.has_one_letter(cells, column) }
+  }
+
+  claim if not place.is_empty() and typed_all(cells, place, verdicts) { result }
+
+  fitting = place.count(column => fits(cells[column], verdicts[column]))
+  fitting > 0 and fitting >= 2 * place.count(column => differs(cells, column, verdicts[column]))
+}
+
+fn fits(cell: Mark?, verdict: Verdict) -> Bool {
+  match cell?.sign {
+    some(:letter(letter)) => verdict == :agreed(letter)
+    some(:illegible_letter) => true
+    else => false
+  }
+}
+
+// The reader has another letter here, or their line goes past with nothing for it.
+fn differs(cells: [Mark?], column: Int, verdict: Verdict) -> Bool {
+  if cells[column] is some(mark) {
+    return mark.sign is :letter(letter) and verdict != :agreed(letter)
+  }
+
+  before = cells[..column].last_where(cell => cell is not none) else none
+  after = cells[column..].first_where(cell => cell is not none) else none
+  after is some(next)
+    and next.gap != :new_line
+    and next.sign != :illegible_stretch
+    and before?.sign != :illegible_stretch
+}
