@@ -231,3 +231,44 @@ test "no more copies of a letter or a word are agreed than two readers each type
     }
   }
 }
+
+// Gives the outcomes of every way of handing in four texts under four names.
+fn outcomes_of(texts: [Str]) -> List<Text> {
+  [[0, 1, 2, 3], [0, 1, 3, 2], [0, 2, 1, 3]].flat_map(
+    order => outcome(order.map(at => texts[at])).split_text(" or ").list().map(it => "{it}")
+  )
+}
+
+test "miscounted worn letters don't add a letter to a name" {
+  for found in outcomes_of(["Harriett Lee", "????riett Lee", "Harr???tt Lee", "...arriett Lee"]) {
+    expect found == "Agreed: HARRIETT LEE" or found.starts_with("Disputed")
+  }
+}
+
+test "miscounted worn letters don't add a figure to a year" {
+  right = "IN MEMORY OF\nANN LEE\nBORN 26 OCT 1773\nDIED 26 OCT 1856\nAT THE AGE OF 82"
+  for found in outcomes_of([
+    "In memory of\nAn??ee\nborn 26 Oct 177??\ndied 26 Oct 1856\nat t...age of 82",
+    "In memory of\nAnn ...\nborn 26 Oc????73\nd... 26 Oct 1856\nat the age of 82",
+    "In memory of\nAnn Le...\nborn 26 Oct 1773\ndied 26...t 1856\nat the age of 82",
+    "In memory of\nAnn Lee\nb...n 26 Oct 1773\ndied 26 Oct 185...\nat the age ...2",
+  ]) {
+    expect found == "Agreed: {right}" or found.starts_with("Disputed")
+  }
+}
+
+test "copies are agreed once one reader has typed them all legibly, and not before" {
+  expect outcome(["Abbott", "Abbo?t", "Abbot?"]) == "Agreed: ABBOTT"
+  expect outcome(["Barbara Lee", "Barbara Lee"]) == "Agreed: BARBARA LEE"
+
+  for (whole, first, second, shown) in [
+    ("William", "Wil?iam", "Wi?liam", "WIL[L]IAM"),
+    ("Coco Lee", "??co Lee", "Co?? Lee", "CO[CO] LEE"),
+    ("Mr Barbar", "Mr ???bar", "Mr Bar???", "MR BAR[BAR]"),
+    ("May 1 1755", "May ? 1755", "May 1 ?755", "MAY 1 [1]755"),
+    ("Webb\nborn", "Webb\n?orn", "Web?\nborn", "WEBB\n[B]ORN"),
+  ] {
+    expect outcome([first, first, second, second]) == "Disputed: {shown}"
+    expect outcome([first, first, second, second, whole]) == "Agreed: {whole.upper_ascii()}"
+  }
+}
