@@ -70,8 +70,9 @@ pub type Collation {
   claim copies.doubles_have_readers(@rows, @verdicts)
   // Two readers never outvote three letters, or more than a third, of someone else's line.
   claim losses.lines_are_kept(@rows, @verdicts)
-  // No line is agreed with copies that no one reader saw.
+  // No line, and no run of letters, is agreed with copies that no one reader saw.
   claim sightings.lines_were_seen(@rows, @verdicts)
+  claim sightings.runs_were_seen(@rows, @verdicts)
 
 pub spec fn two_readers_typed(rows: [Row], column: Int, letter: Char) -> Bool {
   any a in rows {

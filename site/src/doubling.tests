@@ -272,3 +272,43 @@ test "copies are agreed once one reader has typed them all legibly, and not befo
     expect outcome([first, first, second, second, whole]) == "Agreed: {whole.upper_ascii()}"
   }
 }
+
+// Up to four letters are worn. Their reader types up to four "?"s for them, or else a stretch.
+data Wear { at: u8, length: u8, guess: u8 }
+
+fn Wear.on(self, carved: Str) -> Text {
+  start = Int(@at) % carved.size
+  end = min(start + 1 + Int(@length) % 4, carved.size)
+  "{carved[..start]}{if @guess % 5 == 4 { "…" } else { "?".repeat(1 + @guess % 5) }}{carved[end..]}"
+}
+
+fn has_in_order(typed: Str, letters: Str) -> Bool {
+  var found = 0
+  for byte in typed.bytes {
+    if letters.bytes.get(found) == byte { found += 1 }
+  }
+
+  found == letters.size
+}
+
+// Only the typing is looked at here, so this holds however the readings are lined up.
+test "however worn letters are miscounted, one reader typed all the copies that are agreed" (
+  wear: (Wear, Wear, Wear, Wear),
+) {
+  for carved in [
+    "HARRIETT LEE", "OCT 1773", "9 JULY", "MAY 1 1755", "WEBB\nBORN", "BARBARA", "COCO",
+  ] {
+    texts = [wear.0, wear.1, wear.2, wear.3].map(it => it.on(carved))
+    agreed = agreed_text(study_of(texts)).replace(" ", "").replace("\n", "")
+    for start in 0..agreed.size {
+      for end in start + 1..=min(start + 3, agreed.size) {
+        for copies in 2..=4 {
+          run = agreed[start..end].repeat(copies)
+          if agreed.contains(run) and not run.has('?') {
+            expect texts.any(typed => has_in_order(typed, run))
+          }
+        }
+      }
+    }
+  }
+}

@@ -136,6 +136,47 @@ pub spec fn typed_every_place(
   }
 }
 
+// Wherever one, two or three agreed letters come twice or more running, whatever gaps are among
+// them, one reader typed all of those copies legibly.
+pub spec fn runs_were_seen(rows: [Row], verdicts: [Verdict]) -> Bool {
+  opaque
+
+  shown = shown_in(verdicts)
+  every length in 1..=3 {
+    every end in 0..=shown.size {
+      every start in 0..end { not is_unseen_run(start, end, length, rows, verdicts, shown) }
+    }
+  }
+}
+
+pub spec fn is_unseen_run(
+  start: Int,
+  end: Int,
+  length: Int,
+  rows: [Row],
+  verdicts: [Verdict],
+  shown: [Int],
+) -> Bool {
+  0 < 2 * length <= end - start
+    and (end - start) % length == 0
+    and repeats_every(length, start, end, verdicts, shown)
+    and every row in rows { not typed_all(row.cells, shown[start..end], verdicts) }
+}
+
+// The letters `start..end` of the transcription are agreed, and come round again after `length`.
+pub spec fn repeats_every(
+  length: Int,
+  start: Int,
+  end: Int,
+  verdicts: [Verdict],
+  shown: [Int],
+) -> Bool {
+  0 <= start <= end <= shown.size and length > 0 and every at in start..end {
+    verdicts.get(shown[at]) is some(:agreed(_))
+      and (at - length < start or verdicts.get(shown[at]) == verdicts.get(shown[at - length]))
+  }
+}
+
 // The reader has the agreed letter in each of these columns.
 pub spec fn typed_all(cells: [Mark?], columns: [Int], verdicts: [Verdict]) -> Bool {
   every column in columns {
