@@ -126,9 +126,13 @@ word that comes twice running, on one line or two, and for three copies or more.
 - Only tested: finding repeated words, taking three copies or more as one repeat, and that those who
   typed fewer copies vote together, whatever they left out on other lines.
 
-**No line is agreed with copies that no one reader saw.** The board doesn't guess at the order of the
-lines. The later copy is in doubt, and is listed as "no one reader saw all the copies", until someone
-types both, or the keeper closes it or sets readings aside.
+**No line, and no run of letters, is agreed with copies that no one reader saw.** The board doesn't
+guess at the order of the lines, or at how many copies there are. The later copy is in doubt until someone
+types them all, or the keeper sets readings aside. It's listed as "no one reader saw all the copies", and
+can be closed like any place. The transcription marks it as it does one reader's letters.
+- Proved: wherever a letter or a figure, or a group of two or three, is agreed twice or more running, one
+  reader typed all of those copies legibly. Spaces and line breaks make no difference. This rule only
+  holds back the last copy of a run that nobody typed legibly.
 - Proved: if the words of anyone's line, as they typed it, are agreed in two places or more, one reader
   typed a letter or a `?` in all of those places. A stretch doesn't count. This rule only holds back a
   later place, and never if someone typed every place just as it's agreed.
@@ -248,7 +252,8 @@ That the warning of a damaged board stays until the keeper has dealt with it is 
   illegible mark next to the letter on the same line, as in "... 1 May".
 - A place in a double is filled by any letter, even a wrong one or a `?`, but not by a stretch. Part of
   a word fills that word's place if it has no wrong letter. Until two readers have filled both
-  places, the extra copy is outvoted, or else stays in doubt.
+  places, the extra copy is outvoted, or else stays in doubt. One reader also has to have typed both
+  letters legibly, so "Wil?iam" and "Wi?liam" never add up to WILLIAM.
 - A stone with a part that nobody can read stays disputed until the keeper closes that place. After
   three readers, it's called "probably lost", and visitors are no longer sent to it.
 - A stone whose letters are agreed is agreed even if its dates are wrong. It keeps its flag.
@@ -293,8 +298,8 @@ That the warning of a damaged board stays until the keeper has dealt with it is 
   "1691/2", which is read as 1691.
 - Two readers' illegible marks are now and then given a column of their own, which keeps a stone
   disputed although two others read all of it.
-- A repeat is one letter or one word. A phrase that comes twice, even "R.I.P. R.I.P.", is only voted
-  on letter by letter.
+- Only a repeated letter or word needs two readers. For a line or a short group, such as "R.I.P. R.I.P.",
+  one will do, and any other phrase that comes twice is only voted on letter by letter.
 
 ## Marks and wordings that it understands
 

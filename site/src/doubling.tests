@@ -264,7 +264,7 @@ test "copies are agreed once one reader has typed them all legibly, and not befo
   for (whole, first, second, shown) in [
     ("William", "Wil?iam", "Wi?liam", "WIL[L]IAM"),
     ("Coco Lee", "??co Lee", "Co?? Lee", "CO[CO] LEE"),
-    ("Mr Barbar", "Mr ???bar", "Mr Bar???", "MR BAR[BAR]"),
+    ("Barbara", "???bara", "Bar???a", "BAR[BAR]A"),
     ("May 1 1755", "May ? 1755", "May 1 ?755", "MAY 1 [1]755"),
     ("Webb\nborn", "Webb\n?orn", "Web?\nborn", "WEBB\n[B]ORN"),
   ] {

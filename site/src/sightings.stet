@@ -88,7 +88,10 @@ pub spec fn has_words_at(
 }
 
 pub spec fn is_between_words(rows: [Row], shown: [Int], at: Int) -> Bool {
-  not (0 < at < shown.size) or gaps.between(rows, shown[at - 1], shown[at]) != :joined
+  (some(left), some(right)) = (shown.get(at - 1), shown.get(at)) else return true
+  Int.min_value() <= min(left, right)
+    and max(left, right) <= Int.max_value()
+    and gaps.between(rows, left, right) != :joined
 }
 
 // Each verdict is as it was, but for agreed letters of a copy that nobody typed along with the
@@ -100,12 +103,11 @@ pub spec fn only_holds_back(rows: [Row], before: [Verdict], after: [Verdict]) ->
   }
 }
 
-spec fn is_unseen(column: Int, rows: [Row], verdicts: [Verdict]) -> Bool {
-  opaque
-
-  any words in unseen.lines_in(rows, verdicts) {
-    is_in_unseen_place(column, rows, verdicts, shown_in(verdicts), words)
-  }
+pub spec fn is_unseen(column: Int, rows: [Row], verdicts: [Verdict]) -> Bool {
+  is_in_unseen_run(column, rows, verdicts, shown_in(verdicts))
+    or any words in unseen.lines_in(rows, verdicts) {
+      is_in_unseen_place(column, rows, verdicts, shown_in(verdicts), words)
+    }
 }
 
 pub spec fn is_in_unseen_place(
@@ -115,6 +117,8 @@ pub spec fn is_in_unseen_place(
   shown: [Int],
   words: [Sign],
 ) -> Bool {
+  opaque
+
   verdicts.get(column) is some(:agreed(_))
     and (any at in 0..shown.size {
       has_words_again(rows, verdicts, shown, words, at) and shown[at..at + words.size].has(column)
@@ -145,6 +149,20 @@ pub spec fn runs_were_seen(rows: [Row], verdicts: [Verdict]) -> Bool {
   every length in 1..=3 {
     every end in 0..=shown.size {
       every start in 0..end { not is_unseen_run(start, end, length, rows, verdicts, shown) }
+    }
+  }
+}
+
+// The column is in the last copy of a run that nobody typed legibly.
+pub spec fn is_in_unseen_run(column: Int, rows: [Row], verdicts: [Verdict], shown: [Int]) -> Bool {
+  opaque
+
+  verdicts.get(column) is some(:agreed(_)) and any length in 1..=3 {
+    any end in 0..=shown.size {
+      any start in 0..end {
+        is_unseen_run(start, end, length, rows, verdicts, shown)
+          and shown[end - length..end].has(column)
+      }
     }
   }
 }

@@ -1,7 +1,7 @@
-// Keeps a line from being agreed in more places than any one reader saw it.
+// Keeps a line, or a run of letters, from being agreed with more copies than any one reader saw.
 //
 // The vote on each column can't tell. Two readers may have a line above its neighbor and two below,
-// and then each copy has its two readers.
+// or miscounted "?"s may put one letter in two columns. Each copy then has its two readers.
 import ./alignment
 import ./collation { Row }
 import ./copies
@@ -9,22 +9,24 @@ import ./gaps
 import ./losses { is_line, is_line_so_far }
 import ./marks { Mark, Sign }
 import ./sightings {
-  has_words_again, has_words_at, is_in_unseen_place, saw_places_before, shown_in, signs_in,
-  typed_all, typed_every_place,
+  has_words_again, has_words_at, is_in_unseen_place, is_in_unseen_run, is_unseen_run, repeats_every,
+  saw_places_before, shown_in, signs_in, typed_all, typed_every_place,
 }
 import ./verdict { Verdict }
 
 part proofs/unseen
 
+const longest_group = 3
+
 // Puts in doubt each copy that nobody saw along with all of those before it.
 pub fn hold_back(rows: [Row], verdicts: [Verdict]) -> List<Verdict> {
-  claim sightings.lines_were_seen(rows, result)
+  claim sightings.lines_were_seen(rows, result) and sightings.runs_were_seen(rows, result)
   claim sightings.only_holds_back(rows, verdicts, result)
 
-  shown = columns_shown(verdicts)
-  unseen = unseen_lines(rows, verdicts, shown)
+  unseen = unseen_lines(rows, verdicts) + unseen_runs(rows, verdicts)
   held = with_doubts(verdicts, Set.of(unseen))
-  proof doubt_leaves_seen_lines(unseen, rows, verdicts, held)
+  proof doubt_leaves_seen_lines(unseen_lines(rows, verdicts), rows, verdicts, held)
+  proof doubt_leaves_seen_runs(unseen_runs(rows, verdicts), rows, verdicts, held)
   held
 }
 
@@ -53,15 +55,18 @@ fn columns_shown(verdicts: [Verdict]) -> List<Int> {
   shown
 }
 
-fn unseen_lines(rows: [Row], verdicts: [Verdict], shown: [Int]) -> List<Int> {
+fn unseen_lines(rows: [Row], verdicts: [Verdict]) -> List<Int> {
   claim every words in lines_in(rows, verdicts) {
-    are_seen_or_listed(result, shown.size, rows, verdicts, shown, words)
+    are_seen_or_listed(result, shown_in(verdicts).size, rows, verdicts, shown_in(verdicts), words)
   }
 
-  claim every column in result {
-    any words in lines_in(rows, verdicts) {
-      is_in_unseen_place(column, rows, verdicts, shown, words)
-    }
+  claim are_unseen(result, rows, verdicts)
+
+  shown = columns_shown(verdicts)
+  prove every words in lines_in(rows, verdicts) {
+    are_unseen(unseen_places(words, rows, verdicts, shown), rows, verdicts)
+  } by {
+    places_are_unseen(unseen_places(words, rows, verdicts, shown), rows, verdicts, shown, words)
   }
 
   lines_in(rows, verdicts).flat_map(words => unseen_places(words, rows, verdicts, shown))
@@ -141,7 +146,12 @@ fn unseen_places(words: [Sign], rows: [Row], verdicts: [Verdict], shown: [Int]) 
     if not is_place_of(words, at, rows, verdicts, shown) { continue }
     place = shown[at..at + words.size]
     witnesses.retain(index => saw(rows[index].cells, place, verdicts))
-    if witnesses.is_empty() and not is_first { unseen.extend(place) }
+    if witnesses.is_empty() and not is_first {
+      prove has_words_again(rows, verdicts, shown, words, at)
+      prove every column in place { is_in_unseen_place(column, rows, verdicts, shown, words) }
+      unseen.extend(place)
+    }
+
     is_first = false
   }
 
@@ -196,4 +206,70 @@ fn differs(cells: [Mark?], column: Int, verdict: Verdict) -> Bool {
     and next.gap != :new_line
     and next.sign != :illegible_stretch
     and before?.sign != :illegible_stretch
+}
+
+fn unseen_runs(rows: [Row], verdicts: [Verdict]) -> List<Int> {
+  claim every length in 1..=3 {
+    has_run_ends(result, length, shown_in(verdicts).size, rows, verdicts, shown_in(verdicts))
+  }
+
+  claim are_unseen(result, rows, verdicts)
+
+  shown = columns_shown(verdicts)
+  var unseen = List<Int>()
+  for length in 1..=longest_group {
+    invariant every done in 1..length {
+      has_run_ends(unseen, done, shown.size, rows, verdicts, shown)
+    }
+
+    invariant every column in unseen { is_in_unseen_run(column, rows, verdicts, shown) }
+
+    unseen += unseen_groups(length, rows, verdicts, shown)
+  }
+
+  unseen
+}
+
+// Gives the columns of each group of this many letters that nobody typed along with all the copies
+// of it that come just before.
+fn unseen_groups(length: Int, rows: [Row], verdicts: [Verdict], shown: [Int]) -> List<Int> {
+  proved require 1 <= length <= 3
+  claim has_run_ends(result, length, shown.size, rows, verdicts, shown)
+  claim every column in result { is_in_unseen_run(column, rows, verdicts, shown) }
+
+  var unseen = List<Int>(), from = 0
+  for at, column in shown {
+    // The letters have been coming round since `from`, and no earlier.
+    invariant repeats_every(length, from, at, verdicts, shown)
+    invariant every earlier in 0..from { not repeats_every(length, earlier, at, verdicts, shown) }
+    invariant has_run_ends(unseen, length, at, rows, verdicts, shown)
+    invariant every listed in unseen { is_in_unseen_run(listed, rows, verdicts, shown) }
+
+    end = at + 1
+    if verdicts[column] is not :agreed(_) {
+      from = end
+    } else if at - length >= from and verdicts[column] != verdicts[shown[at - length]] {
+      from = end - length
+    }
+
+    start = from + (end - from) % length
+    if end - start >= 2 * length and not has_a_reader(shown[start..end], rows, verdicts) {
+      prove is_unseen_run(start, end, length, rows, verdicts, shown)
+      unseen.extend(shown[end - length..end])
+    } else {
+      proof shorter_runs_were_seen(from, start, end, length, rows, verdicts, shown)
+    }
+  }
+
+  unseen
+}
+
+fn has_a_reader(columns: [Int], rows: [Row], verdicts: [Verdict]) -> Bool {
+  claim result == any row in rows { typed_all(row.cells, columns, verdicts) }
+
+  rows.any(
+    row => columns.all(
+      column => verdicts[column] is :agreed(letter) and row.cells[column]?.sign == :letter(letter)
+    )
+  )
 }

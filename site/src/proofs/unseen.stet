@@ -89,3 +89,89 @@ proof fn doubt_shows_the_same(before: [Verdict], after: [Verdict], width: Size) 
 
   if width > 0 { doubt_shows_the_same(before, after, width - 1) }
 }
+
+// The list has the last letter of each run that nobody typed, and that ends by `limit`.
+spec fn has_run_ends(
+  unseen: [Int],
+  length: Int,
+  limit: Int,
+  rows: [Row],
+  verdicts: [Verdict],
+  shown: [Int],
+) -> Bool {
+  every end in 0..=limit {
+    every start in 0..end {
+      if is_unseen_run(start, end, length, rows, verdicts, shown) { unseen.has(shown[end - 1]) }
+    }
+  }
+}
+
+// Whoever typed the longest run that ends here typed the shorter ones too.
+proof fn shorter_runs_were_seen(
+  from: Int,
+  start: Int,
+  end: Int,
+  length: Int,
+  rows: [Row],
+  verdicts: [Verdict],
+  shown: [Int],
+) {
+  require 1 <= length <= 3
+    and 0 <= from <= end <= shown.size
+    and start == from + (end - from) % length
+  require every earlier in 0..from { not repeats_every(length, earlier, end, verdicts, shown) }
+  require end - start < 2 * length
+    or any row in rows { typed_all(row.cells, shown[start..end], verdicts) }
+  claim every other in 0..end { not is_unseen_run(other, end, length, rows, verdicts, shown) }
+
+  prove every other in from..end {
+    if (end - other) % length == 0 { other >= start }
+  } by {
+    cases length
+  }
+}
+
+proof fn doubt_leaves_seen_runs(unseen: [Int], rows: [Row], before: [Verdict], after: [Verdict]) {
+  require only_doubts_letters(before, after)
+    and every column in unseen { after.get(column) == :doubtful }
+  require every length in 1..=3 {
+    has_run_ends(unseen, length, shown_in(before).size, rows, before, shown_in(before))
+  }
+
+  claim sightings.runs_were_seen(rows, after)
+
+  proof doubt_shows_the_same(before, after, before.size)
+
+  spec shown = shown_in(before)
+  prove every length in 1..=3 {
+    every end in 0..=shown.size {
+      every start in 0..end {
+        if is_unseen_run(start, end, length, rows, after, shown) {
+          is_unseen_run(start, end, length, rows, before, shown) and not unseen.has(shown[end - 1])
+        }
+      }
+    }
+  }
+}
+
+spec fn are_unseen(columns: [Int], rows: [Row], verdicts: [Verdict]) -> Bool {
+  every column in columns {
+    verdicts.get(column) is some(:agreed(_)) and sightings.is_unseen(column, rows, verdicts)
+  }
+}
+
+proof fn places_are_unseen(
+  columns: [Int],
+  rows: [Row],
+  verdicts: [Verdict],
+  shown: [Int],
+  words: List<Sign>,
+) {
+  require shown == shown_in(verdicts) and lines_in(rows, verdicts).has(words)
+  require every column in columns { is_in_unseen_place(column, rows, verdicts, shown, words) }
+  claim are_unseen(columns, rows, verdicts)
+
+  prove every column in columns {
+    is_in_unseen_place(column, rows, verdicts, shown_in(verdicts), words)
+  }
+}
