@@ -371,3 +371,44 @@ test "ON after BURIED or INTERRED makes no difference, whatever is around it" (p
   expect check(plain.replace("BURIED", "BURIED ON").replace("INTERRED", "INTERRED ON"))
     == check(plain)
 }
+
+test "a word for dying that has no date doesn't stop the check" {
+  soldier = "John Lee\nwho died for his country\n1895 - 1917\naged"
+  expect sentence("{soldier} 30")
+    == "Born 1895 and died 1917 makes 21 years to 22 years, which doesn't fit “AGED 30”."
+  sleeper = "John Lee\nborn 3 May 1801\nwho departed this life\nand fell asleep 9 May 1860\naged"
+  expect sentence("{sleeper} 40")
+    == "Born 3 May 1801 and died 9 May 1860 makes 59 years, which doesn't fit “AGED 40”."
+  expect outcomes("{soldier} 22") == [:adds_up] and outcomes("{sleeper} 59") == [:adds_up]
+  expect sentence("John Lee\nwho died for his country\n1917 - 1895")
+    == "Born 1917 and died 1895 puts the death before the birth."
+
+  for typed in [
+    "In memory of the departed\nJohn Lee\n1801 - 1860\naged 40",
+    "John Lee, departed\n1801 - 1860\naged 40",
+    "born at Leeds\ndied at Ypres\n1895 - 1917\naged 30",
+    "1895 - 1917\nwho died 3 days after his son\naged 30\nerected 1920",
+    "1895 - 1917\ndied of wounds\nburied 6 May 1917\naged 30",
+    "died in the Great War 1914-1918\naged 22",
+  ] {
+    expect outcomes(typed) == [:flagged]
+  }
+}
+
+test "a word for dying keeps a date that's its own" {
+  expect outcomes("John Lee\nborn 1801\ndied at Leeds\n1860\naged 40") == [:flagged]
+  expect outcomes("born 1801 died aged 40 at Leeds 1860") == [:flagged]
+  expect outcomes("born 1801 died at Leeds 1860\n1805 - 1870 aged 65") == [:unchecked, :adds_up]
+  expect not outcomes("born 1701 died on 2 Feb 1748/1749 aged 47").has(:flagged)
+  expect outcomes("John 1801-1860 Mary died aged 65 on 3 May 1870") == [:unchecked, :unchecked]
+  expect outcomes(
+    "John Lee\nborn 1801\ndied 1860\naged 59\nalso Mary who died in infancy\nalso Ann\n1830 - 1900\naged 70"
+  ) == [:adds_up, :adds_up]
+}
+
+test "a date with no year, or one that's worn away, still keeps two people apart" {
+  for date in ["9 May", "on the 9th of May", "May ????", "...", "?? ??? ????"] {
+    expect outcomes("John born 3 May 1850 died {date} Mary died 1870 aged 65") == [:unchecked]
+    expect outcomes("John born 1850 Mary born {date} died 1870 aged 65") == [:unchecked]
+  }
+}
