@@ -412,3 +412,39 @@ test "a date with no year, or one that's worn away, still keeps two people apart
     expect outcomes("John born 1850 Mary born {date} died 1870 aged 65") == [:unchecked]
   }
 }
+
+// Puts one of the `words` above about half of the lines.
+fn with_asides(lines: [Text], picks: [u8], words: [Str]) -> Text {
+  var carved = ""
+  for at, line in lines {
+    aside = words.get(Int(picks.get(at) else 255) % (2 * words.size)) else ""
+    carved.add("{aside}\n{line}\n")
+  }
+
+  carved
+}
+
+test "words for birth and dying that have no date make no difference, wherever they come" (
+  lives: List<(CarvedDate, CarvedDate, u8, u8)>,
+  picks: List<u8>,
+) {
+  var lines = List<Text>()
+  for (birth, death, age, form) in lives.first_items(3) {
+    (born, died) = (birth.wordings().1, death.wordings().1)
+    lines += match form % 4 {
+      0 => ["Ann Lee", "{born} - {died}", "aged {age}"].list()
+      1 => ["John", "born {born}", "died {died}", "aged {age}"].list()
+      2 => ["John", "born {born}", "lost at sea {died} aged {age}"].list()
+      else => ["John", "born {born}", "died {died}", "buried {died}", "aged {age}"].list()
+    }
+  }
+
+  asides: [Str] = [
+    "who died for his country",
+    "the departed",
+    "fell asleep in Jesus",
+    "born at Leeds",
+    "born at Leeds and died at Ypres",
+  ]
+  expect findings(with_asides(lines, picks, asides)) == findings(lines.join("\n"))
+}
