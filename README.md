@@ -285,7 +285,10 @@ That the warning of a damaged board stays until the keeper has dealt with it is 
 - A birth that follows the age, as in "died 1860 aged 40, born 1801", isn't checked, and nor is "1801 to
   1860". A guess would misjudge family stones.
 - Names aren't understood, so in "John 1801-1860, Mary buried 1870 aged 65" the age is taken for John's,
-  and raises a false flag. ALSO before Mary, or an age for John, keeps them apart.
+  and raises a false flag. So is that of "Mary died aged 65", and in "John born 1801 died young, Mary
+  died 1870 aged 65" her death is too. ALSO before Mary, or an age for John, keeps them apart.
+- Two years side by side are taken for a life, so "died in the Great War 1914-1918, aged 22" gets a false
+  flag, and "born 1790, Vicar 1820-1860, died 1861 aged 40" gets none.
 - A slip can mislead the alignment if it happens to match the word beside it, as "LEES" does
   "LEE SON". So can words that are nearly the same, as in "1 11 11" or two lines that end in one year.
   A word may then be lost, or a reader be taken to have filled a place, or to have skipped it. A line
@@ -317,6 +320,10 @@ accent that isn't on a letter. Saved readings are read by these rules too.
 - **Born and died:** BORN; DIED, DEPARTED, OBIIT or FELL ASLEEP; and two dates side by side. A date
   with no label is a death if an age follows it, and ALSO begins a new person. A lone B directly before
   one date, with a lone D directly before the next, means born and died. The D of A.D. never does.
+- **A word for birth or dying with no date of its own** is like any other word. Its date is the next
+  one, unless another such word or ALSO comes first, or that's one of two side by side. Once a person
+  has a date for that word, it doesn't take a burial, a date that's beyond an age and other words, or
+  their unlabeled death. If a month or a wholly worn word comes straight after it, that's its date.
 - **A burial:** a date directly after BURIED or INTERRED, with or without ON. If a death has been given,
   the age stays with that death, and the burial is only checked for an impossible day. If not, it's a
   date with no label.

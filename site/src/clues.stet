@@ -15,6 +15,7 @@ pub type Clue =
   | also
   | date(Date?)      // It's none if the year can't be read.
   | age(StatedAge?)  // It's none if the figure can't be read.
+  | lost_date        // What follows a word for birth or dying has no year, or is worn away.
   | other
 
 // These can come inside a date, as in "the 3rd day of May in the year of our Lord 1801".
@@ -37,11 +38,17 @@ pub fn find(text: Str) -> List<Clue> {
     if clue != :other or not begins_with_link(rest) { clues.push(clue) }
     at += used
 
-    // In "BURIED ON 6 MAY 1860", the date is still the burial's.
-    if clue == :buried and words.get(at) == "ON" { at += 1 }
+    // In "BURIED ON 6 MAY 1860", the date still comes straight after its word.
+    if clue is :born | :died | :buried | :age(_) and words.get(at) == "ON" { at += 1 }
+    if clue is :born | :died and begins_with_lost_date(words[at..]) { clues.push(:lost_date) }
   }
 
   clues
+}
+
+fn begins_with_lost_date(words: [Text]) -> Bool {
+  word = words.first_where(it => not is_day(it) and not fillers.has(it)) else return false
+  (month_in(word) is not none or without_wear(word).is_empty()) and date_length(words) is none
 }
 
 // These don't come between a date and what follows it, as in "1860 IN HIS 60TH YEAR".

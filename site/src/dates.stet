@@ -100,7 +100,12 @@ fn lives_in(found: [Clue]) -> List<Life> {
     // Once someone has died, the date of their burial isn't another person's death.
     is_burial =
       clue is :date(_) and found.get(at - 1) == :buried and lives[lives.size - 1].is_past(:death)
-    part = if is_burial { none } else { part_begun(clue, found.get(at + 1), expected) }
+    part = if is_burial {
+      none
+    } else {
+      part_begun(clue, found[at + 1..], lives[lives.size - 1], expected)
+    }
+
     if clue == :also or (part is some(begun) and lives[lives.size - 1].is_past(begun)) {
       lives.push(Life {})
       expected = none
@@ -138,15 +143,40 @@ spec fn stated_in(clue: Clue) -> StatedAge? {
 }
 
 // A date with no label is a birth if another date follows it, and a death if an age does.
-fn part_begun(clue: Clue, next: read Clue?, expected: Part?) -> Part? {
+fn part_begun(clue: Clue, after: [Clue], life: Life, expected: Part?) -> Part? {
+  next = after.first()
   match clue {
-    :born => :birth
-    :died => :death
+    :born if has_own_date(:birth, after, life) => :birth
+    :died if has_own_date(:death, after, life) or is_only_death(after, life) => :death
     :age(_) => :age
     :date(_) if expected is none and next is some(:date(_)) => :birth
     :date(_) if expected is none and next is some(:age(_)) => :death
     else => none
   }
+}
+
+// A word for birth or dying has the next date, unless another such word or ALSO comes first, or the
+// date has a likelier use. One that has none is like any other word.
+fn has_own_date(part: Part, after: [Clue], life: Life) -> Bool {
+  at = after.find_where(clue => clue is :born | :died | :also | :date(_)) else after.size
+  dates = after[at..].find_where(clue => clue is not :date(_)) else after.size - at
+  if dates == 0 { return after.first() == :lost_date }
+
+  // Two dates side by side are a life, though not in "born 1701, died 1748/1749".
+  awaits_death = life.mentioned.has(:birth) and not life.is_past(:death)
+  if part == :death and dates % 2 == 0 and not (at == 0 and awaits_death) { return false }
+  if at == 0 or not life.is_past(part) { return true }
+
+  // It would begin a new person, and take what may be this one's age, burial or death.
+  not (after[..at - 1].any(clue => clue is :age(_))
+    or after[at - 1] == :buried
+    or (awaits_death and after.get(at + 1) is some(:age(_))))
+}
+
+// In "born 1801, died aged 3, Mary died 1870 aged 65", the second age shows that 1870 is another's.
+fn is_only_death(after: [Clue], life: Life) -> Bool {
+  not life.is_past(:death)
+    and after.filter(clue => clue != :other) is [:age(_), :died, :date(_), :age(_), ..]
 }
 
 fn Life.is_past(self, part: Part) -> Bool {

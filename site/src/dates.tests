@@ -406,6 +406,11 @@ test "a word for dying keeps a date that's its own" {
   ) == [:adds_up, :adds_up]
 }
 
+test "a death that has only an age is another person's if the next one has an age too" {
+  expect outcomes("John born 1801 died aged 3 Mary died 1870 aged 65") == [:unchecked, :unchecked]
+  expect outcomes("John born 1801 departed aged 40 and fell asleep 1860") == [:flagged]
+}
+
 test "a date with no year, or one that's worn away, still keeps two people apart" {
   for date in ["9 May", "on the 9th of May", "May ????", "...", "?? ??? ????"] {
     expect outcomes("John born 3 May 1850 died {date} Mary died 1870 aged 65") == [:unchecked]
