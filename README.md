@@ -230,7 +230,7 @@ That the warning of a damaged board stays until the keeper has dealt with it is 
   The transcription has the middle opinion of each gap, and a tie goes to the wider, so one of two
   readers can put a stray space in it. One inside a figure can raise a false flag, but can't hide one
   that another reader's spacing shows.
-- A reader is a name, ignoring case and punctuation. Names are taken on trust, so someone who gives
+- A reader is a name, ignoring case, spaces and punctuation. Names are taken on trust, so someone who gives
   two counts twice.
 - Once a name has been changed, the old one is free on the stones that weren't read under it, and whoever
   gives it there is a new reader. The keeper can still change it back. Readings that already had the new
@@ -266,7 +266,8 @@ That the warning of a damaged board stays until the keeper has dealt with it is 
   one, anybody can choose it, so the keeper should do that first.
 - A reading has at most 1,000 characters. With 300 stones of three readings each, handing one in took
   under a second. Every change works out every stone again, so one stone with 30 readings of 300
-  characters slows the whole board by seconds. Setting some aside cures that.
+  characters slows the whole board by seconds. Setting some aside cures that. With 200 stones of five
+  readings each, a hand-in or a reload took 2 seconds at 160 characters, and 6 at 320.
 
 ## Its limits
 
@@ -282,8 +283,25 @@ That the warning of a damaged board stays until the keeper has dealt with it is 
   A fault that several readings share is flagged under one name, and is open again if it passes to
   another reader.
 - Someone who read one stone under two names keeps both. The keeper can set one of those readings aside.
-- A birth that follows the age, as in "died 1860 aged 40, born 1801", isn't checked, and nor is "1801 to
-  1860". A guess would misjudge family stones.
+- Spaces don't tell names apart, so "Paul A." is Paula, and changing one changes both. Some emoji, such
+  as ❤️, count as a letter, so "Maud ❤️" isn't Maud.
+- Changing a name to one that the board knows joins the two without asking. Only a backup parts them.
+- Handing in just "..." opens a comparison, so someone can see the readings under a made-up name.
+- On the cover, Undo and Redo can bring back a name that was left there, and the same wrong name given
+  three times discards the reading.
+- If the saved passphrase is lost or damaged, nothing says so, and anybody can choose a new one.
+- The desk's search doesn't find a word that's in doubt. A plot is cut to 12 characters, with no message.
+- Two readers who stop partway through a word can outvote its end, so "died 18" or "died 18—" twice
+  makes 1860 into 18. "1--0" twice makes it 1 0. Guesses such as "18xx" or "[worn]" can be agreed.
+- Dots and fractions aren't compared. "1.12.1860" against "11.2.1860" is agreed as 1 1 2 1860, and "2½"
+  against "2¼" as 2.
+- A birth that follows the death or the age, as in "died 1860 aged 40, born 1801", isn't checked, and nor
+  is "1801 to 1860". A guess would misjudge family stones.
+- Nor are an age written "43d year", an age after "buried here 6 May 1860", a day with no year, as in
+  "born 31 April", or a day that follows its year, as in "1860 Feb 30th".
+- An age is read across the end of a line or a phrase, so "aged 59, Day by day" and "a good old age, 3 May
+  1890" raise false flags. So does "the 30th year of his ministry", which is taken for the age.
+- For someone born on a 31st who died in March, a true age in days may be flagged.
 - Names aren't understood, so in "John 1801-1860, Mary buried 1870 aged 65" the age is taken for John's,
   and raises a false flag. So is that of "Mary died aged 65", and in "John born 1801 died young, Mary
   died 1870 aged 65" her death is too. ALSO before Mary, or an age for John, keeps them apart.
