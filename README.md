@@ -136,8 +136,9 @@ can be closed like any place. The transcription marks it as it does one reader's
 - Proved: if the words of anyone's line, as they typed it, are agreed in two places or more, one reader
   typed a letter or a `?` in all of those places. A stretch doesn't count. This rule only holds back a
   later place, and never if someone typed every place just as it's agreed.
-- Only tested: that the same goes for a line that's worn or has a slip in every reading, and that part
-  of a place will do unless more than a third of it differs, as another line would.
+- Only tested: that the same goes for a line that's worn or has a slip in every reading, unless each has a
+  stretch at one end of it. Also that part of a place will do, unless more than a third of that part
+  differs, as another line would.
 
 **Readers who stop early never erase a word or a line that someone else saw.**
 - Proved: a column is left out only if two different readers read past it, and saw no letter there.
@@ -275,7 +276,8 @@ That the warning of a damaged board stays until the keeper has dealt with it is 
   is agreed as AGED 59. So may a line whose letters all come in another, as "Hester" does in "also her
   sister". Three readers of one line can outvote any other in its place.
 - Part of a line can still be agreed twice, if it's nobody's whole line, as when two readers type "died
-  1860 aged 59" and two "aged 59 died 1860". So can a line that's taken for a nearly identical one.
+  1860 aged 59" and two "aged 59 died 1860". So can a line whose second copy has a similar line laid on it
+  and outvoted.
 - A reload loses a half-typed reading.
 - Unsaved work, and its warning, are only in the tab where it was done. If another tab saves meanwhile,
   the first won't write over that, and goes on warning. Only a backup from it keeps its work.

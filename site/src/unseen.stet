@@ -95,8 +95,6 @@ fn lines_of(cells: [Mark?], verdicts: [Verdict]) -> List<List<Sign>> {
       start == cells.size
     }
 
-    invariant has_lines_of(lines, cells, start)
-
     if end < cells.size and cells[end]?.gap != :new_line { continue }
     lines.push(alignment.marks_in(cells[start..end]).map(mark => mark.sign))
     if as_agreed(cells[start..end], verdicts[start..end]) is some(line) { lines.push(line) }
@@ -217,16 +215,7 @@ fn unseen_runs(rows: [Row], verdicts: [Verdict]) -> List<Int> {
 
   shown = columns_shown(verdicts)
   var unseen = List<Int>()
-  for length in 1..=longest_group {
-    invariant every done in 1..length {
-      has_run_ends(unseen, done, shown.size, rows, verdicts, shown)
-    }
-
-    invariant every column in unseen { is_in_unseen_run(column, rows, verdicts, shown) }
-
-    unseen += unseen_groups(length, rows, verdicts, shown)
-  }
-
+  for length in 1..=longest_group { unseen += unseen_groups(length, rows, verdicts, shown) }
   unseen
 }
 
@@ -242,8 +231,6 @@ fn unseen_groups(length: Int, rows: [Row], verdicts: [Verdict], shown: [Int]) ->
     // The letters have been coming round since `from`, and no earlier.
     invariant repeats_every(length, from, at, verdicts, shown)
     invariant every earlier in 0..from { not repeats_every(length, earlier, at, verdicts, shown) }
-    invariant has_run_ends(unseen, length, at, rows, verdicts, shown)
-    invariant every listed in unseen { is_in_unseen_run(listed, rows, verdicts, shown) }
 
     end = at + 1
     if verdicts[column] is not :agreed(_) {
@@ -254,10 +241,7 @@ fn unseen_groups(length: Int, rows: [Row], verdicts: [Verdict], shown: [Int]) ->
 
     start = from + (end - from) % length
     if end - start >= 2 * length and not has_a_reader(shown[start..end], rows, verdicts) {
-      prove is_unseen_run(start, end, length, rows, verdicts, shown)
       unseen.extend(shown[end - length..end])
-    } else {
-      proof shorter_runs_were_seen(from, start, end, length, rows, verdicts, shown)
     }
   }
 

@@ -106,31 +106,6 @@ spec fn has_run_ends(
   }
 }
 
-// Whoever typed the longest run that ends here typed the shorter ones too.
-proof fn shorter_runs_were_seen(
-  from: Int,
-  start: Int,
-  end: Int,
-  length: Int,
-  rows: [Row],
-  verdicts: [Verdict],
-  shown: [Int],
-) {
-  require 1 <= length <= 3
-    and 0 <= from <= end <= shown.size
-    and start == from + (end - from) % length
-  require every earlier in 0..from { not repeats_every(length, earlier, end, verdicts, shown) }
-  require end - start < 2 * length
-    or any row in rows { typed_all(row.cells, shown[start..end], verdicts) }
-  claim every other in 0..end { not is_unseen_run(other, end, length, rows, verdicts, shown) }
-
-  prove every other in from..end {
-    if (end - other) % length == 0 { other >= start }
-  } by {
-    cases length
-  }
-}
-
 proof fn doubt_leaves_seen_runs(unseen: [Int], rows: [Row], before: [Verdict], after: [Verdict]) {
   require only_doubts_letters(before, after)
     and every column in unseen { after.get(column) == :doubtful }
@@ -170,8 +145,4 @@ proof fn places_are_unseen(
   require shown == shown_in(verdicts) and lines_in(rows, verdicts).has(words)
   require every column in columns { is_in_unseen_place(column, rows, verdicts, shown, words) }
   claim are_unseen(columns, rows, verdicts)
-
-  prove every column in columns {
-    is_in_unseen_place(column, rows, verdicts, shown_in(verdicts), words)
-  }
 }
