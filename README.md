@@ -136,9 +136,9 @@ can be closed like any place. The transcription marks it as it does one reader's
 - Proved: if the words of anyone's line, as they typed it, are agreed in two places or more, one reader
   typed a letter or a `?` in all of those places. A stretch doesn't count. This rule only holds back a
   later place, and never if someone typed every place just as it's agreed.
-- Only tested: that the same goes for a line that's worn or has a slip in every reading, unless each has a
-  stretch at one end of it. Also that part of a place will do, unless more than a third of that part
-  differs, as another line would.
+- Only tested: that the same goes for a line that's worn in every reading, unless each has a stretch at
+  one end of it. Also that part of a place will do, unless more than a third of that part differs, as
+  another line would.
 
 **Readers who stop early never erase a word or a line that someone else saw.**
 - Proved: a column is left out only if two different readers read past it, and saw no letter there.
@@ -364,14 +364,15 @@ accent that isn't on a letter. Saved readings are read by these rules too.
 
 The rules are in site/src, and have no vars or views. A reading goes through `marks`, `alignment`
 (with `search`, `seating` and `repeats`), `collation` (with `verdict`, `extras`, `outvoting` and
-`unseen`) and `transcript` (with `gaps`) into a `study`, which also has its `doubts` and its `dates` (with `clues` and
-`ages`). The doubts get their `places` from an outline with no letters. Flags and doubts are the
+`unseen`) and `transcript` (with `gaps`) into a `study`, which also has its `doubts` and its `dates`
+(with `clues` and `ages`).
+The doubts get their `places` from an outline with no letters. Flags and doubts are the
 `reasons` to look again, and `closures` says which of them the keeper has closed. `renaming` puts a new
 name on a reading or a closure. `board` keeps the readings and the notes private, and `sheet` a reading
 that's still being typed. The state and the views are in site/src/ui.
 
-`blanks`, `copies`, `losses`, `runs` and `sightings` only define the words that claims use, and are never built.
-Longer lemmas are in site/src/proofs.
+`blanks`, `copies`, `losses`, `runs` and `sightings` only define the words that claims use, and are
+never built. Longer lemmas are in site/src/proofs.
 
 The page uses Stet's look, icons, dialogs, toasts, uploads, data_table and zoomable. It leaves out
 sortable, because only readings may move a card, and diff_view, which compares two texts and not
