@@ -87,6 +87,18 @@ test "nobody can be their own second reader" {
   expect tab.texts(css("h1")) == ["Stone B2"]
 }
 
+test "someone whose name is taken for another's can carry on with a fuller one" {
+  tab = open_tab("/")
+  read_stone(tab, "A7", "Paula", "Samuel")
+  take_card(tab, "A7")
+  hand_in(tab, "Paul A.", "Samuel")
+  expect tab.has_text(css(".problem"), "Someone of that name has read this stone")
+  tab.type("Your name", "Paul Adams")
+  tab.click("Hand in my reading")
+  expect tab.texts(css(".news"))
+    == ["Stone A7 moves from Read once to Agreed. You helped to agree 6 letters."]
+}
+
 test "putting a card back asks first, and leaves nothing for the next visitor" {
   tab = open_tab("/")
   take_card(tab, "A7")

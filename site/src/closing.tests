@@ -1,7 +1,8 @@
 // Stones that the keeper has closed, as visitors and the desk then find them.
 import test_tabs { BrowserTab, css, open_tab, wait }
 import ./steps {
-  close, close_c1, closed_rows, hand_in, open_desk, open_record, plots_in, read_stone, take_card,
+  close, close_c1, closed_rows, hand_in, open_desk, open_record, plots_in, read_a7, read_stone,
+  take_card, transcriptions,
 }
 
 with test_tabs
@@ -94,6 +95,25 @@ test "a reading can take a stone from closed with gaps to agreed" {
   hand_in(tab, "Ada", steps.ann_pardoe)
   expect tab.texts(css(".news"))
     == ["Stone D2 moves from Closed with gaps to Agreed. You helped to agree 1 letter."]
+}
+
+test "a closed copy no longer applies once someone has seen them all" {
+  tab = open_tab("/")
+  read_a7(tab, ["Wil?iam", "Wil?iam", "Wi?liam", "Wi?liam"])
+  open_record(tab, "A7")
+  close(tab, "Line 1, word 1, letter 4", note: "Two Ls.")
+  tab.click("Lock the desk")
+  take_card(tab, "A7")
+  hand_in(tab, "Eve", "William")
+  expect tab.texts(css(".news"))
+    == ["Stone A7 moves from Closed with gaps to Agreed. You helped to agree 1 letter."]
+
+  tab.click("Finish and hand over")
+  open_record(tab, "A7")
+  expect closed_rows(tab) == [
+    "No longer applies | Line 1, word 1, letter 4 | WIL[L]IAM | Closed on 1 March 2027: Two Ls.",
+  ]
+  expect not transcriptions(tab).contains("Two Ls.")
 }
 
 test "a card names only the places that are open, and no visitor is sent to a closed stone" {

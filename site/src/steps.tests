@@ -95,3 +95,8 @@ pub fn warns_unsaved(tab: BrowserTab) -> Bool {
     "Some changes couldn't be saved on this device, and a reload would lose them. Visitors, please tell the keeper. Keeper, please save a backup."
   )
 }
+
+// Ada, Ben, Cy and Di each hand in one of these for A7, in that order.
+pub fn read_a7(tab: BrowserTab, texts: [Str]) {
+  for i, typed in texts { read_stone(tab, "A7", ["Ada", "Ben", "Cy", "Di"][i], typed) }
+}

@@ -1,5 +1,5 @@
 import test_tabs { BrowserTab, css, open_tab, wait }
-import ../steps { open_desk }
+import ../steps { open_desk, read_a7, read_stone }
 
 with test_tabs
 
@@ -67,6 +67,21 @@ test "the short list has the flags, then the disputes, and the lost words last" 
   expect tab.texts(css(".errand .detail"))[2..4] == [
     "In the reading by Tomasz: There was no 30 February 1839.",
     "THACKRAY (Maud) · THACKPAY (Tomasz)",
+  ]
+}
+
+test "a copy that nobody saw is listed after the disputes, and before one reader's letters" {
+  tab = open_tab("/")
+  read_a7(tab, ["Wil?iam", "Wil?iam", "Wi?liam", "Wi?liam"])
+  read_stone(tab, "C4", "Ada", "Phoebe Marsh")
+  read_stone(tab, "C4", "Ben", "Phoebe")
+  open_desk(tab)
+  tab.click("Show all 12")
+  expect tab.texts(css(".errand .plot")).join(",") == "B5,A3,C8,A3,A3,C1,D2,D2,A7,A3,C4,C1"
+  expect tab.texts(css(".errand strong"))[7..10] == [
+    "Line 4, word 1, letter 1: readers differ",
+    "Line 1, word 1, letter 4: no one reader saw all the copies",
+    "Line 3, word 3, letters 3–4: only one reader made it out",
   ]
 }
 

@@ -38,6 +38,17 @@ test "a plot number is needed, and can't be used twice" {
   expect tab.is_visible("Another stone has that plot number.")
 }
 
+test "Escape closes the form after a refusal, and it starts afresh" {
+  tab = open_tab("/")
+  open_desk(tab)
+  add_stone(tab, " b5 ")
+  expect tab.texts(css(".problem")) == ["Another stone has that plot number."]
+  tab.press("escape")
+  expect tab.count(css("dialog")) == 0
+  tab.click("Add a stone")
+  expect tab.value("Plot") == "" and tab.is_focused("Plot") and tab.count(css(".problem")) == 0
+}
+
 test "a card can be edited without changing its plot" {
   tab = open_tab("/")
   open_desk(tab)

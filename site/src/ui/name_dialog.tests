@@ -100,6 +100,18 @@ test "a name that can't be used is refused with the reason, and nothing changes"
   expect transcriptions(tab) == at_first
 }
 
+test "the form starts afresh after a refusal, and Escape closes it" {
+  tab = open_tab("/")
+  open_record(tab, "B5")
+  rename(tab, "Maud", "Idris")
+  expect tab.has_text(css(".problem"), "Both names have read stone B5")
+  tab.click("Cancel")
+  tab.click("Change the name Maud")
+  expect tab.value("Name") == "Maud" and tab.is_focused("Name") and tab.count(css(".problem")) == 0
+  tab.press("escape")
+  expect tab.count(css("dialog")) == 0
+}
+
 test "the same name in capitals is taken, and so is one of 40 letters" {
   tab = open_tab("/")
   open_record(tab, "B2")

@@ -1,5 +1,5 @@
 import test_tabs { css, open_tab }
-import ../steps { open_desk, plots_in, read_stone, take_card }
+import ../steps { open_desk, open_record, plots_in, read_a7, read_stone, take_card, transcriptions }
 
 with test_tabs
 
@@ -84,4 +84,20 @@ test "saved hyphens, hashes and unreadables are illegible too, and are kept as t
   expect tab.is_visible("Disputed · Against the north wall")
   expect tab.texts(css(".lines p")) == ["ANN … LEE 18?? 19…"]
   expect tab.texts(css("blockquote")) == typed.map(text => "{text}")
+}
+
+test "each place says why it's in doubt, when all three rules hold letters back on one stone" {
+  tab = open_tab("/")
+  read_a7(tab, [
+    "Wil?iam Abbott\nborn 1801",
+    "Wil?iam Abbot...\ndied 1860",
+    "Wi?liam ...t\ndied 1860",
+    "Wi?liam",
+  ])
+  expect plots_in(tab, "disputed").has("A7")
+  open_record(tab, "A7")
+  expect tab.texts(css(".doubts strong"))
+    == ["Line 1, words 1–2: no one reader saw all the copies", "Line 2, words 1–2: readers differ"]
+  expect transcriptions(tab)
+    .contains("    WIL[L]IAM ABBOT[T]\n    [D/B][I/O][E/R][D/N] 18[6/0][0/1]\n")
 }
