@@ -1,16 +1,16 @@
 // A collation is a stone's readings, lined up, with a verdict on every column.
 import ./alignment { Cells }
-import ./blanks
-import ./copies
-import ./extras
-import ./losses
+import ./blanks_spec
+import ./holding/doubles
+import ./holding/doubles_spec
+import ./holding/outvoting
+import ./holding/outvoting_spec
+import ./holding/unseen
+import ./holding/unseen_spec
 import ./marks { Mark }
-import ./outvoting
 import ./reading { Reader, Reading }
 import ./repeats
-import ./runs
-import ./sightings
-import ./unseen
+import ./repeats_spec
 import ./verdict { Sight, Verdict, Voice }
 
 // At the edge of a line, a longer omission is never taken for a slip, even within a word.
@@ -19,7 +19,7 @@ const longest_slip = 3
 // `missed` has the blanks where someone else typed more copies of a letter than this reader.
 pub data Row { reading: Reading, cells: Cells, missed: Set<Int> }
 
-// `votes` are the verdicts as they stood before any was held back. `extras` and `outvoting` make
+// `votes` are the verdicts as they stood before any was held back. `doubles` and `outvoting` make
 // them `provisional`, and `unseen` comes last, since it goes by the transcription that they leave.
 pub type Collation {
   pub readonly rows: List<Row>,
@@ -37,24 +37,24 @@ pub type Collation {
   }
   // A column is only left out if two different readers read past it.
   claim every column, verdict in @verdicts {
-    if verdict == :empty { blanks.two_readers_read_past(@rows, column) }
+    if verdict == :empty { blanks_spec.two_readers_read_past(@rows, column) }
   }
   // A reader only `missed` a letter if they typed one for another reader's two.
   claim every row in @rows {
     every column in row.missed {
-      any other in @rows { runs.has_one_for_two(row.cells, column, other.cells) }
+      any other in @rows { repeats_spec.has_one_for_two(row.cells, column, other.cells) }
     }
   }
   // Every column is voted on. The vote stands unless it's for a copy that lacks its readers, or two
   // readers would outvote too much of a line by it.
   claim every column, vote in @votes { vote == verdict.decide(voices_in(@rows, column)) }
   claim @provisional.size == @votes.size and every column, verdict in @provisional {
-    if losses.is_contested(@rows, @votes, column) {
+    if outvoting_spec.is_contested(@rows, @votes, column) {
       verdict == :doubtful
     } else {
-      copies.stands_or_lacks_readers(
+      doubles_spec.stands_or_lacks_readers(
         @rows,
-        extras.repeats_in(@rows, @votes),
+        doubles.repeats_in(@rows, @votes),
         @votes,
         column,
         verdict,
@@ -62,17 +62,17 @@ pub type Collation {
     }
   }
   // After that, only a copy that nobody typed along with the rest is put in doubt.
-  claim sightings.only_holds_back(@rows, @provisional, @verdicts)
+  claim unseen_spec.only_holds_back(@rows, @provisional, @verdicts)
   // Two different readers each filled the places of all the agreed copies of a repeat.
-  claim every repeat in extras.repeats_in(@rows, @votes) {
-    copies.two_readers_filled(@rows, repeat, @verdicts)
+  claim every repeat in doubles.repeats_in(@rows, @votes) {
+    doubles_spec.two_readers_filled(@rows, repeat, @verdicts)
   }
-  claim copies.doubles_have_readers(@rows, @verdicts)
+  claim doubles_spec.doubles_have_readers(@rows, @verdicts)
   // Two readers never outvote three letters, or more than a third, of someone else's line.
-  claim losses.lines_are_kept(@rows, @verdicts)
+  claim outvoting_spec.lines_are_kept(@rows, @verdicts)
   // No line, and no run of letters, is agreed with copies that no one reader saw.
-  claim sightings.lines_were_seen(@rows, @verdicts)
-  claim sightings.runs_were_seen(@rows, @verdicts)
+  claim unseen_spec.lines_were_seen(@rows, @verdicts)
+  claim unseen_spec.runs_were_seen(@rows, @verdicts)
 
 pub spec fn two_readers_typed(rows: [Row], column: Int, letter: Char) -> Bool {
   any a in rows {
@@ -129,7 +129,7 @@ fn judged(take rows: List<Row>) -> Collation {
     alignment.marks_in(row.cells) == row.reading.marks()
       and row.cells.size == rows[0].cells.size
       and every column in row.missed {
-        any other in rows { runs.has_one_for_two(row.cells, column, other.cells) }
+        any other in rows { repeats_spec.has_one_for_two(row.cells, column, other.cells) }
       }
   }
 
@@ -137,15 +137,15 @@ fn judged(take rows: List<Row>) -> Collation {
 
   width = rows.first()?.cells.size else 0
   votes = List.filled_by(width, column => verdict_on(rows, column))
-  trimmed = extras.hold_back(rows, votes)
+  trimmed = doubles.hold_back(rows, votes)
   provisional = outvoting.hold_back(rows, votes, trimmed)
   verdicts = unseen.hold_back(rows, provisional)
   prove every column, verdict in verdicts {
     verdict == :doubtful or verdict == verdict_on(rows, column)
   }
 
-  proof copies.doubt_keeps_copies(rows, extras.repeats_in(rows, votes), trimmed, verdicts)
-  proof losses.doubt_keeps_lines(rows, votes, verdicts)
+  proof doubles_spec.doubt_keeps_copies(rows, doubles.repeats_in(rows, votes), trimmed, verdicts)
+  proof outvoting_spec.doubt_keeps_lines(rows, votes, verdicts)
   Collation { rows, votes, provisional, verdicts }
 }
 
@@ -175,7 +175,7 @@ fn rows_for(readings: [Reading]) -> List<Row> {
 
 fn verdict_on(rows: [Row], column: Int) -> Verdict {
   claim if result is :agreed(letter) { two_readers_typed(rows, column, letter) }
-  claim if result == :empty { blanks.two_readers_read_past(rows, column) }
+  claim if result == :empty { blanks_spec.two_readers_read_past(rows, column) }
 
   verdict.decide(voices_in(rows, column))
 }
@@ -196,7 +196,7 @@ pub fn Row.sight_at(self, column: Int, rows: [Row]) -> Sight {
     (result == :letter(letter)) == has_letter(@cells, column, letter)
   }
 
-  claim (result == :nothing) == blanks.read_past(self, column, rows)
+  claim (result == :nothing) == blanks_spec.read_past(self, column, rows)
 
   // To type one letter for two is a vote against the second, whatever was left out beyond the word.
   if @cells[column] is none and @missed.has(column) { return :nothing }
@@ -209,12 +209,12 @@ pub fn Row.sight_at(self, column: Int, rows: [Row]) -> Sight {
 fn sight_in_blank(cells: [Mark?], column: Int, rows: [Row]) -> Sight {
   require cells[column] is none
   claim result is not :letter(_)
-  claim (result == :nothing) == blanks.is_slip(cells, column, rows)
+  claim (result == :nothing) == blanks_spec.is_slip(cells, column, rows)
 
   previous = cells[..column].find_last_where(cell => cell is not none) else -1
   next = column + (cells[column..].find_where(cell => cell is not none) else cells.size - column)
   neighbors = [previous, next].filter_map(index => try cells.get(index))
-  prove blanks.is_blank_between(cells, previous, next) and previous < column < next
+  prove blanks_spec.is_blank_between(cells, previous, next) and previous < column < next
 
   if neighbors.any(mark => mark.sign == :illegible_stretch) { return :illegible }
 
@@ -236,7 +236,7 @@ fn sight_in_blank(cells: [Mark?], column: Int, rows: [Row]) -> Sight {
 // Whether the cell in `column` is part of a word that lies wholly between two other columns.
 fn is_in_whole_word(cells: [Mark?], column: Int, previous: Int, next: Int) -> Bool {
   require -1 <= previous < column < next
-  claim result == blanks.has_word_between(cells, previous, column, next)
+  claim result == blanks_spec.has_word_between(cells, previous, column, next)
 
   if cells[column] is none { return false }
   rest = cells[column + 1..]
@@ -248,7 +248,7 @@ fn is_in_whole_word(cells: [Mark?], column: Int, previous: Int, next: Int) -> Bo
 fn begins_word(cell: Mark?) -> Bool { cell is some(mark) and mark.gap != :joined }
 
 fn has_line_break(cells: [Mark?], first: Int, last: Int) -> Bool {
-  claim result == blanks.breaks_line(cells, first, last)
+  claim result == blanks_spec.breaks_line(cells, first, last)
 
   part = cells[first..last + 1]
   start = part.find_where(cell => cell is not none) else return false

@@ -3,7 +3,9 @@
 // Someone who typed one T where another typed two fits either column equally well. So the columns
 // of a repeat can't be judged one at a time, as if each reader had chosen theirs.
 import ./marks { Gap, Mark, Sign }
-import ./runs { are_neighbors, follows, has_one_for_two, is_double, is_run, letter_at, spells }
+import ./repeats_spec {
+  are_neighbors, follows, has_one_for_two, is_double, is_run, letter_at, spells,
+}
 
 part proofs/repeats
 

@@ -1,13 +1,13 @@
 // A study is all that can be worked out from one stone's readings. None of it is ever saved.
 import json { Json }
-import ./blanks
+import ./blanks_spec
 import ./collation { Collation, Row }
 import ./dates { Finding }
 import ./doubts { Doubt }
-import ./copies
-import ./extras
 import ./gaps
-import ./losses
+import ./holding/doubles
+import ./holding/doubles_spec
+import ./holding/outvoting_spec
 import ./marks
 import ./reading { Reading }
 import ./transcript { Spot }
@@ -68,7 +68,7 @@ pub fn of(readings: [Reading]) -> Study {
   // Nothing that anyone typed is left out, unless two different readers read past it.
   claim every column in 0..result.collation.verdicts.size {
     result.spots.any(spot => spot.column == column)
-      or blanks.two_readers_read_past(result.collation.rows, column)
+      or blanks_spec.two_readers_read_past(result.collation.rows, column)
   }
 
   // The transcription shows the collation's verdicts, column by column.
@@ -76,18 +76,18 @@ pub fn of(readings: [Reading]) -> Study {
   claim shown == result.collation.verdicts
 
   // In what's shown, two readers haven't outvoted three letters or over a third of anyone's line.
-  claim losses.lines_are_kept(result.collation.rows, shown)
+  claim outvoting_spec.lines_are_kept(result.collation.rows, shown)
 
   // No more copies of a repeat are shown as agreed than two different readers each filled.
-  claim every repeat in extras.repeats_in(result.collation.rows, result.collation.votes) {
-    copies.two_readers_filled(result.collation.rows, repeat, shown)
+  claim every repeat in doubles.repeats_in(result.collation.rows, result.collation.votes) {
+    doubles_spec.two_readers_filled(result.collation.rows, repeat, shown)
   }
 
   // Wherever a word shows an agreed letter twice running, two different readers each typed two.
   claim every i in 1..result.spots.size {
     (before, spot) = (result.spots[i - 1], result.spots[i])
     if spot.is_agreed() and spot.status == before.status and spot.gap == :joined {
-      copies.two_readers_typed_both(result.collation.rows, before.column, spot.column)
+      doubles_spec.two_readers_typed_both(result.collation.rows, before.column, spot.column)
     }
   }
 

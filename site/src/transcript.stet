@@ -1,7 +1,7 @@
 // The combined transcription: a collation's columns, set out again in words and lines.
 import ./collation { Collation, Row }
-import ./copies
 import ./gaps
+import ./holding/doubles_spec
 import ./marks { Gap, Sign }
 import ./verdict { Sight, Verdict }
 
@@ -85,7 +85,7 @@ spec fn shows_each_letter(status: Status, collation: Collation, column: Int) -> 
 
 pub spec fn are_in_order(spots: [Spot], collation: Collation) -> Bool {
   every i in 1..spots.size {
-    copies.are_side_by_side(collation.verdicts, spots[i - 1].column, spots[i].column)
+    doubles_spec.are_side_by_side(collation.verdicts, spots[i - 1].column, spots[i].column)
       and spots[i].gap == gaps.between(collation.rows, spots[i - 1].column, spots[i].column)
   }
 }

@@ -2,17 +2,17 @@
 //
 // The vote on each column can't tell. "ABBOT…" and "…T" may each support one T of "ABBOTT", though
 // neither reader saw two.
-import ./collation { Row }
-import ./copies {
+import ../collation { Row }
+import ../gaps
+import ../marks { Gap, Mark, Sign }
+import ../repeats { Place, Repeat }
+import ../verdict { Verdict }
+import ./doubles_spec {
   are_side_by_side, doubles_have_readers, has_agreed_copy, has_column, has_one_letter,
   has_typed_copy, has_wrong_letter, is_agreed_double, only_holds_back, two_readers_filled,
 }
-import ./gaps
-import ./marks { Gap, Mark, Sign }
-import ./repeats { Place, Repeat }
-import ./verdict { Verdict }
 
-part proofs/extras
+part proofs/doubles
 
 // Puts the last copies of each repeat in doubt, until two readers have typed all that remain.
 pub fn hold_back(rows: [Row], votes: [Verdict]) -> List<Verdict> {

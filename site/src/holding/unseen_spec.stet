@@ -1,13 +1,13 @@
-// Says when one reader has seen all the copies of something that the transcription has more than
-// once. `collation` is proved to keep to it.
-import ./alignment
-import ./collation { Row, has_letter }
-import ./copies
-import ./gaps
-import ./losses
-import ./marks { Mark, Sign }
+// Words for claims: when one reader has seen all the copies of something that the transcription has
+// more than once. `unseen` is proved to keep to them.
+import ../alignment
+import ../collation { Row, has_letter }
+import ../gaps
+import ../marks { Mark, Sign }
+import ../verdict { Verdict }
+import ./doubles_spec
+import ./outvoting_spec
 import ./unseen
-import ./verdict { Verdict }
 
 // The columns that the transcription shows.
 pub spec fn shown_in(verdicts: [Verdict]) -> [Int] {
@@ -21,7 +21,7 @@ pub spec fn lines_were_seen(rows: [Row], verdicts: [Verdict]) -> Bool {
   every row in rows {
     every end in 0..=row.cells.size {
       every start in 0..end {
-        if losses.is_line(row.cells, start, end) {
+        if outvoting_spec.is_line(row.cells, start, end) {
           places_were_seen(rows, verdicts, shown_in(verdicts), signs_in(row.cells[start..end]))
         }
       }
@@ -66,7 +66,7 @@ pub spec fn saw_places_before(
 ) -> Bool {
   every at in 0..limit {
     if has_words_at(rows, verdicts, shown, words, at) {
-      any column in shown[at..at + words.size] { copies.has_one_letter(row.cells, column) }
+      any column in shown[at..at + words.size] { doubles_spec.has_one_letter(row.cells, column) }
     }
   }
 }

@@ -1,4 +1,5 @@
-// Words for claims about the letters that come one after another in an aligned reading.
+// Words for claims: when letters come one after another in an aligned reading. `repeats` is proved
+// to keep to them.
 import ./marks { Mark }
 import ./repeats { Place }
 

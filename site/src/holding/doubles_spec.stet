@@ -1,10 +1,10 @@
-// Says when the copies of a letter or a word have their two readers. `extras` is proved to keep to
-// it.
-import ./collation { Row }
-import ./gaps
-import ./marks { Mark }
-import ./repeats { Place, Repeat }
-import ./verdict { Verdict }
+// Words for claims: when the copies of a letter or a word have their two readers. `doubles` is
+// proved to keep to them.
+import ../collation { Row }
+import ../gaps
+import ../marks { Mark }
+import ../repeats { Place, Repeat }
+import ../verdict { Verdict }
 
 // If any copy is agreed, two different readers each typed something for every copy that is.
 pub spec fn two_readers_filled(rows: [Row], repeat: Repeat, verdicts: [Verdict]) -> Bool {

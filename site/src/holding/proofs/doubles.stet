@@ -1,4 +1,4 @@
-part of extras
+part of doubles
 
 spec fn only_adds_doubt(before: [Verdict], after: [Verdict]) -> Bool {
   after.size == before.size

@@ -45,7 +45,7 @@ proof fn doubt_leaves_seen_places(
   require only_doubts_letters(before, after)
     and are_seen_or_listed(unseen, shown.size, rows, before, shown, words)
   require every column in unseen { after.get(column) == :doubtful }
-  claim sightings.places_were_seen(rows, after, shown, words)
+  claim unseen_spec.places_were_seen(rows, after, shown, words)
 
   prove every at in 0..shown.size {
     if has_words_at(rows, after, shown, words, at) {
@@ -61,11 +61,11 @@ proof fn doubt_leaves_seen_lines(unseen: [Int], rows: [Row], before: [Verdict], 
     are_seen_or_listed(unseen, shown_in(before).size, rows, before, shown_in(before), words)
   }
 
-  claim sightings.lines_were_seen(rows, after)
+  claim unseen_spec.lines_were_seen(rows, after)
 
   proof doubt_shows_the_same(before, after, before.size)
   prove every words in lines_in(rows, before) {
-    sightings.places_were_seen(rows, after, shown_in(after), words)
+    unseen_spec.places_were_seen(rows, after, shown_in(after), words)
   } by {
     doubt_leaves_seen_places(unseen, rows, before, after, shown_in(before), words)
   }
@@ -76,10 +76,10 @@ proof fn doubt_leaves_seen_lines(unseen: [Int], rows: [Row], before: [Verdict], 
 proof fn lines_are_covered(lines: [List<Sign>], rows: [Row], verdicts: [Verdict]) {
   require every row in rows { has_lines_of(lines, row.cells, row.cells.size) }
   require every words in lines {
-    sightings.places_were_seen(rows, verdicts, shown_in(verdicts), words)
+    unseen_spec.places_were_seen(rows, verdicts, shown_in(verdicts), words)
   }
 
-  claim sightings.lines_were_seen(rows, verdicts)
+  claim unseen_spec.lines_were_seen(rows, verdicts)
 }
 
 proof fn doubt_shows_the_same(before: [Verdict], after: [Verdict], width: Size) {
@@ -113,7 +113,7 @@ proof fn doubt_leaves_seen_runs(unseen: [Int], rows: [Row], before: [Verdict], a
     has_run_ends(unseen, length, shown_in(before).size, rows, before, shown_in(before))
   }
 
-  claim sightings.runs_were_seen(rows, after)
+  claim unseen_spec.runs_were_seen(rows, after)
 
   proof doubt_shows_the_same(before, after, before.size)
 
@@ -131,7 +131,7 @@ proof fn doubt_leaves_seen_runs(unseen: [Int], rows: [Row], before: [Verdict], a
 
 spec fn are_unseen(columns: [Int], rows: [Row], verdicts: [Verdict]) -> Bool {
   every column in columns {
-    verdicts.get(column) is some(:agreed(_)) and sightings.is_unseen(column, rows, verdicts)
+    verdicts.get(column) is some(:agreed(_)) and unseen_spec.is_unseen(column, rows, verdicts)
   }
 }
 

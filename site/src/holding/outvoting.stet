@@ -2,9 +2,11 @@
 //
 // The vote on each column can't tell. "BORN 1801" loses to "DIED 1860" one letter at a time, though
 // it's likelier that each reader skipped a line than that one misread so much.
-import ./collation { Row }
-import ./losses { is_contested, is_contested_in, is_line_so_far, loses_to_two, loses_too_much }
-import ./verdict { Sight, Verdict }
+import ../collation { Row }
+import ../verdict { Sight, Verdict }
+import ./outvoting_spec {
+  is_contested, is_contested_in, is_line_so_far, loses_to_two, loses_too_much,
+}
 
 // Two readers can outvote this many letters on a line, if they're no more than a third of it.
 const most_slips = 2
@@ -60,7 +62,8 @@ fn contested_on(row: Row, start: Int, end: Int, rows: [Row], votes: [Verdict]) -
 
   var letters = 0, lost = List<Int>()
   for column in start..end {
-    invariant letters == range_list(start, column).count(done => losses.is_letter(row.cells, done))
+    invariant letters
+      == range_list(start, column).count(done => outvoting_spec.is_letter(row.cells, done))
     invariant lost == range_list(start, column).filter(done => loses_to_two(row, done, rows, votes))
 
     if row.cells[column]?.sign is some(:letter(_)) { letters += 1 }

@@ -2,17 +2,17 @@
 //
 // The vote on each column can't tell. Two readers may have a line above its neighbor and two below,
 // or miscounted "?"s may put one letter in two columns. Each copy then has its two readers.
-import ./alignment
-import ./collation { Row }
-import ./copies
-import ./gaps
-import ./losses { is_line, is_line_so_far }
-import ./marks { Mark, Sign }
-import ./sightings {
+import ../alignment
+import ../collation { Row }
+import ../gaps
+import ../marks { Mark, Sign }
+import ../verdict { Verdict }
+import ./doubles_spec
+import ./outvoting_spec { is_line, is_line_so_far }
+import ./unseen_spec {
   has_words_again, has_words_at, is_in_unseen_place, is_in_unseen_run, is_unseen_run, repeats_every,
   saw_places_before, shown_in, signs_in, typed_all, typed_every_place,
 }
-import ./verdict { Verdict }
 
 part proofs/unseen
 
@@ -20,8 +20,8 @@ const longest_group = 3
 
 // Puts in doubt each copy that nobody saw along with all of those before it.
 pub fn hold_back(rows: [Row], verdicts: [Verdict]) -> List<Verdict> {
-  claim sightings.lines_were_seen(rows, result) and sightings.runs_were_seen(rows, result)
-  claim sightings.only_holds_back(rows, verdicts, result)
+  claim unseen_spec.lines_were_seen(rows, result) and unseen_spec.runs_were_seen(rows, result)
+  claim unseen_spec.only_holds_back(rows, verdicts, result)
 
   unseen = unseen_lines(rows, verdicts) + unseen_runs(rows, verdicts)
   held = with_doubts(verdicts, Set.of(unseen))
@@ -175,7 +175,7 @@ fn is_place_of(words: [Sign], at: Int, rows: [Row], verdicts: [Verdict], shown: 
 // line that has been laid there, or a piece of one.
 fn saw(cells: [Mark?], place: [Int], verdicts: [Verdict]) -> Bool {
   claim if result {
-    any column in place { copies.has_one_letter(cells, column) }
+    any column in place { doubles_spec.has_one_letter(cells, column) }
   }
 
   claim if not place.is_empty() and typed_all(cells, place, verdicts) { result }

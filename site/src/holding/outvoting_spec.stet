@@ -1,9 +1,9 @@
-// Says how much of one person's line two other readers may outvote. `collation` is proved to keep
-// to it.
-import ./blanks
-import ./collation { Row, has_letter }
-import ./marks { Mark }
-import ./verdict { Verdict }
+// Words for claims: how much of one person's line two other readers may outvote. `outvoting` is
+// proved to keep to them.
+import ../blanks_spec
+import ../collation { Row, has_letter }
+import ../marks { Mark }
+import ../verdict { Verdict }
 
 pub spec fn lines_are_kept(rows: [Row], verdicts: [Verdict]) -> Bool {
   every row in rows {
@@ -52,7 +52,7 @@ pub spec fn loses_to_two(row: Row, column: Int, rows: [Row], verdicts: [Verdict]
   is_letter(row.cells, column) and match verdicts.get(column) {
     some(:agreed(winner)) => not has_letter(row.cells, column, winner)
       and rows.count(other => has_letter(other.cells, column, winner)) < 3
-    some(:empty) => rows.count(other => blanks.read_past(other, column, rows)) < 3
+    some(:empty) => rows.count(other => blanks_spec.read_past(other, column, rows)) < 3
     else => false
   }
 }
