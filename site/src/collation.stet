@@ -63,7 +63,7 @@ pub type Collation {
   }
   // After that, only a copy that nobody typed along with the rest is put in doubt.
   claim unseen_spec.only_holds_back(@rows, @provisional, @verdicts)
-  // Two different readers each filled the places of all the agreed copies of a repeat.
+  // Two different readers each filled all the agreed copies of a repeat.
   claim every repeat in doubles.repeats_in(@rows, @votes) {
     doubles_spec.two_readers_filled(@rows, repeat, @verdicts)
   }

@@ -12,14 +12,14 @@ part proofs/repeats
 // A letter is repeated within a word, and a word on one line or over several.
 pub type Unit = letter | word
 
-// The columns of one copy.
-pub type Place = List<Int>
+// The columns of one letter or one word.
+pub type Piece = List<Int>
 
 // `letters` spell one copy, and the copies lie in the columns `start..end`.
 pub data Repeat {
   unit: Unit,
   letters: List<Char>,
-  places: List<Place>,
+  copies: List<Piece>,
   start: Int,
   end: Int,
   edges: (Gap, Gap),
@@ -53,11 +53,11 @@ pub spec fn has_double(found: [Repeat], cells: [Mark?], first: Int, second: Int)
 pub spec fn is_double_of(repeat: Repeat, cells: [Mark?], first: Int, second: Int) -> Bool {
   repeat.letters.size == 1
     and letter_at(cells, first) == repeat.letters[0]
-    and repeat.places.has([first])
-    and repeat.places.has([second])
+    and repeat.copies.has([first])
+    and repeat.copies.has([second])
 }
 
-fn doubles_in(word: Place, cells: [Mark?]) -> List<Repeat> {
+fn doubles_in(word: Piece, cells: [Mark?]) -> List<Repeat> {
   proved require is_word(cells, word)
   claim every repeat in result { is_typed(repeat, cells) }
   claim has_doubles_of(result, cells, word)
@@ -65,11 +65,11 @@ fn doubles_in(word: Place, cells: [Mark?]) -> List<Repeat> {
   among(word.map(column => [column]), :letter, cells)
 }
 
-fn words_in(cells: [Mark?]) -> List<Place> {
+fn words_in(cells: [Mark?]) -> List<Piece> {
   claim every word in result { is_word(cells, word) }
   claim has_neighbors(result, cells, cells.size)
 
-  var words = List<Place>()
+  var words = List<Piece>()
   for column, cell in cells {
     // The words so far are whole, and the last of them has the latest mark.
     invariant has_neighbors(words, cells, column)
@@ -91,7 +91,7 @@ fn words_in(cells: [Mark?]) -> List<Place> {
 pub fn gather(take rows: List<List<Mark?>>) -> List<List<Mark?>> {
   for repeat in find_plain(rows) {
     for edit cells in rows { repeat.clear_of_other_lines(edit cells) }
-    ranked = repeat.ranked_places(rows)
+    ranked = repeat.ranked_copies(rows)
     for edit cells in rows {
       if repeat.has_fewer_in(cells) { repeat.move_copies(edit cells, ranked) }
     }
@@ -125,31 +125,31 @@ fn columns_missed(cells: [Mark?], repeats: [Repeat], rows: [List<Mark?>]) -> Set
   var missed = Set<Int>()
   for repeat in repeats {
     if not repeat.has_fewer_in(cells) { continue }
-    for place in repeat.places {
+    for piece in repeat.copies {
       prove every other in rows {
         if is_typed(repeat, other) {
-          every twin in repeat.places {
-            is_run(other, min(place[0], twin[0]), max(place[0], twin[0]), repeat.letters[0])
+          every twin in repeat.copies {
+            is_run(other, min(piece[0], twin[0]), max(piece[0], twin[0]), repeat.letters[0])
           }
         }
       } by {
         copies_make_a_run(repeat, other)
       }
 
-      if cells[place[0]] is none { missed.add(place[0]) }
+      if cells[piece[0]] is none { missed.add(piece[0]) }
     }
   }
 
   missed
 }
 
-// The reading has the repeat's letters in each of its places.
+// The reading has the repeat's letters in each of its copies.
 spec fn is_typed(repeat: Repeat, cells: [Mark?]) -> Bool {
-  (repeat.unit == :word or (repeat.letters.size == 1 and are_neighbors(cells, repeat.places)))
-    and every place in repeat.places { spells(cells, place, repeat.letters) }
+  (repeat.unit == :word or (repeat.letters.size == 1 and are_neighbors(cells, repeat.copies)))
+    and every piece in repeat.copies { spells(cells, piece, repeat.letters) }
 }
 
-pub fn Repeat.columns(self) -> List<Int> { @places.flatten() }
+pub fn Repeat.columns(self) -> List<Int> { @copies.flatten() }
 
 pub fn find_plain(rows: [List<Mark?>]) -> List<Repeat> {
   claim every repeat in result {
@@ -159,20 +159,20 @@ pub fn find_plain(rows: [List<Mark?>]) -> List<Repeat> {
   rows.flat_map(cells => find(cells)).filter(repeat => repeat.is_plain(rows))
 }
 
-fn among(places: [Place], unit: Unit, cells: [Mark?]) -> List<Repeat> {
-  proved require unit == :word or are_neighbors(cells, places)
+fn among(pieces: [Piece], unit: Unit, cells: [Mark?]) -> List<Repeat> {
+  proved require unit == :word or are_neighbors(cells, pieces)
   claim every repeat in result { is_typed(repeat, cells) }
-  claim every i in 1..places.size {
-    if unit == :letter and is_double(cells, places[i - 1][0], places[i][0]) {
-      has_double(result, cells, places[i - 1][0], places[i][0])
+  claim every i in 1..pieces.size {
+    if unit == :letter and is_double(cells, pieces[i - 1][0], pieces[i][0]) {
+      has_double(result, cells, pieces[i - 1][0], pieces[i][0])
     }
   }
 
-  alike = places.chunks_by(place => signs_at(cells, place))
+  alike = pieces.chunks_by(piece => signs_at(cells, piece))
   prove if unit == :letter {
     every run in alike { are_neighbors(cells, run) }
   } by {
-    runs_are_neighbors(cells, places)
+    runs_are_neighbors(cells, pieces)
   }
 
   var repeats = List<Repeat>()
@@ -184,23 +184,23 @@ fn among(places: [Place], unit: Unit, cells: [Mark?]) -> List<Repeat> {
   }
 
   prove unit == :word or has_runs(repeats, cells, alike)
-  prove every i in 1..places.size {
-    if unit == :letter and is_double(cells, places[i - 1][0], places[i][0]) {
-      has_double(repeats, cells, places[i - 1][0], places[i][0])
+  prove every i in 1..pieces.size {
+    if unit == :letter and is_double(cells, pieces[i - 1][0], pieces[i][0]) {
+      has_double(repeats, cells, pieces[i - 1][0], pieces[i][0])
     }
   } by {
-    double_is_found(repeats, cells, places, i)
+    double_is_found(repeats, cells, pieces, i)
   }
 
   repeats
 }
 
-// Places that have the same signs are a repeat, unless any of those is illegible.
-fn repeat_of(run: [Place], unit: Unit, cells: [Mark?]) -> Repeat? {
+// Pieces that have the same signs are a repeat, unless any of those is illegible.
+fn repeat_of(run: [Piece], unit: Unit, cells: [Mark?]) -> Repeat? {
   proved require unit == :word or are_neighbors(cells, run)
-  proved require every place in run { signs_at(cells, place) == signs_at(cells, run[0]) }
+  proved require every piece in run { signs_at(cells, piece) == signs_at(cells, run[0]) }
   claim if result is some(repeat) {
-    is_typed(repeat, cells) and repeat.places == run and repeat.unit == unit
+    is_typed(repeat, cells) and repeat.copies == run and repeat.unit == unit
   }
 
   claim if is_repeated_letter(cells, run) { result is not none }
@@ -212,18 +212,18 @@ fn repeat_of(run: [Place], unit: Unit, cells: [Mark?]) -> Repeat? {
   columns = run.flatten()
   (start, end) = (columns[0], columns[columns.size - 1] + 1)
   edges = edges_of(cells, start, end, unit)
-  Repeat { unit, letters, places: run.list(), start, end, edges }
+  Repeat { unit, letters, copies: run.list(), start, end, edges }
 }
 
-fn signs_at(cells: [Mark?], place: Place) -> List<Sign?> {
-  place.map(column => (cells.get(column) else none)?.sign)
+fn signs_at(cells: [Mark?], piece: Piece) -> List<Sign?> {
+  piece.map(column => (cells.get(column) else none)?.sign)
 }
 
-fn letters_at(cells: [Mark?], place: Place) -> List<Char> {
-  claim result.size <= place.size
-  claim if result.size == place.size { spells(cells, place, result) }
+fn letters_at(cells: [Mark?], piece: Piece) -> List<Char> {
+  claim result.size <= piece.size
+  claim if result.size == piece.size { spells(cells, piece, result) }
 
-  place.filter_map(column => cells[column]?.sign.as_letter())
+  piece.filter_map(column => cells[column]?.sign.as_letter())
 }
 
 // The gaps before and after some columns. To a letter, the edge of a line is just that of its word.
@@ -242,7 +242,7 @@ fn Repeat.is_plain(self, rows: [List<Mark?>]) -> Bool {
   if @columns().size < @end - @start { return false }
   match @unit {
     :letter => not rows.any(cells => has_two_words(cells[@start..@end]))
-    :word => @places.size == 2
+    :word => @copies.size == 2
   }
 }
 
@@ -254,13 +254,13 @@ fn has_two_words(cells: [Mark?]) -> Bool {
 // Whether a reader typed some of the copies, and plainly no more. Someone who began or stopped
 // among them, or has an illegible mark beside them, hasn't said how many there are.
 fn Repeat.has_fewer_in(self, cells: [Mark?]) -> Bool {
-  claim if result and @letters.size == 1 and every place in @places { place.size == 1 } {
-    any place in @places { spells(cells, place, @letters) }
+  claim if result and @letters.size == 1 and every piece in @copies { piece.size == 1 } {
+    any piece in @copies { spells(cells, piece, @letters) }
   }
 
-  copies = @places.count(place => letters_at(cells, place) == @letters)
-  0 < copies < @places.size
-    and cells[@start..@end].count(cell => cell is not none) == copies * @letters.size
+  typed = @copies.count(piece => letters_at(cells, piece) == @letters)
+  0 < typed < @copies.size
+    and cells[@start..@end].count(cell => cell is not none) == typed * @letters.size
     and edges_of(cells, @start, @end, @unit) == @edges
     and not @is_beside_illegible(cells)
 }
@@ -297,12 +297,12 @@ fn is_stretch(cell: Mark?) -> Bool { cell?.sign == :illegible_stretch }
 
 // A letter is best where the other readings have it. A word stays where most of those with fewer
 // copies have it, since that may be what keeps their blank at the edge of a line.
-fn Repeat.ranked_places(self, rows: [List<Mark?>]) -> List<Place> {
+fn Repeat.ranked_copies(self, rows: [List<Mark?>]) -> List<Piece> {
   has_fewer = rows.map(cells => @has_fewer_in(cells))
-  @places.sorted_by(place => {
+  @copies.sorted_by(piece => {
     var others = 0, with_fewer = 0
     for index, cells in rows {
-      if letters_at(cells, place) != @letters { continue }
+      if letters_at(cells, piece) != @letters { continue }
       if has_fewer[index] { with_fewer += 1 } else if @unit == :letter { others += 1 }
     }
 
@@ -310,7 +310,7 @@ fn Repeat.ranked_places(self, rows: [List<Mark?>]) -> List<Place> {
   })
 }
 
-fn Repeat.move_copies(self, edit cells: [Mark?], ranked: [Place]) {
+fn Repeat.move_copies(self, edit cells: [Mark?], ranked: [Piece]) {
   typed = cells[@start..@end].filter(cell => cell is not none)
   cells[@start..@end].fill(none)
   for index, column in ranked.flatten()[..typed.size].sorted() { cells[column] = typed[index] }

@@ -1,7 +1,7 @@
 // Words for claims: when letters come one after another in an aligned reading. `repeats` is proved
 // to keep to them.
 import ./marks { Mark }
-import ./repeats { Place }
+import ./repeats { Piece }
 
 // The `other` reader has a run of one letter that takes in this column and a twin, and this reader
 // has that letter in the twin but nothing here.
@@ -39,16 +39,16 @@ pub spec fn is_double(cells: [Mark?], first: Int, second: Int) -> Bool {
     and letter_at(cells, first) == letter_at(cells, second)
 }
 
-// Each place is one column, and they're neighbors in one word.
-pub spec fn are_neighbors(cells: [Mark?], places: [Place]) -> Bool {
-  (every place in places { place.size == 1 })
-    and every i in 1..places.size { follows(cells, places[i - 1][0], places[i][0]) }
+// Each piece is one column, and they're neighbors in one word.
+pub spec fn are_neighbors(cells: [Mark?], pieces: [Piece]) -> Bool {
+  (every piece in pieces { piece.size == 1 })
+    and every i in 1..pieces.size { follows(cells, pieces[i - 1][0], pieces[i][0]) }
 }
 
 pub spec fn letter_at(cells: [Mark?], column: Int) -> Char? {
   if cells.get(column) is some(some(mark)) and mark.sign is :letter(letter) { letter } else { none }
 }
 
-pub spec fn spells(cells: [Mark?], place: Place, letters: [Char]) -> Bool {
-  place.size == letters.size and every i, column in place { letter_at(cells, column) == letters[i] }
+pub spec fn spells(cells: [Mark?], piece: Piece, letters: [Char]) -> Bool {
+  piece.size == letters.size and every i, column in piece { letter_at(cells, column) == letters[i] }
 }

@@ -86,7 +86,7 @@ fn plan_all(cells: [Mark?], columns: [Column], repeated: [Repeat]) -> List<List<
 fn copy_lengths(repeated: [Repeat], width: Size) -> List<Int> {
   var lengths = List.filled(width + 1, 0)
   for repeat in repeated {
-    for place in repeat.places { lengths[place[place.size - 1] + 1] = place.size }
+    for piece in repeat.copies { lengths[piece[piece.size - 1] + 1] = piece.size }
   }
 
   lengths

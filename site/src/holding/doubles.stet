@@ -5,7 +5,7 @@
 import ../collation { Row }
 import ../gaps
 import ../marks { Gap, Mark, Sign }
-import ../repeats { Place, Repeat }
+import ../repeats { Piece, Repeat }
 import ../verdict { Verdict }
 import ./doubles_spec {
   are_side_by_side, doubles_have_readers, has_agreed_copy, has_column, has_one_letter,
@@ -59,22 +59,22 @@ fn trim(repeat: Repeat, rows: [Row], edit verdicts: List<Verdict>) {
 }
 
 // The last copy that's agreed, unless two readers have filled all that are.
-fn last_unwitnessed(repeat: Repeat, rows: [Row], verdicts: [Verdict]) -> Place? {
+fn last_unwitnessed(repeat: Repeat, rows: [Row], verdicts: [Verdict]) -> Piece? {
   claim (result is none) == two_readers_filled(rows, repeat, verdicts)
-  claim if result is some(place) {
-    repeat.places.has(place) and has_agreed_copy(verdicts, repeat, place)
+  claim if result is some(piece) {
+    repeat.copies.has(piece) and has_agreed_copy(verdicts, repeat, piece)
   }
 
-  agreed = repeat.places.filter(place => is_agreed(repeat, place, verdicts))
-  witnesses = rows.filter(row => agreed.all(place => fills(row, repeat, place)))
+  agreed = repeat.copies.filter(piece => is_agreed(repeat, piece, verdicts))
+  witnesses = rows.filter(row => agreed.all(piece => fills(row, repeat, piece)))
   readers = witnesses.map(row => row.reading.reader.identity())
   if readers.any(reader => reader != readers[0]) { none } else { agreed.last() }
 }
 
-fn is_agreed(repeat: Repeat, place: Place, verdicts: [Verdict]) -> Bool {
-  claim result == has_agreed_copy(verdicts, repeat, place)
+fn is_agreed(repeat: Repeat, piece: Piece, verdicts: [Verdict]) -> Bool {
+  claim result == has_agreed_copy(verdicts, repeat, piece)
 
-  for index, column in place {
+  for index, column in piece {
     if verdicts[column] != :agreed(repeat.letters[index]) { return false }
   }
 
@@ -82,22 +82,22 @@ fn is_agreed(repeat: Repeat, place: Place, verdicts: [Verdict]) -> Bool {
 }
 
 // Any letter fills a column, even an illegible one, and a stretch fills none. Part of a word will
-// do, unless it has a wrong letter, and so is probably a piece of the word beside it.
-fn fills(row: Row, repeat: Repeat, place: Place) -> Bool {
-  claim result == has_typed_copy(row.cells, repeat, place)
+// do, unless it has a wrong letter, and so is probably part of the word beside it.
+fn fills(row: Row, repeat: Repeat, piece: Piece) -> Bool {
+  claim result == has_typed_copy(row.cells, repeat, piece)
 
   var filled = 0, is_misread = false
-  for index, column in place {
-    invariant (filled == index) == every done in place[..index] { has_one_letter(row.cells, done) }
+  for index, column in piece {
+    invariant (filled == index) == every done in piece[..index] { has_one_letter(row.cells, done) }
     invariant is_misread
-      == any i in 0..index { has_wrong_letter(row.cells, place[i], repeat.letters.get(i)) }
+      == any i in 0..index { has_wrong_letter(row.cells, piece[i], repeat.letters.get(i)) }
 
     sign = row.cells[column]?.sign else continue
     if sign != :illegible_stretch { filled += 1 }
     if sign is :letter(letter) and letter != repeat.letters[index] { is_misread = true }
   }
 
-  filled == place.size or (filled > 0 and not is_misread)
+  filled == piece.size or (filled > 0 and not is_misread)
 }
 
 // Finds the repeats in the combined text. Each reading is searched too, since its words may be

@@ -3,32 +3,32 @@
 import ../collation { Row }
 import ../gaps
 import ../marks { Mark }
-import ../repeats { Place, Repeat }
+import ../repeats { Piece, Repeat }
 import ../verdict { Verdict }
 
 // If any copy is agreed, two different readers each typed something for every copy that is.
 pub spec fn two_readers_filled(rows: [Row], repeat: Repeat, verdicts: [Verdict]) -> Bool {
-  (every place in repeat.places { not has_agreed_copy(verdicts, repeat, place) }) or any a in rows {
+  (every piece in repeat.copies { not has_agreed_copy(verdicts, repeat, piece) }) or any a in rows {
     any b in rows {
-      a.reading.reader.identity() != b.reading.reader.identity() and every place in repeat.places {
-        if has_agreed_copy(verdicts, repeat, place) {
-          has_typed_copy(a.cells, repeat, place) and has_typed_copy(b.cells, repeat, place)
+      a.reading.reader.identity() != b.reading.reader.identity() and every piece in repeat.copies {
+        if has_agreed_copy(verdicts, repeat, piece) {
+          has_typed_copy(a.cells, repeat, piece) and has_typed_copy(b.cells, repeat, piece)
         }
       }
     }
   }
 }
 
-pub spec fn has_agreed_copy(verdicts: [Verdict], repeat: Repeat, place: Place) -> Bool {
-  every index, column in place {
+pub spec fn has_agreed_copy(verdicts: [Verdict], repeat: Repeat, piece: Piece) -> Bool {
+  every index, column in piece {
     repeat.letters.get(index) is some(letter) and verdicts.get(column) == :agreed(letter)
   }
 }
 
 // They typed a letter or a "?" in all of its columns, or in some of them with no wrong letter.
-pub spec fn has_typed_copy(cells: [Mark?], repeat: Repeat, place: Place) -> Bool {
-  (every column in place { has_one_letter(cells, column) })
-    or ((any column in place { has_one_letter(cells, column) }) and every index, column in place {
+pub spec fn has_typed_copy(cells: [Mark?], repeat: Repeat, piece: Piece) -> Bool {
+  (every column in piece { has_one_letter(cells, column) })
+    or ((any column in piece { has_one_letter(cells, column) }) and every index, column in piece {
       not has_wrong_letter(cells, column, repeat.letters.get(index))
     })
 }
@@ -73,7 +73,7 @@ spec fn lacks_readers(rows: [Row], found: [Repeat], votes: [Verdict], column: In
 }
 
 pub spec fn has_column(repeat: Repeat, column: Int) -> Bool {
-  any place in repeat.places { place.has(column) }
+  any piece in repeat.copies { piece.has(column) }
 }
 
 // This needs no list of repeats, so it holds whether or not the right ones were found.

@@ -10,8 +10,8 @@ import ../verdict { Verdict }
 import ./doubles_spec
 import ./outvoting_spec { is_line, is_line_so_far }
 import ./unseen_spec {
-  has_words_again, has_words_at, is_in_unseen_place, is_in_unseen_run, is_unseen_run, repeats_every,
-  saw_places_before, shown_in, signs_in, typed_all, typed_every_place,
+  has_words_again, has_words_at, is_in_unseen_line, is_in_unseen_run, is_unseen_run, repeats_every,
+  saw_copies_before, shown_in, signs_in, typed_all, typed_every_copy,
 }
 
 part proofs/unseen
@@ -64,12 +64,12 @@ fn unseen_lines(rows: [Row], verdicts: [Verdict]) -> List<Int> {
 
   shown = columns_shown(verdicts)
   prove every words in lines_in(rows, verdicts) {
-    are_unseen(unseen_places(words, rows, verdicts, shown), rows, verdicts)
+    are_unseen(unseen_copies(words, rows, verdicts, shown), rows, verdicts)
   } by {
-    places_are_unseen(unseen_places(words, rows, verdicts, shown), rows, verdicts, shown, words)
+    copies_are_unseen(unseen_copies(words, rows, verdicts, shown), rows, verdicts, shown, words)
   }
 
-  lines_in(rows, verdicts).flat_map(words => unseen_places(words, rows, verdicts, shown))
+  lines_in(rows, verdicts).flat_map(words => unseen_copies(words, rows, verdicts, shown))
 }
 
 // Gives each line as it was typed. It may have a slip or a worn letter in every reading, so it's
@@ -121,33 +121,33 @@ fn as_agreed(line: [Mark?], verdicts: [Verdict]) -> List<Sign>? {
     })
 }
 
-// Gives the columns of the places that are to be in doubt, among those that have these words.
-fn unseen_places(words: [Sign], rows: [Row], verdicts: [Verdict], shown: [Int]) -> List<Int> {
+// Gives the columns of the copies of these words that are to be in doubt.
+fn unseen_copies(words: [Sign], rows: [Row], verdicts: [Verdict], shown: [Int]) -> List<Int> {
   claim are_seen_or_listed(result, shown.size, rows, verdicts, shown, words)
-  claim every column in result { is_in_unseen_place(column, rows, verdicts, shown, words) }
+  claim every column in result { is_in_unseen_line(column, rows, verdicts, shown, words) }
 
   var unseen = List<Int>(), witnesses = List.filled_by(rows.size, index => index), is_first = true
   for at in 0..shown.size {
     invariant is_first
       == every earlier in 0..at { not has_words_at(rows, verdicts, shown, words, earlier) }
     invariant every index in witnesses {
-      0 <= index < rows.size and saw_places_before(rows[index], at, rows, verdicts, shown, words)
+      0 <= index < rows.size and saw_copies_before(rows[index], at, rows, verdicts, shown, words)
     }
 
     invariant every index, row in rows {
-      if typed_every_place(row, rows, verdicts, shown, words) { witnesses.has(index) }
+      if typed_every_copy(row, rows, verdicts, shown, words) { witnesses.has(index) }
     }
 
     invariant are_seen_or_listed(unseen, at, rows, verdicts, shown, words)
-    invariant every column in unseen { is_in_unseen_place(column, rows, verdicts, shown, words) }
+    invariant every column in unseen { is_in_unseen_line(column, rows, verdicts, shown, words) }
 
-    if not is_place_of(words, at, rows, verdicts, shown) { continue }
-    place = shown[at..at + words.size]
-    witnesses.retain(index => saw(rows[index].cells, place, verdicts))
+    if not is_copy_of(words, at, rows, verdicts, shown) { continue }
+    columns = shown[at..at + words.size]
+    witnesses.retain(index => saw(rows[index].cells, columns, verdicts))
     if witnesses.is_empty() and not is_first {
       prove has_words_again(rows, verdicts, shown, words, at)
-      prove every column in place { is_in_unseen_place(column, rows, verdicts, shown, words) }
-      unseen.extend(place)
+      prove every column in columns { is_in_unseen_line(column, rows, verdicts, shown, words) }
+      unseen.extend(columns)
     }
 
     is_first = false
@@ -156,7 +156,7 @@ fn unseen_places(words: [Sign], rows: [Row], verdicts: [Verdict], shown: [Int]) 
   unseen
 }
 
-fn is_place_of(words: [Sign], at: Int, rows: [Row], verdicts: [Verdict], shown: [Int]) -> Bool {
+fn is_copy_of(words: [Sign], at: Int, rows: [Row], verdicts: [Verdict], shown: [Int]) -> Bool {
   proved require at >= 0
   claim result == has_words_at(rows, verdicts, shown, words, at)
 
@@ -171,17 +171,17 @@ fn is_place_of(words: [Sign], at: Int, rows: [Row], verdicts: [Verdict], shown: 
     and (end == shown.size or gaps.between(rows, shown[end - 1], shown[end]) != :joined)
 }
 
-// Part of a place will do, even with a slip. If over a third of it differs, though, it's another
+// Part of a copy will do, even with a slip. If over a third of it differs, though, it's another
 // line that has been laid there, or a piece of one.
-fn saw(cells: [Mark?], place: [Int], verdicts: [Verdict]) -> Bool {
+fn saw(cells: [Mark?], columns: [Int], verdicts: [Verdict]) -> Bool {
   claim if result {
-    any column in place { doubles_spec.has_one_letter(cells, column) }
+    any column in columns { doubles_spec.has_one_letter(cells, column) }
   }
 
-  claim if not place.is_empty() and typed_all(cells, place, verdicts) { result }
+  claim if not columns.is_empty() and typed_all(cells, columns, verdicts) { result }
 
-  fitting = place.count(column => fits(cells[column], verdicts[column]))
-  fitting > 0 and fitting >= 2 * place.count(column => differs(cells, column, verdicts[column]))
+  fitting = columns.count(column => fits(cells[column], verdicts[column]))
+  fitting > 0 and fitting >= 2 * columns.count(column => differs(cells, column, verdicts[column]))
 }
 
 fn fits(cell: Mark?, verdict: Verdict) -> Bool {

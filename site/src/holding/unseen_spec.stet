@@ -14,7 +14,7 @@ pub spec fn shown_in(verdicts: [Verdict]) -> [Int] {
   range_list(0, verdicts.size).filter(column => verdicts.get(column) != :empty)
 }
 
-// If the words of anyone's line are agreed in several places, one reader typed something in all.
+// If the words of anyone's line are agreed more than once, one reader typed something in all.
 pub spec fn lines_were_seen(rows: [Row], verdicts: [Verdict]) -> Bool {
   opaque
 
@@ -22,7 +22,7 @@ pub spec fn lines_were_seen(rows: [Row], verdicts: [Verdict]) -> Bool {
     every end in 0..=row.cells.size {
       every start in 0..end {
         if outvoting_spec.is_line(row.cells, start, end) {
-          places_were_seen(rows, verdicts, shown_in(verdicts), signs_in(row.cells[start..end]))
+          copies_were_seen(rows, verdicts, shown_in(verdicts), signs_in(row.cells[start..end]))
         }
       }
     }
@@ -31,7 +31,7 @@ pub spec fn lines_were_seen(rows: [Row], verdicts: [Verdict]) -> Bool {
 
 pub spec fn signs_in(cells: [Mark?]) -> [Sign] { alignment.marks_in(cells).map(mark => mark.sign) }
 
-pub spec fn places_were_seen(
+pub spec fn copies_were_seen(
   rows: [Row],
   verdicts: [Verdict],
   shown: [Int],
@@ -39,7 +39,7 @@ pub spec fn places_were_seen(
 ) -> Bool {
   every at in 0..shown.size {
     if has_words_again(rows, verdicts, shown, words, at) {
-      any row in rows { saw_places_before(row, at + 1, rows, verdicts, shown, words) }
+      any row in rows { saw_copies_before(row, at + 1, rows, verdicts, shown, words) }
     }
   }
 }
@@ -55,8 +55,8 @@ pub spec fn has_words_again(
     and any earlier in 0..at { has_words_at(rows, verdicts, shown, words, earlier) }
 }
 
-// This reader typed something in each place that has the words, and begins before `limit`.
-pub spec fn saw_places_before(
+// This reader typed something in each copy of the words that begins before `limit`.
+pub spec fn saw_copies_before(
   row: Row,
   limit: Int,
   rows: [Row],
@@ -106,11 +106,11 @@ pub spec fn only_holds_back(rows: [Row], before: [Verdict], after: [Verdict]) ->
 pub spec fn is_unseen(column: Int, rows: [Row], verdicts: [Verdict]) -> Bool {
   is_in_unseen_run(column, rows, verdicts, shown_in(verdicts))
     or any words in unseen.lines_in(rows, verdicts) {
-      is_in_unseen_place(column, rows, verdicts, shown_in(verdicts), words)
+      is_in_unseen_line(column, rows, verdicts, shown_in(verdicts), words)
     }
 }
 
-pub spec fn is_in_unseen_place(
+pub spec fn is_in_unseen_line(
   column: Int,
   rows: [Row],
   verdicts: [Verdict],
@@ -123,10 +123,10 @@ pub spec fn is_in_unseen_place(
     and (any at in 0..shown.size {
       has_words_again(rows, verdicts, shown, words, at) and shown[at..at + words.size].has(column)
     })
-    and every row in rows { not typed_every_place(row, rows, verdicts, shown, words) }
+    and every row in rows { not typed_every_copy(row, rows, verdicts, shown, words) }
 }
 
-pub spec fn typed_every_place(
+pub spec fn typed_every_copy(
   row: Row,
   rows: [Row],
   verdicts: [Verdict],

@@ -13,8 +13,8 @@ proof fn doubt_keeps_readers(rows: [Row], repeat: Repeat, before: [Verdict], aft
 spec fn is_vote_for(repeat: Repeat, votes: [Verdict], first: Int, second: Int) -> Bool {
   repeat.letters.size == 1
     and votes.get(first) == :agreed(repeat.letters[0])
-    and repeat.places.has([first])
-    and repeat.places.has([second])
+    and repeat.copies.has([first])
+    and repeat.copies.has([second])
 }
 
 spec fn is_combined(cells: [Mark?], rows: [Row], votes: [Verdict]) -> Bool {

@@ -22,7 +22,7 @@ spec fn are_seen_or_listed(
   every at in 0..limit {
     if has_words_again(rows, verdicts, shown, words, at) {
       unseen.has(shown[at])
-        or any row in rows { saw_places_before(row, at + 1, rows, verdicts, shown, words) }
+        or any row in rows { saw_copies_before(row, at + 1, rows, verdicts, shown, words) }
     }
   }
 }
@@ -33,8 +33,8 @@ spec fn only_doubts_letters(before: [Verdict], after: [Verdict]) -> Bool {
   }
 }
 
-// Doubt makes no new place, so the reader who saw those that there were has seen those that remain.
-proof fn doubt_leaves_seen_places(
+// Doubt makes no new copy, so the reader who saw those that there were has seen those that remain.
+proof fn doubt_leaves_seen_copies(
   unseen: [Int],
   rows: [Row],
   before: [Verdict],
@@ -45,7 +45,7 @@ proof fn doubt_leaves_seen_places(
   require only_doubts_letters(before, after)
     and are_seen_or_listed(unseen, shown.size, rows, before, shown, words)
   require every column in unseen { after.get(column) == :doubtful }
-  claim unseen_spec.places_were_seen(rows, after, shown, words)
+  claim unseen_spec.copies_were_seen(rows, after, shown, words)
 
   prove every at in 0..shown.size {
     if has_words_at(rows, after, shown, words, at) {
@@ -65,9 +65,9 @@ proof fn doubt_leaves_seen_lines(unseen: [Int], rows: [Row], before: [Verdict], 
 
   proof doubt_shows_the_same(before, after, before.size)
   prove every words in lines_in(rows, before) {
-    unseen_spec.places_were_seen(rows, after, shown_in(after), words)
+    unseen_spec.copies_were_seen(rows, after, shown_in(after), words)
   } by {
-    doubt_leaves_seen_places(unseen, rows, before, after, shown_in(before), words)
+    doubt_leaves_seen_copies(unseen, rows, before, after, shown_in(before), words)
   }
 
   proof lines_are_covered(lines_in(rows, before), rows, after)
@@ -76,7 +76,7 @@ proof fn doubt_leaves_seen_lines(unseen: [Int], rows: [Row], before: [Verdict], 
 proof fn lines_are_covered(lines: [List<Sign>], rows: [Row], verdicts: [Verdict]) {
   require every row in rows { has_lines_of(lines, row.cells, row.cells.size) }
   require every words in lines {
-    unseen_spec.places_were_seen(rows, verdicts, shown_in(verdicts), words)
+    unseen_spec.copies_were_seen(rows, verdicts, shown_in(verdicts), words)
   }
 
   claim unseen_spec.lines_were_seen(rows, verdicts)
@@ -135,7 +135,7 @@ spec fn are_unseen(columns: [Int], rows: [Row], verdicts: [Verdict]) -> Bool {
   }
 }
 
-proof fn places_are_unseen(
+proof fn copies_are_unseen(
   columns: [Int],
   rows: [Row],
   verdicts: [Verdict],
@@ -143,6 +143,6 @@ proof fn places_are_unseen(
   words: List<Sign>,
 ) {
   require shown == shown_in(verdicts) and lines_in(rows, verdicts).has(words)
-  require every column in columns { is_in_unseen_place(column, rows, verdicts, shown, words) }
+  require every column in columns { is_in_unseen_line(column, rows, verdicts, shown, words) }
   claim are_unseen(columns, rows, verdicts)
 }
