@@ -1,7 +1,7 @@
-// Says when a blank in one reading counts against the letters that others have there.
+// Words for claims: when a blank in one reading counts against the letters that others have there.
 //
 // That's what lets a letter be dropped from the transcription, so it's defined here apart from the
-// code in `collation`, which is proved to match it.
+// code in `blanks`, which is proved to match it.
 import ./collation { Row }
 import ./marks { Mark }
 

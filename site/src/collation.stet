@@ -1,5 +1,6 @@
 // A collation is a stone's readings, lined up, with a verdict on every column.
 import ./alignment { Cells }
+import ./blanks
 import ./blanks_spec
 import ./holding/doubles
 import ./holding/doubles_spec
@@ -12,9 +13,6 @@ import ./reading { Reader, Reading }
 import ./repeats
 import ./repeats_spec
 import ./verdict { Sight, Verdict, Voice }
-
-// At the edge of a line, a longer omission is never taken for a slip, even within a word.
-const longest_slip = 3
 
 // `missed` has the blanks where someone else typed more copies of a letter than this reader.
 pub data Row { reading: Reading, cells: Cells, missed: Set<Int> }
@@ -201,58 +199,8 @@ pub fn Row.sight_at(self, column: Int, rows: [Row]) -> Sight {
   // To type one letter for two is a vote against the second, whatever was left out beyond the word.
   if @cells[column] is none and @missed.has(column) { return :nothing }
 
-  mark = @cells[column] else return sight_in_blank(@cells, column, rows)
+  mark = @cells[column] else return blanks.sight_in(@cells, column, rows)
   if mark.sign is :letter(letter) { :letter(letter) } else { :illegible }
-}
-
-// A blank only counts against other people's letters if its reader really read past that place.
-fn sight_in_blank(cells: [Mark?], column: Int, rows: [Row]) -> Sight {
-  require cells[column] is none
-  claim result is not :letter(_)
-  claim (result == :nothing) == blanks_spec.is_slip(cells, column, rows)
-
-  previous = cells[..column].find_last_where(cell => cell is not none) else -1
-  next = column + (cells[column..].find_where(cell => cell is not none) else cells.size - column)
-  neighbors = [previous, next].filter_map(index => try cells.get(index))
-  prove blanks_spec.is_blank_between(cells, previous, next) and previous < column < next
-
-  if neighbors.any(mark => mark.sign == :illegible_stretch) { return :illegible }
-
-  // It's hard to count worn letters, so a blank beside a "?" may just be a miscount.
-  if neighbors.any(mark => mark.sign == :illegible_letter) { return :skipped }
-
-  is_inside_line = neighbors is [_, after] and after.gap != :new_line
-  if not is_inside_line and next - previous - 1 > longest_slip { return :skipped }
-
-  // Whole words at the edge of a line were left out, however short they are. Some people type no
-  // line breaks, so the line may be that of the reader who saw the words.
-  is_left_out = rows.any(
-    other => is_in_whole_word(other.cells, column, previous, next)
-      and (not is_inside_line or has_line_break(other.cells, previous, next))
-  )
-  if is_left_out { :skipped } else { :nothing }
-}
-
-// Whether the cell in `column` is part of a word that lies wholly between two other columns.
-fn is_in_whole_word(cells: [Mark?], column: Int, previous: Int, next: Int) -> Bool {
-  require -1 <= previous < column < next
-  claim result == blanks_spec.has_word_between(cells, previous, column, next)
-
-  if cells[column] is none { return false }
-  rest = cells[column + 1..]
-  word_end = column + 1 + (rest.find_where(begins_word) else rest.size)
-  cells[previous + 1..column + 1].any(begins_word)
-    and (word_end <= next or cells[next..word_end].all(cell => cell is none))
-}
-
-fn begins_word(cell: Mark?) -> Bool { cell is some(mark) and mark.gap != :joined }
-
-fn has_line_break(cells: [Mark?], first: Int, last: Int) -> Bool {
-  claim result == blanks_spec.breaks_line(cells, first, last)
-
-  part = cells[first..last + 1]
-  start = part.find_where(cell => cell is not none) else return false
-  part[start + 1..].any(cell => cell?.gap == :new_line)
 }
 
 proof fn rows_come_from_readings(rows: [Row], readings: [Reading], column: Int, letter: Char) {
