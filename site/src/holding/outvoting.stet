@@ -4,9 +4,8 @@
 // it's likelier that each reader skipped a line than that one misread so much.
 import ../collation { Row }
 import ../verdict { Sight, Verdict }
-import ./outvoting_spec {
-  is_contested, is_contested_in, is_line_so_far, loses_to_two, loses_too_much,
-}
+import ./outvoting_spec { is_contested, is_contested_in, loses_to_two, loses_too_much }
+import ./typed_lines
 
 // Two readers can outvote this many letters on a line, if they're no more than a third of it.
 const most_slips = 2
@@ -31,24 +30,7 @@ fn contested_in(row: Row, rows: [Row], votes: [Verdict]) -> List<Int> {
     result.has(column) == is_contested_in(row, column, rows, votes)
   }
 
-  var contested = List<Int>(), start = 0
-  for end in 1..=row.cells.size {
-    invariant if end <= row.cells.size {
-      is_line_so_far(row.cells, start, end)
-    } else {
-      start == row.cells.size
-    }
-
-    invariant every column: Int {
-      contested.has(column) == (column < start and is_contested_in(row, column, rows, votes))
-    }
-
-    if end < row.cells.size and row.cells[end]?.gap != :new_line { continue }
-    contested += contested_on(row, start, end, rows, votes)
-    start = end
-  }
-
-  contested
+  typed_lines.of(row.cells).flat_map(line => contested_on(row, line.start, line.end, rows, votes))
 }
 
 fn contested_on(row: Row, start: Int, end: Int, rows: [Row], votes: [Verdict]) -> List<Int> {

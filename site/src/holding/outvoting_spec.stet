@@ -4,6 +4,7 @@ import ../blanks_spec
 import ../collation { Row, has_letter }
 import ../marks { Mark }
 import ../verdict { Verdict }
+import ./typed_lines { is_line }
 
 pub spec fn lines_are_kept(rows: [Row], verdicts: [Verdict]) -> Bool {
   every row in rows {
@@ -13,21 +14,6 @@ pub spec fn lines_are_kept(rows: [Row], verdicts: [Verdict]) -> Bool {
       }
     }
   }
-}
-
-// The columns `start..end` have one whole line of a reading, as its reader divided them.
-pub spec fn is_line(cells: [Mark?], start: Int, end: Int) -> Bool {
-  is_line_so_far(cells, start, end) and (end == cells.size or begins_line(cells, end))
-}
-
-pub spec fn is_line_so_far(cells: [Mark?], start: Int, end: Int) -> Bool {
-  0 <= start < end <= cells.size
-    and (start == 0 or begins_line(cells, start))
-    and every column in start + 1..end { not begins_line(cells, column) }
-}
-
-pub spec fn begins_line(cells: [Mark?], column: Int) -> Bool {
-  cells.get(column) is some(some(mark)) and mark.gap == :new_line
 }
 
 // That's three letters, or more than a third of the line's. An illegible mark is no letter.

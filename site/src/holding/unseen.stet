@@ -8,7 +8,7 @@ import ../gaps
 import ../marks { Mark, Sign }
 import ../verdict { Verdict }
 import ./doubles_spec
-import ./outvoting_spec { is_line, is_line_so_far }
+import ./typed_lines { is_line }
 import ./unseen_spec {
   has_words_again, has_words_at, is_in_unseen_line, is_in_unseen_run, is_unseen_run, repeats_every,
   saw_copies_before, shown_in, signs_in, typed_all, typed_every_copy,
@@ -75,7 +75,7 @@ fn unseen_lines(rows: [Row], verdicts: [Verdict]) -> List<Int> {
 // Gives each line as it was typed. It may have a slip or a worn letter in every reading, so it's
 // also given as it was agreed.
 pub fn lines_in(rows: [Row], verdicts: [Verdict]) -> List<List<Sign>> {
-  claim every row in rows { has_lines_of(result, row.cells, row.cells.size) }
+  claim every row in rows { has_lines_of(result, row.cells) }
 
   all = rows.flat_map(row => lines_of(row.cells, verdicts))
   var lines = List<List<Sign>>()
@@ -85,20 +85,13 @@ pub fn lines_in(rows: [Row], verdicts: [Verdict]) -> List<List<Sign>> {
 }
 
 fn lines_of(cells: [Mark?], verdicts: [Verdict]) -> List<List<Sign>> {
-  claim has_lines_of(result, cells, cells.size)
+  claim has_lines_of(result, cells)
 
-  var lines = List<List<Sign>>(), start = 0
-  for end in 1..=cells.size {
-    invariant if end <= cells.size {
-      is_line_so_far(cells, start, end)
-    } else {
-      start == cells.size
-    }
-
-    if end < cells.size and cells[end]?.gap != :new_line { continue }
-    lines.push(alignment.marks_in(cells[start..end]).map(mark => mark.sign))
-    if as_agreed(cells[start..end], verdicts[start..end]) is some(line) { lines.push(line) }
-    start = end
+  var lines = List<List<Sign>>()
+  for line in typed_lines.of(cells) {
+    typed = cells[line.start..line.end]
+    lines.push(alignment.marks_in(typed).map(mark => mark.sign))
+    if as_agreed(typed, verdicts[line.start..line.end]) is some(agreed) { lines.push(agreed) }
   }
 
   lines

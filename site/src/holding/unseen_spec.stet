@@ -6,7 +6,7 @@ import ../gaps
 import ../marks { Mark, Sign }
 import ../verdict { Verdict }
 import ./doubles_spec
-import ./outvoting_spec
+import ./typed_lines { is_line }
 import ./unseen
 
 // The columns that the transcription shows.
@@ -21,7 +21,7 @@ pub spec fn lines_were_seen(rows: [Row], verdicts: [Verdict]) -> Bool {
   every row in rows {
     every end in 0..=row.cells.size {
       every start in 0..end {
-        if outvoting_spec.is_line(row.cells, start, end) {
+        if is_line(row.cells, start, end) {
           copies_were_seen(rows, verdicts, shown_in(verdicts), signs_in(row.cells[start..end]))
         }
       }

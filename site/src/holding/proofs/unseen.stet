@@ -1,8 +1,8 @@
 part of unseen
 
-// The list has each of the reading's lines that ends by `limit`.
-spec fn has_lines_of(lines: [List<Sign>], cells: [Mark?], limit: Int) -> Bool {
-  every end in 0..=limit {
+// The list has each of the reading's lines.
+spec fn has_lines_of(lines: [List<Sign>], cells: [Mark?]) -> Bool {
+  every end in 0..=cells.size {
     every start in 0..end {
       if is_line(cells, start, end) {
         any line in lines { line == signs_in(cells[start..end]) }
@@ -74,7 +74,7 @@ proof fn doubt_leaves_seen_lines(unseen: [Int], rows: [Row], before: [Verdict], 
 }
 
 proof fn lines_are_covered(lines: [List<Sign>], rows: [Row], verdicts: [Verdict]) {
-  require every row in rows { has_lines_of(lines, row.cells, row.cells.size) }
+  require every row in rows { has_lines_of(lines, row.cells) }
   require every words in lines {
     unseen_spec.copies_were_seen(rows, verdicts, shown_in(verdicts), words)
   }
