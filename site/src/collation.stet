@@ -12,17 +12,19 @@ import ./marks { Mark }
 import ./reading { Reader, Reading }
 import ./repeats
 import ./repeats_spec
-import ./verdict { Sight, Verdict, Voice }
+import ./verdict { Sight, Verdict, Voice, with_doubts }
 
 // `missed` has the blanks where someone else typed more copies of a letter than this reader.
 pub data Row { reading: Reading, cells: Cells, missed: Set<Int> }
 
-// `votes` are the verdicts as they stood before any was held back. `doubles` and `outvoting` make
-// them `provisional`, and `unseen` comes last, since it goes by the transcription that they leave.
+// The columns that each rule in holding/ puts in doubt, although their votes had settled them.
+pub data HeldBack { doubles: Set<Int>, outvoting: Set<Int>, unseen: Set<Int> }
+
+// The `verdicts` are the `votes`, with doubt in each column that's `held_back`.
 pub type Collation {
   pub readonly rows: List<Row>,
   pub readonly votes: List<Verdict>,
-  pub readonly provisional: List<Verdict>,
+  pub readonly held_back: HeldBack,
   pub readonly verdicts: List<Verdict>,
 }
   // Each row is just what its reader typed, in order, with blanks added.
@@ -43,24 +45,25 @@ pub type Collation {
       any other in @rows { repeats_spec.has_one_for_two(row.cells, column, other.cells) }
     }
   }
-  // Every column is voted on. The vote stands unless it's for a copy that lacks its readers, or two
-  // readers would outvote too much of a line by it.
+  // Every column is voted on, and the vote stands unless a rule holds it back.
   claim every column, vote in @votes { vote == verdict.decide(voices_in(@rows, column)) }
-  claim @provisional.size == @votes.size and every column, verdict in @provisional {
-    if outvoting_spec.is_contested(@rows, @votes, column) {
-      verdict == :doubtful
-    } else {
-      doubles_spec.stands_or_lacks_readers(
-        @rows,
-        doubles.repeats_in(@rows, @votes),
-        @votes,
-        column,
-        verdict,
-      )
-    }
+  claim @verdicts.size == @votes.size and every column, vote in @votes {
+    @verdicts[column] == if @held_back.has(column) { :doubtful } else { vote }
   }
-  // After that, only a copy that nobody typed along with the rest is put in doubt.
-  claim unseen_spec.only_holds_back(@rows, @provisional, @verdicts)
+  // No rule holds back a column that it has no reason to.
+  claim every column in @held_back.doubles {
+    doubles_spec.lacks_readers(@rows, doubles.repeats_in(@rows, @votes), @votes, column)
+  }
+  claim every column: Int {
+    @held_back.outvoting.has(column) == outvoting_spec.is_contested(@rows, @votes, column)
+  }
+  claim every column in @held_back.unseen {
+    unseen_spec.is_unseen(
+      column,
+      @rows,
+      with_doubts(with_doubts(@votes, @held_back.doubles), @held_back.outvoting),
+    )
+  }
   // Two different readers each filled all the agreed copies of a repeat.
   claim every repeat in doubles.repeats_in(@rows, @votes) {
     doubles_spec.two_readers_filled(@rows, repeat, @verdicts)
@@ -71,6 +74,10 @@ pub type Collation {
   // No line, and no run of letters, is agreed with copies that no one reader saw.
   claim unseen_spec.lines_were_seen(@rows, @verdicts)
   claim unseen_spec.runs_were_seen(@rows, @verdicts)
+
+spec fn HeldBack.has(self, column: Int) -> Bool {
+  @doubles.has(column) or @outvoting.has(column) or @unseen.has(column)
+}
 
 pub spec fn two_readers_typed(rows: [Row], column: Int, letter: Char) -> Bool {
   any a in rows {
@@ -135,16 +142,26 @@ fn judged(take rows: List<Row>) -> Collation {
 
   width = rows.first()?.cells.size else 0
   votes = List.filled_by(width, column => verdict_on(rows, column))
-  trimmed = doubles.hold_back(rows, votes)
-  provisional = outvoting.hold_back(rows, votes, trimmed)
-  verdicts = unseen.hold_back(rows, provisional)
+  doubled = doubles.columns_to_hold(rows, votes)
+  outvoted = outvoting.columns_to_hold(rows, votes)
+
+  // This rule comes last, since it goes by the transcription that the other two leave.
+  so_far = with_doubts(with_doubts(votes, doubled), outvoted)
+  unseen_copies = unseen.columns_to_hold(rows, so_far)
+  verdicts = with_doubts(so_far, unseen_copies)
   prove every column, verdict in verdicts {
     verdict == :doubtful or verdict == verdict_on(rows, column)
   }
 
-  proof doubles_spec.doubt_keeps_copies(rows, doubles.repeats_in(rows, votes), trimmed, verdicts)
+  proof doubles_spec.doubt_keeps_copies(
+    rows,
+    doubles.repeats_in(rows, votes),
+    with_doubts(votes, doubled),
+    verdicts,
+  )
   proof outvoting_spec.doubt_keeps_lines(rows, votes, verdicts)
-  Collation { rows, votes, provisional, verdicts }
+  held_back = HeldBack { doubles: doubled, outvoting: outvoted, unseen: unseen_copies }
+  Collation { rows, votes, held_back, verdicts }
 }
 
 pub fn Collation.voices(self, column: Int) -> List<Voice> { voices_in(@rows, column) }

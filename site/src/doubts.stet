@@ -90,8 +90,10 @@ pub fn Doubt.detail(self) -> Text {
 
 fn kind_of(collation: Collation, doubtful: [Spot]) -> Kind {
   if doubtful.any(spot => spot.status is :disputed(_)) { return :disputed }
+
+  // A copy that was held back is drawn as one reader's letters, but at least two made it out.
   unconfirmed = doubtful.filter(spot => spot.status is :unconfirmed(_))
-  if unconfirmed.any(spot => collation.provisional[spot.column] is :agreed(_)) { return :unseen }
+  if unconfirmed.any(spot => collation.held_back.unseen.has(spot.column)) { return :unseen }
   if not unconfirmed.is_empty() { return :unconfirmed }
   is_beyond_reading = doubtful.all(
     spot => verdict.tally(collation.voices(spot.column), :illegible) >= readers_to_give_up

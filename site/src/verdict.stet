@@ -65,6 +65,25 @@ pub spec fn two_readers_saw(voices: [Voice], sight: Sight) -> Bool {
   }
 }
 
+// Holds these columns back, however their votes fell.
+pub fn with_doubts(verdicts: [Verdict], columns: Set<Int>) -> List<Verdict> {
+  claim only_adds_doubt(verdicts, result)
+  claim result.size == verdicts.size and every column, verdict in verdicts {
+    result[column] == if columns.has(column) { :doubtful } else { verdict }
+  }
+
+  List.filled_by(verdicts.size, column => if columns.has(column) {
+    Verdict.doubtful
+  } else {
+    verdicts[column]
+  })
+}
+
+pub spec fn only_adds_doubt(before: [Verdict], after: [Verdict]) -> Bool {
+  after.size == before.size
+    and every column, verdict in after { verdict == before[column] or verdict == :doubtful }
+}
+
 pub fn tally(voices: [Voice], sight: Sight) -> Int { voices.count(voice => voice.sight == sight) }
 
 pub fn Sight.is_clear(self) -> Bool { self is :letter(_) | :nothing }

@@ -6,30 +6,53 @@ import ../collation { Row }
 import ../gaps
 import ../marks { Gap, Mark, Sign }
 import ../repeats { Piece, Repeat }
-import ../verdict { Verdict }
+import ../verdict { Verdict, only_adds_doubt, with_doubts }
 import ./doubles_spec {
   are_side_by_side, doubles_have_readers, has_agreed_copy, has_column, has_one_letter,
-  has_typed_copy, has_wrong_letter, is_agreed_double, only_holds_back, two_readers_filled,
+  has_typed_copy, has_wrong_letter, is_agreed_double, lacks_readers, two_readers_filled,
 }
 
 part proofs/doubles
 
-// Puts the last copies of each repeat in doubt, until two readers have typed all that remain.
-pub fn hold_back(rows: [Row], votes: [Verdict]) -> List<Verdict> {
+// Gives the last copies of each repeat, so that two readers have typed all that remain.
+pub fn columns_to_hold(rows: [Row], votes: [Verdict]) -> Set<Int> {
   spec suspects = repeats_in(rows, votes)
-  claim every repeat in suspects { two_readers_filled(rows, repeat, result) }
+  claim every repeat in suspects { two_readers_filled(rows, repeat, with_doubts(votes, result)) }
 
   // Every double letter is among those, so none is agreed that two readers didn't each fill.
-  claim doubles_have_readers(rows, result)
+  claim doubles_have_readers(rows, with_doubts(votes, result))
+  claim every column in result { lacks_readers(rows, suspects, votes, column) }
 
-  // It only ever adds doubt, and only in a repeat that lacks its readers.
-  claim only_adds_doubt(votes, result) and only_holds_back(rows, suspects, votes, result)
-  claim result == votes or any repeat in suspects { not two_readers_filled(rows, repeat, votes) }
+  trimmed = trim_all(rows, votes)
+  var held = Set<Int>()
+  for column, vote in votes {
+    invariant every other: Int {
+      held.has(other) == (0 <= other < column and trimmed[other] != votes[other])
+    }
+
+    if trimmed[column] != vote { held.add(column) }
+  }
+
+  prove with_doubts(votes, held) == trimmed
+  held
+}
+
+// Repeats can overlap, so each is judged by what the earlier ones have left agreed.
+fn trim_all(rows: [Row], votes: [Verdict]) -> List<Verdict> {
+  spec suspects = repeats_in(rows, votes)
+  claim every repeat in suspects { two_readers_filled(rows, repeat, result) }
+  claim doubles_have_readers(rows, result)
+  claim only_adds_doubt(votes, result) and every column, vote in votes {
+    result[column] == vote or lacks_readers(rows, suspects, votes, column)
+  }
 
   found = repeats_in(rows, votes)
   var verdicts = votes.list()
   for done, repeat in found {
-    invariant only_adds_doubt(votes, verdicts) and only_holds_back(rows, found, votes, verdicts)
+    invariant only_adds_doubt(votes, verdicts) and every column, vote in votes {
+      verdicts[column] == vote or lacks_readers(rows, found, votes, column)
+    }
+
     invariant every earlier in found[..done] { two_readers_filled(rows, earlier, verdicts) }
 
     spec before = verdicts

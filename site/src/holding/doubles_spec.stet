@@ -4,7 +4,7 @@ import ../collation { Row }
 import ../gaps
 import ../marks { Mark }
 import ../repeats { Piece, Repeat }
-import ../verdict { Verdict }
+import ../verdict { Verdict, only_adds_doubt }
 
 // If any copy is agreed, two different readers each typed something for every copy that is.
 pub spec fn two_readers_filled(rows: [Row], repeat: Repeat, verdicts: [Verdict]) -> Bool {
@@ -41,33 +41,9 @@ pub spec fn has_wrong_letter(cells: [Mark?], column: Int, right: Char?) -> Bool 
   cells.get(column) is some(some(mark)) and mark.sign is :letter(letter) and right != letter
 }
 
-// Each verdict is its vote, but for agreed letters of a repeat that two readers didn't fill.
-pub spec fn only_holds_back(
-  rows: [Row],
-  found: [Repeat],
-  votes: [Verdict],
-  verdicts: [Verdict],
-) -> Bool {
-  verdicts.size == votes.size and every column, verdict in verdicts {
-    stands_or_lacks_readers(rows, found, votes, column, verdict)
-  }
-}
-
-pub spec fn stands_or_lacks_readers(
-  rows: [Row],
-  found: [Repeat],
-  votes: [Verdict],
-  column: Int,
-  verdict: Verdict,
-) -> Bool {
-  votes.get(column) == verdict
-    or (verdict == :doubtful
-      and votes.get(column) is some(:agreed(_))
-      and lacks_readers(rows, found, votes, column))
-}
-
-spec fn lacks_readers(rows: [Row], found: [Repeat], votes: [Verdict], column: Int) -> Bool {
-  any repeat in found {
+// The column's vote is for a letter of a repeat that two readers didn't fill.
+pub spec fn lacks_readers(rows: [Row], found: [Repeat], votes: [Verdict], column: Int) -> Bool {
+  votes.get(column) is some(:agreed(_)) and any repeat in found {
     has_column(repeat, column) and not two_readers_filled(rows, repeat, votes)
   }
 }
@@ -117,9 +93,7 @@ pub spec fn two_readers_typed_both(rows: [Row], first: Int, second: Int) -> Bool
 
 // Copies that have their readers still do, whatever else is put in doubt.
 pub proof fn doubt_keeps_copies(rows: [Row], found: [Repeat], before: [Verdict], after: [Verdict]) {
-  require after.size == before.size
-    and every column, verdict in after { verdict == before[column] or verdict == :doubtful }
-
+  require only_adds_doubt(before, after)
   require doubles_have_readers(rows, before)
     and every repeat in found { two_readers_filled(rows, repeat, before) }
   claim doubles_have_readers(rows, after)

@@ -11,18 +11,11 @@ import ./typed_lines
 const most_slips = 2
 const readers_to_outvote_more = 3
 
-// Puts in doubt the letters that just two readers outvoted, on each line that lost too many.
-pub fn hold_back(rows: [Row], votes: [Verdict], verdicts: [Verdict]) -> List<Verdict> {
-  claim result.size == verdicts.size and every column, verdict in verdicts {
-    result[column] == if is_contested(rows, votes, column) { :doubtful } else { verdict }
-  }
+// Gives the letters that just two readers outvoted, on each line that lost too many.
+pub fn columns_to_hold(rows: [Row], votes: [Verdict]) -> Set<Int> {
+  claim every column: Int { result.has(column) == is_contested(rows, votes, column) }
 
-  contested = Set.of(rows.flat_map(row => contested_in(row, rows, votes)))
-  List.filled_by(verdicts.size, column => if contested.has(column) {
-    Verdict.doubtful
-  } else {
-    verdicts[column]
-  })
+  Set.of(rows.flat_map(row => contested_in(row, rows, votes)))
 }
 
 fn contested_in(row: Row, rows: [Row], votes: [Verdict]) -> List<Int> {
@@ -30,7 +23,21 @@ fn contested_in(row: Row, rows: [Row], votes: [Verdict]) -> List<Int> {
     result.has(column) == is_contested_in(row, column, rows, votes)
   }
 
-  typed_lines.of(row.cells).flat_map(line => contested_on(row, line.start, line.end, rows, votes))
+  lines = typed_lines.of(row.cells)
+  var contested = List<Int>()
+  for done, line in lines {
+    invariant every column: Int {
+      contested.has(column)
+        == (loses_to_two(row, column, rows, votes) and any earlier in lines[..done] {
+          earlier.start <= column < earlier.end
+            and loses_too_much(row, earlier.start, earlier.end, rows, votes)
+        })
+    }
+
+    contested += contested_on(row, line.start, line.end, rows, votes)
+  }
+
+  contested
 }
 
 fn contested_on(row: Row, start: Int, end: Int, rows: [Row], votes: [Verdict]) -> List<Int> {

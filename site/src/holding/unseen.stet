@@ -6,40 +6,30 @@ import ../alignment
 import ../collation { Row }
 import ../gaps
 import ../marks { Mark, Sign }
-import ../verdict { Verdict }
+import ../verdict { Verdict, only_adds_doubt, with_doubts }
 import ./doubles_spec
 import ./typed_lines { is_line }
 import ./unseen_spec {
-  has_words_again, has_words_at, is_in_unseen_line, is_in_unseen_run, is_unseen_run, repeats_every,
-  saw_copies_before, shown_in, signs_in, typed_all, typed_every_copy,
+  has_words_again, has_words_at, is_in_unseen_line, is_in_unseen_run, is_unseen, is_unseen_run,
+  repeats_every, saw_copies_before, shown_in, signs_in, typed_all, typed_every_copy,
 }
 
 part proofs/unseen
 
 const longest_group = 3
 
-// Puts in doubt each copy that nobody saw along with all of those before it.
-pub fn hold_back(rows: [Row], verdicts: [Verdict]) -> List<Verdict> {
-  claim unseen_spec.lines_were_seen(rows, result) and unseen_spec.runs_were_seen(rows, result)
-  claim unseen_spec.only_holds_back(rows, verdicts, result)
+// Gives each copy that nobody saw along with all of those before it.
+pub fn columns_to_hold(rows: [Row], verdicts: [Verdict]) -> Set<Int> {
+  claim unseen_spec.lines_were_seen(rows, with_doubts(verdicts, result))
+  claim unseen_spec.runs_were_seen(rows, with_doubts(verdicts, result))
+  claim every column in result { is_unseen(column, rows, verdicts) }
 
-  unseen = unseen_lines(rows, verdicts) + unseen_runs(rows, verdicts)
-  held = with_doubts(verdicts, Set.of(unseen))
-  proof doubt_leaves_seen_lines(unseen_lines(rows, verdicts), rows, verdicts, held)
-  proof doubt_leaves_seen_runs(unseen_runs(rows, verdicts), rows, verdicts, held)
+  held = Set.of(unseen_lines(rows, verdicts) + unseen_runs(rows, verdicts))
+  spec after = with_doubts(verdicts, held)
+  proof doubt_shows_the_same(verdicts, after, verdicts.size)
+  proof doubt_leaves_seen_lines(unseen_lines(rows, verdicts), rows, verdicts, after)
+  proof doubt_leaves_seen_runs(unseen_runs(rows, verdicts), rows, verdicts, after)
   held
-}
-
-fn with_doubts(verdicts: [Verdict], columns: Set<Int>) -> List<Verdict> {
-  claim result.size == verdicts.size and every column, verdict in verdicts {
-    result[column] == if columns.has(column) { :doubtful } else { verdict }
-  }
-
-  List.filled_by(verdicts.size, column => if columns.has(column) {
-    Verdict.doubtful
-  } else {
-    verdicts[column]
-  })
 }
 
 fn columns_shown(verdicts: [Verdict]) -> List<Int> {

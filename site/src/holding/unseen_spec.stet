@@ -94,20 +94,13 @@ pub spec fn is_between_words(rows: [Row], shown: [Int], at: Int) -> Bool {
     and gaps.between(rows, left, right) != :joined
 }
 
-// Each verdict is as it was, but for agreed letters of a copy that nobody typed along with the
-// rest.
-pub spec fn only_holds_back(rows: [Row], before: [Verdict], after: [Verdict]) -> Bool {
-  after.size == before.size and every column, verdict in after {
-    verdict == before[column]
-      or (verdict == :doubtful and before[column] is :agreed(_) and is_unseen(column, rows, before))
-  }
-}
-
+// The column is an agreed letter of a copy that nobody typed along with the rest.
 pub spec fn is_unseen(column: Int, rows: [Row], verdicts: [Verdict]) -> Bool {
-  is_in_unseen_run(column, rows, verdicts, shown_in(verdicts))
-    or any words in unseen.lines_in(rows, verdicts) {
-      is_in_unseen_line(column, rows, verdicts, shown_in(verdicts), words)
-    }
+  verdicts.get(column) is some(:agreed(_))
+    and (is_in_unseen_run(column, rows, verdicts, shown_in(verdicts))
+      or any words in unseen.lines_in(rows, verdicts) {
+        is_in_unseen_line(column, rows, verdicts, shown_in(verdicts), words)
+      })
 }
 
 pub spec fn is_in_unseen_line(

@@ -1,10 +1,5 @@
 part of doubles
 
-spec fn only_adds_doubt(before: [Verdict], after: [Verdict]) -> Bool {
-  after.size == before.size
-    and every column, verdict in after { verdict == before[column] or verdict == :doubtful }
-}
-
 proof fn doubt_keeps_readers(rows: [Row], repeat: Repeat, before: [Verdict], after: [Verdict]) {
   require only_adds_doubt(before, after) and two_readers_filled(rows, repeat, before)
   claim two_readers_filled(rows, repeat, after)

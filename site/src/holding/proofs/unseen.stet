@@ -27,12 +27,6 @@ spec fn are_seen_or_listed(
   }
 }
 
-spec fn only_doubts_letters(before: [Verdict], after: [Verdict]) -> Bool {
-  after.size == before.size and every column, verdict in after {
-    verdict == before[column] or (verdict == :doubtful and before[column] is :agreed(_))
-  }
-}
-
 // Doubt makes no new copy, so the reader who saw those that there were has seen those that remain.
 proof fn doubt_leaves_seen_copies(
   unseen: [Int],
@@ -42,7 +36,7 @@ proof fn doubt_leaves_seen_copies(
   shown: [Int],
   words: [Sign],
 ) {
-  require only_doubts_letters(before, after)
+  require only_adds_doubt(before, after)
     and are_seen_or_listed(unseen, shown.size, rows, before, shown, words)
   require every column in unseen { after.get(column) == :doubtful }
   claim unseen_spec.copies_were_seen(rows, after, shown, words)
@@ -55,15 +49,14 @@ proof fn doubt_leaves_seen_copies(
 }
 
 proof fn doubt_leaves_seen_lines(unseen: [Int], rows: [Row], before: [Verdict], after: [Verdict]) {
-  require only_doubts_letters(before, after)
-    and every column in unseen { after.get(column) == :doubtful }
+  require only_adds_doubt(before, after) and shown_in(after) == shown_in(before)
+  require every column in unseen { after.get(column) == :doubtful }
   require every words in lines_in(rows, before) {
     are_seen_or_listed(unseen, shown_in(before).size, rows, before, shown_in(before), words)
   }
 
   claim unseen_spec.lines_were_seen(rows, after)
 
-  proof doubt_shows_the_same(before, after, before.size)
   prove every words in lines_in(rows, before) {
     unseen_spec.copies_were_seen(rows, after, shown_in(after), words)
   } by {
@@ -83,7 +76,10 @@ proof fn lines_are_covered(lines: [List<Sign>], rows: [Row], verdicts: [Verdict]
 }
 
 proof fn doubt_shows_the_same(before: [Verdict], after: [Verdict], width: Size) {
-  require only_doubts_letters(before, after)
+  require every column: Int {
+    (after.get(column) == :empty) == (before.get(column) == :empty)
+  }
+
   claim range_list(0, width).filter(column => after.get(column) != :empty)
     == range_list(0, width).filter(column => before.get(column) != :empty)
 
@@ -107,15 +103,13 @@ spec fn has_run_ends(
 }
 
 proof fn doubt_leaves_seen_runs(unseen: [Int], rows: [Row], before: [Verdict], after: [Verdict]) {
-  require only_doubts_letters(before, after)
-    and every column in unseen { after.get(column) == :doubtful }
+  require only_adds_doubt(before, after) and shown_in(after) == shown_in(before)
+  require every column in unseen { after.get(column) == :doubtful }
   require every length in 1..=3 {
     has_run_ends(unseen, length, shown_in(before).size, rows, before, shown_in(before))
   }
 
   claim unseen_spec.runs_were_seen(rows, after)
-
-  proof doubt_shows_the_same(before, after, before.size)
 
   spec shown = shown_in(before)
   prove every length in 1..=3 {
@@ -130,9 +124,7 @@ proof fn doubt_leaves_seen_runs(unseen: [Int], rows: [Row], before: [Verdict], a
 }
 
 spec fn are_unseen(columns: [Int], rows: [Row], verdicts: [Verdict]) -> Bool {
-  every column in columns {
-    verdicts.get(column) is some(:agreed(_)) and unseen_spec.is_unseen(column, rows, verdicts)
-  }
+  every column in columns { is_unseen(column, rows, verdicts) }
 }
 
 proof fn copies_are_unseen(
