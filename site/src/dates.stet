@@ -2,21 +2,12 @@
 // no way to correct anything.
 import time
 import ./ages { Age, Date, Day }
-import ./clues { Clue, StatedAge }
+import ./clues { Clue }
+import ./lives { Life, lives_in }
 
 pub type Outcome = adds_up | flagged | unchecked
 
 pub data Finding { outcome: Outcome, text: Text }
-
-pub type Part = birth | death | age
-
-// What a stone says of one person. `mentioned` also has the parts that couldn't be read.
-pub data Life {
-  born: Date? = none,
-  died: Date? = none,
-  stated: StatedAge? = none,
-  mentioned: List<Part> = [],
-}
 
 pub fn check(text: Str) -> List<Finding> {
   // There's one flag for each fault, and no others.
@@ -68,119 +59,16 @@ fn impossible_dates(found: [Clue]) -> List<Finding> {
   findings
 }
 
-fn check_lives(lives: [Life]) -> List<Finding> {
+fn check_lives(people: [Life]) -> List<Finding> {
   claim result.count(finding => finding.outcome == :flagged)
-    == lives.count(life => is_at_fault(life))
+    == people.count(life => is_at_fault(life))
 
   var findings = List<Finding>()
-  for life in lives {
+  for life in people {
     if check_life(life) is some(finding) { findings.push(finding) }
   }
 
   findings
-}
-
-// A family's stone has several people on it, and a new one begins when a part comes round again.
-fn lives_in(found: [Clue]) -> List<Life> {
-  // No date is made up or changed, so an impossible one always has its flag.
-  claim every life in result { has_dates_from(life, found) }
-
-  // Each age is given to one person, just as it's stated, and none is written over.
-  claim result.filter_map(life => life.stated) == found.filter_map(clue => stated_in(clue))
-
-  var lives = [Life {}].list(), expected: Part? = none
-  for at, clue in found {
-    invariant lives.size > 0 and every life in lives {
-      has_dates_from(life, found) and (life.stated is none or life.mentioned.has(:age))
-    }
-
-    invariant lives.filter_map(life => life.stated)
-      == found[..at].filter_map(earlier => stated_in(earlier))
-
-    // Once someone has died, the date of their burial isn't another person's death.
-    is_burial =
-      clue is :date(_) and found.get(at - 1) == :buried and lives[lives.size - 1].is_past(:death)
-    part = if is_burial {
-      none
-    } else {
-      part_begun(clue, found[at + 1..], lives[lives.size - 1], expected)
-    }
-
-    if clue == :also or (part is some(begun) and lives[lives.size - 1].is_past(begun)) {
-      lives.push(Life {})
-      expected = none
-    }
-
-    edit life = lives[lives.size - 1]
-    if part is some(begun) { life.mentioned.push(begun) }
-    if part is some(:birth | :death) { expected = part }
-
-    match clue {
-      :date(date) => {
-        if expected == :birth { life.born = date }
-        if expected == :death { life.died = date }
-
-        // In "1801 – 1860", the second date is the death.
-        is_span = expected == :birth and found.get(at + 1) is some(:date(_))
-        if is_span { life.mentioned.push(:death) }
-        expected = if is_span { :death } else { none }
-      }
-      :age(stated) => life.stated = stated
-      else => {}
-    }
-  }
-
-  lives
-}
-
-spec fn has_dates_from(life: Life, found: [Clue]) -> Bool {
-  (if life.born is some(date) { found.has(:date(date)) })
-    and (if life.died is some(date) { found.has(:date(date)) })
-}
-
-spec fn stated_in(clue: Clue) -> StatedAge? {
-  if clue is :age(stated) { stated } else { none }
-}
-
-// A date with no label is a birth if another date follows it, and a death if an age does.
-fn part_begun(clue: Clue, after: [Clue], life: Life, expected: Part?) -> Part? {
-  next = after.first()
-  match clue {
-    :born if has_own_date(:birth, after, life) => :birth
-    :died if has_own_date(:death, after, life) or is_only_death(after, life) => :death
-    :age(_) => :age
-    :date(_) if expected is none and next is some(:date(_)) => :birth
-    :date(_) if expected is none and next is some(:age(_)) => :death
-    else => none
-  }
-}
-
-// A word for birth or dying has the next date, unless another such word or ALSO comes first, or the
-// date has a likelier use. One that has none is like any other word.
-fn has_own_date(part: Part, after: [Clue], life: Life) -> Bool {
-  at = after.find_where(clue => clue is :born | :died | :also | :date(_)) else after.size
-  dates = after[at..].find_where(clue => clue is not :date(_)) else after.size - at
-  if dates == 0 { return after.first() == :lost_date }
-
-  // Two dates side by side are a life, though not in "born 1701, died 1748/1749".
-  awaits_death = life.mentioned.has(:birth) and not life.is_past(:death)
-  if part == :death and dates % 2 == 0 and not (at == 0 and awaits_death) { return false }
-  if at == 0 or not life.is_past(part) { return true }
-
-  // It would begin a new person, and take what may be this one's age, burial or death.
-  not (after[..at - 1].any(clue => clue is :age(_))
-    or after[at - 1] == :buried
-    or (awaits_death and after.get(at + 1) is some(:age(_))))
-}
-
-// In "born 1801, died aged 3, Mary died 1870 aged 65", the second age shows that 1870 is another's.
-fn is_only_death(after: [Clue], life: Life) -> Bool {
-  not life.is_past(:death)
-    and after.filter(clue => clue != :other) is [:age(_), :died, :date(_), :age(_), ..]
-}
-
-fn Life.is_past(self, part: Part) -> Bool {
-  @mentioned.has(part) or (part == :birth and not @mentioned.is_empty())
 }
 
 fn check_life(life: Life) -> Finding? {
