@@ -102,7 +102,7 @@ fn part_for_bare_date(previous: Clue?, next: Clue?, life: Life) -> Part? {
 // likelier use. Failing any, a trace of one will do.
 fn has_own_date(part: Part, after: [Clue], life: Life) -> Bool {
   at = after.find_where(clue => clue is :born | :died | :also | :date(_)) else after.size
-  if after.get(at) is not some(:date(_)) { return after.first() == :lost_date }
+  if after.get(at) is not some(:date(_)) { return after.first() == :trace_of_date }
 
   (between, rest) = (after[..at], after[at..])
   if part == :death and begins_with_birth(rest) {
