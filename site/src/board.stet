@@ -10,7 +10,8 @@ import ./lock { Key }
 import ./marks
 import ./places { Place }
 import ./reading { Reader, Reading }
-import ./renaming { NameRefusal, Renaming }
+import ./refusals { KeeperRefusal, VisitorRefusal }
+import ./renaming { Renaming }
 import ./study { Flag, Stage, Study }
 
 part proofs/board
@@ -94,20 +95,6 @@ pub data Record {
 
 pub fn Record.stage(self) -> Stage { closures.stage_of(@study, @closures) }
 
-pub table Refusal | message: Str {
-  stone_is_gone   | "The keeper has taken this stone off the board."
-  no_name         | "Give your name, so that the board can tell its readers apart."
-  long_name       | "That name is too long. Keep it to 40 letters."
-  already_read    | "Someone of that name has read this stone. If it wasn't you, add your surname."
-  nothing_typed   | "Type what you can see. If you can't make out anything, type three dots."
-  long_reading    | "That's too long for one stone. Keep it to 1,000 characters."
-  no_plot         | "Give the stone a plot number."
-  plot_is_taken   | "Another stone has that plot number."
-  long_note       | "That note is too long. Keep it to 200 characters."
-  has_changed     | "This has changed since you chose it, so it hasn't been closed."
-  already_closed  | "This has been closed already."
-}
-
 pub fn Board.new() -> Board { Board {} }
 
 pub fn Board.add(edit self, label: Label) -> Int {
@@ -124,15 +111,15 @@ pub fn Board.save_label(edit self, _key: Key, id: Int?, label: Label) {
   claim every other, stone in old @stones { @stones.get(other)?.readings == stone.readings }
   claim every other, stone in old @stones { @stones.get(other)?.closures == stone.closures }
 
-  if label.plot.is_blank() { fail Refusal.no_plot }
+  if label.plot.is_blank() { fail KeeperRefusal.no_plot }
   if @stones.any(
     (other, stone) => other != id and unicode.equals_no_case(stone.label.plot, label.plot)
   ) {
-    fail Refusal.plot_is_taken
+    fail KeeperRefusal.plot_is_taken
   }
 
   if id is some(existing) {
-    if not @stones.has(existing) { fail Refusal.stone_is_gone }
+    if not @stones.has(existing) { fail KeeperRefusal.stone_is_gone }
     @stones[existing].label = label
   } else {
     _ = @add(label)
@@ -173,7 +160,7 @@ pub fn Board.submit(edit self, id: Int, reader: Reader, typed: Str) -> Receipt {
   Receipt { id, reader }
 }
 
-pub fn Board.refusal(self, id: Int, reader: Reader, typed: Str) -> Refusal? {
+pub fn Board.refusal(self, id: Int, reader: Reader, typed: Str) -> VisitorRefusal? {
   // Any new reader's reading is taken, if it has a mark in it and isn't too long.
   claim (result is none)
     == (@stones.get(id) is some(stone)
@@ -317,10 +304,13 @@ pub fn Board.close(edit self, _key: Key, id: Int, subject: Subject, date: time.D
   // No reading changes, so neither does anything that's worked out from them.
   claim only_closures_differ(@stones, old @stones, id)
 
-  stone = @stones.get(id) else fail Refusal.stone_is_gone
-  if not closures.subjects_in(study.of(stone.readings)).has(subject) { fail Refusal.has_changed }
-  if stone.closures.any(closure => closure.subject == subject) { fail Refusal.already_closed }
-  closure = Closure { subject, date, note: Note.of(note) else fail Refusal.long_note }
+  stone = @stones.get(id) else fail KeeperRefusal.stone_is_gone
+  if not closures.subjects_in(study.of(stone.readings)).has(subject) {
+    fail KeeperRefusal.has_changed
+  }
+
+  if stone.closures.any(closure => closure.subject == subject) { fail KeeperRefusal.already_closed }
+  closure = Closure { subject, date, note: Note.of(note) else fail KeeperRefusal.long_note }
   @stones[id].closures.push(closure)
 }
 
@@ -364,10 +354,10 @@ pub fn Board.rename(edit self, _key: Key, change: Renaming) -> Int {
     }
   }
 
-  if change.to.identity().is_empty() { fail NameRefusal.no_letter }
-  if change.to.name.char_count() > longest_name { fail NameRefusal.too_long }
+  if change.to.identity().is_empty() { fail KeeperRefusal.no_name }
+  if change.to.name.char_count() > longest_name { fail KeeperRefusal.long_name }
   count = @readings_by(change.from)
-  if count == 0 { fail NameRefusal.name_is_gone }
+  if count == 0 { fail KeeperRefusal.name_is_gone }
 
   var stones = Map<Int, Stone>()
   for id, stone in @stones {
@@ -383,7 +373,7 @@ pub fn Board.rename(edit self, _key: Key, change: Renaming) -> Int {
           and only_the_name_differs(now, before, change))
     }
 
-    if clashes(stone.readings, change) { fail NameRefusal.read_by_both(stone.label.plot) }
+    if clashes(stone.readings, change) { fail KeeperRefusal.read_by_both(stone.label.plot) }
     stones[id] = renamed(stone, change)
   }
 

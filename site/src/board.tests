@@ -26,12 +26,12 @@ test "a receipt opens its own stone, and no other" {
 test "a reading needs a new name and something typed" {
   var board = two_stones()
   _ = board.submit(1, ada, "…")
-  expect board.submit(1, Reader { name: " ADA." }, "Ann") fails Refusal.already_read
-  expect board.submit(1, Reader { name: " - " }, "Ann") fails Refusal.no_name
-  expect board.submit(1, Reader { name: "é".repeat(41) }, "Ann") fails Refusal.long_name
-  expect board.submit(1, ben, " , \n") fails Refusal.nothing_typed
-  expect board.submit(1, ben, "é".repeat(1001)) fails Refusal.long_reading
-  expect board.submit(3, ben, "Ann") fails Refusal.stone_is_gone
+  expect board.submit(1, Reader { name: " ADA." }, "Ann") fails VisitorRefusal.already_read
+  expect board.submit(1, Reader { name: " - " }, "Ann") fails VisitorRefusal.no_name
+  expect board.submit(1, Reader { name: "é".repeat(41) }, "Ann") fails VisitorRefusal.long_name
+  expect board.submit(1, ben, " , \n") fails VisitorRefusal.nothing_typed
+  expect board.submit(1, ben, "é".repeat(1001)) fails VisitorRefusal.long_reading
+  expect board.submit(3, ben, "Ann") fails VisitorRefusal.stone_is_gone
   expect board.refusal(1, Reader { name: "é".repeat(40) }, "é".repeat(1000)) is none
 }
 
@@ -86,7 +86,7 @@ test "a note of 200 characters is taken, and one of 201 closes nothing" {
     no_such_day,
     helpers.day,
     "é".repeat(201),
-  ) fails Refusal.long_note
+  ) fails KeeperRefusal.long_note
   expect board == two_flagged_stones()
   board.close(keepers_key(), 1, no_such_day, helpers.day, "é".repeat(200))
   expect notes_on(board, 1) == ["é".repeat(200)] and notes_on(board, 2) == []
@@ -96,10 +96,10 @@ test "only what's open on a stone now can be closed" {
   key = keepers_key()
   var board = two_flagged_stones()
   board.close(key, 1, no_such_day, helpers.day, "First")
-  expect board.close(key, 1, no_such_day, helpers.day, "Second") fails Refusal.already_closed
+  expect board.close(key, 1, no_such_day, helpers.day, "Second") fails KeeperRefusal.already_closed
   _ = board.submit(2, ben, "died 30 Feb 1839")
-  expect board.close(key, 2, no_such_day, helpers.day, "") fails Refusal.has_changed
-  expect board.close(key, 3, no_such_day, helpers.day, "") fails Refusal.stone_is_gone
+  expect board.close(key, 2, no_such_day, helpers.day, "") fails KeeperRefusal.has_changed
+  expect board.close(key, 3, no_such_day, helpers.day, "") fails KeeperRefusal.stone_is_gone
   expect notes_on(board, 1) == ["First"] and notes_on(board, 2) == []
 }
 
@@ -160,11 +160,11 @@ test "a name changes on every stone, however it was spelled and even if it's set
 test "a name that can't be used changes nothing" {
   var board = two_flagged_stones()
   for name in ["", " ", "?!", "__"] {
-    expect rename(edit board, "Ada", name) fails NameRefusal.no_letter
+    expect rename(edit board, "Ada", name) fails KeeperRefusal.no_name
   }
 
-  expect rename(edit board, "Ada", "é".repeat(41)) fails NameRefusal.too_long
-  expect rename(edit board, "Ben", "Cy") fails NameRefusal.name_is_gone
+  expect rename(edit board, "Ada", "é".repeat(41)) fails KeeperRefusal.long_name
+  expect rename(edit board, "Ben", "Cy") fails KeeperRefusal.name_is_gone
   expect board == two_flagged_stones()
   expect rename(edit board, "Ada", "é".repeat(40)) == 2
 }
@@ -174,8 +174,8 @@ test "two names that have read one stone can't become one, even if a reading is 
   _ = board.submit(2, ben, "Ann")
   if each(false, true) { board.set_aside(keepers_key(), 2, each(ada, ben), true) }
   before = copy board
-  expect rename(edit board, "Ada", "BEN.") fails NameRefusal.read_by_both("A2")
-  expect rename(edit board, "Ben", "Ada") fails NameRefusal.read_by_both("A2")
+  expect rename(edit board, "Ada", "BEN.") fails KeeperRefusal.read_by_both("A2")
+  expect rename(edit board, "Ben", "Ada") fails KeeperRefusal.read_by_both("A2")
   expect board == before
   expect rename(edit board, "Ada", "ADA") == 2
 }
@@ -206,6 +206,6 @@ test "a board that already has two readings handed in under one name opens as it
   var board = json.try_decode<Board>(saved) else panic("it's a board")
   expect names_on(board, 1) == ["Ben Okri", "Ben"] and board.cards()[0].stage == :agreed
   expect rename(edit board, "Ben", "Ben Lee") == 1
-  expect board.submit(1, ben, "Samuel") fails Refusal.already_read
-  expect rename(edit board, "Ben", "Cy") fails NameRefusal.name_is_gone
+  expect board.submit(1, ben, "Samuel") fails VisitorRefusal.already_read
+  expect rename(edit board, "Ben", "Cy") fails KeeperRefusal.name_is_gone
 }

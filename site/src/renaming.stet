@@ -5,17 +5,6 @@ import ./study { Flag }
 
 pub data Renaming { from: Reader, to: Reader }
 
-pub type NameRefusal = no_letter | too_long | name_is_gone | read_by_both(plot: Text)
-
-pub fn NameRefusal.message(self) -> Text {
-  match self {
-    :no_letter => "A name needs a letter or a figure."
-    :too_long => "That name is too long. Keep it to 40 characters."
-    :name_is_gone => "No reading has the old name any more, so nothing has been changed."
-    :read_by_both(plot) => "Both names have read stone {plot}, and nobody can read a stone twice. If they're two people, add a surname."
-  }
-}
-
 pub fn Renaming.is_for(self, reader: Reader) -> Bool { reader.identity() == @from.identity() }
 
 pub fn Renaming.reading(self, reading: Reading) -> Reading {

@@ -14,7 +14,7 @@ pub view ClosingDialog(desk_key: Key, id: Int, reason: Reason, on.close) {
 
   fn save() {
     saved.close(desk_key, id, closures.subject_of(reason), @note.trim()) catch refusal {
-      @problem = refusal.message
+      @problem = refusal.message()
       return
     }
 

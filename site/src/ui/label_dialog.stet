@@ -19,7 +19,7 @@ pub view LabelDialog(desk_key: Key, id: Int? = none, label: Label = blank, on.cl
   fn save() {
     chosen = Label { plot: @plot.trim(), whereabouts: @whereabouts.trim(), shape: @shape }
     saved.save_label(desk_key, id, chosen) catch refusal {
-      @problem = refusal.message
+      @problem = refusal.message()
       return
     }
 

@@ -1,8 +1,9 @@
 // The form in which a visitor types their own reading. It's given a `Card` and their own draft.
 import widgets/dialog
-import ../board { Card, Refusal }
+import ../board { Card }
 import ../marks
 import ../reading { Reader }
+import ../refusals { VisitorRefusal }
 import ../sheet { Draft }
 import ./saved
 import ./visit
@@ -98,9 +99,9 @@ view Lock(has_text: Bool) {
   }
 }
 
-view Problem(refusal: Refusal?) {
+view Problem(refusal: VisitorRefusal?) {
   if refusal is some(reason) {
-    <p class="problem danger" role="alert">{reason.message}</p>
+    <p class="problem danger" role="alert">{reason.message()}</p>
   }
 }
 

@@ -5,11 +5,12 @@ import json
 import locale
 import storage
 import extra/text_order
-import ../board { Board, Card, Contribution, Label, Receipt, Record, Refusal }
+import ../board { Board, Card, Contribution, Label, Receipt, Record }
 import ../closures { Subject }
 import ../invented
 import ../lock { Key, Lock }
 import ../reading { Reader, Reading }
+import ../refusals { VisitorRefusal }
 import ../renaming { Renaming }
 
 // The area `:unsent` survives a browser that's killed, as it is when a laptop's battery runs out.
@@ -26,7 +27,7 @@ pub live cards = in_plot_order(@board.cards())
 
 pub fn card(id: Int) -> Card? { @cards.first_where(card => card.id == id) }
 
-pub fn refusal(id: Int, reader: Reader, typed: Str) -> Refusal? {
+pub fn refusal(id: Int, reader: Reader, typed: Str) -> VisitorRefusal? {
   @board.refusal(id, reader, typed)
 }
 
