@@ -12,7 +12,7 @@ limits site
   // A visitor only gets a receipt by handing in a reading, and it only opens their comparison.
   only site/src/ui/visit may use site/src/ui/saved.submit
   only site/src/ui/comparison may use site/src/ui/saved.readings, site/src/ui/saved.contribution
-  only site/src/ui/comparison may use site/src/ui/saved.holder
+  only site/src/ui/comparison may use site/src/ui/saved.current_name
 
   // No screen can try names on a copy of a covered reading.
   only site/src/ui/visit may use site/src/sheet.Sheet.uncover

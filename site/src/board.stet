@@ -48,6 +48,7 @@ pub Board is StandIn {
   }
 }
 
+// This compares as `is_same_as` does, but works out each name's identity only once.
 fn repeats_a_reader(readings: [Reading]) -> Bool {
   claim result == not has_different_readers(readings)
 
@@ -140,9 +141,7 @@ pub fn Board.submit(edit self, id: Int, reader: Reader, typed: Str) -> Receipt {
 
   // No stone takes two readings that were handed in under one name, whatever has changed since.
   claim if succeeds {
-    every earlier in (old @stones)[id].readings {
-      earlier.signature().identity() != reader.identity()
-    }
+    every earlier in (old @stones)[id].readings { not earlier.handed_in_under().is_same_as(reader) }
   }
 
   // The reading is kept exactly as it was typed, and no other reading is touched.
@@ -164,66 +163,66 @@ pub fn Board.refusal(self, id: Int, reader: Reader, typed: Str) -> VisitorRefusa
   // Any new reader's reading is taken, if it has a mark in it and isn't too long.
   claim (result is none)
     == (@stones.get(id) is some(stone)
-      and not reader.identity().is_empty()
+      and reader.has_name()
       and reader.name.char_count() <= 40
-      and stone.readings.all(reading => reading.reader.identity() != reader.identity())
-      and stone.readings.all(reading => reading.signature().identity() != reader.identity())
+      and stone.readings.all(reading => not reading.reader.is_same_as(reader))
+      and stone.readings.all(reading => not reading.handed_in_under().is_same_as(reader))
       and typed.char_count() <= 1000
       and not marks.parse(typed).is_empty())
 
   if not @stones.has(id) { return :stone_is_gone }
-  if reader.identity().is_empty() { return :no_name }
+  if not reader.has_name() { return :no_name }
   if reader.name.char_count() > longest_name { return :long_name }
-  if @has_read(id, reader) { return :already_read }
+  if @has_read_under_either_name(id, reader) { return :already_read }
   if typed.char_count() > longest_reading { return :long_reading }
   if marks.parse(typed).is_empty() { :nothing_typed } else { none }
 }
 
-// A name that the keeper has changed still counts, since its reader may well give it again.
-pub fn Board.has_read(self, id: Int, reader: Reader) -> Bool {
+// The name that a reading was handed in under still counts once the keeper has changed it, since
+// its reader may well give it again.
+pub fn Board.has_read_under_either_name(self, id: Int, reader: Reader) -> Bool {
   stone = @stones.get(id) else return false
-  @credits(id, reader)
-    or stone.readings.any(reading => reading.signature().identity() == reader.identity())
+  @has_read_under_current_name(id, reader)
+    or stone.readings.any(reading => reading.handed_in_under().is_same_as(reader))
 }
 
-// Whether one of the stone's readings has this name now.
-fn Board.credits(self, id: Int, reader: Reader) -> Bool {
+fn Board.has_read_under_current_name(self, id: Int, reader: Reader) -> Bool {
   stone = @stones.get(id) else return false
-  stone.readings.any(reading => reading.reader.identity() == reader.identity())
+  stone.readings.any(reading => reading.reader.is_same_as(reader))
 }
 
 // The name that's now on a receipt's reading, since the keeper may have changed it in another tab.
 // An old board may have two that were handed in under one name, and then it's the later.
-pub fn Board.holder(self, receipt: Receipt) -> Reader? {
+pub fn Board.current_name(self, receipt: Receipt) -> Reader? {
   claim (result is not none) == @was_handed_in(receipt)
 
   stone = try @stones.get(receipt.id)
-  given = receipt.reader.identity()
-  stone.readings.last_where(reading => reading.signature().identity() == given)?.reader
+  stone.readings.last_where(reading => reading.handed_in_under().is_same_as(receipt.reader))?.reader
 }
 
 spec fn Board.was_handed_in(self, receipt: Receipt) -> Bool {
   @stones.get(receipt.id) is some(stone)
-    and stone.readings.any(reading => reading.signature().identity() == receipt.reader.identity())
+    and stone.readings.any(reading => reading.handed_in_under().is_same_as(receipt.reader))
 }
 
 pub fn Board.readings(self, receipt: Receipt) -> List<Reading>? {
   // A visitor gets a stone's readings only once their own is among them.
   claim if result is some(readings) {
     readings == @stones[receipt.id].readings
-      and readings.any(reading => reading.signature().identity() == receipt.reader.identity())
+      and readings.any(reading => reading.handed_in_under().is_same_as(receipt.reader))
   }
 
   claim (result is not none) == @was_handed_in(receipt)
 
-  if @holder(receipt) is not none { @stones[receipt.id].readings } else { none }
+  if @current_name(receipt) is not none { @stones[receipt.id].readings } else { none }
 }
 
 pub fn Board.contribution(self, receipt: Receipt) -> Contribution? {
   claim (result is not none) == @was_handed_in(receipt)
 
-  (holder, readings) = (try @holder(receipt), try @readings(receipt))
-  without = study.of(readings.filter(reading => reading.reader != holder))
+  // The name comes from their reading, so it finds that one exactly, with no need for `is_same_as`.
+  (theirs, readings) = (try @current_name(receipt), try @readings(receipt))
+  without = study.of(readings.filter(reading => reading.reader != theirs))
   Contribution {
     stage_without: closures.stage_of(without, @stones[receipt.id].closures),
     letters_gained: study.of(readings).agreed_letters() - without.agreed_letters(),
@@ -259,6 +258,8 @@ pub fn Board.records(self, key: Key) -> List<Record> {
 }
 
 // The keeper can stop a reading from counting, as when it's of the wrong stone, but can't edit it.
+// `reader` is copied from the record and never typed, so it's compared exactly. If another tab has
+// changed it since, even just its capitals, nothing happens.
 pub fn Board.set_aside(edit self, _key: Key, id: Int, reader: Reader, is_set_aside: Bool) {
   claim every other, stone in old @stones {
     @stones.get(other) is some(now) and has_same_words(now.readings, stone.readings)
@@ -285,7 +286,9 @@ pub fn Board.set_aside(edit self, _key: Key, id: Int, reader: Reader, is_set_asi
 
 spec fn has_same_words(a: [Reading], b: [Reading]) -> Bool {
   a.size == b.size and every i in 0..a.size {
-    a[i].reader == b[i].reader and a[i].signature() == b[i].signature() and a[i].typed == b[i].typed
+    a[i].reader == b[i].reader
+      and a[i].handed_in_under() == b[i].handed_in_under()
+      and a[i].typed == b[i].typed
   }
 }
 
@@ -340,7 +343,7 @@ spec fn only_closures_differ(now: Map<Int, Stone>, before: Map<Int, Stone>, id: 
 pub fn Board.rename(edit self, _key: Key, change: Renaming) -> Int {
   spec theirs = (old self).readings_by(change.from)
   claim succeeds
-    == (not change.to.identity().is_empty()
+    == (change.to.has_name()
       and change.to.name.char_count() <= 40
       and theirs > 0
       and every _, stone in old @stones { not has_both_names(stone.readings, change) })
@@ -354,7 +357,7 @@ pub fn Board.rename(edit self, _key: Key, change: Renaming) -> Int {
     }
   }
 
-  if change.to.identity().is_empty() { fail KeeperRefusal.no_name }
+  if not change.to.has_name() { fail KeeperRefusal.no_name }
   if change.to.name.char_count() > longest_name { fail KeeperRefusal.long_name }
   count = @readings_by(change.from)
   if count == 0 { fail KeeperRefusal.name_is_gone }
@@ -383,9 +386,9 @@ pub fn Board.rename(edit self, _key: Key, change: Renaming) -> Int {
 
 // Nobody has two readings of one stone, so it's enough to count their stones.
 fn Board.readings_by(self, reader: Reader) -> Int {
-  claim (result > 0) == any id, _ in @stones { @credits(id, reader) }
+  claim (result > 0) == any id, _ in @stones { @has_read_under_current_name(id, reader) }
 
-  @stones.keys().count(id => @credits(id, reader))
+  @stones.keys().count(id => @has_read_under_current_name(id, reader))
 }
 
 fn clashes(readings: [Reading], change: Renaming) -> Bool {
@@ -393,15 +396,13 @@ fn clashes(readings: [Reading], change: Renaming) -> Bool {
 
   not change.is_for(change.to)
     and readings.any(reading => change.is_for(reading.reader))
-    and readings.any(reading => reading.reader.identity() == change.to.identity())
+    and readings.any(reading => reading.reader.is_same_as(change.to))
 }
 
 spec fn has_both_names(readings: [Reading], change: Renaming) -> Bool {
   any i, a in readings {
     any j, b in readings {
-      i != j
-        and a.reader.identity() == change.from.identity()
-        and b.reader.identity() == change.to.identity()
+      i != j and a.reader.is_same_as(change.from) and b.reader.is_same_as(change.to)
     }
   }
 }

@@ -169,11 +169,11 @@ pub fn Collation.voices(self, column: Int) -> List<Voice> { voices_in(@rows, col
 // The order can decide the alignment and which rival comes first, so a change of name mustn't move
 // a reading.
 fn precedence(reading: Reading) -> (Int, Text) {
-  (-reading.marks().count(mark => mark.sign is :letter(_)), reading.signature().identity())
+  (-reading.marks().count(mark => mark.sign is :letter(_)), reading.handed_in_under().identity())
 }
 
 pub proof fn precedence_outlasts_a_name(reading: Reading, reader: Reader) {
-  claim precedence(reading.credited_to(reader)) == precedence(reading)
+  claim precedence(reading.renamed_to(reader)) == precedence(reading)
 }
 
 fn rows_for(readings: [Reading]) -> List<Row> {

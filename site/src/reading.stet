@@ -10,20 +10,33 @@ pub fn Reader.identity(self) -> Text {
   unicode.split_where(unicode.name_key(@name), c => not unicode.is_word_char(c)).join("")
 }
 
-// `typed` is kept exactly as it was typed. A reading that the keeper sets aside counts for nothing.
-// `first_reader` is none until the keeper changes the name, and then has the one that was given.
+pub fn Reader.is_same_as(self, other: Reader) -> Bool {
+  claim result == (@identity() == other.identity())
+
+  @identity() == other.identity()
+}
+
+// A name needs a letter or a figure.
+pub fn Reader.has_name(self) -> Bool {
+  claim result == not @identity().is_empty()
+
+  not @identity().is_empty()
+}
+
+// `reader` is the current name, which the keeper can change. `typed` is kept exactly as it was
+// typed. A reading that the keeper sets aside counts for nothing.
 pub data Reading is Json {
   reader: Reader,
   typed: Text,
   is_set_aside: Bool = false,
-  first_reader: Reader? = none,
+  first_reader: Reader? = none,  // Saved boards have this key. Read it by `handed_in_under`.
 }
 
-// The name that it was handed in under, which never changes and is never shown.
-pub fn Reading.signature(self) -> Reader { @first_reader else @reader }
+// This name never changes, and is never shown. It's only stored once the keeper changes the other.
+pub fn Reading.handed_in_under(self) -> Reader { @first_reader else @reader }
 
-pub fn Reading.credited_to(self, reader: Reader) -> Reading {
-  Reading { ..self, reader, first_reader: @signature() }
+pub fn Reading.renamed_to(self, reader: Reader) -> Reading {
+  Reading { ..self, reader, first_reader: @handed_in_under() }
 }
 
 pub fn Reading.marks(self) -> List<Mark> { marks.parse(@typed) }

@@ -5,10 +5,10 @@ import ./study { Flag }
 
 pub data Renaming { from: Reader, to: Reader }
 
-pub fn Renaming.is_for(self, reader: Reader) -> Bool { reader.identity() == @from.identity() }
+pub fn Renaming.is_for(self, reader: Reader) -> Bool { reader.is_same_as(@from) }
 
 pub fn Renaming.reading(self, reading: Reading) -> Reading {
-  if @is_for(reading.reader) { reading.credited_to(@to) } else { reading }
+  if @is_for(reading.reader) { reading.renamed_to(@to) } else { reading }
 }
 
 // One that no longer applies is renamed too, since its flag may come back.
@@ -24,7 +24,7 @@ pub spec fn Renaming.is_made_in_reading(self, now: Reading, before: Reading) -> 
   now.reader == @reader_after(before.reader)
     and now.typed == before.typed
     and now.is_set_aside == before.is_set_aside
-    and now.signature() == before.signature()
+    and now.handed_in_under() == before.handed_in_under()
 }
 
 pub spec fn Renaming.is_made_in_closure(self, now: Closure, before: Closure) -> Bool {
@@ -42,5 +42,5 @@ pub spec fn Renaming.is_made_in_flag(self, now: Flag, before: Flag) -> Bool {
 }
 
 pub spec fn Renaming.reader_after(self, reader: Reader) -> Reader {
-  if reader.identity() == @from.identity() { @to } else { reader }
+  if reader.is_same_as(@from) { @to } else { reader }
 }

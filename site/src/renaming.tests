@@ -75,7 +75,7 @@ test "a change of name alters only the name, or is refused and alters nothing" (
       :hand_in(stone, name, text) => {
         (record, reader) = (board.records(key)[stone % 3], spelled(name))
         is_taken = is_in(record, reader) or handed_in.has((record.id, person(reader)))
-        expect board.has_read(record.id, reader) == is_taken
+        expect board.has_read_under_either_name(record.id, reader) == is_taken
         if is_taken { continue }
         _ = board.submit(record.id, reader, texts[Int(text) % texts.size])
         handed_in.add((record.id, person(reader)))

@@ -8,7 +8,7 @@ const tries = 3
 pub data Draft { name: Text = "", typed: Text = "" }
 
 // A name that's only spaces or punctuation couldn't bring it back.
-pub fn Draft.has_name(self) -> Bool { not identity_of(@name).is_empty() }
+pub fn Draft.has_name(self) -> Bool { Reader { name: @name }.has_name() }
 
 pub type Sheet {
   draft: Draft,

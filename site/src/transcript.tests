@@ -171,13 +171,13 @@ test "a hash, and the word unreadable, aren't agreed as part of the inscription"
 test "rivals keep their order however often a reader's name is changed" {
   var given = readings(["48", "43"])
   for name in ["Wyn", "Zoe", "Abe"] {
-    given[0] = given[0].credited_to(reading.Reader { name })
+    given[0] = given[0].renamed_to(reading.Reader { name })
     expect bracketed(transcribe(collation.collate(given))) == "4[8/3]"
   }
 }
 
 test "a transcription is the same when its readers swap names" (picks: List<List<u8>>) {
   given = generated_readings(picks)
-  swapped = List.filled_by(given.size, i => given[i].credited_to(given[given.size - 1 - i].reader))
+  swapped = List.filled_by(given.size, i => given[i].renamed_to(given[given.size - 1 - i].reader))
   expect transcribe(collation.collate(swapped)) == transcribe(collation.collate(given))
 }

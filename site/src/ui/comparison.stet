@@ -9,10 +9,11 @@ import ./saved
 import ./visit
 
 pub view Comparison(card: Card, receipt: Receipt) {
-  live you = saved.holder(receipt) else receipt.reader
+  live you = saved.current_name(receipt) else receipt.reader
   live readings = saved.readings(receipt) else []
   live found = study.of(@readings)
-  live next = queue.next(saved.cards.filter(other => not saved.has_read(other.id, @you)))
+  live next =
+    queue.next(saved.cards.filter(other => not saved.has_read_under_either_name(other.id, @you)))
 
   <header class="screen-header">
     <hgroup>

@@ -31,9 +31,11 @@ pub fn refusal(id: Int, reader: Reader, typed: Str) -> VisitorRefusal? {
   @board.refusal(id, reader, typed)
 }
 
-pub fn has_read(id: Int, reader: Reader) -> Bool { @board.has_read(id, reader) }
+pub fn has_read_under_either_name(id: Int, reader: Reader) -> Bool {
+  @board.has_read_under_either_name(id, reader)
+}
 
-pub fn holder(receipt: Receipt) -> Reader? { @board.holder(receipt) }
+pub fn current_name(receipt: Receipt) -> Reader? { @board.current_name(receipt) }
 
 pub fn readings(receipt: Receipt) -> List<Reading>? { @board.readings(receipt) }
 
