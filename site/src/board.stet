@@ -12,7 +12,7 @@ import ./doubts { Doubt }
 import ./lock { Key }
 import ./marks
 import ./places { Place }
-import ./reading { Reader, Reading }
+import ./reading { Reader, Reading, same_reader }
 import ./refusals { KeeperRefusal, VisitorRefusal }
 import ./renaming { Renaming }
 import ./study { Flag, Stage, Study }

@@ -10,18 +10,13 @@ pub fn Reader.identity(self) -> Text {
   unicode.split_where(unicode.name_key(@name), c => not unicode.is_word_char(c)).join("")
 }
 
-pub fn Reader.is_same_as(self, other: Reader) -> Bool {
-  claim result == (@identity() == other.identity())
+pub fn Reader.is_same_as(self, other: Reader) -> Bool { @identity() == other.identity() }
 
-  @identity() == other.identity()
-}
+// Claims say it in this word of their own, so that they would catch a slip in `is_same_as`.
+pub spec fn same_reader(a: Reader, b: Reader) -> Bool { a.identity() == b.identity() }
 
 // A name needs a letter or a figure.
-pub fn Reader.has_name(self) -> Bool {
-  claim result == not @identity().is_empty()
-
-  not @identity().is_empty()
-}
+pub fn Reader.has_name(self) -> Bool { not @identity().is_empty() }
 
 // `reader` is the current name, which the keeper can change. `typed` is kept exactly as it was
 // typed. A reading that the keeper sets aside counts for nothing.

@@ -1,6 +1,6 @@
 // A change of name, as the keeper makes it, and what it does to a reading and to a closure.
 import ./closures { Closure, Subject }
-import ./reading { Reader, Reading }
+import ./reading { Reader, Reading, same_reader }
 import ./study { Flag }
 
 pub data Renaming { from: Reader, to: Reader }
@@ -42,5 +42,5 @@ pub spec fn Renaming.is_made_in_flag(self, now: Flag, before: Flag) -> Bool {
 }
 
 pub spec fn Renaming.reader_after(self, reader: Reader) -> Reader {
-  if reader.is_same_as(@from) { @to } else { reader }
+  if same_reader(reader, @from) { @to } else { reader }
 }

@@ -7,7 +7,9 @@ pub fn Board.submit(edit self, id: Int, reader: Reader, typed: Str) -> Receipt {
 
   // No stone takes two readings that were handed in under one name, whatever has changed since.
   claim if succeeds {
-    every earlier in (old @stones)[id].readings { not earlier.handed_in_under().is_same_as(reader) }
+    every earlier in (old @stones)[id].readings {
+      not same_reader(earlier.handed_in_under(), reader)
+    }
   }
 
   // The reading is kept exactly as it was typed, and no other reading is touched.
@@ -29,10 +31,10 @@ pub fn Board.refusal(self, id: Int, reader: Reader, typed: Str) -> VisitorRefusa
   // Any new reader's reading is taken, if it has a mark in it and isn't too long.
   claim (result is none)
     == (@stones.get(id) is some(stone)
-      and reader.has_name()
+      and not reader.identity().is_empty()
       and reader.name.char_count() <= 40
-      and stone.readings.all(reading => not reading.reader.is_same_as(reader))
-      and stone.readings.all(reading => not reading.handed_in_under().is_same_as(reader))
+      and stone.readings.all(reading => not same_reader(reading.reader, reader))
+      and stone.readings.all(reading => not same_reader(reading.handed_in_under(), reader))
       and typed.char_count() <= 1000
       and not marks.parse(typed).is_empty())
 

@@ -5,7 +5,7 @@ part of board
 pub fn Board.rename(edit self, _key: Key, change: Renaming) -> Int {
   spec theirs = (old self).readings_by(change.from)
   claim succeeds
-    == (change.to.has_name()
+    == (not change.to.identity().is_empty()
       and change.to.name.char_count() <= 40
       and theirs > 0
       and every _, stone in old @stones { not has_both_names(stone.readings, change) })
@@ -64,7 +64,7 @@ fn clashes(readings: [Reading], change: Renaming) -> Bool {
 spec fn has_both_names(readings: [Reading], change: Renaming) -> Bool {
   any i, a in readings {
     any j, b in readings {
-      i != j and a.reader.is_same_as(change.from) and b.reader.is_same_as(change.to)
+      i != j and same_reader(a.reader, change.from) and same_reader(b.reader, change.to)
     }
   }
 }

@@ -18,14 +18,14 @@ pub fn Board.current_name(self, receipt: Receipt) -> Reader? {
 
 spec fn Board.was_handed_in(self, receipt: Receipt) -> Bool {
   @stones.get(receipt.id) is some(stone)
-    and stone.readings.any(reading => reading.handed_in_under().is_same_as(receipt.reader))
+    and stone.readings.any(reading => same_reader(reading.handed_in_under(), receipt.reader))
 }
 
 pub fn Board.readings(self, receipt: Receipt) -> List<Reading>? {
   // A visitor gets a stone's readings only once their own is among them.
   claim if result is some(readings) {
     readings == @stones[receipt.id].readings
-      and readings.any(reading => reading.handed_in_under().is_same_as(receipt.reader))
+      and readings.any(reading => same_reader(reading.handed_in_under(), receipt.reader))
   }
 
   claim (result is not none) == @was_handed_in(receipt)
