@@ -1,7 +1,7 @@
-import ./helpers { generated_readings, readings }
+import ./helpers { generated_readings, study_of }
 
-fn sizes(texts: [Str]) -> List<(Int, Int)> {
-  of(study.of(readings(texts))).map(band => (band.line, band.slots.size))
+fn sizes(texts: [Text]) -> List<(Int, Int)> {
+  of(study_of(texts)).map(band => (band.line, band.slots.size))
 }
 
 test "a long line takes several bands" {

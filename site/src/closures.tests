@@ -1,14 +1,12 @@
-import ./helpers
-
-fn studied(texts: [Str]) -> Study { study.of(helpers.readings(texts)) }
+import ./helpers { study_of }
 
 fn closing_all(found: Study) -> List<Closure> {
   subjects_in(found).map(subject => Closure { subject, date: helpers.day, note: "" })
 }
 
 // The keeper closes all that the first readings give. What's open once there are the second?
-fn open_after(first: [Str], second: [Str]) -> List<Text> {
-  still_open(studied(second), closing_all(studied(first))).map(reason => reason.heading())
+fn open_after(first: [Text], second: [Text]) -> List<Text> {
+  still_open(study_of(second), closing_all(study_of(first))).map(reason => reason.heading())
 }
 
 test "a place stays closed whoever typed it, and once it's probably lost" {
@@ -21,8 +19,8 @@ test "a place stays closed if the rest of its line gets longer" {
 }
 
 test "a place is open if its words are written in any other way" {
-  first: [Str] = ["DIED 1848", "DIED 1843"]
-  seconds: [[Str]] = [
+  first: [Text] = ["DIED 1848", "DIED 1843"]
+  seconds: [[Text]] = [
     ["DIED 1848", "DIED 1845"],
     ["DIED 1843", "DIED 1848"],
     ["DIED 1848", "DIED 184?"],
@@ -34,7 +32,7 @@ test "a place is open if its words are written in any other way" {
 }
 
 test "the same words are open on another line, or further along" {
-  first: [Str] = ["ANN L?E", "ANN L?E"]
+  first: [Text] = ["ANN L?E", "ANN L?E"]
   expect open_after(first, ["HERE\nANN L?E", "HERE\nANN L?E"])
     == ["Line 2, word 2, letter 2: nobody has made it out"]
   expect open_after(first, ["OUR ANN L?E", "OUR ANN L?E"])
@@ -49,21 +47,21 @@ test "a flag is open if its wording or its source is different" {
 
   var readings = helpers.readings(["30 Feb 1839", "30 Feb 1839"])
   readings[0].is_set_aside = true
-  by_ada = closing_all(studied(["30 Feb 1839"]))
+  by_ada = closing_all(study_of(["30 Feb 1839"]))
   expect still_open(study.of(readings), by_ada).map(reason => reason.detail())
     == ["In the reading by Ben: There was no 30 February 1839."]
   expect lapsed(study.of(readings), by_ada) == by_ada
 }
 
 test "one closure covers a flag that a stone has twice, and both are listed as closed" {
-  found = studied(["30 Feb 1839 and 30 Feb 1839", "30 Feb 1839 and 30 Feb 1839"])
+  found = study_of(["30 Feb 1839 and 30 Feb 1839", "30 Feb 1839 and 30 Feb 1839"])
   closures = closing_all(found)[..1]
   expect found.flags.size == 2 and closed(found, closures).size == 2
   expect still_open(found, closures).is_empty() and lapsed(found, closures).is_empty()
 }
 
 test "a stone is closed with gaps once all its places are closed, whatever its flags" {
-  found = studied(["A?N\n30 Feb 1839\nL?E", "A?N\n30 Feb 1839\nL?E"])
+  found = study_of(["A?N\n30 Feb 1839\nL?E", "A?N\n30 Feb 1839\nL?E"])
   [flag, first, second] = closing_all(found) else panic("it has a flag and two places")
   expect stage_of(found, [flag, first]) == :disputed
   expect stage_of(found, [first, second]) == :closed_with_gaps

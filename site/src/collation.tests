@@ -1,7 +1,7 @@
 import ./helpers { generated_readings, readings }
 
 // Writes an agreed letter as itself, a doubtful column as "*" and an empty one as "-".
-fn outcome(collation: Collation) -> Text {
+fn drawn(collation: Collation) -> Text {
   var text = ""
   for verdict in collation.verdicts {
     text.push_char(match verdict {
@@ -14,48 +14,49 @@ fn outcome(collation: Collation) -> Text {
   text
 }
 
-fn outcome_of(texts: [Str]) -> Text { outcome(collate(readings(texts))) }
+fn verdicts_for(texts: [Text]) -> Text { drawn(collate(readings(texts))) }
 
 test "only the letters that two people saw are agreed" {
-  expect outcome_of([]) == ""
-  expect outcome_of(["Ann"]) == "***"
-  expect outcome_of(["ANN 1843", "ann 1848"]) == "ANN184*"
-  expect outcome_of(["A?N", "A?N"]) == "A*N"
-  expect outcome_of(["JOHN S…", "…N SMITH"]) == "***NS****"
+  expect verdicts_for([]) == ""
+  expect verdicts_for(["Ann"]) == "***"
+  expect verdicts_for(["ANN 1843", "ann 1848"]) == "ANN184*"
+  expect verdicts_for(["A?N", "A?N"]) == "A*N"
+  expect verdicts_for(["JOHN S…", "…N SMITH"]) == "***NS****"
 }
 
 test "three partial readings can add up to a whole" {
-  expect outcome_of(["…ARY HOLT", "MA?? HOLT", "MARY H…"]) == "MARYHOLT"
+  expect verdicts_for(["…ARY HOLT", "MA?? HOLT", "MARY H…"]) == "MARYHOLT"
 }
 
 test "two readers outvote a stray letter, and three a word that isn't there" {
-  expect outcome_of(["ANNE HOLT", "ANN HOLT"]) == "ANN*HOLT"
-  expect outcome_of(["ANNE HOLT", "ANN HOLT", "ANN HOLT"]) == "ANN-HOLT"
-  expect outcome_of(["IN LOVING MEMORY", "IN MEMORY", "IN MEMORY"]) == "IN******MEMORY"
-  expect outcome_of(["IN LOVING MEMORY", "IN MEMORY", "IN MEMORY", "IN MEMORY"]) == "IN------MEMORY"
+  expect verdicts_for(["ANNE HOLT", "ANN HOLT"]) == "ANN*HOLT"
+  expect verdicts_for(["ANNE HOLT", "ANN HOLT", "ANN HOLT"]) == "ANN-HOLT"
+  expect verdicts_for(["IN LOVING MEMORY", "IN MEMORY", "IN MEMORY"]) == "IN******MEMORY"
+  expect verdicts_for(["IN LOVING MEMORY", "IN MEMORY", "IN MEMORY", "IN MEMORY"])
+    == "IN------MEMORY"
 }
 
 test "two people who stop early don't erase the line that a third read" {
-  expect outcome_of(["ANN\nRIP", "ANN", "ANN"]) == "ANN***"
-  expect outcome_of(["ANN\nREST", "ANN", "ANN"]) == "ANN****"
-  expect outcome_of(["ANN\nAGED 9\nRIP", "ANN\nRIP", "ANN\nRIP"]) == "ANN*****RIP"
+  expect verdicts_for(["ANN\nRIP", "ANN", "ANN"]) == "ANN***"
+  expect verdicts_for(["ANN\nREST", "ANN", "ANN"]) == "ANN****"
+  expect verdicts_for(["ANN\nAGED 9\nRIP", "ANN\nRIP", "ANN\nRIP"]) == "ANN*****RIP"
 }
 
 test "three letters at the edge of a line may be a slip, but four aren't" {
-  expect outcome_of(["ANN HOLTBYE", "ANN HOLT", "ANN HOLT", "ANN HOLT"]) == "ANNHOLT---"
-  expect outcome_of(["ANN HOLTBURY", "ANN HOLT", "ANN HOLT", "ANN HOLT"]) == "ANNHOLT****"
-  expect outcome_of(["HOLTBURY ANN", "HOLT ANN", "HOLT ANN", "HOLT ANN"]) == "HOLT----ANN"
+  expect verdicts_for(["ANN HOLTBYE", "ANN HOLT", "ANN HOLT", "ANN HOLT"]) == "ANNHOLT---"
+  expect verdicts_for(["ANN HOLTBURY", "ANN HOLT", "ANN HOLT", "ANN HOLT"]) == "ANNHOLT****"
+  expect verdicts_for(["HOLTBURY ANN", "HOLT ANN", "HOLT ANN", "HOLT ANN"]) == "HOLT----ANN"
 }
 
 test "miscounting worn letters isn't a vote against them" {
-  expect outcome_of(["JOHN HALE", "J?N HALE", "J?N HALE"]) == "J**NHALE"
-  expect outcome_of(["JOHN HALE", "JOHN HALE", "J?N HALE", "J?N HALE"]) == "JOHNHALE"
+  expect verdicts_for(["JOHN HALE", "J?N HALE", "J?N HALE"]) == "J**NHALE"
+  expect verdicts_for(["JOHN HALE", "JOHN HALE", "J?N HALE", "J?N HALE"]) == "JOHNHALE"
 }
 
 test "a reading that's set aside supports nothing" {
   var all = readings(["ANN", "ANN"])
   all[1].is_set_aside = true
-  expect outcome(collate(all)) == "***"
+  expect drawn(collate(all)) == "***"
 }
 
 test "the order in which people came makes no difference" (picks: List<List<u8>>) {

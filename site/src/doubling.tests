@@ -1,12 +1,10 @@
 // Letters and words that come twice running, on the stone or by a reader's slip.
-import ./helpers { outcome, readings }
+import ./helpers { outcome, readings, study_of }
 import ./marks
 import ./study
 import ./transcript
 
-fn headings(texts: [Str]) -> List<Text> {
-  study.of(readings(texts)).doubts.map(doubt => doubt.heading())
-}
+fn headings(texts: [Text]) -> List<Text> { study_of(texts).doubts.map(doubt => doubt.heading()) }
 
 test "a letter that one reader doubled is outvoted, though another left out a line" {
   for second in ["John Abbot", "...\nJohn Abbot"] {
@@ -46,22 +44,21 @@ test "a figure that one reader doubled is outvoted" {
 }
 
 test "a stretch beside a figure may hide another, so it's no vote against one" {
-  texts: [Str] = ["died 1 May 1848", "... 1 May 1848", "died 11 May 1848"]
+  texts: [Text] = ["died 1 May 1848", "... 1 May 1848", "died 11 May 1848"]
   expect outcome(texts) == "Disputed: DIED [1/-] 1 MAY 1848"
   expect headings(texts) == ["Line 1, word 2: readers differ"]
 }
 
 test "two readers of a single figure against two of a double one is a dispute" {
-  texts: [Str] = ["died 1 May 1848", "1 May 1848", "died 11 May 1848", "died 11 May 1848"]
+  texts: [Text] = ["died 1 May 1848", "1 May 1848", "died 11 May 1848", "died 11 May 1848"]
   expect outcome(texts) == "Disputed: DIED 1[1/-] MAY 1848"
   expect headings(texts) == ["Line 1, word 2, letter 2: readers differ"]
 }
 
 test "a word that one reader doubled at the edge of a line has one reader" {
-  texts: [Str] = ["Ann Lee\naged 46\nRIP", "Ann Lee\nRIP", "Ann Lee\naged 46\nRIP RIP"]
+  texts: [Text] = ["Ann Lee\naged 46\nRIP", "Ann Lee\nRIP", "Ann Lee\naged 46\nRIP RIP"]
   expect outcome(texts) == "Disputed: ANN LEE\nAGED 46\nRIP [RIP]"
-  expect study.of(readings(texts)).doubts.map(doubt => doubt.detail())
-    == ["left out (Ada, Ben) · RIP (Cy)"]
+  expect study_of(texts).doubts.map(doubt => doubt.detail()) == ["left out (Ada, Ben) · RIP (Cy)"]
 }
 
 test "two readers' single letters don't add up to a double one" {
@@ -133,8 +130,6 @@ fn copied(line: Int, text: Str, others: [Copying] = []) -> Text {
 fn may_mislead(line: Int, others: [Copying]) -> Bool {
   others.first_items(line).has(:dotted) and others.count(it => it == :left_out) >= 5
 }
-
-fn study_of(texts: [Text]) -> study.Study { study.of(readings(texts.map(text => text[..]))) }
 
 // Has a "?" for each letter that isn't agreed.
 fn agreed_text(found: study.Study) -> Text {
@@ -233,7 +228,7 @@ test "no more copies of a letter or a word are agreed than two readers each type
 }
 
 // Gives the outcomes of every way of handing in four texts under four names.
-fn outcomes_of(texts: [Str]) -> List<Text> {
+fn outcomes_of(texts: [Text]) -> List<Text> {
   [[0, 1, 2, 3], [0, 1, 3, 2], [0, 2, 1, 3]].flat_map(
     order => outcome(order.map(at => texts[at])).split_text(" or ").list().map(it => "{it}")
   )

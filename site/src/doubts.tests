@@ -1,12 +1,12 @@
 import ./helpers { generated_readings, readings }
 import ./places { Span }
 
-fn doubts_in(texts: [Str]) -> List<Doubt> {
+fn doubts_in(texts: [Text]) -> List<Doubt> {
   collated = collation.collate(readings(texts))
   find(collated, transcript.transcribe(collated))
 }
 
-fn places_in(texts: [Str]) -> List<Text> { doubts_in(texts).map(it => it.place.description()) }
+fn places_in(texts: [Text]) -> List<Text> { doubts_in(texts).map(it => it.place.description()) }
 
 test "a place names its line, its words and its letters" {
   expect places_in(["ANN HOLT", "ANN HOLT"]).is_empty()

@@ -1,5 +1,5 @@
 // Readers who take a stone's lines in different orders.
-import ./helpers { outcome, readings }
+import ./helpers { outcome, readings, study_of }
 import ./study
 import ./transcript
 
@@ -13,7 +13,7 @@ test "a line isn't agreed twice because some read down the columns and some acro
 
 test "a line isn't agreed twice because its readers have it in different places" {
   (first, second) = ("Ann Lee\ndied 1860\naged 59", "Ann Lee\naged 59\ndied 1860")
-  texts: [Str] = [first, first, second, second]
+  texts: [Text] = [first, first, second, second]
   expect outcome(texts) == "Disputed: ANN LEE\nAGED 59\nDIED 1860\n[AGED] [59]"
 
   var all = readings(texts)
@@ -27,7 +27,7 @@ test "a line isn't agreed twice just because each reader found it worn" {
 }
 
 test "three copies need one reader of all three" {
-  texts: [Str] = ["RIP\nAnn\nRIP\nJohn", "RIP\nAnn\nJohn\nRIP", "Ann\nRIP\nJohn\nRIP"]
+  texts: [Text] = ["RIP\nAnn\nRIP\nJohn", "RIP\nAnn\nJohn\nRIP", "Ann\nRIP\nJohn\nRIP"]
   expect outcome(texts) == "Disputed: RIP\nANN\nRIP\nJOHN\n[RIP]"
 }
 
@@ -110,7 +110,7 @@ test "in whatever order two pairs take the lines, none is agreed more often than
   texts = [first, second].flat_map(
     pair => [pair.worn.0, pair.worn.1].map(worn => typed_with(pair.habits, worn))
   )
-  found = study.of(readings(texts.map(text => text[..])))
+  found = study_of(texts)
   if found.stage != :agreed { return }
   for line in stone {
     if [first, second].any(pair => typed_with(pair.habits, none).lines().has(line)) {

@@ -1,5 +1,5 @@
 // Readings that have different words in one place, and how much two readers may outvote.
-import ./helpers { outcome, readings }
+import ./helpers { outcome, readings, study_of }
 import ./study
 import ./transcript
 
@@ -8,7 +8,7 @@ const died = "Ann Lee\ndied 1860"
 
 test "two readers of one line don't vote away another" {
   expect outcome([born, died, died]) == "Disputed: ANN LEE\n[D/B][I/O][E/R][D/N] 18[6/0][0/1]"
-  expect study.of(readings([born, died, died])).doubts.map(doubt => doubt.heading())
+  expect study_of([born, died, died]).doubts.map(doubt => doubt.heading())
     == ["Line 2, words 1–2: readers differ"]
   expect outcome(["Ann Lee\nRIP", "Ann Lee\naged 57", "Ann Lee\naged 57"]).starts_with("Disputed")
 }
@@ -24,7 +24,7 @@ test "a reading of both lines settles it, and so does setting the lone one aside
 }
 
 test "it takes three readers to outvote a word of three letters or more" {
-  texts: [Str] = ["Ann Mary Lee", "Ann Lee", "Ann Lee", "Ann Lee"]
+  texts: [Text] = ["Ann Mary Lee", "Ann Lee", "Ann Lee", "Ann Lee"]
   expect outcome(texts[..3]) == "Disputed: ANN [-/M][-/A][-/R][-/Y] LEE"
   expect outcome(texts) == "Agreed: ANN LEE"
 }
@@ -83,6 +83,6 @@ test "if readers only skip lines, a card that's agreed has every line that anyon
     lines.join("\n")
   })
 
-  found = study.of(readings(texts.map(text => text[..])))
+  found = study_of(texts)
   if found.stage == :agreed { expect transcript.bracketed(found.spots) == stone.join("\n") }
 }

@@ -1,60 +1,58 @@
 import time
-import ./helpers { readings }
-
-fn study(texts: [Str]) -> Study { of(readings(texts)) }
+import ./helpers { study_of }
 
 test "a card moves on as its readings come in, and can move back" {
-  texts: [Str] = ["AGED 38", "AGED 33", "AGED 38", "AGED 33"]
-  expect List.filled_by(5, count => study(texts[..count]).stage)
+  texts: [Text] = ["AGED 38", "AGED 33", "AGED 38", "AGED 33"]
+  expect List.filled_by(5, count => study_of(texts[..count]).stage)
     == [:unread, :read_once, :disputed, :agreed, :disputed]
 }
 
 test "people who all find a stone illegible haven't agreed it" {
-  expect study(["…", "…", "…"]).stage == :disputed
-  expect study(["ANN ?", "ANN ?", "ANN ?"]).stage == :disputed
+  expect study_of(["…", "…", "…"]).stage == :disputed
+  expect study_of(["ANN ?", "ANN ?", "ANN ?"]).stage == :disputed
 }
 
 test "the share that's agreed is rounded down" {
-  expect study([]).agreed_percent() == 0
-  expect study(["ANN"]).agreed_percent() == 0
-  expect study(["ANN", "AN?"]).agreed_percent() == 66
+  expect study_of([]).agreed_percent() == 0
+  expect study_of(["ANN"]).agreed_percent() == 0
+  expect study_of(["ANN", "AN?"]).agreed_percent() == 66
 }
 
 test "dates that don't add up are flagged, and stay as they're carved" {
-  found = study(["1801-1860 aged 39", "1801-1860 aged 39", "1801-1860 aged 59"])
+  found = study_of(["1801-1860 aged 39", "1801-1860 aged 39", "1801-1860 aged 59"])
   expect found.stage == :agreed
   expect transcript.bracketed(found.spots) == "1801 1860 AGED 39"
   expect found.flags.map(flag => flag.reader) == [none]
 }
 
 test "adding up doesn't settle a dispute" {
-  found = study(["1801-1860 aged 59", "1801-1860 aged 39"])
+  found = study_of(["1801-1860 aged 59", "1801-1860 aged 39"])
   expect transcript.bracketed(found.spots) == "1801 1860 AGED [5/3]9"
   expect found.findings.map(finding => finding.outcome) == [:unchecked]
   expect found.flags.map(flag => flag.reader) == ["Ben"]
 }
 
 test "a year that's in dispute isn't replaced by another on the stone" {
-  texts: [Str] = [
+  texts: [Text] = [
     "born 1801 married 1825 died 1860 aged 59",
     "born 1800 married 1825 died 1860 aged 59",
   ]
-  expect study(texts).flags.is_empty()
+  expect study_of(texts).flags.is_empty()
 }
 
 test "a first reading's dates are checked at once" {
-  expect study(["1801-1860 aged 39"]).flags.map(flag => flag.reader) == ["Ada"]
+  expect study_of(["1801-1860 aged 39"]).flags.map(flag => flag.reader) == ["Ada"]
 }
 
 test "a slip that has been outvoted is no longer flagged" {
-  expect study(["1801-1860 aged 39", "1801-1860 aged 59", "1801-1860 aged 59"]).flags.is_empty()
+  expect study_of(["1801-1860 aged 39", "1801-1860 aged 59", "1801-1860 aged 59"]).flags.is_empty()
 }
 
 test "a stray space in a second reading doesn't take the flag away" {
-  found = study(["1801-1860 aged 40", "1801-18 60 aged 40"])
+  found = study_of(["1801-1860 aged 40", "1801-18 60 aged 40"])
   expect found.stage == :agreed
   expect found.flags.map(flag => flag.text)
-    == study(["1801-1860 aged 40"]).flags.map(flag => flag.text)
+    == study_of(["1801-1860 aged 40"]).flags.map(flag => flag.text)
 }
 
 test "a second reading of the same letters keeps each flag, however it's spaced" (
@@ -68,14 +66,14 @@ test "a second reading of the same letters keeps each flag, however it's spaced"
     respaced = "{before}{after.strip_prefix(" ") else " {after}"}"
   }
 
-  (once, twice) = (study([typed]), study([typed, respaced]))
+  (once, twice) = (study_of([typed]), study_of([typed, respaced]))
   expect once.flags.size == 2 and twice.stage == :agreed
   for flag in once.flags { expect twice.flags.any(it => it.text == flag.text) }
 }
 
 test "a reader's spacing isn't used where they couldn't see it" {
   for partial in ["1801-1860 aged ... 9", "9"] {
-    expect study(["1801-1860 aged 59", "1801-1860 aged 59", partial]).flags.is_empty()
+    expect study_of(["1801-1860 aged 59", "1801-1860 aged 59", partial]).flags.is_empty()
   }
 }
 
@@ -93,7 +91,7 @@ test "a typed age is flagged just if it's wrong, and the letters stay as they we
   if age < 0 { return }
 
   typed = "BORN {date_text(born)}\nDIED {date_text(died)}\nAGED {age}"
-  (once, twice) = (study([typed]), study([typed, typed]))
+  (once, twice) = (study_of([typed]), study_of([typed, typed]))
   expect once.flags.map(flag => flag.source())
     == if error == 0 { [] } else { ["In the reading by Ada"] }
   expect twice.flags.map(flag => flag.source())
@@ -146,7 +144,7 @@ test "three readers who slip in different words recover the whole stone" (
   })
 
   // Each Z loses by two to one, and stays in doubt if its reader typed three or more.
-  found = study(texts.map(text => text[..]))
+  found = study_of(texts)
   strays = texts.map(text => text.bytes.count(byte => byte == 'Z'))
   expect found.spots.count(spot => not spot.is_agreed()) == strays.filter(count => count >= 3).sum()
   expect transcript.bracketed(found.spots).replace("[-/Z]", "").replace("/Z]", "").replace("[", "")
@@ -154,12 +152,12 @@ test "three readers who slip in different words recover the whole stone" (
 }
 
 test "two slips side by side don't lose a figure that two readers saw" {
-  found = study(["MARCH 181 AGED 9 YEARS", "MARCH 1811 AED 9 YEARS", "MRCH 1811 AGED 9 YARS"])
+  found = study_of(["MARCH 181 AGED 9 YEARS", "MARCH 1811 AED 9 YEARS", "MRCH 1811 AGED 9 YARS"])
   expect transcript.bracketed(found.spots) == "MARCH 1811 AGED 9 YEARS"
 }
 
 test "a figure isn't mistaken for the end of the word before it" {
-  found = study(["AGD 111 YEARS OLD", "AGED 11 YEARS OLD", "AGED 111 YARS OD"])
+  found = study_of(["AGD 111 YEARS OLD", "AGED 11 YEARS OLD", "AGED 111 YARS OD"])
   expect transcript.bracketed(found.spots) == "AGED 111 YEARS OLD"
 }
 
@@ -190,16 +188,16 @@ test "readers who leave out lines, or the ends of lines, erase nothing that anot
   part = set_out(lines.map(line => line.excerpts.0.of(line.words())))
   other_part = set_out(lines.map(line => line.excerpts.1.of(line.words())))
 
-  texts: [Str] = [whole, part, part, other_part]
-  for found in [study(texts[..3]), study(texts)] {
+  texts: [Text] = [whole, part, part, other_part]
+  for found in [study_of(texts[..3]), study_of(texts)] {
     expect transcript.bracketed(found.spots).replace("[", "").replace("]", "") == whole
   }
 
-  expect study(texts[..3]).agreed_letters() == marks.parse(part).size
+  expect study_of(texts[..3]).agreed_letters() == marks.parse(part).size
 }
 
 test "a stretch doesn't pull the word after it onto someone's stray letter" {
-  found = study(["W… DIED A… 11", "WHO DZIED AGED 111", "WHO DIED AGED 111"])
+  found = study_of(["W… DIED A… 11", "WHO DZIED AGED 111", "WHO DIED AGED 111"])
   expect transcript.bracketed(found.spots) == "WHO DIED AGED 111"
 }
 
@@ -232,12 +230,12 @@ test "any illegible mark, anywhere, stays in the transcription and holds the car
   shown = if worn is :letters(_, more) { "?".repeat(1 + more.size) } else { "…" }
   for frame in ["%", "% LEE", "ANN % LEE", "ANN\n%\nLEE", "ANN %EE", "ANN %"] {
     typed = frame.replace("%", worn.typed())
-    found = study([typed, typed])
+    found = study_of([typed, typed])
     expect found.stage == :disputed
     expect transcript.bracketed(found.spots) == frame.replace("%", "[{shown}]")
   }
 
   // After a letter, a first dot may be a full stop, which only adds a space.
   typed = "18{worn.typed()}"
-  expect transcript.bracketed(study([typed, typed]).spots).replace(" ", "") == "18[{shown}]"
+  expect transcript.bracketed(study_of([typed, typed]).spots).replace(" ", "") == "18[{shown}]"
 }

@@ -1,7 +1,7 @@
 import ./helpers { generated_readings, outcome, readings }
 import ./reading
 
-fn combined(texts: [Str]) -> Text { bracketed(transcribe(collation.collate(readings(texts)))) }
+fn combined(texts: [Text]) -> Text { bracketed(transcribe(collation.collate(readings(texts)))) }
 
 test "everything that isn't agreed is in brackets" {
   expect combined([]) == ""
@@ -152,7 +152,7 @@ test "an accent on an illegible mark isn't agreed as a letter" {
 }
 
 test "a year that ends in two hyphens is worn, and no vote against its figures" {
-  texts: [Str] = ["died 18--", "died 18--", "died 1860", "died 1860"]
+  texts: [Text] = ["died 18--", "died 18--", "died 1860", "died 1860"]
   expect outcome(texts[..2]) == "Disputed: DIED 18[…]"
   expect outcome(texts[..3]) == "Disputed: DIED 18[60]"
   expect outcome(texts) == "Agreed: DIED 1860"
