@@ -33,8 +33,7 @@ test "a stone is closed with gaps once its last place is closed, and its letters
   expect tab.is_visible("Show all 8")
   expect tab.texts(css(".summary"))
     == ["2 of 9 stones agreed, 1 closed with gaps, from 14 readings"]
-  tab.click("Download the transcriptions")
-  expect tab.downloads()[0].text().contains("""
+  expect transcriptions(tab).contains("""
     Closed with gaps, by Idris, Maud, Priya
 
         HERE LIES

@@ -16,6 +16,11 @@ pub fn read_stone(tab: BrowserTab, plot: Str, name: Str, typed: Str) {
   tab.click("Finish and hand over")
 }
 
+// Ada, Ben, Cy and Di each hand in one of these for A7, in that order.
+pub fn read_a7(tab: BrowserTab, texts: [Str]) {
+  for i, typed in texts { read_stone(tab, "A7", ["Ada", "Ben", "Cy", "Di"][i], typed) }
+}
+
 pub fn plots_in(tab: BrowserTab, stage: Str) -> List<Text> {
   tab.texts(css(".stage.stage-{stage} strong"))
 }
@@ -63,12 +68,16 @@ pub fn close_c1(tab: BrowserTab) {
   close(tab, "Line 3, word 2", note: "Flaked off.")
 }
 
-// Goes from a record to the desk, and downloads the transcriptions.
-pub fn transcriptions(tab: BrowserTab) -> Text {
-  tab.click("Back to the desk")
-  tab.click("Download the transcriptions")
+// Saves a file from the desk, going back there first from a record, and gives its text.
+fn download(tab: BrowserTab, button: Str) -> Text {
+  if tab.is_visible("Back to the desk") { tab.click("Back to the desk") }
+  tab.click(button)
   tab.downloads().last()?.text() else panic("there was a download")
 }
+
+pub fn transcriptions(tab: BrowserTab) -> Text { download(tab, "Download the transcriptions") }
+
+pub fn backup_from(tab: BrowserTab) -> Text { download(tab, "Save a backup") }
 
 // Changes a reader's name, from the record that's showing.
 pub fn rename(tab: BrowserTab, from: Str, to: Str) {
@@ -83,12 +92,6 @@ pub fn restore(tab: BrowserTab, text: Str) {
   tab.type(css("input[type=file]"), "board.json")
 }
 
-// Saves a backup from the desk, and gives its text.
-pub fn backup_from(tab: BrowserTab) -> Text {
-  tab.click("Save a backup")
-  tab.downloads().last()?.text() else panic("there was a download")
-}
-
 // The warning has just these words, so it shows nothing that anyone typed, and has no button.
 pub fn warns_unsaved(tab: BrowserTab) -> Bool {
   tab.texts(css(".alert[role=alert]")).has(
@@ -96,7 +99,4 @@ pub fn warns_unsaved(tab: BrowserTab) -> Bool {
   )
 }
 
-// Ada, Ben, Cy and Di each hand in one of these for A7, in that order.
-pub fn read_a7(tab: BrowserTab, texts: [Str]) {
-  for i, typed in texts { read_stone(tab, "A7", ["Ada", "Ben", "Cy", "Di"][i], typed) }
-}
+pub fn warns_of_damage(tab: BrowserTab) -> Bool { tab.screen().contains("The saved board couldn't be read") }

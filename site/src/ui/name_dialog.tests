@@ -157,7 +157,6 @@ test "a stone refuses the name that one of its readings was handed in under" {
   read_stone(tab, "A7", "Ben", "Samuel Orme 1766")
   open_record(tab, "A7")
   rename(tab, "Ben", "Ben Okri")
-  tab.click("Back to the desk")
   backup = backup_from(tab)
   tab.click("Lock the desk")
   expect_ben_is_refused(tab)

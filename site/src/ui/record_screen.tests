@@ -55,8 +55,7 @@ test "a reading that's set aside is left out of every count, and out of the down
   tab.click("Back to the desk")
   expect tab.texts(css(".summary")) == ["2 of 9 stones agreed, from 13 readings"]
   expect tab.texts(css(".register tbody td:nth-child(5)"))[0] == "1"
-  tab.click("Download the transcriptions")
-  expect tab.downloads()[0].text().contains("by the lychgate\nRead once, by Maud\n")
+  expect transcriptions(tab).contains("by the lychgate\nRead once, by Maud\n")
   tab.click("Lock the desk")
   expect tab.texts(css(".stage-read_once .progress"))[0] == "1 reader"
 }
