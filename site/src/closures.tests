@@ -1,3 +1,4 @@
+// What a closure covers, case by case. closures_model.tests tries it on drawn histories.
 import ./helpers { study_of }
 
 fn closing_all(found: Study) -> List<Closure> {

@@ -99,4 +99,6 @@ pub fn warns_unsaved(tab: BrowserTab) -> Bool {
   )
 }
 
-pub fn warns_of_damage(tab: BrowserTab) -> Bool { tab.screen().contains("The saved board couldn't be read") }
+pub fn warns_of_damage(tab: BrowserTab) -> Bool {
+  tab.screen().contains("The saved board couldn't be read")
+}

@@ -1,6 +1,6 @@
-// Stones that the keeper has closed, as visitors and the desk then find them.
+// Stones whose places the keeper has closed, as visitors and the desk then find them.
 import test_tabs { BrowserTab, css, open_tab, wait }
-import ./steps {
+import ../steps {
   close, close_c1, closed_rows, hand_in, open_desk, open_record, plots_in, read_a7, read_stone,
   take_card, transcriptions,
 }
