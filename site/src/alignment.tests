@@ -1,4 +1,6 @@
+import ./helpers { study_of }
 import ./marks
+import ./transcript
 
 // Draws each row with a dash for a blank cell.
 fn aligned(typed: [Str]) -> List<Text> {
@@ -61,4 +63,58 @@ test "those who typed fewer copies of a letter or a word share their columns" {
 
 test "a stretch on the next line is kept out of a double letter" {
   expect aligned(["MOSS\nRIP", "MOS\n…"]) == ["MOSSRIP", "MOS-…--"]
+}
+
+test "two slips side by side don't lose a figure that two readers saw" {
+  found = study_of(["MARCH 181 AGED 9 YEARS", "MARCH 1811 AED 9 YEARS", "MRCH 1811 AGED 9 YARS"])
+  expect transcript.bracketed(found.spots) == "MARCH 1811 AGED 9 YEARS"
+}
+
+test "a figure isn't mistaken for the end of the word before it" {
+  found = study_of(["AGD 111 YEARS OLD", "AGED 11 YEARS OLD", "AGED 111 YARS OD"])
+  expect transcript.bracketed(found.spots) == "AGED 111 YEARS OLD"
+}
+
+test "a stretch doesn't pull the word after it onto someone's stray letter" {
+  found = study_of(["W… DIED A… 11", "WHO DZIED AGED 111", "WHO DIED AGED 111"])
+  expect transcript.bracketed(found.spots) == "WHO DIED AGED 111"
+}
+
+type Slip = question_mark | stretch | wrong_letter | missed_letter | extra_letter
+data Damage { slip: Slip, at: u8, length: u8 }
+
+// Spoils one of the letters inside a word, or with a stretch, several.
+fn damaged(word: Str, damage: Damage) -> Text {
+  at = 1 + Int(damage.at) % (word.size - 2)
+  (before, after) = (word[..at], word[at + 1..])
+  match damage.slip {
+    :question_mark => "{before}?{after}"
+    :stretch => "{before}…{after[Int(damage.length) % (after.size + 1)..]}"
+    :wrong_letter => "{before}Z{after}"
+    :missed_letter => "{before}{after}"
+    :extra_letter => "{before}Z{word[at..]}"
+  }
+}
+
+test "three readers who slip in different words recover the whole stone" (
+  damages: List<(u8, Damage)>,
+) {
+  words: [Str] = [
+    "HERE", "LIETH", "HANNAH", "BELL", "WHO", "DIED", "MARCH", "1811", "AGED", "111", "YEARS",
+  ]
+  texts = List.filled_by(3, reader => {
+    var typed = words.map(word => "{word}")
+    for index, (who, damage) in damages.first_items(words.size) {
+      if Int(who) % 3 == reader { typed[index] = damaged(words[index], damage) }
+    }
+
+    typed.join(" ")
+  })
+
+  // Each Z loses by two to one, and stays in doubt if its reader typed three or more.
+  found = study_of(texts)
+  strays = texts.map(text => text.bytes.count(byte => byte == 'Z'))
+  expect found.spots.count(spot => not spot.is_agreed()) == strays.filter(count => count >= 3).sum()
+  expect transcript.bracketed(found.spots).replace("[-/Z]", "").replace("/Z]", "").replace("[", "")
+    == words.map(word => "{word}").join(" ")
 }

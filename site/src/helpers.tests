@@ -1,5 +1,6 @@
 import time
 import ./lock { Key, Lock }
+import ./marks
 import ./reading { Reader, Reading }
 import ./study { Study }
 import ./transcript
@@ -14,6 +15,8 @@ pub fn readings(texts: [Text]) -> List<Reading> {
 }
 
 pub fn study_of(texts: [Text]) -> Study { study.of(readings(texts)) }
+
+pub fn transcribed(texts: [Text]) -> Text { transcript.bracketed(study_of(texts).spots) }
 
 // Builds texts from so few pieces that generated readings often overlap.
 pub fn generated_readings(picks: [List<u8>]) -> List<Reading> {
@@ -41,4 +44,15 @@ pub fn keepers_key() -> Key {
   var lock = Lock()
   lock.choose("lychgate", "salt")
   lock.open("lychgate") else panic("it's the same passphrase")
+}
+
+// Has a "?" for each letter that isn't agreed.
+pub fn agreed_text(found: Study) -> Text {
+  var text = ""
+  for spot in found.spots {
+    text.add(marks.separator(spot.gap))
+    text.push_char(if spot.is_agreed() { spot.symbol() } else { '?' })
+  }
+
+  text
 }

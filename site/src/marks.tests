@@ -1,3 +1,6 @@
+import ./helpers { outcome, study_of, transcribed }
+import ./transcript
+
 fn tidied(typed: Str) -> Text { spell(parse(typed)) }
 
 test "capitals, punctuation and spare spacing are left out" {
@@ -111,4 +114,81 @@ test "two hyphens are a stretch just if a letter or a figure touches one side, a
       expect parse("{before}-{after}") == parse("{before},{after}")
     }
   }
+}
+
+test "a place that both readers marked illegible isn't agreed, however they marked it" {
+  expect transcribed(["died 18**", "died 18__"]) == "DIED 18[??]"
+
+  ways: [Str] = ["Ann . . . Lee", "Ann .. Lee", "Ann --- Lee", "Ann (Illegible) Lee"]
+  for first in ways {
+    for second in ways { expect transcribed([first, second]) == "ANN […] LEE" }
+  }
+
+  expect transcribed(["R.I.P. 1799--1862", "R.I.P. 1799--1862"]) == "R I P 1799 1862"
+}
+
+test "the word illegible, however it's set off, isn't agreed as part of the inscription" {
+  for typed in ["Ann illegible Lee", "Ann [ illegible ] Lee", "Ann <Illegible> Lee"] {
+    expect transcribed([typed, typed]) == "ANN […] LEE"
+  }
+}
+
+test "an accent on an illegible mark isn't agreed as a letter" {
+  expect transcribed(["Zo?\u{308}", "Zo?\u{308}"]) == "ZO[?]"
+}
+
+test "a year that ends in two hyphens is worn, and no vote against its figures" {
+  texts: [Text] = ["died 18--", "died 18--", "died 1860", "died 1860"]
+  expect outcome(texts[..2]) == "Disputed: DIED 18[…]"
+  expect outcome(texts[..3]) == "Disputed: DIED 18[60]"
+  expect outcome(texts) == "Agreed: DIED 1860"
+}
+
+test "two hyphens between words, or apart from them, are still punctuation" {
+  expect outcome(["R.I.P. 1799--1862", "R.I.P. 1799--1862"]) == "Agreed: R I P 1799 1862"
+  expect outcome(["Ann Lee -- died 1860", "Ann Lee -- died 1860"]) == "Agreed: ANN LEE DIED 1860"
+}
+
+test "a hash, and the word unreadable, aren't agreed as part of the inscription" {
+  expect outcome(["died 18##", "died 18##"]) == "Disputed: DIED 18[??]"
+  expect outcome(["Ann [unreadable] Lee", "Ann Unreadable Lee"]) == "Disputed: ANN […] LEE"
+}
+
+type Blot = question_mark | asterisk | underscore | hash
+
+type Worn =
+  | letters(first: Blot, more: List<Blot>)
+  | dots(spaces: u8, more_spaces: List<u8>)
+  | hyphens(extra: u8)
+  | word(is_unreadable: Bool, is_round: Bool, capitals: u8)
+  | ellipsis
+
+fn Worn.typed(self) -> Text {
+  match self {
+    :letters(first, more) => ([first] + more).map(it => "{["?", "*", "_", "#"][Int(it)]}").join("")
+    :dots(first, more) => "." + ([first] + more).map(it => "{" ".repeat(it % 3)}.").join("")
+    :hyphens(extra) => "-".repeat(3 + Int(extra))
+    :word(is_unreadable, is_round, capitals) => {
+      bare = if is_unreadable { "unreadable" } else { "illegible" }
+      word = if is_round { "({bare})" } else { "[{bare}]" }
+      word[..capitals % 11].upper_ascii() + word[capitals % 11..]
+    }
+    :ellipsis => "…"
+  }
+}
+
+test "any illegible mark, anywhere, stays in the transcription and holds the card back" (
+  worn: Worn,
+) {
+  shown = if worn is :letters(_, more) { "?".repeat(1 + more.size) } else { "…" }
+  for frame in ["%", "% LEE", "ANN % LEE", "ANN\n%\nLEE", "ANN %EE", "ANN %"] {
+    typed = frame.replace("%", worn.typed())
+    found = study_of([typed, typed])
+    expect found.stage == :disputed
+    expect transcript.bracketed(found.spots) == frame.replace("%", "[{shown}]")
+  }
+
+  // After a letter, a first dot may be a full stop, which only adds a space.
+  typed = "18{worn.typed()}"
+  expect transcript.bracketed(study_of([typed, typed]).spots).replace(" ", "") == "18[{shown}]"
 }

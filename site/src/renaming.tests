@@ -1,10 +1,27 @@
-// A plain model of changing a name. It knows who is who from a table, and expects the download to
-// be the old one with the name replaced.
 import json
 import ./board { Board, Label, Record }
 import ./closures
-import ./helpers { keepers_key }
+import ./helpers { generated_readings, keepers_key, readings }
 import ./report
+import ./study
+import ./transcript
+
+test "rivals keep their order however often a reader's name is changed" {
+  var given = readings(["48", "43"])
+  for name in ["Wyn", "Zoe", "Abe"] {
+    given[0] = given[0].renamed_to(Reader { name })
+    expect transcript.bracketed(study.of(given).spots) == "4[8/3]"
+  }
+}
+
+test "a transcription is the same when its readers swap names" (picks: List<List<u8>>) {
+  given = generated_readings(picks)
+  swapped = List.filled_by(given.size, i => given[i].renamed_to(given[given.size - 1 - i].reader))
+  expect study.of(swapped).spots == study.of(given).spots
+}
+
+// The rest is a plain model of changing a name. It knows who is who from a table, and expects the
+// download to be the old one with the name replaced.
 
 // No spelling is part of another, or of anything else in a download.
 const spellings: [(Str, Int)] = [

@@ -111,131 +111,3 @@ fn birthdays_between(born: time.Date, died: time.Date) -> Int {
 
   count
 }
-
-type Slip = question_mark | stretch | wrong_letter | missed_letter | extra_letter
-data Damage { slip: Slip, at: u8, length: u8 }
-
-// Spoils one of the letters inside a word, or with a stretch, several.
-fn damaged(word: Str, damage: Damage) -> Text {
-  at = 1 + Int(damage.at) % (word.size - 2)
-  (before, after) = (word[..at], word[at + 1..])
-  match damage.slip {
-    :question_mark => "{before}?{after}"
-    :stretch => "{before}…{after[Int(damage.length) % (after.size + 1)..]}"
-    :wrong_letter => "{before}Z{after}"
-    :missed_letter => "{before}{after}"
-    :extra_letter => "{before}Z{word[at..]}"
-  }
-}
-
-test "three readers who slip in different words recover the whole stone" (
-  damages: List<(u8, Damage)>,
-) {
-  words: [Str] = [
-    "HERE", "LIETH", "HANNAH", "BELL", "WHO", "DIED", "MARCH", "1811", "AGED", "111", "YEARS",
-  ]
-  texts = List.filled_by(3, reader => {
-    var typed = words.map(word => "{word}")
-    for index, (who, damage) in damages.first_items(words.size) {
-      if Int(who) % 3 == reader { typed[index] = damaged(words[index], damage) }
-    }
-
-    typed.join(" ")
-  })
-
-  // Each Z loses by two to one, and stays in doubt if its reader typed three or more.
-  found = study_of(texts)
-  strays = texts.map(text => text.bytes.count(byte => byte == 'Z'))
-  expect found.spots.count(spot => not spot.is_agreed()) == strays.filter(count => count >= 3).sum()
-  expect transcript.bracketed(found.spots).replace("[-/Z]", "").replace("/Z]", "").replace("[", "")
-    == words.map(word => "{word}").join(" ")
-}
-
-test "two slips side by side don't lose a figure that two readers saw" {
-  found = study_of(["MARCH 181 AGED 9 YEARS", "MARCH 1811 AED 9 YEARS", "MRCH 1811 AGED 9 YARS"])
-  expect transcript.bracketed(found.spots) == "MARCH 1811 AGED 9 YEARS"
-}
-
-test "a figure isn't mistaken for the end of the word before it" {
-  found = study_of(["AGD 111 YEARS OLD", "AGED 11 YEARS OLD", "AGED 111 YARS OD"])
-  expect transcript.bracketed(found.spots) == "AGED 111 YEARS OLD"
-}
-
-data Excerpt { start: u8, length: u8 }
-data CarvedLine { picks: List<u8>, excerpts: (Excerpt, Excerpt) }
-
-// Many of these begin or end alike, so that a partial reading is easily lined up wrongly.
-fn CarvedLine.words(self) -> List<Text> {
-  words = ["A", "AN", "ANN", "AGED", "LEE", "WIFE", "OF", "RIP", "5", "57", "1857"]
-  @picks.first_items(4).map(pick => "{words[Int(pick) % words.size]}")
-}
-
-// Leaves off any number of words from the start of a line, and from its end.
-fn Excerpt.of(self, words: [Text]) -> List<Text> {
-  rest = words[Int(@start) % (words.size + 1)..]
-  rest[..Int(@length) % (rest.size + 1)]
-}
-
-fn set_out(lines: [List<Text>]) -> Text {
-  lines.filter(words => not words.is_empty()).map(words => words.join(" ")).join("\n")
-}
-
-test "readers who leave out lines, or the ends of lines, erase nothing that another saw" (
-  carved: List<CarvedLine>,
-) {
-  lines = carved.first_items(4)
-  whole = set_out(lines.map(line => line.words()))
-  part = set_out(lines.map(line => line.excerpts.0.of(line.words())))
-  other_part = set_out(lines.map(line => line.excerpts.1.of(line.words())))
-
-  texts: [Text] = [whole, part, part, other_part]
-  for found in [study_of(texts[..3]), study_of(texts)] {
-    expect transcript.bracketed(found.spots).replace("[", "").replace("]", "") == whole
-  }
-
-  expect study_of(texts[..3]).agreed_letters() == marks.parse(part).size
-}
-
-test "a stretch doesn't pull the word after it onto someone's stray letter" {
-  found = study_of(["W… DIED A… 11", "WHO DZIED AGED 111", "WHO DIED AGED 111"])
-  expect transcript.bracketed(found.spots) == "WHO DIED AGED 111"
-}
-
-type Blot = question_mark | asterisk | underscore | hash
-
-type Worn =
-  | letters(first: Blot, more: List<Blot>)
-  | dots(spaces: u8, more_spaces: List<u8>)
-  | hyphens(extra: u8)
-  | word(is_unreadable: Bool, is_round: Bool, capitals: u8)
-  | ellipsis
-
-fn Worn.typed(self) -> Text {
-  match self {
-    :letters(first, more) => ([first] + more).map(it => "{["?", "*", "_", "#"][Int(it)]}").join("")
-    :dots(first, more) => "." + ([first] + more).map(it => "{" ".repeat(it % 3)}.").join("")
-    :hyphens(extra) => "-".repeat(3 + Int(extra))
-    :word(is_unreadable, is_round, capitals) => {
-      bare = if is_unreadable { "unreadable" } else { "illegible" }
-      word = if is_round { "({bare})" } else { "[{bare}]" }
-      word[..capitals % 11].upper_ascii() + word[capitals % 11..]
-    }
-    :ellipsis => "…"
-  }
-}
-
-test "any illegible mark, anywhere, stays in the transcription and holds the card back" (
-  worn: Worn,
-) {
-  shown = if worn is :letters(_, more) { "?".repeat(1 + more.size) } else { "…" }
-  for frame in ["%", "% LEE", "ANN % LEE", "ANN\n%\nLEE", "ANN %EE", "ANN %"] {
-    typed = frame.replace("%", worn.typed())
-    found = study_of([typed, typed])
-    expect found.stage == :disputed
-    expect transcript.bracketed(found.spots) == frame.replace("%", "[{shown}]")
-  }
-
-  // After a letter, a first dot may be a full stop, which only adds a space.
-  typed = "18{worn.typed()}"
-  expect transcript.bracketed(study_of([typed, typed]).spots).replace(" ", "") == "18[{shown}]"
-}

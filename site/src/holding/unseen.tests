@@ -1,7 +1,7 @@
-// Readers who take a stone's lines in different orders.
-import ./helpers { outcome, readings, study_of }
-import ./study
-import ./transcript
+// Readers who take a stone's lines in different orders, or miscount its worn letters.
+import ../helpers { agreed_text, outcome, readings, study_of }
+import ../study
+import ../transcript
 
 const down = "John Lee\ndied 1860\nMary Lee\ndied 1870"
 const across = "John Lee Mary Lee\ndied 1860 died 1870"
@@ -115,6 +115,87 @@ test "in whatever order two pairs take the lines, none is agreed more often than
   for line in stone {
     if [first, second].any(pair => typed_with(pair.habits, none).lines().has(line)) {
       expect count_of(line, transcript.bracketed(found.spots)) <= stone.count(it => it == line)
+    }
+  }
+}
+
+// Gives the outcomes of every way of handing in four texts under four names.
+fn outcomes_of(texts: [Text]) -> List<Text> {
+  [[0, 1, 2, 3], [0, 1, 3, 2], [0, 2, 1, 3]].flat_map(
+    order => outcome(order.map(at => texts[at])).split_text(" or ").list().map(it => "{it}")
+  )
+}
+
+test "miscounted worn letters don't add a letter to a name" {
+  for found in outcomes_of(["Harriett Lee", "????riett Lee", "Harr???tt Lee", "...arriett Lee"]) {
+    expect found == "Agreed: HARRIETT LEE" or found.starts_with("Disputed")
+  }
+}
+
+test "miscounted worn letters don't add a figure to a year" {
+  right = "IN MEMORY OF\nANN LEE\nBORN 26 OCT 1773\nDIED 26 OCT 1856\nAT THE AGE OF 82"
+  for found in outcomes_of([
+    "In memory of\nAn??ee\nborn 26 Oct 177??\ndied 26 Oct 1856\nat t...age of 82",
+    "In memory of\nAnn ...\nborn 26 Oc????73\nd... 26 Oct 1856\nat the age of 82",
+    "In memory of\nAnn Le...\nborn 26 Oct 1773\ndied 26...t 1856\nat the age of 82",
+    "In memory of\nAnn Lee\nb...n 26 Oct 1773\ndied 26 Oct 185...\nat the age ...2",
+  ]) {
+    expect found == "Agreed: {right}" or found.starts_with("Disputed")
+  }
+}
+
+test "copies are agreed once one reader has typed them all legibly, and not before" {
+  expect outcome(["Abbott", "Abbo?t", "Abbot?"]) == "Agreed: ABBOTT"
+  expect outcome(["Barbara Lee", "Barbara Lee"]) == "Agreed: BARBARA LEE"
+
+  for (whole, first, second, shown) in [
+    ("William", "Wil?iam", "Wi?liam", "WIL[L]IAM"),
+    ("Coco Lee", "??co Lee", "Co?? Lee", "CO[CO] LEE"),
+    ("Barbara", "???bara", "Bar???a", "BAR[BAR]A"),
+    ("May 1 1755", "May ? 1755", "May 1 ?755", "MAY 1 [1]755"),
+    ("Webb\nborn", "Webb\n?orn", "Web?\nborn", "WEBB\n[B]ORN"),
+  ] {
+    expect outcome([first, first, second, second]) == "Disputed: {shown}"
+    expect outcome([first, first, second, second, whole]) == "Agreed: {whole.upper_ascii()}"
+  }
+}
+
+// Up to four letters are worn. Their reader types up to four "?"s for them, or else a stretch.
+data Wear { at: u8, length: u8, guess: u8 }
+
+fn Wear.on(self, carved: Str) -> Text {
+  start = Int(@at) % carved.size
+  end = min(start + 1 + Int(@length) % 4, carved.size)
+  "{carved[..start]}{if @guess % 5 == 4 { "…" } else { "?".repeat(1 + @guess % 5) }}{carved[end..]}"
+}
+
+fn has_in_order(typed: Str, letters: Str) -> Bool {
+  var found = 0
+  for byte in typed.bytes {
+    if letters.bytes.get(found) == byte { found += 1 }
+  }
+
+  found == letters.size
+}
+
+// Only the typing is looked at here, so this holds however the readings are lined up.
+test "however worn letters are miscounted, one reader typed all the copies that are agreed" (
+  wear: (Wear, Wear, Wear, Wear),
+) {
+  for carved in [
+    "HARRIETT LEE", "OCT 1773", "9 JULY", "MAY 1 1755", "WEBB\nBORN", "BARBARA", "COCO",
+  ] {
+    texts = [wear.0, wear.1, wear.2, wear.3].map(it => it.on(carved))
+    agreed = agreed_text(study_of(texts)).replace(" ", "").replace("\n", "")
+    for start in 0..agreed.size {
+      for end in start + 1..=min(start + 3, agreed.size) {
+        for copies in 2..=4 {
+          run = agreed[start..end].repeat(copies)
+          if agreed.contains(run) and not run.has('?') {
+            expect texts.any(typed => has_in_order(typed, run))
+          }
+        }
+      }
     }
   }
 }

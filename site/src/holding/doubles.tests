@@ -1,8 +1,6 @@
 // Letters and words that come twice running, on the stone or by a reader's slip.
-import ./helpers { outcome, readings, study_of }
-import ./marks
-import ./study
-import ./transcript
+import ../helpers { agreed_text, outcome, study_of, transcribed }
+import ../transcript
 
 fn headings(texts: [Text]) -> List<Text> { study_of(texts).doubts.map(doubt => doubt.heading()) }
 
@@ -97,6 +95,24 @@ test "a letter that ends one word and begins the next isn't doubled" {
   expect outcome(["Ann Nash", "Ann...", "...Nash"]) == "Agreed: ANN NASH"
 }
 
+test "those who begin or stop within a double letter don't vote against it" {
+  for (whole, part, expected) in [
+    ("Abbott", "...bott", "[AB]BOTT"),
+    ("Abbott", "Abbot...", "ABBOT[T]"),
+    ("Abbott Lee", "Abbot ...", "ABBOT[T] [LEE]"),
+    ("Abbottson", "Abbot", "ABBOT[TSON]"),
+    ("Ann Lee Lee", "Ann Lee", "ANN LEE [LEE]"),
+    ("Ann Ann Lee", "Ann Lee", "[ANN] ANN LEE"),
+  ] {
+    expect transcribed([whole, part, part]) == expected
+  }
+}
+
+test "those who stop early don't vote against a word that's like the one beside it" {
+  expect transcribed(["A A A A", "A", "A", "A A", "A A"]) == "A [A] [A] [A]"
+  expect transcribed(["1\n11 1", "1", "1", "11 1", "11", "1"]) == "1\n11 1"
+}
+
 // It has doubles of its own, lone figures, and lines that begin or end like their neighbors.
 const stone: [Str] = [
   "IN MEMORY OF", "JOHN ABBOTT", "TAILOR OF THIS PARISH", "BORN 11 JUNE 1800", "DIED 1 MAY 1848",
@@ -129,17 +145,6 @@ fn copied(line: Int, text: Str, others: [Copying] = []) -> Text {
 // pass over this many lines. That's a limit of the alignment, and leaves the card disputed.
 fn may_mislead(line: Int, others: [Copying]) -> Bool {
   others.first_items(line).has(:dotted) and others.count(it => it == :left_out) >= 5
-}
-
-// Has a "?" for each letter that isn't agreed.
-fn agreed_text(found: study.Study) -> Text {
-  var text = ""
-  for spot in found.spots {
-    text.add(marks.separator(spot.gap))
-    text.push_char(if spot.is_agreed() { spot.symbol() } else { '?' })
-  }
-
-  text
 }
 
 test "a doubled letter is voted on alike, whatever other lines a reader leaves out" (
@@ -222,87 +227,6 @@ test "no more copies of a letter or a word are agreed than two readers each type
     for copies in 2..=4 {
       if agreed.contains(List.filled(copies, "{unit}").join(gap)) {
         expect readers.count(glimpses => glimpses.count(it => it != :stretch) >= copies) >= 2
-      }
-    }
-  }
-}
-
-// Gives the outcomes of every way of handing in four texts under four names.
-fn outcomes_of(texts: [Text]) -> List<Text> {
-  [[0, 1, 2, 3], [0, 1, 3, 2], [0, 2, 1, 3]].flat_map(
-    order => outcome(order.map(at => texts[at])).split_text(" or ").list().map(it => "{it}")
-  )
-}
-
-test "miscounted worn letters don't add a letter to a name" {
-  for found in outcomes_of(["Harriett Lee", "????riett Lee", "Harr???tt Lee", "...arriett Lee"]) {
-    expect found == "Agreed: HARRIETT LEE" or found.starts_with("Disputed")
-  }
-}
-
-test "miscounted worn letters don't add a figure to a year" {
-  right = "IN MEMORY OF\nANN LEE\nBORN 26 OCT 1773\nDIED 26 OCT 1856\nAT THE AGE OF 82"
-  for found in outcomes_of([
-    "In memory of\nAn??ee\nborn 26 Oct 177??\ndied 26 Oct 1856\nat t...age of 82",
-    "In memory of\nAnn ...\nborn 26 Oc????73\nd... 26 Oct 1856\nat the age of 82",
-    "In memory of\nAnn Le...\nborn 26 Oct 1773\ndied 26...t 1856\nat the age of 82",
-    "In memory of\nAnn Lee\nb...n 26 Oct 1773\ndied 26 Oct 185...\nat the age ...2",
-  ]) {
-    expect found == "Agreed: {right}" or found.starts_with("Disputed")
-  }
-}
-
-test "copies are agreed once one reader has typed them all legibly, and not before" {
-  expect outcome(["Abbott", "Abbo?t", "Abbot?"]) == "Agreed: ABBOTT"
-  expect outcome(["Barbara Lee", "Barbara Lee"]) == "Agreed: BARBARA LEE"
-
-  for (whole, first, second, shown) in [
-    ("William", "Wil?iam", "Wi?liam", "WIL[L]IAM"),
-    ("Coco Lee", "??co Lee", "Co?? Lee", "CO[CO] LEE"),
-    ("Barbara", "???bara", "Bar???a", "BAR[BAR]A"),
-    ("May 1 1755", "May ? 1755", "May 1 ?755", "MAY 1 [1]755"),
-    ("Webb\nborn", "Webb\n?orn", "Web?\nborn", "WEBB\n[B]ORN"),
-  ] {
-    expect outcome([first, first, second, second]) == "Disputed: {shown}"
-    expect outcome([first, first, second, second, whole]) == "Agreed: {whole.upper_ascii()}"
-  }
-}
-
-// Up to four letters are worn. Their reader types up to four "?"s for them, or else a stretch.
-data Wear { at: u8, length: u8, guess: u8 }
-
-fn Wear.on(self, carved: Str) -> Text {
-  start = Int(@at) % carved.size
-  end = min(start + 1 + Int(@length) % 4, carved.size)
-  "{carved[..start]}{if @guess % 5 == 4 { "…" } else { "?".repeat(1 + @guess % 5) }}{carved[end..]}"
-}
-
-fn has_in_order(typed: Str, letters: Str) -> Bool {
-  var found = 0
-  for byte in typed.bytes {
-    if letters.bytes.get(found) == byte { found += 1 }
-  }
-
-  found == letters.size
-}
-
-// Only the typing is looked at here, so this holds however the readings are lined up.
-test "however worn letters are miscounted, one reader typed all the copies that are agreed" (
-  wear: (Wear, Wear, Wear, Wear),
-) {
-  for carved in [
-    "HARRIETT LEE", "OCT 1773", "9 JULY", "MAY 1 1755", "WEBB\nBORN", "BARBARA", "COCO",
-  ] {
-    texts = [wear.0, wear.1, wear.2, wear.3].map(it => it.on(carved))
-    agreed = agreed_text(study_of(texts)).replace(" ", "").replace("\n", "")
-    for start in 0..agreed.size {
-      for end in start + 1..=min(start + 3, agreed.size) {
-        for copies in 2..=4 {
-          run = agreed[start..end].repeat(copies)
-          if agreed.contains(run) and not run.has('?') {
-            expect texts.any(typed => has_in_order(typed, run))
-          }
-        }
       }
     }
   }

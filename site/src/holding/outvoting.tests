@@ -1,7 +1,7 @@
 // Readings that have different words in one place, and how much two readers may outvote.
-import ./helpers { outcome, readings, study_of }
-import ./study
-import ./transcript
+import ../helpers { outcome, readings, study_of }
+import ../study
+import ../transcript
 
 const born = "Ann Lee\nborn 1801"
 const died = "Ann Lee\ndied 1860"
