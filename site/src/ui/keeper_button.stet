@@ -1,7 +1,7 @@
 // The way into the keeper's desk, and out of it.
 import icons { Icon }
-import widgets/dialog
 import ../lock
+import ./form_dialog { FormDialog }
 import ./saved
 import ./visit
 
@@ -46,31 +46,29 @@ view PassphraseDialog(on.close) {
     }
   }
 
-  <dialog.Dialog aria-label="The keeper's desk" on.close={on.close()}>
-    <form autocomplete="off" on.submit={enter()}>
-      <h2>"The keeper's desk"</h2>
-      <p>
-        "The desk shows every reading, so it's locked against visitors. "
-        if not saved.has_keeper {
-          "This board has no keeper yet. If that's you, choose a passphrase."
-        }
-      </p>
-      <label>
-        "Passphrase" <input type="password" autocomplete="off" autofocus value={edit @passphrase}/>
-      </label>
+  <FormDialog
+    title="The keeper's desk"
+    problem={@problem}
+    accept="Open the desk"
+    on.accept={enter()}
+    on.close={on.close()}
+  >
+    <p>
+      "The desk shows every reading, so it's locked against visitors. "
       if not saved.has_keeper {
-        <label>
-          "Passphrase again" <input type="password" autocomplete="off" value={edit @repeated}/>
-        </label>
-        <small class="muted">"Don't let this browser save it, or visitors could use it too."</small>
+        "This board has no keeper yet. If that's you, choose a passphrase."
       }
-      if not @problem.is_empty() { <p class="problem danger" role="alert">{@problem}</p> }
-      <footer>
-        <button type="button" on.click={on.close()}>"Cancel"</button>
-        <button class="primary">"Open the desk"</button>
-      </footer>
-    </form>
-  </dialog.Dialog>
+    </p>
+    <label>
+      "Passphrase" <input type="password" autocomplete="off" autofocus value={edit @passphrase}/>
+    </label>
+    if not saved.has_keeper {
+      <label>
+        "Passphrase again" <input type="password" autocomplete="off" value={edit @repeated}/>
+      </label>
+      <small class="muted">"Don't let this browser save it, or visitors could use it too."</small>
+    }
+  </FormDialog>
 }
 
 fn problem_with(passphrase: Str, repeated: Str) -> Text {

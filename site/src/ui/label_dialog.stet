@@ -1,7 +1,7 @@
 // The form in which the keeper adds a real stone, or changes how one is described.
-import widgets/dialog
 import ../board { Label, Shape }
 import ../lock { Key }
+import ./form_dialog { FormDialog }
 import ./saved
 import ./sketch
 
@@ -26,37 +26,28 @@ pub view LabelDialog(desk_key: Key, id: Int? = none, label: Label = blank, on.cl
     on.close()
   }
 
-  <dialog.Dialog aria-label={@title} on.close={on.close()}>
-    <form autocomplete="off" on.submit={save()}>
-      <h2>{@title}</h2>
-      <label>"Plot" <input autofocus maxlength="12" placeholder="E4" value={edit @plot}/></label>
-      <label>
-        "Where it is"
-        <input maxlength="120" placeholder="Third from the gate" value={edit @whereabouts}/>
-      </label>
-      <small class="muted">
-        "Visitors see this before they read, so leave out names and dates."
-      </small>
-      <fieldset class="shapes">
-        <legend>"Its top"</legend>
-        for choice in Shape.all {
-          <label>
-            <svg viewBox="0 0 400 400" aria-hidden="true"><path d={sketch.outline(choice)}/></svg>
-            <input
-              type="radio"
-              name="shape"
-              checked={@shape == choice}
-              on.change={@shape = choice}
-            />
-            {choice.name}
-          </label>
-        }
-      </fieldset>
-      if not @problem.is_empty() { <p class="problem danger" role="alert">{@problem}</p> }
-      <footer>
-        <button type="button" on.click={on.close()}>"Cancel"</button>
-        <button class="primary">"Save"</button>
-      </footer>
-    </form>
-  </dialog.Dialog>
+  <FormDialog
+    title={@title}
+    problem={@problem}
+    accept="Save"
+    on.accept={save()}
+    on.close={on.close()}
+  >
+    <label>"Plot" <input autofocus maxlength="12" placeholder="E4" value={edit @plot}/></label>
+    <label>
+      "Where it is"
+      <input maxlength="120" placeholder="Third from the gate" value={edit @whereabouts}/>
+    </label>
+    <small class="muted">"Visitors see this before they read, so leave out names and dates."</small>
+    <fieldset class="shapes">
+      <legend>"Its top"</legend>
+      for choice in Shape.all {
+        <label>
+          <svg viewBox="0 0 400 400" aria-hidden="true"><path d={sketch.outline(choice)}/></svg>
+          <input type="radio" name="shape" checked={@shape == choice} on.change={@shape = choice}/>
+          {choice.name}
+        </label>
+      }
+    </fieldset>
+  </FormDialog>
 }
