@@ -7,7 +7,10 @@ import ./picture { Picture }
 import ./saved
 import ./visit
 
-const scenery = invented.first_cards().filter(card => card.stage == :unread or card.id == 1)
+// This is only decoration, so it stays the same whatever is on the board. welcome.css has room for
+// three stones, and stands the first in front.
+const scenery_plots: [Str] = ["A3", "A7", "C4"]
+const scenery = invented.first_cards().filter(card => scenery_plots.has(card.label.plot))
 
 pub view Welcome() {
   <section class="welcome">
