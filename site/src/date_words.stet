@@ -18,15 +18,11 @@ const short_months: [Str] = [
 pub type Kind = year(Year) | month(Month?) | day(Figure?) | filler | other
 
 pub fn kind_of(word: Str) -> Kind {
+  if is_worn(word) { return kind_of_worn(word) }
   if year_in(word) is some(year) { return :year(year) }
   if figure_in(word) is some(day) { return :day(day) }
   if fillers.has(word) { return :filler }
-  if not is_worn(word) {
-    return if month_in(word) is some(month) { :month(month) } else { :other }
-  }
-
-  if figure_in(word.replace("?", "1")) is not none { return :day(none) }
-  if time.month_names.any(month => may_be(word, month)) { :month(none) } else { :other }
+  if month_in(word) is some(month) { :month(month) } else { :other }
 }
 
 // Reads the date that these words begin with, and says how many it used. The date is none if its
@@ -97,6 +93,11 @@ pub fn length(words: [Text]) -> Int? {
 pub fn begins_with_trace(words: [Text]) -> Bool {
   word = words.first_where(it => kind_of(it) is not :day(_) | :filler) else return false
   (month_in(word) is not none or without_wear(word).is_empty()) and length(words) is none
+}
+
+fn kind_of_worn(word: Str) -> Kind {
+  if figure_in(word.replace("?", "1")) is not none { return :day(none) }
+  if time.month_names.any(month => may_be(word, month)) { :month(none) } else { :other }
 }
 
 fn takes_d(previous: Str?) -> Bool {
