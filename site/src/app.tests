@@ -1,5 +1,5 @@
 import test_tabs { css, open_tab, wait }
-import ./steps { eliza, hand_in, open_desk, plots_in, read_stone, take_card }
+import ./steps { eliza, hand_in, open_desk, plots_in, read_stone, take_card, transcriptions }
 
 with test_tabs
 
@@ -21,6 +21,43 @@ test "a card goes from unread to agreed, and stays there after a reload" {
   read_stone(tab, "A7", "Cy", "samuel orme, 1766")
   tab.reload()
   expect plots_in(tab, "agreed") == ["A7", "B5", "B9"]
+}
+
+test "the walk-through in README.md runs as it says" {
+  carved = "Here lyes\nSamuel Orme\nmariner\nborn 1702\ndied 14 Jan 1766\naged 63"
+  tab = open_tab("/")
+  take_card(tab, "A7")
+  hand_in(tab, "Ada", carved.replace("Orme", "Or?e"))
+  expect tab.texts(css(".news")) == ["Stone A7 moves from Unread to Read once."]
+  tab.click("Finish and hand over")
+
+  take_card(tab, "A7")
+  hand_in(tab, "Ben", carved.replace("1766", "1765"))
+  expect tab.texts(css(".news"))
+    == ["Stone A7 moves from Read once to Disputed. You helped to agree 50 letters."]
+  tab.click("Finish and hand over")
+
+  take_card(tab, "A7")
+  expect tab.texts(css(".places li")) == ["Line 2, word 2, letter 3", "Line 5, word 4, letter 4"]
+  hand_in(tab, "Cy", carved)
+  expect tab.texts(css(".news"))
+    == ["Stone A7 moves from Disputed to Agreed. You helped to agree 2 letters."]
+  expect tab.texts(css(".dates li")) == ["Born 1702 and died 14 January 1766 fits “AGED 63”."]
+  tab.click("Finish and hand over")
+
+  open_desk(tab)
+  expect transcriptions(tab).contains("""
+    Stone A7 (invented): Against the north wall
+    Agreed, by Ada, Ben, Cy
+
+        HERE LYES
+        SAMUEL ORME
+        MARINER
+        BORN 1702
+        DIED 14 JAN 1766
+        AGED 63
+
+    """)
 }
 
 test "the next visitor is sent to the doubtful letters" {
