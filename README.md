@@ -184,8 +184,8 @@ read by these rules too.
   or more hyphens in a row, or two hyphens that touch a letter or a figure on exactly one side, as
   in `18--`. So is the word "illegible" or "unreadable", with or without capitals or brackets.
 - **Punctuation** is a single dot, a single hyphen, any other two hyphens, as in `1799--1862` or
-  `Lee -- died`, and any other symbol but `&`. So is the first dot of `Oct. ...` or `Oct. . . .`, which are
-  the word OCT, a space and a stretch.
+  `Lee -- died`, and any other symbol but `&`. So is the first dot of `Oct. ...` or `Oct. . . .`,
+  which are the word OCT, a space and a stretch.
 
 How it's checked:
 - Proved: a reading is stored as it was typed, and setting it aside doesn't change its words.

@@ -229,8 +229,4 @@ proof fn rows_come_from_readings(rows: [Row], readings: [Reading], column: Int, 
   }
 
   claim two_readings_have(readings, letter)
-
-  prove every row in rows {
-    if has_letter(row.cells, column, letter) { marks.is_typed_letter(row.reading.typed, letter) }
-  }
 }

@@ -12,7 +12,7 @@ pub fn Reader.identity(self) -> Text {
 
 pub fn Reader.is_same_as(self, other: Reader) -> Bool { @identity() == other.identity() }
 
-// Claims say it in this word of their own, so that they would catch a slip in `is_same_as`.
+// The board's claims have this word of their own, so that they would catch a slip in `is_same_as`.
 pub spec fn same_reader(a: Reader, b: Reader) -> Bool { a.identity() == b.identity() }
 
 // A name needs a letter or a figure.

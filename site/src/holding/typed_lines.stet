@@ -6,7 +6,7 @@ pub data Line { start: Int, end: Int }
 
 pub fn of(cells: [Mark?]) -> List<Line> {
   claim every line in result { is_line(cells, line.start, line.end) }
-  claim has_lines_up_to(cells.size, result, cells)
+  claim has_every_line(result, cells)
 
   var lines = List<Line>(), start = 0
   for end in 1..=cells.size {
@@ -16,8 +16,6 @@ pub fn of(cells: [Mark?]) -> List<Line> {
       start == cells.size
     }
 
-    invariant has_lines_up_to(end - 1, lines, cells)
-
     if end < cells.size and cells[end]?.gap != :new_line { continue }
     lines.push(Line { start, end })
     start = end
@@ -26,8 +24,8 @@ pub fn of(cells: [Mark?]) -> List<Line> {
   lines
 }
 
-spec fn has_lines_up_to(limit: Int, lines: [Line], cells: [Mark?]) -> Bool {
-  every end in 0..=min(limit, cells.size) {
+spec fn has_every_line(lines: [Line], cells: [Mark?]) -> Bool {
+  every end in 0..=cells.size {
     every start in 0..end {
       if is_line(cells, start, end) {
         any line in lines { line.start == start and line.end == end }

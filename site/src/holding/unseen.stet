@@ -55,8 +55,6 @@ fn unseen_lines(rows: [Row], verdicts: [Verdict]) -> List<Int> {
   shown = columns_shown(verdicts)
   prove every words in lines_in(rows, verdicts) {
     are_unseen(unseen_copies(words, rows, verdicts, shown), rows, verdicts)
-  } by {
-    copies_are_unseen(unseen_copies(words, rows, verdicts, shown), rows, verdicts, shown, words)
   }
 
   lines_in(rows, verdicts).flat_map(words => unseen_copies(words, rows, verdicts, shown))

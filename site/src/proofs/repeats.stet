@@ -65,7 +65,6 @@ proof fn doubles_share_a_run(cells: [Mark?], pieces: [Piece], i: Int) {
     is_repeated_letter(cells, run) and run.has(pieces[i - 1]) and run.has(pieces[i])
   }
 
-  prove i != alike[0].size
   if i > alike[0].size {
     doubles_share_a_run(cells, pieces[alike[0].size..], i - alike[0].size)
   }

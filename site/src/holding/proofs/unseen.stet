@@ -126,15 +126,3 @@ proof fn doubt_leaves_seen_runs(unseen: [Int], rows: [Row], before: [Verdict], a
 spec fn are_unseen(columns: [Int], rows: [Row], verdicts: [Verdict]) -> Bool {
   every column in columns { is_unseen(column, rows, verdicts) }
 }
-
-proof fn copies_are_unseen(
-  columns: [Int],
-  rows: [Row],
-  verdicts: [Verdict],
-  shown: [Int],
-  words: List<Sign>,
-) {
-  require shown == shown_in(verdicts) and lines_in(rows, verdicts).has(words)
-  require every column in columns { is_in_unseen_line(column, rows, verdicts, shown, words) }
-  claim are_unseen(columns, rows, verdicts)
-}
